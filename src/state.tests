@@ -1,0 +1,27 @@
+// These tests break each rule in `State.rules` on purpose. The routes never do, so nothing else
+// would notice if a rule were weakened or removed.
+
+// Returns whether the rules let `member` make this edit to a State in which Ann has expedition "0".
+fn is_allowed(member: Str, make_edit: fn(edit State)) -> Bool {
+  var before = State {}
+  plan(edit before, "ann", 0)
+  var after = copy before, tx = saved_state.fake_tx(member, Moment.epoch())
+  make_edit(edit after)
+  saved_state.run_rules(before, after, edit tx)
+  tx.broken_rule is none
+}
+
+fn plan(edit state: State, member: Str, number: Int) {
+  state.expeditions.put("{number}", Expedition("Spring", member))
+}
+
+test "only its players change an expedition" {
+  expect is_allowed("ann", state => state.expeditions.remove("0"))
+  expect not is_allowed("bo", state => state.expeditions.remove("0"))
+  expect not is_allowed("bo", state => plan(edit state, "ann", 1))
+}
+
+test "a member is in at most 100 expeditions" {
+  expect is_allowed("ann", state => for number in 1..100 { plan(edit state, "ann", number) })
+  expect not is_allowed("ann", state => for number in 1..101 { plan(edit state, "ann", number) })
+}
