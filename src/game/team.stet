@@ -1,0 +1,157 @@
+// A rope team, and what it does with each hour. It decides from its own state and the sky above it.
+// Nothing here can see a message, so only an order that was handed to the team can move it.
+import json { Json }
+import ./body { Activity, Body, Pace }
+import ./clock { Hour }
+import ./mountain { Altitude, Camp, Mountain, Place }
+import ./supplies { Stock, Supplies, only_within_reach }
+import ./weather { Sky }
+
+// Go to `goal` and stay there. At `turn_around`, wherever you are, go down to `return_to`.
+pub data Order { goal: Place, turn_around: Hour, return_to: Camp }
+
+// What the leader decides. The team goes no higher than `ceiling`, whatever it's ordered to do, and
+// leaves `drop` at the next camp that it's ordered up to.
+pub data Plan is Json { ceiling: Place = :summit, pace: Pace = :steady, drop: Stock = Stock {} }
+
+pub type FallbackAction = carry_on | wait_in_camp | turn_back | return_to_base
+pub type MissedCalls = Int where 1 <= it <= 4 * clock.max_days
+
+// What the team does once it has heard nothing at this many calls in a row, until it hears again.
+pub data Fallback is Json { after_missed_calls: MissedCalls, action: FallbackAction }
+
+pub data Team {
+  altitude: Altitude,
+  body: Body,
+  order: Order? = none,  // the last one that reached it
+  plan: Plan = Plan {},
+  fallback: Fallback = Fallback { after_missed_calls: 2, action: :turn_back },
+  missed_calls: Size = 0,
+  has_summited: Bool = false,
+}
+
+pub fn Team.new(peak: Mountain) -> Team {
+  altitude = peak.altitude(:base)
+  Team { altitude, body: Body { adjusted_to: altitude } }
+}
+
+pub fn Team.is_on_fallback(self) -> Bool { @missed_calls >= @fallback.after_missed_calls }
+
+// The order's time is up, or it was for the summit and the team has been there.
+pub fn Team.has_turned_around(self, now: Hour) -> Bool {
+  @order is some(order) and (now >= order.turn_around or (order.goal is :summit and @has_summited))
+}
+
+fn lower(a: Place, b: Place) -> Place {
+  if Int(a) <= Int(b) { a } else { b }
+}
+
+fn is_time_to_set_out(now: Hour) -> Bool { 4 <= now % 24 < 14 }
+fn is_dark(now: Hour) -> Bool { not (4 <= now % 24 < 19) }
+fn is_mealtime(now: Hour) -> Bool { now % 24 is 4 | 20 }
+
+// Where the team is making for. Its order names a place, and everything else can only lower that.
+pub fn Team.heading(self, peak: Mountain, sky: Sky, now: Hour) -> Place {
+  order = @order else return :base
+  if @body.is_spent { return :base }
+
+  shelter = peak.camp_below(@altitude)
+  way_back = lower(shelter, order.return_to)
+  var place = lower(order.goal, @plan.ceiling)
+  if @has_turned_around(now) { place = lower(place, way_back) }
+  if @is_on_fallback() {
+    place = match @fallback.action {
+      :carry_on => place
+      :wait_in_camp => lower(place, shelter)
+      :turn_back => lower(place, way_back)
+      :return_to_base => :base
+    }
+  }
+
+  is_in_camp = peak.camp_at(@altitude) is not none
+  if sky is :storm or (is_in_camp and not is_time_to_set_out(now)) { place = lower(place, shelter) }
+  place
+}
+
+// Moves for an hour toward the team's heading. On the way up, it ends the hour at any camp that it
+// comes to.
+fn Team.move(edit self, peak: Mountain, sky: Sky, now: Hour, load_kg: Int) -> Activity {
+  target = peak.altitude(@heading(peak, sky, now))
+  shelter = peak.camp_below(@altitude)
+  if target == @altitude { return :resting(shelter) }
+  if target < @altitude {
+    @altitude = max(@altitude - @body.descent_rate(sky), target)
+    return :descending
+  }
+
+  gain = @body.climb_rate(@altitude, peak.terrain_above(shelter), sky, @plan.pace, load_kg)
+  @altitude = min(@altitude + gain, peak.altitude(mountain.place_above(shelter)))
+  if @altitude == peak.altitude(:summit) { @has_summited = true }
+  :climbing(@plan.pace)
+}
+
+// From the agreed time on, the team never gains height, and loses some in every hour that it's
+// above the camp that it has to return to.
+pub spec fn keeps_turn_around(before: Team, after: Team, peak: Mountain, now: Int) -> Bool {
+  if before.order is some(order) and now >= order.turn_around {
+    after.altitude <= before.altitude
+      and (before.altitude <= peak.altitude(order.return_to) or after.altitude < before.altitude)
+  } else {
+    true
+  }
+}
+
+// The team climbs only toward the goal of the order that it holds, and never past it.
+pub spec fn climbs_only_as_ordered(before: Team, after: Team, peak: Mountain) -> Bool {
+  after.order == before.order
+    and (after.altitude <= before.altitude
+      or (before.order is some(order) and after.altitude <= peak.altitude(order.goal)))
+}
+
+// Once it has missed enough calls, the team stops climbing and makes for where its fallback says,
+// unless that says to carry on.
+pub spec fn follows_fallback(before: Team, after: Team, peak: Mountain) -> Bool {
+  has_arrived = match before.fallback.action {
+    :carry_on => return true
+    :wait_in_camp => peak.camp_at(before.altitude) is not none
+    :turn_back => before.altitude <= peak.altitude(before.order?.return_to else :base)
+    :return_to_base => before.altitude <= peak.altitude(:base)
+  }
+
+  before.missed_calls < before.fallback.after_missed_calls
+    or after.altitude < before.altitude
+    or (has_arrived and after.altitude == before.altitude)
+}
+
+// Spends the hour that begins at `now`. `number` is the team's place among the packs in `supplies`.
+pub fn Team.spend_hour(
+  edit self,
+  number: Size,
+  edit supplies: Supplies,
+  peak: Mountain,
+  sky: Sky,
+  now: Hour,
+) {
+  require number < supplies.packs.size, @altitude >= peak.altitude(:base)
+  claim @altitude >= peak.altitude(:base)
+  claim keeps_turn_around(old self, self, peak, now)
+  claim climbs_only_as_ordered(old self, self, peak)
+  claim follows_fallback(old self, self, peak)
+  claim only_within_reach(old supplies, supplies, number, peak.camp_at(@altitude))
+
+  load_kg = supplies.packs[number].kg()
+  activity = @move(peak, sky, now, load_kg)
+  @body.spend_hour(activity, @altitude, sky, is_dark(now), load_kg)
+
+  at = peak.camp_at(@altitude)
+  if activity is :climbing(_) and at is some(camp) and @order?.goal == some(camp) {
+    supplies.unload(number, camp, @plan.drop)
+    @plan.drop = Stock {}
+  }
+
+  if is_mealtime(now + 1) {
+    has_food = supplies.use_for(number, at, :food)
+    has_fuel = supplies.use_for(number, at, :fuel)
+    @body.eat(has_food, has_fuel)
+  }
+}
