@@ -1,0 +1,131 @@
+// A game in progress: everything that's true on the mountain. It stands still at a scheduled call
+// while the players talk and plan, and `advance` runs it on to the next.
+import server/store
+import ./clock { Hour, Schedule }
+import ./mountain { Camp, Mountain, Seed }
+import ./radio { Link, ListenHours, Radio }
+import ./supplies { Stock, Supplies }
+import ./team { Fallback, Plan, Team }
+import ./weather { Weather }
+
+pub const max_teams = 6
+
+pub type TeamNumber = Int where 0 <= it < max_teams
+
+// A player's end of the radio.
+pub type Station = base | team(TeamNumber)
+
+pub data Setup { seed: Seed, schedule: Schedule }
+
+pub data Rope { name: Text, team: Team, radio: Radio, link: Link }
+
+pub type Game {
+  pub readonly schedule: Schedule,
+  pub readonly peak: Mountain,
+  pub readonly weather: Weather,
+  pub readonly now: Hour,
+  pub readonly supplies: Supplies,
+  pub readonly base_radio: Radio,
+  pub readonly ropes: List<Rope>,
+}
+
+pub Game is store.Row
+
+pub type Refusal = not_in_camp | out_of_contact | not_a_call
+
+pub fn Game.new(setup: Setup, brought: Stock, team_names: [Text]) -> Game {
+  require team_names.size <= max_teams
+
+  peak = mountain.generate(setup.seed)
+  radio = Radio { hours: setup.schedule.calls }
+  var game = Game {
+    schedule: setup.schedule,
+    peak,
+    weather: weather.generate(setup.seed),
+    now: setup.schedule.first_call(),
+    supplies: Supplies(brought, team_names.size),
+    base_radio: radio,
+    ropes: team_names.map(name => Rope { name, team: Team(peak), radio, link: Link() }),
+  }
+
+  game.open_call()
+  game
+}
+
+pub fn Game.camp_of(self, number: TeamNumber) -> Camp? {
+  @peak.camp_at(@ropes[number].team.altitude)
+}
+
+pub fn Game.is_at_base(self, number: TeamNumber) -> Bool { @camp_of(number) is some(:base) }
+
+pub fn Game.is_everyone_at_base(self) -> Bool {
+  @ropes.all(rope => rope.team.altitude == @peak.altitude(:base))
+}
+
+// Runs the clock on to the next call, and opens it.
+pub fn Game.advance(edit self) {
+  next_call = @schedule.call_after(@now) else panic("there's another call")
+  while @now < next_call { @pass_hour() }
+  @open_call()
+}
+
+fn Game.pass_hour(edit self) {
+  sky = @weather.at(@now)
+  for number, edit rope in @ropes {
+    rope.link.set_open(false)
+    rope.team.spend_hour(number, edit @supplies, @peak, sky, @now)
+  }
+
+  @now += 1
+}
+
+// Each end that's listening spends a battery, whether or not it hears anything. A team at base camp
+// needs none, since it can walk over.
+fn Game.open_call(edit self) {
+  @base_radio.is_on = @base_radio.listens_at(@now)
+    and not @is_everyone_at_base()
+    and @supplies.use_from_cache(:base, :battery)
+
+  for number in 0..@ropes.size {
+    @ropes[number].radio.is_on = @ropes[number].radio.listens_at(@now)
+      and not @is_at_base(number)
+      and @supplies.use_for(number, @camp_of(number), :battery)
+
+    is_open = @can_talk(number)
+    edit rope = @ropes[number]
+    rope.link.set_open(is_open)
+    rope.team.missed_calls = if is_open { 0 } else { rope.team.missed_calls + 1 }
+  }
+}
+
+fn Game.can_talk(self, number: TeamNumber) -> Bool {
+  rope = @ropes[number]
+  if not (@base_radio.listens_at(@now) and rope.radio.listens_at(@now)) { return false }
+  if @is_at_base(number) { return true }
+  @base_radio.is_on
+    and rope.radio.is_on
+    and not @peak.is_in_shadow(rope.team.altitude)
+    and @weather.carries_signal(@now, u8(number))
+}
+
+// This takes effect at the next call.
+pub fn Game.listen_at(edit self, station: Station, hours: ListenHours) {
+  if not hours.all(hour => @schedule.calls.has(hour)) { fail Refusal.not_a_call }
+  match station {
+    :base => @base_radio.hours = hours
+    :team(number) => @ropes[number].radio.hours = hours
+  }
+}
+
+pub fn Game.set_plan(edit self, number: TeamNumber, plan: Plan) { @ropes[number].team.plan = plan }
+
+// A fallback is settled while base camp can hear it, so it can't be changed once it's needed.
+pub fn Game.set_fallback(edit self, number: TeamNumber, fallback: Fallback) {
+  if not @ropes[number].link.is_open { fail Refusal.out_of_contact }
+  @ropes[number].team.fallback = fallback
+}
+
+pub fn Game.repack(edit self, number: TeamNumber, wanted: Stock) {
+  camp = @camp_of(number) else fail Refusal.not_in_camp
+  @supplies.repack(number, camp, wanted)
+}
