@@ -2,22 +2,17 @@
 // while the players talk and plan, and `advance` runs it on to the next.
 import server/store
 import ./clock { Hour, Schedule }
+import ./logbook { Log }
 import ./mountain { Camp, Mountain, Seed }
-import ./radio { Link, ListenHours, Radio }
+import ./radio { Link, ListenHours, Message, Radio, Station, TeamNumber, Words, max_teams }
+import ./rope { Rope }
 import ./supplies { Stock, Supplies }
-import ./team { Fallback, Plan, Team }
+import ./team { Fallback, Order, Plan, Team }
 import ./weather { Weather }
 
-pub const max_teams = 6
-
-pub type TeamNumber = Int where 0 <= it < max_teams
-
-// A player's end of the radio.
-pub type Station = base | team(TeamNumber)
+const max_waiting_messages = 50
 
 pub data Setup { seed: Seed, schedule: Schedule }
-
-pub data Rope { name: Text, team: Team, radio: Radio, link: Link }
 
 pub type Game {
   pub readonly schedule: Schedule,
@@ -31,9 +26,15 @@ pub type Game {
 
 pub Game is store.Row
 
-pub type Refusal = not_in_camp | out_of_contact | not_a_call
+pub type Refusal =
+  | not_in_camp
+  | out_of_contact
+  | not_a_call
+  | bad_turn_around
+  | return_above_goal
+  | too_many_waiting
 
-pub fn Game.new(setup: Setup, brought: Stock, team_names: [Text]) -> Game {
+pub fn Game.new(setup: Setup, brought: Stock, team_names: [Text], edit log: Log) -> Game {
   require team_names.size <= max_teams
 
   peak = mountain.generate(setup.seed)
@@ -48,7 +49,7 @@ pub fn Game.new(setup: Setup, brought: Stock, team_names: [Text]) -> Game {
     ropes: team_names.map(name => Rope { name, team: Team(peak), radio, link: Link() }),
   }
 
-  game.open_call()
+  game.open_call(edit log)
   game
 }
 
@@ -63,17 +64,19 @@ pub fn Game.is_everyone_at_base(self) -> Bool {
 }
 
 // Runs the clock on to the next call, and opens it.
-pub fn Game.advance(edit self) {
+pub fn Game.advance(edit self, edit log: Log) {
   next_call = @schedule.call_after(@now) else panic("there's another call")
-  while @now < next_call { @pass_hour() }
-  @open_call()
+  while @now < next_call { @pass_hour(edit log) }
+  @open_call(edit log)
 }
 
-fn Game.pass_hour(edit self) {
+fn Game.pass_hour(edit self, edit log: Log) {
   sky = @weather.at(@now)
   for number, edit rope in @ropes {
     rope.link.set_open(false)
+    before = rope.team
     rope.team.spend_hour(number, edit @supplies, @peak, sky, @now)
+    log.add_hour(:team(number), @now, @peak, before, rope.team)
   }
 
   @now += 1
@@ -81,7 +84,7 @@ fn Game.pass_hour(edit self) {
 
 // Each end that's listening spends a battery, whether or not it hears anything. A team at base camp
 // needs none, since it can walk over.
-fn Game.open_call(edit self) {
+fn Game.open_call(edit self, edit log: Log) {
   @base_radio.is_on = @base_radio.listens_at(@now)
     and not @is_everyone_at_base()
     and @supplies.use_from_cache(:base, :battery)
@@ -94,7 +97,13 @@ fn Game.open_call(edit self) {
     is_open = @can_talk(number)
     edit rope = @ropes[number]
     rope.link.set_open(is_open)
-    rope.team.missed_calls = if is_open { 0 } else { rope.team.missed_calls + 1 }
+    if is_open {
+      rope.team.missed_calls = 0
+      rope.deliver(@now, edit log)
+    } else {
+      rope.miss_call(number, @now, edit log)
+      log.add(:base, @now, :heard_nothing(:team(number)))
+    }
   }
 }
 
@@ -106,6 +115,33 @@ fn Game.can_talk(self, number: TeamNumber) -> Bool {
     and rope.radio.is_on
     and not @peak.is_in_shadow(rope.team.altitude)
     and @weather.carries_signal(@now, u8(number))
+}
+
+// Base camp writes to a team, with or without a new order.
+pub fn Game.send_to_team(edit self, number: TeamNumber, text: Words, order: Order?, edit log: Log) {
+  if order is some(new) {
+    if not (@now < new.turn_around <= @schedule.last_call()) { fail Refusal.bad_turn_around }
+    if Int(new.return_to) > Int(new.goal) { fail Refusal.return_above_goal }
+  }
+
+  @send(number, Message { from: :base, to: :team(number), sent_at: @now, text, order }, edit log)
+}
+
+pub fn Game.send_to_base(edit self, number: TeamNumber, text: Words, edit log: Log) {
+  @send(number, Message { from: :team(number), to: :base, sent_at: @now, text }, edit log)
+}
+
+fn Game.send(edit self, number: TeamNumber, message: Message, edit log: Log) {
+  edit rope = @ropes[number]
+
+  // Each end has its own limit, or it would learn how many messages were waiting for it.
+  if rope.link.waiting_from(message.from).size >= max_waiting_messages {
+    fail Refusal.too_many_waiting
+  }
+
+  log.add(message.from, @now, :sent(message))
+  rope.link.post(message)
+  rope.deliver(@now, edit log)
 }
 
 // This takes effect at the next call.

@@ -1,9 +1,11 @@
+import ./logbook { Event }
 import ./weather { Sky }
 
 // Red and Blue, at the first of three daily calls, on a known mountain where the sky never changes.
 fn new_game(sky: Sky = :clear) -> Game {
   setup = Setup { seed: 1, schedule: Schedule { days: 10, calls: [6, 12, 18] } }
-  var game = Game(setup, Stock { food: 50, fuel: 50, batteries: 20 }, ["Red", "Blue"])
+  var log = Log {}
+  var game = Game(setup, Stock { food: 50, fuel: 50, batteries: 20 }, ["Red", "Blue"], edit log)
   game.weather.spells = game.weather.spells.map(_ => sky)
   game.peak = Mountain {
     name: "Test Ri",
@@ -22,7 +24,33 @@ fn Game.put_red_at(edit self, camp: Camp, batteries: supplies.Count) {
   edit red = @ropes[0].team
   red.altitude = @peak.altitude(camp)
   red.body.adjusted_to = red.altitude
-  red.order = team.Order { goal: camp, turn_around: 200, return_to: :base }
+  red.order = Order { goal: camp, turn_around: 200, return_to: :base }
+}
+
+fn Game.next_call(edit self) -> Log {
+  var log = Log {}
+  @advance(edit log)
+  log
+}
+
+fn Game.order_red(edit self, goal: mountain.Place, turn_around: Hour, return_to: Camp = :base) {
+  var log = Log {}
+  @send_to_team(0, "", Order { goal, turn_around, return_to }, edit log)
+}
+
+fn events_of(log: Log, station: Station) -> List<Event> {
+  log.entries.filter_map(((owner, entry)) => if owner == station {
+    some(entry.event)
+  } else {
+    none
+  })
+}
+
+fn texts_received(log: Log, station: Station) -> List<Text> {
+  events_of(log, station).filter_map(event => {
+    :received(message) = event else return none
+    some(Text(message.text))
+  })
 }
 
 fn Game.open_links(self) -> List<Bool> { @ropes.map(rope => rope.link.is_open) }
@@ -30,7 +58,7 @@ fn Game.open_links(self) -> List<Bool> { @ropes.map(rope => rope.link.is_open) }
 test "the clock stops at each call, and teams at base camp talk for free in any weather" {
   var game = new_game(:storm)
   for hour in [12, 18, 30] {
-    game.advance()
+    _ = game.next_call()
     expect game.now == hour and game.open_links() == [true, true]
   }
 
@@ -40,9 +68,9 @@ test "the clock stops at each call, and teams at base camp talk for free in any 
 test "a radio call costs each end a battery" {
   var game = new_game()
   game.put_red_at(:camp_1, batteries: 1)
-  game.advance()
+  _ = game.next_call()
   expect game.open_links() == [true, true] and game.supplies.used.batteries == 2
-  game.advance()
+  _ = game.next_call()
   expect game.open_links() == [false, true] and game.supplies.used.batteries == 3
 }
 
@@ -50,9 +78,9 @@ test "a call is missed if either end isn't listening" {
   var game = new_game()
   game.put_red_at(:camp_1, batteries: 5)
   game.listen_at(each(Station.base, Station.team(0)), [18])
-  game.advance()
+  _ = game.next_call()
   expect not game.ropes[0].link.is_open and game.ropes[0].team.missed_calls == 1
-  game.advance()
+  _ = game.next_call()
   expect game.ropes[0].link.is_open and game.ropes[0].team.missed_calls == 0
 }
 
@@ -60,7 +88,7 @@ test "a call is missed in a storm or in the radio shadow" {
   (sky, camp) = each((Sky.storm, mountain.Place.camp_1), (Sky.clear, mountain.Place.camp_3))
   var game = new_game(sky)
   game.put_red_at(camp, batteries: 5)
-  game.advance()
+  _ = game.next_call()
   expect game.open_links() == [false, true]
 }
 
@@ -68,7 +96,7 @@ test "a call is missed if base camp has no batteries left" {
   var game = new_game()
   game.repack(1, Stock { batteries: 15 })
   game.put_red_at(:camp_1, batteries: 5)
-  game.advance()
+  _ = game.next_call()
   expect game.open_links() == [false, true]
 }
 
@@ -76,15 +104,15 @@ test "a team that hears nothing follows its fallback, which it can no longer cha
   var game = new_game()
   game.set_fallback(0, Fallback { after_missed_calls: 2, action: :return_to_base })
   game.put_red_at(:camp_1, batteries: 0)
-  game.advance()
+  _ = game.next_call()
   expect game.set_fallback(0, Fallback {
     after_missed_calls: 9,
     action: :carry_on,
   }) fails :out_of_contact
 
-  game.advance()
+  _ = game.next_call()
   expect game.camp_of(0) is some(:camp_1)
-  game.advance()
+  _ = game.next_call()
   expect game.is_at_base(0)
 }
 
@@ -97,4 +125,69 @@ test "supplies can't be reached from between camps" {
 test "a radio can only be set to scheduled calls" {
   var game = new_game()
   expect game.listen_at(:base, [6, 7]) fails :not_a_call
+}
+
+test "an order given during an open call is in force at once, for that team alone" {
+  var game = new_game()
+  game.order_red(:camp_1, 14)
+  log = game.next_call()
+  expect game.camp_of(0) is some(:camp_1) and game.is_at_base(1)
+  expect events_of(log, :team(0)) == [:reached(:camp_1), :heard_nothing(:base)]
+  expect events_of(log, :team(1)) == []
+}
+
+test "messages wait in both directions until a call gets through, and arrive once, in order" {
+  var game = new_game(), log = Log {}
+  game.put_red_at(:camp_1, batteries: 5)
+  game.listen_at(:team(0), [6])
+  game.advance(edit log)
+  game.send_to_team(0, "one", none, edit log)
+  game.send_to_base(0, "two", edit log)
+  game.advance(edit log)
+  game.send_to_team(0, "three", none, edit log)
+  expect texts_received(log, :team(0)) == [] and texts_received(log, :base) == []
+
+  for _ in 0..4 { game.advance(edit log) }
+  expect texts_received(log, :team(0)) == ["one", "three"]
+  expect texts_received(log, :base) == ["two"] and texts_received(log, :team(1)) == []
+}
+
+test "a team turns around at its time, unless the order to stay has reached it" {
+  is_listening = each(true, false)
+  var game = new_game()
+  game.repack(0, Stock { batteries: 3 })
+  game.order_red(:camp_1, 19)
+  game.set_fallback(0, Fallback { after_missed_calls: 9, action: :carry_on })
+  game.listen_at(:team(0), if is_listening { [18] } else { [] })
+  _ = game.next_call()
+  game.order_red(:camp_1, 60)
+  _ = game.next_call()
+  log = game.next_call()
+  expect game.camp_of(0) == if is_listening { some(:camp_1) } else { some(:base) }
+  expect events_of(log, :team(0)).has(:turned_around) == not is_listening
+}
+
+test "an order that arrives after its own turn-around time doesn't send a team up" {
+  var game = new_game()
+  game.listen_at(:team(0), [6])
+  _ = game.next_call()
+  game.order_red(:camp_2, 20, return_to: :camp_1)
+  for _ in 0..3 { _ = game.next_call() }
+  expect game.ropes[0].team.order?.turn_around == 20 and game.is_at_base(0)
+}
+
+test "an order needs a turn-around time that's still to come, and a way down" {
+  var game = new_game()
+  expect game.order_red(:camp_1, each(6, 24 * 9 + 19)) fails :bad_turn_around
+  expect game.order_red(:camp_1, 7, return_to: :camp_2) fails :return_above_goal
+  expect game == new_game()
+}
+
+test "each end may have 50 messages waiting" {
+  var game = new_game(), log = Log {}
+  game.listen_at(:base, [])
+  game.advance(edit log)
+  for _ in 0..50 { game.send_to_team(0, "hello", none, edit log) }
+  expect game.send_to_team(0, "hello", none, edit log) fails :too_many_waiting
+  game.send_to_base(0, "hello", edit log)
 }

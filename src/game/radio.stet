@@ -1,6 +1,14 @@
 // Radios, and the link between base camp and one team.
 import server/store
 import ./clock { Hour, HourOfDay }
+import ./team { Order }
+
+pub const max_teams = 6
+
+pub type TeamNumber = Int where 0 <= it < max_teams
+
+// A player's end of the radio.
+pub type Station = base | team(TeamNumber)
 
 pub type ListenHours = List<HourOfDay> where it.size <= 4, "must have at most 4 hours"
 
@@ -11,9 +19,28 @@ pub data Radio {
 
 pub fn Radio.listens_at(self, now: Hour) -> Bool { @hours.has(now % 24) }
 
-pub type Link { pub readonly is_open: Bool = false }
+pub type Words = Text where it.size <= 500, "must have at most 500 bytes"
+
+pub data Message { from: Station, to: Station, sent_at: Hour, text: Words, order: Order? = none }
+
+// Messages in both directions wait here, in the order that they were sent, until the link is open.
+pub type Link { pub readonly is_open: Bool = false, pub readonly waiting: List<Message> = [] }
 pub Link is store.Row
 
 pub fn Link.new() -> Link { Link {} }
 
 pub fn Link.set_open(edit self, is_open: Bool) { @is_open = is_open }
+
+pub fn Link.waiting_from(self, sender: Station) -> List<Message> {
+  @waiting.filter(message => message.from == sender)
+}
+
+pub fn Link.post(edit self, take message: Message) { @waiting.push(message) }
+
+// Returns the messages that get through now.
+pub fn Link.deliver(edit self) -> List<Message> {
+  claim @is_open == old @is_open and result + @waiting == old @waiting
+  claim if @is_open { @waiting.is_empty() } else { result.is_empty() }
+
+  if @is_open { replace(edit @waiting, []) } else { [] }
+}

@@ -1,0 +1,50 @@
+// Each player's logbook, which has only what that player did, saw or heard.
+import ./clock { Hour }
+import ./mountain { Mountain, Place }
+import ./radio { Message, Station, Words }
+import ./team { Team }
+
+pub type Event =
+  | sent(Message)
+  | received(Message)
+  | note(Words)
+  | heard_nothing(Station)
+  | reached(Place)
+  | turned_around
+  | began_fallback
+  | went_hungry
+  | exhausted
+
+pub data Entry { at: Hour, event: Event }
+
+// What a step of the game adds to the logbooks. A Game doesn't keep these, since they only grow.
+pub data Log { entries: List<(Station, Entry)> = [] }
+
+pub fn Log.add(edit self, owner: Station, at: Hour, take event: Event) {
+  @entries.push((owner, Entry { at, event }))
+}
+
+// Records what a team's leader would note of the hour that began at `hour`.
+pub fn Log.add_hour(
+  edit self,
+  owner: Station,
+  hour: Hour,
+  peak: Mountain,
+  before: Team,
+  after: Team,
+) {
+  if after.altitude != before.altitude {
+    for place in Place.all {
+      if peak.altitude(place) == after.altitude { @add(owner, hour + 1, :reached(place)) }
+    }
+  }
+
+  if after.order is some(order)
+      and order.turn_around == hour + 1
+      and after.altitude > peak.altitude(order.return_to) {
+    @add(owner, hour + 1, :turned_around)
+  }
+
+  if after.body.is_hungry and not before.body.is_hungry { @add(owner, hour + 1, :went_hungry) }
+  if after.body.is_spent and not before.body.is_spent { @add(owner, hour + 1, :exhausted) }
+}
