@@ -2,8 +2,9 @@
 // while the players talk and plan, and `advance` runs it on to the next.
 import server/store
 import ./clock { Hour, Schedule }
+import ./knowledge { CacheSighting, Knowledge, TeamSighting }
 import ./logbook { Log }
-import ./mountain { Camp, Mountain, Seed }
+import ./mountain { Altitude, Camp, Mountain, Seed }
 import ./radio { Link, ListenHours, Message, Radio, Station, TeamNumber, Words, max_teams }
 import ./rope { Rope }
 import ./supplies { Stock, Supplies }
@@ -21,6 +22,7 @@ pub type Game {
   pub readonly now: Hour,
   pub readonly supplies: Supplies,
   pub readonly base_radio: Radio,
+  pub readonly base_knowledge: Knowledge,
   pub readonly ropes: List<Rope>,
 }
 
@@ -37,16 +39,24 @@ pub type Refusal =
 pub fn Game.new(setup: Setup, brought: Stock, team_names: [Text], edit log: Log) -> Game {
   require team_names.size <= max_teams
 
-  peak = mountain.generate(setup.seed)
+  (peak, now) = (mountain.generate(setup.seed), setup.schedule.first_call())
+  stores = Supplies(brought, team_names.size)
   radio = Radio { hours: setup.schedule.calls }
+  knowledge = Knowledge {
+    teams: stores.packs.map(pack => TeamSighting { at: now, team: Team(peak), pack }),
+    caches: stores.caches.map(stock => CacheSighting { at: now, stock }),
+    forecast: [],
+  }
+
   var game = Game {
     schedule: setup.schedule,
     peak,
     weather: weather.generate(setup.seed),
-    now: setup.schedule.first_call(),
-    supplies: Supplies(brought, team_names.size),
+    now,
+    supplies: stores,
     base_radio: radio,
-    ropes: team_names.map(name => Rope { name, team: Team(peak), radio, link: Link() }),
+    base_knowledge: knowledge,
+    ropes: team_names.map(name => Rope { name, team: Team(peak), radio, link: Link(), knowledge }),
   }
 
   game.open_call(edit log)
@@ -80,6 +90,7 @@ fn Game.pass_hour(edit self, edit log: Log) {
   }
 
   @now += 1
+  @share_news()
 }
 
 // Each end that's listening spends a battery, whether or not it hears anything. A team at base camp
@@ -105,6 +116,9 @@ fn Game.open_call(edit self, edit log: Log) {
       log.add(:base, @now, :heard_nothing(:team(number)))
     }
   }
+
+  @base_knowledge.forecast = @weather.forecast(@now)
+  @share_news()
 }
 
 fn Game.can_talk(self, number: TeamNumber) -> Bool {
@@ -142,6 +156,7 @@ fn Game.send(edit self, number: TeamNumber, message: Message, edit log: Log) {
   log.add(message.from, @now, :sent(message))
   rope.link.post(message)
   rope.deliver(@now, edit log)
+  @share_news()
 }
 
 // This takes effect at the next call.
@@ -153,15 +168,68 @@ pub fn Game.listen_at(edit self, station: Station, hours: ListenHours) {
   }
 }
 
-pub fn Game.set_plan(edit self, number: TeamNumber, plan: Plan) { @ropes[number].team.plan = plan }
+pub fn Game.set_plan(edit self, number: TeamNumber, plan: Plan) {
+  @ropes[number].team.plan = plan
+  @share_news()
+}
 
 // A fallback is settled while base camp can hear it, so it can't be changed once it's needed.
 pub fn Game.set_fallback(edit self, number: TeamNumber, fallback: Fallback) {
   if not @ropes[number].link.is_open { fail Refusal.out_of_contact }
   @ropes[number].team.fallback = fallback
+  @share_news()
 }
 
 pub fn Game.repack(edit self, number: TeamNumber, wanted: Stock) {
   camp = @camp_of(number) else fail Refusal.not_in_camp
   @supplies.repack(number, camp, wanted)
+  @share_news()
+}
+
+pub fn Game.knowledge_of(self, station: Station) -> read Knowledge {
+  match station {
+    :base => @base_knowledge
+    :team(number) => @ropes[number].knowledge
+  }
+}
+
+// Every player looks around them. Then each team whose link is open tells base camp all that it
+// knows, and hears all that base camp knows.
+fn Game.share_news(edit self) {
+  var pooled = @seen_from(@peak.altitude(:base), @base_knowledge)
+  for number in 0..@ropes.size {
+    altitude = @ropes[number].team.altitude
+    @ropes[number].knowledge = @seen_from(altitude, copy @ropes[number].knowledge)
+    if @ropes[number].link.is_open {
+      pooled.learn_from(@ropes[number].knowledge)
+
+      // What a team sees may have changed within the hour, and so not count as newer.
+      pooled = @seen_from(altitude, pooled)
+    }
+  }
+
+  for edit rope in @ropes {
+    if rope.link.is_open { rope.knowledge = pooled }
+  }
+
+  @base_knowledge = pooled
+}
+
+// Returns `knowledge`, brought up to date about the teams and the cache at one spot.
+fn Game.seen_from(self, altitude: Altitude, take knowledge: Knowledge) -> Knowledge {
+  for number, rope in @ropes {
+    if rope.team.altitude == altitude {
+      knowledge.teams[number] = TeamSighting {
+        at: @now,
+        team: rope.team,
+        pack: @supplies.packs[number],
+      }
+    }
+  }
+
+  if @peak.camp_at(altitude) is some(camp) {
+    knowledge.caches[Int(camp)] = CacheSighting { at: @now, stock: @supplies.cache(camp) }
+  }
+
+  knowledge
 }

@@ -191,3 +191,42 @@ test "each end may have 50 messages waiting" {
   expect game.send_to_team(0, "hello", none, edit log) fails :too_many_waiting
   game.send_to_base(0, "hello", edit log)
 }
+
+test "base camp's picture of a silent team goes stale, and a call brings it up to date" {
+  var game = new_game()
+  game.repack(0, Stock { food: 5, batteries: 1 })
+  game.set_plan(0, Plan { drop: Stock { food: 3 } })
+  game.listen_at(:team(0), [18])
+  game.order_red(:camp_1, 60)
+  _ = game.next_call()
+  expect game.knowledge_of(:team(0)).cache(:camp_1).stock.food == 3
+  for station in [Station.base, Station.team(1)] {
+    known = game.knowledge_of(station)
+    expect known.teams[0].at == 6 and known.teams[0].team.altitude == 5_000
+    expect known.cache(:camp_1).stock.food == 0
+  }
+
+  _ = game.next_call()
+  for station in [Station.base, Station.team(1)] {
+    known = game.knowledge_of(station)
+    expect known.teams[0].at == 18 and known.teams[0].team.altitude == 5_600
+    expect known.cache(:camp_1).stock.food == 3
+  }
+}
+
+test "what a team does during an open call is known at once, and otherwise isn't" {
+  is_open = each(true, false)
+  var game = new_game()
+  game.put_red_at(:camp_1, batteries: if is_open { 1 } else { 0 })
+  _ = game.next_call()
+  game.repack(0, Stock {})
+  expect game.knowledge_of(:team(1)).cache(:camp_1).stock.food == if is_open { 4 } else { 0 }
+}
+
+test "a team has only the forecast that it last heard" {
+  var game = new_game()
+  game.put_red_at(:camp_1, batteries: 0)
+  _ = game.next_call()
+  expect game.knowledge_of(:base).forecast[0].from == 12
+  expect game.knowledge_of(:team(0)).forecast[0].from == 6
+}

@@ -1,10 +1,11 @@
 // A team together with its end of the radio. This is the only place where a team gets an order.
 import ./clock { Hour }
+import ./knowledge { Knowledge }
 import ./logbook { Log }
 import ./radio { Link, Radio, TeamNumber }
 import ./team { Team }
 
-pub data Rope { name: Text, team: Team, radio: Radio, link: Link }
+pub data Rope { name: Text, team: Team, radio: Radio, link: Link, knowledge: Knowledge }
 
 // Hands over whatever is waiting, if the link is open. The last order that's sent is the one that
 // stands.

@@ -1,0 +1,29 @@
+// What one player has seen or been told. It can be out of date, but it was true at the time, apart
+// from the forecast.
+import ./clock { Hour }
+import ./mountain { Camp }
+import ./supplies { Stock }
+import ./team { Team }
+import ./weather { Outlook }
+
+pub data TeamSighting { at: Hour, team: Team, pack: Stock }
+pub data CacheSighting { at: Hour, stock: Stock }
+
+pub data Knowledge {
+  teams: List<TeamSighting>,
+  caches: List<CacheSighting>,  // at each Camp
+  forecast: List<Outlook>,
+}
+
+pub fn Knowledge.cache(self, camp: Camp) -> CacheSighting { @caches[Int(camp)] }
+
+// Takes whichever of another player's sightings are newer.
+pub fn Knowledge.learn_from(edit self, other: Knowledge) {
+  for number, edit sighting in @teams {
+    if other.teams[number].at > sighting.at { sighting = other.teams[number] }
+  }
+
+  for number, edit sighting in @caches {
+    if other.caches[number].at > sighting.at { sighting = other.caches[number] }
+  }
+}
