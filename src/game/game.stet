@@ -2,7 +2,7 @@
 // while the players talk and plan, and `advance` runs it on to the next.
 import server/store
 import ./clock { Hour, Schedule }
-import ./knowledge { CacheSighting, Knowledge, TeamSighting }
+import ./knowledge { CacheSighting, Knowledge, Mind, Snapshot, TeamSighting }
 import ./logbook { Log }
 import ./mountain { Altitude, Camp, Mountain, Seed }
 import ./radio { Link, ListenHours, Message, Radio, Station, TeamNumber, Words, max_teams }
@@ -10,6 +10,8 @@ import ./rope { Rope }
 import ./supplies { Stock, Supplies }
 import ./team { Fallback, Order, Plan, Team }
 import ./weather { Weather }
+
+pub const base_name = "Base camp"
 
 const max_waiting_messages = 50
 
@@ -24,6 +26,7 @@ pub type Game {
   pub readonly base_radio: Radio,
   pub readonly base_knowledge: Knowledge,
   pub readonly ropes: List<Rope>,
+  is_called_off: Bool = false,
 }
 
 pub Game is store.Row
@@ -73,9 +76,60 @@ pub fn Game.is_everyone_at_base(self) -> Bool {
   @ropes.all(rope => rope.team.altitude == @peak.altitude(:base))
 }
 
-// Runs the clock on to the next call, and opens it.
+// The game ends when time is up, or when every team is home and there's nothing left to try for.
+pub fn Game.is_over(self) -> Bool {
+  is_decided = @has_summited() or @ropes.all(rope => rope.team.body.is_spent)
+  @is_called_off or @now >= @schedule.last_call() or (is_decided and @is_everyone_at_base())
+}
+
+fn Game.has_summited(self) -> Bool { @ropes.any(rope => rope.team.has_summited) }
+
+pub fn Game.call_off(edit self) { @is_called_off = true }
+
+// Everyone wins or loses together. A team that's exhausted, or still up there, is a cost.
+pub type Outcome = success | summit_at_a_cost | safe_retreat | failure
+
+pub fn Game.outcome(self) -> Outcome {
+  is_safe = @is_everyone_at_base() and not @ropes.any(rope => rope.team.body.is_spent)
+  match (@has_summited(), is_safe) {
+    (true, true) => :success
+    (true, false) => :summit_at_a_cost
+    (false, true) => :safe_retreat
+    (false, false) => :failure
+  }
+}
+
+// Every player's station, beginning with base camp.
+pub fn Game.stations(self) -> List<Station> {
+  [Station.base] + List.filled_by(@ropes.size, number => Station.team(number))
+}
+
+pub fn Game.name_of(self, station: Station) -> Text {
+  match station {
+    :base => base_name
+    :team(number) => @ropes[number].name
+  }
+}
+
+pub fn Game.snapshot(self) -> Snapshot {
+  Snapshot {
+    at: @now,
+    teams: List.filled_by(@ropes.size, number => @sighting_of(number)),
+    caches: @supplies.caches,
+    in_contact: @ropes.map(rope => rope.link.is_open),
+    minds: @stations().map(station => Mind {
+      knowledge: @knowledge_of(station),
+      unheard_messages: @ropes.sum(rope => rope.link.waiting.count(it => it.to == station)),
+    }),
+  }
+}
+
+// Closes the present call, runs the clock on to the next, and opens that.
 pub fn Game.advance(edit self, edit log: Log) {
-  next_call = @schedule.call_after(@now) else panic("there's another call")
+  require not @is_over()
+
+  log.snapshots.push(@snapshot())
+  next_call = @schedule.call_after(@now) else panic("a game that isn't over has another call")
   while @now < next_call { @pass_hour(edit log) }
   @open_call(edit log)
 }
@@ -218,13 +272,7 @@ fn Game.share_news(edit self) {
 // Returns `knowledge`, brought up to date about the teams and the cache at one spot.
 fn Game.seen_from(self, altitude: Altitude, take knowledge: Knowledge) -> Knowledge {
   for number, rope in @ropes {
-    if rope.team.altitude == altitude {
-      knowledge.teams[number] = TeamSighting {
-        at: @now,
-        team: rope.team,
-        pack: @supplies.packs[number],
-      }
-    }
+    if rope.team.altitude == altitude { knowledge.teams[number] = @sighting_of(number) }
   }
 
   if @peak.camp_at(altitude) is some(camp) {
@@ -232,4 +280,8 @@ fn Game.seen_from(self, altitude: Altitude, take knowledge: Knowledge) -> Knowle
   }
 
   knowledge
+}
+
+fn Game.sighting_of(self, number: TeamNumber) -> TeamSighting {
+  TeamSighting { at: @now, team: @ropes[number].team, pack: @supplies.packs[number] }
 }

@@ -230,3 +230,30 @@ test "a team has only the forecast that it last heard" {
   expect game.knowledge_of(:base).forecast[0].from == 12
   expect game.knowledge_of(:team(0)).forecast[0].from == 6
 }
+
+test "a game ends at its last call, with a snapshot of each call before it" {
+  var game = new_game(), log = Log {}
+  while not game.is_over() { game.advance(edit log) }
+  expect game.now == 24 * 9 + 18 and log.snapshots.size == 29
+  expect log.snapshots.first()?.at == 6 and log.snapshots.last()?.at == 24 * 9 + 12
+  expect game.outcome() == :safe_retreat
+}
+
+test "a summit counts as a success only once everyone is home and well" {
+  var game = new_game()
+  game.put_red_at(:camp_1, batteries: 0)
+  game.ropes[1].team.has_summited = true
+  expect not game.is_over() and game.outcome() == :summit_at_a_cost
+  game.ropes[0].team.altitude = 5_000
+  expect game.is_over() and game.outcome() == :success
+  game.ropes[0].team.body.is_spent = true
+  expect game.outcome() == :summit_at_a_cost
+}
+
+test "a game ends in failure when every team has come home exhausted" {
+  var game = new_game()
+  game.ropes[0].team.body.is_spent = true
+  expect not game.is_over()
+  game.ropes[1].team.body.is_spent = true
+  expect game.is_over() and game.outcome() == :failure
+}

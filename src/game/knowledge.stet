@@ -27,3 +27,14 @@ pub fn Knowledge.learn_from(edit self, other: Knowledge) {
     if other.caches[number].at > sighting.at { sighting = other.caches[number] }
   }
 }
+
+pub data Mind { knowledge: Knowledge, unheard_messages: Int }
+
+// What was true as a call ended, and what each player made of it.
+pub data Snapshot {
+  at: Hour,
+  teams: List<TeamSighting>,
+  caches: List<Stock>,
+  in_contact: List<Bool>,  // for each team
+  minds: List<Mind>,       // for base camp, and then each team
+}

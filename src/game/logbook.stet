@@ -1,5 +1,6 @@
 // Each player's logbook, which has only what that player did, saw or heard.
 import ./clock { Hour }
+import ./knowledge { Snapshot }
 import ./mountain { Mountain, Place }
 import ./radio { Message, Station, Words }
 import ./team { Team }
@@ -17,8 +18,9 @@ pub type Event =
 
 pub data Entry { at: Hour, event: Event }
 
-// What a step of the game adds to the logbooks. A Game doesn't keep these, since they only grow.
-pub data Log { entries: List<(Station, Entry)> = [] }
+// What a step of the game adds to the logbooks, and to the record for the final report. A Game
+// doesn't keep these, since they only grow.
+pub data Log { entries: List<(Station, Entry)> = [], snapshots: List<Snapshot> = [] }
 
 pub fn Log.add(edit self, owner: Station, at: Hour, take event: Event) {
   @entries.push((owner, Entry { at, event }))
