@@ -86,11 +86,11 @@ pub fn Body.spend_hour(
   @adjusted_to += min(shortfall.ceil_div(24), 16)
 }
 
-// A meal is one food, and one fuel to melt snow with.
+// A meal is one food, and fuel to melt snow with: one, or two above camp 1.
 pub fn Body.eat(edit self, has_food: Bool, has_fuel: Bool) {
   @is_hungry = not (has_food and has_fuel)
-  if not has_food { @tire(110) }
-  if not has_fuel { @tire(110) }
+  if not has_food { @tire(160) }
+  if not has_fuel { @tire(160) }
 }
 
 fn Body.tire(edit self, amount: Int) {

@@ -18,7 +18,7 @@ test "a short meal tires a team, and it can't recover until it has a full one" {
   var body = Body { adjusted_to: 5_000 }
   body.eat(has_food: true, has_fuel: false)
   body = rested(body, 10, :base, 5_000)
-  expect body.fatigue == 110
+  expect body.fatigue == 160
   body.eat(has_food: true, has_fuel: true)
   expect rested(body, 10, :base, 5_000).fatigue == 0
 }

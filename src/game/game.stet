@@ -39,6 +39,14 @@ pub type Refusal =
   | return_above_goal
   | too_many_waiting
 
+// Enough food and fuel for every meal and a little more, but batteries for only some of the calls.
+pub fn usual_supplies(days: clock.Day, teams: Size) -> Stock {
+  require teams <= max_teams
+
+  meals = (2 * days + 4) * teams
+  Stock { food: meals, fuel: 3 * meals / 2, batteries: 3 * days * (teams + 1) / 2 }
+}
+
 pub fn Game.new(setup: Setup, brought: Stock, team_names: [Text], edit log: Log) -> Game {
   require team_names.size <= max_teams
 

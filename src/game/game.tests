@@ -1,5 +1,6 @@
 import ./logbook { Event }
 import ./weather { Sky }
+import ./body
 
 // Red and Blue, at the first of three daily calls, on a known mountain where the sky never changes.
 fn new_game(sky: Sky = :clear) -> Game {
@@ -256,4 +257,18 @@ test "a game ends in failure when every team has come home exhausted" {
   expect not game.is_over()
   game.ropes[1].team.body.is_spent = true
   expect game.is_over() and game.outcome() == :failure
+}
+
+test "a team that hasn't adjusted can't reach the summit, even with every camp stocked" {
+  var game = new_game()
+  for camp in mountain.camps {
+    game.supplies.repack(0, :base, Stock { food: 4, fuel: 8 })
+    game.supplies.repack(0, camp, Stock {})
+  }
+
+  game.set_fallback(0, Fallback { after_missed_calls: 1, action: :carry_on })
+  game.order_red(:summit, 200)
+  for _ in 0..9 { _ = game.next_call() }
+  expect game.ropes[0].team
+    is Team { has_summited: false, body: body.Body { is_spent: true, .. }, .. }
 }

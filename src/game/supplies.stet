@@ -10,7 +10,7 @@ pub type Item = food | fuel | battery
 
 pub data Stock is Json { food: Count = 0, fuel: Count = 0, batteries: Count = 0 }
 
-pub const max_load_kg = 30
+pub const max_load_kg = 24
 
 pub fn Stock.kg(self) -> Int { 2 * @food + 2 * @fuel + @batteries }
 

@@ -151,7 +151,9 @@ pub fn Team.spend_hour(
 
   if is_mealtime(now + 1) {
     has_food = supplies.use_for(number, at, :food)
-    has_fuel = supplies.use_for(number, at, :fuel)
+    is_high = @altitude > peak.altitude(:camp_1)
+    has_fuel =
+      supplies.use_for(number, at, :fuel) and (not is_high or supplies.use_for(number, at, :fuel))
     @body.eat(has_food, has_fuel)
   }
 }

@@ -80,3 +80,12 @@ test "a team leaves its drop at its goal, and not at a camp on the way" {
   expect stores.caches.map(it => it.food) == [0, 0, 3, 0]
   expect stores.packs[0].food == 2 and team.plan.drop == Stock {}
 }
+
+test "a meal takes one food, and one fuel, or two above camp 1" {
+  (altitude, camp, fuel) = each((5_600, Place.camp_1, 1), (6_200, Place.camp_2, 2))
+  var team = strong_team(altitude, camp, 99, :base)
+  var stores = Supplies(Stock { food: 5, fuel: 5 }, 1)
+  stores.repack(0, :base, stores.brought)
+  team.spend_hour(0, edit stores, test_peak, :clear, 19)
+  expect stores.used == Stock { food: 1, fuel } and not team.body.is_hungry
+}
