@@ -28,8 +28,35 @@ pub type Game {
   pub readonly ropes: List<Rope>,
   is_called_off: Bool = false,
 }
+  claim @ropes.size == @supplies.packs.size
+  claim every rope in @ropes { rope.team.altitude >= @peak.altitude(:base) }
+  // A link is only ever open at a scheduled call.
+  claim every rope in @ropes { not rope.link.is_open or @schedule.is_call(@now) }
+  claim every method {
+    @ropes.size == (old @ropes).size
+      and @supplies.brought == (old @supplies).brought
+      and every number in 0..@ropes.size {
+        // Unless its link is open, a team keeps its order, and no message leaves the queue.
+        @ropes[number].link.is_open or hears_nothing((old @ropes)[number], @ropes[number])
+      }
+  }
 
 pub Game is store.Row
+
+spec fn hears_nothing(before: Rope, after: Rope) -> Bool {
+  after.team.order == before.team.order
+    and after.link.waiting.size >= before.link.waiting.size
+    and after.link.waiting[..before.link.waiting.size] == before.link.waiting
+}
+
+// A camp's cache has changed only if someone is there. Base camp always has its own player.
+spec fn caches_change_only_by_hand(before: Supplies, after: Game) -> Bool {
+  every camp: Camp {
+    camp is :base
+      or after.supplies.cache(camp) == before.cache(camp)
+      or any rope in after.ropes { rope.team.altitude == after.peak.altitude(camp) }
+  }
+}
 
 pub type Refusal =
   | not_in_camp
@@ -136,6 +163,13 @@ pub fn Game.snapshot(self) -> Snapshot {
 pub fn Game.advance(edit self, edit log: Log) {
   require not @is_over()
 
+  // However many hours pass, a team whose time was already up ends no higher than it began.
+  claim every number in 0..@ropes.size {
+    before = (old @ropes)[number].team
+    not (before.order is some(order) and old @now >= order.turn_around)
+      or @ropes[number].team.altitude <= before.altitude
+  }
+
   log.snapshots.push(@snapshot())
   next_call = @schedule.call_after(@now) else panic("a game that isn't over has another call")
   while @now < next_call { @pass_hour(edit log) }
@@ -143,6 +177,15 @@ pub fn Game.advance(edit self, edit log: Log) {
 }
 
 fn Game.pass_hour(edit self, edit log: Log) {
+  claim @now == old @now + 1 and caches_change_only_by_hand(old @supplies, self)
+  claim every number in 0..@ropes.size {
+    (before, after) = ((old @ropes)[number], @ropes[number])
+    team.keeps_turn_around(before.team, after.team, @peak, old @now)
+      and team.climbs_only_as_ordered(before.team, after.team, @peak)
+      and team.follows_fallback(before.team, after.team, @peak)
+      and not after.link.is_open
+  }
+
   sky = @weather.at(@now)
   for number, edit rope in @ropes {
     rope.link.set_open(false)
@@ -155,32 +198,68 @@ fn Game.pass_hour(edit self, edit log: Log) {
   @share_news()
 }
 
+// What a call does to one team. It gets through only if both ends listen, and then nothing is left
+// waiting. Otherwise it counts as missed.
+spec fn takes_call(before: Rope, after: Rope, base_radio: Radio, now: Int) -> Bool {
+  if after.team.altitude != before.team.altitude { return false }
+  if after.link.is_open {
+    base_radio.hours.has(now % 24)
+      and before.radio.hours.has(now % 24)
+      and after.link.waiting.is_empty()
+      and after.team.missed_calls == 0
+  } else {
+    hears_nothing(before, after) and after.team.missed_calls == before.team.missed_calls + 1
+  }
+}
+
 // Each end that's listening spends a battery, whether or not it hears anything. A team at base camp
 // needs none, since it can walk over.
 fn Game.open_call(edit self, edit log: Log) {
+  require @schedule.is_call(@now)
+  claim caches_change_only_by_hand(old @supplies, self)
+  claim every number in 0..@ropes.size {
+    takes_call((old @ropes)[number], @ropes[number], @base_radio, @now)
+  }
+
   @base_radio.is_on = @base_radio.listens_at(@now)
     and not @is_everyone_at_base()
     and @supplies.use_from_cache(:base, :battery)
 
   for number in 0..@ropes.size {
-    @ropes[number].radio.is_on = @ropes[number].radio.listens_at(@now)
-      and not @is_at_base(number)
-      and @supplies.use_for(number, @camp_of(number), :battery)
-
-    is_open = @can_talk(number)
-    edit rope = @ropes[number]
-    rope.link.set_open(is_open)
-    if is_open {
-      rope.team.missed_calls = 0
-      rope.deliver(@now, edit log)
-    } else {
-      rope.miss_call(number, @now, edit log)
-      log.add(:base, @now, :heard_nothing(:team(number)))
+    invariant every done in 0..number {
+      takes_call((old @ropes)[done], @ropes[done], @base_radio, @now)
     }
+
+    invariant every next in number..@ropes.size { @ropes[next] == (old @ropes)[next] }
+    invariant caches_change_only_by_hand(old @supplies, self)
+
+    @call_team(number, edit log)
   }
 
   @base_knowledge.forecast = @weather.forecast(@now)
   @share_news()
+}
+
+fn Game.call_team(edit self, number: TeamNumber, edit log: Log) {
+  require @schedule.is_call(@now), number < @ropes.size
+  claim takes_call((old @ropes)[number], @ropes[number], @base_radio, @now)
+  claim every other in 0..@ropes.size { other == number or @ropes[other] == (old @ropes)[other] }
+  claim supplies.only_within_reach(old @supplies, @supplies, number, @camp_of(number))
+
+  @ropes[number].radio.is_on = @ropes[number].radio.listens_at(@now)
+    and not @is_at_base(number)
+    and @supplies.use_for(number, @camp_of(number), :battery)
+
+  is_open = @can_talk(number)
+  edit rope = @ropes[number]
+  rope.link.set_open(is_open)
+  if is_open {
+    rope.team.missed_calls = 0
+    rope.deliver(@now, edit log)
+  } else {
+    rope.miss_call(number, @now, edit log)
+    log.add(:base, @now, :heard_nothing(:team(number)))
+  }
 }
 
 fn Game.can_talk(self, number: TeamNumber) -> Bool {
@@ -243,6 +322,8 @@ pub fn Game.set_fallback(edit self, number: TeamNumber, fallback: Fallback) {
 }
 
 pub fn Game.repack(edit self, number: TeamNumber, wanted: Stock) {
+  claim caches_change_only_by_hand(old @supplies, self)
+
   camp = @camp_of(number) else fail Refusal.not_in_camp
   @supplies.repack(number, camp, wanted)
   @share_news()
@@ -258,6 +339,11 @@ pub fn Game.knowledge_of(self, station: Station) -> read Knowledge {
 // Every player looks around them. Then each team whose link is open tells base camp all that it
 // knows, and hears all that base camp knows.
 fn Game.share_news(edit self) {
+  claim identical(self, Game { ..old self, base_knowledge: @base_knowledge, ropes: @ropes })
+  claim every number in 0..@ropes.size {
+    @ropes[number] == Rope { ..(old @ropes)[number], knowledge: @ropes[number].knowledge }
+  }
+
   var pooled = @seen_from(@peak.altitude(:base), @base_knowledge)
   for number in 0..@ropes.size {
     altitude = @ropes[number].team.altitude

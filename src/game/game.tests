@@ -272,3 +272,93 @@ test "a team that hasn't adjusted can't reach the summit, even with every camp s
   expect game.ropes[0].team
     is Team { has_summited: false, body: body.Body { is_spent: true, .. }, .. }
 }
+
+type Few = Int where 0 <= it <= 4
+type Pair = Int where 0 <= it <= 1
+
+type Move =
+  | advance
+  | order(team: Pair, goal: mountain.Place, half_days: Few)
+  | reply(team: Pair)
+  | listen(team: Pair, morning: Bool, evening: Bool)
+  | pack(team: Pair, food: Few, batteries: Few)
+  | plan(team: Pair, ceiling: mountain.Place, drop: Few)
+
+fn Game.make(edit self, move: Move, edit log: Log) {
+  match move {
+    :advance => {}
+    :order(number, goal, half_days) => {
+      order = Order { goal, turn_around: @now + 1 + 12 * half_days, return_to: :base }
+      @send_to_team(number, "{log.entries.size}", order, edit log)
+    }
+    :reply(number) => @send_to_base(number, "{log.entries.size}", edit log)
+    :listen(number, morning, evening) => {
+      hours: List<clock.HourOfDay> = [6, 18]
+      @listen_at(:team(number), hours.filter(hour => if hour == 6 { morning } else { evening }))
+    }
+    :pack(number, food, batteries) => @repack(number, Stock { food, fuel: food, batteries })
+    :plan(number, ceiling, food) => @set_plan(number, Plan { ceiling, drop: Stock { food } })
+  }
+}
+
+// Plays the moves on a generated mountain, with a call after each, and checks the game at each
+// call.
+fn play_out(seed: Seed, moves: [Move], check: fn(Game, Log)) {
+  var log = Log {}
+  setup = Setup { seed, schedule: Schedule { days: 12, calls: [6, 12, 18] } }
+  var game = Game(setup, usual_supplies(12, 2), ["Red", "Blue"], edit log)
+  for move in moves {
+    game.make(move, edit log) catch _ {}  // A refused move changes nothing.
+    if game.is_over() { return }
+    game.advance(edit log)
+    check(game, log)
+  }
+}
+
+test "an order that hasn't arrived makes no difference to anyone" (seed: Seed, moves: List<Move>) {
+  play_out(seed, moves, (game, _) => {
+    if game.ropes[0].link.is_open or game.is_over() { return }
+    var plain = copy game, ordered = copy game
+    ordered.order_red(:summit, ordered.schedule.last_call())
+    for _ in 0..4 {
+      _ = (plain.next_call(), ordered.next_call())
+      expect ordered.supplies == plain.supplies
+      expect ordered.ropes[0].team.altitude == plain.ropes[0].team.altitude
+      if plain.ropes[0].link.is_open or plain.is_over() { return }
+      expect ordered.ropes[0].team == plain.ropes[0].team
+      expect plain.stations().all(it => ordered.knowledge_of(it) == plain.knowledge_of(it))
+    }
+  })
+}
+
+test "each message has arrived once, at a call, or is still waiting" (
+  seed: Seed,
+  moves: List<Move>,
+) {
+  play_out(seed, moves, (game, log) => {
+    for (_, sending) in log.entries {
+      :sent(message) = sending.event else continue
+      arrivals = log.entries.filter(((_, entry)) => entry.event == :received(message))
+      expect arrivals.size + game.ropes.sum(rope => rope.link.waiting.count(it => it == message))
+        == 1
+      expect arrivals.all(((owner, entry)) => owner == message.to and entry.at % 24 is 6 | 12 | 18)
+    }
+  })
+}
+
+test "what a player knows of a call was true at that call" (seed: Seed, moves: List<Move>) {
+  play_out(seed, moves, (game, log) => {
+    for snapshot in log.snapshots + [game.snapshot()] {
+      for mind in snapshot.minds {
+        for number, sighting in mind.knowledge.teams {
+          expect sighting.at <= snapshot.at
+          if sighting.at == snapshot.at { expect sighting == snapshot.teams[number] }
+        }
+
+        for number, sighting in mind.knowledge.caches {
+          if sighting.at == snapshot.at { expect sighting.stock == snapshot.caches[number] }
+        }
+      }
+    }
+  })
+}

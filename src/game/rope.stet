@@ -2,14 +2,27 @@
 import ./clock { Hour }
 import ./knowledge { Knowledge }
 import ./logbook { Log }
-import ./radio { Link, Radio, TeamNumber }
-import ./team { Team }
+import ./radio { Link, Message, Radio, TeamNumber }
+import ./team { Order, Team }
 
 pub data Rope { name: Text, team: Team, radio: Radio, link: Link, knowledge: Knowledge }
+
+spec fn order_after(held: Order?, messages: [Message]) -> Order? {
+  last = messages.last() else return held
+  last.order else order_after(held, messages[..messages.size - 1])
+}
 
 // Hands over whatever is waiting, if the link is open. The last order that's sent is the one that
 // stands.
 pub fn Rope.deliver(edit self, now: Hour, edit log: Log) {
+  claim self == Rope { ..old self, link: @link, team: Team { ..old @team, order: @team.order } }
+  claim @link.is_open == (old @link).is_open
+  claim if @link.is_open {
+    @link.waiting.is_empty() and @team.order == order_after(old @team.order, (old @link).waiting)
+  } else {
+    self == old self and log == old log
+  }
+
   for message in @link.deliver() {
     if message.order is some(order) { @team.order = order }
     log.add(message.to, now, :received(message))
