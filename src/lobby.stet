@@ -1,18 +1,99 @@
 // The routes for planning an expedition and gathering its players.
+import codec
 import json { Json }
 import server/http { Created, Reply, Request, Response, SignedIn }
 import server/verbs { Verbs }
 import ./expedition { Expedition, Name }
-import ./state { database }
+import ./game/clock { CallHours, Day, Schedule }
+import ./game/game { Setup }
+import ./game/mountain { Mountain, Place, Seed, Shadow, Terrain }
+import ./state { Seat, State, database }
 
-pub fn add_routes(edit router: http.Router<Text>) { router.write("POST /expeditions", create) }
+pub fn add_routes(edit router: http.Router<Text>) {
+  router.write("POST /expeditions", create)
+  router.read("GET /expeditions", list)
+  router.read("GET /expeditions/:id", show)
+  router.write("POST /teams", join)
+  router.write("DELETE /expeditions/:id/seat", leave)
+}
 
-data NewExpedition is Json { name: Name }
-data Planned is Json { id: Text, name: Text }
+data RouteStop { place: Place, altitude: Int, terrain_above: Terrain? }
+data RouteMap { name: Text, route: List<RouteStop>, radio_shadow: Shadow }
+
+fn map_of(peak: Mountain) -> RouteMap {
+  route = Place.all.map(place => RouteStop {
+    place,
+    altitude: peak.altitude(place),
+    terrain_above: if place is :summit { none } else { some(peak.terrain_above(place)) },
+  })
+
+  RouteMap { name: peak.name, route, radio_shadow: peak.shadow }
+}
+
+// What all of an expedition's players know from the outset. It leaves out the seed, which would
+// give away the weather.
+data Briefing is Json {
+  id: Text,
+  name: Text,
+  you: Text,
+  invitation: Text?,
+  teams: List<Text>,
+  days: Int,
+  calls: CallHours,
+  mountain: RouteMap,
+}
+
+fn briefing(state: State, seat: Seat) -> Briefing {
+  expedition = state.expedition(seat)
+  Briefing {
+    id: seat.expedition_id,
+    name: expedition.name,
+    you: expedition.players[seat.number].name,
+    invitation: if seat.number == 0 { some(expedition.invitation) } else { none },
+    teams: expedition.players[1..].map(player => Text(player.name)),
+    days: expedition.setup.schedule.days,
+    calls: expedition.setup.schedule.calls,
+    mountain: map_of(mountain.generate(expedition.setup.seed)),
+  }
+}
+
+data NewExpedition is Json { name: Name, days: Day = 24, calls: CallHours = [6, 18], seed: Seed? }
 
 fn create(caller: SignedIn<Text>, request: Request, new: NewExpedition) -> Response {
+  seed = new.seed else Random.below(mountain.max_seed + 1)
+  setup = Setup { seed, schedule: Schedule { days: new.days, calls: new.calls } }
+  invitation = codec.hex(Random.bytes(16))
   database.write(request, caller, (state, tx) => {
-    id = state.add_expedition(edit tx, Expedition(new.name, tx.user_id))
-    Created(Planned { id, name: new.name }).respond()
+    planned = Expedition(new.name, tx.user_id, invitation, setup)
+    seat = state.plan(edit tx, planned)
+    Created(briefing(state, seat)).respond()
+  })
+}
+
+data Briefings is Json { expeditions: List<Briefing> }
+
+fn list(caller: SignedIn<Text>, request: Request) -> Briefings {
+  database.read(request, state => Briefings {
+    expeditions: state.seats(caller.id).map(seat => briefing(state, seat)),
+  })
+}
+
+fn show(caller: SignedIn<Text>, request: Request, id: Str) -> Briefing {
+  database.read(request, state => briefing(state, state.seat(caller.id, id)))
+}
+
+data NewTeam is Json { invitation: Text, name: Name }
+
+fn join(caller: SignedIn<Text>, request: Request, new: NewTeam) -> Response {
+  database.write(request, caller, (state, tx) => {
+    seat = state.join(tx, new.invitation, new.name)
+    Created(briefing(state, seat)).respond()
+  })
+}
+
+fn leave(caller: SignedIn<Text>, request: Request, id: Str) -> Response {
+  database.write(request, caller, (state, tx) => {
+    state.leave(state.seat(tx.user_id, id))
+    http.empty(204)
   })
 }

@@ -1,20 +1,21 @@
 // The stored data, and the rules that every change to it follows.
+import error
 import server/saved_state { Tx }
 import server/store
-import ./expedition { Expedition }
+import ./expedition { Expedition, Name, SeatNumber }
 
 const max_expeditions_per_member = 100
 
-data ExpeditionIndexes { member: store.Index<Text> }
+data ExpeditionIndexes { member: store.Index<Text>, invitation: store.Index<Text> }
 
 ExpeditionIndexes is store.Indexes<Text, Expedition> {
   fn add_keys(edit self, _id: Text, expedition: Expedition) {
-    for player in expedition.players {
-      if player.member is some(member) { @member.add(member) }
-    }
+    for player in expedition.players { @member.add(player.member) }
+    @invitation.add_unique(expedition.invitation)
   }
 }
 
+// The tables are private, so that a route can reach an expedition only through a Seat in it.
 pub type State {
   expeditions: store.Table<Text, Expedition, store.InMemory, ExpeditionIndexes> = store.Table(),
 }
@@ -23,19 +24,44 @@ pub State is store.Tables
 
 pub const database = saved_state.Database<State>.new()
 
-// Returns the new expedition's id.
-pub fn State.add_expedition(edit self, edit tx: Tx, take expedition: Expedition) -> Text {
+// A member's place in one expedition.
+pub check Seat { pub readonly expedition_id: Text, pub readonly number: SeatNumber }
+
+// To anyone who isn't in it, an expedition doesn't exist.
+pub fn State.seat(self, member: Str, id: Str) -> Seat {
+  number = error.found(@expeditions.read(id, expedition => expedition.seat_of(member)) else none)
+  Seat { expedition_id: id, number }
+}
+
+pub fn State.seats(self, member: Str) -> List<Seat> {
+  @expeditions.all_with_key(it => it.member, member).keys().map(id => @seat(member, id))
+}
+
+pub fn State.expedition(self, seat: Seat) -> Expedition {
+  @expeditions.get(seat.expedition_id) else panic("a seat's expedition exists")
+}
+
+pub fn State.plan(edit self, edit tx: Tx, take expedition: Expedition) -> Seat {
   id = tx.new_id()
   @expeditions.insert(id, expedition)
-  id
+  @seat(tx.user_id, id)
+}
+
+pub fn State.join(edit self, tx: Tx, invitation: Str, team_name: Name) -> Seat {
+  (id, _) = error.found(@expeditions.find(it => it.invitation, invitation))
+  _ = @expeditions.update(id, expedition => expedition.join(tx.user_id, team_name))
+  @seat(tx.user_id, id)
+}
+
+pub fn State.leave(edit self, seat: Seat) {
+  _ = @expeditions.update(seat.expedition_id, expedition => expedition.leave(seat.number))
+  if @expedition(seat).is_deserted() { @expeditions.remove(seat.expedition_id) }
 }
 
 // The library calls this as the member whose account was removed.
 pub fn State.remove_member(edit self, edit tx: Tx, _member_id: Str) {
   State { expeditions: _ } = self  // A new table won't compile until it's listed here.
-  for id in @expeditions.all_with_key(it => it.member, tx.user_id).keys() {
-    @expeditions.remove(id)
-  }
+  for seat in @seats(tx.user_id) { @leave(seat) }
 }
 
 pub State is saved_state.Stored {

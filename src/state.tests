@@ -1,5 +1,7 @@
 // These tests break each rule in `State.rules` on purpose. The routes never do, so nothing else
 // would notice if a rule were weakened or removed.
+import ./game/clock
+import ./game/game
 
 // Returns whether the rules let `member` make this edit to a State in which Ann has expedition "0".
 fn is_allowed(member: Str, make_edit: fn(edit State)) -> Bool {
@@ -12,7 +14,8 @@ fn is_allowed(member: Str, make_edit: fn(edit State)) -> Bool {
 }
 
 fn plan(edit state: State, member: Str, number: Int) {
-  state.expeditions.put("{number}", Expedition("Spring", member))
+  setup = game.Setup { seed: 1, schedule: clock.Schedule { days: 2, calls: [6] } }
+  state.expeditions.put("{number}", Expedition("Spring", member, "invitation {number}", setup))
 }
 
 test "only its players change an expedition" {
