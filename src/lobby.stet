@@ -3,10 +3,11 @@ import codec
 import json { Json }
 import server/http { Created, Reply, Request, Response, SignedIn }
 import server/verbs { Verbs }
-import ./expedition { Expedition, Name }
+import ./expedition { Expedition, Name, Settings, Stage }
 import ./game/clock { CallHours, Day, Schedule }
 import ./game/game { Setup }
 import ./game/mountain { Mountain, Place, Seed, Shadow, Terrain }
+import ./game/supplies { Stock }
 import ./state { Seat, State, database }
 
 pub fn add_routes(edit router: http.Router<Text>) {
@@ -35,6 +36,7 @@ fn map_of(peak: Mountain) -> RouteMap {
 data Briefing is Json {
   id: Text,
   name: Text,
+  stage: Stage,
   you: Text,
   invitation: Text?,
   teams: List<Text>,
@@ -48,23 +50,31 @@ fn briefing(state: State, seat: Seat) -> Briefing {
   Briefing {
     id: seat.expedition_id,
     name: expedition.name,
+    stage: expedition.stage(),
     you: expedition.players[seat.number].name,
     invitation: if seat.number == 0 { some(expedition.invitation) } else { none },
     teams: expedition.players[1..].map(player => Text(player.name)),
-    days: expedition.setup.schedule.days,
-    calls: expedition.setup.schedule.calls,
-    mountain: map_of(mountain.generate(expedition.setup.seed)),
+    days: expedition.settings.setup.schedule.days,
+    calls: expedition.settings.setup.schedule.calls,
+    mountain: map_of(mountain.generate(expedition.settings.setup.seed)),
   }
 }
 
-data NewExpedition is Json { name: Name, days: Day = 24, calls: CallHours = [6, 18], seed: Seed? }
+data NewExpedition is Json {
+  name: Name,
+  days: Day = 24,
+  calls: CallHours = [6, 18],
+  seed: Seed?,
+  supplies: Stock?,
+}
 
 fn create(caller: SignedIn<Text>, request: Request, new: NewExpedition) -> Response {
   seed = new.seed else Random.below(mountain.max_seed + 1)
   setup = Setup { seed, schedule: Schedule { days: new.days, calls: new.calls } }
   invitation = codec.hex(Random.bytes(16))
   database.write(request, caller, (state, tx) => {
-    planned = Expedition(new.name, tx.user_id, invitation, setup)
+    planned =
+      Expedition(new.name, tx.user_id, invitation, Settings { setup, supplies: new.supplies })
     seat = state.plan(edit tx, planned)
     Created(briefing(state, seat)).respond()
   })

@@ -11,11 +11,13 @@ import server/members
 import server/saved_state
 import ./accounts
 import ./lobby
+import ./play
 import ./state { database }
 
 fn add_routes(edit router: http.Router<Text>) {
   accounts.add_routes(edit router)
   lobby.add_routes(edit router)
+  play.add_routes(edit router)
   router.health("/healthz", () => true)
 }
 

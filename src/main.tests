@@ -11,11 +11,6 @@ fn sign_up(name: Str) -> TestClient {
   as_user(name).with_login(anonymous().post("/join", "name={name}&password={name}+password", :form))
 }
 
-fn log_in(name: Str) -> TestClient {
-  as_user(name)
-    .with_login(anonymous().post("/login", "name={name}&password={name}+password", :form))
-}
-
 test "an expedition is planned once for each idempotency key, even across a crash" with scenarios {
   with_server(() => {
     ann = sign_up("ann").with_header("idempotency-key", "k")
@@ -84,14 +79,94 @@ test "before the start, a leader may leave, and base camp's leaving cancels it a
   })
 }
 
+data Party { path: Text, base: TestClient, red: TestClient, blue: TestClient }
+
+// Starts an expedition with two teams, on a mountain whose first days are fine.
+fn set_out(name: Str = "ann", settings: Str = `"calls":[6,12,18]`) -> Party {
+  (base, red, blue) = (sign_up(name), sign_up("{name}2"), sign_up("{name}3"))
+  planned = base.post("/expeditions", "\{\"name\":\"{name}'s climb\",\"seed\":3,{settings}}")
+  _ = (
+    join(red, planned.text_at("invitation"), "Red"),
+    join(blue, planned.text_at("invitation"), "Blue"),
+  )
+  path = "/expeditions/{planned.text_at("id")}"
+  expect base.post("{path}/start", "").status() == 200
+  Party { path, base, red, blue }
+}
+
+fn Party.players(self) -> List<TestClient> { [@base, @red, @blue] }
+fn Party.seen_by(self, player: TestClient) -> Reply { player.get("{@path}/situation") }
+fn Party.now(self) -> Text { @seen_by(@base).json_at("now") }
+fn Party.ready(self, player: TestClient, call: Str) -> Reply { player.post("{@path}/ready", call) }
+
+fn Party.next_call(self) {
+  call = @now()
+  for player in @players() { expect @ready(player, call).status() == 200 }
+}
+
+const first_call = `{"day":1,"hour":6}`
+const second_call = `{"day":1,"hour":12}`
+
+test "base camp starts the climb once a team has joined, and then nobody else can join"
+    with scenarios {
+  with_server(() => {
+    (ann, bo) = (sign_up("ann"), sign_up("bo"))
+    planned = ann.post("/expeditions", `{"name":"Spring","supplies":{"food":9}}`)
+    (path, invitation) = ("/expeditions/{planned.text_at("id")}", planned.text_at("invitation"))
+    expect ann.post("{path}/start", "").text_at("error") == "no_teams"
+    expect ann.get("{path}/situation").text_at("error") == "not_started"
+    _ = join(bo, invitation, "Red")
+    expect bo.post("{path}/start", "").status() == 403
+    expect ann.post("{path}/start", "").json_at("camps.0.stock")
+      == `{"food":9,"fuel":0,"batteries":0}`
+    expect ann.post("{path}/start", "").text_at("error") == "started"
+    expect join(sign_up("cy"), invitation, "Blue").text_at("error") == "started"
+  })
+}
+
+test "the clock moves when all are ready, and a repeated request doesn't move it again"
+    with scenarios {
+  with_server(() => {
+    party = set_out()
+    _ = (party.ready(party.red, first_call), party.ready(party.red, first_call))
+    expect party.ready(party.base, first_call).json_at("waiting_for") == `["Blue"]`
+    expect party.ready(party.blue, first_call).json_at("now") == second_call
+    expect party.ready(party.blue, first_call).text_at("error") == "wrong_call"
+    expect party.seen_by(party.base).int_at("waiting_for.size") == 3
+  })
+}
+
+test "players who are all ready at once move the clock one call, whatever fails" with scenarios {
+  with_server(() => {
+    party = set_out()
+    _ = simulate(() => tasks.map_index(3, at => party.ready(party.players()[at], first_call)))
+    for player in party.players() { _ = party.ready(player, first_call) }
+    expect party.now() == second_call
+  })
+}
+
+test "nobody waits for a leader who has left, and base camp's leaving ends the game"
+    with scenarios {
+  with_server(() => {
+    party = set_out()
+    _ = (party.ready(party.base, first_call), party.ready(party.red, first_call))
+    expect party.blue.delete("{party.path}/seat").status() == 204
+    expect party.now() == second_call and party.seen_by(party.blue).status() == 404
+    expect party.red.post("{party.path}/call-off", "").status() == 403
+    expect party.base.delete("{party.path}/seat").status() == 204
+    expect party.red.get(party.path).text_at("stage") == "over"
+    expect party.ready(party.red, second_call).text_at("error") == "over"
+  })
+}
+
 // The next two tests find each route by themselves. If they can't make a request work, send that
 // route one here.
 fn set_up_customer(name: Str) -> Customer {
-  (owner, spare) = (sign_up(name), log_in(name))
-  leader = sign_up("{name}2")
-  planned = owner.post("/expeditions", json.object().put("name", "{name}'s climb").finish())
-  _ = join(leader, planned.text_at("invitation"), "{name}'s team")
-  Customer { people: [owner, leader], leavers: [(spare, spare.new_request("POST", "/logout", ""))] }
+  party = set_out(name)
+  party.next_call()
+  _ = party.base.post("/expeditions", json.object().put("name", "{name}'s next climb").finish())
+  leavers = [(party.blue, party.blue.new_request("DELETE", "{party.path}/seat", ""))]
+  Customer { people: [party.base, party.red], leavers }
 }
 
 test "each route keeps expeditions apart" with scenarios {

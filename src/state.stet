@@ -2,7 +2,9 @@
 import error
 import server/saved_state { Tx }
 import server/store
-import ./expedition { Expedition, Name, SeatNumber }
+import ./expedition { Expedition, Name, SeatNumber, seat_at }
+import ./game/knowledge { Snapshot }
+import ./game/logbook { Entry, Log }
 
 const max_expeditions_per_member = 100
 
@@ -10,7 +12,10 @@ data ExpeditionIndexes { member: store.Index<Text>, invitation: store.Index<Text
 
 ExpeditionIndexes is store.Indexes<Text, Expedition> {
   fn add_keys(edit self, _id: Text, expedition: Expedition) {
-    for player in expedition.players { @member.add(player.member) }
+    for player in expedition.players {
+      if player.member is some(member) { @member.add(member) }
+    }
+
     @invitation.add_unique(expedition.invitation)
   }
 }
@@ -18,6 +23,8 @@ ExpeditionIndexes is store.Indexes<Text, Expedition> {
 // The tables are private, so that a route can reach an expedition only through a Seat in it.
 pub type State {
   expeditions: store.Table<Text, Expedition, store.InMemory, ExpeditionIndexes> = store.Table(),
+  logbooks: store.Table<(Text, Int, Int), Entry> = store.Table(),  // by expedition, seat and line
+  snapshots: store.Table<(Text, Int), Snapshot> = store.Table(),   // by expedition and hour
 }
 
 pub State is store.Tables
@@ -53,14 +60,33 @@ pub fn State.join(edit self, tx: Tx, invitation: Str, team_name: Name) -> Seat {
   @seat(tx.user_id, id)
 }
 
+// Changes an expedition, and files what that adds to its log.
+pub fn State.play(edit self, seat: Seat, move: fn(edit Expedition, edit Log) fails error.Error) {
+  id = seat.expedition_id
+  var log = Log {}
+  _ = @expeditions.update(id, expedition => move(edit expedition, edit log))
+  for (owner, entry) in log.entries {
+    number = seat_at(owner)
+    @logbooks.insert((id, number, @logbooks.count_under((id, number))), entry)
+  }
+
+  for snapshot in log.snapshots { @snapshots.insert((id, snapshot.at), snapshot) }
+}
+
 pub fn State.leave(edit self, seat: Seat) {
-  _ = @expeditions.update(seat.expedition_id, expedition => expedition.leave(seat.number))
-  if @expedition(seat).is_deserted() { @expeditions.remove(seat.expedition_id) }
+  @play(seat, (expedition, log) => expedition.leave(seat.number, edit log))
+  if @expedition(seat).is_deserted() { @erase(seat.expedition_id) }
+}
+
+fn State.erase(edit self, id: Str) {
+  State { expeditions: _, logbooks: _, snapshots: _ } = self  // A new table has to be listed here.
+  @expeditions.remove(id)
+  _ = @logbooks.remove_range(:under(id))
+  _ = @snapshots.remove_range(:under(id))
 }
 
 // The library calls this as the member whose account was removed.
 pub fn State.remove_member(edit self, edit tx: Tx, _member_id: Str) {
-  State { expeditions: _ } = self  // A new table won't compile until it's listed here.
   for seat in @seats(tx.user_id) { @leave(seat) }
 }
 
@@ -69,13 +95,22 @@ pub State is saved_state.Stored {
 
   fn rules(before: State, after: State, edit tx: Tx) {
     // A new table won't compile until it's listed here. Give it a rule, or write `name: _`.
-    State { expeditions } = after
+    State { expeditions, logbooks, snapshots } = after
 
     by_a_player = expeditions.all_changes(before.expeditions, (_, was, now) => {
       was?.seat_of(tx.user_id) is not none or now?.seat_of(tx.user_id) is not none
     })
 
     tx.guard_rule("only its players change an expedition", by_a_player)
+
+    is_history_kept = logbooks.all_changes(before.logbooks, ((id, _, _), was, _) => {
+      was is none or not expeditions.has(id)
+    })
+      and snapshots.all_changes(before.snapshots, ((id, _), was, _) => {
+        was is none or not expeditions.has(id)
+      })
+
+    tx.guard_rule("an expedition's history is never rewritten", is_history_kept)
 
     tx.guard_rule(
       "a member is in at most 100 expeditions",

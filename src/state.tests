@@ -1,12 +1,17 @@
 // These tests break each rule in `State.rules` on purpose. The routes never do, so nothing else
 // would notice if a rule were weakened or removed.
+import ./expedition
 import ./game/clock
 import ./game/game
+
+const empty_snapshot = Snapshot { at: 6, teams: [], caches: [], in_contact: [], minds: [] }
 
 // Returns whether the rules let `member` make this edit to a State in which Ann has expedition "0".
 fn is_allowed(member: Str, make_edit: fn(edit State)) -> Bool {
   var before = State {}
   plan(edit before, "ann", 0)
+  before.logbooks.insert(("0", 0, 0), Entry { at: 6, event: :note("All well") })
+  before.snapshots.insert(("0", 6), empty_snapshot)
   var after = copy before, tx = saved_state.fake_tx(member, Moment.epoch())
   make_edit(edit after)
   saved_state.run_rules(before, after, edit tx)
@@ -15,7 +20,13 @@ fn is_allowed(member: Str, make_edit: fn(edit State)) -> Bool {
 
 fn plan(edit state: State, member: Str, number: Int) {
   setup = game.Setup { seed: 1, schedule: clock.Schedule { days: 2, calls: [6] } }
-  state.expeditions.put("{number}", Expedition("Spring", member, "invitation {number}", setup))
+  state.expeditions.put(
+    "{number}",
+    Expedition("Spring", member, "invitation {number}", expedition.Settings {
+      setup,
+      supplies: none,
+    }),
+  )
 }
 
 test "only its players change an expedition" {
@@ -27,4 +38,12 @@ test "only its players change an expedition" {
 test "a member is in at most 100 expeditions" {
   expect is_allowed("ann", state => for number in 1..100 { plan(edit state, "ann", number) })
   expect not is_allowed("ann", state => for number in 1..101 { plan(edit state, "ann", number) })
+}
+
+test "an expedition's history is never rewritten" {
+  entry = Entry { at: 6, event: :note("I knew it") }
+  expect is_allowed("ann", state => state.logbooks.put(("0", 0, 1), entry))
+  expect not is_allowed("ann", state => state.logbooks.put(("0", 0, 0), entry))
+  expect not is_allowed("ann", state => state.snapshots.remove(("0", 6)))
+  expect is_allowed("ann", state => state.erase("0"))
 }

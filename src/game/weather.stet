@@ -15,7 +15,7 @@ pub table Sky | speed: Int | signal: Int | exposure: Int {
 
 pub Sky is Json
 
-const spell_hours = 6
+pub const spell_hours = 6
 const spell_count = 4 * (clock.max_days + 3) + 1
 const forecast_spells = 8
 
