@@ -5,8 +5,12 @@ import server/store
 import ./game/clock { Hour }
 import ./game/game { Game, Setup, base_name }
 import ./game/logbook { Log }
-import ./game/radio { Station, max_teams }
+import ./game/refusal { Refusal }
+import ./game/radio { ListenHours, Station, TeamNumber, Words, max_teams }
 import ./game/supplies { Stock }
+import ./game/team { Fallback, Order, Plan }
+
+const max_writings = 1_000
 
 // 0 is base camp, and the rope teams follow in the order that they joined.
 pub type SeatNumber = Int where 0 <= it <= max_teams
@@ -34,6 +38,7 @@ pub data Player {
   member: Text?,  // none if they left after the start
   name: Name,
   is_ready: Bool = false,
+  writings: Size = 0,  // messages, orders and notes
 }
 
 pub data Settings {
@@ -128,6 +133,14 @@ fn only_base(seat: SeatNumber) {
   }
 }
 
+fn own_team(seat: SeatNumber) -> TeamNumber {
+  if seat == 0 {
+    fail error.forbidden("Only a team's leader can do that.", code: "leaders_only")
+  }
+
+  seat - 1
+}
+
 pub fn Expedition.start(edit self, seat: SeatNumber, edit log: Log) {
   only_base(seat)
   @refuse_if_started()
@@ -164,4 +177,69 @@ fn Expedition.advance_if_all_are_ready(edit self, edit log: Log) {
   if not @waiting_for().is_empty() { return }
   @game_in_play().advance(edit log)
   for edit player in @players { player.is_ready = false }
+}
+
+fn Expedition.count_writing(edit self, seat: SeatNumber) {
+  if @players[seat].writings >= max_writings {
+    fail error.conflict("A player may write {max_writings} times in all.", code: "too_much_written")
+  }
+
+  @players[seat].writings += 1
+}
+
+pub fn Expedition.send(
+  edit self,
+  seat: SeatNumber,
+  to: Str,
+  text: Words,
+  order: Order?,
+  edit log: Log,
+) {
+  if order is not none { only_base(seat) }
+  listener = error.check_field("to", @seat_named(to), "isn't in this expedition")
+  @count_writing(seat)
+  match (station_of(seat), station_of(listener)) {
+    (:base, :team(number)) => {
+      @apply(game => game.send_to_team(number, text, order, edit log))
+
+      // A leader who has just had a new order needs the chance to pack for it.
+      if order is not none and @started_game().ropes[number].link.is_open {
+        @players[listener].is_ready = false
+      }
+    }
+    (:team(number), :base) => @apply(game => game.send_to_base(number, text, edit log))
+    else =>
+      fail error.bad_request("A message goes between base camp and a team.", code: "no_such_link")
+  }
+}
+
+pub fn Expedition.write_note(edit self, seat: SeatNumber, text: Words, edit log: Log) {
+  now = @game_in_play().now
+  @count_writing(seat)
+  log.add(station_of(seat), now, :note(text))
+}
+
+pub fn Expedition.listen_at(edit self, seat: SeatNumber, hours: ListenHours) {
+  @apply(game => game.listen_at(station_of(seat), hours))
+}
+
+pub fn Expedition.set_plan(edit self, seat: SeatNumber, plan: Plan) {
+  number = own_team(seat)
+  @game_in_play().set_plan(number, plan)
+}
+
+pub fn Expedition.set_fallback(edit self, seat: SeatNumber, fallback: Fallback) {
+  number = own_team(seat)
+  @apply(game => game.set_fallback(number, fallback))
+}
+
+pub fn Expedition.repack(edit self, seat: SeatNumber, wanted: Stock) {
+  number = own_team(seat)
+  @apply(game => game.repack(number, wanted))
+}
+
+// Makes a move that the game's rules may refuse.
+fn Expedition.apply(edit self, move: fn(edit Game) fails Refusal) {
+  edit started = @game_in_play()
+  move(edit started) catch why { fail why.error() }
 }

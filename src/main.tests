@@ -159,11 +159,103 @@ test "nobody waits for a leader who has left, and base camp's leaving ends the g
   })
 }
 
+fn Party.put(self, player: TestClient, what: Str, body: Str) -> Reply {
+  player.put("{@path}/{what}", body)
+}
+
+fn Party.post(self, player: TestClient, what: Str, body: Str) -> Reply {
+  player.post("{@path}/{what}", body)
+}
+
+const red_to_camp_1 =
+  `{"to":"Red","goal":"camp_1","turn_around":{"day":1,"hour":19},"return_to":"base"}`
+
+const red_stays_up = `{"to":"Red","goal":"camp_1","turn_around":{"day":3,"hour":6},"return_to":"base","text":"Stay up"}`
+
+// Red sets off for camp 1 with a load to leave there, and won't listen again until the morning.
+fn Party.send_red_up_in_silence(self) {
+  expect @put(@red, "pack", `{"food":5,"fuel":5,"batteries":1}`).status() == 200
+  expect @put(@red, "plan", `{"drop":{"food":4,"fuel":4}}`).status() == 200
+  expect @put(@red, "fallback", `{"after_missed_calls":3,"action":"turn_back"}`).status() == 200
+  expect @put(@red, "radio", `{"listen_at":[6]}`).status() == 200
+  expect @post(@base, "orders", red_to_camp_1).status() == 200
+  @next_call()
+}
+
+test "an order to stay up goes unheard, so the team turns around at its time" with scenarios {
+  with_server(() => {
+    party = set_out()
+    party.send_red_up_in_silence()
+    expect party.post(party.base, "orders", red_stays_up).text_at("radio.waiting.0.text")
+      == "Stay up"
+    party.next_call()
+    kill()
+    start([])
+
+    (red, base) = (party.seen_by(party.red), party.seen_by(party.base))
+    expect red.text_at("teams.0.position") == "camp 1" and red.int_at("camps.1.stock.food") == 4
+    expect red.int_at("teams.0.order.turn_around.hour") == 19 and not red.contains("Stay up")
+    expect base.json_at("teams.0.as_of") == first_call and base.int_at("camps.1.stock.food") == 0
+    expect base.json_at("radio.in_contact_with") == `["Blue"]`
+
+    party.next_call()
+    morning = party.seen_by(party.base)
+    expect morning.text_at("teams.0.position") == "base camp"
+    expect morning.int_at("camps.1.stock.food") == 4 and morning.int_at("radio.waiting.size") == 0
+  })
+}
+
+test "a new order takes back its leader's ready" with scenarios {
+  with_server(() => {
+    party = set_out()
+    _ = (party.ready(party.red, first_call), party.ready(party.blue, first_call))
+    expect party.post(party.base, "orders", red_to_camp_1).json_at("waiting_for")
+      == `["Base camp","Red"]`
+  })
+}
+
+test "a move that isn't the player's to make, or breaks the rules, is refused" with scenarios {
+  with_server(() => {
+    party = set_out()
+    (base, red) = (party.base, party.red)
+    for (reply, code) in [
+      (party.post(red, "orders", red_to_camp_1), "base_only"),
+      (party.put(base, "pack", `{"food":1}`), "leaders_only"),
+      (party.post(red, "messages", `{"to":"Blue","text":"Hello"}`), "no_such_link"),
+      (party.put(red, "pack", `{"food":13}`), "too_heavy"),
+      (party.put(red, "radio", `{"listen_at":[7]}`), "not_a_call"),
+      (party.post(base, "orders", red_to_camp_1.replace("19", "6")), "bad_turn_around"),
+      (party.post(base, "orders", red_to_camp_1.replace("base", "camp_2")), "return_above_goal"),
+    ] {
+      expect reply.text_at("error") == code
+    }
+
+    expect party.post(base, "orders", red_to_camp_1.replace("Red", "Green")).text_at("field")
+      == "to"
+    expect party.post(base, "orders", red_to_camp_1.replace("base", "summit")).status() == 400
+    expect party.put(red, "pack", `{"food":-1}`).status() == 400
+  })
+}
+
+test "when two teams reach for the last of the food, only one gets it" with scenarios {
+  with_server(() => {
+    party = set_out(settings: `"supplies":{"food":5}`)
+    statuses = simulate(only: [], () => {
+      tasks.map_index(2, at => party.put(party.players()[at + 1], "pack", `{"food":4}`).status())
+    })
+
+    expect statuses.sorted() == [200, 409]
+    expect party.seen_by(party.base).int_at("camps.0.stock.food") == 1
+  })
+}
+
 // The next two tests find each route by themselves. If they can't make a request work, send that
 // route one here.
 fn set_up_customer(name: Str) -> Customer {
   party = set_out(name)
-  party.next_call()
+  party.send_red_up_in_silence()
+  _ = party.post(party.base, "messages", json.object().put("to", "Red").put("text", name).finish())
+  _ = party.post(party.red, "notes", json.object().put("text", name).finish())
   _ = party.base.post("/expeditions", json.object().put("name", "{name}'s next climb").finish())
   leavers = [(party.blue, party.blue.new_request("DELETE", "{party.path}/seat", ""))]
   Customer { people: [party.base, party.red], leavers }

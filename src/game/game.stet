@@ -6,6 +6,7 @@ import ./knowledge { CacheSighting, Knowledge, Mind, Snapshot, TeamSighting }
 import ./logbook { Log }
 import ./mountain { Altitude, Camp, Mountain, Seed }
 import ./radio { Link, ListenHours, Message, Radio, Station, TeamNumber, Words, max_teams }
+import ./refusal { Refusal }
 import ./rope { Rope }
 import ./supplies { Stock, Supplies }
 import ./team { Fallback, Order, Plan, Team }
@@ -57,14 +58,6 @@ spec fn caches_change_only_by_hand(before: Supplies, after: Game) -> Bool {
       or any rope in after.ropes { rope.team.altitude == after.peak.altitude(camp) }
   }
 }
-
-pub type Refusal =
-  | not_in_camp
-  | out_of_contact
-  | not_a_call
-  | bad_turn_around
-  | return_above_goal
-  | too_many_waiting
 
 // Enough food and fuel for every meal and a little more, but batteries for only some of the calls.
 pub fn usual_supplies(days: clock.Day, teams: Size) -> Stock {

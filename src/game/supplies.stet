@@ -3,6 +3,7 @@
 import json { Json }
 import server/store
 import ./mountain { Camp }
+import ./refusal { Refusal }
 
 pub type Count = Int where 0 <= it <= 10_000
 
@@ -78,20 +79,18 @@ pub spec fn only_within_reach(before: Supplies, after: Supplies, team: Int, at: 
     })
 }
 
-pub type PackRefusal = too_heavy | not_in_camp_stock
-
 // Moves supplies between a team's pack and a camp's cache, until the pack holds `wanted`.
 pub fn Supplies.repack(edit self, team: Size, camp: Camp, wanted: Stock) {
   require team < @packs.size
   claim only_within_reach(old self, self, team, camp) and @used == old @used
   claim if succeeds { @packs[team] == wanted } else { self == old self }
 
-  if wanted.kg() > max_load_kg { fail PackRefusal.too_heavy }
+  if wanted.kg() > max_load_kg { fail Refusal.too_heavy }
   (cache, pack) = (@cache(camp), @packs[team])
   food = cache.food + pack.food - wanted.food
   fuel = cache.fuel + pack.fuel - wanted.fuel
   batteries = cache.batteries + pack.batteries - wanted.batteries
-  if food < 0 or fuel < 0 or batteries < 0 { fail PackRefusal.not_in_camp_stock }
+  if food < 0 or fuel < 0 or batteries < 0 { fail Refusal.not_in_stock }
   @caches[Int(camp)] = Stock { food, fuel, batteries }
   @packs[team] = wanted
 }

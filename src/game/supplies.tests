@@ -11,8 +11,8 @@ test "a load leaves one camp and arrives at another" {
 
 test "a team can't pack what isn't there, or more than it can lift" {
   var supplies = two_teams()
-  expect supplies.repack(0, :camp_1, Stock { food: 1 }) fails :not_in_camp_stock
-  expect supplies.repack(0, :base, Stock { fuel: 5 }) fails :not_in_camp_stock
+  expect supplies.repack(0, :camp_1, Stock { food: 1 }) fails :not_in_stock
+  expect supplies.repack(0, :base, Stock { fuel: 5 }) fails :not_in_stock
   expect supplies.repack(0, :base, Stock { food: 12, batteries: 1 }) fails :too_heavy
   expect supplies == two_teams()
   supplies.repack(0, :base, Stock { food: 12 })
