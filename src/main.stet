@@ -10,6 +10,7 @@ import server/http
 import server/members
 import server/saved_state
 import ./accounts
+import ./journal
 import ./lobby
 import ./play
 import ./state { database }
@@ -18,6 +19,7 @@ fn add_routes(edit router: http.Router<Text>) {
   accounts.add_routes(edit router)
   lobby.add_routes(edit router)
   play.add_routes(edit router)
+  journal.add_routes(edit router)
   router.health("/healthz", () => true)
 }
 

@@ -4,6 +4,7 @@ import tasks
 import server/access_test { Customer }
 import server/request_search
 import server/scenarios { Reply, TestClient, anonymous, as_user, day, kill, start, wait }
+import server/two_worlds
 
 fn with_server(scenario: fn()) { scenarios.run(main, scenario) }
 
@@ -246,6 +247,61 @@ test "when two teams reach for the last of the food, only one gets it" with scen
 
     expect statuses.sorted() == [200, 409]
     expect party.seen_by(party.base).int_at("camps.0.stock.food") == 1
+  })
+}
+
+fn Party.logbook(self, player: TestClient, from: Int = 0) -> List<Text> {
+  page = player.get("{@path}/logbook?from={from}")
+  List.filled_by(page.int_at("lines.size"), at => page.text_at("lines.{at}.text"))
+}
+
+test "a logbook has what its player did and heard, when they heard it" with scenarios {
+  with_server(() => {
+    party = set_out()
+    party.send_red_up_in_silence()
+    _ = party.post(party.base, "messages", `{"to":"Red","text":"Well done"}`)
+    _ = party.post(party.red, "notes", `{"text":"Heavy loads"}`)
+    for _ in 0..2 { party.next_call() }
+    expect party.logbook(party.red) == [
+      "Heard from Base camp: camp 1 until day 1, 19:00, then base camp",
+      "Reached camp 1.",
+      "Heard nothing from Base camp.",
+      `Noted: "Heavy loads"`,
+      "Heard nothing from Base camp.",
+      "Turned around at the agreed time.",
+      "Reached base camp.",
+      `Heard from Base camp, 18 h late: "Well done"`,
+    ]
+
+    expect party.logbook(party.red, from: 7).size == 1 and party.logbook(party.blue) == []
+  })
+}
+
+test "a team can't tell what base camp has written until it gets through" with scenarios {
+  two_worlds.run(with_server, worlds => {
+    party = set_out()
+    party.send_red_up_in_silence()
+    _ = worlds.secretly(
+      owner: party.base,
+      outsiders: [party.red, party.blue, anonymous()],
+      () => party.post(party.base, "orders", red_stays_up),
+    )
+
+    party.next_call()
+  })
+}
+
+test "nobody can tell what a silent team is doing" with scenarios {
+  two_worlds.run(except: ["POST /expeditions/:id/call-off"], play: with_server, scene: worlds => {
+    party = set_out()
+    party.send_red_up_in_silence()
+    _ = worlds.secretly(
+      owner: party.red,
+      outsiders: [party.base, party.blue],
+      () => party.put(party.red, "pack", `{"food":3}`),
+    )
+
+    party.next_call()
   })
 }
 

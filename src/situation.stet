@@ -11,7 +11,7 @@ import ./game/supplies { Stock }
 import ./game/team { Fallback, Order, Plan }
 import ./game/weather { Sky }
 
-data OrderView { goal: Place, turn_around: Time, return_to: Place }
+pub data OrderView { goal: Place, turn_around: Time, return_to: Place }
 
 fn view_order(order: Order) -> OrderView {
   OrderView {

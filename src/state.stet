@@ -48,6 +48,12 @@ pub fn State.expedition(self, seat: Seat) -> Expedition {
   @expeditions.get(seat.expedition_id) else panic("a seat's expedition exists")
 }
 
+// Returns at most `limit` lines of the seat's own logbook, counting from 0.
+pub fn State.logbook(self, seat: Seat, from: Size, limit: Size) -> List<Entry> {
+  (id, number) = (seat.expedition_id, seat.number)
+  @logbooks.all().under((id, number)).from((id, number, from)).limit(limit).values()
+}
+
 pub fn State.plan(edit self, edit tx: Tx, take expedition: Expedition) -> Seat {
   id = tx.new_id()
   @expeditions.insert(id, expedition)

@@ -1,0 +1,69 @@
+// A player's logbook, as they read it.
+import json { Json }
+import server/http { Request, SignedIn }
+import server/verbs { Verbs }
+import ./game/clock { Time, time_of }
+import ./game/game { Game }
+import ./game/logbook { Entry }
+import ./game/radio { Message }
+import ./game/team { Order }
+import ./situation { MessageView, view_message }
+import ./state { database }
+
+pub fn add_routes(edit router: http.Router<Text>) {
+  router.read("GET /expeditions/:id/logbook", show)
+}
+
+pub data Line { at: Time, text: Text, message: MessageView? }
+
+pub fn line_of(game: Game, entry: Entry) -> Line {
+  text = match entry.event {
+    :sent(message) => "Wrote to {game.name_of(message.to)}: {describe_message(message)}"
+    :received(message) => {
+      delay = if message.sent_at < entry.at { ", {entry.at - message.sent_at} h late" } else { "" }
+      "Heard from {game.name_of(message.from)}{delay}: {describe_message(message)}"
+    }
+    :note(words) => "Noted: {json.quote(words)}"
+    :heard_nothing(station) => "Heard nothing from {game.name_of(station)}."
+    :reached(place) => "Reached {place.title}."
+    :turned_around => "Turned around at the agreed time."
+    :began_fallback => "Switched to the fallback plan."
+    :went_hungry => "Ran short of food or fuel."
+    :exhausted => "Too exhausted to climb again."
+  }
+
+  message = match entry.event {
+    :sent(it) | :received(it) => some(view_message(game, it))
+    else => none
+  }
+
+  Line { at: time_of(entry.at), text, message }
+}
+
+// A player's words are quoted, so that they can't pass for another line of the report.
+pub fn describe_message(message: Message) -> Text {
+  order = message.order else return json.quote(message.text)
+  if message.text.is_empty() { return describe_order(order) }
+  "{describe_order(order)}. {json.quote(message.text)}"
+}
+
+pub fn describe_order(order: Order) -> Text {
+  "{order.goal.title} until {clock.describe(order.turn_around)}, then {order.return_to.title}"
+}
+
+const page_size = 200
+
+data Wanted is http.Query { from: Size = 0 }
+
+// `next` is the `from` that asks for the lines after these, which may not be written yet.
+data Page is Json { lines: List<Line>, next: Int }
+
+fn show(caller: SignedIn<Text>, request: Request, id: Str, wanted: Wanted) -> Page {
+  database.read(request, state => {
+    seat = state.seat(caller.id, id)
+    expedition = state.expedition(seat)
+    game = expedition.started_game()
+    lines = state.logbook(seat, wanted.from, page_size).map(entry => line_of(game, entry))
+    Page { lines, next: wanted.from + lines.size }
+  })
+}
