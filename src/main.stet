@@ -13,6 +13,7 @@ import ./accounts
 import ./journal
 import ./lobby
 import ./play
+import ./report
 import ./state { database }
 
 fn add_routes(edit router: http.Router<Text>) {
@@ -20,6 +21,7 @@ fn add_routes(edit router: http.Router<Text>) {
   lobby.add_routes(edit router)
   play.add_routes(edit router)
   journal.add_routes(edit router)
+  report.add_routes(edit router)
   router.health("/healthz", () => true)
 }
 

@@ -305,6 +305,35 @@ test "nobody can tell what a silent team is doing" with scenarios {
   })
 }
 
+test "the final report sets what each player believed beside what was happening" with scenarios {
+  with_server(() => {
+    party = set_out()
+    party.send_red_up_in_silence()
+    _ = party.post(party.base, "orders", red_stays_up)
+    _ = party.post(party.base, "notes", `{"text":"Red must be at camp 1"}`)
+    party.next_call()
+    expect party.red.get("{party.path}/report").text_at("error") == "not_over"
+    _ = party.post(party.base, "call-off", "")
+
+    report = party.blue.get("{party.path}/report")
+    expect report.text_at("outcome") == "failure" and report.int_at("seed") == 3
+    expect report.int_at("calls.size") == 3 and report.json_at("calls.2.in_contact") == `["Blue"]`
+    expect report.text_at("never_delivered.0.text") == "Stay up"
+    expect report.text_at("calls.1.players.0.logbook.2.text") == `Noted: "Red must be at camp 1"`
+    expect report.int_at("calls.2.players.1.unheard_messages") == 1
+    expect report.json_at("calls.2.players.0.beliefs.0")
+      == `{"about":"Red's position","believed":"base camp","as_of":{"day":1,"hour":6},"actual":"camp 1","was_right":false}`
+
+    expect report.text_at("calls.2.players.1.beliefs.0.believed") == "camp 1"
+    expect report.text_at("calls.0.players.0.beliefs.0.actual") == "base camp"
+    for item in ["food", "fuel", "batteries"] {
+      left = List.filled_by(6, at => report.int_at("supplies.left.{at}.stock.{item}")).sum()
+      expect left + report.int_at("supplies.used.{item}")
+        == report.int_at("supplies.brought.{item}")
+    }
+  })
+}
+
 // The next two tests find each route by themselves. If they can't make a request work, send that
 // route one here.
 fn set_up_customer(name: Str) -> Customer {

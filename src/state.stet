@@ -3,6 +3,7 @@ import error
 import server/saved_state { Tx }
 import server/store
 import ./expedition { Expedition, Name, SeatNumber, seat_at }
+import ./game/game { Game }
 import ./game/knowledge { Snapshot }
 import ./game/logbook { Entry, Log }
 
@@ -52,6 +53,26 @@ pub fn State.expedition(self, seat: Seat) -> Expedition {
 pub fn State.logbook(self, seat: Seat, from: Size, limit: Size) -> List<Entry> {
   (id, number) = (seat.expedition_id, seat.number)
   @logbooks.all().under((id, number)).from((id, number, from)).limit(limit).values()
+}
+
+// All that happened, with every player's logbook, and a snapshot of each call up to the last.
+pub data History { game: Game, logbooks: List<List<Entry>>, snapshots: List<Snapshot> }
+
+// This is the only way to the snapshots, or to another player's logbook.
+pub fn State.history(self, seat: Seat) -> History {
+  claim if succeeds { result.game.is_over() }
+
+  (id, expedition) = (seat.expedition_id, @expedition(seat))
+  game = expedition.started_game()
+  if not game.is_over() {
+    fail error.conflict("The report is written when the expedition is over.", code: "not_over")
+  }
+
+  History {
+    game,
+    logbooks: game.stations().map(it => @logbooks.all().under((id, seat_at(it))).values()),
+    snapshots: @snapshots.all().under(id).values() + [game.snapshot()],
+  }
 }
 
 pub fn State.plan(edit self, edit tx: Tx, take expedition: Expedition) -> Seat {
