@@ -41,16 +41,23 @@ pub data Player {
   writings: Size = 0,  // messages, orders and notes
 }
 
+pub type CallSeconds = Int where 1 <= it <= 30 * 86_400
+
 pub data Settings {
   setup: Setup,
   supplies: Stock?,  // none for the usual amount, which depends on how many teams join
+  seconds_per_call: CallSeconds?,  // none to wait for every player, however long they take
 }
+
+// When, by the real clock, a call ends even if someone isn't ready.
+pub data Deadline { call: Hour, at: Moment }
 
 pub type Expedition {
   pub readonly name: Name,
   pub readonly invitation: Text,
   pub readonly settings: Settings,
   pub readonly players: List<Player>,
+  pub readonly deadline: Deadline? = none,
   game: Game? = none,  // none until the start
 }
 
@@ -174,9 +181,30 @@ pub fn Expedition.waiting_for(self) -> List<Text> {
 }
 
 fn Expedition.advance_if_all_are_ready(edit self, edit log: Log) {
-  if not @waiting_for().is_empty() { return }
+  if @waiting_for().is_empty() { @advance(edit log) }
+}
+
+pub fn Expedition.advance(edit self, edit log: Log) {
   @game_in_play().advance(edit log)
   for edit player in @players { player.is_ready = false }
+}
+
+// A new call gets its whole time from `now`, so a server that was down doesn't rush through the
+// calls that it missed.
+pub fn Expedition.update_deadline(edit self, now: Moment) {
+  seconds = @settings.seconds_per_call else return
+  started = @game else return
+  if started.is_over() {
+    @deadline = none
+  } else if @deadline?.call != started.now {
+    @deadline = Deadline { call: started.now, at: now + Duration.from_seconds(seconds) }
+  }
+}
+
+// When the server has to act by itself: at once to erase what everyone has left, or else to end a
+// call.
+pub fn Expedition.due(self) -> Moment? {
+  if @is_deserted() { Moment.epoch() } else { @deadline?.at }
 }
 
 fn Expedition.count_writing(edit self, seat: SeatNumber) {

@@ -3,7 +3,7 @@ import codec
 import json { Json }
 import server/http { Created, Reply, Request, Response, SignedIn }
 import server/verbs { Verbs }
-import ./expedition { Expedition, Name, Settings, Stage }
+import ./expedition { CallSeconds, Expedition, Name, Settings, Stage }
 import ./game/clock { CallHours, Day, Schedule }
 import ./game/game { Setup }
 import ./game/mountain { Mountain, Place, Seed, Shadow, Terrain }
@@ -42,6 +42,7 @@ data Briefing is Json {
   teams: List<Text>,
   days: Int,
   calls: CallHours,
+  seconds_per_call: Int?,
   mountain: RouteMap,
 }
 
@@ -56,6 +57,7 @@ fn briefing(state: State, seat: Seat) -> Briefing {
     teams: expedition.players[1..].map(player => Text(player.name)),
     days: expedition.settings.setup.schedule.days,
     calls: expedition.settings.setup.schedule.calls,
+    seconds_per_call: expedition.settings.seconds_per_call,
     mountain: map_of(mountain.generate(expedition.settings.setup.seed)),
   }
 }
@@ -66,15 +68,16 @@ data NewExpedition is Json {
   calls: CallHours = [6, 18],
   seed: Seed?,
   supplies: Stock?,
+  seconds_per_call: CallSeconds?,
 }
 
 fn create(caller: SignedIn<Text>, request: Request, new: NewExpedition) -> Response {
   seed = new.seed else Random.below(mountain.max_seed + 1)
   setup = Setup { seed, schedule: Schedule { days: new.days, calls: new.calls } }
+  settings = Settings { setup, supplies: new.supplies, seconds_per_call: new.seconds_per_call }
   invitation = codec.hex(Random.bytes(16))
   database.write(request, caller, (state, tx) => {
-    planned =
-      Expedition(new.name, tx.user_id, invitation, Settings { setup, supplies: new.supplies })
+    planned = Expedition(new.name, tx.user_id, invitation, settings)
     seat = state.plan(edit tx, planned)
     Created(briefing(state, seat)).respond()
   })
@@ -103,7 +106,7 @@ fn join(caller: SignedIn<Text>, request: Request, new: NewTeam) -> Response {
 
 fn leave(caller: SignedIn<Text>, request: Request, id: Str) -> Response {
   database.write(request, caller, (state, tx) => {
-    state.leave(state.seat(tx.user_id, id))
+    state.leave(tx, state.seat(tx.user_id, id))
     http.empty(204)
   })
 }

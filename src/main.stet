@@ -22,6 +22,7 @@ fn add_routes(edit router: http.Router<Text>) {
   play.add_routes(edit router)
   journal.add_routes(edit router)
   report.add_routes(edit router)
+  router.background(() => state.run_due_work())
   router.health("/healthz", () => true)
 }
 

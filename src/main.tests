@@ -334,6 +334,38 @@ test "the final report sets what each player believed beside what was happening"
   })
 }
 
+test "a call ends when its time is up, and downtime costs only one call" with scenarios {
+  with_server(() => {
+    party = set_out(settings: `"days":3,"calls":[6,12,18],"seconds_per_call":600`)
+    wait(9m)
+    _ = party.ready(party.red, first_call)
+    expect party.now() == first_call
+    wait(2m)
+    expect party.now() == second_call
+
+    kill()
+    wait(5h)
+    start([])
+    wait(1m)
+    expect party.now() == `{"day":1,"hour":18}`
+
+    wait(2h)
+    expect party.red.get("{party.path}/report").int_at("calls.size") == 9
+  })
+}
+
+test "when the time runs out just as the last player is ready, the clock moves one call"
+    with scenarios {
+  with_server(() => {
+    party = set_out(settings: `"calls":[6,12,18],"seconds_per_call":60`)
+    _ = (party.ready(party.base, first_call), party.ready(party.red, first_call))
+    wait(each(59s, 59.9s, 60s, 61s))
+    _ = simulate(only: [], () => party.ready(party.blue, first_call))
+    wait(10s)
+    expect party.now() == second_call
+  })
+}
+
 // The next two tests find each route by themselves. If they can't make a request work, send that
 // route one here.
 fn set_up_customer(name: Str) -> Customer {

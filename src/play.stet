@@ -43,7 +43,7 @@ fn play(
 ) -> Response {
   database.write(request, caller, (state, tx) => {
     seat = state.seat(tx.user_id, id)
-    state.play(seat, (expedition, log) => move(edit expedition, seat.number, edit log))
+    state.play(tx, seat, (expedition, log) => move(edit expedition, seat.number, edit log))
     http.json_of(200, situation_of(state.expedition(seat), seat.number))
   })
 }

@@ -98,6 +98,7 @@ pub data Situation is Json {
   now: Time,
   is_over: Bool,
   next_call: Time?,
+  call_ends_by: Moment?,  // by the real clock
   is_ready: Bool,
   // Only base camp gets this, since a team could tell from it that an order had reached another.
   waiting_for: List<Text>?,
@@ -124,6 +125,7 @@ pub fn situation_of(expedition: Expedition, seat: SeatNumber) -> Situation {
     } else {
       game.schedule.call_after(game.now).map(hour => time_of(hour))
     },
+    call_ends_by: expedition.deadline?.at,
     is_ready: expedition.players[seat].is_ready,
     waiting_for: if station is :base and not game.is_over() {
       some(expedition.waiting_for())

@@ -1,5 +1,6 @@
 // The stored data, and the rules that every change to it follows.
 import error
+import server/jobs
 import server/saved_state { Tx }
 import server/store
 import ./expedition { Expedition, Name, SeatNumber, seat_at }
@@ -9,7 +10,7 @@ import ./game/logbook { Entry, Log }
 
 const max_expeditions_per_member = 100
 
-data ExpeditionIndexes { member: store.Index<Text>, invitation: store.Index<Text> }
+data ExpeditionIndexes { member: store.Index<Text>, invitation: store.Index<Text>, due: store.Due }
 
 ExpeditionIndexes is store.Indexes<Text, Expedition> {
   fn add_keys(edit self, _id: Text, expedition: Expedition) {
@@ -17,7 +18,8 @@ ExpeditionIndexes is store.Indexes<Text, Expedition> {
       if player.member is some(member) { @member.add(member) }
     }
 
-    @invitation.add_unique(expedition.invitation)
+    if not expedition.is_deserted() { @invitation.add_unique(expedition.invitation) }
+    @due.add(expedition.due())
   }
 }
 
@@ -87,11 +89,20 @@ pub fn State.join(edit self, tx: Tx, invitation: Str, team_name: Name) -> Seat {
   @seat(tx.user_id, id)
 }
 
+pub type Move = fn(edit Expedition, edit Log) fails error.Error
+
+pub fn State.play(edit self, tx: Tx, seat: Seat, move: Move) {
+  @change(seat.expedition_id, tx.now, move)
+}
+
 // Changes an expedition, and files what that adds to its log.
-pub fn State.play(edit self, seat: Seat, move: fn(edit Expedition, edit Log) fails error.Error) {
-  id = seat.expedition_id
+fn State.change(edit self, id: Str, now: Moment, move: Move) {
   var log = Log {}
-  _ = @expeditions.update(id, expedition => move(edit expedition, edit log))
+  _ = @expeditions.update(id, expedition => {
+    move(edit expedition, edit log)
+    expedition.update_deadline(now)
+  })
+
   for (owner, entry) in log.entries {
     number = seat_at(owner)
     @logbooks.insert((id, number, @logbooks.count_under((id, number))), entry)
@@ -100,9 +111,22 @@ pub fn State.play(edit self, seat: Seat, move: fn(edit Expedition, edit Log) fai
   for snapshot in log.snapshots { @snapshots.insert((id, snapshot.at), snapshot) }
 }
 
-pub fn State.leave(edit self, seat: Seat) {
-  @play(seat, (expedition, log) => expedition.leave(seat.number, edit log))
-  if @expedition(seat).is_deserted() { @erase(seat.expedition_id) }
+pub fn State.leave(edit self, tx: Tx, seat: Seat) {
+  @play(tx, seat, (expedition, log) => expedition.leave(seat.number, edit log))
+}
+
+pub fn run_due_work() {
+  jobs.when_due(database, state => state.expeditions.times(it => it.due), act_when_due)
+}
+
+// Erasing is a change of its own, since one member's removal may leave a hundred histories behind.
+fn act_when_due(edit state: State, edit tx: Tx, id: Str) {
+  is_deserted = state.expeditions.read(id, it => it.is_deserted()) else panic("a due row exists")
+  if is_deserted {
+    state.erase(id)
+  } else {
+    state.change(id, tx.now, (expedition, log) => expedition.advance(edit log))
+  }
 }
 
 fn State.erase(edit self, id: Str) {
@@ -114,7 +138,7 @@ fn State.erase(edit self, id: Str) {
 
 // The library calls this as the member whose account was removed.
 pub fn State.remove_member(edit self, edit tx: Tx, _member_id: Str) {
-  for seat in @seats(tx.user_id) { @leave(seat) }
+  for seat in @seats(tx.user_id) { @leave(tx, seat) }
 }
 
 pub State is saved_state.Stored {
@@ -125,10 +149,12 @@ pub State is saved_state.Stored {
     State { expeditions, logbooks, snapshots } = after
 
     by_a_player = expeditions.all_changes(before.expeditions, (_, was, now) => {
-      was?.seat_of(tx.user_id) is not none or now?.seat_of(tx.user_id) is not none
+      was?.seat_of(tx.user_id) is not none
+        or now?.seat_of(tx.user_id) is not none
+        or (was?.due() is some(due) and due <= tx.now)
     })
 
-    tx.guard_rule("only its players change an expedition", by_a_player)
+    tx.guard_rule("only its players, or its time running out, change an expedition", by_a_player)
 
     is_history_kept = logbooks.all_changes(before.logbooks, ((id, _, _), was, _) => {
       was is none or not expeditions.has(id)

@@ -25,6 +25,7 @@ fn plan(edit state: State, member: Str, number: Int) {
     Expedition("Spring", member, "invitation {number}", expedition.Settings {
       setup,
       supplies: none,
+      seconds_per_call: none,
     }),
   )
 }
@@ -46,4 +47,19 @@ test "an expedition's history is never rewritten" {
   expect not is_allowed("ann", state => state.logbooks.put(("0", 0, 0), entry))
   expect not is_allowed("ann", state => state.snapshots.remove(("0", 6)))
   expect is_allowed("ann", state => state.erase("0"))
+}
+
+test "a removed member's expedition is erased in full, and nobody else's is" {
+  var state = State {}, tx = saved_state.fake_tx("ann", Moment.epoch())
+  for number, member in ["ann", "bo"] {
+    plan(edit state, member, number)
+    state.logbooks.insert(("{number}", 0, 0), Entry { at: 6, event: :note("All well") })
+    state.snapshots.insert(("{number}", 6), empty_snapshot)
+  }
+
+  state.remove_member(edit tx, "ann")
+  expect state.join(tx, "invitation 0", "Red") fails error.Error { status: 404, .. }
+  act_when_due(edit state, edit tx, "0")
+  expect state.expeditions.all().keys() == ["1"]
+  expect state.logbooks.size() == 1 and state.snapshots.size() == 1
 }
