@@ -313,6 +313,7 @@ test "the final report sets what each player believed beside what was happening"
     _ = party.post(party.base, "notes", `{"text":"Red must be at camp 1"}`)
     party.next_call()
     expect party.red.get("{party.path}/report").text_at("error") == "not_over"
+    expect party.red.get("{party.path}/report.txt").status() == 409
     _ = party.post(party.base, "call-off", "")
 
     report = party.blue.get("{party.path}/report")
@@ -326,6 +327,10 @@ test "the final report sets what each player believed beside what was happening"
 
     expect report.text_at("calls.2.players.1.beliefs.0.believed") == "camp 1"
     expect report.text_at("calls.0.players.0.beliefs.0.actual") == "base camp"
+    text = party.base.get("{party.path}/report.txt").body
+    expect text.lines()
+      .any(line => line.contains("believed: base camp") and line.contains("actual: camp 1"))
+    expect text.contains(`day 1, 12:00, order from Base camp to Red: "Stay up"`)
     for item in ["food", "fuel", "batteries"] {
       left = List.filled_by(6, at => report.int_at("supplies.left.{at}.stock.{item}")).sum()
       expect left + report.int_at("supplies.used.{item}")

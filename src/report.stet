@@ -1,5 +1,6 @@
 // The final report, which every player may read once the game is over.
 import json { Json }
+import unicode
 import server/http { Request, SignedIn }
 import server/verbs { Verbs }
 import ./beliefs { Belief }
@@ -15,6 +16,7 @@ import ./game/mountain
 
 pub fn add_routes(edit router: http.Router<Text>) {
   router.read("GET /expeditions/:id/report", show)
+  router.read("GET /expeditions/:id/report.txt", show_text)
 }
 
 data Leftover { place: Text, stock: Stock }
@@ -104,4 +106,64 @@ fn show(caller: SignedIn<Text>, request: Request, id: Str) -> http.Response {
   })
 
   http.json(200, body)
+}
+
+table verdict(outcome: Outcome) -> Str {
+  :success          => "Success: the summit was reached, and everyone came home well."
+  :summit_at_a_cost => "The summit was reached, but a team was exhausted or left on the mountain."
+  :safe_retreat     => "No summit, but everyone came home well."
+  :failure          => "No summit, and a team was exhausted or left on the mountain."
+}
+
+// The report for a person to read, which leaves out the beliefs that were right.
+fn Report.as_text(self) -> Text {
+  var out = "{@mountain} (seed {@seed})\n{verdict(@outcome)}\n\nSupplies\n"
+  totals = [
+    Leftover { place: "brought", stock: @supplies.brought },
+    Leftover { place: "used", stock: @supplies.used },
+  ]
+
+  add_table(edit out, (totals + @supplies.left).map(it => [it.place, it.stock.describe()]))
+  for call in @calls {
+    heard = if call.in_contact.is_empty() { "nobody" } else { call.in_contact.join(", ") }
+    out.add("\n== {clock.describe(call.at.to_hour())}, {call.sky.name}. In contact: {heard}\n")
+    for player in call.players { add_player(edit out, player) }
+  }
+
+  if not @never_delivered.is_empty() { out.add("\nNever delivered\n") }
+  for message in @never_delivered {
+    sent_at = clock.describe(message.sent_at.to_hour())
+    kind = if message.order is none { "message" } else { "order" }
+    out.add("  {sent_at}, {kind} from {message.from} to {message.to}: {json.quote(message.text)}\n")
+  }
+
+  out
+}
+
+fn add_player(edit out: Text, player: PlayerAtCall) {
+  mistakes = player.beliefs.filter(belief => not belief.was_right)
+  if player.logbook.is_empty() and mistakes.is_empty() and player.unheard_messages == 0 { return }
+  out.add("{player.name}\n")
+  for line in player.logbook { out.add("  {line.at.hour.zero_pad(2)}:00 {line.text}\n") }
+  if player.unheard_messages > 0 {
+    out.add(
+      "  Didn't know of {player.unheard_messages.with_noun("message", "messages")} waiting.\n"
+    )
+  }
+
+  add_table(edit out, mistakes.map(it => [
+    it.about,
+    "believed: {it.believed}",
+    "actual: {it.actual}",
+  ]))
+}
+
+fn add_table(edit out: Text, rows: [List<Text>]) {
+  for line in unicode.format_table(rows, []).lines() { out.add("  {line}\n") }
+}
+
+fn show_text(caller: SignedIn<Text>, request: Request, id: Str) -> http.Response {
+  body =
+    database.read(request, state => report_of(state.history(state.seat(caller.id, id))).as_text())
+  http.text(200, body)
 }
