@@ -234,6 +234,7 @@ test "a move that isn't the player's to make, or breaks the rules, is refused" w
     expect party.post(base, "orders", red_to_camp_1.replace("Red", "Green")).text_at("field")
       == "to"
     expect party.post(base, "orders", red_to_camp_1.replace("base", "summit")).status() == 400
+    expect party.post(red, "notes", `{"text":"\u001b[2J"}`).status() == 400
     expect party.put(red, "pack", `{"food":-1}`).status() == 400
   })
 }

@@ -24,7 +24,7 @@ data Accounts { brought: Stock, used: Stock, left: List<Leftover> }
 
 data PlayerAtCall {
   name: Text,
-  logbook: List<Line>,  // since the call before
+  logbook: List<Line>,  // since the call before, in words alone
   unheard_messages: Int,
   beliefs: List<Belief>,
 }
@@ -61,7 +61,7 @@ fn calls_of(history: History) -> List<Call> {
       to = logbook.partition_point(entry => entry.at <= snapshot.at)
       PlayerAtCall {
         name: game.name_of(station),
-        logbook: logbook[from..to].map(entry => line_of(game, entry)),
+        logbook: logbook[from..to].map(entry => Line { ..line_of(game, entry), message: none }),
         unheard_messages: mind.unheard_messages,
         beliefs: beliefs.compare(game, mind.knowledge, snapshot),
       }

@@ -19,7 +19,11 @@ pub data Radio {
 
 pub fn Radio.listens_at(self, now: Hour) -> Bool { @hours.has(now % 24) }
 
-pub type Words = Text where it.size <= 500, "must have at most 500 bytes"
+pub type Words = Text where is_words(it), "must have at most 500 bytes, and no control characters"
+
+fn is_words(text: Str) -> Bool {
+  text.size <= 500 and text.char_list().all(char => char == '\n' or not char.is_unsafe_to_print())
+}
 
 pub data Message { from: Station, to: Station, sent_at: Hour, text: Words, order: Order? = none }
 
