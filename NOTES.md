@@ -20,3 +20,32 @@
    what was brought.
 6. Until the expedition ends, I learn only what I could see or was told. Strangers learn nothing.
 7. The final report shows what I believed at the time, beside what was really happening.
+
+## Other rules that a player would notice
+- A fallback can be changed only during a call that got through, so base camp always knows it.
+- Any scheduled call that doesn't get through counts as missed, even one that a team chose to skip.
+- A fallback never delays a turn-around. When contact returns, the team takes up its order again.
+- Listening costs a battery even if nothing is heard. Base camp spends one for all the teams, and
+  none while they're all at base camp.
+- An order's turn-around time has to be after the present call, and no later than the last. If it
+  has passed when the order arrives, the order still replaces the old one, and the team goes down.
+- An order that gets through during a call takes back its leader's "ready". Only base camp is shown
+  who isn't ready.
+- A team that's already between camps goes on in the dark, and a team goes down at any hour.
+- Teams at the same spot see each other, and base camp sees the teams that are there.
+- The game ends at its last call, when base camp calls it off or leaves, or at a call when every
+  team is at base camp and either one has summited or all are exhausted.
+- Without `seconds_per_call`, a call waits for ever. With it, a player who hasn't answered keeps
+  their settings. After the server has been down, only the overdue call is ended at once.
+- The seed is shown only in the report, since it gives away the weather. Whoever chose it knows it.
+- Unless `supplies` is given, each team has food for two days more than the expedition lasts, and
+  half as much fuel again. There are three batteries for each player for every two days.
+- A member has one seat in an expedition, and can join only before the start. Team names differ by
+  more than case.
+- If base camp leaves before the start, the expedition is canceled. A team whose leader leaves
+  after the start goes on as it was set. Removing an account leaves all of its expeditions.
+- What a player wrote stays in the others' report after they leave. An expedition is erased when its
+  last player leaves.
+- A member may be in 100 expeditions. In each, they may write 1,000 orders, messages and notes of
+  500 bytes, with no control characters but a newline. 50 may wait each way between base camp and
+  one team.

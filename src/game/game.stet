@@ -59,7 +59,7 @@ spec fn caches_change_only_by_hand(before: Supplies, after: Game) -> Bool {
   }
 }
 
-// Enough food and fuel for every meal and a little more, but batteries for only some of the calls.
+// Two days' spare food, extra fuel for the high camps, and batteries for a call or two a day.
 pub fn usual_supplies(days: clock.Day, teams: Size) -> Stock {
   require teams <= max_teams
 
