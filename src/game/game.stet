@@ -7,7 +7,7 @@ import ./logbook { Log }
 import ./mountain { Altitude, Camp, Mountain, Seed }
 import ./radio { Link, ListenHours, Message, Radio, Station, TeamNumber, Words, max_teams }
 import ./refusal { Refusal }
-import ./rope { Rope }
+import ./rope { Rope, order_after }
 import ./supplies { Stock, Supplies }
 import ./team { Fallback, Order, Plan, Team }
 import ./weather { Weather }
@@ -40,6 +40,19 @@ pub type Game {
         // Unless its link is open, a team keeps its order, and no message leaves the queue.
         @ropes[number].link.is_open or hears_nothing((old @ropes)[number], @ropes[number])
       }
+  }
+  // While the clock stands still, nobody moves, and only someone at a camp can touch its cache.
+  claim every method {
+    @now != old @now
+      or (caches_change_only_by_hand(old @supplies, self) and every number in 0..@ropes.size {
+        @ropes[number].team.altitude == (old @ropes)[number].team.altitude
+      })
+  }
+  // Only the start of a call opens a link.
+  claim every method except [advance, open_call, call_team] {
+    every number in 0..@ropes.size {
+      (old @ropes)[number].link.is_open or not @ropes[number].link.is_open
+    }
   }
 
 pub Game is store.Row
@@ -199,6 +212,7 @@ spec fn takes_call(before: Rope, after: Rope, base_radio: Radio, now: Int) -> Bo
     base_radio.hours.has(now % 24)
       and before.radio.hours.has(now % 24)
       and after.link.waiting.is_empty()
+      and after.team.order == order_after(before.team.order, before.link.waiting)
       and after.team.missed_calls == 0
   } else {
     hears_nothing(before, after) and after.team.missed_calls == before.team.missed_calls + 1
@@ -315,8 +329,6 @@ pub fn Game.set_fallback(edit self, number: TeamNumber, fallback: Fallback) {
 }
 
 pub fn Game.repack(edit self, number: TeamNumber, wanted: Stock) {
-  claim caches_change_only_by_hand(old @supplies, self)
-
   camp = @camp_of(number) else fail Refusal.not_in_camp
   @supplies.repack(number, camp, wanted)
   @share_news()

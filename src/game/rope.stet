@@ -7,7 +7,8 @@ import ./team { Order, Team }
 
 pub data Rope { name: Text, team: Team, radio: Radio, link: Link, knowledge: Knowledge }
 
-spec fn order_after(held: Order?, messages: [Message]) -> Order? {
+// The last order among the messages, or else the one that was held.
+pub spec fn order_after(held: Order?, messages: [Message]) -> Order? {
   last = messages.last() else return held
   last.order else order_after(held, messages[..messages.size - 1])
 }
