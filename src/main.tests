@@ -340,6 +340,163 @@ test "the final report sets what each player believed beside what was happening"
   })
 }
 
+// An expedition whose only team is Red.
+data Solo { path: Text, base: TestClient, red: TestClient }
+
+// At the first call, Red packs and is ordered to camp 1. Left alone, it gets there at 12:00.
+fn set_out_alone(turn_around_hour: Int, return_to: Str = "base") -> Solo {
+  (base, red) = (sign_up("ann"), sign_up("bo"))
+  planned = base.post("/expeditions", `{"name":"Spring","seed":11}`)
+  _ = join(red, planned.text_at("invitation"), "Red")
+  solo = Solo { path: "/expeditions/{planned.text_at("id")}", base, red }
+  expect base.post("{solo.path}/start", "").status() == 200
+  solo.set("pack", `{"food":4,"fuel":6,"batteries":4}`)
+  solo.order_to_camp_1(1, turn_around_hour, return_to)
+  solo
+}
+
+fn Solo.set(self, what: Str, body: Str) { expect @red.put("{@path}/{what}", body).status() == 200 }
+
+fn Solo.order_to_camp_1(self, until_day: Int, hour: Int, return_to: Str = "base") {
+  order = json.object()
+    .put("to", "Red")
+    .put("goal", "camp_1")
+    .put("return_to", return_to)
+    .object("turn_around", json.object().put("day", until_day).put("hour", hour))
+  expect @base.post("{@path}/orders", order.finish()).status() == 200
+}
+
+fn Solo.next_call(self) {
+  call = @base.get("{@path}/situation").json_at("now")
+  for player in [@base, @red] { expect player.post("{@path}/ready", call).status() == 200 }
+}
+
+fn Solo.position(self) -> Text { @red.get("{@path}/situation").text_at("teams.0.position") }
+
+// Each is written as "1 18:00 Reached camp 1.", beginning with the day.
+fn dated_lines(reply: Reply, list: Str) -> List<Text> {
+  List.filled_by(reply.int_at("{list}.size"), at => {
+    (on_day, hour) = (reply.int_at("{list}.{at}.at.day"), reply.int_at("{list}.{at}.at.hour"))
+    "{on_day} {hour.zero_pad(2)}:00 {reply.text_at("{list}.{at}.text")}"
+  })
+}
+
+// Red's lines, after the one for its first order.
+fn Solo.story(self) -> List<Text> { copy dated_lines(@red.get("{@path}/logbook"), "lines")[1..] }
+
+// Calls the expedition off, and expects this story in Red's logbook and in both forms of the
+// report.
+fn Solo.expect_ending(self, story: [Text]) {
+  expect @base.post("{@path}/call-off", "").status() == 200
+  expect @story() == story
+
+  report = @red.get("{@path}/report")
+  by_call = List.filled_by(report.int_at("calls.size"), at => {
+    dated_lines(report, "calls.{at}.players.1.logbook")
+  })
+
+  expect by_call.flat_map(lines => lines)[1..] == story
+
+  text = @red.get("{@path}/report.txt").body
+  expect story.all(line => text.contains(line[2..]))
+  expect text.count("Turned around") == story.count(line => line.contains("Turned around"))
+}
+
+test "a team whose time is extended at the call hasn't turned around" with scenarios {
+  with_server(() => {
+    solo = set_out_alone(18)
+    solo.next_call()
+    solo.order_to_camp_1(3, 6)
+    solo.next_call()
+    expect solo.position() == "camp 1"
+    solo.expect_ending([
+      "1 12:00 Reached camp 1.",
+      "1 18:00 Heard from Base camp: camp 1 until day 3, 06:00, then base camp",
+    ])
+  })
+}
+
+test "a turn-around at a call's time is written once that call has ended" with scenarios {
+  with_server(() => {
+    solo = set_out_alone(18)
+    solo.next_call()
+    expect solo.story() == ["1 12:00 Reached camp 1."]
+    solo.next_call()
+    solo.expect_ending([
+      "1 12:00 Reached camp 1.",
+      "1 18:00 Turned around at the agreed time.",
+      "1 20:00 Reached base camp.",
+    ])
+  })
+}
+
+test "a team that misses the extension turns around, after that call's other lines" with scenarios {
+  with_server(() => {
+    solo = set_out_alone(18)
+    solo.set("radio", `{"listen_at":[6]}`)
+    solo.next_call()
+    solo.order_to_camp_1(3, 6)
+    solo.next_call()
+    solo.expect_ending([
+      "1 12:00 Reached camp 1.",
+      "1 18:00 Heard nothing from Base camp.",
+      "1 18:00 Turned around at the agreed time.",
+      "1 20:00 Reached base camp.",
+      "2 06:00 Heard from Base camp, 12 h late: camp 1 until day 3, 06:00, then base camp",
+    ])
+  })
+}
+
+test "a team that's caught between camps turns around, even below its return_to" with scenarios {
+  with_server(() => {
+    solo = set_out_alone(9, return_to: "camp_1")
+    solo.next_call()
+    solo.expect_ending(["1 09:00 Turned around at the agreed time.", "1 10:00 Reached base camp."])
+  })
+}
+
+test "a team that's already at its return_to doesn't turn around" with scenarios {
+  with_server(() => {
+    solo = set_out_alone(14, return_to: "camp_1")
+    solo.next_call()
+    expect solo.position() == "camp 1"
+    solo.expect_ending(["1 12:00 Reached camp 1."])
+  })
+}
+
+test "a team that its leader has already sent down doesn't turn around" with scenarios {
+  with_server(() => {
+    solo = set_out_alone(19)
+    solo.next_call()
+    solo.set("plan", `{"ceiling":"base"}`)
+    solo.next_call()
+    solo.expect_ending(["1 12:00 Reached camp 1.", "1 20:00 Reached base camp."])
+  })
+}
+
+test "a team that its fallback has already sent down doesn't turn around" with scenarios {
+  with_server(() => {
+    solo = set_out_alone(19)
+    solo.set("radio", `{"listen_at":[6]}`)
+    solo.set("fallback", `{"after_missed_calls":1,"action":"turn_back"}`)
+    for _ in 0..2 { solo.next_call() }
+    solo.expect_ending([
+      "1 12:00 Reached camp 1.",
+      "1 18:00 Heard nothing from Base camp.",
+      "1 18:00 Switched to the fallback plan.",
+      "1 20:00 Reached base camp.",
+    ])
+  })
+}
+
+test "an expedition that ends at the turn-around time has no turn-around" with scenarios {
+  with_server(() => {
+    solo = set_out_alone(18)
+    solo.next_call()
+    solo.expect_ending(["1 12:00 Reached camp 1."])
+  })
+}
+
 test "a call ends when its time is up, and downtime costs only one call" with scenarios {
   with_server(() => {
     party = set_out(settings: `"days":3,"calls":[6,12,18],"seconds_per_call":600`)
