@@ -362,3 +362,87 @@ test "what a player knows of a call was true at that call" (seed: Seed, moves: L
     }
   })
 }
+
+type HoursAhead = Int where 1 <= it <= 16
+
+// What's settled for one team at a call. Its times are short, so that many of them come due.
+data Briefing {
+  order: (mountain.Place, HoursAhead, Camp)?,
+  ceiling: mountain.Place?,
+  skips_next_call: Bool,
+}
+
+fn Game.brief(edit self, number: TeamNumber, briefing: Briefing, edit log: Log) {
+  if briefing.order is some((goal, hours, camp)) {
+    return_to: Camp = if Int(camp) <= Int(goal) { camp } else { :base }
+    order = Order { goal, turn_around: @now + hours, return_to }
+    @send_to_team(number, "", order, edit log) catch :too_many_waiting {}
+  }
+
+  @set_plan(number, Plan { ceiling: briefing.ceiling else :summit })
+  @listen_at(:team(number), if briefing.skips_next_call { [] } else { @schedule.calls })
+}
+
+// Red and Blue, with full packs and four calls a day.
+fn packed_game(seed: Seed, edit log: Log) -> Game {
+  setup = Setup { seed, schedule: Schedule { days: 30, calls: [4, 8, 12, 18] } }
+  var game = Game(setup, usual_supplies(30, 2), ["Red", "Blue"], edit log)
+  for number in 0..2 {
+    game.repack(number, Stock { food: 3, fuel: 4, batteries: 10 })
+  }
+
+  game
+}
+
+// What an onlooker makes of one team, by watching it hour by hour.
+data Watch { went_down: Bool = false, turned_at: List<Int> = [] }
+
+fn Watch.follow_to_next_call(edit self, take game: Game, number: TeamNumber) {
+  var log = Log {}
+  for hour in game.now..(game.schedule.call_after(game.now) else game.now) {
+    team = copy game.ropes[number].team
+    game.pass_hour(edit log)
+    goes_down = game.ropes[number].team.altitude < team.altitude
+    if team.order is some(order) and order.turn_around == hour {
+      may_stay = mountain.camps.any(camp => {
+        Int(camp) <= Int(order.return_to) and game.peak.altitude(camp) == team.altitude
+      })
+
+      expect may_stay or goes_down
+      if not may_stay and not @went_down { @turned_at.push(hour) }
+    }
+
+    @went_down = goes_down
+  }
+}
+
+fn logbook_of(log: Log, number: TeamNumber) -> List<logbook.Entry> {
+  log.entries.filter(((owner, _)) => owner == :team(number)).map(((_, entry)) => entry)
+}
+
+test "a logbook has one line for each time that its team was seen to turn around, and no other" (
+  seed: Seed,
+  calls: List<(Briefing, Briefing)>,
+) {
+  var log = Log {}, watches = [Watch {}, Watch {}]
+  var game = packed_game(seed, edit log)
+  for (red, blue) in calls {
+    if game.is_over() or game.now + 16 > game.schedule.last_call() { return }
+    for number, briefing in [red, blue] { game.brief(number, briefing, edit log) }
+    for number, edit watch in watches { watch.follow_to_next_call(game, number) }
+    game.advance(edit log)
+
+    for number, watch in watches {
+      lines = logbook_of(log, number)
+      expect lines.filter(it => it.event is :turned_around).map(it => Int(it.at)) == watch.turned_at
+
+      // The report finds each call's lines by their times, so they have to be in order.
+      expect lines.map(it => it.at).is_sorted()
+      for at, line in lines {
+        if line.event is :turned_around and game.schedule.is_call(line.at) {
+          expect lines[at + 1..].all(later => later.at > line.at)
+        }
+      }
+    }
+  }
+}
