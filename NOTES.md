@@ -20,6 +20,8 @@
    what was brought.
 6. Until the expedition ends, I learn only what I could see or was told. Strangers learn nothing.
 7. The final report shows what I believed at the time, beside what was really happening.
+8. My logbook says that my team turned around at the agreed time just when it did, and says it once.
+9. The final report tells the same story as my logbook.
 
 ## Other rules that a player would notice
 - A fallback can be changed only during a call that got through, so base camp always knows it.
@@ -29,6 +31,11 @@
   none while they're all at base camp.
 - An order's turn-around time has to be after the present call, and no later than the last. If it
   has passed when the order arrives, the order still replaces the old one, and the team goes down.
+- A team has "turned around at the agreed time" if it still holds the order as the hour that begins
+  then is played, it's between camps or above `return_to`, and it didn't lose height in the hour
+  before. So an order that arrives after its time gets no such line.
+- That line is dated at the turn-around time. If that's a call's time, it's written once the call has
+  ended, after the call's other lines, and not at all if the expedition ends there.
 - An order that gets through during a call takes back its leader's "ready". Only base camp is shown
   who isn't ready.
 - A team that's already between camps goes on in the dark, and a team goes down at any hour.

@@ -177,6 +177,12 @@ pub fn Game.advance(edit self, edit log: Log) {
   }
 
   log.snapshots.push(@snapshot())
+  for number, rope in @ropes {
+    if rope.team.turns_around(@peak, @now, rope.is_going_down) {
+      log.add(:team(number), @now, :turned_around)
+    }
+  }
+
   next_call = @schedule.call_after(@now) else panic("a game that isn't over has another call")
   while @now < next_call { @pass_hour(edit log) }
   @open_call(edit log)
@@ -197,7 +203,8 @@ fn Game.pass_hour(edit self, edit log: Log) {
     rope.link.set_open(false)
     before = rope.team
     rope.team.spend_hour(number, edit @supplies, @peak, sky, @now)
-    log.add_hour(:team(number), @now, @peak, before, rope.team)
+    rope.is_going_down = rope.team.altitude < before.altitude
+    log.add_hour(:team(number), @now, @schedule, @peak, before, rope.team)
   }
 
   @now += 1

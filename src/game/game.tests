@@ -177,6 +177,26 @@ test "an order that arrives after its own turn-around time doesn't send a team u
   expect game.ropes[0].team.order?.turn_around == 20 and game.is_at_base(0)
 }
 
+test "a late order is a turn-around if it arrives just at its time, and not if that has passed" {
+  turn_around = each(17, 18)
+  var game = new_game(), log = Log {}
+  game.put_red_at(:camp_1, batteries: 5)
+  game.listen_at(:team(0), [18])
+  game.advance(edit log)
+  game.order_red(:camp_1, turn_around)
+  for _ in 0..2 { game.advance(edit log) }
+  expect game.is_at_base(0)
+  expect events_of(log, :team(0)).has(:turned_around) == (turn_around == 18)
+}
+
+test "between calls, a turn-around is noted before that hour's short meal" {
+  var game = new_game()
+  game.repack(0, Stock { batteries: 3 })
+  game.order_red(:camp_1, 20)
+  for _ in 0..2 { _ = game.next_call() }
+  expect events_of(game.next_call(), :team(0)) == [:turned_around, :went_hungry, :reached(:base)]
+}
+
 test "an order needs a turn-around time that's still to come, and a way down" {
   var game = new_game()
   expect game.order_red(:camp_1, each(6, 24 * 9 + 19)) fails :bad_turn_around

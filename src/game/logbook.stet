@@ -1,5 +1,5 @@
 // Each player's logbook, which has only what that player did, saw or heard.
-import ./clock { Hour }
+import ./clock { Hour, Schedule }
 import ./knowledge { Snapshot }
 import ./mountain { Mountain, Place }
 import ./radio { Message, Station, Words }
@@ -31,6 +31,7 @@ pub fn Log.add_hour(
   edit self,
   owner: Station,
   hour: Hour,
+  schedule: Schedule,
   peak: Mountain,
   before: Team,
   after: Team,
@@ -41,9 +42,9 @@ pub fn Log.add_hour(
     }
   }
 
-  if after.order is some(order)
-      and order.turn_around == hour + 1
-      and after.altitude > peak.altitude(order.return_to) {
+  // A call may still bring a new order, so Game.advance notes a turn-around at a call's time.
+  if not schedule.is_call(hour + 1)
+      and after.turns_around(peak, hour + 1, is_going_down: after.altitude < before.altitude) {
     @add(owner, hour + 1, :turned_around)
   }
 

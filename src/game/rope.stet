@@ -5,7 +5,14 @@ import ./logbook { Log }
 import ./radio { Link, Message, Radio, TeamNumber }
 import ./team { Order, Team }
 
-pub data Rope { name: Text, team: Team, radio: Radio, link: Link, knowledge: Knowledge }
+pub data Rope {
+  name: Text,
+  team: Team,
+  radio: Radio,
+  link: Link,
+  knowledge: Knowledge,
+  is_going_down: Bool = false,  // It lost height in the last hour.
+}
 
 // The last order among the messages, or else the one that was held.
 pub spec fn order_after(held: Order?, messages: [Message]) -> Order? {

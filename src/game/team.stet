@@ -42,6 +42,14 @@ pub fn Team.has_turned_around(self, now: Hour) -> Bool {
   @order is some(order) and (now >= order.turn_around or (order.goal is :summit and @has_summited))
 }
 
+// Whether the team turns around in the hour that begins at `now`: its time comes just then, and
+// sends it down when it wasn't on its way already.
+pub fn Team.turns_around(self, peak: Mountain, now: Hour, is_going_down: Bool) -> Bool {
+  order = @order else return false
+  has_to_go_down = peak.camp_at(@altitude) is none or @altitude > peak.altitude(order.return_to)
+  now == order.turn_around and has_to_go_down and not is_going_down
+}
+
 fn lower(a: Place, b: Place) -> Place {
   if Int(a) <= Int(b) { a } else { b }
 }
@@ -135,6 +143,7 @@ pub fn Team.spend_hour(
   require number < supplies.packs.size, @altitude >= peak.altitude(:base)
   claim @altitude >= peak.altitude(:base)
   claim keeps_turn_around(old self, self, peak, now)
+  claim if (old self).turns_around(peak, now, is_going_down: false) { @altitude < old @altitude }
   claim climbs_only_as_ordered(old self, self, peak)
   claim follows_fallback(old self, self, peak)
   claim only_within_reach(old supplies, supplies, number, peak.camp_at(@altitude))
