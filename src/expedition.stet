@@ -4,6 +4,7 @@ import unicode
 import server/store
 import ./game/clock { Hour }
 import ./game/game { Game, Setup, base_name }
+import ./game/knowledge { Snapshot }
 import ./game/logbook { Log }
 import ./game/refusal { Refusal }
 import ./game/radio { ListenHours, Station, TeamNumber, Words, max_teams }
@@ -132,6 +133,10 @@ fn Expedition.game_in_play(edit self) -> edit Game fails error.Error {
   edit started = @game else fail not_started()
   if started.is_over() { fail error.conflict("The expedition is over.", code: "over") }
   started
+}
+
+pub fn Expedition.upgrade_if_needed(edit self, previous_call: fn() -> Snapshot?) {
+  if edit @game is some(started) and started.needs_upgrade { started.upgrade(previous_call()) }
 }
 
 fn only_base(seat: SeatNumber) {

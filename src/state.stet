@@ -99,6 +99,9 @@ pub fn State.play(edit self, tx: Tx, seat: Seat, move: Move) {
 fn State.change(edit self, id: Str, now: Moment, move: Move) {
   var log = Log {}
   _ = @expeditions.update(id, expedition => {
+    expedition.upgrade_if_needed(
+      () => @snapshots.all().under(id).reversed().limit(1).values().first()
+    )
     move(edit expedition, edit log)
     expedition.update_deadline(now)
   })

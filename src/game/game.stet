@@ -28,6 +28,7 @@ pub type Game {
   pub readonly base_knowledge: Knowledge,
   pub readonly ropes: List<Rope>,
   is_called_off: Bool = false,
+  pub readonly needs_upgrade: Bool = true,  // It was saved before a rope had `is_going_down`.
 }
   claim @ropes.size == @supplies.packs.size
   claim every rope in @ropes { rope.team.altitude >= @peak.altitude(:base) }
@@ -101,10 +102,36 @@ pub fn Game.new(setup: Setup, brought: Stock, team_names: [Text], edit log: Log)
     base_radio: radio,
     base_knowledge: knowledge,
     ropes: team_names.map(name => Rope { name, team: Team(peak), radio, link: Link(), knowledge }),
+    needs_upgrade: false,
   }
 
   game.open_call(edit log)
   game
+}
+
+// Works out `is_going_down` for a game that was saved without it, by replaying the hours since the
+// previous call, if there was one.
+pub fn Game.upgrade(edit self, previous_call: Snapshot?) {
+  @needs_upgrade = false
+  previous = previous_call else return
+  var teams = previous.teams.map(it => it.team)
+  var stores = Supplies.laid_out(previous.caches, previous.teams.map(it => it.pack))
+  for hour in previous.at..@now - 1 {
+    for number, edit it in teams {
+      it.spend_hour(number, edit stores, @peak, @weather.at(hour), hour)
+    }
+  }
+
+  for number, edit rope in @ropes {
+    (hour_ago, altitude) = (teams[number], rope.team.altitude)
+
+    // Such a game noted these turn-arounds before the call, and they mustn't be noted again.
+    is_noted = hour_ago.order is some(order)
+      and order.turn_around == @now
+      and altitude > @peak.altitude(order.return_to)
+
+    rope.is_going_down = altitude < hour_ago.altitude or is_noted
+  }
 }
 
 pub fn Game.camp_of(self, number: TeamNumber) -> Camp? {

@@ -64,6 +64,19 @@ pub fn Supplies.new(brought: Stock, teams: Size) -> Supplies {
   }
 }
 
+// Supplies that lie as they once did, for a replay.
+pub fn Supplies.laid_out(caches: [Stock], packs: [Stock]) -> Supplies {
+  require caches.size == 4, packs.all(pack => pack.kg() <= max_load_kg)
+
+  brought = Stock {
+    food: caches.sum(it => it.food) + packs.sum(it => it.food),
+    fuel: caches.sum(it => it.fuel) + packs.sum(it => it.fuel),
+    batteries: caches.sum(it => it.batteries) + packs.sum(it => it.batteries),
+  }
+
+  Supplies { brought, used: Stock {}, caches, packs }
+}
+
 pub fn Supplies.cache(self, camp: Camp) -> Stock { @caches[Int(camp)] }
 
 // Whether `after` differs from `before` in nothing but this team's pack, the cache at the camp
