@@ -99,11 +99,13 @@ fn Team.move(edit self, peak: Mountain, sky: Sky, now: Hour, load_kg: Int) -> Ac
 }
 
 // From the agreed time on, the team never gains height, and loses some in every hour that it's
-// above the camp that it has to return to.
+// between camps, or above the camp that it has to return to.
 pub spec fn keeps_turn_around(before: Team, after: Team, peak: Mountain, now: Int) -> Bool {
   if before.order is some(order) and now >= order.turn_around {
-    after.altitude <= before.altitude
-      and (before.altitude <= peak.altitude(order.return_to) or after.altitude < before.altitude)
+    may_stay = peak.camp_at(before.altitude) is not none
+      and before.altitude <= peak.altitude(order.return_to)
+
+    after.altitude < before.altitude or (may_stay and after.altitude == before.altitude)
   } else {
     true
   }
