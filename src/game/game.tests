@@ -189,6 +189,15 @@ test "a late order is a turn-around if it arrives just at its time, and not if t
   expect events_of(log, :team(0)).has(:turned_around) == (turn_around == 18)
 }
 
+test "a team that's still going down as a call begins doesn't turn around at that call's time" {
+  var game = new_game(:storm)
+  game.put_red_at(:camp_2, batteries: 0)
+  game.order_red(:base, 12)
+  _ = game.next_call()
+  expect game.camp_of(0) is none
+  expect not events_of(game.next_call(), :team(0)).has(:turned_around)
+}
+
 test "between calls, a turn-around is noted before that hour's short meal" {
   var game = new_game()
   game.repack(0, Stock { batteries: 3 })
@@ -387,7 +396,7 @@ type HoursAhead = Int where 1 <= it <= 16
 
 // What's settled for one team at a call. Its times are short, so that many of them come due.
 data Briefing {
-  order: (mountain.Place, HoursAhead, Camp)?,
+  order: (mountain.Place, HoursAhead?, Camp)?,  // With no hours, it's due at the next call.
   ceiling: mountain.Place?,
   skips_next_call: Bool,
 }
@@ -395,7 +404,8 @@ data Briefing {
 fn Game.brief(edit self, number: TeamNumber, briefing: Briefing, edit log: Log) {
   if briefing.order is some((goal, hours, camp)) {
     return_to: Camp = if Int(camp) <= Int(goal) { camp } else { :base }
-    order = Order { goal, turn_around: @now + hours, return_to }
+    next_call = @schedule.call_after(@now) else panic("the game isn't over")
+    order = Order { goal, turn_around: hours.map(it => @now + it) else next_call, return_to }
     @send_to_team(number, "", order, edit log) catch :too_many_waiting {}
   }
 
