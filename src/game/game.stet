@@ -38,7 +38,8 @@ pub type Game {
     @ropes.size == (old @ropes).size
       and @supplies.brought == (old @supplies).brought
       and every number in 0..@ropes.size {
-        // Unless its link is open, a team keeps its order, and no message leaves the queue.
+        // Unless its link is open, a team keeps its order and its fallback, and no message leaves
+        // the queue.
         @ropes[number].link.is_open or hears_nothing((old @ropes)[number], @ropes[number])
       }
   }
@@ -49,10 +50,11 @@ pub type Game {
         @ropes[number].team.altitude == (old @ropes)[number].team.altitude
       })
   }
-  // Only the start of a call opens a link.
+  // Only the start of a call opens a link, or changes the count of missed calls.
   claim every method except [advance, open_call, call_team] {
     every number in 0..@ropes.size {
-      (old @ropes)[number].link.is_open or not @ropes[number].link.is_open
+      ((old @ropes)[number].link.is_open or not @ropes[number].link.is_open)
+        and @ropes[number].team.missed_calls == (old @ropes)[number].team.missed_calls
     }
   }
 
@@ -60,6 +62,7 @@ pub Game is store.Row
 
 spec fn hears_nothing(before: Rope, after: Rope) -> Bool {
   after.team.order == before.team.order
+    and after.team.fallback == before.team.fallback
     and after.link.waiting.size >= before.link.waiting.size
     and after.link.waiting[..before.link.waiting.size] == before.link.waiting
 }
@@ -222,6 +225,7 @@ fn Game.pass_hour(edit self, edit log: Log) {
     team.keeps_turn_around(before.team, after.team, @peak, old @now)
       and team.climbs_only_as_ordered(before.team, after.team, @peak)
       and team.follows_fallback(before.team, after.team, @peak)
+      and team.heads_for_its_limit(before.team, after.team, @peak, @weather.at(old @now), old @now)
       and not after.link.is_open
   }
 

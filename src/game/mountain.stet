@@ -78,6 +78,11 @@ pub fn Mountain.altitude(self, place: Place) -> Altitude { @altitudes[Int(place)
 
 // The camp at this altitude, or else the nearest one below it.
 pub fn Mountain.camp_below(self, altitude: Altitude) -> Camp {
+  claim result is :base or @altitude(result) <= altitude
+  claim every camp: Camp {
+    @altitude(camp) > altitude or @altitude(camp) <= @altitude(result)
+  }
+
   if altitude >= @altitude(:camp_3) { return :camp_3 }
   if altitude >= @altitude(:camp_2) { return :camp_2 }
   if altitude >= @altitude(:camp_1) { :camp_1 } else { :base }

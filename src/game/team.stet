@@ -121,16 +121,57 @@ pub spec fn climbs_only_as_ordered(before: Team, after: Team, peak: Mountain) ->
 // Once it has missed enough calls, the team stops climbing and makes for where its fallback says,
 // unless that says to carry on.
 pub spec fn follows_fallback(before: Team, after: Team, peak: Mountain) -> Bool {
+  is_in_camp = peak.camp_at(before.altitude) is not none
   has_arrived = match before.fallback.action {
     :carry_on => return true
-    :wait_in_camp => peak.camp_at(before.altitude) is not none
-    :turn_back => before.altitude <= peak.altitude(before.order?.return_to else :base)
+    :wait_in_camp => is_in_camp
+    :turn_back =>
+      is_in_camp and before.altitude <= peak.altitude(before.order?.return_to else :base)
     :return_to_base => before.altitude <= peak.altitude(:base)
   }
 
   before.missed_calls < before.fallback.after_missed_calls
     or after.altitude < before.altitude
     or (has_arrived and after.altitude == before.altitude)
+}
+
+// The altitude that the team has to keep to or below in this hour. It's the lowest that any rule
+// names.
+spec fn height_limit(team: Team, peak: Mountain, sky: Sky, now: Int) -> Int {
+  (base, shelter) = (peak.altitude(:base), peak.altitude(peak.camp_below(team.altitude)))
+  order = team.order else return base
+  way_back = min(shelter, peak.altitude(order.return_to))
+  var limit: Int = min(peak.altitude(order.goal), peak.altitude(team.plan.ceiling))
+  if team.body.is_spent { limit = base }
+  if now >= order.turn_around or (order.goal is :summit and team.has_summited) {
+    limit = min(limit, way_back)
+  }
+
+  if sky is :storm or (team.altitude == shelter and not (4 <= now % 24 < 14)) {
+    limit = min(limit, shelter)
+  }
+
+  if team.missed_calls < team.fallback.after_missed_calls { return limit }
+  match team.fallback.action {
+    :carry_on => limit
+    :wait_in_camp => min(limit, shelter)
+    :turn_back => min(limit, way_back)
+    :return_to_base => base
+  }
+}
+
+// The team climbs whenever nothing holds it back, and goes down no further than something sends it.
+pub spec fn heads_for_its_limit(
+  before: Team,
+  after: Team,
+  peak: Mountain,
+  sky: Sky,
+  now: Int,
+) -> Bool {
+  limit = height_limit(before, peak, sky, now)
+  before.altitude < after.altitude <= limit
+    or before.altitude > after.altitude >= limit
+    or (before.altitude == limit and after.altitude == limit)
 }
 
 // Spends the hour that begins at `now`. `number` is the team's place among the packs in `supplies`.
@@ -148,6 +189,7 @@ pub fn Team.spend_hour(
   claim if (old self).turns_around(peak, now, is_going_down: false) { @altitude < old @altitude }
   claim climbs_only_as_ordered(old self, self, peak)
   claim follows_fallback(old self, self, peak)
+  claim heads_for_its_limit(old self, self, peak, sky, now)
   claim only_within_reach(old supplies, supplies, number, peak.camp_at(@altitude))
 
   load_kg = supplies.packs[number].kg()

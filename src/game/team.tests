@@ -72,6 +72,11 @@ test "each fallback applies once enough calls were missed" {
   expect track(Team { ..team, missed_calls: 2 }, 6, 6).last() == ends_at
 }
 
+test "a team that has to turn back between camps goes down, even below its return_to" {
+  team = Team { ..strong_team(5_900, :camp_3, 99, :camp_2), missed_calls: 2 }
+  expect track(team, 6, 2) == [5_600, 5_600]
+}
+
 test "a team leaves its drop at its goal, and not at a camp on the way" {
   var team = strong_team(5_000, :camp_2, 99, :base), stores = Supplies(Stock { food: 5 }, 1)
   stores.repack(0, :base, Stock { food: 5 })
