@@ -35,6 +35,12 @@ pub fn Schedule.last_call(self) -> Hour { 24 * (@days - 1) + @calls[@calls.size 
 
 // Returns none if there are no more calls.
 pub fn Schedule.call_after(self, hour: Hour) -> Hour? {
+  claim if result is some(next) {
+    hour < next <= @last_call()
+      and @is_call(next)
+      and every between: Hour { not (hour < between < next and @is_call(between)) }
+  }
+
   for later in hour + 1..=@last_call() {
     if @is_call(later) { return later }
   }

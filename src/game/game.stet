@@ -8,6 +8,7 @@ import ./mountain { Altitude, Camp, Mountain, Seed }
 import ./radio { Link, ListenHours, Message, Radio, Station, TeamNumber, Words, max_teams }
 import ./refusal { Refusal }
 import ./rope { Rope, order_after }
+import ./specs/calls { connects_when_it_should, powers_base_radio, powers_radio }
 import ./supplies { Stock, Supplies }
 import ./team { Fallback, Order, Plan, Team }
 import ./weather { Weather }
@@ -49,6 +50,12 @@ pub type Game {
       or (caches_change_only_by_hand(old @supplies, self) and every number in 0..@ropes.size {
         @ropes[number].team.altitude == (old @ropes)[number].team.altitude
       })
+  }
+  // Only `listen_at` changes which calls a player listens to.
+  claim every method except [listen_at] {
+    @base_radio.hours == (old @base_radio).hours and every number in 0..@ropes.size {
+      @ropes[number].radio.hours == (old @ropes)[number].radio.hours
+    }
   }
   // Only the start of a call opens a link, or changes the count of missed calls.
   claim every method except [advance, open_call, call_team] {
@@ -206,6 +213,14 @@ pub fn Game.advance(edit self, edit log: Log) {
       or @ropes[number].team.altitude <= before.altitude
   }
 
+  // No call is skipped, and each team hears the next one if it can, or else counts it as missed.
+  claim @now > old @now and @schedule.is_call(@now)
+  claim every hour: Hour { not (old @now < hour < @now and @schedule.is_call(hour)) }
+  claim every number in 0..@ropes.size {
+    (before, after) = ((old @ropes)[number], @ropes[number])
+    connects_when_it_should(self, number) and takes_call(before, after, @base_radio, @now)
+  }
+
   log.snapshots.push(@snapshot())
   for number, rope in @ropes {
     if rope.team.turns_around(@peak, @now, rope.is_going_down) {
@@ -245,7 +260,6 @@ fn Game.pass_hour(edit self, edit log: Log) {
 // What a call does to one team. It gets through only if both ends listen, and then nothing is left
 // waiting. Otherwise it counts as missed.
 spec fn takes_call(before: Rope, after: Rope, base_radio: Radio, now: Int) -> Bool {
-  if after.team.altitude != before.team.altitude { return false }
   if after.link.is_open {
     base_radio.hours.has(now % 24)
       and before.radio.hours.has(now % 24)
@@ -264,7 +278,11 @@ fn Game.open_call(edit self, edit log: Log) {
   claim caches_change_only_by_hand(old @supplies, self)
   claim every number in 0..@ropes.size {
     takes_call((old @ropes)[number], @ropes[number], @base_radio, @now)
+      and powers_radio(old self, self, number)
+      and connects_when_it_should(self, number)
   }
+
+  claim powers_base_radio(old self, self)
 
   @base_radio.is_on = @base_radio.listens_at(@now)
     and not @is_everyone_at_base()
@@ -273,7 +291,12 @@ fn Game.open_call(edit self, edit log: Log) {
   for number in 0..@ropes.size {
     invariant every done in 0..number {
       takes_call((old @ropes)[done], @ropes[done], @base_radio, @now)
+        and powers_radio(old self, self, done)
+        and connects_when_it_should(self, done)
+        and @ropes[done].team.altitude == (old @ropes)[done].team.altitude
     }
+
+    invariant supplies.only_shrinks(old @supplies, @supplies)
 
     invariant every next in number..@ropes.size { @ropes[next] == (old @ropes)[next] }
     invariant caches_change_only_by_hand(old @supplies, self)
@@ -288,6 +311,8 @@ fn Game.open_call(edit self, edit log: Log) {
 fn Game.call_team(edit self, number: TeamNumber, edit log: Log) {
   require @schedule.is_call(@now), number < @ropes.size
   claim takes_call((old @ropes)[number], @ropes[number], @base_radio, @now)
+  claim powers_radio(old self, self, number) and connects_when_it_should(self, number)
+  claim supplies.only_shrinks(old @supplies, @supplies)
   claim every other in 0..@ropes.size { other == number or @ropes[other] == (old @ropes)[other] }
   claim supplies.only_within_reach(old @supplies, @supplies, number, @camp_of(number))
 

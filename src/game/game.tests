@@ -101,6 +101,15 @@ test "a call is missed if base camp has no batteries left" {
   expect game.open_links() == [false, true]
 }
 
+test "when two teams share a camp's last battery, the one that joined first gets the call" {
+  var game = new_game()
+  game.put_red_at(:camp_1, batteries: 1)
+  game.repack(0, Stock {})
+  game.ropes[1].team = game.ropes[0].team
+  _ = game.next_call()
+  expect game.open_links() == [true, false]
+}
+
 test "a team that hears nothing follows its fallback, which it can no longer change" {
   var game = new_game()
   game.set_fallback(0, Fallback { after_missed_calls: 2, action: :return_to_base })

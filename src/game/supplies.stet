@@ -92,6 +92,17 @@ pub spec fn only_within_reach(before: Supplies, after: Supplies, team: Int, at: 
     })
 }
 
+pub spec fn is_within(part: Stock, whole: Stock) -> Bool {
+  part.food <= whole.food and part.fuel <= whole.fuel and part.batteries <= whole.batteries
+}
+
+// No pack and no cache has gained anything.
+pub spec fn only_shrinks(before: Supplies, after: Supplies) -> Bool {
+  after.packs.size == before.packs.size
+    and (every team in 0..before.packs.size { is_within(after.packs[team], before.packs[team]) })
+    and every camp: Camp { is_within(after.cache(camp), before.cache(camp)) }
+}
+
 // Moves supplies between a team's pack and a camp's cache, until the pack holds `wanted`.
 pub fn Supplies.repack(edit self, team: Size, camp: Camp, wanted: Stock) {
   require team < @packs.size

@@ -70,6 +70,9 @@ pub fn Weather.forecast(self, now: Hour) -> List<Outlook> {
 
 // Whether the air carries a signal between base camp and one team at this hour.
 pub fn Weather.carries_signal(self, now: Hour, team: u8) -> Bool {
+  claim if @at(now) is :storm { not result }
+  claim if @at(now) is :clear { result }
+
   var rng = random.stream(@seed, signal_streams + 256 * now + team)
   rng.below(100) < @at(now).signal
 }

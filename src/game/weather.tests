@@ -33,3 +33,10 @@ test "a storm stops every call, and a clear sky stops none" (seed: Seed, now: Ho
   if weather.at(now) is :storm { expect not weather.carries_signal(now, team) }
   if weather.at(now) is :clear { expect weather.carries_signal(now, team) }
 }
+
+test "a little over half of the calls in snow get through, and nearly all in cloud" {
+  (sky, low, high) = each((Sky.snow, 50, 60), (Sky.cloud, 92, 98))
+  weather = Weather { seed: 1, spells: List.filled(spell_count, sky) }
+  heard = List.filled_by(1_000, at => weather.carries_signal(at / 2, u8(at % 2))).count(it => it)
+  expect low <= heard / 10 <= high
+}
