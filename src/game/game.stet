@@ -9,6 +9,7 @@ import ./radio { Link, ListenHours, Message, Radio, Station, TeamNumber, Words, 
 import ./refusal { Refusal }
 import ./rope { Rope, order_after }
 import ./specs/calls { connects_when_it_should, powers_base_radio, powers_radio }
+import ./specs/stock { on_air_at, shows_batteries_spent, shows_drops_and_meals }
 import ./supplies { Stock, Supplies }
 import ./team { Fallback, Order, Plan, Team }
 import ./weather { Weather }
@@ -51,6 +52,19 @@ pub type Game {
         @ropes[number].team.altitude == (old @ropes)[number].team.altitude
       })
   }
+  // Only packing, an hour and a call touch the supplies, and each claims just what it does to them.
+  claim every method except [repack, advance, pass_hour, open_call, call_team] {
+    @supplies == old @supplies
+  }
+  // Only meals use up food and fuel, and only a call uses up batteries.
+  claim every method {
+    stock.uses_only_meals(old @supplies, @supplies, @ropes.size, old @now, @now)
+  }
+  claim every method except [advance, open_call, call_team] {
+    @supplies.used.batteries == (old @supplies).used.batteries
+  }
+  // Nothing is picked up from a camp unless a leader packs it.
+  claim every method except [repack] { stock.is_never_picked_up(old @supplies, @supplies) }
   // Only `listen_at` changes which calls a player listens to.
   claim every method except [listen_at] {
     @base_radio.hours == (old @base_radio).hours and every number in 0..@ropes.size {
@@ -221,6 +235,10 @@ pub fn Game.advance(edit self, edit log: Log) {
     connects_when_it_should(self, number) and takes_call(before, after, @base_radio, @now)
   }
 
+  claim stock.gains_only_where_ordered(old self, @supplies)
+  claim @supplies.used.batteries - (old @supplies).used.batteries
+    == @ropes.count(rope => rope.radio.is_on) + if @base_radio.is_on { 1 } else { 0 }
+
   log.snapshots.push(@snapshot())
   for number, rope in @ropes {
     if rope.team.turns_around(@peak, @now, rope.is_going_down) {
@@ -229,8 +247,17 @@ pub fn Game.advance(edit self, edit log: Log) {
   }
 
   next_call = @schedule.call_after(@now) else panic("a game that isn't over has another call")
-  while @now < next_call { @pass_hour(edit log) }
+  while @now < next_call {
+    invariant stock.gains_only_where_ordered(old self, @supplies)
+    invariant stock.is_never_picked_up(old @supplies, @supplies)
+    invariant stock.uses_only_meals(old @supplies, @supplies, @ropes.size, old @now, @now)
+
+    @pass_hour(edit log)
+  }
+
+  spec before_call = @supplies
   @open_call(edit log)
+  prove supplies.only_shrinks(before_call, @supplies)
 }
 
 fn Game.pass_hour(edit self, edit log: Log) {
@@ -244,17 +271,34 @@ fn Game.pass_hour(edit self, edit log: Log) {
       and not after.link.is_open
   }
 
+  claim shows_drops_and_meals(old self, @supplies, @ropes.map(rope => Int(rope.team.altitude)))
+
+  claim stock.gains_only_where_ordered(old self, @supplies)
+
   sky = @weather.at(@now)
+  spec var altitudes: [Int] = []
   for number, edit rope in @ropes {
+    invariant altitudes.size == number
+    invariant every done in 0..number { altitudes[done] == @ropes[done].team.altitude }
+    invariant shows_drops_and_meals(old self, @supplies, altitudes)
+    invariant stock.gains_only_where_ordered(old self, @supplies)
+    invariant stock.is_never_picked_up(old @supplies, @supplies)
+    invariant stock.uses_only_meals(old @supplies, @supplies, number, @now, @now + 1)
+    invariant every next in number..@ropes.size {
+      @supplies.packs[next] == (old @supplies).packs[next]
+    }
+
     rope.link.set_open(false)
     before = rope.team
     rope.team.spend_hour(number, edit @supplies, @peak, sky, @now)
     rope.is_going_down = rope.team.altitude < before.altitude
     log.add_hour(:team(number), @now, @schedule, @peak, before, rope.team)
+    spec altitudes = altitudes + [rope.team.altitude]
   }
 
   @now += 1
   @share_news()
+  prove altitudes == @ropes.map(rope => Int(rope.team.altitude))
 }
 
 // What a call does to one team. It gets through only if both ends listen, and then nothing is left
@@ -282,12 +326,14 @@ fn Game.open_call(edit self, edit log: Log) {
       and connects_when_it_should(self, number)
   }
 
-  claim powers_base_radio(old self, self)
+  claim powers_base_radio(old self, self) and supplies.only_shrinks(old @supplies, @supplies)
+  claim shows_batteries_spent(old @supplies, self, @ropes.map(rope => on_air_at(rope)))
 
   @base_radio.is_on = @base_radio.listens_at(@now)
     and not @is_everyone_at_base()
     and @supplies.use_from_cache(:base, :battery)
 
+  spec var on_air: [Int?] = []
   for number in 0..@ropes.size {
     invariant every done in 0..number {
       takes_call((old @ropes)[done], @ropes[done], @base_radio, @now)
@@ -297,15 +343,20 @@ fn Game.open_call(edit self, edit log: Log) {
     }
 
     invariant supplies.only_shrinks(old @supplies, @supplies)
+    invariant on_air.size == number
+    invariant every done in 0..number { on_air[done] == on_air_at(@ropes[done]) }
+    invariant shows_batteries_spent(old @supplies, self, on_air)
 
     invariant every next in number..@ropes.size { @ropes[next] == (old @ropes)[next] }
     invariant caches_change_only_by_hand(old @supplies, self)
 
     @call_team(number, edit log)
+    spec on_air = on_air + [on_air_at(@ropes[number])]
   }
 
   @base_knowledge.forecast = @weather.forecast(@now)
   @share_news()
+  prove on_air == @ropes.map(rope => on_air_at(rope))
 }
 
 fn Game.call_team(edit self, number: TeamNumber, edit log: Log) {
@@ -315,6 +366,11 @@ fn Game.call_team(edit self, number: TeamNumber, edit log: Log) {
   claim supplies.only_shrinks(old @supplies, @supplies)
   claim every other in 0..@ropes.size { other == number or @ropes[other] == (old @ropes)[other] }
   claim supplies.only_within_reach(old @supplies, @supplies, number, @camp_of(number))
+  claim if @ropes[number].radio.is_on {
+    supplies.uses_one(old @supplies, @supplies, number, @camp_of(number), :battery)
+  } else {
+    @supplies == old @supplies
+  }
 
   @ropes[number].radio.is_on = @ropes[number].radio.listens_at(@now)
     and not @is_at_base(number)
@@ -392,6 +448,15 @@ pub fn Game.set_fallback(edit self, number: TeamNumber, fallback: Fallback) {
 }
 
 pub fn Game.repack(edit self, number: TeamNumber, wanted: Stock) {
+  claim if succeeds {
+    @camp_of(number) is some(camp)
+      and supplies.only_within_reach(old @supplies, @supplies, number, camp)
+      and @supplies.packs[number] == wanted
+      and @supplies.used == (old @supplies).used
+  } else {
+    @supplies == old @supplies
+  }
+
   camp = @camp_of(number) else fail Refusal.not_in_camp
   @supplies.repack(number, camp, wanted)
   @share_news()

@@ -103,6 +103,22 @@ pub spec fn only_shrinks(before: Supplies, after: Supplies) -> Bool {
     and every camp: Camp { is_within(after.cache(camp), before.cache(camp)) }
 }
 
+spec fn is_one_more(more: Stock, less: Stock, item: Item) -> Bool {
+  more.food == less.food + (if item is :food { 1 } else { 0 })
+    and more.fuel == less.fuel + (if item is :fuel { 1 } else { 0 })
+    and more.batteries == less.batteries + (if item is :battery { 1 } else { 0 })
+}
+
+// One unit was used: the camp's if it had any, and otherwise the team's own.
+pub spec fn uses_one(before: Supplies, after: Supplies, team: Int, at: Camp?, item: Item) -> Bool {
+  is_one_more(after.used, before.used, item)
+    and if at is some(camp) and before.cache(camp).count(item) > 0 {
+      is_one_more(before.cache(camp), after.cache(camp), item) and after.packs == before.packs
+    } else {
+      is_one_more(before.packs[team], after.packs[team], item) and after.caches == before.caches
+    }
+}
+
 // Moves supplies between a team's pack and a camp's cache, until the pack holds `wanted`.
 pub fn Supplies.repack(edit self, team: Size, camp: Camp, wanted: Stock) {
   require team < @packs.size
@@ -151,6 +167,7 @@ pub fn Supplies.use_from_cache(edit self, camp: Camp, item: Item) -> Bool {
 pub fn Supplies.use_for(edit self, team: Size, at: Camp?, item: Item) -> Bool {
   require team < @packs.size
   claim only_within_reach(old self, self, team, at)
+  claim if result { uses_one(old self, self, team, at, item) } else { self == old self }
   claim @used.count(item) == (old @used).count(item) + if result { 1 } else { 0 }
 
   if at is some(camp) and @use_from_cache(camp, item) { return true }

@@ -4,7 +4,7 @@ import json { Json }
 import ./body { Activity, Body, Pace }
 import ./clock { Hour }
 import ./mountain { Altitude, Camp, Mountain, Place }
-import ./supplies { Stock, Supplies, only_within_reach }
+import ./supplies { Item, Stock, Supplies, only_within_reach }
 import ./weather { Sky }
 
 // Go to `goal` and stay there. At `turn_around`, wherever you are, go down to `return_to`.
@@ -174,6 +174,45 @@ pub spec fn heads_for_its_limit(
     or (before.altitude == limit and after.altitude == limit)
 }
 
+// What a team at this altitude needs as the clock reaches `hour`.
+pub spec fn meal(item: Item, altitude: Int, peak: Mountain, hour: Int) -> Int {
+  if hour % 24 != 4 and hour % 24 != 20 { return 0 }
+  match item {
+    :food => 1
+    :fuel => if altitude > peak.altitude(:camp_1) { 2 } else { 1 }
+    :battery => 0
+  }
+}
+
+// What a team leaves at `altitude`: nothing, unless it has just climbed to the camp in its order.
+pub spec fn dropped(item: Item, before: Team, pack: Stock, altitude: Int, peak: Mountain) -> Int {
+  order = before.order else return 0
+  if order.goal is :summit or altitude != peak.altitude(order.goal) { return 0 }
+  if altitude > before.altitude { min(before.plan.drop.count(item), pack.count(item)) } else { 0 }
+}
+
+// The team leaves its drop, and then eats from the camp's stock before its own.
+spec fn drops_and_eats(
+  team: Team,
+  altitude: Altitude,
+  number: Int,
+  before: Supplies,
+  after: Supplies,
+  peak: Mountain,
+  now: Int,
+) -> Bool {
+  every item: Item {
+    (pack, needed) = (before.packs[number], meal(item, altitude, peak, now + 1))
+    left = dropped(item, team, pack, altitude, peak)
+    at = peak.camp_at(altitude)
+    held = if at is some(camp) { before.cache(camp).count(item) + left } else { 0 }
+    after.packs[number].count(item) == max(pack.count(item) - left - max(needed - held, 0), 0)
+      and after.used.count(item) - before.used.count(item)
+        == min(needed, held + pack.count(item) - left)
+      and if at is some(camp) { after.cache(camp).count(item) == max(held - needed, 0) }
+  }
+}
+
 // Spends the hour that begins at `now`. `number` is the team's place among the packs in `supplies`.
 pub fn Team.spend_hour(
   edit self,
@@ -191,6 +230,7 @@ pub fn Team.spend_hour(
   claim follows_fallback(old self, self, peak)
   claim heads_for_its_limit(old self, self, peak, sky, now)
   claim only_within_reach(old supplies, supplies, number, peak.camp_at(@altitude))
+  claim drops_and_eats(old self, @altitude, number, old supplies, supplies, peak, now)
 
   load_kg = supplies.packs[number].kg()
   activity = @move(peak, sky, now, load_kg)

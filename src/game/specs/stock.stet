@@ -1,0 +1,112 @@
+// What an hour and a call do to the supplies, as the claims in game.stet say it.
+import ../game { Game }
+import ../mountain { Camp }
+import ../rope { Rope }
+import ../supplies { Item, Supplies }
+import ../team { dropped, meal }
+
+// What a camp holds after an hour that the teams end at `altitudes`. Each team there, in turn,
+// leaves its drop and takes its meal.
+spec fn cache_after(before: Game, altitudes: [Int], camp: Camp, item: Item) -> Int {
+  altitude = altitudes.last() else return before.supplies.cache(camp).count(item)
+  number = altitudes.size - 1
+  held = cache_after(before, altitudes[..number], camp, item)
+  if altitude != before.peak.altitude(camp) { return held }
+  left = dropped_by(before, number, altitude, item)
+  max(held + left - meal(item, altitude, before.peak, before.now + 1), 0)
+}
+
+// What the last of those teams still carries. It eats from its pack only what its camp lacks.
+spec fn pack_after(before: Game, earlier: [Int], altitude: Int, item: Item) -> Int {
+  number = earlier.size
+  pack = before.supplies.packs.get(number) else return 0
+  left = dropped_by(before, number, altitude, item)
+  held = match mountain.camps.first_where(camp => before.peak.altitude(camp) == altitude) {
+    some(camp) => cache_after(before, earlier, camp, item) + left
+    none => 0
+  }
+
+  lacking = max(meal(item, altitude, before.peak, before.now + 1) - held, 0)
+  max(pack.count(item) - left - lacking, 0)
+}
+
+spec fn dropped_by(before: Game, number: Int, altitude: Int, item: Item) -> Int {
+  rope = before.ropes.get(number) else return 0
+  pack = before.supplies.packs.get(number) else return 0
+  dropped(item, rope.team, pack, altitude, before.peak)
+}
+
+// `after` is just what the drops and meals of the teams that are now at `altitudes` leave.
+pub spec fn shows_drops_and_meals(before: Game, after: Supplies, altitudes: [Int]) -> Bool {
+  every item: Item {
+    (every camp: Camp {
+      after.cache(camp).count(item) == cache_after(before, altitudes, camp, item)
+    })
+      and every number in 0..altitudes.size {
+        after.packs.get(number) is some(pack)
+          and pack.count(item) == pack_after(before, altitudes[..number], altitudes[number], item)
+      }
+  }
+}
+
+// How many mealtimes have come by this hour. They're at 04:00 and 20:00.
+spec fn meals_by(hour: Int) -> Int { (hour + 20) / 24 + (hour + 4) / 24 }
+
+// No more food and fuel were used than the teams eat between these hours, and nothing comes back.
+pub spec fn uses_only_meals(
+  before: Supplies,
+  after: Supplies,
+  teams: Int,
+  from: Int,
+  to: Int,
+) -> Bool {
+  meals = teams * (meals_by(to) - meals_by(from))
+  supplies.is_within(before.used, after.used)
+    and after.used.food - before.used.food <= meals
+    and after.used.fuel - before.used.fuel <= 2 * meals
+}
+
+// No pack has gained anything, and no camp has lost more than was used up.
+pub spec fn is_never_picked_up(before: Supplies, after: Supplies) -> Bool {
+  (every team in 0..before.packs.size {
+    after.packs.get(team) is some(pack) and supplies.is_within(pack, before.packs[team])
+  })
+    and every camp: Camp {
+      every item: Item {
+        before.cache(camp).count(item) - after.cache(camp).count(item)
+          <= after.used.count(item) - before.used.count(item)
+      }
+    }
+}
+
+// A camp has gained something only if a team held an order to go there.
+pub spec fn gains_only_where_ordered(before: Game, after: Supplies) -> Bool {
+  every camp: Camp {
+    supplies.is_within(after.cache(camp), before.supplies.cache(camp))
+      or any number in 0..before.ropes.size { before.ropes[number].team.order?.goal == some(camp) }
+  }
+}
+
+// Where the team's radio is, if it's on.
+pub spec fn on_air_at(rope: Rope) -> Int? {
+  if rope.radio.is_on { Int(rope.team.altitude) } else { none }
+}
+
+// One battery has gone for each radio that's on, from the camp where it is or else from its own
+// team's pack, and nothing else has. `on_air` has each team's `on_air_at`.
+pub spec fn shows_batteries_spent(before: Supplies, after: Game, on_air: [Int?]) -> Bool {
+  (stores, by_base) = (after.supplies, if after.base_radio.is_on { 1 } else { 0 })
+  stores.used.food == before.used.food
+    and stores.used.fuel == before.used.fuel
+    and stores.used.batteries
+      == before.used.batteries + by_base + on_air.count(at => at is not none)
+    and (every number in 0..before.packs.size {
+      may_lose = if number < on_air.size and on_air[number] is not none { 1 } else { 0 }
+      stores.packs[number].batteries >= before.packs[number].batteries - may_lose
+    })
+    and every camp: Camp {
+      by_teams = on_air.count(at => at == some(Int(after.peak.altitude(camp))))
+      wanted = by_teams + if camp is :base { by_base } else { 0 }
+      stores.cache(camp).batteries == max(before.cache(camp).batteries - wanted, 0)
+    }
+}
