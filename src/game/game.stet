@@ -9,6 +9,7 @@ import ./radio { Link, ListenHours, Message, Radio, Station, TeamNumber, Words, 
 import ./refusal { Refusal }
 import ./rope { Rope, order_after }
 import ./specs/calls { connects_when_it_should, powers_base_radio, powers_radio }
+import ./specs/news { has_no_news, is_sound, looks_around, pools_news, spreads_news }
 import ./specs/stock { on_air_at, shows_batteries_spent, shows_drops_and_meals }
 import ./supplies { Stock, Supplies }
 import ./team { Fallback, Order, Plan, Team }
@@ -36,6 +37,12 @@ pub type Game {
   claim every rope in @ropes { rope.team.altitude >= @peak.altitude(:base) }
   // A link is only ever open at a scheduled call.
   claim every rope in @ropes { not rope.link.is_open or @schedule.is_call(@now) }
+  // What waits on a link is between base camp and that team.
+  claim every number, rope in @ropes {
+    every message in rope.link.waiting { radio.belongs_on_link(message, number) }
+  }
+  claim is_sound(@base_knowledge, @ropes.size, @now)
+  claim every rope in @ropes { is_sound(rope.knowledge, @ropes.size, @now) }
   claim every method {
     @ropes.size == (old @ropes).size
       and @supplies.brought == (old @supplies).brought
@@ -77,6 +84,14 @@ pub type Game {
       ((old @ropes)[number].link.is_open or not @ropes[number].link.is_open)
         and @ropes[number].team.missed_calls == (old @ropes)[number].team.missed_calls
     }
+  }
+  // Players learn only what they see or are told.
+  claim every method except [advance] {
+    has_no_news(old self, self) or spreads_news(old self, self)
+  }
+  // Base camp gets a new forecast only as a call begins.
+  claim every method except [advance, open_call] {
+    @base_knowledge.forecast == (old @base_knowledge).forecast
   }
 
 pub Game is store.Row
@@ -261,6 +276,7 @@ pub fn Game.advance(edit self, edit log: Log) {
 }
 
 fn Game.pass_hour(edit self, edit log: Log) {
+  claim spreads_news(old self, self)
   claim @now == old @now + 1 and caches_change_only_by_hand(old @supplies, self)
   claim every number in 0..@ropes.size {
     (before, after) = ((old @ropes)[number], @ropes[number])
@@ -326,6 +342,7 @@ fn Game.open_call(edit self, edit log: Log) {
       and connects_when_it_should(self, number)
   }
 
+  claim spreads_news(old self, self) and @base_knowledge.forecast == @weather.forecast(@now)
   claim powers_base_radio(old self, self) and supplies.only_shrinks(old @supplies, @supplies)
   claim shows_batteries_spent(old @supplies, self, @ropes.map(rope => on_air_at(rope)))
 
@@ -362,6 +379,7 @@ fn Game.open_call(edit self, edit log: Log) {
 fn Game.call_team(edit self, number: TeamNumber, edit log: Log) {
   require @schedule.is_call(@now), number < @ropes.size
   claim takes_call((old @ropes)[number], @ropes[number], @base_radio, @now)
+  claim has_no_news(old self, self)
   claim powers_radio(old self, self, number) and connects_when_it_should(self, number)
   claim supplies.only_shrinks(old @supplies, @supplies)
   claim every other in 0..@ropes.size { other == number or @ropes[other] == (old @ropes)[other] }
@@ -413,6 +431,8 @@ pub fn Game.send_to_base(edit self, number: TeamNumber, text: Words, edit log: L
 }
 
 fn Game.send(edit self, number: TeamNumber, message: Message, edit log: Log) {
+  proved require radio.belongs_on_link(message, number)
+
   edit rope = @ropes[number]
 
   // Each end has its own limit, or it would learn how many messages were waiting for it.
@@ -477,8 +497,20 @@ fn Game.share_news(edit self) {
     @ropes[number] == Rope { ..(old @ropes)[number], knowledge: @ropes[number].knowledge }
   }
 
+  claim spreads_news(old self, self)
+
   var pooled = @seen_from(@peak.altitude(:base), @base_knowledge)
   for number in 0..@ropes.size {
+    invariant is_sound(pooled, @ropes.size, @now) and pooled.forecast == @base_knowledge.forecast
+    invariant pools_news(old self, old self, number, pooled)
+    invariant every next in number..@ropes.size { @ropes[next] == (old @ropes)[next] }
+    invariant every done in 0..number {
+      before = (old @ropes)[done]
+      @ropes[done] == Rope { ..before, knowledge: @ropes[done].knowledge }
+        and is_sound(@ropes[done].knowledge, @ropes.size, @now)
+        and looks_around(old self, before.team.altitude, before.knowledge, @ropes[done].knowledge)
+    }
+
     altitude = @ropes[number].team.altitude
     @ropes[number].knowledge = @seen_from(altitude, copy @ropes[number].knowledge)
     if @ropes[number].link.is_open {
@@ -498,6 +530,9 @@ fn Game.share_news(edit self) {
 
 // Returns `knowledge`, brought up to date about the teams and the cache at one spot.
 fn Game.seen_from(self, altitude: Altitude, take knowledge: Knowledge) -> Knowledge {
+  proved require is_sound(knowledge, @ropes.size, @now)
+  claim is_sound(result, @ropes.size, @now) and looks_around(self, altitude, old knowledge, result)
+
   for number, rope in @ropes {
     if rope.team.altitude == altitude { knowledge.teams[number] = @sighting_of(number) }
   }

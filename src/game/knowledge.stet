@@ -19,6 +19,18 @@ pub fn Knowledge.cache(self, camp: Camp) -> CacheSighting { @caches[Int(camp)] }
 
 // Takes whichever of another player's sightings are newer.
 pub fn Knowledge.learn_from(edit self, other: Knowledge) {
+  require other.teams.size == @teams.size, other.caches.size == @caches.size
+  claim @forecast == old @forecast
+  claim @teams.size == other.teams.size and every number in 0..@teams.size {
+    (mine, theirs) = ((old @teams)[number], other.teams[number])
+    @teams[number] == if theirs.at > mine.at { theirs } else { mine }
+  }
+
+  claim @caches.size == other.caches.size and every number in 0..@caches.size {
+    (mine, theirs) = ((old @caches)[number], other.caches[number])
+    @caches[number] == if theirs.at > mine.at { theirs } else { mine }
+  }
+
   for number, edit sighting in @teams {
     if other.teams[number].at > sighting.at { sighting = other.teams[number] }
   }

@@ -27,6 +27,13 @@ fn is_words(text: Str) -> Bool {
 
 pub data Message { from: Station, to: Station, sent_at: Hour, text: Words, order: Order? = none }
 
+pub spec fn belongs_on_link(message: Message, team: Int) -> Bool {
+  match (message.from, message.to) {
+    (:base, :team(number)) | (:team(number), :base) => number == team
+    else => false
+  }
+}
+
 // Messages in both directions wait here, in the order that they were sent, until the link is open.
 pub type Link { pub readonly is_open: Bool = false, pub readonly waiting: List<Message> = [] }
 pub Link is store.Row

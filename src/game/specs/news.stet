@@ -1,0 +1,103 @@
+// How a player comes to know things, as the claims in game.stet say it. Base camp and the teams
+// whose links are open make up the net, and every other team is on its own.
+import ../game { Game }
+import ../knowledge { CacheSighting, Knowledge, TeamSighting }
+import ../mountain { Camp }
+
+// It has one sighting of each team and each camp, and none is from the future.
+pub spec fn is_sound(known: Knowledge, teams: Int, now: Int) -> Bool {
+  known.teams.size == teams
+    and known.caches.size == 4
+    and (every sighting in known.teams { sighting.at <= now })
+    and every sighting in known.caches { sighting.at <= now }
+}
+
+pub spec fn team_now(game: Game, number: Int) -> TeamSighting {
+  TeamSighting { at: game.now, team: game.ropes[number].team, pack: game.supplies.packs[number] }
+}
+
+pub spec fn cache_now(game: Game, camp: Camp) -> CacheSighting {
+  CacheSighting { at: game.now, stock: game.supplies.cache(camp) }
+}
+
+// `after` has the present truth about the teams and the cache at `spot`, and is otherwise `before`.
+pub spec fn looks_around(game: Game, spot: Int, before: Knowledge, after: Knowledge) -> Bool {
+  after.forecast == before.forecast
+    and (every number in 0..game.ropes.size {
+      is_here = game.ropes[number].team.altitude == spot
+      after.teams[number] == if is_here { team_now(game, number) } else { before.teams[number] }
+    })
+    and every camp: Camp {
+      is_here = game.peak.altitude(camp) == spot
+      after.cache(camp) == if is_here { cache_now(game, camp) } else { before.cache(camp) }
+    }
+}
+
+// Whether base camp, or one of the first `teams` teams that's on the net, is at `spot`.
+pub spec fn is_seen_by_net(game: Game, teams: Int, spot: Int) -> Bool {
+  spot == game.peak.altitude(:base) or any number in 0..teams {
+    game.ropes[number].link.is_open and game.ropes[number].team.altitude == spot
+  }
+}
+
+// `pooled` has the present truth about whatever someone on the net can see. Of everything else, it
+// has the newest sighting that any of them had in `before`. Only the first `teams` teams count.
+pub spec fn pools_news(before: Game, game: Game, teams: Int, pooled: Knowledge) -> Bool {
+  (every number in 0..game.ropes.size {
+    (known, at_base) = (pooled.teams[number], before.base_knowledge.teams[number])
+    if is_seen_by_net(game, teams, game.ropes[number].team.altitude) {
+      known == team_now(game, number)
+    } else {
+      known.at >= at_base.at
+        and (every teller in 0..teams {
+          not game.ropes[teller].link.is_open
+            or known.at >= before.ropes[teller].knowledge.teams[number].at
+        })
+        and (known == at_base or any teller in 0..teams {
+          game.ropes[teller].link.is_open
+            and known == before.ropes[teller].knowledge.teams[number]
+            and known.at > at_base.at
+        })
+    }
+  })
+    and every camp: Camp {
+      (known, at_base) = (pooled.cache(camp), before.base_knowledge.cache(camp))
+      if is_seen_by_net(game, teams, game.peak.altitude(camp)) {
+        known == cache_now(game, camp)
+      } else {
+        known.at >= at_base.at
+          and (every teller in 0..teams {
+            not game.ropes[teller].link.is_open
+              or known.at >= before.ropes[teller].knowledge.cache(camp).at
+          })
+          and (known == at_base or any teller in 0..teams {
+            game.ropes[teller].link.is_open
+              and known == before.ropes[teller].knowledge.cache(camp)
+              and known.at > at_base.at
+          })
+      }
+    }
+}
+
+// A team on its own learns just what's at its own spot, and everyone on the net learns just what
+// they have between them.
+pub spec fn spreads_news(before: Game, after: Game) -> Bool {
+  after.ropes.size == before.ropes.size
+    and pools_news(before, after, after.ropes.size, after.base_knowledge)
+    and every number in 0..after.ropes.size {
+      rope = after.ropes[number]
+      if rope.link.is_open {
+        rope.knowledge == after.base_knowledge
+      } else {
+        looks_around(after, rope.team.altitude, before.ropes[number].knowledge, rope.knowledge)
+      }
+    }
+}
+
+pub spec fn has_no_news(before: Game, after: Game) -> Bool {
+  after.base_knowledge == before.base_knowledge
+    and after.ropes.size == before.ropes.size
+    and every number in 0..after.ropes.size {
+      after.ropes[number].knowledge == before.ropes[number].knowledge
+    }
+}
