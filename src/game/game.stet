@@ -9,6 +9,7 @@ import ./radio { Link, ListenHours, Message, Radio, Station, TeamNumber, Words, 
 import ./refusal { Refusal }
 import ./rope { Rope, order_after }
 import ./specs/calls { connects_when_it_should, powers_base_radio, powers_radio }
+import ./specs/lines { adds_only_own_news, call_lines, posts, roll_call_lines }
 import ./specs/news { has_no_news, is_sound, looks_around, pools_news, spreads_news }
 import ./specs/stock { on_air_at, shows_batteries_spent, shows_drops_and_meals }
 import ./supplies { Stock, Supplies }
@@ -276,7 +277,7 @@ pub fn Game.advance(edit self, edit log: Log) {
 }
 
 fn Game.pass_hour(edit self, edit log: Log) {
-  claim spreads_news(old self, self)
+  claim spreads_news(old self, self) and adds_only_own_news(self, @now, old log, log)
   claim @now == old @now + 1 and caches_change_only_by_hand(old @supplies, self)
   claim every number in 0..@ropes.size {
     (before, after) = ((old @ropes)[number], @ropes[number])
@@ -294,6 +295,11 @@ fn Game.pass_hour(edit self, edit log: Log) {
   sky = @weather.at(@now)
   spec var altitudes: [Int] = []
   for number, edit rope in @ropes {
+    invariant adds_only_own_news(self, @now + 1, old log, log)
+    invariant every at in (old log).entries.size..log.entries.size {
+      log.entries[at].0 is :team(done) and done < number
+    }
+
     invariant altitudes.size == number
     invariant every done in 0..number { altitudes[done] == @ropes[done].team.altitude }
     invariant shows_drops_and_meals(old self, @supplies, altitudes)
@@ -343,6 +349,8 @@ fn Game.open_call(edit self, edit log: Log) {
   }
 
   claim spreads_news(old self, self) and @base_knowledge.forecast == @weather.forecast(@now)
+  claim log.entries
+    == (old log).entries + roll_call_lines(old self, @ropes.map(rope => rope.link.is_open))
   claim powers_base_radio(old self, self) and supplies.only_shrinks(old @supplies, @supplies)
   claim shows_batteries_spent(old @supplies, self, @ropes.map(rope => on_air_at(rope)))
 
@@ -351,6 +359,7 @@ fn Game.open_call(edit self, edit log: Log) {
     and @supplies.use_from_cache(:base, :battery)
 
   spec var on_air: [Int?] = []
+  spec var open_links: [Bool] = []
   for number in 0..@ropes.size {
     invariant every done in 0..number {
       takes_call((old @ropes)[done], @ropes[done], @base_radio, @now)
@@ -360,6 +369,9 @@ fn Game.open_call(edit self, edit log: Log) {
     }
 
     invariant supplies.only_shrinks(old @supplies, @supplies)
+    invariant open_links.size == number
+    invariant every done in 0..number { open_links[done] == @ropes[done].link.is_open }
+    invariant log.entries == (old log).entries + roll_call_lines(old self, open_links)
     invariant on_air.size == number
     invariant every done in 0..number { on_air[done] == on_air_at(@ropes[done]) }
     invariant shows_batteries_spent(old @supplies, self, on_air)
@@ -368,11 +380,13 @@ fn Game.open_call(edit self, edit log: Log) {
     invariant caches_change_only_by_hand(old @supplies, self)
 
     @call_team(number, edit log)
+    spec open_links = open_links + [@ropes[number].link.is_open]
     spec on_air = on_air + [on_air_at(@ropes[number])]
   }
 
   @base_knowledge.forecast = @weather.forecast(@now)
   @share_news()
+  prove open_links == @ropes.map(rope => rope.link.is_open)
   prove on_air == @ropes.map(rope => on_air_at(rope))
 }
 
@@ -380,6 +394,9 @@ fn Game.call_team(edit self, number: TeamNumber, edit log: Log) {
   require @schedule.is_call(@now), number < @ropes.size
   claim takes_call((old @ropes)[number], @ropes[number], @base_radio, @now)
   claim has_no_news(old self, self)
+  claim log.entries
+    == (old log).entries
+      + call_lines((old @ropes)[number], number, @ropes[number].link.is_open, @now)
   claim powers_radio(old self, self, number) and connects_when_it_should(self, number)
   claim supplies.only_shrinks(old @supplies, @supplies)
   claim every other in 0..@ropes.size { other == number or @ropes[other] == (old @ropes)[other] }
@@ -418,6 +435,11 @@ fn Game.can_talk(self, number: TeamNumber) -> Bool {
 
 // Base camp writes to a team, with or without a new order.
 pub fn Game.send_to_team(edit self, number: TeamNumber, text: Words, order: Order?, edit log: Log) {
+  claim if succeeds {
+    message = Message { from: :base, to: :team(number), sent_at: @now, text, order }
+    posts(message, (old @ropes)[number], @ropes[number], old log, log)
+  }
+
   if order is some(new) {
     if not (@now < new.turn_around <= @schedule.last_call()) { fail Refusal.bad_turn_around }
     if Int(new.return_to) > Int(new.goal) { fail Refusal.return_above_goal }
@@ -427,11 +449,19 @@ pub fn Game.send_to_team(edit self, number: TeamNumber, text: Words, order: Orde
 }
 
 pub fn Game.send_to_base(edit self, number: TeamNumber, text: Words, edit log: Log) {
+  claim if succeeds {
+    message = Message { from: :team(number), to: :base, sent_at: @now, text }
+    posts(message, (old @ropes)[number], @ropes[number], old log, log)
+  }
+
   @send(number, Message { from: :team(number), to: :base, sent_at: @now, text }, edit log)
 }
 
 fn Game.send(edit self, number: TeamNumber, message: Message, edit log: Log) {
-  proved require radio.belongs_on_link(message, number)
+  proved require radio.belongs_on_link(message, number), message.sent_at == @now
+  claim if succeeds {
+    posts(message, (old @ropes)[number], @ropes[number], old log, log)
+  }
 
   edit rope = @ropes[number]
 

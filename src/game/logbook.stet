@@ -18,6 +18,17 @@ pub type Event =
 
 pub data Entry { at: Hour, event: Event }
 
+// Whether this is something that a team could notice about itself, and is so.
+pub spec fn is_true_of(entry: Entry, team: Team, peak: Mountain) -> Bool {
+  match entry.event {
+    :reached(place) => team.altitude == peak.altitude(place)
+    :turned_around => team.order?.turn_around == some(entry.at)
+    :went_hungry => team.body.is_hungry
+    :exhausted => team.body.is_spent
+    else => false
+  }
+}
+
 // What a step of the game adds to the logbooks, and to the record for the final report. A Game
 // doesn't keep these, since they only grow.
 pub data Log { entries: List<(Station, Entry)> = [], snapshots: List<Snapshot> = [] }
@@ -36,6 +47,12 @@ pub fn Log.add_hour(
   before: Team,
   after: Team,
 ) {
+  claim @snapshots == old @snapshots and (old @entries).is_prefix_of(@entries)
+  claim every at in (old @entries).size..@entries.size {
+    (whose, entry) = @entries[at]
+    whose == owner and entry.at == hour + 1 and is_true_of(entry, after, peak)
+  }
+
   if after.altitude != before.altitude {
     for place in Place.all {
       if peak.altitude(place) == after.altitude { @add(owner, hour + 1, :reached(place)) }

@@ -1,8 +1,8 @@
 // A team together with its end of the radio. This is the only place where a team gets an order.
 import ./clock { Hour }
 import ./knowledge { Knowledge }
-import ./logbook { Log }
-import ./radio { Link, Message, Radio, TeamNumber }
+import ./logbook { Entry, Log }
+import ./radio { Link, Message, Radio, Station, TeamNumber }
 import ./team { Order, Team }
 
 pub data Rope {
@@ -20,13 +20,20 @@ pub spec fn order_after(held: Order?, messages: [Message]) -> Order? {
   last.order else order_after(held, messages[..messages.size - 1])
 }
 
+// A line for each message, in the logbook of the player that it's for.
+pub spec fn receipts(messages: [Message], at: Hour) -> [(Station, Entry)] {
+  messages.map(message => (message.to, Entry { at, event: :received(message) }))
+}
+
 // Hands over whatever is waiting, if the link is open. The last order that's sent is the one that
 // stands.
 pub fn Rope.deliver(edit self, now: Hour, edit log: Log) {
   claim self == Rope { ..old self, link: @link, team: Team { ..old @team, order: @team.order } }
   claim @link.is_open == (old @link).is_open
   claim if @link.is_open {
-    @link.waiting.is_empty() and @team.order == order_after(old @team.order, (old @link).waiting)
+    @link.waiting.is_empty()
+      and @team.order == order_after(old @team.order, (old @link).waiting)
+      and log.entries == (old log).entries + receipts((old @link).waiting, now)
   } else {
     self == old self and log == old log
   }

@@ -1,0 +1,48 @@
+// What each step of a game writes in the logbooks, as the claims in game.stet say it.
+import ../clock { Hour }
+import ../game { Game }
+import ../logbook { Entry, Log }
+import ../radio { Message, Station, max_teams }
+import ../rope { Rope, receipts }
+
+// The sender notes the message. It's handed over at once if the link is open, and otherwise waits.
+pub spec fn posts(message: Message, before: Rope, after: Rope, was: Log, log: Log) -> Bool {
+  sent = was.entries + [(message.from, Entry { at: message.sent_at, event: :sent(message) })]
+  queue = before.link.waiting + [message]
+  if before.link.is_open {
+    after.link.waiting.is_empty() and log.entries == sent + receipts(queue, message.sent_at)
+  } else {
+    after.link.waiting == queue and log.entries == sent
+  }
+}
+
+// A call that gets through hands over each waiting message once, in order. One that doesn't tells
+// the two ends only that.
+pub spec fn call_lines(before: Rope, number: Int, is_open: Bool, at: Hour) -> [(Station, Entry)] {
+  if is_open { return receipts(before.link.waiting, at) }
+  if not (0 <= number < max_teams) { return [] }
+  team = Station.team(number)
+  begins_fallback = before.team.missed_calls + 1 == before.team.fallback.after_missed_calls
+  [(team, Entry { at, event: :heard_nothing(:base) })]
+    + (if begins_fallback { [(team, Entry { at, event: :began_fallback })] } else { [] })
+    + [(Station.base, Entry { at, event: :heard_nothing(team) })]
+}
+
+// The lines of a call at which the teams' links are as `open_links` says.
+pub spec fn roll_call_lines(before: Game, open_links: [Bool]) -> [(Station, Entry)] {
+  is_open = open_links.last() else return []
+  number = open_links.size - 1
+  rope = before.ropes.get(number) else return []
+  roll_call_lines(before, open_links[..number]) + call_lines(rope, number, is_open, before.now)
+}
+
+// Each line that was added is a team's own, and says something that's true of it at `now`.
+pub spec fn adds_only_own_news(game: Game, now: Int, was: Log, log: Log) -> Bool {
+  was.entries.is_prefix_of(log.entries) and every at in was.entries.size..log.entries.size {
+    (owner, entry) = log.entries[at]
+    owner is :team(number)
+      and game.ropes.get(number) is some(rope)
+      and entry.at == now
+      and logbook.is_true_of(entry, rope.team, game.peak)
+  }
+}
