@@ -1,5 +1,7 @@
 // A game in progress: everything that's true on the mountain. It stands still at a scheduled call
 // while the players talk and plan, and `advance` runs it on to the next.
+part specs/steps
+
 import server/store
 import ./clock { Hour, Schedule }
 import ./knowledge { CacheSighting, Knowledge, Mind, Snapshot, TeamSighting }
@@ -220,6 +222,13 @@ pub fn Game.name_of(self, station: Station) -> Text {
 }
 
 pub fn Game.snapshot(self) -> Snapshot {
+  claim result.at == @now and result.caches == @supplies.caches
+  claim result.teams.size == @ropes.size and result.minds.size == @ropes.size + 1
+  claim result.minds[0].knowledge == @base_knowledge and every number, rope in @ropes {
+    result.teams[number] == news.team_now(self, number)
+      and result.minds[number + 1].knowledge == rope.knowledge
+  }
+
   Snapshot {
     at: @now,
     teams: List.filled_by(@ropes.size, number => @sighting_of(number)),
@@ -255,18 +264,19 @@ pub fn Game.advance(edit self, edit log: Log) {
   claim @supplies.used.batteries - (old @supplies).used.batteries
     == @ropes.count(rope => rope.radio.is_on) + if @base_radio.is_on { 1 } else { 0 }
 
-  log.snapshots.push(@snapshot())
-  for number, rope in @ropes {
-    if rope.team.turns_around(@peak, @now, rope.is_going_down) {
-      log.add(:team(number), @now, :turned_around)
-    }
-  }
+  // It takes no step but these, so their claims cover all that happens between two calls.
+  claim at_next_call(Story { game: old self, log: old log }, @now - old @now)
+    == some(Story { game: self, log })
 
+  spec start = Story { game: self, log }
+  @close_call(edit log)
   next_call = @schedule.call_after(@now) else panic("a game that isn't over has another call")
   while @now < next_call {
     invariant stock.gains_only_where_ordered(old self, @supplies)
     invariant stock.is_never_picked_up(old @supplies, @supplies)
     invariant stock.uses_only_meals(old @supplies, @supplies, @ropes.size, old @now, @now)
+
+    invariant hours_after_call(start, @now - old @now) == some(Story { game: self, log })
 
     @pass_hour(edit log)
   }
@@ -274,6 +284,18 @@ pub fn Game.advance(edit self, edit log: Log) {
   spec before_call = @supplies
   @open_call(edit log)
   prove supplies.only_shrinks(before_call, @supplies)
+}
+
+fn Game.close_call(self, edit log: Log) {
+  claim log.snapshots == (old log).snapshots + [@snapshot()]
+  claim adds_only_own_news(self, @now, old log, log)
+
+  log.snapshots.push(@snapshot())
+  for number, rope in @ropes {
+    if rope.team.turns_around(@peak, @now, rope.is_going_down) {
+      log.add(:team(number), @now, :turned_around)
+    }
+  }
 }
 
 fn Game.pass_hour(edit self, edit log: Log) {
