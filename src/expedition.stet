@@ -153,7 +153,33 @@ fn own_team(seat: SeatNumber) -> TeamNumber {
   seat - 1
 }
 
-pub fn Expedition.start(edit self, seat: SeatNumber, edit log: Log) {
+// All that a player can do in an expedition, short of leaving it.
+pub type Move =
+  | start
+  | call_off
+  | ready(call: Hour)
+  | send(to: Text, text: Words, order: Order?)
+  | note(Words)
+  | listen_at(ListenHours)
+  | plan(Plan)
+  | fallback(Fallback)
+  | pack(Stock)
+
+pub fn Expedition.make(edit self, seat: SeatNumber, move: Move, edit log: Log) {
+  match move {
+    :start => @start(seat, edit log)
+    :call_off => @call_off(seat)
+    :ready(call) => @set_ready(seat, call, edit log)
+    :send(to, text, order) => @send(seat, to, text, order, edit log)
+    :note(text) => @write_note(seat, text, edit log)
+    :listen_at(hours) => @listen_at(seat, hours)
+    :plan(plan) => @set_plan(seat, plan)
+    :fallback(fallback) => @set_fallback(seat, fallback)
+    :pack(wanted) => @repack(seat, wanted)
+  }
+}
+
+fn Expedition.start(edit self, seat: SeatNumber, edit log: Log) {
   only_base(seat)
   @refuse_if_started()
   teams = @players[1..].map(player => Text(player.name))
@@ -166,12 +192,12 @@ pub fn Expedition.start(edit self, seat: SeatNumber, edit log: Log) {
   @game = Game(setup, brought, teams, edit log)
 }
 
-pub fn Expedition.call_off(edit self, seat: SeatNumber) {
+fn Expedition.call_off(edit self, seat: SeatNumber) {
   only_base(seat)
   @game_in_play().call_off()
 }
 
-pub fn Expedition.set_ready(edit self, seat: SeatNumber, call: Hour, edit log: Log) {
+fn Expedition.set_ready(edit self, seat: SeatNumber, call: Hour, edit log: Log) {
   if @game_in_play().now != call {
     fail error.conflict("That isn't the present call.", code: "wrong_call")
   }
@@ -220,7 +246,7 @@ fn Expedition.count_writing(edit self, seat: SeatNumber) {
   @players[seat].writings += 1
 }
 
-pub fn Expedition.send(
+fn Expedition.send(
   edit self,
   seat: SeatNumber,
   to: Str,
@@ -246,27 +272,27 @@ pub fn Expedition.send(
   }
 }
 
-pub fn Expedition.write_note(edit self, seat: SeatNumber, text: Words, edit log: Log) {
+fn Expedition.write_note(edit self, seat: SeatNumber, text: Words, edit log: Log) {
   now = @game_in_play().now
   @count_writing(seat)
   log.add(station_of(seat), now, :note(text))
 }
 
-pub fn Expedition.listen_at(edit self, seat: SeatNumber, hours: ListenHours) {
+fn Expedition.listen_at(edit self, seat: SeatNumber, hours: ListenHours) {
   @apply(game => game.listen_at(station_of(seat), hours))
 }
 
-pub fn Expedition.set_plan(edit self, seat: SeatNumber, plan: Plan) {
+fn Expedition.set_plan(edit self, seat: SeatNumber, plan: Plan) {
   number = own_team(seat)
   @game_in_play().set_plan(number, plan)
 }
 
-pub fn Expedition.set_fallback(edit self, seat: SeatNumber, fallback: Fallback) {
+fn Expedition.set_fallback(edit self, seat: SeatNumber, fallback: Fallback) {
   number = own_team(seat)
   @apply(game => game.set_fallback(number, fallback))
 }
 
-pub fn Expedition.repack(edit self, seat: SeatNumber, wanted: Stock) {
+fn Expedition.repack(edit self, seat: SeatNumber, wanted: Stock) {
   number = own_team(seat)
   @apply(game => game.repack(number, wanted))
 }

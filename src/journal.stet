@@ -8,7 +8,7 @@ import ./game/logbook { Entry }
 import ./game/radio { Message }
 import ./game/team { Order }
 import ./situation { MessageView, view_message }
-import ./state { database }
+import ./state { State, database }
 
 pub fn add_routes(edit router: http.Router<Text>) {
   router.read("GET /expeditions/:id/logbook", show)
@@ -56,14 +56,16 @@ const page_size = 200
 data Wanted is http.Query { from: Size = 0 }
 
 // `next` is the `from` that asks for the lines after these, which may not be written yet.
-data Page is Json { lines: List<Line>, next: Int }
+pub data Page is Json { lines: List<Line>, next: Int }
+
+pub fn page_for(state: State, member: Str, id: Str, from: Size) -> Page {
+  seat = state.seat(member, id)
+  expedition = state.expedition(seat)
+  game = expedition.started_game()
+  lines = state.logbook(seat, from, page_size).map(entry => line_of(game, entry))
+  Page { lines, next: from + lines.size }
+}
 
 fn show(caller: SignedIn<Text>, request: Request, id: Str, wanted: Wanted) -> Page {
-  database.read(request, state => {
-    seat = state.seat(caller.id, id)
-    expedition = state.expedition(seat)
-    game = expedition.started_game()
-    lines = state.logbook(seat, wanted.from, page_size).map(entry => line_of(game, entry))
-    Page { lines, next: wanted.from + lines.size }
-  })
+  database.read(request, state => page_for(state, caller.id, id, wanted.from))
 }

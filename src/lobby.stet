@@ -33,7 +33,7 @@ fn map_of(peak: Mountain) -> RouteMap {
 
 // What all of an expedition's players know from the outset. It leaves out the seed, which would
 // give away the weather.
-data Briefing is Json {
+pub data Briefing is Json {
   id: Text,
   name: Text,
   stage: Stage,
@@ -91,8 +91,12 @@ fn list(caller: SignedIn<Text>, request: Request) -> Briefings {
   })
 }
 
+pub fn briefing_for(state: State, member: Str, id: Str) -> Briefing {
+  briefing(state, state.seat(member, id))
+}
+
 fn show(caller: SignedIn<Text>, request: Request, id: Str) -> Briefing {
-  database.read(request, state => briefing(state, state.seat(caller.id, id)))
+  database.read(request, state => briefing_for(state, caller.id, id))
 }
 
 data NewTeam is Json { invitation: Text, name: Name }

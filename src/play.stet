@@ -1,17 +1,16 @@
 // The routes for playing. Each write replies with the caller's situation after it.
-import error
 import json { Json }
 import server/http { Request, Response, SignedIn }
+import server/saved_state { Tx }
 import server/verbs { Verbs }
-import ./expedition { Expedition, SeatNumber }
+import ./expedition { Move }
 import ./game/clock { Time }
-import ./game/logbook { Log }
 import ./game/mountain { Camp, Place }
 import ./game/radio { ListenHours, Words }
 import ./game/supplies { Stock }
 import ./game/team { Fallback, Order, Plan }
 import ./situation { Situation, situation_of }
-import ./state { database }
+import ./state { State, database }
 
 pub fn add_routes(edit router: http.Router<Text>) {
   router.read("GET /expeditions/:id/situation", show)
@@ -27,40 +26,39 @@ pub fn add_routes(edit router: http.Router<Text>) {
   router.write("PUT /expeditions/:id/pack", repack)
 }
 
+pub fn situation_for(state: State, member: Str, id: Str) -> Situation {
+  seat = state.seat(member, id)
+  situation_of(state.expedition(seat), seat.number)
+}
+
 fn show(caller: SignedIn<Text>, request: Request, id: Str) -> Situation {
-  database.read(request, state => {
-    seat = state.seat(caller.id, id)
-    situation_of(state.expedition(seat), seat.number)
-  })
+  database.read(request, state => situation_for(state, caller.id, id))
+}
+
+pub fn situation_after(edit state: State, tx: Tx, id: Str, move: Move) -> Situation {
+  seat = state.seat(tx.user_id, id)
+  state.play(tx, seat, move)
+  situation_of(state.expedition(seat), seat.number)
 }
 
 // Makes one move for the caller, in one change.
-fn play(
-  caller: SignedIn<Text>,
-  request: Request,
-  id: Str,
-  move: pure fn(edit Expedition, SeatNumber, edit Log) fails error.Error,
-) -> Response {
+fn play(caller: SignedIn<Text>, request: Request, id: Str, move: Move) -> Response {
   database.write(request, caller, (state, tx) => {
-    seat = state.seat(tx.user_id, id)
-    state.play(tx, seat, (expedition, log) => move(edit expedition, seat.number, edit log))
-    http.json_of(200, situation_of(state.expedition(seat), seat.number))
+    http.json_of(200, situation_after(edit state, tx, id, move))
   })
 }
 
 fn start(caller: SignedIn<Text>, request: Request, id: Str) -> Response {
-  play(caller, request, id, (expedition, seat, log) => expedition.start(seat, edit log))
+  play(caller, request, id, :start)
 }
 
 // The body names the call, so that a late or repeated request can't skip the next one.
 fn ready(caller: SignedIn<Text>, request: Request, id: Str, call: Time) -> Response {
-  play(caller, request, id, (expedition, seat, log) => {
-    expedition.set_ready(seat, call.to_hour(), edit log)
-  })
+  play(caller, request, id, :ready(call.to_hour()))
 }
 
 fn call_off(caller: SignedIn<Text>, request: Request, id: Str) -> Response {
-  play(caller, request, id, (expedition, seat, _) => expedition.call_off(seat))
+  play(caller, request, id, :call_off)
 }
 
 data NewOrder is Json {
@@ -73,44 +71,35 @@ data NewOrder is Json {
 
 fn send_order(caller: SignedIn<Text>, request: Request, id: Str, new: NewOrder) -> Response {
   order = Order { goal: new.goal, turn_around: new.turn_around.to_hour(), return_to: new.return_to }
-  play(caller, request, id, (expedition, seat, log) => {
-    expedition.send(seat, new.to, new.text, order, edit log)
-  })
+  play(caller, request, id, :send(new.to, new.text, order))
 }
 
 data NewMessage is Json { to: Text, text: Words }
 
 fn send_message(caller: SignedIn<Text>, request: Request, id: Str, new: NewMessage) -> Response {
-  play(caller, request, id, (expedition, seat, log) => {
-    expedition.send(seat, new.to, new.text, none, edit log)
-  })
+  play(caller, request, id, :send(new.to, new.text, none))
 }
 
 data NewNote is Json { text: Words }
 
 fn write_note(caller: SignedIn<Text>, request: Request, id: Str, new: NewNote) -> Response {
-  play(
-    caller,
-    request,
-    id,
-    (expedition, seat, log) => expedition.write_note(seat, new.text, edit log),
-  )
+  play(caller, request, id, :note(new.text))
 }
 
 data RadioSetting is Json { listen_at: ListenHours }
 
 fn set_radio(caller: SignedIn<Text>, request: Request, id: Str, new: RadioSetting) -> Response {
-  play(caller, request, id, (expedition, seat, _) => expedition.listen_at(seat, new.listen_at))
+  play(caller, request, id, :listen_at(new.listen_at))
 }
 
 fn set_plan(caller: SignedIn<Text>, request: Request, id: Str, plan: Plan) -> Response {
-  play(caller, request, id, (expedition, seat, _) => expedition.set_plan(seat, plan))
+  play(caller, request, id, :plan(plan))
 }
 
 fn set_fallback(caller: SignedIn<Text>, request: Request, id: Str, fallback: Fallback) -> Response {
-  play(caller, request, id, (expedition, seat, _) => expedition.set_fallback(seat, fallback))
+  play(caller, request, id, :fallback(fallback))
 }
 
 fn repack(caller: SignedIn<Text>, request: Request, id: Str, wanted: Stock) -> Response {
-  play(caller, request, id, (expedition, seat, _) => expedition.repack(seat, wanted))
+  play(caller, request, id, :pack(wanted))
 }

@@ -11,7 +11,7 @@ import ./game/supplies { Stock }
 import ./game/weather { Sky }
 import ./journal { Line, line_of }
 import ./situation { MessageView, view_message }
-import ./state { History, database }
+import ./state { History, State, database }
 import ./game/mountain
 
 pub fn add_routes(edit router: http.Router<Text>) {
@@ -31,7 +31,7 @@ data PlayerAtCall {
 
 data Call { at: Time, sky: Sky, in_contact: List<Text>, players: List<PlayerAtCall> }
 
-data Report is Json {
+pub data Report is Json {
   mountain: Text,
   seed: Int,
   outcome: Outcome,
@@ -85,7 +85,8 @@ fn calls_of(history: History) -> List<Call> {
   calls
 }
 
-fn report_of(history: History) -> Report {
+pub fn report_for(state: State, member: Str, id: Str) -> Report {
+  history = state.history(state.seat(member, id))
   game = history.game
   Report {
     mountain: game.peak.name,
@@ -101,10 +102,7 @@ fn report_of(history: History) -> Report {
 }
 
 fn show(caller: SignedIn<Text>, request: Request, id: Str) -> http.Response {
-  body = database.read(request, state => {
-    json.encode(report_of(state.history(state.seat(caller.id, id))))
-  })
-
+  body = database.read(request, state => json.encode(report_for(state, caller.id, id)))
   http.json(200, body)
 }
 
@@ -163,7 +161,6 @@ fn add_table(edit out: Text, rows: [List<Text>]) {
 }
 
 fn show_text(caller: SignedIn<Text>, request: Request, id: Str) -> http.Response {
-  body =
-    database.read(request, state => report_of(state.history(state.seat(caller.id, id))).as_text())
+  body = database.read(request, state => report_for(state, caller.id, id).as_text())
   http.text(200, body)
 }

@@ -3,7 +3,7 @@ import error
 import server/jobs
 import server/saved_state { Tx }
 import server/store
-import ./expedition { Expedition, Name, SeatNumber, seat_at }
+import ./expedition { Expedition, Move, Name, SeatNumber, seat_at }
 import ./game/game { Game }
 import ./game/knowledge { Snapshot }
 import ./game/logbook { Entry, Log }
@@ -89,20 +89,24 @@ pub fn State.join(edit self, tx: Tx, invitation: Str, team_name: Name) -> Seat {
   @seat(tx.user_id, id)
 }
 
-pub type Move = fn(edit Expedition, edit Log) fails error.Error
-
 pub fn State.play(edit self, tx: Tx, seat: Seat, move: Move) {
-  @change(seat.expedition_id, tx.now, move)
+  @change(
+    seat.expedition_id,
+    tx.now,
+    (expedition, log) => expedition.make(seat.number, move, edit log),
+  )
 }
 
+type Step = fn(edit Expedition, edit Log) fails error.Error
+
 // Changes an expedition, and files what that adds to its log.
-fn State.change(edit self, id: Str, now: Moment, move: Move) {
+fn State.change(edit self, id: Str, now: Moment, step: Step) {
   var log = Log {}
   _ = @expeditions.update(id, expedition => {
     expedition.upgrade_if_needed(
       () => @snapshots.all().under(id).reversed().limit(1).values().first()
     )
-    move(edit expedition, edit log)
+    step(edit expedition, edit log)
     expedition.update_deadline(now)
   })
 
@@ -115,7 +119,7 @@ fn State.change(edit self, id: Str, now: Moment, move: Move) {
 }
 
 pub fn State.leave(edit self, tx: Tx, seat: Seat) {
-  @play(tx, seat, (expedition, log) => expedition.leave(seat.number, edit log))
+  @change(seat.expedition_id, tx.now, (expedition, log) => expedition.leave(seat.number, edit log))
 }
 
 pub fn run_due_work() {
