@@ -127,6 +127,8 @@ fn not_started() -> error.Error {
   error.conflict("The expedition hasn't started.", code: "not_started")
 }
 
+pub spec fn Expedition.game_if_started(self) -> Game? { @game }
+
 pub fn Expedition.started_game(self) -> read Game { @game else fail not_started() }
 
 fn Expedition.game_in_play(edit self) -> edit Game fails error.Error {

@@ -3,7 +3,7 @@ import json { Json }
 import server/http { Request, SignedIn }
 import server/verbs { Verbs }
 import ./game/clock { Time, time_of }
-import ./game/game { Game }
+import ./game/game { Names }
 import ./game/logbook { Entry }
 import ./game/radio { Message }
 import ./game/team { Order }
@@ -16,15 +16,15 @@ pub fn add_routes(edit router: http.Router<Text>) {
 
 pub data Line { at: Time, text: Text, message: MessageView? }
 
-pub fn line_of(game: Game, entry: Entry) -> Line {
+pub fn line_of(names: Names, entry: Entry) -> Line {
   text = match entry.event {
-    :sent(message) => "Wrote to {game.name_of(message.to)}: {describe_message(message)}"
+    :sent(message) => "Wrote to {names.of(message.to)}: {describe_message(message)}"
     :received(message) => {
       delay = if message.sent_at < entry.at { ", {entry.at - message.sent_at} h late" } else { "" }
-      "Heard from {game.name_of(message.from)}{delay}: {describe_message(message)}"
+      "Heard from {names.of(message.from)}{delay}: {describe_message(message)}"
     }
     :note(words) => "Noted: {json.quote(words)}"
-    :heard_nothing(station) => "Heard nothing from {game.name_of(station)}."
+    :heard_nothing(station) => "Heard nothing from {names.of(station)}."
     :reached(place) => "Reached {place.title}."
     :turned_around => "Turned around at the agreed time."
     :began_fallback => "Switched to the fallback plan."
@@ -33,7 +33,7 @@ pub fn line_of(game: Game, entry: Entry) -> Line {
   }
 
   message = match entry.event {
-    :sent(it) | :received(it) => some(view_message(game, it))
+    :sent(it) | :received(it) => some(view_message(names, it))
     else => none
   }
 
@@ -61,8 +61,8 @@ pub data Page is Json { lines: List<Line>, next: Int }
 pub fn page_for(state: State, member: Str, id: Str, from: Size) -> Page {
   seat = state.seat(member, id)
   expedition = state.expedition(seat)
-  game = expedition.started_game()
-  lines = state.logbook(seat, from, page_size).map(entry => line_of(game, entry))
+  names = expedition.started_game().names()
+  lines = state.logbook(seat, from, page_size).map(entry => line_of(names, entry))
   Page { lines, next: from + lines.size }
 }
 

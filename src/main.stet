@@ -13,6 +13,7 @@ import ./accounts
 import ./journal
 import ./lobby
 import ./play
+import ./privacy
 import ./report
 import ./state { database }
 

@@ -52,7 +52,7 @@ fn accounts_of(game: Game) -> Accounts {
 }
 
 fn calls_of(history: History) -> List<Call> {
-  game = history.game
+  (game, names) = (history.game, history.game.names())
   var calls = List<Call>(), previous_call = -1
   for snapshot in history.snapshots {
     players = game.stations().map(station => {
@@ -60,8 +60,8 @@ fn calls_of(history: History) -> List<Call> {
       from = logbook.partition_point(entry => entry.at <= previous_call)
       to = logbook.partition_point(entry => entry.at <= snapshot.at)
       PlayerAtCall {
-        name: game.name_of(station),
-        logbook: logbook[from..to].map(entry => Line { ..line_of(game, entry), message: none }),
+        name: names.of(station),
+        logbook: logbook[from..to].map(entry => Line { ..line_of(names, entry), message: none }),
         unheard_messages: mind.unheard_messages,
         beliefs: beliefs.compare(game, mind.knowledge, snapshot),
       }
@@ -87,7 +87,7 @@ fn calls_of(history: History) -> List<Call> {
 
 pub fn report_for(state: State, member: Str, id: Str) -> Report {
   history = state.history(state.seat(member, id))
-  game = history.game
+  (game, names) = (history.game, history.game.names())
   Report {
     mountain: game.peak.name,
     seed: game.weather.seed,
@@ -95,7 +95,7 @@ pub fn report_for(state: State, member: Str, id: Str) -> Report {
     summited: game.ropes.filter(rope => rope.team.has_summited).map(rope => rope.name),
     supplies: accounts_of(game),
     never_delivered: game.ropes.flat_map(
-      rope => rope.link.waiting.map(it => view_message(game, it))
+      rope => rope.link.waiting.map(it => view_message(names, it))
     ),
     calls: calls_of(history),
   }

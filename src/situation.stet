@@ -2,11 +2,11 @@
 // the player's own knowledge, and never from the truth.
 import json { Json }
 import ./expedition { Expedition, SeatNumber, station_of }
-import ./game/clock { Time, time_of }
-import ./game/game { Game }
-import ./game/knowledge { TeamSighting }
+import ./game/clock { Hour, Time, time_of }
+import ./game/game { Game, Names }
+import ./game/knowledge { Knowledge, TeamSighting }
 import ./game/mountain { Mountain, Place }
-import ./game/radio { ListenHours, Message, Station }
+import ./game/radio { Link, ListenHours, Message, Station }
 import ./game/supplies { Stock }
 import ./game/team { Fallback, Order, Plan }
 import ./game/weather { Sky }
@@ -23,10 +23,10 @@ fn view_order(order: Order) -> OrderView {
 
 pub data MessageView { from: Text, to: Text, sent_at: Time, text: Text, order: OrderView? }
 
-pub fn view_message(game: Game, message: Message) -> MessageView {
+pub fn view_message(names: Names, message: Message) -> MessageView {
   MessageView {
-    from: game.name_of(message.from),
-    to: game.name_of(message.to),
+    from: names.of(message.from),
+    to: names.of(message.to),
     sent_at: time_of(message.sent_at),
     text: message.text,
     order: message.order.map(order => view_order(order)),
@@ -74,23 +74,47 @@ data CampView { camp: Place, as_of: Time, stock: Stock }
 data OutlookView { from: Time, sky: Sky }
 data RadioView { listen_at: ListenHours, in_contact_with: List<Text>, waiting: List<MessageView> }
 
-fn view_radio(game: Game, station: Station) -> RadioView {
-  var in_contact_with = List<Text>(), waiting = List<MessageView>()
-  for number, rope in game.ropes {
-    if station is :team(own) and own != number { continue }
-    if rope.link.is_open {
-      in_contact_with.push(game.name_of(if station is :base { :team(number) } else { :base }))
-    }
+// What one end of a link can tell of it. `waiting` has only this end's own messages.
+data LinkEnd { other_end: Station, is_open: Bool, waiting: List<Message> }
 
-    waiting.append(rope.link.waiting_from(station).map(message => view_message(game, message)))
+fn link_ends(game: Game, station: Station) -> List<LinkEnd> {
+  match station {
+    :base => List.filled_by(game.ropes.size, number => {
+      link_end(game.ropes[number].link, station, :team(number))
+    })
+    :team(number) => [link_end(game.ropes[number].link, station, :base)]
   }
+}
 
-  listen_at = match station {
-    :base => game.base_radio.hours
-    :team(number) => game.ropes[number].radio.hours
+fn link_end(link: Link, station: Station, other_end: Station) -> LinkEnd {
+  LinkEnd { other_end, is_open: link.is_open, waiting: link.waiting_from(station) }
+}
+
+fn view_radio(names: Names, listen_at: ListenHours, ends: [LinkEnd]) -> RadioView {
+  RadioView {
+    listen_at,
+    in_contact_with: ends.filter(end => end.is_open).map(end => names.of(end.other_end)),
+    waiting: ends.flat_map(end => end.waiting.map(message => view_message(names, message))),
   }
+}
 
-  RadioView { listen_at, in_contact_with, waiting }
+fn view_teams(names: Names, peak: Mountain, known: Knowledge) -> List<TeamView> {
+  List.filled_by(
+    names.teams.size,
+    number => view_team(names.teams[number], peak, known.teams[number]),
+  )
+}
+
+fn view_camps(known: Knowledge) -> List<CampView> {
+  mountain.camps.map(camp => {
+    CampView { camp, as_of: time_of(known.cache(camp).at), stock: known.cache(camp).stock }
+  })
+}
+
+fn view_forecast(known: Knowledge, now: Hour, last_call: Hour) -> List<OutlookView> {
+  known.forecast
+    .filter(it => now < it.from + weather.spell_hours and it.from <= last_call)
+    .map(outlook => OutlookView { from: time_of(outlook.from), sky: outlook.sky })
 }
 
 pub data Situation is Json {
@@ -112,12 +136,14 @@ pub data Situation is Json {
 pub fn situation_of(expedition: Expedition, seat: SeatNumber) -> Situation {
   game = expedition.started_game()
   station = station_of(seat)
-  known = game.knowledge_of(station)
-  forecast = known.forecast.filter(
-    it => game.now < it.from + weather.spell_hours and it.from <= game.schedule.last_call()
-  )
+  (names, known) = (game.names(), game.knowledge_of(station))
+  listen_at = match station {
+    :base => game.base_radio.hours
+    :team(number) => game.ropes[number].radio.hours
+  }
+
   Situation {
-    you: game.name_of(station),
+    you: names.of(station),
     now: time_of(game.now),
     is_over: game.is_over(),
     next_call: if game.is_over() {
@@ -133,16 +159,9 @@ pub fn situation_of(expedition: Expedition, seat: SeatNumber) -> Situation {
       none
     },
     sky: game.weather.at(game.now),
-    forecast: forecast.map(outlook => OutlookView {
-      from: time_of(outlook.from),
-      sky: outlook.sky,
-    }),
-    radio: view_radio(game, station),
-    teams: List.filled_by(game.ropes.size, number => {
-      view_team(game.ropes[number].name, game.peak, known.teams[number])
-    }),
-    camps: mountain.camps.map(camp => {
-      CampView { camp, as_of: time_of(known.cache(camp).at), stock: known.cache(camp).stock }
-    }),
+    forecast: view_forecast(known, game.now, game.schedule.last_call()),
+    radio: view_radio(names, listen_at, link_ends(game, station)),
+    teams: view_teams(names, game.peak, known),
+    camps: view_camps(known),
   }
 }

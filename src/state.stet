@@ -37,6 +37,21 @@ pub const database = saved_state.Database<State>.new()
 // A member's place in one expedition.
 pub check Seat { pub readonly expedition_id: Text, pub readonly number: SeatNumber }
 
+// The expedition and the member's seat in it, if they have one.
+pub spec fn State.place_of(self, member: Str, id: Str) -> (Expedition, SeatNumber)? {
+  expedition = @expeditions.row(id) else return none
+  seat = expedition.seat_of(member) else return none
+  (expedition, seat)
+}
+
+// Whether one seat's logbook is the same in both states, whatever the others have.
+pub spec fn State.has_same_logbook(self, other: State, id: Str, seat: Int) -> Bool {
+  @logbooks.count_in(:under((id, seat))) == other.logbooks.count_in(:under((id, seat)))
+    and every line: Int {
+      @logbooks.row((id, seat, line)) == other.logbooks.row((id, seat, line))
+    }
+}
+
 // To anyone who isn't in it, an expedition doesn't exist.
 pub fn State.seat(self, member: Str, id: Str) -> Seat {
   number = error.found(@expeditions.read(id, expedition => expedition.seat_of(member)) else none)
@@ -54,7 +69,10 @@ pub fn State.expedition(self, seat: Seat) -> Expedition {
 // Returns at most `limit` lines of the seat's own logbook, counting from 0.
 pub fn State.logbook(self, seat: Seat, from: Size, limit: Size) -> List<Entry> {
   (id, number) = (seat.expedition_id, seat.number)
-  @logbooks.all().under((id, number)).from((id, number, from)).limit(limit).values()
+  size = (@logbooks.count_under((id, number)) - from).clamp(0, limit)
+  List.filled_by(size, at => {
+    @logbooks.get((id, number, from + at)) else panic("a logbook has no gaps")
+  })
 }
 
 // All that happened, with every player's logbook, and a snapshot of each call up to the last.

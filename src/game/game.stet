@@ -214,10 +214,16 @@ pub fn Game.stations(self) -> List<Station> {
   [Station.base] + List.filled_by(@ropes.size, number => Station.team(number))
 }
 
-pub fn Game.name_of(self, station: Station) -> Text {
+// What the players are called. Code that words a reply takes this and not the Game, so that it has
+// no secret to give away.
+pub data Names { teams: List<Text> }
+
+pub fn Game.names(self) -> Names { Names { teams: @ropes.map(rope => rope.name) } }
+
+pub fn Names.of(self, station: Station) -> Text {
   match station {
     :base => base_name
-    :team(number) => @ropes[number].name
+    :team(number) => @teams[number]
   }
 }
 
