@@ -12,7 +12,7 @@ import ./refusal { Refusal }
 import ./rope { Rope, order_after }
 import ./specs/calls { connects_when_it_should, powers_base_radio, powers_radio }
 import ./specs/lines { adds_only_own_news, call_lines, posts, roll_call_lines }
-import ./specs/news { has_no_news, is_sound, looks_around, pools_news, spreads_news }
+import ./specs/news { has_no_news, is_settled, is_sound, looks_around, pools_news, spreads_news }
 import ./specs/stock { on_air_at, shows_batteries_spent, shows_drops_and_meals }
 import ./supplies { Stock, Supplies }
 import ./team { Fallback, Order, Plan, Team }
@@ -92,6 +92,12 @@ pub type Game {
   claim every method except [advance] {
     has_no_news(old self, self) or spreads_news(old self, self)
   }
+  // During a call, a player learns of a change just if it's in view.
+  claim every method except [advance, pass_hour, open_call, call_team, share_news] {
+    if is_settled(old self) {
+      is_settled(self) and news.shows_only_changes_in_view(old self, self)
+    }
+  }
   // Base camp gets a new forecast only as a call begins.
   claim every method except [advance, open_call] {
     @base_knowledge.forecast == (old @base_knowledge).forecast
@@ -125,6 +131,7 @@ pub fn usual_supplies(days: clock.Day, teams: Size) -> Stock {
 
 pub fn Game.new(setup: Setup, brought: Stock, team_names: [Text], edit log: Log) -> Game {
   require team_names.size <= max_teams
+  claim is_settled(result)
 
   (peak, now) = (mountain.generate(setup.seed), setup.schedule.first_call())
   stores = Supplies(brought, team_names.size)
@@ -250,6 +257,7 @@ pub fn Game.snapshot(self) -> Snapshot {
 // Closes the present call, runs the clock on to the next, and opens that.
 pub fn Game.advance(edit self, edit log: Log) {
   require not @is_over()
+  claim is_settled(self)
 
   // However many hours pass, a team whose time was already up ends no higher than it began.
   claim every number in 0..@ropes.size {
@@ -376,6 +384,7 @@ fn Game.open_call(edit self, edit log: Log) {
       and connects_when_it_should(self, number)
   }
 
+  claim is_settled(self)
   claim spreads_news(old self, self) and @base_knowledge.forecast == @weather.forecast(@now)
   claim log.entries
     == (old log).entries + roll_call_lines(old self, @ropes.map(rope => rope.link.is_open))

@@ -3,6 +3,7 @@
 import ../game { Game }
 import ../knowledge { CacheSighting, Knowledge, TeamSighting }
 import ../mountain { Camp }
+import ../radio { Station }
 
 // It has one sighting of each team and each camp, and none is from the future.
 pub spec fn is_sound(known: Knowledge, teams: Int, now: Int) -> Bool {
@@ -100,4 +101,47 @@ pub spec fn has_no_news(before: Game, after: Game) -> Bool {
     and every number in 0..after.ropes.size {
       after.ropes[number].knowledge == before.ropes[number].knowledge
     }
+}
+
+pub spec fn known_by(game: Game, station: Station) -> Knowledge {
+  if station is :team(number) and number < game.ropes.size {
+    game.ropes[number].knowledge
+  } else {
+    game.base_knowledge
+  }
+}
+
+// Whether the player, or someone who's in contact with them, is at `spot`.
+pub spec fn is_in_view(game: Game, station: Station, spot: Int) -> Bool {
+  if station is :team(number) and game.ropes.get(number) is some(rope) and not rope.link.is_open {
+    spot == rope.team.altitude
+  } else {
+    is_seen_by_net(game, game.ropes.size, spot)
+  }
+}
+
+// The player has the present truth about all that's in view, and of the rest, what's in `before`.
+pub spec fn has_seen_changes(game: Game, station: Station, before: Knowledge) -> Bool {
+  known = known_by(game, station)
+  known.forecast == before.forecast
+    and (every number in 0..game.ropes.size {
+      is_seen = is_in_view(game, station, game.ropes[number].team.altitude)
+      known.teams[number] == if is_seen { team_now(game, number) } else { before.teams[number] }
+    })
+    and every camp: Camp {
+      is_seen = is_in_view(game, station, game.peak.altitude(camp))
+      known.cache(camp) == if is_seen { cache_now(game, camp) } else { before.cache(camp) }
+    }
+}
+
+// Nothing is left to pass over an open link, and nobody is behind on what's in view.
+pub spec fn is_settled(game: Game) -> Bool {
+  (every rope in game.ropes {
+    not rope.link.is_open
+      or (rope.link.waiting.is_empty() and rope.knowledge == game.base_knowledge)
+  }) and every station: Station { has_seen_changes(game, station, known_by(game, station)) }
+}
+
+pub spec fn shows_only_changes_in_view(before: Game, after: Game) -> Bool {
+  every station: Station { has_seen_changes(after, station, known_by(before, station)) }
 }
