@@ -7,9 +7,11 @@ import ./game/game { Game, Setup, base_name }
 import ./game/knowledge { Snapshot }
 import ./game/logbook { Log }
 import ./game/refusal { Refusal }
-import ./game/radio { ListenHours, Station, TeamNumber, Words, max_teams }
+import ./game/radio { ListenHours, Message, Station, TeamNumber, Words, max_teams }
 import ./game/supplies { Stock }
 import ./game/team { Fallback, Order, Plan }
+import ./game/specs/news
+import ./game/specs/views
 
 const max_writings = 1_000
 
@@ -61,11 +63,21 @@ pub type Expedition {
   pub readonly deadline: Deadline? = none,
   game: Game? = none,  // none until the start
 }
+  claim every method except [game_in_play] {
+    if (old self).is_settled() { @is_settled() }
+  }
 
 pub Expedition is store.Row
 
+// No news is still on its way. Every expedition begins so, and stays so.
+pub spec fn Expedition.is_settled(self) -> Bool {
+  if @game is some(started) { news.is_settled(started) }
+}
+
 // The member who plans an expedition runs its base camp.
 pub fn Expedition.new(name: Name, member: Str, invitation: Str, settings: Settings) -> Expedition {
+  claim result.is_settled()
+
   Expedition { name, invitation, settings, players: [Player { member, name: base_name }] }
 }
 
@@ -73,9 +85,11 @@ pub fn Expedition.seat_of(self, member: Str) -> SeatNumber? {
   try @players.find_where(player => player.member is some(id) and id == member)
 }
 
-fn Expedition.seat_named(self, name: Str) -> SeatNumber? {
+pub fn Expedition.player_names(self) -> List<Text> { @players.map(player => Text(player.name)) }
+
+pub fn seat_named(names: [Text], name: Str) -> SeatNumber? {
   key = unicode.name_key(name)
-  try @players.find_where(player => unicode.name_key(player.name) == key)
+  try names.find_where(it => unicode.name_key(it) == key)
 }
 
 pub fn Expedition.join(edit self, member: Str, name: Name) {
@@ -88,7 +102,7 @@ pub fn Expedition.join(edit self, member: Str, name: Name) {
     fail error.conflict("An expedition has at most {max_teams} teams.", code: "expedition_full")
   }
 
-  if @seat_named(name) is not none {
+  if seat_named(@player_names(), name) is not none {
     fail error.conflict("That name is taken in this expedition.", code: "name_taken")
   }
 
@@ -137,7 +151,11 @@ fn Expedition.game_in_play(edit self) -> edit Game fails error.Error {
   started
 }
 
+pub spec fn Expedition.needs_upgrade(self) -> Bool { @game?.needs_upgrade == some(true) }
+
 pub fn Expedition.upgrade_if_needed(edit self, previous_call: fn() -> Snapshot?) {
+  claim (old self).needs_upgrade() or identical(self, old self)
+
   if edit @game is some(started) and started.needs_upgrade { started.upgrade(previous_call()) }
 }
 
@@ -168,6 +186,8 @@ pub type Move =
   | pack(Stock)
 
 pub fn Expedition.make(edit self, seat: SeatNumber, move: Move, edit log: Log) {
+  claim if succeeds { @game is not none }
+
   match move {
     :start => @start(seat, edit log)
     :call_off => @call_off(seat)
@@ -200,6 +220,12 @@ fn Expedition.call_off(edit self, seat: SeatNumber) {
 }
 
 fn Expedition.set_ready(edit self, seat: SeatNumber, call: Hour, edit log: Log) {
+  claim if succeeds and @game?.now == (old @game)?.now {
+    ready = Player { ..(old @players)[seat], is_ready: true }
+    self == Expedition { ..old self, players: (old @players).with_item_at(seat, ready) }
+      and log == old log
+  }
+
   if @game_in_play().now != call {
     fail error.conflict("That isn't the present call.", code: "wrong_call")
   }
@@ -209,8 +235,10 @@ fn Expedition.set_ready(edit self, seat: SeatNumber, call: Hour, edit log: Log) 
 }
 
 // The names of the players who aren't yet ready to leave the present call.
-pub fn Expedition.waiting_for(self) -> List<Text> {
-  @players.filter(it => it.member is not none and not it.is_ready).map(it => Text(it.name))
+pub fn Expedition.waiting_for(self) -> List<Text> { names_of_unready(@players) }
+
+pub fn names_of_unready(players: [Player]) -> List<Text> {
+  players.filter(it => it.member is not none and not it.is_ready).map(it => Text(it.name))
 }
 
 fn Expedition.advance_if_all_are_ready(edit self, edit log: Log) {
@@ -218,6 +246,8 @@ fn Expedition.advance_if_all_are_ready(edit self, edit log: Log) {
 }
 
 pub fn Expedition.advance(edit self, edit log: Log) {
+  claim if (old self).stage() is :climbing { succeeds and @game?.now != (old @game)?.now }
+
   @game_in_play().advance(edit log)
   for edit player in @players { player.is_ready = false }
 }
@@ -240,12 +270,55 @@ pub fn Expedition.due(self) -> Moment? {
   if @is_deserted() { Moment.epoch() } else { @deadline?.at }
 }
 
+spec fn Expedition.with_writing(self, seat: Int) -> Expedition {
+  player = @players.get(seat) else return self
+  if player.writings >= max_writings { return self }
+  Expedition {
+    ..self,
+    players: @players.with_item_at(seat, Player { ..player, writings: player.writings + 1 }),
+  }
+}
+
 fn Expedition.count_writing(edit self, seat: SeatNumber) {
   if @players[seat].writings >= max_writings {
     fail error.conflict("A player may write {max_writings} times in all.", code: "too_much_written")
   }
 
   @players[seat].writings += 1
+}
+
+// The message goes from this player to the listener. An order that gets through takes back the
+// leader's "ready".
+pub spec fn has_sent(
+  before: Expedition,
+  after: Expedition,
+  seat: SeatNumber,
+  listener: SeatNumber,
+  text: Words,
+  order: Order?,
+) -> Bool {
+  game = before.game else return false
+  next = after.game else return false
+  number = max(seat, listener) - 1
+  is_heard = order is not none and game.ropes.get(number)?.link.is_open == some(true)
+  message = Message {
+    from: station_of(seat),
+    to: station_of(listener),
+    sent_at: game.now,
+    text,
+    order,
+  }
+
+  radio.belongs_on_link(message, number)
+    and views.carries(game, next, number, message)
+    and after == Expedition { ..before, game: next, players: after.players }
+    and after.players.size == before.players.size
+    and every at in 0..before.players.size {
+      (was, player) = (before.players[at], after.players[at])
+      (player.member, player.name) == (was.member, was.name)
+        and player.is_ready == (was.is_ready and not (at == listener and is_heard))
+        and player.writings == was.writings + if at == seat { 1 } else { 0 }
+    }
 }
 
 fn Expedition.send(
@@ -256,8 +329,13 @@ fn Expedition.send(
   order: Order?,
   edit log: Log,
 ) {
+  claim if succeeds and (old self).is_settled() {
+    seat_named((old self).player_names(), to) is some(listener)
+      and has_sent(old self, self, seat, listener, text, order)
+  }
+
   if order is not none { only_base(seat) }
-  listener = error.check_field("to", @seat_named(to), "isn't in this expedition")
+  listener = error.check_field("to", seat_named(@player_names(), to), "isn't in this expedition")
   @count_writing(seat)
   match (station_of(seat), station_of(listener)) {
     (:base, :team(number)) => {
@@ -275,6 +353,8 @@ fn Expedition.send(
 }
 
 fn Expedition.write_note(edit self, seat: SeatNumber, text: Words, edit log: Log) {
+  claim if succeeds { self == (old self).with_writing(seat) }
+
   now = @game_in_play().now
   @count_writing(seat)
   log.add(station_of(seat), now, :note(text))

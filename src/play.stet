@@ -1,4 +1,5 @@
 // The routes for playing. Each write replies with the caller's situation after it.
+import error
 import json { Json }
 import server/http { Request, Response, SignedIn }
 import server/saved_state { Tx }
@@ -10,6 +11,7 @@ import ./game/radio { ListenHours, Words }
 import ./game/supplies { Stock }
 import ./game/team { Fallback, Order, Plan }
 import ./situation { Situation, situation_of }
+import ./specs/moves { after_move, situation_in, with_deadline }
 import ./state { State, database }
 
 pub fn add_routes(edit router: http.Router<Text>) {
@@ -36,6 +38,23 @@ fn show(caller: SignedIn<Text>, request: Request, id: Str) -> Situation {
 }
 
 pub fn situation_after(edit state: State, tx: Tx, id: Str, move: Move) -> Situation {
+  // It's the caller's own move, and the reply is their own situation after it.
+  claim if (old state).place_of(tx.user_id, id) is some((before, own)) {
+    before.needs_upgrade()
+      or (after_move(before, own, move) is some(played) and match played.refusal {
+        some(refusal) => fails refusal
+        none => state.row_of(id) is some(after)
+          and with_deadline(played.expedition, tx.now) == some(after)
+          and match situation_in(after, own) {
+            some(:replied(shown)) => succeeds and result == shown
+            some(:refused(refusal)) => fails refusal
+            none => false
+          }
+      })
+  } else {
+    fails error.not_found()
+  }
+
   seat = state.seat(tx.user_id, id)
   state.play(tx, seat, move)
   situation_of(state.expedition(seat), seat.number)

@@ -1,12 +1,18 @@
 // Proves that a reply tells a member only what they may know, by making the same request in two
 // worlds that look alike to them. Nothing calls this code.
-import error
-import ./expedition { Expedition, SeatNumber, station_of }
+part privacy_lemmas
+
+import server/saved_state { Tx }
+import ./expedition { Expedition, Move, Player, SeatNumber, station_of }
 import ./game/mountain
+import ./game/radio
+import ./game/supplies
+import ./game/team
 import ./game/specs/views
 import ./lobby { Briefing }
 import ./play
 import ./report { Report }
+import ./specs/moves { after_move, outcome, situation_in, with_deadline }
 import ./state { State }
 import ./journal
 
@@ -18,15 +24,24 @@ spec fn look_alike(a: Expedition, b: Expedition, seat: SeatNumber) -> Bool {
     and mountain.generate(a.settings.setup.seed) == mountain.generate(b.settings.setup.seed)
     and a.settings.seconds_per_call == b.settings.seconds_per_call
     and a.deadline == b.deadline
-    and a.players.map(it => it.name) == b.players.map(it => it.name)
+    and a.players.size == b.players.size
+    and (every at in 0..a.players.size { a.players[at].name == b.players[at].name })
     and seat < a.players.size
     and a.players[seat] == b.players[seat]
-    and (seat != 0 or (a.invitation == b.invitation and a.waiting_for() == b.waiting_for()))
+    and (seat != 0 or (a.invitation == b.invitation and are_as_ready(a.players, b.players)))
     and match (a.game_if_started(), b.game_if_started()) {
       (some(one), some(other)) => views.look_alike(one, other, station_of(seat))
       (none, none) => true
       else => false
     }
+}
+
+// Base camp is shown who it's waiting for, and so can tell who is ready, and who has left.
+spec fn are_as_ready(a: [Player], b: [Player]) -> Bool {
+  a.size == b.size and every at in 0..a.size {
+    (a[at].name, a[at].is_ready, a[at].member is none)
+      == (b[at].name, b[at].is_ready, b[at].member is none)
+  }
 }
 
 // To a stranger, any two worlds look alike, even if the expedition exists in only one of them.
@@ -37,12 +52,6 @@ spec fn worlds_look_alike(a: State, b: State, member: Str, id: Str) -> Bool {
     (none, none) => true
     else => false
   }
-}
-
-type Outcome<T> = replied(T) | refused(error.Error)
-
-fn outcome<T>(reply: fn() -> T fails error.Error) -> Outcome<T> {
-  :replied(reply() catch refusal { return :refused(refusal) })
 }
 
 pub fn briefing_gives_nothing_away(a: State, b: State, member: Str, id: Str) -> ProofOnly<Bool>
@@ -60,6 +69,16 @@ pub fn situation_gives_nothing_away(a: State, b: State, member: Str, id: Str) ->
 
   one = outcome(() => play.situation_for(a, member, id))
   other = outcome(() => play.situation_for(b, member, id))
+  proof {
+    if a.place_of(member, id) is some((first, seat))
+        and b.place_of(member, id) is some((second, _))
+        and worlds_look_alike(a, b, member, id) {
+      situations_agree(first, second, seat)
+      prove situation_in(first, seat) == some(one)
+      prove situation_in(second, seat) == some(other)
+    }
+  }
+
   proof_only(not worlds_look_alike(a, b, member, id) or identical(one, other))
 }
 
@@ -85,4 +104,62 @@ pub fn logbook_gives_nothing_away(
   one = outcome(() => journal.page_for(a, member, id, from))
   other = outcome(() => journal.page_for(b, member, id, from))
   proof_only(not worlds_look_alike(a, b, member, id) or identical(one, other))
+}
+
+spec fn call_of(expedition: Expedition) -> Int? {
+  expedition.game_if_started().map(it => Int(it.now))
+}
+
+// Whether the expedition has all that this version keeps of one. A stranger's doesn't matter.
+spec fn is_current(state: State, member: Str, id: Str) -> Bool {
+  (expedition, _) = state.place_of(member, id) else return true
+  expedition.is_settled() and not expedition.needs_upgrade()
+}
+
+spec fn call_in(state: State, id: Str) -> Int? {
+  expedition = state.row_of(id) else return none
+  call_of(expedition)
+}
+
+// A move is refused in the same words in both worlds, or in neither. Its reply is the same too,
+// unless it starts the game or ends a call, when there's something new to see.
+pub fn move_gives_nothing_away(a: State, b: State, tx: Tx, id: Str, move: Move) -> ProofOnly<Bool>
+    fails nothing {
+  claim result
+
+  member = tx.user_id
+  var after_a = copy a, after_b = copy b
+
+  // allow(lost-edit): only the proof reads it.
+  one = outcome(() => play.situation_after(edit after_a, tx, id, move))
+
+  // allow(lost-edit): only the proof reads it.
+  other = outcome(() => play.situation_after(edit after_b, tx, id, move))
+  spec is_new_call = one is :replied(_)
+    and other is :replied(_)
+    and (call_in(after_a, id) != call_in(a, id) or call_in(after_b, id) != call_in(b, id))
+  spec were_alike =
+    worlds_look_alike(a, b, member, id) and is_current(a, member, id) and is_current(b, member, id)
+  proof {
+    if were_alike
+        and a.place_of(member, id) is some((first, seat))
+        and b.place_of(member, id) is some((second, _)) {
+      replies_agree(first, second, seat, move, tx.now)
+      prove call_in(a, id) == call_of(first) and call_in(b, id) == call_of(second)
+      if after_move(first, seat, move) is some(played)
+          and after_move(second, seat, move) is some(replayed) {
+        if played.refusal is some(refusal) {
+          prove one == :refused(refusal) and other == :refused(refusal)
+        } else if after_a.row_of(id) is some(next_a) and after_b.row_of(id) is some(next_b) {
+          prove situation_in(next_a, seat) == some(one)
+          prove situation_in(next_b, seat) == some(other)
+          prove next_a.game_if_started() is not none and next_b.game_if_started() is not none
+          prove one is :replied(_) and other is :replied(_)
+          prove is_new_call or show_the_same(next_a, next_b, seat)
+        }
+      }
+    }
+  }
+
+  proof_only(not were_alike or is_new_call or identical(one, other))
 }

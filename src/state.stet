@@ -7,6 +7,8 @@ import ./expedition { Expedition, Move, Name, SeatNumber, seat_at }
 import ./game/game { Game }
 import ./game/knowledge { Snapshot }
 import ./game/logbook { Entry, Log }
+import ./game/radio
+import ./specs/moves
 
 const max_expeditions_per_member = 100
 
@@ -37,15 +39,21 @@ pub const database = saved_state.Database<State>.new()
 // A member's place in one expedition.
 pub check Seat { pub readonly expedition_id: Text, pub readonly number: SeatNumber }
 
+pub spec fn State.row_of(self, id: Str) -> Expedition? {
+  if id.size <= Size.max_items() { @expeditions.row(id) } else { none }
+}
+
 // The expedition and the member's seat in it, if they have one.
 pub spec fn State.place_of(self, member: Str, id: Str) -> (Expedition, SeatNumber)? {
-  expedition = @expeditions.row(id) else return none
-  seat = expedition.seat_of(member) else return none
-  (expedition, seat)
+  expedition = @row_of(id) else return none
+  seat =
+    expedition.players.find_where(it => it.member is some(own) and own == member) else return none
+  if seat <= radio.max_teams { (expedition, seat) } else { none }
 }
 
 // Whether one seat's logbook is the same in both states, whatever the others have.
-pub spec fn State.has_same_logbook(self, other: State, id: Str, seat: Int) -> Bool {
+pub spec fn State.has_same_logbook(self, other: State, id: Str, seat: SeatNumber) -> Bool {
+  if id.size > Size.max_items() { return true }
   @logbooks.count_in(:under((id, seat))) == other.logbooks.count_in(:under((id, seat)))
     and every line: Int {
       @logbooks.row((id, seat, line)) == other.logbooks.row((id, seat, line))
@@ -54,6 +62,11 @@ pub spec fn State.has_same_logbook(self, other: State, id: Str, seat: Int) -> Bo
 
 // To anyone who isn't in it, an expedition doesn't exist.
 pub fn State.seat(self, member: Str, id: Str) -> Seat {
+  claim match @place_of(member, id) {
+    some((_, number)) => succeeds and result.expedition_id == id and result.number == number
+    none => fails error.not_found()
+  }
+
   number = error.found(@expeditions.read(id, expedition => expedition.seat_of(member)) else none)
   Seat { expedition_id: id, number }
 }
@@ -108,6 +121,14 @@ pub fn State.join(edit self, tx: Tx, invitation: Str, team_name: Name) -> Seat {
 }
 
 pub fn State.play(edit self, tx: Tx, seat: Seat, move: Move) {
+  claim if (old self).row_of(seat.expedition_id) is some(before) and not before.needs_upgrade() {
+    moves.after_move(before, seat.number, move) is some(played) and match played.refusal {
+      some(refusal) => fails refusal
+      none =>
+        succeeds and @row_of(seat.expedition_id) == moves.with_deadline(played.expedition, tx.now)
+    }
+  }
+
   @change(
     seat.expedition_id,
     tx.now,

@@ -14,6 +14,7 @@ import ./specs/calls { connects_when_it_should, powers_base_radio, powers_radio 
 import ./specs/lines { adds_only_own_news, call_lines, posts, roll_call_lines }
 import ./specs/news { has_no_news, is_settled, is_sound, looks_around, pools_news, spreads_news }
 import ./specs/stock { on_air_at, shows_batteries_spent, shows_drops_and_meals }
+import ./specs/views { carries, touches_only }
 import ./supplies { Stock, Supplies }
 import ./team { Fallback, Order, Plan, Team }
 import ./weather { Weather }
@@ -475,6 +476,7 @@ pub fn Game.send_to_team(edit self, number: TeamNumber, text: Words, order: Orde
   claim if succeeds {
     message = Message { from: :base, to: :team(number), sent_at: @now, text, order }
     posts(message, (old @ropes)[number], @ropes[number], old log, log)
+      and (not is_settled(old self) or carries(old self, self, number, message))
   }
 
   if order is some(new) {
@@ -489,6 +491,7 @@ pub fn Game.send_to_base(edit self, number: TeamNumber, text: Words, edit log: L
   claim if succeeds {
     message = Message { from: :team(number), to: :base, sent_at: @now, text }
     posts(message, (old @ropes)[number], @ropes[number], old log, log)
+      and (not is_settled(old self) or carries(old self, self, number, message))
   }
 
   @send(number, Message { from: :team(number), to: :base, sent_at: @now, text }, edit log)
@@ -496,6 +499,13 @@ pub fn Game.send_to_base(edit self, number: TeamNumber, text: Words, edit log: L
 
 fn Game.send(edit self, number: TeamNumber, message: Message, edit log: Log) {
   proved require radio.belongs_on_link(message, number), message.sent_at == @now
+  claim if (old @ropes)[number].link.waiting_from(message.from).size < max_waiting_messages {
+    succeeds
+  } else {
+    fails Refusal.too_many_waiting
+  }
+
+  claim if succeeds and is_settled(old self) { carries(old self, self, number, message) }
   claim if succeeds {
     posts(message, (old @ropes)[number], @ropes[number], old log, log)
   }
@@ -515,6 +525,14 @@ fn Game.send(edit self, number: TeamNumber, message: Message, edit log: Log) {
 
 // This takes effect at the next call.
 pub fn Game.listen_at(edit self, station: Station, hours: ListenHours) {
+  claim if hours.all(hour => @schedule.calls.has(hour)) {
+    succeeds
+  } else {
+    fails Refusal.not_a_call
+  }
+
+  claim if succeeds { views.tunes_radio(old self, self, station, hours) }
+
   if not hours.all(hour => @schedule.calls.has(hour)) { fail Refusal.not_a_call }
   match station {
     :base => @base_radio.hours = hours
@@ -523,18 +541,42 @@ pub fn Game.listen_at(edit self, station: Station, hours: ListenHours) {
 }
 
 pub fn Game.set_plan(edit self, number: TeamNumber, plan: Plan) {
+  claim touches_only(old self, self, number) and @ropes[number].link == (old @ropes)[number].link
+  claim @ropes[number].team == Team { ..(old @ropes)[number].team, plan }
+
   @ropes[number].team.plan = plan
   @share_news()
 }
 
 // A fallback is settled while base camp can hear it, so it can't be changed once it's needed.
 pub fn Game.set_fallback(edit self, number: TeamNumber, fallback: Fallback) {
+  claim if (old @ropes)[number].link.is_open {
+    succeeds and @ropes[number].team == Team { ..(old @ropes)[number].team, fallback }
+  } else {
+    fails Refusal.out_of_contact
+  }
+
+  claim touches_only(old self, self, number) and @ropes[number].link == (old @ropes)[number].link
+
   if not @ropes[number].link.is_open { fail Refusal.out_of_contact }
   @ropes[number].team.fallback = fallback
   @share_news()
 }
 
 pub fn Game.repack(edit self, number: TeamNumber, wanted: Stock) {
+  claim match (old self).camp_of(number) {
+    none => fails Refusal.not_in_camp
+    some(camp) => if wanted.kg() > supplies.max_load_kg {
+      fails Refusal.too_heavy
+    } else if supplies.is_in_stock(old @supplies, number, camp, wanted) {
+      succeeds and supplies.is_repacked(old @supplies, @supplies, number, camp)
+    } else {
+      fails Refusal.not_in_stock
+    }
+  }
+
+  claim touches_only(old self, self, number) and @ropes[number].link == (old @ropes)[number].link
+  claim @ropes[number].team == (old @ropes)[number].team
   claim if succeeds {
     @camp_of(number) is some(camp)
       and supplies.only_within_reach(old @supplies, @supplies, number, camp)

@@ -119,6 +119,23 @@ pub spec fn uses_one(before: Supplies, after: Supplies, team: Int, at: Camp?, it
     }
 }
 
+// Whether the team's pack and the camp's cache have `wanted` between them.
+pub spec fn is_in_stock(stores: Supplies, team: Int, camp: Camp, wanted: Stock) -> Bool {
+  (cache, pack) = (stores.cache(camp), stores.packs[team])
+  wanted.food <= cache.food + pack.food
+    and wanted.fuel <= cache.fuel + pack.fuel
+    and wanted.batteries <= cache.batteries + pack.batteries
+}
+
+// What the pack gained the cache lost, and the other way around.
+pub spec fn is_repacked(before: Supplies, after: Supplies, team: Int, camp: Camp) -> Bool {
+  (cache, pack) = (after.cache(camp), after.packs[team])
+  (old_cache, old_pack) = (before.cache(camp), before.packs[team])
+  cache.food + pack.food == old_cache.food + old_pack.food
+    and cache.fuel + pack.fuel == old_cache.fuel + old_pack.fuel
+    and cache.batteries + pack.batteries == old_cache.batteries + old_pack.batteries
+}
+
 // Moves supplies between a team's pack and a camp's cache, until the pack holds `wanted`.
 pub fn Supplies.repack(edit self, team: Size, camp: Camp, wanted: Stock) {
   require team < @packs.size

@@ -83,6 +83,7 @@ pub spec fn pools_news(before: Game, game: Game, teams: Int, pooled: Knowledge) 
 // A team on its own learns just what's at its own spot, and everyone on the net learns just what
 // they have between them.
 pub spec fn spreads_news(before: Game, after: Game) -> Bool {
+  opaque
   after.ropes.size == before.ropes.size
     and pools_news(before, after, after.ropes.size, after.base_knowledge)
     and every number in 0..after.ropes.size {
@@ -136,6 +137,7 @@ pub spec fn has_seen_changes(game: Game, station: Station, before: Knowledge) ->
 
 // Nothing is left to pass over an open link, and nobody is behind on what's in view.
 pub spec fn is_settled(game: Game) -> Bool {
+  opaque
   (every rope in game.ropes {
     not rope.link.is_open
       or (rope.link.waiting.is_empty() and rope.knowledge == game.base_knowledge)
@@ -143,5 +145,6 @@ pub spec fn is_settled(game: Game) -> Bool {
 }
 
 pub spec fn shows_only_changes_in_view(before: Game, after: Game) -> Bool {
+  opaque
   every station: Station { has_seen_changes(after, station, known_by(before, station)) }
 }

@@ -1,10 +1,16 @@
 // All that one player may know of a game. privacy.stet proves that nothing else reaches them.
 import ../game { Game }
-import ../radio { Station }
+import ../mountain { Camp }
+import ../radio { ListenHours, Message, Station }
+import ../rope { Rope }
+import ../supplies { only_within_reach }
+import ../team { Team }
+import ./news { is_in_view, is_settled, known_by, shows_only_changes_in_view, team_now }
 
 // The two games may differ in anything that isn't named here: where the other teams really are,
 // what the camps really hold, what others know or have written, and the weather to come.
 pub spec fn look_alike(a: Game, b: Game, station: Station) -> Bool {
+  opaque
   a.schedule == b.schedule
     and a.peak == b.peak
     and a.now == b.now
@@ -24,8 +30,167 @@ pub spec fn look_alike(a: Game, b: Game, station: Station) -> Bool {
 }
 
 // Each end of a link knows whether it's open, and which of its own messages are waiting.
-spec fn links_look_alike(a: Game, b: Game, number: Int, end: Station) -> Bool {
+pub spec fn links_look_alike(a: Game, b: Game, number: Int, end: Station) -> Bool {
   (one, other) = (a.ropes[number].link, b.ropes[number].link)
   one.is_open == other.is_open
     and one.waiting.filter(it => it.from == end) == other.waiting.filter(it => it.from == end)
+}
+
+// Apart from the supplies and what players know, nothing has changed but one team and what's
+// waiting on its link.
+pub spec fn touches_only(before: Game, after: Game, number: Int) -> Bool {
+  (after.schedule, after.peak, after.weather, after.now, after.base_radio)
+      == (before.schedule, before.peak, before.weather, before.now, before.base_radio)
+    and after.is_over() == before.is_over()
+    and after.ropes.size == before.ropes.size
+    and every at in 0..after.ropes.size {
+      (was, rope) = (before.ropes[at], after.ropes[at])
+      (rope.name, rope.radio, rope.link.is_open, rope.team.altitude)
+          == (was.name, was.radio, was.link.is_open, was.team.altitude)
+        and (at == number or (rope.team == was.team and rope.link == was.link))
+    }
+}
+
+// Nothing has changed but the calls that this player listens to.
+pub spec fn tunes_radio(before: Game, after: Game, station: Station, hours: ListenHours) -> Bool {
+  (after.schedule, after.peak, after.weather, after.now, after.base_knowledge)
+      == (before.schedule, before.peak, before.weather, before.now, before.base_knowledge)
+    and after.is_over() == before.is_over()
+    and after.base_radio.hours == (if station is :base { hours } else { before.base_radio.hours })
+    and after.ropes.size == before.ropes.size
+    and every number, was in before.ropes {
+      rope = after.ropes[number]
+      is_own = station is :team(own) and own == number
+      rope == Rope { ..was, radio: rope.radio }
+        and rope.radio.hours == if is_own { hours } else { was.radio.hours }
+    }
+}
+
+// A message has gone onto one link of a settled game. If that's open, any order in it is in force.
+pub spec fn carries(before: Game, after: Game, number: Int, message: Message) -> Bool {
+  opaque
+  was = before.ropes.get(number) else return false
+  rope = after.ropes.get(number) else return false
+  touches_only(before, after, number)
+    and shows_only_changes_in_view(before, after)
+    and after.supplies == before.supplies
+    and if was.link.is_open {
+      rope.link == was.link
+        and rope.team == Team { ..was.team, order: message.order else was.team.order }
+    } else {
+      rope.link.waiting == was.link.waiting + [message] and rope.team == was.team
+    }
+}
+
+// Whether the player can see this team, or is base camp and in contact with it.
+spec fn is_at_hand(game: Game, station: Station, number: Int) -> Bool {
+  0 <= number < game.ropes.size and match station {
+    :base => game.ropes[number].link.is_open
+    :team(own) => own == number
+  }
+}
+
+// The team, its pack and the cache where it stands are the same in both games.
+pub spec fn agree_on_team(a: Game, b: Game, number: Int) -> Bool {
+  team_now(a, number) == team_now(b, number) and every camp: Camp {
+    a.peak.altitude(camp) != a.ropes[number].team.altitude
+      or a.supplies.cache(camp) == b.supplies.cache(camp)
+  }
+}
+
+pub proof fn team_at_hand_is_known(a: Game, b: Game, station: Station, number: Int) {
+  require look_alike(a, b, station), is_settled(a), is_settled(b)
+  claim if is_at_hand(a, station, number) { agree_on_team(a, b, number) }
+
+  prove known_by(a, station) == known_by(b, station)
+}
+
+// A move that changes only one team, and the supplies that it can reach.
+pub spec fn is_local_change(before: Game, after: Game, number: Int) -> Bool {
+  0 <= number < before.ropes.size
+    and touches_only(before, after, number)
+    and only_within_reach(
+      before.supplies,
+      after.supplies,
+      number,
+      before.peak.camp_at(before.ropes[number].team.altitude),
+    )
+    and shows_only_changes_in_view(before, after)
+}
+
+spec fn changes_no_team(before: Game, after: Game, number: Int) -> Bool {
+  after.supplies == before.supplies and after.ropes[number].team == before.ropes[number].team
+}
+
+// What a player knows after a move depends only on what they knew, and on what the move did.
+pub proof fn stay_alike(a: Game, a2: Game, b: Game, b2: Game, station: Station, number: Int) {
+  require look_alike(a, b, station), is_settled(a), is_settled(b)
+  require is_local_change(a, a2, number), is_local_change(b, b2, number)
+  require station is :base or is_at_hand(a, station, number)
+  require links_look_alike(a2, b2, number, station)
+  require if is_at_hand(a, station, number) {
+    agree_on_team(a2, b2, number)
+  } else {
+    changes_no_team(a, a2, number) and changes_no_team(b, b2, number)
+  }
+
+  claim look_alike(a2, b2, station)
+
+  sees_only_local_change(a, a2, station, number)
+  sees_only_local_change(b, b2, station, number)
+  team_at_hand_is_known(a, b, station, number)
+  prove known_by(a, station) == known_by(b, station)
+  prove known_by(a2, station).teams == known_by(b2, station).teams
+  prove every camp: Camp {
+    known_by(a2, station).cache(camp) == known_by(b2, station).cache(camp)
+  }
+
+  prove known_by(a2, station).cache(:base) == known_by(b2, station).cache(:base)
+  prove known_by(a2, station).cache(:camp_1) == known_by(b2, station).cache(:camp_1)
+  prove known_by(a2, station).cache(:camp_2) == known_by(b2, station).cache(:camp_2)
+  prove known_by(a2, station).cache(:camp_3) == known_by(b2, station).cache(:camp_3)
+  prove known_by(a2, station).caches == known_by(b2, station).caches
+}
+
+proof fn sees_only_local_change(before: Game, after: Game, station: Station, number: Int) {
+  require is_settled(before), is_local_change(before, after, number)
+  require is_at_hand(before, station, number) or changes_no_team(before, after, number)
+  claim known_by(after, station).forecast == known_by(before, station).forecast
+  claim every at in 0..after.ropes.size {
+    is_new = at == number and is_at_hand(before, station, number)
+    known_by(after, station).teams[at]
+      == if is_new { team_now(after, at) } else { known_by(before, station).teams[at] }
+  }
+
+  claim every camp: Camp {
+    is_new = after.peak.altitude(camp) == after.ropes[number].team.altitude
+      and is_at_hand(before, station, number)
+    known_by(after, station).cache(camp)
+      == if is_new { news.cache_now(after, camp) } else { known_by(before, station).cache(camp) }
+  }
+
+  prove news.has_seen_changes(before, station, known_by(before, station))
+  prove news.has_seen_changes(after, station, known_by(before, station))
+  prove every spot: Int {
+    is_in_view(after, station, spot) == is_in_view(before, station, spot)
+  }
+}
+
+pub proof fn stay_alike_after_message(
+  a: Game,
+  a2: Game,
+  b: Game,
+  b2: Game,
+  number: Int,
+  message: Message,
+) {
+  require look_alike(a, b, message.from), is_settled(a), is_settled(b)
+  require radio.belongs_on_link(message, number)
+  require carries(a, a2, number, message), carries(b, b2, number, message)
+  claim look_alike(a2, b2, message.from)
+    and a.ropes.get(number)?.link.is_open == b.ropes.get(number)?.link.is_open
+
+  team_at_hand_is_known(a, b, message.from, number)
+  prove links_look_alike(a, b, number, message.from)
+  stay_alike(a, a2, b, b2, message.from, number)
 }

@@ -1,0 +1,190 @@
+// The steps that the proofs in privacy.stet rest on.
+part of privacy
+
+import ./situation
+
+proof fn wait_for_the_same(a: [Player], b: [Player]) {
+  about are_as_ready(a, b)
+
+  require are_as_ready(a, b)
+
+  claim if expedition.names_of_unready(a) returns one {
+    if expedition.names_of_unready(b) returns other { one == other }
+  }
+
+  if a.size > 0 { wait_for_the_same(a[..a.size - 1], b[..b.size - 1]) }
+}
+
+spec fn show_the_same(a: Expedition, b: Expedition, seat: SeatNumber) -> Bool {
+  one = situation_in(a, seat) else return true
+  other = situation_in(b, seat) else return true
+  identical(one, other)
+}
+
+proof fn situations_agree(a: Expedition, b: Expedition, seat: SeatNumber) {
+  require look_alike(a, b, seat)
+  claim show_the_same(a, b, seat)
+
+  if a.game_if_started() is some(one) and b.game_if_started() is some(other) {
+    prove one.names() == other.names()
+    prove one.knowledge_of(station_of(seat)) == other.knowledge_of(station_of(seat))
+  }
+}
+
+spec fn is_kept_secret(a: Expedition, b: Expedition, seat: SeatNumber, move: Move) -> Bool {
+  one = after_move(a, seat, move) else return true
+  other = after_move(b, seat, move) else return true
+  clock_stood = call_of(one.expedition) == call_of(a) and call_of(other.expedition) == call_of(b)
+  identical(one.refusal, other.refusal)
+    and (not clock_stood or look_alike(one.expedition, other.expedition, seat))
+}
+
+proof fn replies_agree(a: Expedition, b: Expedition, seat: SeatNumber, move: Move, now: Moment) {
+  require look_alike(a, b, seat), a.is_settled(), b.is_settled()
+  claim if after_move(a, seat, move) is some(one) and after_move(b, seat, move) is some(other) {
+    identical(one.refusal, other.refusal)
+      and if with_deadline(one.expedition, now) is some(next_a)
+          and with_deadline(other.expedition, now) is some(next_b) {
+            call_of(next_a) != call_of(a)
+              or call_of(next_b) != call_of(b)
+              or show_the_same(next_a, next_b, seat)
+          }
+  }
+
+  every_move_keeps_secrets(a, b, seat, move)
+  if after_move(a, seat, move) is some(one) and after_move(b, seat, move) is some(other) {
+    if with_deadline(one.expedition, now) is some(next_a)
+        and with_deadline(other.expedition, now) is some(next_b) {
+      prove call_of(next_a) == call_of(one.expedition)
+        and call_of(next_b) == call_of(other.expedition)
+      if call_of(next_a) == call_of(a) and call_of(next_b) == call_of(b) {
+        deadlines_agree(one.expedition, other.expedition, seat, now)
+        situations_agree(next_a, next_b, seat)
+      }
+    }
+  }
+}
+
+proof fn every_move_keeps_secrets(a: Expedition, b: Expedition, seat: SeatNumber, move: Move) {
+  require look_alike(a, b, seat), a.is_settled(), b.is_settled()
+  claim is_kept_secret(a, b, seat, move)
+
+  match move {
+    :plan(_) | :fallback(_) | :pack(_) => team_move_keeps_secrets(a, b, seat, move)
+    :send(to, text, order) => message_keeps_secrets(a, b, seat, to, text, order)
+    :start => prove is_kept_secret(a, b, seat, :start)
+    :call_off => prove is_kept_secret(a, b, seat, :call_off)
+    :ready(call) => prove is_kept_secret(a, b, seat, :ready(call))
+    :note(text) => prove is_kept_secret(a, b, seat, :note(text))
+    :listen_at(hours) => prove is_kept_secret(a, b, seat, :listen_at(hours))
+  }
+}
+
+proof fn team_move_keeps_secrets(a: Expedition, b: Expedition, seat: SeatNumber, move: Move) {
+  require look_alike(a, b, seat), a.is_settled(), b.is_settled()
+  require move is :plan(_) | :fallback(_) | :pack(_)
+  claim is_kept_secret(a, b, seat, move)
+
+  if a.game_if_started() is some(game_a) and b.game_if_started() is some(game_b) and seat > 0 {
+    views.team_at_hand_is_known(game_a, game_b, station_of(seat), seat - 1)
+    if after_move(a, seat, move) is some(one) and after_move(b, seat, move) is some(other) {
+      prove identical(one.refusal, other.refusal) by { cases move }
+      if one.refusal is none
+          and one.expedition.game_if_started() is some(next_a)
+          and other.expedition.game_if_started() is some(next_b) {
+        prove views.is_local_change(game_a, next_a, seat - 1) by { cases move }
+        prove views.is_local_change(game_b, next_b, seat - 1) by { cases move }
+        if move is :pack(wanted) and game_a.camp_of(seat - 1) is some(camp) {
+          prove game_b.camp_of(seat - 1) == some(camp)
+          prove supplies.is_repacked(game_a.supplies, next_a.supplies, seat - 1, camp)
+            and next_a.supplies.packs[seat - 1] == wanted
+          prove supplies.is_repacked(game_b.supplies, next_b.supplies, seat - 1, camp)
+            and next_b.supplies.packs[seat - 1] == wanted
+          prove next_a.supplies.cache(camp) == next_b.supplies.cache(camp)
+        }
+
+        prove views.agree_on_team(next_a, next_b, seat - 1) by { cases move }
+        views.stay_alike(game_a, next_a, game_b, next_b, station_of(seat), seat - 1)
+      }
+    }
+  }
+}
+
+proof fn message_keeps_secrets(
+  a: Expedition,
+  b: Expedition,
+  seat: SeatNumber,
+  to: Text,
+  text: radio.Words,
+  order: team.Order?,
+) {
+  require look_alike(a, b, seat), a.is_settled(), b.is_settled()
+  claim is_kept_secret(a, b, seat, :send(to, text, order))
+
+  move = Move.send(to, text, order)
+  prove a.player_names() == b.player_names()
+  if after_move(a, seat, move) is some(one) and after_move(b, seat, move) is some(other) {
+    if a.game_if_started() is some(game_a)
+        and b.game_if_started() is some(game_b)
+        and expedition.seat_named(a.player_names(), to) is some(listener) {
+      number = max(seat, listener) - 1
+      views.team_at_hand_is_known(game_a, game_b, station_of(seat), number)
+      prove game_a.is_over() == game_b.is_over()
+        and game_a.now == game_b.now
+        and game_a.schedule == game_b.schedule
+      prove if (seat == 0) != (listener == 0) and number < game_a.ropes.size {
+        views.links_look_alike(game_a, game_b, number, station_of(seat))
+      }
+
+      prove identical(one.refusal, other.refusal)
+      if one.refusal is none {
+        stay_alike_after_message(
+          a, one.expedition, b, other.expedition, seat, listener, text, order,
+        )
+      }
+    }
+  }
+}
+
+proof fn stay_alike_after_message(
+  a: Expedition,
+  a2: Expedition,
+  b: Expedition,
+  b2: Expedition,
+  seat: SeatNumber,
+  listener: SeatNumber,
+  text: radio.Words,
+  order: team.Order?,
+) {
+  require look_alike(a, b, seat), a.is_settled(), b.is_settled()
+  require expedition.has_sent(a, a2, seat, listener, text, order)
+  require expedition.has_sent(b, b2, seat, listener, text, order)
+  claim look_alike(a2, b2, seat)
+
+  if a.game_if_started() is some(game_a)
+      and a2.game_if_started() is some(next_a)
+      and b.game_if_started() is some(game_b)
+      and b2.game_if_started() is some(next_b) {
+    prove game_a.now == game_b.now
+    message = radio.Message {
+      from: station_of(seat),
+      to: station_of(listener),
+      sent_at: game_a.now,
+      text,
+      order,
+    }
+
+    views.stay_alike_after_message(game_a, next_a, game_b, next_b, max(seat, listener) - 1, message)
+  }
+}
+
+proof fn deadlines_agree(a: Expedition, b: Expedition, seat: SeatNumber, now: Moment) {
+  require look_alike(a, b, seat)
+  claim if with_deadline(a, now) is some(one) and with_deadline(b, now) is some(other) {
+    look_alike(one, other, seat)
+  }
+
+  if a.game_if_started() is some(game_a) and b.game_if_started() is some(game_b) {
+    prove game_a.now == game_b.now and game_a.is_over() == game_b.is_over()
+  }
+}
