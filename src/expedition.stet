@@ -5,7 +5,7 @@ import server/store
 import ./game/clock { Hour }
 import ./game/game { Game, Setup, base_name }
 import ./game/knowledge { Snapshot }
-import ./game/logbook { Log }
+import ./game/logbook { Entry, Log }
 import ./game/refusal { Refusal }
 import ./game/radio { ListenHours, Message, Station, TeamNumber, Words, max_teams }
 import ./game/supplies { Stock }
@@ -112,6 +112,8 @@ pub fn Expedition.join(edit self, member: Str, name: Name) {
 // Before the start, a team just drops out, and if base camp leaves, everyone does. After it, a team
 // goes on without its leader, and if base camp leaves, the game is called off.
 pub fn Expedition.leave(edit self, seat: SeatNumber, edit log: Log) {
+  claim succeeds
+
   if @game is none {
     if seat == 0 { @players.clear() } else { _ = @players.remove(seat) }
     return
@@ -353,7 +355,12 @@ fn Expedition.send(
 }
 
 fn Expedition.write_note(edit self, seat: SeatNumber, text: Words, edit log: Log) {
-  claim if succeeds { self == (old self).with_writing(seat) }
+  claim if succeeds {
+    self == (old self).with_writing(seat)
+      and @game is some(started)
+      and log.entries
+        == (old log).entries + [(station_of(seat), Entry { at: started.now, event: :note(text) })]
+  }
 
   now = @game_in_play().now
   @count_writing(seat)

@@ -4,6 +4,8 @@ part privacy_lemmas
 
 import server/saved_state { Tx }
 import ./expedition { Expedition, Move, Player, SeatNumber, station_of }
+import ./game/game { Game }
+import ./game/specs/news
 import ./game/mountain
 import ./game/radio
 import ./game/supplies
@@ -162,4 +164,44 @@ pub fn move_gives_nothing_away(a: State, b: State, tx: Tx, id: Str, move: Move) 
   }
 
   proof_only(not were_alike or is_new_call or identical(one, other))
+}
+
+// The watcher can't see the mover's team, and nor can anyone that they're in contact with. Base
+// camp is out of reach of a team that's on its own, unless a team beside it is in contact.
+spec fn is_out_of_reach(game: Game, mover: SeatNumber, watcher: SeatNumber) -> Bool {
+  if mover == watcher or max(mover, watcher) > game.ropes.size { return false }
+  if mover > 0 {
+    return not news.is_in_view(game, station_of(watcher), game.ropes[mover - 1].team.altitude)
+  }
+
+  every rope in game.ropes {
+    not rope.link.is_open or rope.team.altitude != game.ropes[watcher - 1].team.altitude
+  }
+}
+
+// Nobody can tell what a player who's out of reach has done, unless it ends the call or the game.
+// The exception is that base camp is shown who is ready.
+pub proof fn unseen_move_leaves_no_trace(
+  before: Expedition,
+  mover: SeatNumber,
+  move: Move,
+  watcher: SeatNumber,
+) {
+  require before.is_settled(), watcher < before.players.size
+  require before.game_if_started() is some(game) and is_out_of_reach(game, mover, watcher)
+  require move is not :call_off, watcher != 0 or move is not :ready(_)
+  claim if after_move(before, mover, move) is some(after)
+      and call_of(after.expedition) == call_of(before) {
+    look_alike(before, after.expedition, watcher)
+      and every line in after.log.entries { line.0 != station_of(watcher) }
+  }
+
+  match move {
+    :plan(_) | :fallback(_) | :pack(_) => team_move_leaves_no_trace(before, mover, move, watcher)
+    :send(to, text, order) => message_leaves_no_trace(before, mover, to, text, order, watcher)
+    :start | :call_off => prove leaves_no_trace(before, mover, :start, watcher)
+    :ready(call) => prove leaves_no_trace(before, mover, :ready(call), watcher)
+    :note(text) => prove leaves_no_trace(before, mover, :note(text), watcher)
+    :listen_at(hours) => prove leaves_no_trace(before, mover, :listen_at(hours), watcher)
+  }
 }

@@ -188,3 +188,74 @@ proof fn deadlines_agree(a: Expedition, b: Expedition, seat: SeatNumber, now: Mo
     prove game_a.now == game_b.now and game_a.is_over() == game_b.is_over()
   }
 }
+
+spec fn leaves_no_trace(
+  before: Expedition,
+  mover: SeatNumber,
+  move: Move,
+  watcher: SeatNumber,
+) -> Bool {
+  after = after_move(before, mover, move) else return true
+  call_of(after.expedition) != call_of(before)
+    or (look_alike(before, after.expedition, watcher)
+      and every line in after.log.entries { line.0 != station_of(watcher) })
+}
+
+proof fn team_move_leaves_no_trace(
+  before: Expedition,
+  mover: SeatNumber,
+  move: Move,
+  watcher: SeatNumber,
+) {
+  require before.is_settled(), watcher < before.players.size
+  require before.game_if_started() is some(game) and is_out_of_reach(game, mover, watcher)
+  require move is :plan(_) | :fallback(_) | :pack(_)
+  claim leaves_no_trace(before, mover, move, watcher)
+
+  if after_move(before, mover, move) is some(after)
+      and after.refusal is none
+      and before.game_if_started() is some(game)
+      and after.expedition.game_if_started() is some(next) {
+    prove mover > 0
+        and views.is_local_change(game, next, mover - 1)
+        and next.ropes[mover - 1].link == game.ropes[mover - 1].link by {
+      cases move
+    }
+
+    views.unseen_change_looks_alike(game, next, station_of(watcher), mover - 1)
+  }
+}
+
+proof fn message_leaves_no_trace(
+  before: Expedition,
+  mover: SeatNumber,
+  to: Text,
+  text: radio.Words,
+  order: team.Order?,
+  watcher: SeatNumber,
+) {
+  require before.is_settled(), watcher < before.players.size
+  require before.game_if_started() is some(game) and is_out_of_reach(game, mover, watcher)
+  claim leaves_no_trace(before, mover, :send(to, text, order), watcher)
+
+  if after_move(before, mover, :send(to, text, order)) is some(after)
+      and after.refusal is none
+      and before.game_if_started() is some(game)
+      and after.expedition.game_if_started() is some(next)
+      and expedition.seat_named(before.player_names(), to) is some(listener) {
+    prove expedition.has_sent(before, after.expedition, mover, listener, text, order)
+    number = max(mover, listener) - 1
+    message = radio.Message {
+      from: station_of(mover),
+      to: station_of(listener),
+      sent_at: game.now,
+      text,
+      order,
+    }
+
+    views.unheard_message_looks_alike(game, next, station_of(watcher), number, message)
+    prove watcher != listener or not game.ropes[number].link.is_open
+    prove look_alike(before, after.expedition, watcher)
+    prove every line in after.log.entries { line.0 != station_of(watcher) }
+  }
+}

@@ -121,6 +121,7 @@ pub fn State.join(edit self, tx: Tx, invitation: Str, team_name: Name) -> Seat {
 }
 
 pub fn State.play(edit self, tx: Tx, seat: Seat, move: Move) {
+  claim @expeditions.differs_only_at(old @expeditions, seat.expedition_id)
   claim if (old self).row_of(seat.expedition_id) is some(before) and not before.needs_upgrade() {
     moves.after_move(before, seat.number, move) is some(played) and match played.refusal {
       some(refusal) => fails refusal
@@ -148,6 +149,17 @@ fn State.change(edit self, id: Str, now: Moment, step: Step) {
     step(edit expedition, edit log)
     expedition.update_deadline(now)
   })
+
+  @file(id, log)
+}
+
+fn State.file(edit self, id: Str, log: Log) {
+  // A line goes into its owner's logbook, and no other.
+  claim every key: (Text, Int, Int) {
+    @logbooks.row(key) == (old @logbooks).row(key) or any line in log.entries {
+      key.0 == id and key.1 == seat_at(line.0) and @logbooks.row(key) == some(line.1)
+    }
+  }
 
   for (owner, entry) in log.entries {
     number = seat_at(owner)

@@ -12,12 +12,15 @@ pub fn outcome<T>(reply: fn() -> T fails error.Error) -> Outcome<T> {
 }
 
 // A move that's refused leaves the expedition as it was.
-pub data Played { expedition: Expedition, refusal: error.Error? }
+pub data Played { expedition: Expedition, log: Log, refusal: error.Error? }
 
 pub fn after_move(expedition: Expedition, seat: SeatNumber, move: Move) -> Played? {
   var next = copy expedition, log = Log {}
-  next.make(seat, move, edit log) catch refusal { return Played { expedition, refusal } }
-  Played { expedition: next, refusal: none }
+  next.make(seat, move, edit log) catch refusal {
+    return Played { expedition, log: Log {}, refusal }
+  }
+
+  Played { expedition: next, log, refusal: none }
 }
 
 pub fn with_deadline(expedition: Expedition, now: Moment) -> Expedition? {

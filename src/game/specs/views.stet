@@ -194,3 +194,42 @@ pub proof fn stay_alike_after_message(
   prove links_look_alike(a, b, number, message.from)
   stay_alike(a, a2, b, b2, message.from, number)
 }
+
+pub proof fn unseen_change_looks_alike(before: Game, after: Game, station: Station, number: Int) {
+  require is_settled(before), is_local_change(before, after, number)
+  require if station is :team(own) { own < before.ropes.size }
+  require changes_no_team(before, after, number)
+    or not is_in_view(before, station, before.ropes[number].team.altitude)
+  require links_look_alike(before, after, number, station)
+  claim look_alike(before, after, station)
+
+  (known, knew) = (known_by(after, station), known_by(before, station))
+  prove news.has_seen_changes(before, station, knew)
+  prove news.has_seen_changes(after, station, knew)
+  prove every spot: Int {
+    is_in_view(after, station, spot) == is_in_view(before, station, spot)
+  }
+
+  prove known.teams == knew.teams
+  prove known.cache(:base) == knew.cache(:base) and known.cache(:camp_1) == knew.cache(:camp_1)
+  prove known.cache(:camp_2) == knew.cache(:camp_2) and known.cache(:camp_3) == knew.cache(:camp_3)
+  prove known.caches == knew.caches
+}
+
+pub proof fn unheard_message_looks_alike(
+  before: Game,
+  after: Game,
+  station: Station,
+  number: Int,
+  message: Message,
+) {
+  require is_settled(before), carries(before, after, number, message), message.from != station
+  require if station is :team(own) { own < before.ropes.size }
+  require if before.ropes.get(number) is some(rope) and rope.link.is_open {
+    not is_in_view(before, station, rope.team.altitude)
+  }
+
+  claim look_alike(before, after, station) and 0 <= number < before.ropes.size
+
+  unseen_change_looks_alike(before, after, station, number)
+}
