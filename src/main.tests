@@ -5,6 +5,9 @@ import server/access_test { Customer }
 import server/request_search
 import server/scenarios { Reply, TestClient, anonymous, as_user, day, kill, start, wait }
 import server/two_worlds
+import ./game/mountain { Place, Seed }
+import ./game/weather
+import ./observer { Page, Shown }
 
 fn with_server(scenario: fn()) { scenarios.run(main, scenario) }
 
@@ -82,10 +85,10 @@ test "before the start, a leader may leave, and base camp's leaving cancels it a
 
 data Party { path: Text, base: TestClient, red: TestClient, blue: TestClient }
 
-// Starts an expedition with two teams, on a mountain whose first days are fine.
-fn set_out(name: Str = "ann", settings: Str = `"calls":[6,12,18]`) -> Party {
+// Starts an expedition with two teams. On the usual seed's mountain, the first days are fine.
+fn set_out(name: Str = "ann", settings: Str = `"calls":[6,12,18]`, seed: Seed = 3) -> Party {
   (base, red, blue) = (sign_up(name), sign_up("{name}2"), sign_up("{name}3"))
-  planned = base.post("/expeditions", "\{\"name\":\"{name}'s climb\",\"seed\":3,{settings}}")
+  planned = base.post("/expeditions", "\{\"name\":\"{name}'s climb\",\"seed\":{seed},{settings}}")
   _ = (
     join(red, planned.text_at("invitation"), "Red"),
     join(blue, planned.text_at("invitation"), "Blue"),
@@ -336,6 +339,120 @@ test "the final report sets what each player believed beside what was happening"
       left = List.filled_by(6, at => report.int_at("supplies.left.{at}.stock.{item}")).sum()
       expect left + report.int_at("supplies.used.{item}")
         == report.int_at("supplies.brought.{item}")
+    }
+  })
+}
+
+type Few = Int where 0 <= it <= 4
+
+// What one leader does at a call, and what base camp sends them.
+data Turn {
+  order: (Place, Few)?,  // the goal, and the days until the turn-around
+  pack: (Few, Few)?,     // the meals and the batteries
+  drop: Few,
+  is_silent: Bool,
+  writes: Bool,
+}
+
+type Turns = List<(Turn, Turn)> where 1 <= it.size <= 6
+
+// A team can pack only at a camp, and only what is there.
+fn Party.take_turn(self, leader: TestClient, name: Str, turn: Turn) {
+  now = @seen_by(@base)
+  words = "{name} at {now.int_at("now.day")} {now.int_at("now.hour")}"
+  if turn.pack is some((meals, batteries)) {
+    load = json.object().put("food", meals).put("fuel", meals).put("batteries", batteries)
+    expect @put(leader, "pack", load.finish()).status() is 200 | 409
+  }
+
+  if turn.order is some((goal, days)) {
+    order = json.object()
+      .put("to", name)
+      .put("goal", goal.name)
+      .put("return_to", "base")
+      .put("text", words)
+      .object("turn_around", json.object().put("day", now.int_at("now.day") + days).put("hour", 19))
+    expect @post(@base, "orders", order.finish()).status() == 200
+  }
+
+  plan = json.object().object("drop", json.object().put("food", turn.drop)).finish()
+  hours = if turn.is_silent { `{"listen_at":[]}` } else { `{"listen_at":[6,12,18]}` }
+  expect @put(leader, "plan", plan).status() == 200 and @put(leader, "radio", hours).status() == 200
+  if turn.writes {
+    message = json.object().put("to", "Base camp").put("text", words).finish()
+    expect @post(leader, "messages", message).status() == 200
+    expect @post(leader, "notes", json.object().put("text", words).finish()).status() == 200
+  }
+}
+
+// Plays these turns over and over for five days, and expects each player's report to be just what
+// an observer makes of all their situations and logbooks. Returns the report's text.
+fn expect_a_true_report(seed: Seed, turns: [(Turn, Turn)]) -> Text {
+  party = set_out(settings: `"calls":[6,12,18]`, seed: seed)
+  var shown = List<List<Shown>>()
+  for call in 0..15 {
+    if call > 0 { party.next_call() }
+    is_over = party.seen_by(party.base).json_at("is_over") == "true"
+    if not is_over {
+      (red, blue) = turns[call % turns.size]
+      party.take_turn(party.red, "Red", red)
+      party.take_turn(party.blue, "Blue", blue)
+    }
+
+    shown.push(party.players().map(player => json.decode<Shown>(party.seen_by(player).body)))
+    if is_over { break }
+  }
+
+  _ = party.post(party.base, "call-off", "")
+  logbooks = party.players().map(it => json.decode<Page>(it.get("{party.path}/logbook").body))
+  body = party.red.get("{party.path}/report").body
+  report = json.decode<observer.Report>(body)
+  expect report.calls.size == shown.size and report.lists_as_undelivered(shown[shown.size - 1])
+
+  var previous_call = -1, lines = List<Text>()
+  for at, everyone in shown {
+    now = everyone[0].now.hours()
+    later_sky = weather.generate(seed).at(now + 6).name
+    expected = observer.expected_call(everyone, logbooks, previous_call, later_sky)
+    expect report.calls[at] == expected
+    lines.append(expected.text_lines())
+    previous_call = now
+  }
+
+  for seat, logbook in logbooks {
+    expect report.calls.flat_map(call => call.players[seat].logbook) == logbook.lines
+  }
+
+  text = party.red.get("{party.path}/report.txt").body
+  expect observer.lines_about_calls(text) == lines
+
+  // Everyone gets the same report, and it keeps what a player wrote after they've left.
+  expect party.red.delete("{party.path}/seat").status() == 204
+  expect [party.base, party.blue].all(player => player.get("{party.path}/report").body == body)
+  text
+}
+
+test "the report has what each player was shown, beside the truth, and their whole logbook" (
+  seed: Seed,
+  turns: Turns,
+) with scenarios {
+  set_time_limit(120s)
+  with_server(() => _ = expect_a_true_report(seed, turns))
+}
+
+test "the report is true of a game in which much goes wrong" with scenarios {
+  with_server(() => {
+    push = Turn { order: (:summit, 4), pack: (1, 4), drop: 0, is_silent: true, writes: true }
+    ferry = Turn { order: (:camp_1, 0), pack: (4, 1), drop: 3, is_silent: true, writes: true }
+    quiet = Turn { order: none, pack: none, drop: 3, is_silent: true, writes: false }
+    listen = Turn { ..quiet, is_silent: false }
+    text =
+      expect_a_true_report(3, [(push, ferry), (quiet, listen), (quiet, quiet), (listen, quiet)])
+    for words in [
+      "h late", "Turned around", "Ran short", "fallback", "Didn't know", "believed: fresh",
+      "stock at camp 1",
+    ] {
+      expect text.contains(words)
     }
   })
 }
