@@ -281,6 +281,43 @@ test "a logbook has what its player did and heard, when they heard it" with scen
   })
 }
 
+test "a player may write 1,000 times, and reads it all back 200 lines at a time" with scenarios {
+  with_server(() => {
+    party = set_out()
+    notes = List.filled_by(1_001, at => json.object().put("text", "{at}").finish())
+    expect notes[..1_000].all(note => party.post(party.red, "notes", note).status() == 200)
+    expect party.post(party.red, "notes", notes[1_000]).text_at("error") == "too_much_written"
+    expect party.post(party.blue, "notes", notes[1_000]).status() == 200
+
+    for (from, next) in [(0, 200), (200, 400), (950, 1_000), (1_000, 1_000), (5_000, 5_000)] {
+      expect party.red.get("{party.path}/logbook?from={from}").int_at("next") == next
+      expect party.logbook(party.red, from)
+        == List.filled_by(next - from, at => "Noted: \"{from + at}\"")
+    }
+  })
+}
+
+// The proofs in privacy.stet leave out the list of expeditions, and planning or joining one.
+test "a stranger can't tell that an expedition was planned, or how it's going" with scenarios {
+  is_planning = each(true, false)
+
+  // Whoever has the invitation is no stranger, so the scene tries to join with a guess instead.
+  two_worlds.run(except: ["POST /teams"], play: with_server, scene: worlds => {
+    (party, stranger) = (set_out(), sign_up("dee"))
+    _ = stranger.post("/expeditions", `{"name":"Autumn"}`)
+    _ = worlds.secretly(owner: party.base, outsiders: [stranger, anonymous()], () => {
+      if is_planning {
+        party.base.post("/expeditions", `{"name":"Summer"}`)
+      } else {
+        party.post(party.base, "call-off", "")
+      }
+    })
+
+    _ = stranger.post("/expeditions", `{"name":"Winter"}`)
+    _ = join(stranger, "a guess", "Red")
+  })
+}
+
 test "a team can't tell what base camp has written until it gets through" with scenarios {
   two_worlds.run(with_server, worlds => {
     party = set_out()
@@ -652,6 +689,10 @@ fn set_up_customer(name: Str) -> Customer {
   party = set_out(name)
   party.send_red_up_in_silence()
   _ = party.post(party.base, "messages", json.object().put("to", "Red").put("text", name).finish())
+  for camp in ["camp_1", "camp_2", "camp_3"] {
+    _ = party.post(party.base, "orders", red_stays_up.replace("camp_1", camp).replace("base", camp))
+  }
+
   _ = party.post(party.red, "notes", json.object().put("text", name).finish())
   _ = party.base.post("/expeditions", json.object().put("name", "{name}'s next climb").finish())
   leavers = [(party.blue, party.blue.new_request("DELETE", "{party.path}/seat", ""))]
