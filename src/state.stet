@@ -179,7 +179,9 @@ pub fn run_due_work() {
 
 // Erasing is a change of its own, since one member's removal may leave a hundred histories behind.
 fn act_when_due(edit state: State, edit tx: Tx, id: Str) {
-  is_deserted = state.expeditions.read(id, it => it.is_deserted()) else panic("a due row exists")
+  (is_deserted, due) =
+    state.expeditions.read(id, it => (it.is_deserted(), it.due())) else panic("a due row exists")
+  if not (due is some(at) and at <= tx.now) { panic("the library calls this only when it's due") }
   if is_deserted {
     state.erase(id)
   } else {
@@ -212,7 +214,9 @@ pub State is saved_state.Stored {
         or (was?.due() is some(due) and due <= tx.now)
     })
 
-    tx.guard_rule("only its players, or its time running out, change an expedition", by_a_player)
+    kept_to_players =
+      tx.keeps_rule("only its players, or its time running out, change an expedition", by_a_player)
+    proved require kept_to_players
 
     is_history_kept = logbooks.all_changes(before.logbooks, ((id, _, _), was, _) => {
       was is none or not expeditions.has(id)
@@ -221,7 +225,8 @@ pub State is saved_state.Stored {
         was is none or not expeditions.has(id)
       })
 
-    tx.guard_rule("an expedition's history is never rewritten", is_history_kept)
+    kept_history = tx.keeps_rule("an expedition's history is never rewritten", is_history_kept)
+    proved require kept_history
 
     tx.guard_rule(
       "a member is in at most 100 expeditions",
