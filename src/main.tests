@@ -315,6 +315,19 @@ test "a stranger can't tell that an expedition was planned, or how it's going" w
 
     _ = stranger.post("/expeditions", `{"name":"Winter"}`)
     _ = join(stranger, "a guess", "Red")
+    for outsider in [stranger, anonymous()] {
+      for (what, body) in [
+        ("call-off", ""),
+        ("ready", first_call),
+        ("orders", red_to_camp_1),
+        ("messages", `{"to":"Red","text":"Hello"}`),
+        ("notes", `{"text":"Hello"}`),
+      ] {
+        _ = party.post(outsider, what, body)
+      }
+
+      _ = party.put(outsider, "radio", `{"listen_at":[6]}`)
+    }
   })
 }
 
