@@ -56,6 +56,17 @@ pub type Game {
         @ropes[number].link.is_open or hears_nothing((old @ropes)[number], @ropes[number])
       }
   }
+  // Only sending a message puts one in a queue, so none can be made up or doubled.
+  claim every method except [send, send_to_team, send_to_base] {
+    every number in 0..@ropes.size {
+      link = @ropes[number].link
+      link.waiting == (old @ropes)[number].link.waiting
+        or (link.is_open and link.waiting.is_empty())
+    }
+  }
+  claim every method {
+    (@schedule, @peak, @weather) == (old @schedule, old @peak, old @weather)
+  }
   // While the clock stands still, nobody moves, and only someone at a camp can touch its cache.
   claim every method {
     @now != old @now

@@ -141,6 +141,13 @@ pub fn Supplies.repack(edit self, team: Size, camp: Camp, wanted: Stock) {
   require team < @packs.size
   claim only_within_reach(old self, self, team, camp) and @used == old @used
   claim if succeeds { @packs[team] == wanted } else { self == old self }
+  claim if wanted.kg() > max_load_kg {
+    fails Refusal.too_heavy
+  } else if is_in_stock(old self, team, camp, wanted) {
+    succeeds and is_repacked(old self, self, team, camp)
+  } else {
+    fails Refusal.not_in_stock
+  }
 
   if wanted.kg() > max_load_kg { fail Refusal.too_heavy }
   (cache, pack) = (@cache(camp), @packs[team])
