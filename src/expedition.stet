@@ -139,7 +139,7 @@ fn Expedition.refuse_if_started(self) {
   }
 }
 
-fn not_started() -> error.Error {
+pub fn not_started() -> error.Error {
   error.conflict("The expedition hasn't started.", code: "not_started")
 }
 

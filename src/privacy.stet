@@ -5,18 +5,18 @@ part privacy_lemmas
 import server/saved_state { Tx }
 import ./expedition { Expedition, Move, Player, SeatNumber, station_of }
 import ./game/game { Game }
-import ./game/specs/news
 import ./game/mountain
 import ./game/radio
+import ./game/specs/news
+import ./game/specs/views
 import ./game/supplies
 import ./game/team
-import ./game/specs/views
-import ./lobby { Briefing }
+import ./journal
+import ./lobby
 import ./play
-import ./report { Report }
+import ./report
 import ./specs/moves { after_move, outcome, situation_in, with_deadline }
 import ./state { State }
-import ./journal
 
 // All that the player in one seat may know of an expedition. That leaves out the seed, and for a
 // leader, the invitation and who else is ready.
@@ -112,7 +112,8 @@ spec fn call_of(expedition: Expedition) -> Int? {
   expedition.game_if_started().map(it => Int(it.now))
 }
 
-// Whether the expedition has all that this version keeps of one. A stranger's doesn't matter.
+// Every expedition is settled, as its type claims. This leaves out one that an older version saved,
+// until its first change upgrades it.
 spec fn is_current(state: State, member: Str, id: Str) -> Bool {
   (expedition, _) = state.place_of(member, id) else return true
   expedition.is_settled() and not expedition.needs_upgrade()
@@ -147,12 +148,8 @@ pub fn move_gives_nothing_away(a: State, b: State, tx: Tx, id: Str, move: Move) 
         and a.place_of(member, id) is some((first, seat))
         and b.place_of(member, id) is some((second, _)) {
       replies_agree(first, second, seat, move, tx.now)
-      prove call_in(a, id) == call_of(first) and call_in(b, id) == call_of(second)
-      if after_move(first, seat, move) is some(played)
-          and after_move(second, seat, move) is some(replayed) {
-        if played.refusal is some(refusal) {
-          prove one == :refused(refusal) and other == :refused(refusal)
-        } else if after_a.row_of(id) is some(next_a) and after_b.row_of(id) is some(next_b) {
+      if after_move(first, seat, move) is some(played) and played.refusal is none {
+        if after_a.row_of(id) is some(next_a) and after_b.row_of(id) is some(next_b) {
           prove situation_in(next_a, seat) == some(one)
           prove situation_in(next_b, seat) == some(other)
           prove next_a.game_if_started() is not none and next_b.game_if_started() is not none

@@ -26,6 +26,10 @@ proof fn situations_agree(a: Expedition, b: Expedition, seat: SeatNumber) {
   claim show_the_same(a, b, seat)
 
   if a.game_if_started() is some(one) and b.game_if_started() is some(other) {
+    situation.links_agree(one, other, station_of(seat))
+    prove one.is_over() == other.is_over()
+      and one.now == other.now
+      and one.schedule == other.schedule
     prove one.names() == other.names()
     prove one.knowledge_of(station_of(seat)) == other.knowledge_of(station_of(seat))
   }
@@ -183,10 +187,6 @@ proof fn deadlines_agree(a: Expedition, b: Expedition, seat: SeatNumber, now: Mo
   claim if with_deadline(a, now) is some(one) and with_deadline(b, now) is some(other) {
     look_alike(one, other, seat)
   }
-
-  if a.game_if_started() is some(game_a) and b.game_if_started() is some(game_b) {
-    prove game_a.now == game_b.now and game_a.is_over() == game_b.is_over()
-  }
 }
 
 spec fn leaves_no_trace(
@@ -255,7 +255,6 @@ proof fn message_leaves_no_trace(
 
     views.unheard_message_looks_alike(game, next, station_of(watcher), number, message)
     prove watcher != listener or not game.ropes[number].link.is_open
-    prove look_alike(before, after.expedition, watcher)
     prove every line in after.log.entries { line.0 != station_of(watcher) }
   }
 }

@@ -10,6 +10,7 @@ import ./game/radio { Link, ListenHours, Message, Station }
 import ./game/supplies { Stock }
 import ./game/team { Fallback, Order, Plan }
 import ./game/weather { Sky }
+import ./game/specs/views
 
 pub data OrderView { goal: Place, turn_around: Time, return_to: Place }
 
@@ -83,6 +84,13 @@ fn link_ends(game: Game, station: Station) -> List<LinkEnd> {
       link_end(game.ropes[number].link, station, :team(number))
     })
     :team(number) => [link_end(game.ropes[number].link, station, :base)]
+  }
+}
+
+pub proof fn links_agree(a: Game, b: Game, station: Station) {
+  require views.look_alike(a, b, station)
+  claim if link_ends(a, station) returns one {
+    if link_ends(b, station) returns other { one == other }
   }
 }
 

@@ -3,7 +3,7 @@ import error
 import server/jobs
 import server/saved_state { Tx }
 import server/store
-import ./expedition { Expedition, Move, Name, SeatNumber, seat_at }
+import ./expedition { Expedition, Move, Name, SeatNumber, not_started, seat_at }
 import ./game/game { Game }
 import ./game/knowledge { Snapshot }
 import ./game/logbook { Entry, Log }
@@ -91,15 +91,24 @@ pub fn State.logbook(self, seat: Seat, from: Size, limit: Size) -> List<Entry> {
 // All that happened, with every player's logbook, and a snapshot of each call up to the last.
 pub data History { game: Game, logbooks: List<List<Entry>>, snapshots: List<Snapshot> }
 
+fn not_over() -> error.Error {
+  error.conflict("The report is written when the expedition is over.", code: "not_over")
+}
+
 // This is the only way to the snapshots, or to another player's logbook.
 pub fn State.history(self, seat: Seat) -> History {
   claim if succeeds { result.game.is_over() }
+  claim if @row_of(seat.expedition_id) is some(expedition) {
+    match expedition.stage() {
+      :gathering => fails not_started()
+      :climbing => fails not_over()
+      :over => succeeds
+    }
+  }
 
   (id, expedition) = (seat.expedition_id, @expedition(seat))
   game = expedition.started_game()
-  if not game.is_over() {
-    fail error.conflict("The report is written when the expedition is over.", code: "not_over")
-  }
+  if not game.is_over() { fail not_over() }
 
   History {
     game,

@@ -600,6 +600,7 @@ pub fn Game.repack(edit self, number: TeamNumber, wanted: Stock) {
   camp = @camp_of(number) else fail Refusal.not_in_camp
   @supplies.repack(number, camp, wanted)
   @share_news()
+  proof news.settles_again(old self, self)
 }
 
 pub fn Game.knowledge_of(self, station: Station) -> read Knowledge {

@@ -148,3 +148,17 @@ pub spec fn shows_only_changes_in_view(before: Game, after: Game) -> Bool {
   opaque
   every station: Station { has_seen_changes(after, station, known_by(before, station)) }
 }
+
+// With the clock and the links as they were, nothing is newer than what the net already had.
+pub proof fn settles_again(before: Game, after: Game) {
+  require spreads_news(before, after), after.now == before.now, after.peak == before.peak
+  require after.ropes.size == before.ropes.size
+  require after.base_knowledge.forecast == before.base_knowledge.forecast
+  require every number, was in before.ropes {
+    after.ropes[number].link == was.link and after.ropes[number].team.altitude == was.team.altitude
+  }
+
+  claim if is_settled(before) {
+    is_settled(after) and shows_only_changes_in_view(before, after)
+  }
+}

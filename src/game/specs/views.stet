@@ -138,13 +138,13 @@ pub proof fn stay_alike(a: Game, a2: Game, b: Game, b2: Game, station: Station, 
 
   sees_only_local_change(a, a2, station, number)
   sees_only_local_change(b, b2, station, number)
-  team_at_hand_is_known(a, b, station, number)
   prove known_by(a, station) == known_by(b, station)
   prove known_by(a2, station).teams == known_by(b2, station).teams
   prove every camp: Camp {
     known_by(a2, station).cache(camp) == known_by(b2, station).cache(camp)
   }
 
+  // The claims go by camp, and the equality of two lists goes by index.
   prove known_by(a2, station).cache(:base) == known_by(b2, station).cache(:base)
   prove known_by(a2, station).cache(:camp_1) == known_by(b2, station).cache(:camp_1)
   prove known_by(a2, station).cache(:camp_2) == known_by(b2, station).cache(:camp_2)
