@@ -19,10 +19,17 @@ const max_writings = 1_000
 pub type SeatNumber = Int where 0 <= it <= max_teams
 
 pub fn station_of(seat: SeatNumber) -> Station {
+  claim match result {
+    :base => seat == 0
+    :team(number) => seat == number + 1
+  }
+
   if seat == 0 { :base } else { :team(seat - 1) }
 }
 
 pub fn seat_at(station: Station) -> SeatNumber {
+  claim station_of(result) == station
+
   match station {
     :base => 0
     :team(number) => number + 1

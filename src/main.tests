@@ -299,6 +299,7 @@ test "a player may write 1,000 times, and reads it all back 200 lines at a time"
 
 // The proofs in privacy.stet leave out the list of expeditions, and planning or joining one.
 test "a stranger can't tell that an expedition was planned, or how it's going" with scenarios {
+  set_time_limit(120s)
   is_planning = each(true, false)
 
   // Whoever has the invitation is no stranger, so the scene tries to join with a guess instead.
