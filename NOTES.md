@@ -7,6 +7,8 @@
   order has reached the team. The leader may always stay lower or go down sooner, but can't go
   higher than the order says, or stay up later.
 - **Can teams call each other?** Not here. Every message is between base camp and one team.
+- **May base camp see who is ready?** Here it may, so that it knows who the game is waiting for. A
+  leader who's out of contact could use that to signal.
 - **What does a player believe?** Here it's the latest that they have seen or heard of each team,
   each camp and the weather, along with any notes that they wrote in their logbook.
 
@@ -26,6 +28,7 @@
 ## Other rules that a player would notice
 - A fallback can be changed only during a call that got through, so base camp always knows it.
 - Any scheduled call that doesn't get through counts as missed, even one that a team chose to skip.
+- When teams at one camp want more than it has, for a meal or a call, the first to join wins.
 - A fallback never delays a turn-around. When contact returns, the team takes up its order again.
 - Listening costs a battery even if nothing is heard. Base camp spends one for all the teams, and
   none while they're all at base camp.
@@ -37,7 +40,7 @@
 - That line is dated at the turn-around time. If that's a call's time, it's written once the call has
   ended, after the call's other lines, and not at all if the expedition ends there.
 - An order that gets through during a call takes back its leader's "ready". Only base camp is shown
-  who isn't ready.
+  who isn't ready, even of teams that are out of contact, and so it can tell who has left too.
 - A team that's already between camps goes on in the dark, and a team goes down at any hour.
 - Teams at the same spot see each other, and base camp sees the teams that are there.
 - The game ends at its last call, when base camp calls it off or leaves, or at a call when every
