@@ -143,13 +143,6 @@ pub proof fn stay_alike(a: Game, a2: Game, b: Game, b2: Game, station: Station, 
   prove every camp: Camp {
     known_by(a2, station).cache(camp) == known_by(b2, station).cache(camp)
   }
-
-  // The claims go by camp, and the equality of two lists goes by index.
-  prove known_by(a2, station).cache(:base) == known_by(b2, station).cache(:base)
-  prove known_by(a2, station).cache(:camp_1) == known_by(b2, station).cache(:camp_1)
-  prove known_by(a2, station).cache(:camp_2) == known_by(b2, station).cache(:camp_2)
-  prove known_by(a2, station).cache(:camp_3) == known_by(b2, station).cache(:camp_3)
-  prove known_by(a2, station).caches == known_by(b2, station).caches
 }
 
 proof fn sees_only_local_change(before: Game, after: Game, station: Station, number: Int) {
