@@ -394,6 +394,19 @@ test "the final report sets what each player believed beside what was happening"
   })
 }
 
+test "the report holds nobody to a forecast that they weren't shown" with scenarios {
+  with_server(() => {
+    party = set_out(settings: `"days":1,"calls":[6,18]`)
+    party.next_call()
+    shown = party.seen_by(party.red)
+    expect shown.int_at("forecast.size") == 1 and shown.int_at("forecast.0.from.hour") == 18
+
+    (report, belief) = (party.red.get("{party.path}/report"), "calls.1.players.1.beliefs.12")
+    expect report.text_at("{belief}.about") == "weather in six hours"
+    expect report.text_at("{belief}.believed") == "no forecast"
+  })
+}
+
 type Few = Int where 0 <= it <= 4
 
 // What one leader does at a call, and what base camp sends them.
