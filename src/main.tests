@@ -5,6 +5,7 @@ import server/access_test { Customer }
 import server/request_search
 import server/scenarios { Reply, TestClient, anonymous, as_user, day, kill, start, wait }
 import server/two_worlds
+import ./game/clock { CallHours, Schedule }
 import ./game/mountain { Place, Seed }
 import ./game/weather
 import ./observer { Page, Shown }
@@ -421,26 +422,28 @@ data Turn {
 type Turns = List<(Turn, Turn)> where 1 <= it.size <= 6
 
 // A team can pack only at a camp, and only what is there.
-fn Party.take_turn(self, leader: TestClient, name: Str, turn: Turn) {
-  now = @seen_by(@base)
-  words = "{name} at {now.int_at("now.day")} {now.int_at("now.hour")}"
+fn Party.take_turn(self, schedule: Schedule, leader: TestClient, name: Str, turn: Turn) {
+  now = json.decode<clock.Time>(@now())
+  words = "{name} at {now.day} {now.hour}"
   if turn.pack is some((meals, batteries)) {
     load = json.object().put("food", meals).put("fuel", meals).put("batteries", batteries)
     expect @put(leader, "pack", load.finish()).status() is 200 | 409
   }
 
   if turn.order is some((goal, days)) {
+    evening = 24 * (now.day - 1 + days) + 19
     order = json.object()
       .put("to", name)
       .put("goal", goal.name)
       .put("return_to", "base")
       .put("text", words)
-      .object("turn_around", json.object().put("day", now.int_at("now.day") + days).put("hour", 19))
+      .put("turn_around", clock.time_of(evening.clamp(now.to_hour() + 1, schedule.last_call())))
     expect @post(@base, "orders", order.finish()).status() == 200
   }
 
   plan = json.object().object("drop", json.object().put("food", turn.drop)).finish()
-  hours = if turn.is_silent { `{"listen_at":[]}` } else { `{"listen_at":[6,12,18]}` }
+  every_call = json.object().put("listen_at", schedule.calls).finish()
+  hours = if turn.is_silent { `{"listen_at":[]}` } else { every_call }
   expect @put(leader, "plan", plan).status() == 200 and @put(leader, "radio", hours).status() == 200
   if turn.writes {
     message = json.object().put("to", "Base camp").put("text", words).finish()
@@ -449,18 +452,23 @@ fn Party.take_turn(self, leader: TestClient, name: Str, turn: Turn) {
   }
 }
 
-// Plays these turns over and over for five days, and expects each player's report to be just what
+// Plays these turns over and over for 15 calls, and expects each player's report to be just what
 // an observer makes of all their situations and logbooks. Returns the report's text.
-fn expect_a_true_report(seed: Seed, turns: [(Turn, Turn)]) -> Text {
-  party = set_out(settings: `"calls":[6,12,18]`, seed: seed)
+fn expect_a_true_report(
+  seed: Seed,
+  turns: [(Turn, Turn)],
+  schedule: Schedule = Schedule { days: 24, calls: [6, 12, 18] },
+) -> Text {
+  settings = "\"days\":{schedule.days},\"calls\":{json.encode(schedule.calls)}"
+  party = set_out(settings: settings, seed: seed)
   var shown = List<List<Shown>>()
   for call in 0..15 {
     if call > 0 { party.next_call() }
     is_over = party.seen_by(party.base).json_at("is_over") == "true"
     if not is_over {
       (red, blue) = turns[call % turns.size]
-      party.take_turn(party.red, "Red", red)
-      party.take_turn(party.blue, "Blue", blue)
+      party.take_turn(schedule, party.red, "Red", red)
+      party.take_turn(schedule, party.blue, "Blue", blue)
     }
 
     shown.push(party.players().map(player => json.decode<Shown>(party.seen_by(player).body)))
@@ -502,6 +510,18 @@ test "the report has what each player was shown, beside the truth, and their who
 ) with scenarios {
   set_time_limit(120s)
   with_server(() => _ = expect_a_true_report(seed, turns))
+}
+
+type ShortSeason = Int where 1 <= it <= 3
+
+test "the report is true up to the last call, whenever the calls are" (
+  seed: Seed,
+  turns: Turns,
+  days: ShortSeason,
+  calls: CallHours,
+) with scenarios {
+  set_time_limit(120s)
+  with_server(() => _ = expect_a_true_report(seed, turns, Schedule { days, calls }))
 }
 
 test "the report is true of a game in which much goes wrong" with scenarios {
