@@ -63,7 +63,8 @@ pub fn compare(game: Game, known: Knowledge, truth: Snapshot) -> List<Belief> {
   }
 
   later = truth.at + weather.spell_hours
-  expected = known.forecast.first_where(it => it.from <= later < it.from + weather.spell_hours)
+  forecast = known.shown_forecast(truth.at, game.schedule.last_call())
+  expected = forecast.first_where(it => it.from <= later < it.from + weather.spell_hours)
   actual = game.weather.at(later).name
   beliefs.push(belief("weather in six hours", none, expected?.sky.name else "no forecast", actual))
   beliefs

@@ -120,8 +120,7 @@ fn view_camps(known: Knowledge) -> List<CampView> {
 }
 
 fn view_forecast(known: Knowledge, now: Hour, last_call: Hour) -> List<OutlookView> {
-  known.forecast
-    .filter(it => now < it.from + weather.spell_hours and it.from <= last_call)
+  known.shown_forecast(now, last_call)
     .map(outlook => OutlookView { from: time_of(outlook.from), sky: outlook.sky })
 }
 

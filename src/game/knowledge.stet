@@ -17,6 +17,11 @@ pub data Knowledge {
 
 pub fn Knowledge.cache(self, camp: Camp) -> CacheSighting { @caches[Int(camp)] }
 
+// The part of the forecast that the player is shown, which runs from `now` to the last call.
+pub fn Knowledge.shown_forecast(self, now: Hour, last_call: Hour) -> List<Outlook> {
+  @forecast.filter(it => now < it.from + weather.spell_hours and it.from <= last_call)
+}
+
 // Takes whichever of another player's sightings are newer.
 pub fn Knowledge.learn_from(edit self, other: Knowledge) {
   require other.teams.size == @teams.size, other.caches.size == @caches.size
