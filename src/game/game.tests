@@ -110,6 +110,29 @@ test "when two teams share a camp's last battery, the one that joined first gets
   expect game.open_links() == [true, false]
 }
 
+test "a load that arrives at mealtime feeds the team that's waiting, whichever joined first" {
+  (waiter, carrier) = each((1, 0), (0, 1))
+  var log = Log {}
+  setup = Setup { seed: 11, schedule: Schedule { days: 3, calls: [5, 12, 20] } }
+  var game = Game(setup, usual_supplies(3, 2), ["Red", "Blue"], edit log)
+  to_camp_1 = Order { goal: :camp_1, turn_around: 53, return_to: :base }
+  for number in 0..2 {
+    game.set_fallback(number, Fallback { after_missed_calls: 9, action: :carry_on })
+  }
+
+  game.send_to_team(waiter, "", to_camp_1, edit log)
+  _ = game.next_call()
+  load = Stock { food: 6, fuel: 6 }
+  game.repack(carrier, load)
+  game.set_plan(carrier, Plan { drop: load })
+  game.send_to_team(carrier, "", to_camp_1, edit log)
+
+  evening = game.next_call()
+  expect logbook_of(evening, carrier)[0] == logbook.Entry { at: 20, event: :reached(:camp_1) }
+  expect not events_of(evening, :team(waiter)).has(:went_hungry)
+  expect game.supplies.cache(:camp_1) == Stock { food: 4, fuel: 4 }
+}
+
 test "a team that hears nothing follows its fallback, which it can no longer change" {
   var game = new_game()
   game.set_fallback(0, Fallback { after_missed_calls: 2, action: :return_to_base })
