@@ -337,6 +337,9 @@ fn Game.pass_hour(edit self, edit log: Log) {
   }
 
   claim shows_drops_and_meals(old self, @supplies, @ropes.map(rope => Int(rope.team.altitude)))
+  claim if @now % 24 is 4 | 20 {
+    every number in 0..@ropes.size { stock.goes_short_only_when_out(self, number) }
+  }
 
   claim stock.gains_only_where_ordered(old self, @supplies)
 

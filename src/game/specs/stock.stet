@@ -2,7 +2,7 @@
 import ../game { Game }
 import ../mountain { Camp }
 import ../rope { Rope }
-import ../supplies { Item, Supplies }
+import ../supplies { Item, Stock, Supplies }
 import ../team { dropped, meal }
 
 // What a camp holds after an hour that the teams end at `altitudes`. Each team there, in turn,
@@ -47,6 +47,17 @@ pub spec fn shows_drops_and_meals(before: Game, after: Supplies, altitudes: [Int
           and pack.count(item) == pack_after(before, altitudes[..number], altitudes[number], item)
       }
   }
+}
+
+// A team that's hungry after a meal has no food left within reach, or no fuel.
+pub spec fn goes_short_only_when_out(game: Game, number: Int) -> Bool {
+  (team, pack) = (game.ropes[number].team, game.supplies.packs[number])
+  cache = match game.peak.camp_at(team.altitude) {
+    some(camp) => game.supplies.cache(camp)
+    none => Stock {}
+  }
+
+  not team.body.is_hungry or cache.food + pack.food == 0 or cache.fuel + pack.fuel == 0
 }
 
 // How many mealtimes have come by this hour. They're at 04:00 and 20:00.
