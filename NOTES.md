@@ -29,6 +29,7 @@
 - A fallback can be changed only during a call that got through, so base camp always knows it.
 - Any scheduled call that doesn't get through counts as missed, even one that a team chose to skip.
 - When teams at one camp want more than it has, for a meal or a call, the first to join wins.
+  A drop that arrives just at mealtime is there for all of them.
 - A fallback never delays a turn-around. When contact returns, the team takes up its order again.
 - Listening costs a battery even if nothing is heard. Base camp spends one for all the teams, and
   none while they're all at base camp.

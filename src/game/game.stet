@@ -178,8 +178,10 @@ pub fn Game.upgrade(edit self, previous_call: Snapshot?) {
   var teams = previous.teams.map(it => it.team)
   var stores = Supplies.laid_out(previous.caches, previous.teams.map(it => it.pack))
   for hour in previous.at..@now - 1 {
+    // In such a game, each team ate before the next had moved.
     for number, edit it in teams {
       it.spend_hour(number, edit stores, @peak, @weather.at(hour), hour)
+      it.eat_if_mealtime(number, edit stores, @peak, hour + 1)
     }
   }
 
@@ -336,37 +338,65 @@ fn Game.pass_hour(edit self, edit log: Log) {
       and not after.link.is_open
   }
 
-  claim shows_drops_and_meals(old self, @supplies, @ropes.map(rope => Int(rope.team.altitude)))
+  claim shows_drops_and_meals(
+    old self,
+    @supplies,
+    @ropes.map(rope => Int(rope.team.altitude)),
+    @ropes.size,
+  )
   claim if @now % 24 is 4 | 20 {
     every number in 0..@ropes.size { stock.goes_short_only_when_out(self, number) }
   }
 
   claim stock.gains_only_where_ordered(old self, @supplies)
 
-  sky = @weather.at(@now)
+  // Every team moves and unloads before any eats, so that a load that comes at mealtime feeds all.
+  (sky, hour_ago) = (@weather.at(@now), @ropes.map(rope => rope.team))
   spec var altitudes: [Int] = []
+  for number, edit rope in @ropes {
+    invariant altitudes.size == number
+    invariant every done in 0..number { altitudes[done] == @ropes[done].team.altitude }
+    invariant stock.shows_drops(old self, @supplies, altitudes)
+    invariant stock.gains_only_where_ordered(old self, @supplies)
+    invariant stock.is_never_picked_up(old @supplies, @supplies)
+    invariant @supplies.used == (old @supplies).used
+    invariant every camp: Camp {
+      @supplies.cache(camp) == (old @supplies).cache(camp)
+        or any done in 0..number { @ropes[done].team.altitude == @peak.altitude(camp) }
+    }
+
+    invariant every next in number..@ropes.size {
+      @supplies.packs[next] == (old @supplies).packs[next]
+    }
+
+    rope.link.set_open(false)
+    rope.team.spend_hour(number, edit @supplies, @peak, sky, @now)
+    rope.is_going_down = rope.team.altitude < hour_ago[number].altitude
+    spec altitudes = altitudes + [rope.team.altitude]
+  }
+
+  spec moved = @ropes
   for number, edit rope in @ropes {
     invariant adds_only_own_news(self, @now + 1, old log, log)
     invariant every at in (old log).entries.size..log.entries.size {
       log.entries[at].0 is :team(done) and done < number
     }
 
-    invariant altitudes.size == number
-    invariant every done in 0..number { altitudes[done] == @ropes[done].team.altitude }
-    invariant shows_drops_and_meals(old self, @supplies, altitudes)
+    invariant every at, was in moved {
+      @ropes[at] == Rope { ..was, team: Team { ..was.team, body: @ropes[at].team.body } }
+    }
+
+    invariant shows_drops_and_meals(old self, @supplies, altitudes, number)
+    invariant caches_change_only_by_hand(old @supplies, self)
     invariant stock.gains_only_where_ordered(old self, @supplies)
     invariant stock.is_never_picked_up(old @supplies, @supplies)
     invariant stock.uses_only_meals(old @supplies, @supplies, number, @now, @now + 1)
-    invariant every next in number..@ropes.size {
-      @supplies.packs[next] == (old @supplies).packs[next]
+    invariant if (@now + 1) % 24 is 4 | 20 {
+      every done in 0..number { stock.goes_short_only_when_out(self, done) }
     }
 
-    rope.link.set_open(false)
-    before = rope.team
-    rope.team.spend_hour(number, edit @supplies, @peak, sky, @now)
-    rope.is_going_down = rope.team.altitude < before.altitude
-    log.add_hour(:team(number), @now, @schedule, @peak, before, rope.team)
-    spec altitudes = altitudes + [rope.team.altitude]
+    rope.team.eat_if_mealtime(number, edit @supplies, @peak, @now + 1)
+    log.add_hour(:team(number), @now, @schedule, @peak, hour_ago[number], rope.team)
   }
 
   @now += 1

@@ -191,25 +191,21 @@ pub spec fn dropped(item: Item, before: Team, pack: Stock, altitude: Int, peak: 
   if altitude > before.altitude { min(before.plan.drop.count(item), pack.count(item)) } else { 0 }
 }
 
-// The team leaves its drop, and then eats from the camp's stock before its own.
-spec fn drops_and_eats(
+// The team's drop has gone from its pack to the camp that it has come to.
+spec fn leaves_its_drop(
   team: Team,
   altitude: Altitude,
   number: Int,
   before: Supplies,
   after: Supplies,
   peak: Mountain,
-  now: Int,
 ) -> Bool {
-  every item: Item {
-    (pack, needed) = (before.packs[number], meal(item, altitude, peak, now + 1))
-    left = dropped(item, team, pack, altitude, peak)
-    at = peak.camp_at(altitude)
-    held = if at is some(camp) { before.cache(camp).count(item) + left } else { 0 }
-    after.packs[number].count(item) == max(pack.count(item) - left - max(needed - held, 0), 0)
-      and after.used.count(item) - before.used.count(item)
-        == min(needed, held + pack.count(item) - left)
-      and if at is some(camp) { after.cache(camp).count(item) == max(held - needed, 0) }
+  after.used == before.used and every item: Item {
+    left = dropped(item, team, before.packs[number], altitude, peak)
+    after.packs[number].count(item) == before.packs[number].count(item) - left
+      and if peak.camp_at(altitude) is some(camp) {
+        after.cache(camp).count(item) == before.cache(camp).count(item) + left
+      }
   }
 }
 
@@ -230,7 +226,7 @@ pub fn Team.spend_hour(
   claim follows_fallback(old self, self, peak)
   claim heads_for_its_limit(old self, self, peak, sky, now)
   claim only_within_reach(old supplies, supplies, number, peak.camp_at(@altitude))
-  claim drops_and_eats(old self, @altitude, number, old supplies, supplies, peak, now)
+  claim leaves_its_drop(old self, @altitude, number, old supplies, supplies, peak)
 
   load_kg = supplies.packs[number].kg()
   activity = @move(peak, sky, now, load_kg)
@@ -241,12 +237,51 @@ pub fn Team.spend_hour(
     supplies.unload(number, camp, @plan.drop)
     @plan.drop = Stock {}
   }
+}
 
-  if is_mealtime(now + 1) {
-    has_food = supplies.use_for(number, at, :food)
-    is_high = @altitude > peak.altitude(:camp_1)
-    has_fuel =
-      supplies.use_for(number, at, :fuel) and (not is_high or supplies.use_for(number, at, :fuel))
-    @body.eat(has_food, has_fuel)
+// The team's meal has come from the camp's stock before its own.
+spec fn takes_its_meal(
+  altitude: Altitude,
+  number: Int,
+  before: Supplies,
+  after: Supplies,
+  peak: Mountain,
+  hour: Int,
+) -> Bool {
+  every item: Item {
+    (pack, needed) = (before.packs[number].count(item), meal(item, altitude, peak, hour))
+    at = peak.camp_at(altitude)
+    held = if at is some(camp) { before.cache(camp).count(item) } else { 0 }
+    after.packs[number].count(item) == max(pack - max(needed - held, 0), 0)
+      and after.used.count(item) - before.used.count(item) == min(needed, held + pack)
+      and if at is some(camp) { after.cache(camp).count(item) == max(held - needed, 0) }
   }
+}
+
+pub fn Team.eat_if_mealtime(
+  edit self,
+  number: Size,
+  edit supplies: Supplies,
+  peak: Mountain,
+  hour: Hour,
+) {
+  require number < supplies.packs.size
+  claim self == Team { ..old self, body: @body }
+  claim only_within_reach(old supplies, supplies, number, peak.camp_at(@altitude))
+  claim takes_its_meal(@altitude, number, old supplies, supplies, peak, hour)
+
+  // It's hungry just if its meal was short.
+  claim if hour % 24 is 4 | 20 {
+    (was, used) = ((old supplies).used, supplies.used)
+    @body.is_hungry
+      == (used.food == was.food or used.fuel - was.fuel < meal(:fuel, @altitude, peak, hour))
+  }
+
+  if not is_mealtime(hour) { return }
+  at = peak.camp_at(@altitude)
+  has_food = supplies.use_for(number, at, :food)
+  is_high = @altitude > peak.altitude(:camp_1)
+  has_fuel =
+    supplies.use_for(number, at, :fuel) and (not is_high or supplies.use_for(number, at, :fuel))
+  @body.eat(has_food, has_fuel)
 }

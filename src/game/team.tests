@@ -18,6 +18,7 @@ fn track(take team: Team, from: Hour, hours: Int, sky: Sky = :clear) -> List<Int
   var stores = Supplies(Stock {}, 1), altitudes = List<Int>()
   for now in from..from + hours {
     team.spend_hour(0, edit stores, test_peak, sky, now)
+    team.eat_if_mealtime(0, edit stores, test_peak, now + 1)
     altitudes.push(team.altitude)
   }
 
@@ -91,6 +92,6 @@ test "a meal takes one food, and one fuel, or two above camp 1" {
   var team = strong_team(altitude, camp, 99, :base)
   var stores = Supplies(Stock { food: 5, fuel: 5 }, 1)
   stores.repack(0, :base, stores.brought)
-  team.spend_hour(0, edit stores, test_peak, :clear, 19)
+  team.eat_if_mealtime(0, edit stores, test_peak, 20)
   expect stores.used == Stock { food: 1, fuel } and not team.body.is_hungry
 }

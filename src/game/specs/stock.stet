@@ -5,46 +5,78 @@ import ../rope { Rope }
 import ../supplies { Item, Stock, Supplies }
 import ../team { dropped, meal }
 
-// What a camp holds after an hour that the teams end at `altitudes`. Each team there, in turn,
-// leaves its drop and takes its meal.
-spec fn cache_after(before: Game, altitudes: [Int], camp: Camp, item: Item) -> Int {
-  altitude = altitudes.last() else return before.supplies.cache(camp).count(item)
-  number = altitudes.size - 1
-  held = cache_after(before, altitudes[..number], camp, item)
-  if altitude != before.peak.altitude(camp) { return held }
-  left = dropped_by(before, number, altitude, item)
-  max(held + left - meal(item, altitude, before.peak, before.now + 1), 0)
-}
-
-// What the last of those teams still carries. It eats from its pack only what its camp lacks.
-spec fn pack_after(before: Game, earlier: [Int], altitude: Int, item: Item) -> Int {
-  number = earlier.size
-  pack = before.supplies.packs.get(number) else return 0
-  left = dropped_by(before, number, altitude, item)
-  held = match mountain.camps.first_where(camp => before.peak.altitude(camp) == altitude) {
-    some(camp) => cache_after(before, earlier, camp, item) + left
-    none => 0
-  }
-
-  lacking = max(meal(item, altitude, before.peak, before.now + 1) - held, 0)
-  max(pack.count(item) - left - lacking, 0)
-}
-
 spec fn dropped_by(before: Game, number: Int, altitude: Int, item: Item) -> Int {
   rope = before.ropes.get(number) else return 0
   pack = before.supplies.packs.get(number) else return 0
   dropped(item, rope.team, pack, altitude, before.peak)
 }
 
-// `after` is just what the drops and meals of the teams that are now at `altitudes` leave.
-pub spec fn shows_drops_and_meals(before: Game, after: Supplies, altitudes: [Int]) -> Bool {
+// What a camp holds once the teams that end the hour at `altitudes` have left their drops.
+spec fn cache_with_drops(before: Game, altitudes: [Int], camp: Camp, item: Item) -> Int {
+  altitude = altitudes.last() else return before.supplies.cache(camp).count(item)
+  number = altitudes.size - 1
+  held = cache_with_drops(before, altitudes[..number], camp, item)
+  if altitude != before.peak.altitude(camp) { return held }
+  held + dropped_by(before, number, altitude, item)
+}
+
+pub spec fn shows_drops(before: Game, after: Supplies, altitudes: [Int]) -> Bool {
   every item: Item {
     (every camp: Camp {
-      after.cache(camp).count(item) == cache_after(before, altitudes, camp, item)
+      after.cache(camp).count(item) == cache_with_drops(before, altitudes, camp, item)
     })
       and every number in 0..altitudes.size {
         after.packs.get(number) is some(pack)
-          and pack.count(item) == pack_after(before, altitudes[..number], altitudes[number], item)
+          and pack.count(item) == pack_after_drop(before, number, altitudes[number], item)
+      }
+  }
+}
+
+spec fn pack_after_drop(before: Game, number: Int, altitude: Int, item: Item) -> Int {
+  pack = before.supplies.packs.get(number) else return 0
+  pack.count(item) - dropped_by(before, number, altitude, item)
+}
+
+// What a camp holds after every drop, and then the meals of the first `fed` teams.
+spec fn cache_after_meals(before: Game, altitudes: [Int], fed: Int, camp: Camp, item: Item) -> Int {
+  if fed <= 0 or fed > altitudes.size { return cache_with_drops(before, altitudes, camp, item) }
+  (altitude, held) = (altitudes[fed - 1], cache_after_meals(before, altitudes, fed - 1, camp, item))
+  if altitude != before.peak.altitude(camp) { return held }
+  max(held - meal(item, altitude, before.peak, before.now + 1), 0)
+}
+
+// A team eats from its pack only what its camp lacks when its turn comes.
+spec fn pack_after_meal(before: Game, altitudes: [Int], number: Int, item: Item) -> Int {
+  altitude = altitudes.get(number) else return 0
+  held = match mountain.camps.first_where(camp => before.peak.altitude(camp) == altitude) {
+    some(camp) => cache_after_meals(before, altitudes, number, camp, item)
+    none => 0
+  }
+
+  lacking = max(meal(item, altitude, before.peak, before.now + 1) - held, 0)
+  max(pack_after_drop(before, number, altitude, item) - lacking, 0)
+}
+
+// `after` is just what's left when the teams that are now at `altitudes` have all left their drops,
+// and the first `fed` of them have eaten.
+pub spec fn shows_drops_and_meals(
+  before: Game,
+  after: Supplies,
+  altitudes: [Int],
+  fed: Int,
+) -> Bool {
+  every item: Item {
+    (every camp: Camp {
+      after.cache(camp).count(item) == cache_after_meals(before, altitudes, fed, camp, item)
+    })
+      and every number in 0..altitudes.size {
+        after.packs.get(number) is some(pack)
+          and pack.count(item)
+            == if number < fed {
+              pack_after_meal(before, altitudes, number, item)
+            } else {
+              pack_after_drop(before, number, altitudes[number], item)
+            }
       }
   }
 }
