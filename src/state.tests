@@ -63,3 +63,61 @@ test "a removed member's expedition is erased in full, and nobody else's is" {
   expect state.expeditions.all().keys() == ["1"]
   expect state.logbooks.size() == 1 and state.snapshots.size() == 1
 }
+
+type Lines = Int where 0 <= it <= 3_000
+type Calls = Int where 0 <= it <= 120
+type Histories = List<(Lines, Calls)> where it.size <= 3
+
+fn State.with_history(self, number: Int, lines: Lines, calls: Calls) -> State {
+  var state = copy self
+  for line in 0..lines {
+    state.logbooks.insert(("{number}", line % 3, line / 3), Entry { at: 6, event: :exhausted })
+  }
+
+  for call in 0..calls { state.snapshots.insert(("{number}", call), empty_snapshot) }
+  state
+}
+
+// When memory is full, the store stops a change that needs more than a little of it.
+fn expect_a_small_change(before: State, after: State) {
+  ids = before.expeditions.all().keys()
+  expect ids.count(id => after.expeditions.get(id) != before.expeditions.get(id)) <= 1
+  expect before.logbooks.size() - after.logbooks.size() <= 500
+}
+
+test "all that a removed member had is erased in small changes, however much it is" (
+  histories: Histories,
+) {
+  var others = State {}, tx = saved_state.fake_tx("ann", Moment.epoch())
+  plan(edit others, "bo", 9)
+  others = others.with_history(9, 5, 5)
+  var state = copy others
+  for number, (lines, calls) in histories {
+    plan(edit state, "ann", number)
+    state = state.with_history(number, lines, calls)
+  }
+
+  for _ in histories {
+    before = copy state
+    state.remove_member(edit tx, "ann")
+    expect_a_small_change(before, state)
+  }
+
+  for second in 0..100 {
+    var job = saved_state.fake_tx("", Moment.from_seconds(second))
+    for id in state.expeditions.all().keys() {
+      due = state.expeditions.get(id)?.due() else continue
+      before = copy state
+      act_when_due(edit state, edit job, id)
+      expect_a_small_change(before, state)
+
+      // The library saves a step only if it keeps the rules, and moves its row's time.
+      saved_state.run_rules(before, state, edit job)
+      expect job.broken_rule is none and state.expeditions.get(id)?.due() != some(due)
+    }
+  }
+
+  expect state.expeditions.all().keys() == ["9"]
+  expect state.logbooks.all().keys() == others.logbooks.all().keys()
+  expect state.snapshots.all().keys() == others.snapshots.all().keys()
+}
