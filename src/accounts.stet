@@ -15,7 +15,13 @@ pub fn add_routes(edit router: http.Router<Text>) {
     group.write("DELETE /me", leave)
   })
 
-  members.on_removed(edit router, database, State.remove_member)
+  // A removed member leaves one expedition at a time, so that it works even when memory is full.
+  database.background(edit router, operator => {
+    members.clean_up_removed(operator, database, (state, tx, member) => {
+      tx.act_for(operator, member)
+      state.leave_any(tx)
+    })
+  })
 }
 
 // server/members limits these two itself.

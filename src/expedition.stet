@@ -69,6 +69,7 @@ pub type Expedition {
   pub readonly players: List<Player>,
   pub readonly deadline: Deadline? = none,
   game: Game? = none,  // none until the start
+  resume_erasing_at: Moment? = none,
 }
   claim every method except [game_in_play] {
     if (old self).is_settled() { @is_settled() }
@@ -276,8 +277,10 @@ pub fn Expedition.update_deadline(edit self, now: Moment) {
 // When the server has to act by itself: at once to erase what everyone has left, or else to end a
 // call.
 pub fn Expedition.due(self) -> Moment? {
-  if @is_deserted() { Moment.epoch() } else { @deadline?.at }
+  if @is_deserted() { @resume_erasing_at else Moment.epoch() } else { @deadline?.at }
 }
+
+pub fn Expedition.pause_erasing(edit self, now: Moment) { @resume_erasing_at = now + 1ms }
 
 spec fn Expedition.with_writing(self, seat: Int) -> Expedition {
   player = @players.get(seat) else return self

@@ -11,6 +11,7 @@ import ./game/radio
 import ./specs/moves
 
 const max_expeditions_per_member = 100
+const lines_erased_at_once = 500
 
 data ExpeditionIndexes { member: store.Index<Text>, invitation: store.Index<Text>, due: store.Due }
 
@@ -186,28 +187,39 @@ pub fn run_due_work() {
   jobs.when_due(database, state => state.expeditions.times(it => it.due), act_when_due)
 }
 
-// Erasing is a change of its own, since one member's removal may leave a hundred histories behind.
 fn act_when_due(edit state: State, edit tx: Tx, id: Str) {
   (is_deserted, due) =
     state.expeditions.read(id, it => (it.is_deserted(), it.due())) else panic("a due row exists")
   if not (due is some(at) and at <= tx.now) { panic("the library calls this only when it's due") }
   if is_deserted {
-    state.erase(id)
+    state.erase_some(id, tx.now)
   } else {
     state.change(id, tx.now, (expedition, log) => expedition.advance(edit log))
   }
 }
 
-fn State.erase(edit self, id: Str) {
+// Erasing is what frees memory when it's full, and the store then allows only small changes.
+fn State.erase_some(edit self, id: Str, now: Moment) {
   State { expeditions: _, logbooks: _, snapshots: _ } = self  // A new table has to be listed here.
-  @expeditions.remove(id)
-  _ = @logbooks.remove_range(:under(id))
-  _ = @snapshots.remove_range(:under(id))
+  if @logbooks.count_under(id) > 0 {
+    _ = @logbooks.remove_range(:under(id), limit: lines_erased_at_once)
+    _ = @expeditions.update(id, expedition => expedition.pause_erasing(now))
+  } else {
+    _ = @snapshots.remove_range(:under(id))
+    @expeditions.remove(id)
+  }
 }
 
-// The library calls this as the member whose account was removed.
-pub fn State.remove_member(edit self, edit tx: Tx, _member_id: Str) {
-  for seat in @seats(tx.user_id) { @leave(tx, seat) }
+// Takes a removed member out of one expedition. Returns false if they weren't in any.
+pub fn State.leave_any(edit self, tx: Tx) -> Bool {
+  ids = @expeditions.all_with_key(it => it.member, tx.user_id).limit(1).keys()
+  id = ids.first() else return false
+  @leave(tx, @seat(tx.user_id, id))
+  true
+}
+
+fn State.is_deserted(self, id: Str) -> Bool {
+  @expeditions.read(id, expedition => expedition.is_deserted()) == some(true)
 }
 
 pub State is saved_state.Stored {
@@ -227,11 +239,11 @@ pub State is saved_state.Stored {
       tx.keeps_rule("only its players, or its time running out, change an expedition", by_a_player)
     proved require kept_to_players
 
-    is_history_kept = logbooks.all_changes(before.logbooks, ((id, _, _), was, _) => {
-      was is none or not expeditions.has(id)
+    is_history_kept = logbooks.all_changes(before.logbooks, ((id, _, _), was, now) => {
+      was is none or (now is none and before.is_deserted(id))
     })
-      and snapshots.all_changes(before.snapshots, ((id, _), was, _) => {
-        was is none or not expeditions.has(id)
+      and snapshots.all_changes(before.snapshots, ((id, _), was, now) => {
+        was is none or (now is none and before.is_deserted(id))
       })
 
     kept_history = tx.keeps_rule("an expedition's history is never rewritten", is_history_kept)

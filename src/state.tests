@@ -46,7 +46,7 @@ test "an expedition's history is never rewritten" {
   expect is_allowed("ann", state => state.logbooks.put(("0", 0, 1), entry))
   expect not is_allowed("ann", state => state.logbooks.put(("0", 0, 0), entry))
   expect not is_allowed("ann", state => state.snapshots.remove(("0", 6)))
-  expect is_allowed("ann", state => state.erase("0"))
+  expect not is_allowed("ann", state => state.erase_some("0", Moment.epoch()))
 }
 
 test "a removed member's expedition is erased in full, and nobody else's is" {
@@ -57,9 +57,13 @@ test "a removed member's expedition is erased in full, and nobody else's is" {
     state.snapshots.insert(("{number}", 6), empty_snapshot)
   }
 
-  state.remove_member(edit tx, "ann")
+  expect state.leave_any(tx)
   expect state.join(tx, "invitation 0", "Red") fails error.Error { status: 404, .. }
-  act_when_due(edit state, edit tx, "0")
+  for second in 0..2 {
+    var job = saved_state.fake_tx("", Moment.from_seconds(second))
+    act_when_due(edit state, edit job, "0")
+  }
+
   expect state.expeditions.all().keys() == ["1"]
   expect state.logbooks.size() == 1 and state.snapshots.size() == 1
 }
@@ -99,10 +103,11 @@ test "all that a removed member had is erased in small changes, however much it 
 
   for _ in histories {
     before = copy state
-    state.remove_member(edit tx, "ann")
+    expect state.leave_any(tx)
     expect_a_small_change(before, state)
   }
 
+  expect not state.leave_any(tx)
   for second in 0..100 {
     var job = saved_state.fake_tx("", Moment.from_seconds(second))
     for id in state.expeditions.all().keys() {
