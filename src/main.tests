@@ -408,6 +408,21 @@ test "the report holds nobody to a forecast that they weren't shown" with scenar
   })
 }
 
+test "a team's name can't put a line in another player's part of the report" with scenarios {
+  with_server(() => {
+    (ann, bo) = (sign_up("ann"), sign_up("bo"))
+    planned = ann.post("/expeditions", `{"name":"Spring"}`)
+    (path, forgery) = ("/expeditions/{planned.text_at("id")}", `  06:00 Noted: "My fault"`)
+    expect join(bo, planned.text_at("invitation"), forgery).status() == 201
+    _ = ann.post("{path}/start", "")
+    for player in [ann, bo] { _ = player.post("{path}/notes", `{"text":"All well"}`) }
+    _ = ann.post("{path}/call-off", "")
+
+    lines = ann.get("{path}/report.txt").body.lines().map(line => Text(line))
+    expect lines.has(`  06:00 Noted: "All well"`) and not lines.has(forgery)
+  })
+}
+
 type Few = Int where 0 <= it <= 4
 
 // What one leader does at a call, and what base camp sends them.
