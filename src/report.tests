@@ -1,0 +1,47 @@
+import ./expedition { seat_named }
+
+// The lines that a reader sees from the first call on, if the only team has this name.
+fn lines_seen(team: Str) -> List<Text> {
+  at = Time { day: 1, hour: 6 }
+  names: List<Text> = ["Base camp", team]
+  players = names.map(name => PlayerAtCall {
+    name,
+    logbook: [Line { at, text: "Reached camp 1.", message: none }],
+    unheard_messages: 1,
+    beliefs: [Belief { about: "a", believed: "b", as_of: none, actual: "c", was_right: false }],
+  })
+
+  report = Report {
+    mountain: "Test Ri",
+    seed: 1,
+    outcome: :failure,
+    summited: [],
+    supplies: Accounts { brought: Stock {}, used: Stock {}, left: [] },
+    never_delivered: [MessageView { from: "A", to: "B", sent_at: at, text: "", order: none }],
+    calls: [Call { at, sky: :clear, in_contact: [], players }],
+  }
+
+  lines = report.as_text().lines().map(line => as_seen(line))
+  copy lines[lines.find_where(line => line.starts_with("== ")) else panic("there's a call")..]
+}
+
+const spaces: List<Text> = [" ", "\u{a0}", "\u{3164}"]
+
+fn as_seen(line: Str) -> Text {
+  var seen = line.replace("\u{200b}", "")
+  for space in spaces { seen = seen.replace(space, " ") }
+  Text(seen.trim_end())
+}
+
+test "no team's name passes for another line of the text report" {
+  honest = lines_seen("Red")
+  line = honest[each(0..honest.size)]
+  name = each("", "\u{200b}") + line.replace(" ", each(spaces)) + each("", " ", "\u{200b}")
+  if seat_named(["Base camp"], name) is not none or line == "Red" { return }
+  expect lines_seen(name).count(it => it == line) == honest.count(it => it == line)
+}
+
+test "an ordinary name heads its part as it was typed" {
+  name = each("Red", "2nd rope", "Åsa's team (B)", "赤")
+  expect lines_seen(name).has(name)
+}
