@@ -53,7 +53,7 @@
 - Unless `supplies` is given, each team has food for two days more than the expedition lasts, and
   half as much fuel again. There are three batteries for each player for every two days.
 - A member has one seat in an expedition, and can join only before the start. Team names differ by
-  more than case.
+  more than case. The text report quotes a name that could pass for one of its other lines.
 - If base camp leaves before the start, the expedition is canceled. A team whose leader leaves
   after the start goes on as it was set. Removing an account leaves all of its expeditions.
 - What a player wrote stays in the others' report after they leave. An expedition is erased when its

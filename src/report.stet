@@ -113,6 +113,8 @@ table verdict(outcome: Outcome) -> Str {
   :failure          => "No summit, and a team was exhausted or left on the mountain."
 }
 
+const undelivered_title = "Never delivered"
+
 // The report for a person to read, which leaves out the beliefs that were right.
 fn Report.as_text(self) -> Text {
   var out = "{@mountain} (seed {@seed})\n{verdict(@outcome)}\n\nSupplies\n"
@@ -128,7 +130,7 @@ fn Report.as_text(self) -> Text {
     for player in call.players { add_player(edit out, player) }
   }
 
-  if not @never_delivered.is_empty() { out.add("\nNever delivered\n") }
+  if not @never_delivered.is_empty() { out.add("\n{undelivered_title}\n") }
   for message in @never_delivered {
     sent_at = clock.describe(message.sent_at.to_hour())
     kind = if message.order is none { "message" } else { "order" }
@@ -138,10 +140,22 @@ fn Report.as_text(self) -> Text {
   out
 }
 
+// A name is quoted if, on a line of its own, it could pass for another line of the report.
+fn heading_for(name: Str) -> Text {
+  chars = name.char_list()
+  is_plain = chars.first() is some(first)
+    and (unicode.is_letter(first) or unicode.is_digit(first))
+    and not chars.any(char => unicode.is_default_ignorable(char))
+    and name == unicode.words(name).join(" ")
+    and name != undelivered_title
+
+  if is_plain { name } else { json.quote(name) }
+}
+
 fn add_player(edit out: Text, player: PlayerAtCall) {
   mistakes = player.beliefs.filter(belief => not belief.was_right)
   if player.logbook.is_empty() and mistakes.is_empty() and player.unheard_messages == 0 { return }
-  out.add("{player.name}\n")
+  out.add("{heading_for(player.name)}\n")
   for line in player.logbook { out.add("  {line.at.hour.zero_pad(2)}:00 {line.text}\n") }
   if player.unheard_messages > 0 {
     out.add(
