@@ -56,6 +56,20 @@ pub type Game {
         @ropes[number].link.is_open or hears_nothing((old @ropes)[number], @ropes[number])
       }
   }
+  // Even while its link is open, only a message changes a team's order, and only its leader changes
+  // its fallback, its ceiling or its pace.
+  claim every method except [advance, open_call, call_team, send, send_to_team, send_to_base] {
+    every number, was in old @ropes { @ropes[number].team.order == was.team.order }
+  }
+  claim every method except [set_fallback] {
+    every number, was in old @ropes { @ropes[number].team.fallback == was.team.fallback }
+  }
+  claim every method except [set_plan] {
+    every number, was in old @ropes {
+      plan = @ropes[number].team.plan
+      plan == Plan { ..was.team.plan, drop: plan.drop }
+    }
+  }
   // Only sending a message puts one in a queue, so none can be made up or doubled.
   claim every method except [send, send_to_team, send_to_base] {
     every number in 0..@ropes.size {
@@ -73,6 +87,13 @@ pub type Game {
       or (caches_change_only_by_hand(old @supplies, self) and every number in 0..@ropes.size {
         @ropes[number].team.altitude == (old @ropes)[number].team.altitude
       })
+  }
+  // Only an hour tires a team, rests it or gives it the summit.
+  claim every method except [advance, pass_hour] {
+    every number, was in old @ropes {
+      (@ropes[number].team.body, @ropes[number].team.has_summited)
+        == (was.team.body, was.team.has_summited)
+    }
   }
   // Only packing, an hour and a call touch the supplies, and each claims just what it does to them.
   claim every method except [repack, advance, pass_hour, open_call, call_team] {
@@ -144,6 +165,10 @@ pub fn usual_supplies(days: clock.Day, teams: Size) -> Stock {
 pub fn Game.new(setup: Setup, brought: Stock, team_names: [Text], edit log: Log) -> Game {
   require team_names.size <= max_teams
   claim is_settled(result)
+  claim result.supplies.brought == brought and result.supplies.cache(:base) == brought
+  claim every rope in result.ropes {
+    rope.team.order is none and rope.team.altitude == result.peak.altitude(:base)
+  }
 
   (peak, now) = (mountain.generate(setup.seed), setup.schedule.first_call())
   stores = Supplies(brought, team_names.size)
@@ -335,6 +360,7 @@ fn Game.pass_hour(edit self, edit log: Log) {
       and team.climbs_only_as_ordered(before.team, after.team, @peak)
       and team.follows_fallback(before.team, after.team, @peak)
       and team.heads_for_its_limit(before.team, after.team, @peak, @weather.at(old @now), old @now)
+      and team.summits_only_at_the_top(before.team, after.team, @peak)
       and not after.link.is_open
   }
 

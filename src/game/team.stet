@@ -118,6 +118,12 @@ pub spec fn climbs_only_as_ordered(before: Team, after: Team, peak: Mountain) ->
       or (before.order is some(order) and after.altitude <= peak.altitude(order.goal)))
 }
 
+pub spec fn summits_only_at_the_top(before: Team, after: Team, peak: Mountain) -> Bool {
+  after.has_summited
+    == (before.has_summited
+      or (before.altitude < after.altitude and after.altitude == peak.altitude(:summit)))
+}
+
 // Once it has missed enough calls, the team stops climbing and makes for where its fallback says,
 // unless that says to carry on.
 pub spec fn follows_fallback(before: Team, after: Team, peak: Mountain) -> Bool {
@@ -223,6 +229,7 @@ pub fn Team.spend_hour(
   claim keeps_turn_around(old self, self, peak, now)
   claim if (old self).turns_around(peak, now, is_going_down: false) { @altitude < old @altitude }
   claim climbs_only_as_ordered(old self, self, peak)
+  claim summits_only_at_the_top(old self, self, peak)
   claim follows_fallback(old self, self, peak)
   claim heads_for_its_limit(old self, self, peak, sky, now)
   claim only_within_reach(old supplies, supplies, number, peak.camp_at(@altitude))
