@@ -231,13 +231,21 @@ pub State is saved_state.Stored {
 
     by_a_player = expeditions.all_changes(before.expeditions, (_, was, now) => {
       was?.seat_of(tx.user_id) is not none
-        or now?.seat_of(tx.user_id) is not none
+        or (now?.seat_of(tx.user_id) is not none and was?.stage() is none | some(:gathering))
         or (was?.due() is some(due) and due <= tx.now)
     })
 
     kept_to_players =
       tx.keeps_rule("only its players, or its time running out, change an expedition", by_a_player)
     proved require kept_to_players
+
+    outlasts_players = expeditions.all_changes(before.expeditions, (id, _, now) => {
+      now is not none or before.is_deserted(id)
+    })
+
+    kept_until_deserted =
+      tx.keeps_rule("an expedition is erased only once everyone has left", outlasts_players)
+    proved require kept_until_deserted
 
     is_history_kept = logbooks.all_changes(before.logbooks, ((id, _, _), was, now) => {
       was is none or (now is none and before.is_deserted(id))

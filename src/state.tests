@@ -31,9 +31,31 @@ fn plan(edit state: State, member: Str, number: Int) {
 }
 
 test "only its players change an expedition" {
-  expect is_allowed("ann", state => state.expeditions.remove("0"))
-  expect not is_allowed("bo", state => state.expeditions.remove("0"))
+  expect is_allowed("ann", state => _ = state.expeditions.update("0", it => it.join("cy", "Red")))
+  expect not is_allowed(
+    "bo",
+    state => _ = state.expeditions.update("0", it => it.join("cy", "Red")),
+  )
   expect not is_allowed("bo", state => plan(edit state, "ann", 1))
+}
+
+test "a stranger can take a seat only before the start" {
+  has_started = each(false, true)
+  var before = State {}, log = Log {}, tx = saved_state.fake_tx("bo", Moment.epoch())
+  plan(edit before, "ann", 0)
+  _ = before.expeditions.update("0", it => {
+    it.join("cy", "Red")
+    if has_started { it.make(0, :start, edit log) }
+  })
+
+  var after = copy before
+  plan(edit after, "bo", 0)
+  saved_state.run_rules(before, after, edit tx)
+  expect (tx.broken_rule is none) == not has_started
+}
+
+test "nobody erases an expedition that still has a player" {
+  expect not is_allowed(each("ann", "bo"), state => state.expeditions.remove("0"))
 }
 
 test "a member is in at most 100 expeditions" {
