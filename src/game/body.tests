@@ -8,6 +8,15 @@ test "days at a camp adjust a team to it, and no higher" {
   expect body.adjusted_to == 5_600 and body.fatigue == 0
 }
 
+test "thin air outweighs rest from the heights that README.md gives" {
+  (camp, height) =
+    each((mountain.Place.camp_1, 730), (mountain.Place.camp_2, 664), (mountain.Place.camp_3, 576))
+
+  body = Body { adjusted_to: 5_000, fatigue: 300 }
+  expect rested(body, 1, camp, 5_000 + height).fatigue > 300
+  expect rested(body, 1, camp, 5_000 + height - 1).fatigue == 300
+}
+
 test "sleeping far above its adjustment wears a team out, for good" {
   body = rested(Body { adjusted_to: 5_000 }, 24, :camp_3, 7_000)
   expect body.is_spent
