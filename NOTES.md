@@ -8,7 +8,17 @@
   higher than the order says, or stay up later.
 - **Can teams call each other?** Not here. Every message is between base camp and one team.
 - **May base camp see who is ready?** Here it may, so that it knows who the game is waiting for. A
-  leader who's out of contact could use that to signal.
+  leader who's out of contact could use that to signal. Hiding the list would only narrow that,
+  since the last player to be ready still sees whether the clock moves. Closing it takes calls that
+  always last their whole time.
+- **Should the weather have a secret seed of its own?** Here one seed gives both the mountain and the
+  weather, so that an exercise can be repeated. A leader can find a small seed, such as 11, by
+  planning expeditions until the mountain matches, and so learn the weather to come. A seed that the
+  server picks is one of 10^15.
+- **May anyone sign up?** Here they may, and all data is kept in memory. The largest expedition takes
+  about 9 MB, so seven accounts can hold 900 MB, and one can fill half of memory for a day with the
+  replies that are kept for idempotency keys. Once it's full, every game's moves are refused until
+  players leave. The alternatives are sign-up by invitation, a lower quota, or logbooks on disk.
 - **What does a player believe?** Here it's the latest that they have seen or heard of each team,
   each camp and the weather, along with any notes that they wrote in their logbook.
 
@@ -43,7 +53,9 @@
 - An order that gets through during a call takes back its leader's "ready". Only base camp is shown
   who isn't ready, even of teams that are out of contact, and so it can tell who has left too.
 - A team that's already between camps goes on in the dark, and a team goes down at any hour.
-- Teams at the same spot see each other, and base camp sees the teams that are there.
+- Teams at the same spot see each other, and base camp sees the teams that are there. That shows a
+  team's order, plan and fallback too, even if nobody is listening to the radio.
+- A team climbs to the summit only once. It treats another order to go there as already carried out.
 - The game ends at its last call, when base camp calls it off or leaves, or at a call when every
   team is at base camp and either one has summited or all are exhausted.
 - Without `seconds_per_call`, a call waits for ever. With it, a player who hasn't answered keeps
