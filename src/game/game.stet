@@ -616,6 +616,7 @@ pub fn Game.set_plan(edit self, number: TeamNumber, plan: Plan) {
 
   @ropes[number].team.plan = plan
   @share_news()
+  proof news.settles_again(old self, self)
 }
 
 // A fallback is settled while base camp can hear it, so it can't be changed once it's needed.
