@@ -1,26 +1,10 @@
 # Notes
 
 ## Open questions about the spec
-- **What makes the clock move?** Here it stops at each scheduled call, and runs on to the next when
-  every player is ready, or when the expedition's time limit for a call has passed, if it has one.
-- **Who agrees a turn-around time?** Here base camp names it in an order, and it's agreed once the
-  order has reached the team. The leader may always stay lower or go down sooner, but can't go
-  higher than the order says, or stay up later.
-- **Can teams call each other?** Not here. Every message is between base camp and one team.
-- **May base camp see who is ready?** Here it may, so that it knows who the game is waiting for. A
-  leader who's out of contact could use that to signal. Hiding the list would only narrow that,
-  since the last player to be ready still sees whether the clock moves. Closing it takes calls that
-  always last their whole time.
-- **Should the weather have a secret seed of its own?** Here one seed gives both the mountain and the
-  weather, so that an exercise can be repeated. A leader can find a small seed, such as 11, by
-  planning expeditions until the mountain matches, and so learn the weather to come. A seed that the
-  server picks is one of 10^15.
 - **May anyone sign up?** Here they may, and all data is kept in memory. The largest expedition takes
   about 9 MB, so seven accounts can hold 900 MB, and one can fill half of memory for a day with the
   replies that are kept for idempotency keys. Once it's full, every game's moves are refused until
   players leave. The alternatives are sign-up by invitation, a lower quota, or logbooks on disk.
-- **What does a player believe?** Here it's the latest that they have seen or heard of each team,
-  each camp and the weather, along with any notes that they wrote in their logbook.
 
 ## What must always hold
 1. My team never acts on a message that it hasn't received.
@@ -36,6 +20,15 @@
 9. The final report tells the same story as my logbook.
 
 ## Other rules that a player would notice
+- The clock stops at each scheduled call. It runs on to the next when every player is ready, or when
+  the expedition's time limit for a call has passed, if it has one.
+- Base camp names the turn-around time in an order, and it's agreed once that has reached the team.
+  The leader may stay lower or go down sooner, but can't go higher or stay up later.
+- Teams don't call each other. Every message is between base camp and one team.
+- A belief is the latest that a player saw or heard of a team, a camp or the weather.
+- Base camp sees who is ready, since it has to know whom to chase. That includes teams that are out
+  of contact, and so it can tell who has left too. Leaders aren't shown the list.
+- One seed gives both the mountain and the weather, so that an exercise can be repeated.
 - A fallback can be changed only during a call that got through, so base camp always knows it.
 - Any scheduled call that doesn't get through counts as missed, even one that a team chose to skip.
 - When teams at one camp want more than it has, for a meal or a call, the first to join wins.
@@ -50,8 +43,7 @@
   before. So an order that arrives after its time gets no such line.
 - That line is dated at the turn-around time. If that's a call's time, it's written once the call has
   ended, after the call's other lines, and not at all if the expedition ends there.
-- An order that gets through during a call takes back its leader's "ready". Only base camp is shown
-  who isn't ready, even of teams that are out of contact, and so it can tell who has left too.
+- An order that gets through during a call takes back its leader's "ready".
 - A team that's already between camps goes on in the dark, and a team goes down at any hour.
 - Teams at the same spot see each other, and base camp sees the teams that are there. That shows a
   team's order, plan and fallback too, even if nobody is listening to the radio.
