@@ -16,6 +16,77 @@ fn sign_up(name: Str) -> TestClient {
   as_user(name).with_login(anonymous().post("/join", "name={name}&password={name}+password", :form))
 }
 
+const desk_code = "spring-clients-2027"
+
+fn with_join_code(code: Str, scenario: fn()) {
+  scenarios.run(main, settings: ["JOIN_CODE={code}"], scenario)
+}
+
+fn ask_to_join(name: Str, code: Str?) -> Reply {
+  login = json.object().put("name", name).put("password", "{name} password")
+  body = if code is some(sent) { login.put("code", sent) } else { login }
+  anonymous().post("/join", body.finish())
+}
+
+fn log_in(name: Str) -> Reply {
+  anonymous().post("/login", "name={name}&password={name}+password", :form)
+}
+
+fn is_bad_code(reply: Reply) -> Bool {
+  reply.status() == 403 and reply.text_at("error") == "bad_code"
+}
+
+test "while a join code is set, signing up needs it" with scenarios {
+  with_join_code(desk_code, () => {
+    expect is_bad_code(ask_to_join("ann", none))
+    for code in ["", "spring-clients-202", "Spring-clients-2027"] {
+      expect is_bad_code(ask_to_join("ann", code))
+    }
+
+    expect log_in("ann").status() == 401
+
+    joined = ask_to_join("ann", desk_code)
+    expect joined.status() == 200
+    expect as_user("ann").with_login(joined).get("/expeditions").status() == 200
+
+    again = ask_to_join("ann", desk_code)
+    expect again.status() == 409 and again.text_at("error") == "taken"
+    (taken, free) = (ask_to_join("ann", "a guess"), ask_to_join("bob", "a guess"))
+    expect is_bad_code(taken) and is_bad_code(free) and taken.body == free.body
+  })
+}
+
+test "members keep their accounts and sessions when the join code is set or changed"
+    with scenarios {
+  with_server(() => {
+    joined = ask_to_join("bob", "anything")
+    expect joined.status() == 200
+    bob = as_user("bob").with_login(joined)
+    for code in [desk_code, "autumn-clients-2027"] {
+      start(["JOIN_CODE={code}"])
+      expect bob.get("/expeditions").status() == 200 and log_in("bob").status() == 200
+      expect is_bad_code(ask_to_join("cat", none))
+    }
+
+    expect is_bad_code(ask_to_join("cat", desk_code))
+    expect ask_to_join("cat", "autumn-clients-2027").status() == 200
+  })
+}
+
+test "a join code of under 16 characters stops the server before it opens its data" with scenarios {
+  scenarios.run(main, autostart: false, () => {
+    code = each("spring-clients-", "", "ééééééééééééééé")
+    ended = scenarios.run_command("JOIN_CODE='{code}'")
+    expect ended.exit_code == 2 and ended.stdout == ""
+    expect ended.stderr == "JOIN_CODE: must have at least 16 characters\n"
+    expect scenarios.count_files_containing("") == 0
+
+    start(["JOIN_CODE=spring-clients-2"])
+    expect ask_to_join("ann", "spring-clients-2").status() == 200
+    expect scenarios.count_files_containing("") > 0
+  })
+}
+
 test "an expedition is planned once for each idempotency key, even across a crash" with scenarios {
   with_server(() => {
     ann = sign_up("ann").with_header("idempotency-key", "k")
