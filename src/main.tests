@@ -87,6 +87,55 @@ test "a join code of under 16 characters stops the server before it opens its da
   })
 }
 
+// What someone sends as the code, given the right one.
+type Guess = right | nothing | cut_short(u8) | padded(Char) | upper_case | in_a_list | other(Text)
+
+fn Guess.as_json(self, code: Str) -> Text {
+  match self {
+    :right => json.quote(code)
+    :nothing => "null"
+    :cut_short(size) => json.quote(code.first_bytes(size % code.size))
+    :padded(char) => json.quote(if Int(char) % 2 == 0 { "{code}{char}" } else { "{char}{code}" })
+    :upper_case => json.quote(code.upper_ascii())
+    :in_a_list => "[{json.quote(code)}]"
+    :other(text) => json.quote("?{text}")
+  }
+}
+
+type CodeEnding = Text where not it.contains("\0")  // No environment variable has a NUL.
+type Attempts = List<(Few, Guess)> where it.size <= 8
+
+test "just those who send the join code get accounts, and it's never shown, logged or saved" (
+  ending: CodeEnding,
+  attempts: Attempts,
+) with scenarios {
+  code = desk_code + ending
+  with_join_code(code, () => {
+    var joined = Set<Text>()
+    refusal = ask_to_join("stranger", none)
+    expect is_bad_code(refusal)
+    for (number, guess) in attempts {
+      name = "client{number}"
+      login = "\"name\":\"{name}\",\"password\":\"{name} password\""
+      reply = anonymous()
+        .with_header("idempotency-key", name)
+        .post("/join", "\{{login},\"code\":{guess.as_json(code)}}")
+
+      if guess is :right {
+        expect reply.status() == if joined.add(name) { 200 } else { 409 }
+      } else {
+        expect reply.status() == 403 and reply.body == refusal.body
+      }
+
+      expect log_in(name).status() == if joined.has(name) { 200 } else { 401 }
+      expect not reply.contains(desk_code)
+    }
+
+    expect not scenarios.server_log(0).any(line => line.contains(desk_code))
+    expect scenarios.count_writes_containing(desk_code) == 0
+  })
+}
+
 test "an expedition is planned once for each idempotency key, even across a crash" with scenarios {
   with_server(() => {
     ann = sign_up("ann").with_header("idempotency-key", "k")
