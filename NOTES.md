@@ -1,10 +1,7 @@
 # Notes
 
 ## Open questions about the spec
-- **May anyone sign up?** Here they may, and all data is kept in memory. The largest expedition takes
-  about 9 MB, so seven accounts can hold 900 MB, and one can fill half of memory for a day with the
-  replies that are kept for idempotency keys. Once it's full, every game's moves are refused until
-  players leave. The alternatives are sign-up by invitation, a lower quota, or logbooks on disk.
+None.
 
 ## What must always hold
 1. My team never acts on a message that it hasn't received.
@@ -18,6 +15,8 @@
 7. The final report shows what I believed at the time, beside what was really happening.
 8. My logbook says that my team turned around at the agreed time just when it did, and says it once.
 9. The final report tells the same story as my logbook.
+10. While a join code is set, nobody gets an account without it, and it never appears in a reply, the
+    log or the saved data.
 
 ## Other rules that a player would notice
 - The clock stops at each scheduled call. It runs on to the next when every player is ready, or when
@@ -56,6 +55,8 @@
 - The seed is shown only in the report, since it gives away the weather. Whoever chose it knows it.
 - Unless `supplies` is given, each team has food for two days more than the expedition lasts, and
   half as much fuel again. There are three batteries for each player for every two days.
+- While a join code is set, a sign-up whose body can't be read gets 403 `bad_code` too. A member who
+  types the code into a name, a message or a note has it saved and shown like any other text.
 - A member has one seat in an expedition, and can join only before the start. Team names differ by
   more than case. The text report quotes a name that could pass for one of its other lines.
 - If base camp leaves before the start, the expedition is canceled. A team whose leader leaves

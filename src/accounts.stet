@@ -1,8 +1,10 @@
 // Signing up, logging in and leaving.
+import settings
 import server/account
 import server/http { Anyone, NoLimit, Request, Response, SignedIn }
 import server/members
 import server/verbs { Verbs }
+import ./join_code { JoinCode }
 import ./state { database, State }
 
 pub fn add_routes(edit router: http.Router<Text>) {
@@ -26,6 +28,8 @@ pub fn add_routes(edit router: http.Router<Text>) {
 
 // server/members limits these two itself.
 fn join(_: Anyone<NoLimit>, request: Request) -> Response {
+  // This comes first, so that a stranger can't learn which names are taken.
+  settings.Given<JoinCode>.get().check(request)
   members.sign_up_by_name(request, database)
 }
 

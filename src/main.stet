@@ -4,18 +4,25 @@
 import cores
 import settings
 import system
+import server/account
 import server/auth
 import server/config
 import server/http
 import server/members
 import server/saved_state
 import ./accounts
+import ./join_code
 import ./journal
 import ./lobby
 import ./play
 import ./privacy
 import ./report
 import ./state { database }
+
+// Nobody signs up but by a request that has passed the check of its join code.
+claim before account.sign_up_with_rules(_, _, _, _, _) inside accounts.join {
+  join_code.JoinCode.check returned _
+}
 
 fn add_routes(edit router: http.Router<Text>) {
   accounts.add_routes(edit router)
@@ -31,7 +38,8 @@ fn sign_in(request: http.SignInRequest) -> auth.SignIn<Text> {
   members.identify_caller(request, database.members())
 }
 
-// HOSTS lists the names that the server answers to, and DATA is the folder for its data.
+// HOSTS lists the names that the server answers to, DATA is the folder for its data, and JOIN_CODE
+// is what it takes to sign up.
 fn main() {
   system.private_file_modes()  // so that this machine's other users can't read what it saves
   host = settings.host("HOST") else "127.0.0.1"
@@ -44,7 +52,8 @@ fn main() {
 
   // Check the settings first, since opening the data may upgrade it, and that can't be undone.
   http_config.validate(host)
-  with saved_state.Store = database.open() {
+  code = join_code.from_settings()
+  with settings.Given = settings.give(code), saved_state.Store = database.open() {
     // Up to four cores serve requests. They share what's provided above, and each has its own
     // copy of anything that's created inside this call.
     cores.each(config.core_count(port), _ => {

@@ -78,7 +78,7 @@ test "a join code of under 16 characters stops the server before it opens its da
     code = each("spring-clients-", "", "ééééééééééééééé")
     ended = scenarios.run_command("JOIN_CODE='{code}'")
     expect ended.exit_code == 2 and ended.stdout == ""
-    expect ended.stderr == "JOIN_CODE: must have at least 16 characters\n"
+    expect ended.stderr == "error: JOIN_CODE: must have at least 16 characters\n"
     expect scenarios.count_files_containing("") == 0
 
     start(["JOIN_CODE=spring-clients-2"])
