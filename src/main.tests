@@ -515,16 +515,51 @@ test "the final report sets what each player believed beside what was happening"
   })
 }
 
-test "the report holds nobody to a forecast that they weren't shown" with scenarios {
+// What each player believed of the weather at one call, or nothing if the report leaves that out.
+fn weather_beliefs(call: observer.Call) -> List<(Text, Bool)> {
+  call.players
+    .flat_map(player => player.beliefs.filter(it => it.about == "weather in six hours"))
+    .map(it => (it.believed, it.was_right))
+}
+
+fn Party.play_to_the_end(self) -> List<observer.Call> {
+  while @seen_by(@base).json_at("is_over") == "false" { @next_call() }
+  json.decode<observer.Report>(@base.get("{@path}/report").body).calls
+}
+
+test "the report has no belief about weather that begins after the last call" with scenarios {
   with_server(() => {
-    party = set_out(settings: `"days":1,"calls":[6,18]`)
-    party.next_call()
+    (hours, sky) = each(("[6,18]", "snow"), ("[6,20,22]", "snow"), ("[17,19]", "cloud"))
+    party = set_out(settings: "\"days\":1,\"calls\":{hours}", seed: 11)
+    calls = party.play_to_the_end()
     shown = party.seen_by(party.red)
     expect shown.int_at("forecast.size") == 1 and shown.int_at("forecast.0.from.hour") == 18
 
-    (report, belief) = (party.red.get("{party.path}/report"), "calls.1.players.1.beliefs.12")
-    expect report.text_at("{belief}.about") == "weather in six hours"
-    expect report.text_at("{belief}.believed") == "no forecast"
+    expect weather_beliefs(calls[0]) == List.filled(3, (Text(sky), true))
+    expect calls[1..].flat_map(call => weather_beliefs(call)) == []
+    expect not party.red.get("{party.path}/report.txt").contains("no forecast")
+  })
+}
+
+test "a team that has missed its calls still has no forecast in the report" with scenarios {
+  with_server(() => {
+    party = set_out(settings: `"days":8,"calls":[6,18]`, seed: 11)
+    expect party.put(party.red, "radio", `{"listen_at":[]}`).status() == 200
+    calls = party.play_to_the_end()
+    expect calls.size == 16 and weather_beliefs(calls[15]) == []
+    for call in calls[..15] {
+      expect weather_beliefs(call).map(it => it == ("no forecast", false))
+        == [false, call.at.day >= 3, false]
+    }
+  })
+}
+
+test "a game that's called off keeps its last call's weather belief" with scenarios {
+  with_server(() => {
+    party = set_out(settings: `"days":24`, seed: 11)
+    expect party.post(party.base, "call-off", "").status() == 200
+    expect party.play_to_the_end().flat_map(call => weather_beliefs(call))
+      == List.filled(3, (Text("snow"), true))
   })
 }
 

@@ -36,7 +36,7 @@ pub data Shown is Json {
 pub data Line { at: When, text: Text }
 pub data Page is Json { lines: List<Line> }
 
-data Belief { about: Text, believed: Text, as_of: When?, actual: Text, was_right: Bool }
+pub data Belief { about: Text, believed: Text, as_of: When?, actual: Text, was_right: Bool }
 pub data Player { name: Text, logbook: List<Line>, unheard_messages: Int, beliefs: List<Belief> }
 pub data Call { at: When, sky: Text, in_contact: List<Text>, players: List<Player> }
 pub data Report is Json { calls: List<Call>, never_delivered: List<ShownMessage> }

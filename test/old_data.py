@@ -1,18 +1,18 @@
 #!/usr/bin/env python3
-"""Plays on from data that was saved before a rope had `is_going_down`. Ann and Bob have two
-expeditions in it, both at the call of day 1, 18:00, which is Red's turn-around time. In "In camp",
-Red is at camp 1 and has the line already. In "Climbing", it's below its return_to, and hasn't."""
+"""Opens data that older versions saved, and plays on from it."""
+import contextlib
 import http.client
 import json
 import os
 import pathlib
+import shutil
 import subprocess
 
 LINE = "Turned around at the agreed time."
 EVENING = {"day": 1, "hour": 18}
 
 
-def call(token, method, path, body=None):
+def fetch(token, method, path, body=None):
     connection = http.client.HTTPConnection("127.0.0.1", int(os.environ["PORT"]), timeout=60)
     headers = {"content-type": "application/json"}
     if token:
@@ -22,31 +22,60 @@ def call(token, method, path, body=None):
     content = response.read()
     connection.close()
     assert response.status < 300, (method, path, response.status, content[:200])
-    return json.loads(content)
+    return content
+
+
+def call(token, method, path, body=None):
+    return json.loads(fetch(token, method, path, body))
+
+
+@contextlib.contextmanager
+def serving(archive, names):
+    """Runs the server on saved data, and gives the tokens of these members."""
+    subprocess.run(["tar", "-xzf", pathlib.Path(__file__).parent / "saved" / archive], check=True)
+    server = subprocess.Popen([os.environ["PROGRAM"]], stdout=subprocess.PIPE, stderr=subprocess.DEVNULL)
+    try:
+        assert server.stdout.readline(), "the server didn't start"
+        yield [call(None, "POST", "/login", {"name": name, "password": "a long password"})["token"] for name in names]
+    finally:
+        server.kill()
+        server.wait()
+        shutil.rmtree("data")
+
+
+def path_of(player, name):
+    ids = {it["name"]: it["id"] for it in call(player, "GET", "/expeditions")["expeditions"]}
+    return f"/expeditions/{ids[name]}"
 
 
 def turn_arounds(leader, path):
     return [line["at"] for line in call(leader, "GET", f"{path}/logbook")["lines"] if line["text"] == LINE]
 
 
-def main():
-    subprocess.run(["tar", "-xzf", pathlib.Path(__file__).parent / "saved/at_turn_around.tgz"], check=True)
-    server = subprocess.Popen([os.environ["PROGRAM"]], stdout=subprocess.PIPE, stderr=subprocess.DEVNULL)
-    try:
-        assert server.stdout.readline(), "the server didn't start"
-        base, red = [
-            call(None, "POST", "/login", {"name": name, "password": "a long password"})["token"]
-            for name in ["ann", "bob"]
-        ]
-        ids = {it["name"]: it["id"] for it in call(base, "GET", "/expeditions")["expeditions"]}
+def check_turn_arounds():
+    """This was saved before a rope had `is_going_down`. Both expeditions are at the call of day 1,
+    18:00, which is Red's turn-around time. In "In camp", Red is at camp 1 and has the line already. In
+    "Climbing", it's below its return_to, and hasn't."""
+    with serving("at_turn_around.tgz", ["ann", "bob"]) as (base, red):
         for name, written in [("In camp", [EVENING]), ("Climbing", [])]:
-            path = f"/expeditions/{ids[name]}"
+            path = path_of(base, name)
             assert turn_arounds(red, path) == written, name
             for player in [base, red]:
                 call(player, "POST", f"{path}/ready", EVENING)
             assert turn_arounds(red, path) == [EVENING], name
-    finally:
-        server.kill()
 
 
-main()
+def check_finished_game():
+    """This one-day game ran to its end while a report had a weather belief at every call."""
+    with serving("finished.tgz", ["ann"]) as (base,):
+        path = path_of(base, "Spring")
+        believed = [
+            [it["believed"] for player in at["players"] for it in player["beliefs"] if "weather" in it["about"]]
+            for at in call(base, "GET", f"{path}/report")["calls"]
+        ]
+        assert believed == [["snow", "snow"], []], believed
+        assert b"no forecast" not in fetch(base, "GET", f"{path}/report.txt")
+
+
+check_turn_arounds()
+check_finished_game()
