@@ -651,14 +651,21 @@ fn expect_a_true_report(
   report = json.decode<observer.Report>(body)
   expect report.calls.size == shown.size and report.lists_as_undelivered(shown[shown.size - 1])
 
+  last_call = observer.When { day: schedule.days, hour: schedule.calls[schedule.calls.size - 1] }
   var previous_call = -1, lines = List<Text>()
   for at, everyone in shown {
     now = everyone[0].now.hours()
     later_sky = weather.generate(seed).at(now + 6).name
-    expected = observer.expected_call(everyone, logbooks, previous_call, later_sky)
+    expected = observer.expected_call(everyone, logbooks, previous_call, later_sky, last_call)
     expect report.calls[at] == expected
     lines.append(expected.text_lines())
     previous_call = now
+  }
+
+  // Whoever has just had the forecast can't be blamed for lacking one.
+  for call in report.calls {
+    informed = call.players.filter(it => it.name == "Base camp" or call.in_contact.has(it.name))
+    expect not informed.any(player => player.beliefs.any(it => it.believed == "no forecast"))
   }
 
   for seat, logbook in logbooks {

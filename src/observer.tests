@@ -87,7 +87,7 @@ fn belief(about: Str, believed: Str, as_of: When?, actual: Str) -> Belief {
 
 // A leader knows the truth about their own team. A camp changes only while someone is there to see,
 // so the truth about it is the newest that anyone has seen.
-fn beliefs_of(player: Shown, everyone: [Shown], later_sky: Str) -> List<Belief> {
+fn beliefs_of(player: Shown, everyone: [Shown], later_sky: Str, last_call: When) -> List<Belief> {
   var beliefs = List<Belief>()
   for number, seen in player.teams {
     real = everyone[number + 1].teams[number]
@@ -105,6 +105,7 @@ fn beliefs_of(player: Shown, everyone: [Shown], later_sky: Str) -> List<Belief> 
   }
 
   spell = (player.now.hours() + 6) / 6
+  if spell > last_call.hours() / 6 { return beliefs }
   expected = player.forecast.first_where(it => it.from.hours() / 6 == spell)?.sky
   beliefs + [belief("weather in six hours", expected else "no forecast", none, later_sky)]
 }
@@ -115,13 +116,14 @@ pub fn expected_call(
   logbooks: [Page],
   previous_call: Int,
   later_sky: Str,
+  last_call: When,
 ) -> Call {
   base = everyone[0]
   players = List.filled_by(everyone.size, seat => Player {
     name: everyone[seat].you,
     logbook: logbooks[seat].lines.filter(it => previous_call < it.at.hours() <= base.now.hours()),
     unheard_messages: waiting(everyone).count(it => it.to == everyone[seat].you),
-    beliefs: beliefs_of(everyone[seat], everyone, later_sky),
+    beliefs: beliefs_of(everyone[seat], everyone, later_sky, last_call),
   })
 
   Call { at: base.now, sky: base.sky, in_contact: base.radio.in_contact_with, players }
