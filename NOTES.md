@@ -51,7 +51,8 @@ None.
   team is at base camp and either one has summited or all are exhausted.
 - Without `seconds_per_call`, a call waits for ever. With it, a player who hasn't answered keeps
   their settings. After the server has been down, only the overdue call is ended at once.
-- A forecast ends at the last call, so the report has "no forecast" for any weather after that.
+- No forecast covers a six-hour spell that begins after the last scheduled call, so the report has
+  no belief about one. A player who lacks a forecast because they missed calls gets "no forecast".
 - The seed is shown only in the report, since it gives away the weather. Whoever chose it knows it.
 - Unless `supplies` is given, each team has food for two days more than the expedition lasts, and
   half as much fuel again. There are three batteries for each player for every two days.

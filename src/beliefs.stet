@@ -62,10 +62,13 @@ pub fn compare(game: Game, known: Knowledge, truth: Snapshot) -> List<Belief> {
     beliefs.push(belief("stock at {camp.title}", seen.at, seen.stock.describe(), real.describe()))
   }
 
-  later = truth.at + weather.spell_hours
-  forecast = known.shown_forecast(truth.at, game.schedule.last_call())
-  expected = forecast.first_where(it => it.from <= later < it.from + weather.spell_hours)
-  actual = game.weather.at(later).name
+  // No forecast covers a spell that begins after the last call, so nobody is held to one.
+  next_spell = (truth.at / weather.spell_hours + 1) * weather.spell_hours
+  last_call = game.schedule.last_call()
+  if next_spell > last_call { return beliefs }
+
+  expected = known.shown_forecast(truth.at, last_call).first_where(it => it.from == next_spell)
+  actual = game.weather.at(next_spell).name
   beliefs.push(belief("weather in six hours", none, expected?.sky.name else "no forecast", actual))
   beliefs
 }
