@@ -176,6 +176,28 @@ test "leaders join by invitation, once each, under different names" with scenari
   })
 }
 
+test "a team can't join under a name that looks the same as another's, or like none"
+    with scenarios {
+  with_server(() => {
+    (ann, cy) = (sign_up("ann"), sign_up("cy"))
+    invitation = ann.post("/expeditions", `{"name":"Spring"}`).text_at("invitation")
+    expect join(sign_up("bo"), invitation, "Red").status() == 201
+    for name in ["Red\u{200b}", "R\u{200d}ed", "Base  camp", "Base\u{a0}camp"] {
+      refusal = join(cy, invitation, name)
+      expect refusal.status() == 409 and refusal.text_at("error") == "name_taken"
+    }
+
+    for name in ["\u{200b}", "\u{200b} \u{3164}"] {
+      refusal = join(cy, invitation, name)
+      expect refusal.status() == 400 and refusal.text_at("field") == "name"
+    }
+
+    for number, name in ["Red 2", "Re d", "R\u{435}d", " Dark\u{a0} Bl\u{200b}ue"] {
+      expect join(sign_up("leader{number}"), invitation, name).text_at("you") == name
+    }
+  })
+}
+
 test "when seven leaders join at once, six get in" with scenarios {
   with_server(() => {
     invitation = sign_up("ann").post("/expeditions", `{"name":"Spring"}`).text_at("invitation")

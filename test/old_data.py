@@ -77,5 +77,22 @@ def check_finished_game():
         assert b"no forecast" not in fetch(base, "GET", f"{path}/report.txt")
 
 
+def check_twin_teams():
+    """This was saved at its first call, while names could differ by invisible characters alone. Its
+    teams are "Red", then "Red" and U+200B, and then U+200B by itself."""
+    with serving("twin_teams.tgz", ["ann", "bob", "cat", "dan"]) as (base, *leaders):
+        path = path_of(base, "Spring")
+        for to, goal, expected in [
+            ("Red\u200b", "camp_2", [None, "camp_2", None]),
+            ("red", "camp_1", ["camp_1", "camp_2", None]),
+            ("\u200b", "camp_3", ["camp_1", "camp_2", "camp_3"]),
+            (" RED\u200b", "summit", ["camp_1", "summit", "camp_3"]),
+        ]:
+            call(base, "POST", f"{path}/orders", {"to": to, "goal": goal, "turn_around": EVENING, "return_to": "base"})
+            teams = [call(leader, "GET", f"{path}/situation")["teams"][n] for n, leader in enumerate(leaders)]
+            assert [team.get("order", {}).get("goal") for team in teams] == expected, to
+
+
 check_turn_arounds()
 check_finished_game()
+check_twin_teams()
