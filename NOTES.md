@@ -17,6 +17,7 @@ None.
 9. The final report tells the same story as my logbook.
 10. While a join code is set, nobody gets an account without it, and it never appears in a reply, the
     log or the saved data.
+11. An order goes to the team that I named, also in an expedition that an older version saved.
 
 ## Other rules that a player would notice
 - The clock stops at each scheduled call. It runs on to the next when every player is ready, or when
@@ -58,8 +59,13 @@ None.
   half as much fuel again. There are three batteries for each player for every two days.
 - While a join code is set, a sign-up whose body can't be read gets 403 `bad_code` too. A member who
   types the code into a name, a message or a note has it saved and shown like any other text.
-- A member has one seat in an expedition, and can join only before the start. Team names differ by
-  more than case. The text report quotes a name that could pass for one of its other lines.
+- A member has one seat in an expedition, and can join only before the start. The text report quotes
+  a name that could pass for one of its other lines.
+- A new team's name has to differ from the others, and from "Base camp", by more than case, invisible
+  characters (Unicode's default-ignorable ones), white space at its ends, and the kind or length of
+  a run of white space. It needs something visible, and is kept as it was typed.
+- A `to` ignores case and white space at its ends, but has to have the name's invisible characters
+  and inner spacing. That tells apart the twins that a saved expedition may have.
 - If base camp leaves before the start, the expedition is canceled. A team whose leader leaves
   after the start goes on as it was set. Removing an account leaves all of its expeditions.
 - What a player wrote stays in the others' report after they leave. An expedition is erased when its

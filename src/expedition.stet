@@ -44,6 +44,15 @@ fn is_name(text: Str) -> Bool {
     and not text.char_list().any(char => char.is_unsafe_to_print())
 }
 
+// A saved team's name may have nothing visible, so only a new one is held to this.
+pub type NewTeamName = Name where not visible_key(it).is_empty(), "must have a visible character"
+
+// Two names have the same key if they differ only in case, spacing or invisible characters.
+fn visible_key(name: Str) -> Text {
+  visible = unicode.split_where(name, char => unicode.is_default_ignorable(char)).join("")
+  unicode.name_key(unicode.words(visible).join(" "))
+}
+
 pub data Player {
   member: Text?,  // none if they left after the start
   name: Name,
@@ -95,12 +104,18 @@ pub fn Expedition.seat_of(self, member: Str) -> SeatNumber? {
 
 pub fn Expedition.player_names(self) -> List<Text> { @players.map(player => Text(player.name)) }
 
+// This doesn't use `visible_key`, since a saved expedition may have two teams that share one.
 pub fn seat_named(names: [Text], name: Str) -> SeatNumber? {
   key = unicode.name_key(name)
   try names.find_where(it => unicode.name_key(it) == key)
 }
 
 pub fn Expedition.join(edit self, member: Str, name: Name) {
+  // Whatever is sent to this name reaches the new team.
+  claim if succeeds and seat_named(@player_names(), name) returns seat {
+    seat is some(number) and number == (old @players).size
+  }
+
   @refuse_if_started()
   if @seat_of(member) is not none {
     fail error.conflict("You're already in this expedition.", code: "already_joined")
@@ -110,11 +125,13 @@ pub fn Expedition.join(edit self, member: Str, name: Name) {
     fail error.conflict("An expedition has at most {max_teams} teams.", code: "expedition_full")
   }
 
-  if seat_named(@player_names(), name) is not none {
+  has_twin = @players.any(player => visible_key(player.name) == visible_key(name))
+  if has_twin or seat_named(@player_names(), name) is not none {
     fail error.conflict("That name is taken in this expedition.", code: "name_taken")
   }
 
   @players.push(Player { member, name })
+  prove @player_names() == (old self).player_names() + [Text(name)]
 }
 
 // Before the start, a team just drops out, and if base camp leaves, everyone does. After it, a team

@@ -3,7 +3,7 @@ import codec
 import json { Json }
 import server/http { Created, Reply, Request, Response, SignedIn }
 import server/verbs { Verbs }
-import ./expedition { CallSeconds, Expedition, Name, Settings, Stage }
+import ./expedition { CallSeconds, Expedition, Name, NewTeamName, Settings, Stage }
 import ./game/clock { CallHours, Day, Schedule }
 import ./game/game { Setup }
 import ./game/mountain { Mountain, Place, Seed, Shadow, Terrain }
@@ -99,7 +99,7 @@ fn show(caller: SignedIn<Text>, request: Request, id: Str) -> Briefing {
   database.read(request, state => briefing_for(state, caller.id, id))
 }
 
-data NewTeam is Json { invitation: Text, name: Name }
+data NewTeam is Json { invitation: Text, name: NewTeamName }
 
 fn join(caller: SignedIn<Text>, request: Request, new: NewTeam) -> Response {
   database.write(request, caller, (state, tx) => {
