@@ -18,6 +18,8 @@ None.
 10. While a join code is set, nobody gets an account without it, and it never appears in a reply, the
     log or the saved data.
 11. An order goes to the team that I named, also in an expedition that an older version saved.
+12. The report names as summited just the teams that reached the top, and both of its forms give the
+    same outcome.
 
 ## Other rules that a player would notice
 - The clock stops at each scheduled call. It runs on to the next when every player is ready, or when

@@ -537,6 +537,71 @@ test "the final report sets what each player believed beside what was happening"
   })
 }
 
+// Red waits for a morning when it's rested, and climbs with as much of this load as its camp has.
+fn Party.lead_red_up(self, place: Place, food: Int = 4, fuel: Int = 7) {
+  loop {
+    seen = @seen_by(@red)
+    if seen.int_at("now.hour") == 6 and seen.int_at("teams.0.fatigue_percent") < 35 { break }
+    @next_call()
+  }
+
+  (unpacked, stock) = (@put(@red, "pack", `{}`), "camps.{Int(place) - 1}.stock")
+  load = json.object()
+    .put("food", min(food, unpacked.int_at("{stock}.food")))
+    .put("fuel", min(fuel, unpacked.int_at("{stock}.fuel")))
+  expect @put(@red, "pack", load.finish()).status() == 200
+  @lead_red_to(place)
+}
+
+// A team doesn't stay on the summit, so it's already on its way down when this returns.
+fn Party.lead_red_to(self, place: Place) {
+  expect @put(@red, "plan", json.object().put("ceiling", place.name).finish()).status() == 200
+  (field, wanted) = if place is :summit {
+    ("has_summited", "true")
+  } else {
+    ("position", "\"{place.title}\"")
+  }
+
+  while @seen_by(@red).json_at("teams.0.{field}") != wanted { @next_call() }
+}
+
+fn Party.ferry_with_red(self, from: Place, to: Place) {
+  @lead_red_up(to)
+  expect @put(@red, "pack", `{}`).status() == 200
+  @lead_red_to(from)
+}
+
+test "both forms of the report say how a climb to the summit ended, and who made it"
+    with scenarios {
+  with_server(() => {
+    party = set_out(settings: `"days":24`, seed: 20)
+    order = `{"to":"Red","goal":"summit","turn_around":{"day":23,"hour":0},"return_to":"base"}`
+    _ = party.post(party.base, "orders", order)
+    _ = party.put(party.red, "fallback", `{"after_missed_calls":1,"action":"carry_on"}`)
+    for _ in 0..2 { party.ferry_with_red(:base, :camp_1) }
+    party.lead_red_up(:camp_1)
+    party.ferry_with_red(:camp_1, :camp_2)
+    party.lead_red_up(:camp_2)
+    party.lead_red_up(:camp_3)
+    party.lead_red_up(:summit, food: 2, fuel: 2)
+
+    (outcome, verdict) = if each(true, false) {
+      party.lead_red_to(:base)
+      ("success", "Success: the summit was reached, and everyone came home well.")
+    } else {
+      expect party.post(party.base, "call-off", "").status() == 200
+      (
+        "summit_at_a_cost",
+        "The summit was reached, but a team was exhausted or left on the mountain.",
+      )
+    }
+
+    report = party.blue.get("{party.path}/report")
+    expect report.json_at("summited") == `["Red"]` and report.text_at("outcome") == outcome
+    expect party.blue.get("{party.path}/report.txt").body.lines()[1] == verdict
+  })
+}
+
 // What each player believed of the weather at one call, or nothing if the report leaves that out.
 fn weather_beliefs(call: observer.Call) -> List<(Text, Bool)> {
   call.players

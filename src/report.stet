@@ -85,7 +85,26 @@ fn calls_of(history: History) -> List<Call> {
   calls
 }
 
+// It names just the teams that reached the top. Its outcome says whether any did, and whether all
+// came home well.
+spec fn tells_how_it_ended(report: Report, game: Game) -> Bool {
+  at_the_top = game.ropes.filter(rope => rope.team.has_summited)
+  all_are_well = every rope in game.ropes {
+    rope.team.altitude == game.peak.altitude(:base) and not rope.team.body.is_spent
+  }
+
+  report.summited == at_the_top.map(rope => rope.name)
+    and (report.outcome is :success | :summit_at_a_cost) == (report.summited.size > 0)
+    and (report.outcome is :success | :safe_retreat) == all_are_well
+}
+
 pub fn report_for(state: State, member: Str, id: Str) -> Report {
+  claim if succeeds {
+    state.row_of(id) is some(expedition)
+      and expedition.game_if_started() is some(played)
+      and tells_how_it_ended(result, played)
+  }
+
   history = state.history(state.seat(member, id))
   (game, names) = (history.game, history.game.names())
   Report {

@@ -1,5 +1,27 @@
 import ./expedition { seat_named }
 
+const bare_report = Report {
+  mountain: "Test Ri",
+  seed: 1,
+  outcome: :failure,
+  summited: [],
+  supplies: Accounts { brought: Stock {}, used: Stock {}, left: [] },
+  never_delivered: [],
+  calls: [],
+}
+
+test "both forms of a report give the same outcome" {
+  report = Report { ..bare_report, outcome: each(Outcome.all) }
+  expect report.as_text().lines()[1] == match json.parse(json.encode(report)).at("outcome").text() {
+    "success" => "Success: the summit was reached, and everyone came home well."
+    "summit_at_a_cost" =>
+      "The summit was reached, but a team was exhausted or left on the mountain."
+    "safe_retreat" => "No summit, but everyone came home well."
+    "failure" => "No summit, and a team was exhausted or left on the mountain."
+    else => panic("there are four outcomes")
+  }
+}
+
 // The lines that a reader sees from the first call on, if the only team has this name.
 fn lines_seen(team: Str) -> List<Text> {
   at = Time { day: 1, hour: 6 }
@@ -12,11 +34,7 @@ fn lines_seen(team: Str) -> List<Text> {
   })
 
   report = Report {
-    mountain: "Test Ri",
-    seed: 1,
-    outcome: :failure,
-    summited: [],
-    supplies: Accounts { brought: Stock {}, used: Stock {}, left: [] },
+    ..bare_report,
     never_delivered: [MessageView { from: "A", to: "B", sent_at: at, text: "", order: none }],
     calls: [Call { at, sky: :clear, in_contact: [], players }],
   }

@@ -103,7 +103,7 @@ pub fn State.history(self, seat: Seat) -> History {
     match expedition.stage() {
       :gathering => fails not_started()
       :climbing => fails not_over()
-      :over => succeeds
+      :over => succeeds and identical(expedition.game_if_started(), some(result.game))
     }
   }
 
