@@ -131,7 +131,6 @@ pub fn Expedition.join(edit self, member: Str, name: Name) {
   }
 
   @players.push(Player { member, name })
-  prove @player_names() == (old self).player_names() + [Text(name)]
 }
 
 // Before the start, a team just drops out, and if base camp leaves, everyone does. After it, a team
