@@ -1,7 +1,9 @@
 # Notes
 
 ## Open questions about the spec
-None.
+- **Should a `to` reach a team whose name only looks like it?** Here it doesn't. If the only such team
+  is "Red" followed by U+200B, an order to "Red" gets 400, and base camp has to copy the name from
+  the briefing. The alternative is to fall back on how names look when none matches.
 
 ## What must always hold
 1. My team never acts on a message that it hasn't received.
