@@ -1,9 +1,9 @@
 # Notes
 
 ## Open questions about the spec
-- **Should a `to` reach a team whose name only looks like it?** Here it doesn't. If the only such team
-  is "Red" followed by U+200B, an order to "Red" gets 400, and base camp has to copy the name from
-  the briefing. The alternative is to fall back on how names look when none matches.
+- **Does a team that's caught in the hour that it reaches its ordered camp still leave its drop?**
+  Here it does, like any team that arrives exhausted, and it goes home with the rest of its pack. The
+  alternative is to read "with its pack" as taking the drop home too.
 
 ## What must always hold
 1. My team never acts on a message that it hasn't received.
@@ -22,6 +22,11 @@
 11. An order goes to the team that I named, also in an expedition that an older version saved.
 12. The report names as summited just the teams that reached the top, and both of its forms give the
     same outcome.
+13. My team heeds a warning only if a call brought it. Until the report, I learn nothing of a hazard
+    that hasn't reached me or caught my team.
+14. My team is caught just when it moves on a dangerous stretch, and my logbook and the report agree
+    on that.
+15. A warning never delays a turn-around or a fallback.
 
 ## Other rules that a player would notice
 - The clock stops at each scheduled call. It runs on to the next when every player is ready, or when
@@ -58,7 +63,16 @@
   their settings. After the server has been down, only the overdue call is ended at once.
 - No forecast covers a six-hour spell that begins after the last scheduled call, so the report has
   no belief about one. A player who lacks a forecast because they missed calls gets "no forecast".
-- The seed is shown only in the report, since it gives away the weather. Whoever chose it knows it.
+- The seed is shown only in the report, since it gives away the weather and the drawn hazards.
+  Whoever chose it knows it.
+- A listed hazard's times may be before the first call. A drawn one is never warned before it.
+- Hazards may overlap, or be the same. Each has its own warning, logbook lines and place in the
+  report. Those with the same `from` and stretch stay as they were listed, ahead of drawn ones.
+- A call's warnings come after its messages and missed calls in a logbook. Being caught comes after
+  the hour's other lines, apart from exhaustion.
+- A team that's already exhausted can still be caught. One that's caught as it reaches a camp or the
+  summit has still reached it. The report's `caught` is the first time that the hazard caught it.
+- A belief about a warning has no `as_of`, and comes after the player's other beliefs.
 - Unless `supplies` is given, each team has food for two days more than the expedition lasts, and
   half as much fuel again. There are three batteries for each player for every two days.
 - While a join code is set, a sign-up whose body can't be read gets 403 `bad_code` too. A member who
@@ -69,7 +83,8 @@
   characters (Unicode's default-ignorable ones), white space at its ends, and the kind or length of
   a run of white space. It needs something visible, and is kept as it was typed.
 - A `to` ignores case and white space at its ends, but has to have the name's invisible characters
-  and inner spacing. That tells apart the twins that a saved expedition may have.
+  and inner spacing. That tells apart the twins that a saved expedition may have. It never falls
+  back on how names look, so an order to "Red" gets 400 if the team is "Red" followed by U+200B.
 - If base camp leaves before the start, the expedition is canceled. A team whose leader leaves
   after the start goes on as it was set. Removing an account leaves all of its expeditions.
 - What a player wrote stays in the others' report after they leave. An expedition is erased when its
