@@ -1,12 +1,14 @@
 // The routes for planning an expedition and gathering its players.
 import codec
+import error
 import json { Json }
 import server/http { Created, Reply, Request, Response, SignedIn }
 import server/verbs { Verbs }
 import ./expedition { CallSeconds, Expedition, Name, NewTeamName, Settings, Stage }
-import ./game/clock { CallHours, Day, Schedule }
+import ./game/clock { CallHours, Day, Schedule, Time }
 import ./game/game { Setup }
-import ./game/mountain { Mountain, Place, Seed, Shadow, Terrain }
+import ./game/hazard { Hazard, max_hazards }
+import ./game/mountain { Camp, Mountain, Place, Seed, Shadow, Terrain }
 import ./game/supplies { Stock }
 import ./state { Seat, State, database }
 
@@ -31,8 +33,8 @@ fn map_of(peak: Mountain) -> RouteMap {
   RouteMap { name: peak.name, route, radio_shadow: peak.shadow }
 }
 
-// What all of an expedition's players know from the outset. It leaves out the seed, which would
-// give away the weather.
+// What all of an expedition's players know from the outset. It leaves out the hazards, and the
+// seed, which would give away the weather.
 pub data Briefing is Json {
   id: Text,
   name: Text,
@@ -62,6 +64,8 @@ fn briefing(state: State, seat: Seat) -> Briefing {
   }
 }
 
+data NewHazard { above: Camp, warned: Time, from: Time, until: Time }
+
 data NewExpedition is Json {
   name: Name,
   days: Day = 24,
@@ -69,11 +73,36 @@ data NewExpedition is Json {
   seed: Seed?,
   supplies: Stock?,
   seconds_per_call: CallSeconds?,
+  hazards: List<NewHazard> = [],
+}
+
+fn hazards_for(new: NewExpedition, schedule: Schedule) -> List<Hazard> {
+  error.check(
+    new.hazards.size <= max_hazards,
+    "An expedition has at most {max_hazards} hazards.",
+    code: "too_many_hazards",
+  )
+
+  listed = new.hazards.map(it => Hazard {
+    above: it.above,
+    warned: it.warned.to_hour(),
+    from: it.from.to_hour(),
+    until: it.until.to_hour(),
+  })
+
+  error.check(
+    listed.all(it => it.fits(schedule)),
+    "A hazard has to be warned by the time that it begins, and end after that, by the last call.",
+    code: "bad_hazard_times",
+  )
+
+  listed
 }
 
 fn create(caller: SignedIn<Text>, request: Request, new: NewExpedition) -> Response {
   seed = new.seed else Random.below(mountain.max_seed + 1)
-  setup = Setup { seed, schedule: Schedule { days: new.days, calls: new.calls } }
+  schedule = Schedule { days: new.days, calls: new.calls }
+  setup = Setup { seed, schedule, hazards: hazards_for(new, schedule) }
   settings = Settings { setup, supplies: new.supplies, seconds_per_call: new.seconds_per_call }
   invitation = codec.hex(Random.bytes(16))
   database.write(request, caller, (state, tx) => {

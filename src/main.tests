@@ -962,6 +962,67 @@ test "an expedition that ends at the turn-around time has no turn-around" with s
   })
 }
 
+fn time_json(on_day: Int, hour: Int) -> Text { "\{\"day\":{on_day},\"hour\":{hour}}" }
+
+// Each time is a day and an hour.
+fn hazard_json(above: Str, warned: (Int, Int), from: (Int, Int), until: (Int, Int)) -> Text {
+  times = [("warned", warned), ("from", from), ("until", until)].map(
+    ((name, at)) => "\"{name}\":{time_json(at.0, at.1)}"
+  )
+  "\{\"above\":\"{above}\",{times.join(",")}}"
+}
+
+fn listing(hazards: [Text]) -> Text { "\"hazards\":[{hazards.join(",")}]" }
+
+fn expect_planning(refused: [Text], accepted: [Text]) {
+  ann = sign_up("ann")
+  for settings in refused {
+    expect ann.post("/expeditions", "\{\"name\":\"Spring\",{settings}}").status() == 400
+  }
+
+  expect ann.get("/expeditions").int_at("expeditions.size") == 0
+  for settings in accepted {
+    expect ann.post("/expeditions", "\{\"name\":\"Spring\",{settings}}").status() == 201
+  }
+}
+
+test "an expedition lists up to 12 hazards, each above a camp and with its times in order"
+    with scenarios {
+  with_server(() => {
+    longest = hazard_json("camp_3", (1, 0), (1, 0), (24, 18))
+    expect_planning(
+      refused: [
+        listing([hazard_json("summit", (1, 6), (1, 12), (1, 18))]),
+        listing([hazard_json("base", (1, 13), (1, 12), (1, 18))]),
+        listing([hazard_json("base", (1, 6), (1, 12), (1, 12))]),
+        listing([longest, hazard_json("base", (1, 6), (1, 12), (24, 19))]),
+        listing([`{"above":"base"}`]),
+        listing(List.filled(13, longest)),
+        "\"days\":23,{listing([longest])}",
+      ],
+      accepted: [listing([]), listing([longest]), listing(List.filled(12, longest))],
+    )
+  })
+}
+
+fn Party.final_report(self) -> Reply {
+  _ = @post(@base, "call-off", "")
+  @red.get("{@path}/report")
+}
+
+test "the report lists hazards by when they begin, and then from the lowest up" with scenarios {
+  with_server(() => {
+    hazards: List<Text> = [
+      hazard_json("camp_3", (2, 4), (2, 4), (9, 0)),
+      hazard_json("base", (2, 0), (2, 5), (8, 0)),
+      hazard_json("camp_2", (1, 0), (2, 5), (7, 0)),
+    ]
+
+    party = set_out(settings: listing(hazards.reversed()))
+    expect party.final_report().json_at("hazards") == "[{hazards.join(",")}]"
+  })
+}
+
 test "a call ends when its time is up, and downtime costs only one call" with scenarios {
   with_server(() => {
     party = set_out(settings: `"days":3,"calls":[6,12,18],"seconds_per_call":600`)
@@ -997,7 +1058,8 @@ test "when the time runs out just as the last player is ready, the clock moves o
 // The next two tests find each route by themselves. If they can't make a request work, send that
 // route one here.
 fn set_up_customer(name: Str) -> Customer {
-  party = set_out(name)
+  hazards = mountain.camps.map(camp => hazard_json(camp.name, (1, 12), (1, 19), (2, 3)))
+  party = set_out(name, "\"calls\":[6,12,18],{listing(hazards)}")
   party.send_red_up_in_silence()
   _ = party.post(party.base, "messages", json.object().put("to", "Red").put("text", name).finish())
   for camp in ["camp_1", "camp_2", "camp_3"] {

@@ -12,7 +12,7 @@ import ./game/weather { Sky }
 import ./journal { Line, line_of }
 import ./situation { MessageView, view_message }
 import ./state { History, State, database }
-import ./game/mountain
+import ./game/mountain { Camp }
 
 pub fn add_routes(edit router: http.Router<Text>) {
   router.read("GET /expeditions/:id/report", show)
@@ -31,6 +31,8 @@ data PlayerAtCall {
 
 data Call { at: Time, sky: Sky, in_contact: List<Text>, players: List<PlayerAtCall> }
 
+data HazardStory { above: Camp, warned: Time, from: Time, until: Time }
+
 pub data Report is Json {
   mountain: Text,
   seed: Int,
@@ -38,6 +40,7 @@ pub data Report is Json {
   summited: List<Text>,
   supplies: Accounts,
   never_delivered: List<MessageView>,
+  hazards: List<HazardStory>,
   calls: List<Call>,
 }
 
@@ -49,6 +52,15 @@ fn accounts_of(game: Game) -> Accounts {
   }
 
   Accounts { brought: stores.brought, used: stores.used, left }
+}
+
+fn hazards_of(history: History) -> List<HazardStory> {
+  history.game.hazards.map(it => HazardStory {
+    above: it.above,
+    warned: time_of(it.warned),
+    from: time_of(it.from),
+    until: time_of(it.until),
+  })
 }
 
 fn calls_of(history: History) -> List<Call> {
@@ -116,6 +128,7 @@ pub fn report_for(state: State, member: Str, id: Str) -> Report {
     never_delivered: game.ropes.flat_map(
       rope => rope.link.waiting.map(it => view_message(names, it))
     ),
+    hazards: hazards_of(history),
     calls: calls_of(history),
   }
 }

@@ -7,6 +7,7 @@ const bare_report = Report {
   summited: [],
   supplies: Accounts { brought: Stock {}, used: Stock {}, left: [] },
   never_delivered: [],
+  hazards: [],
   calls: [],
 }
 

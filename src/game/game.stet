@@ -4,6 +4,7 @@ part specs/steps
 
 import server/store
 import ./clock { Hour, Schedule }
+import ./hazard { Hazard }
 import ./knowledge { CacheSighting, Knowledge, Mind, Snapshot, TeamSighting }
 import ./logbook { Log }
 import ./mountain { Altitude, Camp, Mountain, Seed }
@@ -23,7 +24,7 @@ pub const base_name = "Base camp"
 
 const max_waiting_messages = 50
 
-pub data Setup { seed: Seed, schedule: Schedule }
+pub data Setup { seed: Seed, schedule: Schedule, hazards: List<Hazard> = [] }
 
 pub type Game {
   pub readonly schedule: Schedule,
@@ -36,6 +37,7 @@ pub type Game {
   pub readonly ropes: List<Rope>,
   is_called_off: Bool = false,
   pub readonly needs_upgrade: Bool = true,  // It was saved before a rope had `is_going_down`.
+  pub readonly hazards: List<Hazard> = [],
 }
   claim @ropes.size == @supplies.packs.size
   claim every rope in @ropes { rope.team.altitude >= @peak.altitude(:base) }
@@ -189,6 +191,7 @@ pub fn Game.new(setup: Setup, brought: Stock, team_names: [Text], edit log: Log)
     base_knowledge: knowledge,
     ropes: team_names.map(name => Rope { name, team: Team(peak), radio, link: Link(), knowledge }),
     needs_upgrade: false,
+    hazards: hazard.in_order(setup.hazards),
   }
 
   game.open_call(edit log)
