@@ -64,6 +64,8 @@ fn briefing(state: State, seat: Seat) -> Briefing {
   }
 }
 
+type HazardCount = Int where 0 <= it <= max_hazards
+
 data NewHazard { above: Camp, warned: Time, from: Time, until: Time }
 
 data NewExpedition is Json {
@@ -74,13 +76,20 @@ data NewExpedition is Json {
   supplies: Stock?,
   seconds_per_call: CallSeconds?,
   hazards: List<NewHazard> = [],
+  drawn_hazards: HazardCount = 0,
 }
 
-fn hazards_for(new: NewExpedition, schedule: Schedule) -> List<Hazard> {
+fn hazards_for(new: NewExpedition, seed: Seed, schedule: Schedule) -> List<Hazard> {
   error.check(
-    new.hazards.size <= max_hazards,
+    new.hazards.size + new.drawn_hazards <= max_hazards,
     "An expedition has at most {max_hazards} hazards.",
     code: "too_many_hazards",
+  )
+
+  error.check(
+    new.drawn_hazards == 0 or schedule.days >= hazard.min_days_to_draw,
+    "Drawing hazards needs at least {hazard.min_days_to_draw} days.",
+    code: "too_few_days",
   )
 
   listed = new.hazards.map(it => Hazard {
@@ -96,13 +105,13 @@ fn hazards_for(new: NewExpedition, schedule: Schedule) -> List<Hazard> {
     code: "bad_hazard_times",
   )
 
-  listed
+  listed + hazard.draw(seed, schedule, new.drawn_hazards)
 }
 
 fn create(caller: SignedIn<Text>, request: Request, new: NewExpedition) -> Response {
   seed = new.seed else Random.below(mountain.max_seed + 1)
   schedule = Schedule { days: new.days, calls: new.calls }
-  setup = Setup { seed, schedule, hazards: hazards_for(new, schedule) }
+  setup = Setup { seed, schedule, hazards: hazards_for(new, seed, schedule) }
   settings = Settings { setup, supplies: new.supplies, seconds_per_call: new.seconds_per_call }
   invitation = codec.hex(Random.bytes(16))
   database.write(request, caller, (state, tx) => {

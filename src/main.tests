@@ -1023,6 +1023,58 @@ test "the report lists hazards by when they begin, and then from the lowest up" 
   })
 }
 
+test "drawing hazards needs four days, and they count toward the 12" with scenarios {
+  with_server(() => {
+    listed = hazard_json("base", (1, 6), (1, 12), (1, 18))
+    expect_planning(
+      refused: [
+        "\"drawn_hazards\":8,{listing(List.filled(5, listed))}",
+        `"drawn_hazards":-1`,
+        `"drawn_hazards":13`,
+        `"drawn_hazards":1,"days":3`,
+      ],
+      accepted: [
+        "\"drawn_hazards\":8,{listing(List.filled(4, listed))}",
+        `"drawn_hazards":12,"days":4`,
+        `"drawn_hazards":0,"days":1`,
+      ],
+    )
+  })
+}
+
+test "a seed draws the same hazards each time, and nothing shows them before they're warned"
+    with scenarios {
+  with_server(() => {
+    plain = set_out("ann", `"drawn_hazards":0`, 7)
+    party = set_out("bob", `"drawn_hazards":8`, 7)
+    again = set_out("cat", `"drawn_hazards":8`, 7)
+    planned = plain.base.post("/expeditions", `{"name":"Spring","seed":7,"drawn_hazards":8}`)
+    for briefing in [planned, party.base.get(party.path)] {
+      expect briefing.json_at("mountain") == plain.base.get(plain.path).json_at("mountain")
+      expect not briefing.contains("hazard") and not briefing.contains("hour")
+    }
+
+    for _ in 0..8 {
+      (shown, without) = (again.seen_by(again.base), plain.seen_by(plain.base))
+      expect ["sky", "forecast"].all(field => shown.json_at(field) == without.json_at(field))
+      for it in [again, plain] { it.next_call() }
+    }
+
+    report = party.final_report()
+    expect report.int_at("hazards.size") == 8
+    for at in 0..8 {
+      times = ["warned", "from", "until"].map(
+        field => json.decode<clock.Time>(report.json_at("hazards.{at}.{field}")).to_hour()
+      )
+      expect 6 <= times[0] and times[2] <= 24 * 23 + 18
+      expect 24 <= times[1] - times[0] <= 36 and 12 <= times[2] - times[1] <= 24
+    }
+
+    expect set_out("dan", `"drawn_hazards":8`, 7).final_report().json_at("hazards")
+      == report.json_at("hazards")
+  })
+}
+
 test "a call ends when its time is up, and downtime costs only one call" with scenarios {
   with_server(() => {
     party = set_out(settings: `"days":3,"calls":[6,12,18],"seconds_per_call":600`)

@@ -1,8 +1,14 @@
 // Avalanche hazards, each of which makes one stretch of the route dangerous for a time.
+import random
 import ./clock { Hour, Schedule }
-import ./mountain { Camp }
+import ./mountain { Camp, Seed }
 
 pub const max_hazards = 12
+
+// Even with one call a day, this leaves room for the earliest warning and the longest danger.
+pub const min_days_to_draw = 4
+
+const hazard_stream = 2  // weather.stet lists the seed's other streams.
 
 // The stretch runs from the camp `above` up to the next place. It's dangerous in each hour that
 // begins at or after `from`, and before `until`.
@@ -15,4 +21,17 @@ pub fn Hazard.fits(self, schedule: Schedule) -> Bool {
 // Every list of hazards or warnings that a player sees is in this order.
 pub fn in_order(hazards: [Hazard]) -> List<Hazard> {
   hazards.sorted_by(it => (it.from, Int(it.above)))
+}
+
+pub fn draw(seed: Seed, schedule: Schedule, count: Size) -> List<Hazard> {
+  require count == 0 or schedule.days >= min_days_to_draw
+
+  var rng = random.stream(seed, hazard_stream)
+  List.filled_by(count, _ => {
+    above = mountain.camps[rng.below(mountain.camps.size)]
+    (notice, length) = (24 + rng.below(13), 12 + rng.below(13))
+    spare_hours = schedule.last_call() - schedule.first_call() - notice - length
+    warned = schedule.first_call() + rng.below(spare_hours + 1)
+    Hazard { above, warned, from: warned + notice, until: warned + notice + length }
+  })
 }

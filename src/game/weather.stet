@@ -19,7 +19,7 @@ pub const spell_hours = 6
 const spell_count = 4 * (clock.max_days + 3) + 1
 const forecast_spells = 8
 
-// Each use of the seed has its own range of streams. The mountain has stream 0.
+// Each use of the seed has its own range of streams. The mountain has stream 0, and hazards have 2.
 const weather_stream = 1
 const forecast_streams = 1_000
 const signal_streams = 10_000
