@@ -30,6 +30,7 @@ pub fn line_of(names: Names, entry: Entry) -> Line {
     :began_fallback => "Switched to the fallback plan."
     :went_hungry => "Ran short of food or fuel."
     :exhausted => "Too exhausted to climb again."
+    :warned(hazard) => "Warned of avalanches {hazard.describe()}."
   }
 
   message = match entry.event {

@@ -1075,6 +1075,110 @@ test "a seed draws the same hazards each time, and nothing shows them before the
   })
 }
 
+// On this mountain, base camp is at 4,940 m and camp 1 at 5,690 m, and the first days are clear.
+fn set_out_among(hazards: [Text], name: Str = "ann") -> Party {
+  party = set_out(name, listing(hazards), 7)
+  for leader in [party.red, party.blue] {
+    expect party.put(leader, "pack", `{"food":4,"fuel":5,"batteries":6}`).status() == 200
+  }
+
+  party
+}
+
+fn Party.order(self, to: Str, goal: Place, until_day: Int = 5, hour: Int = 6) {
+  order = json.object()
+    .put("to", to)
+    .put("goal", goal.name)
+    .put("return_to", "base")
+    .put("turn_around", clock.Time { day: until_day, hour })
+  expect @post(@base, "orders", order.finish()).status() == 200
+}
+
+fn Party.warnings(self) -> List<Text> { @players().map(it => @seen_by(it).json_at("warnings")) }
+
+const no_warnings: List<Text> = ["[]", "[]", "[]"]
+
+// Both teams go to camp 1, on their way to camp 2. Only Red listens to the evening call.
+fn camp_below_a_hazard() -> Party {
+  party = set_out_among([hazard_json("camp_1", (1, 12), (2, 5), (2, 10))])
+  for (name, leader) in [("Red", party.red), ("Blue", party.blue)] {
+    party.order(name, :camp_2)
+    expect party.put(leader, "plan", `{"ceiling":"camp_1"}`).status() == 200
+  }
+
+  expect party.put(party.blue, "radio", `{"listen_at":[6]}`).status() == 200
+  expect party.warnings() == no_warnings
+  party.next_call()
+  for number, leader in [party.red, party.blue] {
+    expect party.put(leader, "plan", `{}`).text_at("teams.{number}.position") == "camp 1"
+  }
+
+  party
+}
+
+test "a warning reaches a team at a call that gets through, and not from the team beside it"
+    with scenarios {
+  with_server(() => {
+    party = camp_below_a_hazard()
+    warning = `{"above":"camp_1","from":{"day":2,"hour":5},"until":{"day":2,"hour":10}`
+    heard = "[{warning}}]"
+    expect party.warnings() == ["[{warning},\"heard_by\":[\"Red\"]}]", heard, "[]"]
+    party.next_call()
+    expect party.warnings() == ["[{warning},\"heard_by\":[\"Red\",\"Blue\"]}]", heard, heard]
+
+    // Blue misses this call, but can tell that the warning has ended.
+    party.next_call()
+    expect party.warnings() == no_warnings
+    for player in party.players() {
+      expect party.logbook(player).filter(line => line.contains("Warned"))
+        == ["Warned of avalanches above camp 1 from day 2, 05:00 until day 2, 10:00."]
+    }
+  })
+}
+
+test "base camp has a warning without listening, from the call at `warned` to the one before `until`"
+    with scenarios {
+  with_server(() => {
+    party = set_out_among([hazard_json("base", (1, 18), (2, 0), (2, 18))])
+    expect party.put(party.base, "radio", `{"listen_at":[]}`).json_at("warnings") == "[]"
+    for _ in 0..2 {
+      party.next_call()
+      expect party.seen_by(party.base).json_at("warnings.0.heard_by") == "[]"
+      expect party.warnings()[1..] == no_warnings[1..]
+    }
+
+    party.next_call()
+    expect party.warnings() == no_warnings
+  })
+}
+
+test "a warning outlasts a restart, and a team that never listens can't tell that there was one"
+    with scenarios {
+  with_server(() => {
+    party = set_out_among([hazard_json("camp_3", (1, 12), (2, 0), (3, 0))])
+    plain = set_out_among([], "bob")
+    for it in [party, plain] {
+      expect it.put(it.blue, "radio", `{"listen_at":[]}`).status() == 200
+    }
+
+    for call in 0..6 {
+      expect party.seen_by(party.red).int_at("warnings.size") == if call is 1..=3 { 1 } else { 0 }
+      for what in ["situation", "logbook"] {
+        expect party.blue.get("{party.path}/{what}").body
+          == plain.blue.get("{plain.path}/{what}").body
+      }
+
+      (briefing, without) = (party.blue.get(party.path), plain.blue.get(plain.path))
+      expect briefing.body.replace(briefing.text_at("id"), "").replace("ann's", "bob's")
+        == without.body.replace(without.text_at("id"), "")
+
+      for it in [party, plain] { it.next_call() }
+      kill()
+      start([])
+    }
+  })
+}
+
 test "a call ends when its time is up, and downtime costs only one call" with scenarios {
   with_server(() => {
     party = set_out(settings: `"days":3,"calls":[6,12,18],"seconds_per_call":600`)

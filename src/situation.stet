@@ -4,6 +4,7 @@ import json { Json }
 import ./expedition { Expedition, SeatNumber, station_of }
 import ./game/clock { Hour, Time, time_of }
 import ./game/game { Game, Names }
+import ./game/hazard { Hazard }
 import ./game/knowledge { Knowledge, TeamSighting }
 import ./game/mountain { Mountain, Place }
 import ./game/radio { Link, ListenHours, Message, Station }
@@ -124,6 +125,25 @@ fn view_forecast(known: Knowledge, now: Hour, last_call: Hour) -> List<OutlookVi
     .map(outlook => OutlookView { from: time_of(outlook.from), sky: outlook.sky })
 }
 
+// Only base camp gets `heard_by`, since it alone knows whom it has told.
+data WarningView { above: Place, from: Time, until: Time, heard_by: List<Text>? }
+
+data Listener { name: Text, warnings: List<Hazard> }
+
+fn listeners_known_to(game: Game, station: Station) -> List<Listener>? {
+  if station is not :base { return none }
+  game.ropes.map(rope => Listener { name: rope.name, warnings: rope.knowledge.warnings })
+}
+
+fn view_warnings(known: Knowledge, now: Hour, listeners: List<Listener>?) -> List<WarningView> {
+  known.warnings.filter(warning => now < warning.until).map(warning => WarningView {
+    above: warning.above,
+    from: time_of(warning.from),
+    until: time_of(warning.until),
+    heard_by: listeners.map(all => all.filter(it => it.warnings.has(warning)).map(it => it.name)),
+  })
+}
+
 pub data Situation is Json {
   you: Text,
   now: Time,
@@ -135,6 +155,7 @@ pub data Situation is Json {
   waiting_for: List<Text>?,
   sky: Sky,
   forecast: List<OutlookView>,
+  warnings: List<WarningView>,
   radio: RadioView,
   teams: List<TeamView>,
   camps: List<CampView>,
@@ -167,6 +188,7 @@ pub fn situation_of(expedition: Expedition, seat: SeatNumber) -> Situation {
     },
     sky: game.weather.at(game.now),
     forecast: view_forecast(known, game.now, game.schedule.last_call()),
+    warnings: view_warnings(known, game.now, listeners_known_to(game, station)),
     radio: view_radio(names, listen_at, link_ends(game, station)),
     teams: view_teams(names, game.peak, known),
     camps: view_camps(known),

@@ -495,10 +495,23 @@ fn Game.open_call(edit self, edit log: Log) {
     spec on_air = on_air + [on_air_at(@ropes[number])]
   }
 
+  warnings = @hazards.filter(it => it.is_announced(@now))
+  @note_warnings(warnings, edit log)
+  @base_knowledge.warnings = warnings
   @base_knowledge.forecast = @weather.forecast(@now)
   @share_news()
   prove open_links == @ropes.map(rope => rope.link.is_open)
   prove on_air == @ropes.map(rope => on_air_at(rope))
+}
+
+// Base camp and the teams that are in contact each note the warnings that are new to them.
+fn Game.note_warnings(self, warnings: [Hazard], edit log: Log) {
+  log.add_warnings(:base, @now, warnings, @base_knowledge.warnings)
+  for number, rope in @ropes {
+    if rope.link.is_open {
+      log.add_warnings(:team(number), @now, warnings, rope.knowledge.warnings)
+    }
+  }
 }
 
 fn Game.call_team(edit self, number: TeamNumber, edit log: Log) {

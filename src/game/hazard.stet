@@ -18,6 +18,14 @@ pub fn Hazard.fits(self, schedule: Schedule) -> Bool {
   @warned <= @from < @until <= schedule.last_call()
 }
 
+// Whether base camp has the warning, if there's a call at this hour.
+pub fn Hazard.is_announced(self, now: Hour) -> Bool { @warned <= now < @until }
+
+// Such as "above camp 1 from day 2, 05:00 until day 2, 10:00".
+pub fn Hazard.describe(self) -> Text {
+  "above {@above.title} from {clock.describe(@from)} until {clock.describe(@until)}"
+}
+
 // Every list of hazards or warnings that a player sees is in this order.
 pub fn in_order(hazards: [Hazard]) -> List<Hazard> {
   hazards.sorted_by(it => (it.from, Int(it.above)))

@@ -1,6 +1,7 @@
 // What one player has seen or been told. It can be out of date, but it was true at the time, apart
 // from the forecast.
 import ./clock { Hour }
+import ./hazard { Hazard }
 import ./mountain { Camp }
 import ./supplies { Stock }
 import ./team { Team }
@@ -13,6 +14,9 @@ pub data Knowledge {
   teams: List<TeamSighting>,
   caches: List<CacheSighting>,  // at each Camp
   forecast: List<Outlook>,
+  // Those that base camp had when this player was last in contact. They aren't part of a Team,
+  // since whoever meets a team sees all of that.
+  warnings: List<Hazard> = [],
 }
 
 pub fn Knowledge.cache(self, camp: Camp) -> CacheSighting { @caches[Int(camp)] }

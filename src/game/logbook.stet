@@ -1,5 +1,6 @@
 // Each player's logbook, which has only what that player did, saw or heard.
 import ./clock { Hour, Schedule }
+import ./hazard { Hazard }
 import ./knowledge { Snapshot }
 import ./mountain { Mountain, Place }
 import ./radio { Message, Station, Words }
@@ -15,6 +16,7 @@ pub type Event =
   | began_fallback
   | went_hungry
   | exhausted
+  | warned(Hazard)
 
 pub data Entry { at: Hour, event: Event }
 
@@ -35,6 +37,11 @@ pub data Log { entries: List<(Station, Entry)> = [], snapshots: List<Snapshot> =
 
 pub fn Log.add(edit self, owner: Station, at: Hour, take event: Event) {
   @entries.push((owner, Entry { at, event }))
+}
+
+// Records each of `warnings` that the player hadn't already heard.
+pub fn Log.add_warnings(edit self, owner: Station, at: Hour, warnings: [Hazard], heard: [Hazard]) {
+  for warning in warnings.filter(it => not heard.has(it)) { @add(owner, at, :warned(warning)) }
 }
 
 // Records what a team's leader would note of the hour that began at `hour`.
