@@ -1179,6 +1179,42 @@ test "a warning outlasts a restart, and a team that never listens can't tell tha
   })
 }
 
+// A leader's lines, apart from the one for their first order.
+fn Party.story(self, leader: TestClient) -> List<Text> {
+  dated_lines(leader.get("{@path}/logbook"), "lines")
+    .filter(line => not line.starts_with("1 06:00 Heard from"))
+}
+
+test "a warned team waits in camp until the danger has passed, and then takes up its order"
+    with scenarios {
+  with_server(() => {
+    party = set_out_among([hazard_json("base", (1, 6), (1, 18), (2, 8))])
+    party.order("Red", :camp_1)
+    for _ in 0..3 {
+      shown = party.seen_by(party.red)
+      expect shown.text_at("teams.0.position") == "base camp" and shown.int_at("warnings.size") == 1
+      party.next_call()
+    }
+
+    expect party.story(party.red) == [
+      "1 06:00 Warned of avalanches above base camp from day 1, 18:00 until day 2, 08:00.",
+      "2 14:00 Reached camp 1.",
+    ]
+  })
+}
+
+test "a team sets out 13 hours ahead of the danger, and is safe in the camp above" with scenarios {
+  with_server(() => {
+    party = set_out_among([hazard_json("base", (1, 6), (1, 19), (2, 8))])
+    party.order("Red", :camp_1)
+    for _ in 0..3 { party.next_call() }
+    expect party.story(party.red) == [
+      "1 06:00 Warned of avalanches above base camp from day 1, 19:00 until day 2, 08:00.",
+      "1 12:00 Reached camp 1.",
+    ]
+  })
+}
+
 test "a call ends when its time is up, and downtime costs only one call" with scenarios {
   with_server(() => {
     party = set_out(settings: `"days":3,"calls":[6,12,18],"seconds_per_call":600`)

@@ -208,7 +208,7 @@ pub fn Game.upgrade(edit self, previous_call: Snapshot?) {
   for hour in previous.at..@now - 1 {
     // In such a game, each team ate before the next had moved.
     for number, edit it in teams {
-      it.spend_hour(number, edit stores, @peak, @weather.at(hour), hour)
+      it.spend_hour(number, edit stores, @peak, @weather.at(hour), hour, warnings: [])
       it.eat_if_mealtime(number, edit stores, @peak, hour + 1)
     }
   }
@@ -362,7 +362,14 @@ fn Game.pass_hour(edit self, edit log: Log) {
     team.keeps_turn_around(before.team, after.team, @peak, old @now)
       and team.climbs_only_as_ordered(before.team, after.team, @peak)
       and team.follows_fallback(before.team, after.team, @peak)
-      and team.heads_for_its_limit(before.team, after.team, @peak, @weather.at(old @now), old @now)
+      and team.heads_for_its_limit(
+        before.team,
+        after.team,
+        @peak,
+        @weather.at(old @now),
+        old @now,
+        before.knowledge.warnings,
+      )
       and team.summits_only_at_the_top(before.team, after.team, @peak)
       and not after.link.is_open
   }
@@ -399,7 +406,7 @@ fn Game.pass_hour(edit self, edit log: Log) {
     }
 
     rope.link.set_open(false)
-    rope.team.spend_hour(number, edit @supplies, @peak, sky, @now)
+    rope.team.spend_hour(number, edit @supplies, @peak, sky, @now, rope.knowledge.warnings)
     rope.is_going_down = rope.team.altitude < hour_ago[number].altitude
     spec altitudes = altitudes + [rope.team.altitude]
   }

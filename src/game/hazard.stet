@@ -8,6 +8,7 @@ pub const max_hazards = 12
 // Even with one call a day, this leaves room for the earliest warning and the longest danger.
 pub const min_days_to_draw = 4
 
+const hours_heeded_ahead = 12
 const hazard_stream = 2  // weather.stet lists the seed's other streams.
 
 // The stretch runs from the camp `above` up to the next place. It's dangerous in each hour that
@@ -20,6 +21,10 @@ pub fn Hazard.fits(self, schedule: Schedule) -> Bool {
 
 // Whether base camp has the warning, if there's a call at this hour.
 pub fn Hazard.is_announced(self, now: Hour) -> Bool { @warned <= now < @until }
+
+// Whether a team that has heard the warning stays in the camp below, in the hour that begins at
+// `now`.
+pub fn Hazard.is_heeded(self, now: Hour) -> Bool { @from - hours_heeded_ahead <= now < @until }
 
 // Such as "above camp 1 from day 2, 05:00 until day 2, 10:00".
 pub fn Hazard.describe(self) -> Text {

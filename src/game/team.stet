@@ -1,8 +1,10 @@
-// A rope team, and what it does with each hour. It decides from its own state and the sky above it.
-// Nothing here can see a message, so only an order that was handed to the team can move it.
+// A rope team, and what it does with each hour. It decides from its own state, the sky above it and
+// the warnings that it has heard. Nothing here can see a message, so only an order that was handed
+// to the team can move it.
 import json { Json }
 import ./body { Activity, Body, Pace }
 import ./clock { Hour }
+import ./hazard { Hazard }
 import ./mountain { Altitude, Camp, Mountain, Place }
 import ./supplies { Item, Stock, Supplies, only_within_reach }
 import ./weather { Sky }
@@ -59,7 +61,7 @@ fn is_dark(now: Hour) -> Bool { not (4 <= now % 24 < 19) }
 fn is_mealtime(now: Hour) -> Bool { now % 24 is 4 | 20 }
 
 // Where the team is making for. Its order names a place, and everything else can only lower that.
-pub fn Team.heading(self, peak: Mountain, sky: Sky, now: Hour) -> Place {
+pub fn Team.heading(self, peak: Mountain, sky: Sky, now: Hour, warnings: [Hazard]) -> Place {
   order = @order else return :base
   if @body.is_spent { return :base }
 
@@ -77,14 +79,23 @@ pub fn Team.heading(self, peak: Mountain, sky: Sky, now: Hour) -> Place {
   }
 
   is_in_camp = peak.camp_at(@altitude) is not none
-  if sky is :storm or (is_in_camp and not is_time_to_set_out(now)) { place = lower(place, shelter) }
+  may_set_out =
+    is_time_to_set_out(now) and not warnings.any(it => it.above == shelter and it.is_heeded(now))
+  if sky is :storm or (is_in_camp and not may_set_out) { place = lower(place, shelter) }
   place
 }
 
 // Moves for an hour toward the team's heading. On the way up, it ends the hour at any camp that it
 // comes to.
-fn Team.move(edit self, peak: Mountain, sky: Sky, now: Hour, load_kg: Int) -> Activity {
-  target = peak.altitude(@heading(peak, sky, now))
+fn Team.move(
+  edit self,
+  peak: Mountain,
+  sky: Sky,
+  now: Hour,
+  warnings: [Hazard],
+  load_kg: Int,
+) -> Activity {
+  target = peak.altitude(@heading(peak, sky, now, warnings))
   shelter = peak.camp_below(@altitude)
   if target == @altitude { return :resting(shelter) }
   if target < @altitude {
@@ -143,7 +154,7 @@ pub spec fn follows_fallback(before: Team, after: Team, peak: Mountain) -> Bool 
 
 // The altitude that the team has to keep to or below in this hour. It's the lowest that any rule
 // names.
-spec fn height_limit(team: Team, peak: Mountain, sky: Sky, now: Int) -> Int {
+spec fn height_limit(team: Team, peak: Mountain, sky: Sky, now: Int, warnings: [Hazard]) -> Int {
   (base, shelter) = (peak.altitude(:base), peak.altitude(peak.camp_below(team.altitude)))
   order = team.order else return base
   way_back = min(shelter, peak.altitude(order.return_to))
@@ -157,6 +168,11 @@ spec fn height_limit(team: Team, peak: Mountain, sky: Sky, now: Int) -> Int {
     limit = min(limit, shelter)
   }
 
+  is_warned_off = any warning in warnings {
+    team.altitude == peak.altitude(warning.above) and warning.from - 12 <= now < warning.until
+  }
+
+  if is_warned_off { limit = min(limit, team.altitude) }
   if team.missed_calls < team.fallback.after_missed_calls { return limit }
   match team.fallback.action {
     :carry_on => limit
@@ -173,8 +189,9 @@ pub spec fn heads_for_its_limit(
   peak: Mountain,
   sky: Sky,
   now: Int,
+  warnings: [Hazard],
 ) -> Bool {
-  limit = height_limit(before, peak, sky, now)
+  limit = height_limit(before, peak, sky, now, warnings)
   before.altitude < after.altitude <= limit
     or before.altitude > after.altitude >= limit
     or (before.altitude == limit and after.altitude == limit)
@@ -223,6 +240,7 @@ pub fn Team.spend_hour(
   peak: Mountain,
   sky: Sky,
   now: Hour,
+  warnings: [Hazard],
 ) {
   require number < supplies.packs.size, @altitude >= peak.altitude(:base)
   claim @altitude >= peak.altitude(:base)
@@ -231,12 +249,12 @@ pub fn Team.spend_hour(
   claim climbs_only_as_ordered(old self, self, peak)
   claim summits_only_at_the_top(old self, self, peak)
   claim follows_fallback(old self, self, peak)
-  claim heads_for_its_limit(old self, self, peak, sky, now)
+  claim heads_for_its_limit(old self, self, peak, sky, now, warnings)
   claim only_within_reach(old supplies, supplies, number, peak.camp_at(@altitude))
   claim leaves_its_drop(old self, @altitude, number, old supplies, supplies, peak)
 
   load_kg = supplies.packs[number].kg()
-  activity = @move(peak, sky, now, load_kg)
+  activity = @move(peak, sky, now, warnings, load_kg)
   @body.spend_hour(activity, @altitude, sky, is_dark(now), load_kg)
 
   at = peak.camp_at(@altitude)

@@ -14,10 +14,16 @@ fn strong_team(altitude: Altitude, goal: Place, turn_around: Hour, return_to: Ca
 }
 
 // Returns its altitude at the end of each hour.
-fn track(take team: Team, from: Hour, hours: Int, sky: Sky = :clear) -> List<Int> {
+fn track(
+  take team: Team,
+  from: Hour,
+  hours: Int,
+  sky: Sky = :clear,
+  warnings: [Hazard] = [],
+) -> List<Int> {
   var stores = Supplies(Stock {}, 1), altitudes = List<Int>()
   for now in from..from + hours {
-    team.spend_hour(0, edit stores, test_peak, sky, now)
+    team.spend_hour(0, edit stores, test_peak, sky, now, warnings)
     team.eat_if_mealtime(0, edit stores, test_peak, now + 1)
     altitudes.push(team.altitude)
   }
@@ -82,7 +88,7 @@ test "a team leaves its drop at its goal, and not at a camp on the way" {
   var team = strong_team(5_000, :camp_2, 99, :base), stores = Supplies(Stock { food: 5 }, 1)
   stores.repack(0, :base, Stock { food: 5 })
   team.plan.drop = Stock { food: 3 }
-  for now in 5..15 { team.spend_hour(0, edit stores, test_peak, :clear, now) }
+  for now in 5..15 { team.spend_hour(0, edit stores, test_peak, :clear, now, []) }
   expect stores.caches.map(it => it.food) == [0, 0, 3, 0]
   expect stores.packs[0].food == 2 and team.plan.drop == Stock {}
 }
@@ -94,4 +100,33 @@ test "a meal takes one food, and one fuel, or two above camp 1" {
   stores.repack(0, :base, stores.brought)
   team.eat_if_mealtime(0, edit stores, test_peak, 20)
   expect stores.used == Stock { food: 1, fuel } and not team.body.is_hungry
+}
+
+fn warning(above: Camp, from: Hour, until: Hour) -> Hazard {
+  Hazard { above, warned: 0, from, until }
+}
+
+test "a warned team doesn't set out from 12 hours before the danger until it ends" {
+  team = strong_team(5_000, :camp_1, 99, :base)
+  expect track(team, 6, 2, warnings: [warning(:base, 18, 20)]) == [5_000, 5_000]
+  expect track(team, 6, 2, warnings: [warning(:base, 19, 20)]) == [5_200, 5_400]
+  expect track(team, 6, 3, warnings: [warning(:base, 5, 8)]) == [5_000, 5_000, 5_200]
+}
+
+test "a warned team goes on along its stretch, and stops at the camp below the next danger" {
+  warnings = [warning(:base, 0, 99), warning(:camp_1, 0, 99)]
+  expect track(strong_team(5_300, :camp_2, 99, :base), 6, 3, :clear, warnings)
+    == [5_500, 5_600, 5_600]
+}
+
+test "a warning holds up no descent" {
+  up = strong_team(6_200, :camp_3, 99, :base)
+  team = each(
+    strong_team(6_200, :camp_3, 6, :base),
+    Team { ..up, missed_calls: 2 },
+    Team { ..up, plan: Plan { ceiling: :base } },
+  )
+
+  everywhere = mountain.camps.map(camp => warning(camp, 0, 99))
+  expect track(team, 6, 3, :clear, everywhere) == [5_800, 5_400, 5_000]
 }
