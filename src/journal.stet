@@ -31,6 +31,7 @@ pub fn line_of(names: Names, entry: Entry) -> Line {
     :went_hungry => "Ran short of food or fuel."
     :exhausted => "Too exhausted to climb again."
     :warned(hazard) => "Warned of avalanches {hazard.describe()}."
+    :caught(hazard) => "Caught in an avalanche above {hazard.above.title}."
   }
 
   message = match entry.event {

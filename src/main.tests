@@ -1215,6 +1215,134 @@ test "a team sets out 13 hours ahead of the danger, and is safe in the camp abov
   })
 }
 
+test "the team that missed the warning is caught, while the one beside it waits" with scenarios {
+  with_server(() => {
+    party = camp_below_a_hazard()
+    party.next_call()
+    blue = party.seen_by(party.blue)
+    expect blue.int_at("teams.1.altitude") == 5_897
+      and blue.int_at("teams.1.fatigue_percent") == 100
+    expect blue.json_at("teams.1.pack") == `{"food":2,"fuel":3,"batteries":5}`
+
+    party.next_call()
+    warned = "Warned of avalanches above camp 1 from day 2, 05:00 until day 2, 10:00."
+    expect party.story(party.red)
+      == ["1 12:00 Reached camp 1.", "1 18:00 {warned}", "2 18:00 Reached camp 2."]
+    expect party.story(party.blue) == [
+      "1 12:00 Reached camp 1.",
+      "1 18:00 Heard nothing from Base camp.",
+      "2 06:00 Caught in an avalanche above camp 1.",
+      "2 06:00 Too exhausted to climb again.",
+      "2 06:00 {warned}",
+      "2 11:00 Reached base camp.",
+      "2 18:00 Heard nothing from Base camp.",
+    ]
+  })
+}
+
+// It's the evening call. Red is at camp 1, and due to go down into danger at 20:00.
+fn camp_above_a_hazard(red_listens_at: Str) -> Party {
+  party = set_out_among([hazard_json("base", (1, 12), (1, 19), (2, 3))])
+  party.order("Red", :camp_1, 1, 20)
+  expect party.put(party.red, "radio", "\{\"listen_at\":{red_listens_at}}").status() == 200
+  party.next_call()
+  party
+}
+
+const caught_going_down: List<Text> = [
+  "1 20:00 Turned around at the agreed time.",
+  "1 21:00 Caught in an avalanche above base camp.",
+  "1 21:00 Too exhausted to climb again.",
+  "1 23:00 Reached base camp.",
+]
+
+test "a warned team turns around into danger, unless a new order keeps it up" with scenarios {
+  with_server(() => {
+    (party, is_extended) = (camp_above_a_hazard("[6,18]"), each(false, true))
+    if is_extended { party.order("Red", :camp_1, 2, 3) }
+    party.next_call()
+    story = party.story(party.red)
+    expect story[1].starts_with("1 18:00 Warned of avalanches")
+    expect story[2..]
+      == if is_extended {
+        [
+          "1 18:00 Heard from Base camp: camp 1 until day 2, 03:00, then base camp",
+          "2 03:00 Turned around at the agreed time.",
+          "2 05:00 Reached base camp.",
+        ]
+      } else {
+        caught_going_down
+      }
+  })
+}
+
+test "a team that misses the warning and the new order is caught going down" with scenarios {
+  with_server(() => {
+    party = camp_above_a_hazard("[6]")
+    party.order("Red", :camp_1, 2, 3)
+    party.next_call()
+    expect party.story(party.red)[2..6] == caught_going_down
+    expect not party.story(party.red).any(line => line.contains("Warned"))
+  })
+}
+
+test "a team is caught in the hour that it reaches a camp, but not in the next" with scenarios {
+  with_server(() => {
+    from = each(11, 12)
+    party = set_out_among([hazard_json("base", (1, from), (1, from), (1, 14))])
+    party.order("Red", :camp_1)
+    for _ in 0..2 {
+      expect party.warnings() == no_warnings
+      party.next_call()
+    }
+
+    story: List<Text> = [
+      "1 12:00 Reached camp 1.",
+      "1 12:00 Caught in an avalanche above base camp.",
+      "1 12:00 Too exhausted to climb again.",
+      "1 16:00 Reached base camp.",
+    ]
+
+    expect party.story(party.red) == story[..if from == 11 { 4 } else { 1 }]
+    expect party.final_report().int_at("hazards.0.from.hour") == from
+  })
+}
+
+test "a team that's caught as it arrives leaves its drop, and takes the rest home" with scenarios {
+  with_server(() => {
+    party = set_out_among([hazard_json("base", (1, 11), (1, 11), (1, 14))])
+    party.order("Red", :camp_1)
+    expect party.put(party.red, "plan", `{"drop":{"food":3}}`).status() == 200
+    party.next_call()
+    home = party.seen_by(party.red)
+    expect home.text_at("teams.0.position") == "base camp"
+    expect home.int_at("camps.1.stock.food") == 3 and home.int_at("teams.0.pack.food") == 1
+  })
+}
+
+test "a team that goes down past a camp is caught on both sides of it" with scenarios {
+  with_server(() => {
+    party = set_out_among([
+      hazard_json("camp_1", (1, 14), (1, 14), (1, 16)),
+      hazard_json("base", (1, 14), (1, 14), (1, 15)),
+    ])
+
+    party.order("Red", :camp_2, 1, 14)
+    party.next_call()
+    expect party.story(party.red) == [
+      "1 12:00 Reached camp 1.",
+      "1 14:00 Turned around at the agreed time.",
+      "1 15:00 Caught in an avalanche above base camp.",
+      "1 15:00 Caught in an avalanche above camp 1.",
+      "1 15:00 Too exhausted to climb again.",
+      "1 18:00 Reached base camp.",
+    ]
+
+    report = party.final_report()
+    expect report.text_at("hazards.0.above") == "base"
+  })
+}
+
 test "a call ends when its time is up, and downtime costs only one call" with scenarios {
   with_server(() => {
     party = set_out(settings: `"days":3,"calls":[6,12,18],"seconds_per_call":600`)

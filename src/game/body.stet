@@ -93,6 +93,8 @@ pub fn Body.eat(edit self, has_food: Bool, has_fuel: Bool) {
   if not has_fuel { @tire(160) }
 }
 
+pub fn Body.exhaust(edit self) { @tire(max_fatigue) }
+
 fn Body.tire(edit self, amount: Int) {
   @fatigue = (@fatigue + amount).clamp(0, max_fatigue)
   if @fatigue == max_fatigue { @is_spent = true }

@@ -432,7 +432,17 @@ fn Game.pass_hour(edit self, edit log: Log) {
     }
 
     rope.team.eat_if_mealtime(number, edit @supplies, @peak, @now + 1)
-    log.add_hour(:team(number), @now, @schedule, @peak, hour_ago[number], rope.team)
+    (start, end) = (hour_ago[number].altitude, rope.team.altitude)
+    newly_caught_by = rope.suffer(@hazards.filter(it => it.catches(@peak, @now, start, end)))
+    log.add_hour(
+      :team(number),
+      @now,
+      @schedule,
+      @peak,
+      hour_ago[number],
+      rope.team,
+      newly_caught_by,
+    )
   }
 
   @now += 1

@@ -1,7 +1,7 @@
 // Avalanche hazards, each of which makes one stretch of the route dangerous for a time.
 import random
 import ./clock { Hour, Schedule }
-import ./mountain { Camp, Seed }
+import ./mountain { Altitude, Camp, Mountain, Seed }
 
 pub const max_hazards = 12
 
@@ -25,6 +25,14 @@ pub fn Hazard.is_announced(self, now: Hour) -> Bool { @warned <= now < @until }
 // Whether a team that has heard the warning stays in the camp below, in the hour that begins at
 // `now`.
 pub fn Hazard.is_heeded(self, now: Hour) -> Bool { @from - hours_heeded_ahead <= now < @until }
+
+// Whether it catches a team that moves from `start` to `end` in the hour that begins at `now`. The
+// places at the ends of the stretch aren't part of it.
+pub fn Hazard.catches(self, peak: Mountain, now: Hour, start: Altitude, end: Altitude) -> Bool {
+  @from <= now < @until
+    and max(start, end) > peak.altitude(@above)
+    and min(start, end) < peak.altitude(mountain.place_above(@above))
+}
 
 // Such as "above camp 1 from day 2, 05:00 until day 2, 10:00".
 pub fn Hazard.describe(self) -> Text {

@@ -17,6 +17,7 @@ pub type Event =
   | went_hungry
   | exhausted
   | warned(Hazard)
+  | caught(Hazard)
 
 pub data Entry { at: Hour, event: Event }
 
@@ -53,6 +54,7 @@ pub fn Log.add_hour(
   peak: Mountain,
   before: Team,
   after: Team,
+  newly_caught_by: [Hazard],
 ) {
   claim @snapshots == old @snapshots and (old @entries).is_prefix_of(@entries)
   claim every at in (old @entries).size..@entries.size {
@@ -73,5 +75,6 @@ pub fn Log.add_hour(
   }
 
   if after.body.is_hungry and not before.body.is_hungry { @add(owner, hour + 1, :went_hungry) }
+  for avalanche in newly_caught_by { @add(owner, hour + 1, :caught(avalanche)) }
   if after.body.is_spent and not before.body.is_spent { @add(owner, hour + 1, :exhausted) }
 }

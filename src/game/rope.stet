@@ -1,5 +1,6 @@
 // A team together with its end of the radio. This is the only place where a team gets an order.
 import ./clock { Hour }
+import ./hazard { Hazard }
 import ./knowledge { Knowledge }
 import ./logbook { Entry, Log }
 import ./radio { Link, Message, Radio, Station, TeamNumber }
@@ -12,6 +13,7 @@ pub data Rope {
   link: Link,
   knowledge: Knowledge,
   is_going_down: Bool = false,  // It lost height in the last hour.
+  caught_by: List<Hazard> = [],
 }
 
 // The last order among the messages, or else the one that was held.
@@ -50,4 +52,12 @@ pub fn Rope.miss_call(edit self, number: TeamNumber, now: Hour, edit log: Log) {
   if @team.missed_calls == @team.fallback.after_missed_calls {
     log.add(:team(number), now, :began_fallback)
   }
+}
+
+// Any avalanche exhausts the team. Returns those of `hazards` that hadn't caught it before.
+pub fn Rope.suffer(edit self, hazards: [Hazard]) -> List<Hazard> {
+  if not hazards.is_empty() { @team.body.exhaust() }
+  new = hazards.filter(it => not @caught_by.has(it))
+  @caught_by.extend(new)
+  new
 }
