@@ -1019,7 +1019,13 @@ test "the report lists hazards by when they begin, and then from the lowest up" 
     ]
 
     party = set_out(settings: listing(hazards.reversed()))
-    expect party.final_report().json_at("hazards") == "[{hazards.join(",")}]"
+    report = party.final_report()
+    expect report.int_at("hazards.size") == 3
+    for at, listed in hazards {
+      heard = if at == 2 { ",\"heard\":{first_call}" } else { "" }
+      teams = ["Red", "Blue"].map(name => "\{\"name\":\"{name}\"{heard}}").join(",")
+      expect report.json_at("hazards.{at}") == "{listed[..listed.size - 1]},\"teams\":[{teams}]}"
+    }
   })
 }
 
@@ -1237,6 +1243,11 @@ test "the team that missed the warning is caught, while the one beside it waits"
       "2 11:00 Reached base camp.",
       "2 18:00 Heard nothing from Base camp.",
     ]
+
+    report = party.final_report()
+    expect report.json_at("hazards.0.teams.0") == `{"name":"Red","heard":{"day":1,"hour":18}}`
+    expect report.json_at("hazards.0.teams.1")
+      == `{"name":"Blue","heard":{"day":2,"hour":6},"caught":{"day":2,"hour":6}}`
   })
 }
 
@@ -1283,6 +1294,9 @@ test "a team that misses the warning and the new order is caught going down" wit
     party.next_call()
     expect party.story(party.red)[2..6] == caught_going_down
     expect not party.story(party.red).any(line => line.contains("Warned"))
+    expect party.final_report().json_at("hazards.0.teams.0")
+      == `{"name":"Red","caught":{"day":1,"hour":21}}`
+    expect party.red.get("{party.path}/report.txt").contains("Red   never heard the warning")
   })
 }
 
@@ -1340,6 +1354,9 @@ test "a team that goes down past a camp is caught on both sides of it" with scen
 
     report = party.final_report()
     expect report.text_at("hazards.0.above") == "base"
+    for at in 0..2 {
+      expect report.json_at("hazards.{at}.teams.0.caught") == time_json(1, 15)
+    }
   })
 }
 

@@ -7,6 +7,7 @@ import ./beliefs { Belief }
 import ./expedition { seat_at }
 import ./game/clock { Time, time_of }
 import ./game/game { Game, Outcome }
+import ./game/logbook { Entry, Event }
 import ./game/supplies { Stock }
 import ./game/weather { Sky }
 import ./journal { Line, line_of }
@@ -31,7 +32,8 @@ data PlayerAtCall {
 
 data Call { at: Time, sky: Sky, in_contact: List<Text>, players: List<PlayerAtCall> }
 
-data HazardStory { above: Camp, warned: Time, from: Time, until: Time }
+data TeamAtRisk { name: Text, heard: Time?, caught: Time? }
+data HazardStory { above: Camp, warned: Time, from: Time, until: Time, teams: List<TeamAtRisk> }
 
 pub data Report is Json {
   mountain: Text,
@@ -54,12 +56,26 @@ fn accounts_of(game: Game) -> Accounts {
   Accounts { brought: stores.brought, used: stores.used, left }
 }
 
+fn first_noted(logbook: [Entry], event: Event) -> Time? {
+  logbook.first_where(entry => entry.event == event).map(entry => time_of(entry.at))
+}
+
+// The teams' times are read from their logbooks, so that the two can't disagree.
 fn hazards_of(history: History) -> List<HazardStory> {
+  ropes = history.game.ropes
   history.game.hazards.map(it => HazardStory {
     above: it.above,
     warned: time_of(it.warned),
     from: time_of(it.from),
     until: time_of(it.until),
+    teams: List.filled_by(ropes.size, number => {
+      logbook = history.logbooks[seat_at(:team(number))]
+      TeamAtRisk {
+        name: ropes[number].name,
+        heard: first_noted(logbook, :warned(it)),
+        caught: first_noted(logbook, :caught(it)),
+      }
+    }),
   })
 }
 
@@ -156,21 +172,35 @@ fn Report.as_text(self) -> Text {
   ]
 
   add_table(edit out, (totals + @supplies.left).map(it => [it.place, it.stock.describe()]))
+  for hazard in @hazards { add_hazard(edit out, hazard) }
   for call in @calls {
     heard = if call.in_contact.is_empty() { "nobody" } else { call.in_contact.join(", ") }
-    out.add("\n== {clock.describe(call.at.to_hour())}, {call.sky.name}. In contact: {heard}\n")
+    out.add("\n== {in_words(call.at)}, {call.sky.name}. In contact: {heard}\n")
     for player in call.players { add_player(edit out, player) }
   }
 
   if not @never_delivered.is_empty() { out.add("\n{undelivered_title}\n") }
   for message in @never_delivered {
-    sent_at = clock.describe(message.sent_at.to_hour())
+    sent_at = in_words(message.sent_at)
     kind = if message.order is none { "message" } else { "order" }
     out.add("  {sent_at}, {kind} from {message.from} to {message.to}: {json.quote(message.text)}\n")
   }
 
   out
 }
+
+// The heading is longer than any team's name, so none can pass for it.
+fn add_hazard(edit out: Text, hazard: HazardStory) {
+  period = "from {in_words(hazard.from)} until {in_words(hazard.until)}"
+  out.add("\nAvalanches above {hazard.above.title} {period}, warned on {in_words(hazard.warned)}\n")
+  add_table(edit out, hazard.teams.map(it => [
+    heading_for(it.name),
+    it.heard.map(at => "heard the warning on {in_words(at)}") else "never heard the warning",
+    it.caught.map(at => "caught on {in_words(at)}") else "not caught",
+  ]))
+}
+
+fn in_words(time: Time) -> Text { clock.describe(time.to_hour()) }
 
 // A name is quoted if, on a line of its own, it could pass for another line of the report.
 fn heading_for(name: Str) -> Text {

@@ -64,3 +64,27 @@ test "an ordinary name heads its part as it was typed" {
   name = each("Red", "2nd rope", "Åsa's team (B)", "赤")
   expect lines_seen(name).has(name)
 }
+
+test "the text has each hazard between the supplies and the first call" {
+  (noon, evening) = (Time { day: 1, hour: 12 }, Time { day: 1, hour: 18 })
+  (from, until) = (Time { day: 2, hour: 5 }, Time { day: 2, hour: 10 })
+  teams = [
+    TeamAtRisk { name: "Red", heard: evening, caught: none },
+    TeamAtRisk { name: "Red  heard", heard: none, caught: Time { day: 2, hour: 6 } },
+  ]
+
+  report = Report {
+    ..bare_report,
+    hazards: [HazardStory { above: :camp_1, warned: noon, from, until, teams }],
+    calls: [Call { at: evening, sky: :clear, in_contact: [], players: [] }],
+  }
+
+  expect report.as_text().lines()[6..] == [
+    "",
+    "Avalanches above camp 1 from day 2, 05:00 until day 2, 10:00, warned on day 1, 12:00",
+    `  Red           heard the warning on day 1, 18:00  not caught`,
+    `  "Red  heard"  never heard the warning            caught on day 2, 06:00`,
+    "",
+    "== day 1, 18:00, clear. In contact: nobody",
+  ]
+}
