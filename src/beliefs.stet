@@ -10,7 +10,7 @@ import ./game/weather
 pub data Belief {
   about: Text,
   believed: Text,
-  as_of: Time?,  // when it was seen, unless it's a forecast
+  as_of: Time?,  // when it was seen, unless it's a forecast or a warning
   actual: Text,
   was_right: Bool,
 }
@@ -65,10 +65,19 @@ pub fn compare(game: Game, known: Knowledge, truth: Snapshot) -> List<Belief> {
   // No forecast covers a spell that begins after the last call, so nobody is held to one.
   next_spell = (truth.at / weather.spell_hours + 1) * weather.spell_hours
   last_call = game.schedule.last_call()
-  if next_spell > last_call { return beliefs }
+  if next_spell <= last_call {
+    expected = known.shown_forecast(truth.at, last_call).first_where(it => it.from == next_spell)
+    actual = game.weather.at(next_spell).name
+    beliefs.push(
+      belief("weather in six hours", none, expected?.sky.name else "no forecast", actual)
+    )
+  }
 
-  expected = known.shown_forecast(truth.at, last_call).first_where(it => it.from == next_spell)
-  actual = game.weather.at(next_spell).name
-  beliefs.push(belief("weather in six hours", none, expected?.sky.name else "no forecast", actual))
+  at_base = truth.minds[0].knowledge
+  for warning in at_base.warnings {
+    believed = if known.warnings.has(warning) { "warned" } else { "no warning" }
+    beliefs.push(belief("avalanches {warning.describe()}", none, believed, "warned"))
+  }
+
   beliefs
 }

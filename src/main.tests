@@ -715,9 +715,10 @@ fn expect_a_true_report(
   seed: Seed,
   turns: [(Turn, Turn)],
   schedule: Schedule = Schedule { days: 24, calls: [6, 12, 18] },
+  hazards: Str = `"hazards":[]`,
 ) -> Text {
   settings = "\"days\":{schedule.days},\"calls\":{json.encode(schedule.calls)}"
-  party = set_out(settings: settings, seed: seed)
+  party = set_out(settings: "{settings},{hazards}", seed: seed)
   var shown = List<List<Shown>>()
   for call in 0..15 {
     if call > 0 { party.next_call() }
@@ -745,6 +746,7 @@ fn expect_a_true_report(
     later_sky = weather.generate(seed).at(now + 6).name
     expected = observer.expected_call(everyone, logbooks, previous_call, later_sky, last_call)
     expect report.calls[at] == expected
+    report.expect_warnings_shown(everyone)
     lines.append(expected.text_lines())
     previous_call = now
   }
@@ -755,6 +757,7 @@ fn expect_a_true_report(
     expect not informed.any(player => player.beliefs.any(it => it.believed == "no forecast"))
   }
 
+  report.expect_hazards_noted(logbooks)
   for seat, logbook in logbooks {
     expect report.calls.flat_map(call => call.players[seat].logbook) == logbook.lines
   }
@@ -1248,6 +1251,12 @@ test "the team that missed the warning is caught, while the one beside it waits"
     expect report.json_at("hazards.0.teams.0") == `{"name":"Red","heard":{"day":1,"hour":18}}`
     expect report.json_at("hazards.0.teams.1")
       == `{"name":"Blue","heard":{"day":2,"hour":6},"caught":{"day":2,"hour":6}}`
+
+    of_blue = json.decode<observer.Report>(report.body).calls.map(call => {
+      call.players[2].beliefs.filter(it => it.about.contains("avalanches")).map(it => it.was_right)
+    })
+
+    expect of_blue == [[], [false], [true], []]
   })
 }
 
@@ -1357,6 +1366,53 @@ test "a team that goes down past a camp is caught on both sides of it" with scen
     for at in 0..2 {
       expect report.json_at("hazards.{at}.teams.0.caught") == time_json(1, 15)
     }
+  })
+}
+
+// Its times are in steps of five hours, so that many are the same, and some are at a call.
+data Danger { above: mountain.Camp, warned: Few, notice: Few, length: Few }
+
+type Dangers = List<Danger> where 1 <= it.size <= 8
+
+fn Danger.as_json(self) -> Text {
+  times = [@warned, @warned + @notice, @warned + @notice + @length + 1].map(
+    steps => (1 + 5 * steps / 24, 5 * steps % 24)
+  )
+  hazard_json(@above.name, times[0], times[1], times[2])
+}
+
+test "the report agrees with the warnings that each player was shown, and with their logbooks" (
+  seed: Seed,
+  turns: Turns,
+  dangers: Dangers,
+  drawn: Few,
+) with scenarios {
+  set_time_limit(120s)
+  hazards = "\"drawn_hazards\":{drawn},{listing(dangers.map(it => it.as_json()))}"
+  schedule = Schedule { days: 4, calls: [6, 10, 20] }
+  with_server(() => _ = expect_a_true_report(seed, turns, schedule, hazards))
+}
+
+test "hazards that are alike each have their own warning, and each catch a team once"
+    with scenarios {
+  with_server(() => {
+    twin = hazard_json("base", (1, 7), (1, 8), (2, 8))
+    hazards = listing([twin, hazard_json("base", (1, 8), (1, 8), (2, 8)), twin])
+    climb = Turn { order: (:camp_1, 4), pack: (4, 4), drop: 0, is_silent: true, writes: false }
+    stay = Turn { ..climb, order: none, is_silent: false }
+    text = expect_a_true_report(7, [(climb, stay)], hazards: hazards)
+    expect text.count("09:00 Caught in") == 3 and text.count("Caught in") == 3
+    expect text.count("Warned of") == 6 and text.count("never heard") == 3
+  })
+}
+
+test "a call that has no belief about the weather still has those about warnings" with scenarios {
+  with_server(() => {
+    hazards = listing([hazard_json("base", (1, 7), (1, 21), (1, 22))])
+    silent = Turn { order: none, pack: none, drop: 0, is_silent: true, writes: false }
+    schedule = Schedule { days: 1, calls: [6, 20, 22] }
+    text = expect_a_true_report(7, [(silent, silent)], schedule, hazards)
+    expect text.count("believed: no warning") == 2
   })
 }
 

@@ -7,6 +7,7 @@ data Load { food: Int, fuel: Int, batteries: Int }
 data ShownOrder { goal: Text, turn_around: When, return_to: Text }
 data ShownCamp { camp: Text, as_of: When, stock: Load }
 data ShownOutlook { from: When, sky: Text }
+data ShownWarning { above: Text, from: When, until: When, heard_by: List<Text>? }
 data ShownMessage { from: Text, to: Text, sent_at: When, text: Text }
 data ShownRadio { in_contact_with: List<Text>, waiting: List<ShownMessage> }
 
@@ -28,6 +29,7 @@ pub data Shown is Json {
   now: When,
   sky: Text,
   forecast: List<ShownOutlook>,
+  warnings: List<ShownWarning>,
   radio: ShownRadio,
   teams: List<ShownTeam>,
   camps: List<ShownCamp>,
@@ -39,7 +41,14 @@ pub data Page is Json { lines: List<Line> }
 pub data Belief { about: Text, believed: Text, as_of: When?, actual: Text, was_right: Bool }
 pub data Player { name: Text, logbook: List<Line>, unheard_messages: Int, beliefs: List<Belief> }
 pub data Call { at: When, sky: Text, in_contact: List<Text>, players: List<Player> }
-pub data Report is Json { calls: List<Call>, never_delivered: List<ShownMessage> }
+data TeamAtRisk { name: Text, heard: When?, caught: When? }
+data Hazard { above: Text, warned: When, from: When, until: When, teams: List<TeamAtRisk> }
+
+pub data Report is Json {
+  hazards: List<Hazard>,
+  calls: List<Call>,
+  never_delivered: List<ShownMessage>,
+}
 
 pub fn When.hours(self) -> Int { 24 * (@day - 1) + @hour }
 fn When.words(self) -> Text { "day {@day}, {@hour.zero_pad(2)}:00" }
@@ -110,6 +119,17 @@ fn beliefs_of(player: Shown, everyone: [Shown], later_sky: Str, last_call: When)
   beliefs + [belief("weather in six hours", expected else "no forecast", none, later_sky)]
 }
 
+fn ShownWarning.words(self) -> Text {
+  "avalanches above {title(@above)} from {@from.words()} until {@until.words()}"
+}
+
+fn beliefs_about_warnings(player: Shown, base: Shown) -> List<Belief> {
+  base.warnings.map(it => {
+    has_heard = player == base or it.heard_by?.has(player.you) == some(true)
+    belief(it.words(), if has_heard { "warned" } else { "no warning" }, none, "warned")
+  })
+}
+
 // `everyone` begins with base camp. `logbooks` are the whole game's, in the same order.
 pub fn expected_call(
   everyone: [Shown],
@@ -123,7 +143,8 @@ pub fn expected_call(
     name: everyone[seat].you,
     logbook: logbooks[seat].lines.filter(it => previous_call < it.at.hours() <= base.now.hours()),
     unheard_messages: waiting(everyone).count(it => it.to == everyone[seat].you),
-    beliefs: beliefs_of(everyone[seat], everyone, later_sky, last_call),
+    beliefs: beliefs_of(everyone[seat], everyone, later_sky, last_call)
+      + beliefs_about_warnings(everyone[seat], base),
   })
 
   Call { at: base.now, sky: base.sky, in_contact: base.radio.in_contact_with, players }
@@ -133,6 +154,59 @@ fn waiting(everyone: [Shown]) -> List<ShownMessage> { everyone.flat_map(it => it
 
 pub fn Report.lists_as_undelivered(self, at_the_end: [Shown]) -> Bool {
   @never_delivered.map(it => "{it}").sorted() == waiting(at_the_end).map(it => "{it}").sorted()
+}
+
+// The first call at which base camp had the warning, and could tell this player.
+fn Report.first_chance(self, hazard: Hazard, player: Str) -> When? {
+  @calls.first_where(call => {
+    hazard.warned.hours() <= call.at.hours() < hazard.until.hours()
+      and (player == "Base camp" or call.in_contact.has(player))
+  })?.at
+}
+
+fn Report.has_heard(self, hazard: Hazard, player: Shown) -> Bool {
+  @first_chance(hazard, player.you) is some(at) and at.hours() <= player.now.hours()
+}
+
+// Each player was shown just the warnings that had reached them and hadn't ended.
+pub fn Report.expect_warnings_shown(self, everyone: [Shown]) {
+  for seat, player in everyone {
+    standing =
+      @hazards.filter(it => @has_heard(it, player) and player.now.hours() < it.until.hours())
+    expect player.warnings == standing.map(it => {
+      teams = everyone[1..].filter(team => @has_heard(it, team)).map(team => team.you)
+      heard_by = if seat == 0 { some(teams) } else { none }
+      ShownWarning { above: it.above, from: it.from, until: it.until, heard_by }
+    })
+  }
+}
+
+// A logbook has one line for each warning that reached it and each catch in the report, and no
+// more.
+pub fn Report.expect_hazards_noted(self, logbooks: [Page]) {
+  for seat, logbook in logbooks {
+    name = @calls[0].players[seat].name
+    var warned = List<Line>(), caught = List<Line>()
+    for it in @hazards {
+      heard = @first_chance(it, name)
+      warning = ShownWarning { above: it.above, from: it.from, until: it.until, heard_by: none }
+      if heard is some(at) {
+        warned.push(Line { at, text: "Warned of {warning.words()}." })
+      }
+
+      if seat == 0 { continue }
+      team = it.teams[seat - 1]
+      expect team.name == name and team.heard == heard
+      if team.caught is some(at) {
+        caught.push(Line { at, text: "Caught in an avalanche above {title(it.above)}." })
+      }
+    }
+
+    for (start, lines) in [("Warned", warned), ("Caught", caught)] {
+      expect logbook.lines.filter(it => it.text.starts_with(start))
+        == lines.sorted_by(it => it.at.hours())
+    }
+  }
 }
 
 // The lines that the text report has for this call, with single spaces between their words.
