@@ -27,6 +27,7 @@ proof fn situations_agree(a: Expedition, b: Expedition, seat: SeatNumber) {
 
   if a.game_if_started() is some(one) and b.game_if_started() is some(other) {
     situation.links_agree(one, other, station_of(seat))
+    situation.listeners_agree(one, other, station_of(seat))
     prove one.is_over() == other.is_over()
       and one.now == other.now
       and one.schedule == other.schedule

@@ -135,6 +135,13 @@ fn listeners_known_to(game: Game, station: Station) -> List<Listener>? {
   game.ropes.map(rope => Listener { name: rope.name, warnings: rope.knowledge.warnings })
 }
 
+pub proof fn listeners_agree(a: Game, b: Game, station: Station) {
+  require views.look_alike(a, b, station)
+  claim if listeners_known_to(a, station) returns one {
+    if listeners_known_to(b, station) returns other { one == other }
+  }
+}
+
 fn view_warnings(known: Knowledge, now: Hour, listeners: List<Listener>?) -> List<WarningView> {
   known.warnings.filter(warning => now < warning.until).map(warning => WarningView {
     above: warning.above,

@@ -12,7 +12,8 @@ import ./radio { Link, ListenHours, Message, Radio, Station, TeamNumber, Words, 
 import ./refusal { Refusal }
 import ./rope { Rope, order_after }
 import ./specs/calls { connects_when_it_should, powers_base_radio, powers_radio }
-import ./specs/lines { adds_only_own_news, call_lines, posts, roll_call_lines }
+import ./specs/dangers { net_has_due_warnings }
+import ./specs/lines { adds_only_own_news, call_lines, lines_for_warnings, posts, roll_call_lines }
 import ./specs/news { has_no_news, is_settled, is_sound, looks_around, pools_news, spreads_news }
 import ./specs/stock { on_air_at, shows_batteries_spent, shows_drops_and_meals }
 import ./specs/views { carries, touches_only }
@@ -53,8 +54,8 @@ pub type Game {
     @ropes.size == (old @ropes).size
       and @supplies.brought == (old @supplies).brought
       and every number in 0..@ropes.size {
-        // Unless its link is open, a team keeps its order and its fallback, and no message leaves
-        // the queue.
+        // Unless its link is open, a team keeps its order, its fallback and its warnings, and no
+        // message leaves the queue.
         @ropes[number].link.is_open or hears_nothing((old @ropes)[number], @ropes[number])
       }
   }
@@ -82,6 +83,7 @@ pub type Game {
   }
   claim every method {
     (@schedule, @peak, @weather) == (old @schedule, old @peak, old @weather)
+      and @hazards == old @hazards
   }
   // While the clock stands still, nobody moves, and only someone at a camp can touch its cache.
   claim every method {
@@ -133,9 +135,10 @@ pub type Game {
       is_settled(self) and news.shows_only_changes_in_view(old self, self)
     }
   }
-  // Base camp gets a new forecast only as a call begins.
+  // Base camp gets a new forecast or new warnings only as a call begins.
   claim every method except [advance, open_call] {
     @base_knowledge.forecast == (old @base_knowledge).forecast
+      and @base_knowledge.warnings == (old @base_knowledge).warnings
   }
 
 pub Game is store.Row
@@ -143,6 +146,7 @@ pub Game is store.Row
 spec fn hears_nothing(before: Rope, after: Rope) -> Bool {
   after.team.order == before.team.order
     and after.team.fallback == before.team.fallback
+    and after.knowledge.warnings == before.knowledge.warnings
     and after.link.waiting.size >= before.link.waiting.size
     and after.link.waiting[..before.link.waiting.size] == before.link.waiting
 }
@@ -167,6 +171,8 @@ pub fn usual_supplies(days: clock.Day, teams: Size) -> Stock {
 pub fn Game.new(setup: Setup, brought: Stock, team_names: [Text], edit log: Log) -> Game {
   require team_names.size <= max_teams
   claim is_settled(result)
+  claim net_has_due_warnings(result)
+  claim every rope in result.ropes { rope.link.is_open or rope.knowledge.warnings.is_empty() }
   claim result.supplies.brought == brought and result.supplies.cache(:base) == brought
   claim every rope in result.ropes {
     rope.team.order is none and rope.team.altitude == result.peak.altitude(:base)
@@ -300,6 +306,7 @@ pub fn Game.snapshot(self) -> Snapshot {
 pub fn Game.advance(edit self, edit log: Log) {
   require not @is_over()
   claim is_settled(self)
+  claim net_has_due_warnings(self)
 
   // However many hours pass, a team whose time was already up ends no higher than it began.
   claim every number in 0..@ropes.size {
@@ -331,6 +338,7 @@ pub fn Game.advance(edit self, edit log: Log) {
     invariant stock.gains_only_where_ordered(old self, @supplies)
     invariant stock.is_never_picked_up(old @supplies, @supplies)
     invariant stock.uses_only_meals(old @supplies, @supplies, @ropes.size, old @now, @now)
+    invariant news.teams_have_same_warnings(old self, self)
 
     invariant hours_after_call(start, @now - old @now) == some(Story { game: self, log })
 
@@ -372,6 +380,7 @@ fn Game.pass_hour(edit self, edit log: Log) {
       )
       and team.summits_only_at_the_top(before.team, after.team, @peak)
       and not after.link.is_open
+      and after.knowledge.warnings == before.knowledge.warnings
   }
 
   claim shows_drops_and_meals(
@@ -419,7 +428,8 @@ fn Game.pass_hour(edit self, edit log: Log) {
     }
 
     invariant every at, was in moved {
-      @ropes[at] == Rope { ..was, team: Team { ..was.team, body: @ropes[at].team.body } }
+      (body, caught_by) = (@ropes[at].team.body, @ropes[at].caught_by)
+      @ropes[at] == Rope { ..was, team: Team { ..was.team, body }, caught_by }
     }
 
     invariant shows_drops_and_meals(old self, @supplies, altitudes, number)
@@ -478,7 +488,14 @@ fn Game.open_call(edit self, edit log: Log) {
   claim is_settled(self)
   claim spreads_news(old self, self) and @base_knowledge.forecast == @weather.forecast(@now)
   claim log.entries
-    == (old log).entries + roll_call_lines(old self, @ropes.map(rope => rope.link.is_open))
+    == (old log).entries
+      + roll_call_lines(old self, @ropes.map(rope => rope.link.is_open))
+      + lines_for_warnings(
+        old self,
+        @base_knowledge.warnings,
+        @ropes.map(rope => rope.link.is_open),
+      )
+  claim net_has_due_warnings(self)
   claim powers_base_radio(old self, self) and supplies.only_shrinks(old @supplies, @supplies)
   claim shows_batteries_spent(old @supplies, self, @ropes.map(rope => on_air_at(rope)))
 
@@ -514,6 +531,8 @@ fn Game.open_call(edit self, edit log: Log) {
 
   warnings = @hazards.filter(it => it.is_announced(@now))
   @note_warnings(warnings, edit log)
+  proof lines.same_lines_for_warnings(old self, self, warnings, open_links)
+  prove open_links == @ropes.map(rope => rope.link.is_open)
   @base_knowledge.warnings = warnings
   @base_knowledge.forecast = @weather.forecast(@now)
   @share_news()
@@ -523,8 +542,14 @@ fn Game.open_call(edit self, edit log: Log) {
 
 // Base camp and the teams that are in contact each note the warnings that are new to them.
 fn Game.note_warnings(self, warnings: [Hazard], edit log: Log) {
+  spec open_links = @ropes.map(rope => rope.link.is_open)
+  claim log.entries == (old log).entries + lines_for_warnings(self, warnings, open_links)
+
   log.add_warnings(:base, @now, warnings, @base_knowledge.warnings)
   for number, rope in @ropes {
+    invariant log.entries
+      == (old log).entries + lines_for_warnings(self, warnings, open_links[..number])
+
     if rope.link.is_open {
       log.add_warnings(:team(number), @now, warnings, rope.knowledge.warnings)
     }
@@ -716,6 +741,7 @@ fn Game.share_news(edit self) {
   var pooled = @seen_from(@peak.altitude(:base), @base_knowledge)
   for number in 0..@ropes.size {
     invariant is_sound(pooled, @ropes.size, @now) and pooled.forecast == @base_knowledge.forecast
+    invariant pooled.warnings == @base_knowledge.warnings
     invariant pools_news(old self, old self, number, pooled)
     invariant every next in number..@ropes.size { @ropes[next] == (old @ropes)[next] }
     invariant every done in 0..number {

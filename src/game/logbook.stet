@@ -22,12 +22,13 @@ pub type Event =
 pub data Entry { at: Hour, event: Event }
 
 // Whether this is something that a team could notice about itself, and is so.
-pub spec fn is_true_of(entry: Entry, team: Team, peak: Mountain) -> Bool {
+pub spec fn is_true_of(entry: Entry, team: Team, caught_by: [Hazard], peak: Mountain) -> Bool {
   match entry.event {
     :reached(place) => team.altitude == peak.altitude(place)
     :turned_around => team.order?.turn_around == some(entry.at)
     :went_hungry => team.body.is_hungry
     :exhausted => team.body.is_spent
+    :caught(avalanche) => caught_by.has(avalanche)
     else => false
   }
 }
@@ -40,8 +41,19 @@ pub fn Log.add(edit self, owner: Station, at: Hour, take event: Event) {
   @entries.push((owner, Entry { at, event }))
 }
 
+pub spec fn warning_lines(
+  owner: Station,
+  at: Hour,
+  warnings: [Hazard],
+  heard: [Hazard],
+) -> [(Station, Entry)] {
+  warnings.filter(it => not heard.has(it)).map(it => (owner, Entry { at, event: :warned(it) }))
+}
+
 // Records each of `warnings` that the player hadn't already heard.
 pub fn Log.add_warnings(edit self, owner: Station, at: Hour, warnings: [Hazard], heard: [Hazard]) {
+  claim @entries == old @entries + warning_lines(owner, at, warnings, heard)
+
   for warning in warnings.filter(it => not heard.has(it)) { @add(owner, at, :warned(warning)) }
 }
 
@@ -59,7 +71,7 @@ pub fn Log.add_hour(
   claim @snapshots == old @snapshots and (old @entries).is_prefix_of(@entries)
   claim every at in (old @entries).size..@entries.size {
     (whose, entry) = @entries[at]
-    whose == owner and entry.at == hour + 1 and is_true_of(entry, after, peak)
+    whose == owner and entry.at == hour + 1 and is_true_of(entry, after, newly_caught_by, peak)
   }
 
   if after.altitude != before.altitude {

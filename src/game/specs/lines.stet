@@ -1,9 +1,11 @@
 // What each step of a game writes in the logbooks, as the claims in game.stet say it.
 import ../clock { Hour }
 import ../game { Game }
-import ../logbook { Entry, Log }
+import ../hazard { Hazard }
+import ../logbook { Entry, Log, warning_lines }
 import ../radio { Message, Station, max_teams }
 import ../rope { Rope, receipts }
+import ./news { has_no_news }
 
 // The sender notes the message. It's handed over at once if the link is open, and otherwise waits.
 pub spec fn posts(message: Message, before: Rope, after: Rope, was: Log, log: Log) -> Bool {
@@ -36,6 +38,30 @@ pub spec fn roll_call_lines(before: Game, open_links: [Bool]) -> [(Station, Entr
   roll_call_lines(before, open_links[..number]) + call_lines(rope, number, is_open, before.now)
 }
 
+// The lines for the warnings that are new to base camp, and to each team whose link is open.
+pub spec fn lines_for_warnings(
+  before: Game,
+  warnings: [Hazard],
+  open_links: [Bool],
+) -> [(Station, Entry)] {
+  is_open = open_links.last()
+    else return warning_lines(:base, before.now, warnings, before.base_knowledge.warnings)
+  number = open_links.size - 1
+  earlier = lines_for_warnings(before, warnings, open_links[..number])
+  if not (is_open and number < max_teams and number < before.ropes.size) { return earlier }
+  earlier
+    + warning_lines(:team(number), before.now, warnings, before.ropes[number].knowledge.warnings)
+}
+
+pub proof fn same_lines_for_warnings(a: Game, b: Game, warnings: [Hazard], open_links: [Bool]) {
+  require has_no_news(a, b), a.now == b.now
+  claim lines_for_warnings(a, warnings, open_links) == lines_for_warnings(b, warnings, open_links)
+
+  if open_links.size > 0 {
+    same_lines_for_warnings(a, b, warnings, open_links[..open_links.size - 1])
+  }
+}
+
 // Each line that was added is a team's own, and says something that's true of it at `now`.
 pub spec fn adds_only_own_news(game: Game, now: Int, was: Log, log: Log) -> Bool {
   was.entries.is_prefix_of(log.entries) and every at in was.entries.size..log.entries.size {
@@ -43,6 +69,6 @@ pub spec fn adds_only_own_news(game: Game, now: Int, was: Log, log: Log) -> Bool
     owner is :team(number)
       and game.ropes.get(number) is some(rope)
       and entry.at == now
-      and logbook.is_true_of(entry, rope.team, game.peak)
+      and logbook.is_true_of(entry, rope.team, rope.caught_by, game.peak)
   }
 }

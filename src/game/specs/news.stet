@@ -24,6 +24,7 @@ pub spec fn cache_now(game: Game, camp: Camp) -> CacheSighting {
 // `after` has the present truth about the teams and the cache at `spot`, and is otherwise `before`.
 pub spec fn looks_around(game: Game, spot: Int, before: Knowledge, after: Knowledge) -> Bool {
   after.forecast == before.forecast
+    and after.warnings == before.warnings
     and (every number in 0..game.ropes.size {
       is_here = game.ropes[number].team.altitude == spot
       after.teams[number] == if is_here { team_now(game, number) } else { before.teams[number] }
@@ -125,6 +126,7 @@ pub spec fn is_in_view(game: Game, station: Station, spot: Int) -> Bool {
 pub spec fn has_seen_changes(game: Game, station: Station, before: Knowledge) -> Bool {
   known = known_by(game, station)
   known.forecast == before.forecast
+    and known.warnings == before.warnings
     and (every number in 0..game.ropes.size {
       is_seen = is_in_view(game, station, game.ropes[number].team.altitude)
       known.teams[number] == if is_seen { team_now(game, number) } else { before.teams[number] }
@@ -144,9 +146,16 @@ pub spec fn is_settled(game: Game) -> Bool {
   }) and every station: Station { has_seen_changes(game, station, known_by(game, station)) }
 }
 
+pub spec fn teams_have_same_warnings(a: Game, b: Game) -> Bool {
+  a.ropes.size == b.ropes.size and every number in 0..a.ropes.size {
+    a.ropes[number].knowledge.warnings == b.ropes[number].knowledge.warnings
+  }
+}
+
 pub spec fn shows_only_changes_in_view(before: Game, after: Game) -> Bool {
   opaque
-  every station: Station { has_seen_changes(after, station, known_by(before, station)) }
+  (every station: Station { has_seen_changes(after, station, known_by(before, station)) })
+    and teams_have_same_warnings(before, after)
 }
 
 // With the clock and the links as they were, nothing is newer than what the net already had.
@@ -154,6 +163,7 @@ pub proof fn settles_again(before: Game, after: Game) {
   require spreads_news(before, after), after.now == before.now, after.peak == before.peak
   require after.ropes.size == before.ropes.size
   require after.base_knowledge.forecast == before.base_knowledge.forecast
+  require after.base_knowledge.warnings == before.base_knowledge.warnings
   require every number, was in before.ropes {
     after.ropes[number].link == was.link and after.ropes[number].team.altitude == was.team.altitude
   }

@@ -8,7 +8,8 @@ import ../team { Team }
 import ./news { is_in_view, is_settled, known_by, shows_only_changes_in_view, team_now }
 
 // The two games may differ in anything that isn't named here: where the other teams really are,
-// what the camps really hold, what others know or have written, and the weather to come.
+// what the camps really hold, what others know or have written, the weather to come, and the
+// hazards whose warnings haven't reached this player. Base camp knows which it has passed on.
 pub spec fn look_alike(a: Game, b: Game, station: Station) -> Bool {
   opaque
   a.schedule == b.schedule
@@ -21,6 +22,7 @@ pub spec fn look_alike(a: Game, b: Game, station: Station) -> Bool {
     and match station {
       :base => a.base_knowledge == b.base_knowledge
         and a.base_radio.hours == b.base_radio.hours
+        and news.teams_have_same_warnings(a, b)
         and every number in 0..a.ropes.size { links_look_alike(a, b, number, station) }
       :team(number) => number < a.ropes.size
         and a.ropes[number].knowledge == b.ropes[number].knowledge
@@ -136,6 +138,8 @@ pub proof fn stay_alike(a: Game, a2: Game, b: Game, b2: Game, station: Station, 
 
   claim look_alike(a2, b2, station)
 
+  brings_no_warning(a, a2)
+  brings_no_warning(b, b2)
   sees_only_local_change(a, a2, station, number)
   sees_only_local_change(b, b2, station, number)
   prove known_by(a, station) == known_by(b, station)
@@ -145,10 +149,16 @@ pub proof fn stay_alike(a: Game, a2: Game, b: Game, b2: Game, station: Station, 
   }
 }
 
+proof fn brings_no_warning(before: Game, after: Game) {
+  require shows_only_changes_in_view(before, after), after.ropes.size == before.ropes.size
+  claim news.teams_have_same_warnings(before, after)
+}
+
 proof fn sees_only_local_change(before: Game, after: Game, station: Station, number: Int) {
   require is_settled(before), is_local_change(before, after, number)
   require is_at_hand(before, station, number) or changes_no_team(before, after, number)
   claim known_by(after, station).forecast == known_by(before, station).forecast
+  claim known_by(after, station).warnings == known_by(before, station).warnings
   claim every at in 0..after.ropes.size {
     is_new = at == number and is_at_hand(before, station, number)
     known_by(after, station).teams[at]
@@ -196,6 +206,7 @@ pub proof fn unseen_change_looks_alike(before: Game, after: Game, station: Stati
   require links_look_alike(before, after, number, station)
   claim look_alike(before, after, station)
 
+  brings_no_warning(before, after)
   (known, knew) = (known_by(after, station), known_by(before, station))
   prove news.has_seen_changes(before, station, knew)
   prove news.has_seen_changes(after, station, knew)
