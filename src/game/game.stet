@@ -12,7 +12,7 @@ import ./radio { Link, ListenHours, Message, Radio, Station, TeamNumber, Words, 
 import ./refusal { Refusal }
 import ./rope { Rope, order_after }
 import ./specs/calls { connects_when_it_should, powers_base_radio, powers_radio }
-import ./specs/dangers { net_has_due_warnings }
+import ./specs/dangers { is_caught_just_in_danger, net_has_due_warnings, notes_new_catches }
 import ./specs/lines { adds_only_own_news, call_lines, lines_for_warnings, posts, roll_call_lines }
 import ./specs/news { has_no_news, is_settled, is_sound, looks_around, pools_news, spreads_news }
 import ./specs/stock { on_air_at, shows_batteries_spent, shows_drops_and_meals }
@@ -92,11 +92,12 @@ pub type Game {
         @ropes[number].team.altitude == (old @ropes)[number].team.altitude
       })
   }
-  // Only an hour tires a team, rests it or gives it the summit.
+  // Only an hour tires a team, rests it, catches it in an avalanche or gives it the summit.
   claim every method except [advance, pass_hour] {
     every number, was in old @ropes {
       (@ropes[number].team.body, @ropes[number].team.has_summited)
-        == (was.team.body, was.team.has_summited)
+          == (was.team.body, was.team.has_summited)
+        and @ropes[number].caught_by == was.caught_by
     }
   }
   // Only packing, an hour and a call touch the supplies, and each claims just what it does to them.
@@ -175,7 +176,9 @@ pub fn Game.new(setup: Setup, brought: Stock, team_names: [Text], edit log: Log)
   claim every rope in result.ropes { rope.link.is_open or rope.knowledge.warnings.is_empty() }
   claim result.supplies.brought == brought and result.supplies.cache(:base) == brought
   claim every rope in result.ropes {
-    rope.team.order is none and rope.team.altitude == result.peak.altitude(:base)
+    rope.team.order is none
+      and rope.team.altitude == result.peak.altitude(:base)
+      and rope.caught_by.is_empty()
   }
 
   (peak, now) = (mountain.generate(setup.seed), setup.schedule.first_call())
@@ -364,6 +367,7 @@ fn Game.close_call(self, edit log: Log) {
 
 fn Game.pass_hour(edit self, edit log: Log) {
   claim spreads_news(old self, self) and adds_only_own_news(self, @now, old log, log)
+  claim notes_new_catches(old self, self, old log, log)
   claim @now == old @now + 1 and caches_change_only_by_hand(old @supplies, self)
   claim every number in 0..@ropes.size {
     (before, after) = ((old @ropes)[number], @ropes[number])
@@ -379,6 +383,7 @@ fn Game.pass_hour(edit self, edit log: Log) {
         before.knowledge.warnings,
       )
       and team.summits_only_at_the_top(before.team, after.team, @peak)
+      and is_caught_just_in_danger(old self, before, after)
       and not after.link.is_open
       and after.knowledge.warnings == before.knowledge.warnings
   }
@@ -432,6 +437,11 @@ fn Game.pass_hour(edit self, edit log: Log) {
       @ropes[at] == Rope { ..was, team: Team { ..was.team, body }, caught_by }
     }
 
+    invariant every done in 0..number {
+      is_caught_just_in_danger(old self, (old @ropes)[done], @ropes[done])
+    }
+
+    invariant notes_new_catches(old self, self, old log, log)
     invariant shows_drops_and_meals(old self, @supplies, altitudes, number)
     invariant caches_change_only_by_hand(old @supplies, self)
     invariant stock.gains_only_where_ordered(old self, @supplies)

@@ -57,6 +57,12 @@ pub fn Log.add_warnings(edit self, owner: Station, at: Hour, warnings: [Hazard],
   for warning in warnings.filter(it => not heard.has(it)) { @add(owner, at, :warned(warning)) }
 }
 
+pub spec fn has_catch_since(log: Log, from: Size, owner: Station, avalanche: Hazard) -> Bool {
+  any at in from..log.entries.size {
+    log.entries[at].0 == owner and log.entries[at].1.event == :caught(avalanche)
+  }
+}
+
 // Records what a team's leader would note of the hour that began at `hour`.
 pub fn Log.add_hour(
   edit self,
@@ -72,6 +78,10 @@ pub fn Log.add_hour(
   claim every at in (old @entries).size..@entries.size {
     (whose, entry) = @entries[at]
     whose == owner and entry.at == hour + 1 and is_true_of(entry, after, newly_caught_by, peak)
+  }
+
+  claim every avalanche in newly_caught_by {
+    has_catch_since(self, (old @entries).size, owner, avalanche)
   }
 
   if after.altitude != before.altitude {

@@ -56,6 +56,19 @@ pub fn Rope.miss_call(edit self, number: TeamNumber, now: Hour, edit log: Log) {
 
 // Any avalanche exhausts the team. Returns those of `hazards` that hadn't caught it before.
 pub fn Rope.suffer(edit self, hazards: [Hazard]) -> List<Hazard> {
+  claim self
+    == Rope { ..old self, team: Team { ..old @team, body: @team.body }, caught_by: @caught_by }
+  claim if hazards.is_empty() {
+    self == old self
+  } else {
+    @team.body.is_spent and @team.body.fatigue_percent() == 100
+  }
+
+  claim every it: Hazard {
+    @caught_by.has(it) == (hazards.has(it) or (old @caught_by).has(it))
+      and result.has(it) == (hazards.has(it) and not (old @caught_by).has(it))
+  }
+
   if not hazards.is_empty() { @team.body.exhaust() }
   new = hazards.filter(it => not @caught_by.has(it))
   @caught_by.extend(new)

@@ -249,6 +249,7 @@ pub fn Team.spend_hour(
   claim climbs_only_as_ordered(old self, self, peak)
   claim summits_only_at_the_top(old self, self, peak)
   claim follows_fallback(old self, self, peak)
+  claim @altitude != old @altitude or any place: Place { @altitude == peak.altitude(place) }
   claim heads_for_its_limit(old self, self, peak, sky, now, warnings)
   claim only_within_reach(old supplies, supplies, number, peak.camp_at(@altitude))
   claim leaves_its_drop(old self, @altitude, number, old supplies, supplies, peak)
@@ -262,6 +263,28 @@ pub fn Team.spend_hour(
     supplies.unload(number, camp, @plan.drop)
     @plan.drop = Stock {}
   }
+}
+
+// Unless the team would have set out upward from a camp, its hour is the same with any warnings as
+// with none. Nothing calls this.
+pub fn warnings_only_stop_setting_out(
+  team: Team,
+  number: Size,
+  stores: Supplies,
+  peak: Mountain,
+  sky: Sky,
+  now: Hour,
+  warnings: [Hazard],
+) -> Bool {
+  require number < stores.packs.size, team.altitude >= peak.altitude(:base)
+  claim result
+
+  var unwarned = copy team, its_stores = copy stores
+  var warned = copy team, other_stores = copy stores
+  unwarned.spend_hour(number, edit its_stores, peak, sky, now, [])
+  warned.spend_hour(number, edit other_stores, peak, sky, now, warnings)
+  would_set_out = peak.camp_at(team.altitude) is not none and unwarned.altitude > team.altitude
+  would_set_out or (warned == unwarned and other_stores == its_stores)
 }
 
 // The team's meal has come from the camp's stock before its own.
