@@ -1,6 +1,7 @@
 #!/usr/bin/env python3
 """Plays the largest expedition that the limits allow against the built server: six teams, 120 calls,
-and 1,000 full-length messages from every player. The server is killed halfway through."""
+12 hazards that are warned of throughout, and 1,000 full-length messages from every player. The
+server is killed halfway through."""
 import http.client
 import json
 import os
@@ -9,6 +10,15 @@ import time
 
 DAYS, CALLS, TEAMS, WRITINGS = 30, [4, 9, 14, 19], 6, 1000
 LONGEST_TEXT = '"' * 500  # Each of these takes four bytes in the report.
+HAZARDS = [
+    {
+        "above": "camp_1",
+        "warned": {"day": 1, "hour": 0},
+        "from": {"day": day, "hour": 0},
+        "until": {"day": DAYS, "hour": CALLS[-1]},
+    }
+    for day in range(1, 13)
+]
 
 
 def start_server():
@@ -39,7 +49,8 @@ def gather():
         call(None, "POST", "/join", {"name": f"player{n}", "password": "a long password"})["token"]
         for n in range(TEAMS + 1)
     ]
-    planned = call(base, "POST", "/expeditions", {"name": "Largest", "days": DAYS, "calls": CALLS, "seed": 3})
+    settings = {"name": "Largest", "days": DAYS, "calls": CALLS, "seed": 3, "hazards": HAZARDS}
+    planned = call(base, "POST", "/expeditions", settings)
     teams = {str(n) * 40: leader for n, leader in enumerate(leaders)}
     for name, leader in teams.items():
         call(leader, "POST", "/teams", {"invitation": planned["invitation"], "name": name})
@@ -92,6 +103,7 @@ def main():
         report = json.loads(content)
         assert len(report["calls"]) == DAYS * len(CALLS)
         assert text.count(b"Heard from") == WRITINGS * len(players)
+        assert text.count(b"Warned of") == len(HAZARDS) * len(players)
         supplies = report["supplies"]
         for item, brought in supplies["brought"].items():
             assert brought == supplies["used"][item] + sum(left["stock"][item] for left in supplies["left"])

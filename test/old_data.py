@@ -63,6 +63,7 @@ def check_turn_arounds():
             for player in [base, red]:
                 call(player, "POST", f"{path}/ready", EVENING)
             assert turn_arounds(red, path) == [EVENING], name
+            assert all(call(player, "GET", f"{path}/situation")["warnings"] == [] for player in [base, red])
 
 
 def check_finished_game():
@@ -74,6 +75,7 @@ def check_finished_game():
             for at in call(base, "GET", f"{path}/report")["calls"]
         ]
         assert believed == [["snow", "snow"], []], believed
+        assert call(base, "GET", f"{path}/report")["hazards"] == []
         assert b"no forecast" not in fetch(base, "GET", f"{path}/report.txt")
 
 

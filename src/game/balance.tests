@@ -1,8 +1,11 @@
-// Plays whole games with one team, to show that success depends on ferrying and on adjusting.
+// Plays whole games with one team, to show that success depends on ferrying, on adjusting and,
+// among hazards, on hearing the calls.
 import ./clock { Schedule }
 import ./game { Game, Outcome, Setup }
+import ./hazard
 import ./logbook { Log }
 import ./mountain { Place }
+import ./radio { ListenHours }
 import ./supplies { Stock }
 import ./team { Fallback, Order, Plan }
 
@@ -33,14 +36,15 @@ fn is_good_to_climb(play: Game) -> Bool {
 }
 
 // Base camp gives one order for the whole climb, and the leader takes it a leg at a time.
-fn climb(seed: Int, legs: [Leg]) -> Outcome {
+fn climb(seed: Int, legs: [Leg], hazards: Size, listen_at: ListenHours) -> Outcome {
   var log = Log {}
-  setup = Setup { seed, schedule: Schedule { days: 24, calls: [6, 18] } }
+  schedule = Schedule { days: 24, calls: [6, 18] }
+  setup = Setup { seed, schedule, hazards: hazard.draw(seed, schedule, hazards) }
   var play = Game(setup, game.usual_supplies(24, 1), ["Red"], edit log), done = 0, wait = 0
   order = Order { goal: :summit, turn_around: 24 * 22, return_to: :base }
   play.send_to_team(0, "", order, edit log)
   play.set_fallback(0, Fallback { after_missed_calls: 1, action: :carry_on })
-  play.listen_at(:team(0), [6])
+  play.listen_at(:team(0), listen_at)
   play.set_plan(0, Plan { ceiling: :base })
   while not play.is_over() {
     if legs.get(done) is some(leg) and play.camp_of(0) == some(leg.to) {
@@ -68,17 +72,27 @@ fn climb(seed: Int, legs: [Leg]) -> Outcome {
 
 const mountains = 40
 
-fn wins(legs: [Leg]) -> Int {
-  List.filled_by(mountains, seed => climb(seed, legs)).count(outcome => outcome is :success)
+fn wins(legs: [Leg], hazards: Size = 0, listen_at: ListenHours = [6]) -> Int {
+  List
+    .filled_by(mountains, seed => climb(seed, legs, hazards, listen_at))
+    .count(outcome => outcome is :success)
 }
 
 const summit_push: List<Leg> = [Leg { to: :camp_3 }, Leg { to: :summit }]
 
-test "a team that stocks its camps and sleeps at each wins on most mountains, but not on all" {
+fn careful_climb() -> List<Leg> {
   stock_camp_1 = ferry(:base, :camp_1) + ferry(:base, :camp_1) + ferry(:base, :camp_1)
   move_up = [Leg { to: :camp_1, unloads: true }] + ferry(:camp_1, :camp_2)
-  won = wins(stock_camp_1 + move_up + [Leg { to: :camp_2, stay: 2 }] + summit_push)
-  expect mountains / 2 < won < mountains
+  stock_camp_1 + move_up + [Leg { to: :camp_2, stay: 2 }] + summit_push
+}
+
+test "a team that stocks its camps and sleeps at each wins on most mountains, but not on all" {
+  expect mountains / 2 < wins(careful_climb()) < mountains
+}
+
+test "among drawn hazards, a team that listens wins far more often than one that doesn't" {
+  (listening, deaf) = (wins(careful_climb(), 12), wins(careful_climb(), 12, listen_at: []))
+  expect 2 * listening > 3 * deaf
 }
 
 test "a team that adjusts but ferries nothing never wins" {

@@ -446,8 +446,8 @@ fn Game.brief(edit self, number: TeamNumber, briefing: Briefing, edit log: Log) 
 }
 
 // Red and Blue, with full packs and four calls a day.
-fn packed_game(seed: Seed, edit log: Log) -> Game {
-  setup = Setup { seed, schedule: Schedule { days: 30, calls: [4, 8, 12, 18] } }
+fn packed_game(seed: Seed, edit log: Log, hazards: [Hazard] = []) -> Game {
+  setup = Setup { seed, schedule: Schedule { days: 30, calls: [4, 8, 12, 18] }, hazards }
   var game = Game(setup, usual_supplies(30, 2), ["Red", "Blue"], edit log)
   for number in 0..2 {
     game.repack(number, Stock { food: 3, fuel: 4, batteries: 10 })
@@ -551,4 +551,46 @@ test "a game that the old version saved at the turn-around time ends up with one
   var saved = game.as_saved_by_old_version()
   saved.upgrade(before.snapshots.last())
   expect events_of(saved.next_call(), :team(0)).has(:turned_around) == not was_written
+}
+
+data Danger { above: Camp, warned: HoursAhead, notice: Few, length: HoursAhead }
+
+fn Danger.hazard(self) -> Hazard {
+  from = 2 * @warned + @notice
+  Hazard { above: @above, warned: 2 * @warned, from, until: from + 2 * @length }
+}
+
+test "a hazard makes no difference to the teams until one hears of it, or is caught by it" (
+  seed: Seed,
+  secret: Danger,
+  other: Danger,
+  calls: List<(Briefing, Briefing)>,
+) {
+  var log = Log {}, plain_log = Log {}
+  var game = packed_game(seed, edit log, [secret.hazard(), other.hazard()])
+  var plain = packed_game(seed, edit plain_log, [other.hazard()])
+  for (red, blue) in calls {
+    is_known = (logbook_of(log, 0) + logbook_of(log, 1)).any(
+      line => line.event is :warned(it) | :caught(it) and it == secret.hazard()
+    )
+    if is_known { return }
+
+    expect game.ropes == plain.ropes and game.supplies == plain.supplies
+    for number in 0..2 {
+      expect logbook_of(log, number) == logbook_of(plain_log, number)
+    }
+
+    if game.is_over() or game.now + 16 > game.schedule.last_call() { return }
+
+    // The teams stop listening in time to miss the warning, or few games would get far.
+    is_near = game.schedule.call_after(game.now) is some(next) and next >= secret.hazard().warned
+    for number, drawn in [red, blue] {
+      briefing = Briefing { ..drawn, skips_next_call: drawn.skips_next_call or is_near }
+      game.brief(number, briefing, edit log)
+      plain.brief(number, briefing, edit plain_log)
+    }
+
+    game.advance(edit log)
+    plain.advance(edit plain_log)
+  }
 }
