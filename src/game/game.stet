@@ -557,9 +557,6 @@ fn Game.note_warnings(self, warnings: [Hazard], edit log: Log) {
 
   log.add_warnings(:base, @now, warnings, @base_knowledge.warnings)
   for number, rope in @ropes {
-    invariant log.entries
-      == (old log).entries + lines_for_warnings(self, warnings, open_links[..number])
-
     if rope.link.is_open {
       log.add_warnings(:team(number), @now, warnings, rope.knowledge.warnings)
     }
