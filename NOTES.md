@@ -1,9 +1,10 @@
 # Notes
 
 ## Open questions about the spec
-- **Does a team that's caught in the hour that it reaches its ordered camp still leave its drop?**
-  Here it does, like any team that arrives exhausted, and it goes home with the rest of its pack. The
-  alternative is to read "with its pack" as taking the drop home too.
+- **What should a postponement do for a team that's out of contact?** The ticket moves every team's
+  time, but doing that at once would break rules 1 to 3. Here it waits like an order, and is applied
+  at the call that brings it. So a team whose time has passed by then stays down. The alternative is
+  for it to arrive as a whole new order, which could send a team that has come home back up.
 
 ## What must always hold
 1. My team never acts on a message that it hasn't received.
@@ -27,6 +28,8 @@
 14. My team is caught just when it moves on a dangerous stretch, and my logbook and the report agree
     on that.
 15. A warning never delays a turn-around or a fallback.
+16. Postponing never makes a turn-around earlier, or later than the last call, and changes nothing
+    else in an order.
 
 ## Other rules that a player would notice
 - The clock stops at each scheduled call. It runs on to the next when every player is ready, or when
@@ -53,6 +56,13 @@
 - That line is dated at the turn-around time. If that's a call's time, it's written once the call has
   ended, after the call's other lines, and not at all if the expedition ends there.
 - An order that gets through during a call takes back its leader's "ready".
+- A postponement is a message to each team. It applies to the order that the team holds when it
+  arrives, after any that were waiting ahead of it. Both logbooks' lines are dated at that call.
+- A postponement isn't sent to a team if base camp can tell that it would move nothing, even after
+  what's waiting has got through. One that has to wait gets a "Wrote to" line in base camp's logbook,
+  and no other line if it arrives too late.
+- A waiting postponement counts toward the 50 that may wait. If one team has no room for it, the whole
+  request gets 409 `too_many_waiting`. A `to` of null means every team.
 - A team that's already between camps goes on in the dark, and a team goes down at any hour.
 - Teams at the same spot see each other, and base camp sees the teams that are there. That shows a
   team's order, plan and fallback too, even if nobody is listening to the radio.
@@ -71,7 +81,8 @@
 - A call's warnings come after its messages and missed calls in a logbook. Being caught comes after
   the hour's other lines, apart from exhaustion.
 - A team that's already exhausted can still be caught. One that's caught as it reaches a camp or the
-  summit has still reached it. The report's `caught` is the first time that the hazard caught it.
+  summit has still reached it, and at its ordered camp it still leaves its drop. The report's
+  `caught` is the first time that the hazard caught it.
 - A belief about a warning has no `as_of`, and comes after the player's other beliefs.
 - Unless `supplies` is given, each team has food for two days more than the expedition lasts, and
   half as much fuel again. There are three batteries for each player for every two days.
