@@ -12,6 +12,23 @@ import ./weather { Sky }
 // Go to `goal` and stay there. At `turn_around`, wherever you are, go down to `return_to`.
 pub data Order { goal: Place, turn_around: Hour, return_to: Camp }
 
+pub type ExtraHours = Int where 1 <= it <= 72
+
+// Returns none if the time can't move, because it has passed or is already the last call.
+pub fn Order.postponed(self, hours: ExtraHours, now: Hour, last_call: Hour) -> Order? {
+  claim (result is not none) == (now <= @turn_around < last_call)
+  claim if result is some(later) { later.turn_around == min(@turn_around + hours, last_call) }
+
+  // No team is sent down sooner, kept up past the end or sent anywhere else.
+  claim if result is some(later) {
+    @turn_around < later.turn_around <= last_call
+      and Order { ..later, turn_around: @turn_around } == self
+  }
+
+  if @turn_around < now or @turn_around >= last_call { return none }
+  Order { ..self, turn_around: min(@turn_around + hours, last_call) }
+}
+
 // What the leader decides. The team goes no higher than `ceiling`, whatever it's ordered to do, and
 // leaves `drop` at the next camp that it's ordered up to.
 pub data Plan is Json { ceiling: Place = :summit, pace: Pace = :steady, drop: Stock = Stock {} }

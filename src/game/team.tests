@@ -130,3 +130,11 @@ test "a warning holds up no descent" {
   everywhere = mountain.camps.map(camp => warning(camp, 0, 99))
   expect track(team, 6, 3, :clear, everywhere) == [5_800, 5_400, 5_000]
 }
+
+test "an order can be postponed until its time has passed, and as far as the last call" {
+  for (time, moved_to) in [(17, none), (18, some(25)), (35, some(42)), (41, some(42)), (42, none)] {
+    order = Order { goal: :camp_2, turn_around: time, return_to: :camp_1 }
+    expect order.postponed(7, now: 18, last_call: 42)
+      == moved_to.map(it => Order { goal: :camp_2, turn_around: it, return_to: :camp_1 })
+  }
+}
