@@ -32,6 +32,8 @@ pub fn line_of(names: Names, entry: Entry) -> Line {
     :exhausted => "Too exhausted to climb again."
     :warned(hazard) => "Warned of avalanches {hazard.describe()}."
     :caught(hazard) => "Caught in an avalanche above {hazard.above.title}."
+    :postponed(team, to) => "Postponed {names.of(team)}'s turn-around to {clock.describe(to)}."
+    :was_postponed(to) => "Turn-around postponed to {clock.describe(to)}."
   }
 
   message = match entry.event {
@@ -44,6 +46,7 @@ pub fn line_of(names: Names, entry: Entry) -> Line {
 
 // A player's words are quoted, so that they can't pass for another line of the report.
 pub fn describe_message(message: Message) -> Text {
+  if message.postpone_hours is some(hours) { return "turn around {hours} h later" }
   order = message.order else return json.quote(message.text)
   if message.text.is_empty() { return describe_order(order) }
   "{describe_order(order)}. {json.quote(message.text)}"

@@ -18,7 +18,7 @@ import ./specs/news { has_no_news, is_settled, is_sound, looks_around, pools_new
 import ./specs/stock { on_air_at, shows_batteries_spent, shows_drops_and_meals }
 import ./specs/views { carries, touches_only }
 import ./supplies { Stock, Supplies }
-import ./team { Fallback, Order, Plan, Team }
+import ./team { ExtraHours, Fallback, Order, Plan, Team }
 import ./weather { Weather }
 
 pub const base_name = "Base camp"
@@ -61,7 +61,15 @@ pub type Game {
   }
   // Even while its link is open, only a message changes a team's order, and only its leader changes
   // its fallback, its ceiling or its pace.
-  claim every method except [advance, open_call, call_team, send, send_to_team, send_to_base] {
+  claim every method except [
+    advance,
+    open_call,
+    call_team,
+    send,
+    send_to_team,
+    send_to_base,
+    postpone,
+  ] {
     every number, was in old @ropes { @ropes[number].team.order == was.team.order }
   }
   claim every method except [set_fallback] {
@@ -74,7 +82,7 @@ pub type Game {
     }
   }
   // Only sending a message puts one in a queue, so none can be made up or doubled.
-  claim every method except [send, send_to_team, send_to_base] {
+  claim every method except [send, send_to_team, send_to_base, postpone] {
     every number in 0..@ropes.size {
       link = @ropes[number].link
       link.waiting == (old @ropes)[number].link.waiting
@@ -323,7 +331,8 @@ pub fn Game.advance(edit self, edit log: Log) {
   claim every hour: Hour { not (old @now < hour < @now and @schedule.is_call(hour)) }
   claim every number in 0..@ropes.size {
     (before, after) = ((old @ropes)[number], @ropes[number])
-    connects_when_it_should(self, number) and takes_call(before, after, @base_radio, @now)
+    connects_when_it_should(self, number)
+      and takes_call(before, after, @base_radio, @now, @schedule.last_call())
   }
 
   claim stock.gains_only_where_ordered(old self, @supplies)
@@ -472,12 +481,18 @@ fn Game.pass_hour(edit self, edit log: Log) {
 
 // What a call does to one team. It gets through only if both ends listen, and then nothing is left
 // waiting. Otherwise it counts as missed.
-spec fn takes_call(before: Rope, after: Rope, base_radio: Radio, now: Int) -> Bool {
+spec fn takes_call(
+  before: Rope,
+  after: Rope,
+  base_radio: Radio,
+  now: Hour,
+  last_call: Hour,
+) -> Bool {
   if after.link.is_open {
     base_radio.hours.has(now % 24)
       and before.radio.hours.has(now % 24)
       and after.link.waiting.is_empty()
-      and after.team.order == order_after(before.team.order, before.link.waiting)
+      and after.team.order == order_after(before.team.order, before.link.waiting, now, last_call)
       and after.team.missed_calls == 0
   } else {
     hears_nothing(before, after) and after.team.missed_calls == before.team.missed_calls + 1
@@ -490,7 +505,7 @@ fn Game.open_call(edit self, edit log: Log) {
   require @schedule.is_call(@now)
   claim caches_change_only_by_hand(old @supplies, self)
   claim every number in 0..@ropes.size {
-    takes_call((old @ropes)[number], @ropes[number], @base_radio, @now)
+    takes_call((old @ropes)[number], @ropes[number], @base_radio, @now, @schedule.last_call())
       and powers_radio(old self, self, number)
       and connects_when_it_should(self, number)
   }
@@ -517,7 +532,7 @@ fn Game.open_call(edit self, edit log: Log) {
   spec var open_links: [Bool] = []
   for number in 0..@ropes.size {
     invariant every done in 0..number {
-      takes_call((old @ropes)[done], @ropes[done], @base_radio, @now)
+      takes_call((old @ropes)[done], @ropes[done], @base_radio, @now, @schedule.last_call())
         and powers_radio(old self, self, done)
         and connects_when_it_should(self, done)
         and @ropes[done].team.altitude == (old @ropes)[done].team.altitude
@@ -565,11 +580,16 @@ fn Game.note_warnings(self, warnings: [Hazard], edit log: Log) {
 
 fn Game.call_team(edit self, number: TeamNumber, edit log: Log) {
   require @schedule.is_call(@now), number < @ropes.size
-  claim takes_call((old @ropes)[number], @ropes[number], @base_radio, @now)
+  claim takes_call((old @ropes)[number], @ropes[number], @base_radio, @now, @schedule.last_call())
   claim has_no_news(old self, self)
   claim log.entries
-    == (old log).entries
-      + call_lines((old @ropes)[number], number, @ropes[number].link.is_open, @now)
+    == (old log).entries + call_lines(
+      (old @ropes)[number],
+      number,
+      @ropes[number].link.is_open,
+      @now,
+      @schedule.last_call(),
+    )
   claim powers_radio(old self, self, number) and connects_when_it_should(self, number)
   claim supplies.only_shrinks(old @supplies, @supplies)
   claim every other in 0..@ropes.size { other == number or @ropes[other] == (old @ropes)[other] }
@@ -589,7 +609,7 @@ fn Game.call_team(edit self, number: TeamNumber, edit log: Log) {
   rope.link.set_open(is_open)
   if is_open {
     rope.team.missed_calls = 0
-    rope.deliver(@now, edit log)
+    rope.deliver(@now, @schedule.last_call(), edit log)
   } else {
     rope.miss_call(number, @now, edit log)
     log.add(:base, @now, :heard_nothing(:team(number)))
@@ -610,7 +630,7 @@ fn Game.can_talk(self, number: TeamNumber) -> Bool {
 pub fn Game.send_to_team(edit self, number: TeamNumber, text: Words, order: Order?, edit log: Log) {
   claim if succeeds {
     message = Message { from: :base, to: :team(number), sent_at: @now, text, order }
-    posts(message, (old @ropes)[number], @ropes[number], old log, log)
+    posts(message, (old @ropes)[number], @ropes[number], @schedule.last_call(), old log, log)
       and (not is_settled(old self) or carries(old self, self, number, message))
   }
 
@@ -625,11 +645,34 @@ pub fn Game.send_to_team(edit self, number: TeamNumber, text: Words, order: Orde
 pub fn Game.send_to_base(edit self, number: TeamNumber, text: Words, edit log: Log) {
   claim if succeeds {
     message = Message { from: :team(number), to: :base, sent_at: @now, text }
-    posts(message, (old @ropes)[number], @ropes[number], old log, log)
+    posts(message, (old @ropes)[number], @ropes[number], @schedule.last_call(), old log, log)
       and (not is_settled(old self) or carries(old self, self, number, message))
   }
 
   @send(number, Message { from: :team(number), to: :base, sent_at: @now, text }, edit log)
+}
+
+// Base camp tells a team to turn around later. Returns false if that would move nothing, and then
+// sends nothing.
+pub fn Game.postpone(edit self, number: TeamNumber, hours: ExtraHours, edit log: Log) -> Bool {
+  message = radio.postponement(number, @now, hours)
+  if message.new_order(@expected_order(number), @now, @schedule.last_call()) is none {
+    return false
+  }
+
+  @send(number, message, edit log)
+  true
+}
+
+// The order that the team would hold if it heard base camp now. This reads only what base camp
+// knows, since base camp can tell whether a postponement was sent.
+pub fn Game.expected_order(self, number: TeamNumber) -> Order? {
+  var order = @base_knowledge.teams[number].team.order
+  for message in @ropes[number].link.waiting_from(:base) {
+    order = message.new_order(order, @now, @schedule.last_call()) else order
+  }
+
+  order
 }
 
 fn Game.send(edit self, number: TeamNumber, message: Message, edit log: Log) {
@@ -642,7 +685,7 @@ fn Game.send(edit self, number: TeamNumber, message: Message, edit log: Log) {
 
   claim if succeeds and is_settled(old self) { carries(old self, self, number, message) }
   claim if succeeds {
-    posts(message, (old @ropes)[number], @ropes[number], old log, log)
+    posts(message, (old @ropes)[number], @ropes[number], @schedule.last_call(), old log, log)
   }
 
   edit rope = @ropes[number]
@@ -652,9 +695,13 @@ fn Game.send(edit self, number: TeamNumber, message: Message, edit log: Log) {
     fail Refusal.too_many_waiting
   }
 
-  log.add(message.from, @now, :sent(message))
+  // A postponement that gets through at once has just the lines for its arrival.
+  if message.postpone_hours is none or not rope.link.is_open {
+    log.add(message.from, @now, :sent(message))
+  }
+
   rope.link.post(message)
-  rope.deliver(@now, edit log)
+  rope.deliver(@now, @schedule.last_call(), edit log)
   @share_news()
 }
 

@@ -254,6 +254,60 @@ test "each end may have 50 messages waiting" {
   game.send_to_base(0, "hello", edit log)
 }
 
+fn Game.reds_time(self) -> Hour? { @ropes[0].team.order?.turn_around }
+
+test "a postponement during an open call is in force at once, with a line at each end" {
+  var game = new_game(), log = Log {}
+  game.order_red(:camp_1, 20)
+  expect game.postpone(0, 7, edit log) and not game.postpone(1, 7, edit log)
+  expect game.reds_time() == 27 and log.entries.size == 2
+  expect events_of(log, :base) == [:postponed(:team(0), 27)]
+  expect events_of(log, :team(0)) == [:was_postponed(27)]
+}
+
+// It's 12:00. Red is at camp 1, and won't listen until 18:00.
+fn game_with_red_silent(turn_around: Hour) -> Game {
+  var game = new_game()
+  game.repack(0, Stock { food: 4, fuel: 4, batteries: 3 })
+  game.order_red(:camp_1, turn_around)
+  game.listen_at(:team(0), [18])
+  _ = game.next_call()
+  game
+}
+
+test "a postponement waits for a call, and then moves only a time that hasn't passed" {
+  (time, moved_to) = each((17, 17), (18, 48), (19, 49))
+  var game = game_with_red_silent(time), log = Log {}
+  expect game.postpone(0, 30, edit log) and game.reds_time() == time
+  expect events_of(log, :base) == [:sent(radio.postponement(0, 12, 30))] and log.entries.size == 1
+
+  evening = game.next_call()
+  expect game.ropes[0].link.waiting.is_empty()
+  expect events_of(evening, :team(0)).has(:was_postponed(moved_to)) == (moved_to != time)
+  expect events_of(evening, :base).has(:postponed(:team(0), moved_to)) == (moved_to != time)
+  for _ in 0..3 { _ = game.next_call() }
+  expect game.reds_time() == moved_to
+}
+
+test "waiting orders and postponements take effect in the order that they were sent" {
+  var game = game_with_red_silent(20), log = Log {}
+  expect game.postpone(0, 50, edit log)
+  game.order_red(:camp_2, 40, return_to: :camp_1)
+  expect game.postpone(0, 3, edit log) and game.postpone(0, 4, edit log)
+  _ = game.next_call()
+  expect game.ropes[0].team.order == Order { goal: :camp_2, turn_around: 47, return_to: :camp_1 }
+}
+
+test "no postponement waits for a team whose time can't move, unless a new order is waiting" {
+  var game = game_with_red_silent(each(11, 24 * 9 + 18)), log = Log {}
+  before = copy game
+  expect not game.postpone(0, 5, edit log) and game == before and log.entries.is_empty()
+  game.order_red(:camp_1, 30)
+  expect game.postpone(0, 5, edit log)
+  _ = game.next_call()
+  expect game.reds_time() == 35
+}
+
 test "base camp's picture of a silent team goes stale, and a call brings it up to date" {
   var game = new_game()
   game.repack(0, Stock { food: 5, batteries: 1 })

@@ -18,6 +18,8 @@ pub type Event =
   | exhausted
   | warned(Hazard)
   | caught(Hazard)
+  | postponed(team: Station, to: Hour)
+  | was_postponed(to: Hour)
 
 pub data Entry { at: Hour, event: Event }
 

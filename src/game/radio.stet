@@ -1,7 +1,7 @@
 // Radios, and the link between base camp and one team.
 import server/store
 import ./clock { Hour, HourOfDay }
-import ./team { Order }
+import ./team { ExtraHours, Order }
 
 pub const max_teams = 6
 
@@ -25,7 +25,24 @@ fn is_words(text: Str) -> Bool {
   text.size <= 500 and text.char_list().all(char => char == '\n' or not char.is_unsafe_to_print())
 }
 
-pub data Message { from: Station, to: Station, sent_at: Hour, text: Words, order: Order? = none }
+pub data Message {
+  from: Station,
+  to: Station,
+  sent_at: Hour,
+  text: Words,
+  order: Order? = none,
+  postpone_hours: ExtraHours? = none,  // A message that has this has no text or order.
+}
+
+pub fn postponement(number: TeamNumber, sent_at: Hour, hours: ExtraHours) -> Message {
+  Message { from: :base, to: :team(number), sent_at, text: "", postpone_hours: hours }
+}
+
+// The order that a team has once this reaches it, or none if it keeps the one that it holds.
+pub fn Message.new_order(self, held: Order?, now: Hour, last_call: Hour) -> Order? {
+  hours = @postpone_hours else return @order
+  (try held).postponed(hours, now, last_call)
+}
 
 pub spec fn belongs_on_link(message: Message, team: Int) -> Bool {
   match (message.from, message.to) {

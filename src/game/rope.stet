@@ -16,33 +16,61 @@ pub data Rope {
   caught_by: List<Hazard> = [],
 }
 
-// The last order among the messages, or else the one that was held.
-pub spec fn order_after(held: Order?, messages: [Message]) -> Order? {
+// The last order among the messages, or else the one that was held, with each postponement that
+// came after it.
+pub spec fn order_after(held: Order?, messages: [Message], at: Hour, last_call: Hour) -> Order? {
   last = messages.last() else return held
-  last.order else order_after(held, messages[..messages.size - 1])
+  earlier = order_after(held, messages[..messages.size - 1], at, last_call)
+  hours = last.postpone_hours else return last.order else earlier
+  order = earlier else return none
+  order.postponed(hours, at, last_call) else order
 }
 
-// A line for each message, in the logbook of the player that it's for.
-pub spec fn receipts(messages: [Message], at: Hour) -> [(Station, Entry)] {
-  messages.map(message => (message.to, Entry { at, event: :received(message) }))
+// A line for each message, in the logbook of the player that it's for. A postponement instead has
+// one at each end if it moves the team's time, and otherwise none.
+pub spec fn receipts(
+  held: Order?,
+  messages: [Message],
+  at: Hour,
+  last_call: Hour,
+) -> [(Station, Entry)] {
+  last = messages.last() else return []
+  ahead = messages[..messages.size - 1]
+  earlier = receipts(held, ahead, at, last_call)
+  if last.postpone_hours is none {
+    return earlier + [(last.to, Entry { at, event: :received(last) })]
+  }
+
+  order = order_after(held, messages, at, last_call) else return earlier
+  if order_after(held, ahead, at, last_call) == some(order) { return earlier }
+  earlier
+    + [(Station.base, Entry { at, event: :postponed(last.to, order.turn_around) })]
+    + [(last.to, Entry { at, event: :was_postponed(order.turn_around) })]
 }
 
-// Hands over whatever is waiting, if the link is open. The last order that's sent is the one that
-// stands.
-pub fn Rope.deliver(edit self, now: Hour, edit log: Log) {
+// Hands over whatever is waiting, if the link is open. Orders and postponements take effect in the
+// order that they were sent.
+pub fn Rope.deliver(edit self, now: Hour, last_call: Hour, edit log: Log) {
   claim self == Rope { ..old self, link: @link, team: Team { ..old @team, order: @team.order } }
   claim @link.is_open == (old @link).is_open
   claim if @link.is_open {
+    (held, queue) = (old @team.order, (old @link).waiting)
     @link.waiting.is_empty()
-      and @team.order == order_after(old @team.order, (old @link).waiting)
-      and log.entries == (old log).entries + receipts((old @link).waiting, now)
+      and @team.order == order_after(held, queue, now, last_call)
+      and log.entries == (old log).entries + receipts(held, queue, now, last_call)
   } else {
     self == old self and log == old log
   }
 
   for message in @link.deliver() {
-    if message.order is some(order) { @team.order = order }
-    log.add(message.to, now, :received(message))
+    new = message.new_order(@team.order, now, last_call)
+    if new is some(order) { @team.order = order }
+    if message.postpone_hours is none {
+      log.add(message.to, now, :received(message))
+    } else if new is some(order) {
+      log.add(:base, now, :postponed(message.to, order.turn_around))
+      log.add(message.to, now, :was_postponed(order.turn_around))
+    }
   }
 }
 

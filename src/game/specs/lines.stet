@@ -7,12 +7,22 @@ import ../radio { Message, Station, max_teams }
 import ../rope { Rope, receipts }
 import ./news { has_no_news }
 
-// The sender notes the message. It's handed over at once if the link is open, and otherwise waits.
-pub spec fn posts(message: Message, before: Rope, after: Rope, was: Log, log: Log) -> Bool {
+// The message is handed over at once if the link is open, and otherwise waits. The sender notes it,
+// unless it's a postponement that doesn't have to wait.
+pub spec fn posts(
+  message: Message,
+  before: Rope,
+  after: Rope,
+  last_call: Hour,
+  was: Log,
+  log: Log,
+) -> Bool {
   sent = was.entries + [(message.from, Entry { at: message.sent_at, event: :sent(message) })]
   queue = before.link.waiting + [message]
   if before.link.is_open {
-    after.link.waiting.is_empty() and log.entries == sent + receipts(queue, message.sent_at)
+    noted = if message.postpone_hours is none { sent } else { was.entries }
+    after.link.waiting.is_empty()
+      and log.entries == noted + receipts(before.team.order, queue, message.sent_at, last_call)
   } else {
     after.link.waiting == queue and log.entries == sent
   }
@@ -20,8 +30,17 @@ pub spec fn posts(message: Message, before: Rope, after: Rope, was: Log, log: Lo
 
 // A call that gets through hands over each waiting message once, in order. One that doesn't tells
 // the two ends only that.
-pub spec fn call_lines(before: Rope, number: Int, is_open: Bool, at: Hour) -> [(Station, Entry)] {
-  if is_open { return receipts(before.link.waiting, at) }
+pub spec fn call_lines(
+  before: Rope,
+  number: Int,
+  is_open: Bool,
+  at: Hour,
+  last_call: Hour,
+) -> [(Station, Entry)] {
+  if is_open {
+    return receipts(before.team.order, before.link.waiting, at, last_call)
+  }
+
   if not (0 <= number < max_teams) { return [] }
   team = Station.team(number)
   begins_fallback = before.team.missed_calls + 1 == before.team.fallback.after_missed_calls
@@ -35,7 +54,8 @@ pub spec fn roll_call_lines(before: Game, open_links: [Bool]) -> [(Station, Entr
   is_open = open_links.last() else return []
   number = open_links.size - 1
   rope = before.ropes.get(number) else return []
-  roll_call_lines(before, open_links[..number]) + call_lines(rope, number, is_open, before.now)
+  roll_call_lines(before, open_links[..number])
+    + call_lines(rope, number, is_open, before.now, before.schedule.last_call())
 }
 
 // The lines for the warnings that are new to base camp, and to each team whose link is open.

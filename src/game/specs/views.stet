@@ -2,7 +2,7 @@
 import ../game { Game }
 import ../mountain { Camp }
 import ../radio { ListenHours, Message, Station }
-import ../rope { Rope }
+import ../rope { Rope, order_after }
 import ../supplies { only_within_reach }
 import ../team { Team }
 import ./news { is_in_view, is_settled, known_by, shows_only_changes_in_view, team_now }
@@ -68,7 +68,7 @@ pub spec fn tunes_radio(before: Game, after: Game, station: Station, hours: List
     }
 }
 
-// A message has gone onto one link of a settled game. If that's open, any order in it is in force.
+// A message has gone onto one link of a settled game. If that's open, it has taken effect.
 pub spec fn carries(before: Game, after: Game, number: Int, message: Message) -> Bool {
   opaque
   was = before.ropes.get(number) else return false
@@ -77,8 +77,8 @@ pub spec fn carries(before: Game, after: Game, number: Int, message: Message) ->
     and shows_only_changes_in_view(before, after)
     and after.supplies == before.supplies
     and if was.link.is_open {
-      rope.link == was.link
-        and rope.team == Team { ..was.team, order: message.order else was.team.order }
+      order = order_after(was.team.order, [message], before.now, before.schedule.last_call())
+      rope.link == was.link and rope.team == Team { ..was.team, order }
     } else {
       rope.link.waiting == was.link.waiting + [message] and rope.team == was.team
     }
