@@ -9,7 +9,7 @@ import ./game/logbook { Entry, Log }
 import ./game/refusal { Refusal }
 import ./game/radio { ListenHours, Message, Station, TeamNumber, Words, max_teams }
 import ./game/supplies { Stock }
-import ./game/team { Fallback, Order, Plan }
+import ./game/team { ExtraHours, Fallback, Order, Plan }
 import ./game/specs/news
 import ./game/specs/views
 
@@ -57,7 +57,7 @@ pub data Player {
   member: Text?,  // none if they left after the start
   name: Name,
   is_ready: Bool = false,
-  writings: Size = 0,  // messages, orders and notes
+  writings: Size = 0,  // messages, orders, postponements and notes
 }
 
 pub type CallSeconds = Int where 1 <= it <= 30 * 86_400
@@ -205,6 +205,7 @@ pub type Move =
   | call_off
   | ready(call: Hour)
   | send(to: Text, text: Words, order: Order?)
+  | postpone(to: Text?, hours: ExtraHours)
   | note(Words)
   | listen_at(ListenHours)
   | plan(Plan)
@@ -219,6 +220,7 @@ pub fn Expedition.make(edit self, seat: SeatNumber, move: Move, edit log: Log) {
     :call_off => @call_off(seat)
     :ready(call) => @set_ready(seat, call, edit log)
     :send(to, text, order) => @send(seat, to, text, order, edit log)
+    :postpone(to, hours) => @postpone(seat, to, hours, edit log)
     :note(text) => @write_note(seat, text, edit log)
     :listen_at(hours) => @listen_at(seat, hours)
     :plan(plan) => @set_plan(seat, plan)
@@ -363,7 +365,7 @@ fn Expedition.send(
   }
 
   if order is not none { only_base(seat) }
-  listener = error.check_field("to", seat_named(@player_names(), to), "isn't in this expedition")
+  listener = @listener_named(to)
   @count_writing(seat)
   match (station_of(seat), station_of(listener)) {
     (:base, :team(number)) => {
@@ -375,8 +377,34 @@ fn Expedition.send(
       }
     }
     (:team(number), :base) => @apply(game => game.send_to_base(number, text, edit log))
-    else =>
-      fail error.bad_request("A message goes between base camp and a team.", code: "no_such_link")
+    else => fail no_such_link()
+  }
+}
+
+fn Expedition.listener_named(self, to: Str) -> SeatNumber {
+  error.check_field("to", seat_named(@player_names(), to), "isn't in this expedition")
+}
+
+fn no_such_link() -> error.Error {
+  error.bad_request("A message goes between base camp and a team.", code: "no_such_link")
+}
+
+// Without `to`, it's for every team.
+fn Expedition.postpone(edit self, seat: SeatNumber, to: Text?, hours: ExtraHours, edit log: Log) {
+  only_base(seat)
+  listener = to.map(name => @listener_named(name))
+  @count_writing(seat)
+  if listener == 0 { fail no_such_link() }
+  for number in 0..@game_in_play().ropes.size {
+    if listener is none or listener == number + 1 { @postpone_team(number, hours, edit log) }
+  }
+}
+
+fn Expedition.postpone_team(edit self, number: TeamNumber, hours: ExtraHours, edit log: Log) {
+  edit started = @game_in_play()
+  is_sent = started.postpone(number, hours, edit log) catch why { fail why.error() }
+  if is_sent and started.ropes[number].link.is_open {
+    @players[seat_at(:team(number))].is_ready = false
   }
 }
 

@@ -464,6 +464,7 @@ test "a stranger can't tell that an expedition was planned, or how it's going" w
         ("call-off", ""),
         ("ready", first_call),
         ("orders", red_to_camp_1),
+        ("postpone", `{"hours":7}`),
         ("messages", `{"to":"Red","text":"Hello"}`),
         ("notes", `{"text":"Hello"}`),
       ] {
@@ -1416,6 +1417,205 @@ test "a call that has no belief about the weather still has those about warnings
   })
 }
 
+fn Party.postpone(self, body: Str) -> Reply {
+  reply = @post(@base, "postpone", body)
+  expect reply.status() == 200 and reply.body == @seen_by(@base).body
+  reply
+}
+
+fn turn_around_in(situation: Reply, number: Int) -> Text {
+  situation.json_at("teams.{number}.order.turn_around")
+}
+
+// Both teams are sent to camp 1, and are to turn around at these hours of day 1.
+fn set_out_until(red_hour: Int, blue_hour: Int, hazards: [Text] = []) -> Party {
+  party = set_out_among(hazards)
+  party.order("Red", :camp_1, 1, red_hour)
+  party.order("Blue", :camp_1, 1, blue_hour)
+  party
+}
+
+test "one request postpones every team's turn-around" with scenarios {
+  with_server(() => {
+    party = set_out_until(20, 22)
+    party.next_call()
+    reply = party.postpone(`{"hours":7}`)
+    for number, hour in [3, 5] {
+      expect reply.json_at("teams.{number}.order")
+        == "\{\"goal\":\"camp_1\",\"turn_around\":{time_json(2, hour)},\"return_to\":\"base\"}"
+    }
+
+    for _ in 0..2 { party.next_call() }
+    expect party.story(party.base)[2..] == [
+      "1 18:00 Postponed Red's turn-around to day 2, 03:00.",
+      "1 18:00 Postponed Blue's turn-around to day 2, 05:00.",
+    ]
+
+    for (leader, turns, is_home) in [
+      (party.red, "03:00", "05:00"),
+      (party.blue, "05:00", "07:00"),
+    ] {
+      expect party.story(leader) == [
+        "1 12:00 Reached camp 1.",
+        "1 18:00 Turn-around postponed to day 2, {turns}.",
+        "2 {turns} Turned around at the agreed time.",
+        "2 {is_home} Reached base camp.",
+      ]
+    }
+
+    calls = json.decode<observer.Report>(party.final_report().body).calls
+    text = party.red.get("{party.path}/report.txt").body
+    for seat, player in party.players() {
+      expect calls.flat_map(call => call.players[seat].logbook.map(it => it.text))
+        == party.logbook(player)
+      expect party.story(player).all(line => text.contains(line[2..]))
+    }
+  })
+}
+
+test "a postponement for one team takes back its leader's ready, and keeps it out of danger"
+    with scenarios {
+  with_server(() => {
+    party = set_out_until(20, 22, [hazard_json("base", (1, 12), (1, 19), (2, 3))])
+    party.next_call()
+    for leader in [party.red, party.blue] { _ = party.ready(leader, party.now()) }
+    expect party.postpone(`{"hours":7,"to":"red"}`).json_at("waiting_for") == `["Base camp","Red"]`
+    for player in [party.base, party.red] { _ = party.ready(player, party.now()) }
+    expect party.story(party.red)[2..] == [
+      "1 18:00 Turn-around postponed to day 2, 03:00.",
+      "2 03:00 Turned around at the agreed time.",
+      "2 05:00 Reached base camp.",
+    ]
+
+    expect party.story(party.blue)[2..4] == [
+      "1 22:00 Turned around at the agreed time.",
+      "1 23:00 Caught in an avalanche above base camp.",
+    ]
+  })
+}
+
+test "postponements add up and outlast a restart, and a new order replaces them" with scenarios {
+  with_server(() => {
+    party = set_out_among([])
+    party.order("Red", :camp_1, 1, 20)
+    _ = (party.postpone(`{"hours":3}`), party.postpone(`{"hours":4}`))
+    expect party.story(party.red) == [
+      "1 06:00 Turn-around postponed to day 1, 23:00.",
+      "1 06:00 Turn-around postponed to day 2, 03:00.",
+    ]
+
+    kill()
+    start([])
+    expect turn_around_in(party.seen_by(party.red), 0) == time_json(2, 3)
+    party.next_call()
+    party.order("Red", :camp_1, 1, 19)
+    party.next_call()
+    expect party.story(party.red).last() == "1 21:00 Reached base camp."
+  })
+}
+
+test "postponing leaves a team as it is if its time has passed, or it has no order" with scenarios {
+  with_server(() => {
+    (base, red, blue, green) = (sign_up("ann"), sign_up("bo"), sign_up("cy"), sign_up("dee"))
+    planned = base.post("/expeditions", `{"name":"Spring","seed":7}`)
+    for (leader, name) in [(red, "Red"), (blue, "Blue"), (green, "Green")] {
+      _ = join(leader, planned.text_at("invitation"), name)
+    }
+
+    party = Party { path: "/expeditions/{planned.text_at("id")}", base, red, blue }
+    _ = party.post(base, "start", "")
+    for leader in [red, blue, green] {
+      _ = party.put(leader, "pack", `{"food":4,"fuel":5,"batteries":6}`)
+    }
+
+    party.order("Red", :camp_1, 1, 14)
+    party.order("Blue", :camp_1, 1, 18)
+    party.next_call()
+    _ = party.ready(green, first_call)
+    for leader in [red, blue, green] { _ = party.ready(leader, party.now()) }
+    reply = party.postpone(`{"hours":12}`)
+    expect turn_around_in(reply, 0) == time_json(1, 14)
+    expect not reply.json_at("teams.2").contains("order")
+    expect reply.json_at("waiting_for") == `["Base camp","Blue"]`
+    for _ in 0..2 {
+      call = party.now()
+      for player in [red, blue, green, base] { _ = party.ready(player, call) }
+    }
+
+    expect party.story(base)[2..] == ["1 18:00 Postponed Blue's turn-around to day 2, 06:00."]
+    expect party.story(green) == []
+    expect party.story(red)[1..]
+      == ["1 14:00 Turned around at the agreed time.", "1 16:00 Reached base camp."]
+    expect party.story(blue)[1..] == [
+      "1 18:00 Turn-around postponed to day 2, 06:00.",
+      "2 06:00 Turned around at the agreed time.",
+      "2 08:00 Reached base camp.",
+    ]
+  })
+}
+
+test "a turn-around is postponed no further than the last call" with scenarios {
+  with_server(() => {
+    party = set_out_among([])
+    party.order("Red", :camp_1, 24, 12)
+    for _ in 0..2 {
+      expect turn_around_in(party.postpone(`{"hours":72}`), 0) == time_json(24, 18)
+      expect party.logbook(party.base, from: 1) == ["Postponed Red's turn-around to day 24, 18:00."]
+      expect party.logbook(party.red, from: 1) == ["Turn-around postponed to day 24, 18:00."]
+    }
+  })
+}
+
+// Every player's situation and logbook.
+fn Party.everything_shown(self) -> List<Text> {
+  @players().map(it => @seen_by(it).body + it.get("{@path}/logbook").body)
+}
+
+fn Party.expect_refused_postponement(self, sender: TestClient, body: Str, status: Int) -> Reply {
+  before = @everything_shown()
+  reply = @post(sender, "postpone", body)
+  expect reply.status() == status and @everything_shown() == before
+  reply
+}
+
+test "a postponement is refused for bad hours, or as an order would be, and changes nothing"
+    with scenarios {
+  with_server(() => {
+    (party, seven) = (set_out_until(20, 22), `{"hours":7}`)
+    for body in [`{}`, `{"hours":0}`, `{"hours":-1}`, `{"hours":73}`, `{"hours":1.5}`] {
+      expect party.expect_refused_postponement(party.base, body, 400).text_at("field") == "hours"
+    }
+
+    for to in ["Nobody", "Base camp", ""] {
+      body = json.object().put("hours", 7).put("to", to).finish()
+      expect party.expect_refused_postponement(party.base, body, 400).body
+        == party.post(party.base, "orders", red_to_camp_1.replace("Red", to)).body
+    }
+
+    expect party.expect_refused_postponement(party.red, seven, 403).text_at("error") == "base_only"
+    _ = party.expect_refused_postponement(sign_up("dee"), seven, 404)
+    _ = party.post(party.base, "call-off", "")
+    expect party.expect_refused_postponement(party.base, seven, 409).text_at("error") == "over"
+
+    id = party.base.post("/expeditions", `{"name":"Autumn"}`).text_at("id")
+    expect party.base.post("/expeditions/{id}/postpone", seven).text_at("error") == "not_started"
+  })
+}
+
+test "a request to postpone is one of base camp's 1,000 writings, however many teams it moves"
+    with scenarios {
+  with_server(() => {
+    party = set_out_until(20, 22)
+    for _ in 0..998 {
+      expect party.post(party.base, "postpone", `{"hours":72}`).status() == 200
+    }
+
+    for (what, body) in [("postpone", `{"hours":1}`), ("notes", `{"text":"Hello"}`)] {
+      expect party.post(party.base, what, body).text_at("error") == "too_much_written"
+    }
+  })
+}
+
 test "a call ends when its time is up, and downtime costs only one call" with scenarios {
   with_server(() => {
     party = set_out(settings: `"days":3,"calls":[6,12,18],"seconds_per_call":600`)
@@ -1459,6 +1659,7 @@ fn set_up_customer(name: Str) -> Customer {
     _ = party.post(party.base, "orders", red_stays_up.replace("camp_1", camp).replace("base", camp))
   }
 
+  _ = party.postpone(`{"hours":7,"to":"Red"}`)
   _ = party.post(party.red, "notes", json.object().put("text", name).finish())
   _ = party.base.post("/expeditions", json.object().put("name", "{name}'s next climb").finish())
   leavers = [(party.blue, party.blue.new_request("DELETE", "{party.path}/seat", ""))]

@@ -9,7 +9,7 @@ import ./game/clock { Time }
 import ./game/mountain { Camp, Place }
 import ./game/radio { ListenHours, Words }
 import ./game/supplies { Stock }
-import ./game/team { Fallback, Order, Plan }
+import ./game/team { ExtraHours, Fallback, Order, Plan }
 import ./situation { Situation, situation_of }
 import ./specs/moves { after_move, situation_in, with_deadline }
 import ./state { State, database }
@@ -20,6 +20,7 @@ pub fn add_routes(edit router: http.Router<Text>) {
   router.write("POST /expeditions/:id/ready", ready)
   router.write("POST /expeditions/:id/call-off", call_off)
   router.write("POST /expeditions/:id/orders", send_order)
+  router.write("POST /expeditions/:id/postpone", postpone)
   router.write("POST /expeditions/:id/messages", send_message)
   router.write("POST /expeditions/:id/notes", write_note)
   router.write("PUT /expeditions/:id/radio", set_radio)
@@ -91,6 +92,12 @@ data NewOrder is Json {
 fn send_order(caller: SignedIn<Text>, request: Request, id: Str, new: NewOrder) -> Response {
   order = Order { goal: new.goal, turn_around: new.turn_around.to_hour(), return_to: new.return_to }
   play(caller, request, id, :send(new.to, new.text, order))
+}
+
+data Postponement is Json { hours: ExtraHours, to: Text? }
+
+fn postpone(caller: SignedIn<Text>, request: Request, id: Str, new: Postponement) -> Response {
+  play(caller, request, id, :postpone(new.to, new.hours))
 }
 
 data NewMessage is Json { to: Text, text: Words }

@@ -196,6 +196,7 @@ pub proof fn unseen_move_leaves_no_trace(
   match move {
     :plan(_) | :fallback(_) | :pack(_) => team_move_leaves_no_trace(before, mover, move, watcher)
     :send(to, text, order) => message_leaves_no_trace(before, mover, to, text, order, watcher)
+    :postpone(to, hours) => prove leaves_no_trace(before, mover, :postpone(to, hours), watcher)
     :start | :call_off => prove leaves_no_trace(before, mover, :start, watcher)
     :ready(call) => prove leaves_no_trace(before, mover, :ready(call), watcher)
     :note(text) => prove leaves_no_trace(before, mover, :note(text), watcher)

@@ -77,6 +77,7 @@ proof fn every_move_keeps_secrets(a: Expedition, b: Expedition, seat: SeatNumber
   match move {
     :plan(_) | :fallback(_) | :pack(_) => team_move_keeps_secrets(a, b, seat, move)
     :send(to, text, order) => message_keeps_secrets(a, b, seat, to, text, order)
+    :postpone(to, hours) => prove is_kept_secret(a, b, seat, :postpone(to, hours))
     :start => prove is_kept_secret(a, b, seat, :start)
     :call_off => prove is_kept_secret(a, b, seat, :call_off)
     :ready(call) => prove is_kept_secret(a, b, seat, :ready(call))
