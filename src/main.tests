@@ -1616,6 +1616,97 @@ test "a request to postpone is one of base camp's 1,000 writings, however many t
   })
 }
 
+// It's the evening call, and both teams are at camp 1. Red won't listen until the morning.
+fn camp_with_red_silent(red_until_day: Int) -> Party {
+  party = set_out_among([])
+  party.order("Red", :camp_1, red_until_day, 20)
+  party.order("Blue", :camp_1, 1, 22)
+  expect party.put(party.red, "radio", `{"listen_at":[6]}`).status() == 200
+  party.next_call()
+  party
+}
+
+test "a team that misses a postponement turns around at its old time, and then stays home"
+    with scenarios {
+  with_server(() => {
+    party = camp_with_red_silent(1)
+    _ = party.ready(party.red, party.now())
+    reply = party.postpone(`{"hours":48}`)
+    expect turn_around_in(reply, 0) == time_json(1, 20)
+    expect turn_around_in(reply, 1) == time_json(3, 22)
+    expect reply.json_at("waiting_for") == `["Base camp","Blue"]`
+    expect reply.json_at("radio.waiting")
+      == `[{"from":"Base camp","to":"Red","sent_at":{"day":1,"hour":18},"text":"","postpone_hours":48}]`
+
+    for player in [party.base, party.blue] { _ = party.ready(player, party.now()) }
+    expect party.seen_by(party.base).json_at("radio.waiting") == "[]"
+    expect party.story(party.base)[2..] == [
+      "1 18:00 Heard nothing from Red.",
+      "1 18:00 Wrote to Red: turn around 48 h later",
+      "1 18:00 Postponed Blue's turn-around to day 3, 22:00.",
+    ]
+
+    party.next_call()
+    expect party.story(party.red)[1..] == [
+      "1 18:00 Heard nothing from Base camp.",
+      "1 20:00 Turned around at the agreed time.",
+      "1 22:00 Reached base camp.",
+      "2 18:00 Heard nothing from Base camp.",
+    ]
+  })
+}
+
+test "a waiting postponement outlasts a restart, and is noted at the call that brings it"
+    with scenarios {
+  with_server(() => {
+    party = camp_with_red_silent(2)
+    _ = party.postpone(`{"hours":7,"to":"Red"}`)
+    kill()
+    start([])
+    party.next_call()
+    expect turn_around_in(party.seen_by(party.base), 0) == time_json(3, 3)
+    expect party.story(party.base).last() == "2 06:00 Postponed Red's turn-around to day 3, 03:00."
+    expect party.story(party.red).last() == "2 06:00 Turn-around postponed to day 3, 03:00."
+  })
+}
+
+test "both forms of the report list a postponement that never got through" with scenarios {
+  with_server(() => {
+    party = camp_with_red_silent(1)
+    _ = party.postpone(`{"hours":7}`)
+    expect party.final_report().int_at("never_delivered.0.postpone_hours") == 7
+    expect party.red.get("{party.path}/report.txt").body
+      .ends_with("Never delivered\n  day 1, 18:00, postponement from Base camp to Red: 7 h\n")
+  })
+}
+
+test "if a postponement has no room to wait for one team, no team gets it" with scenarios {
+  with_server(() => {
+    party = set_out_until(20, 22)
+    _ = party.put(party.blue, "radio", `{"listen_at":[6]}`)
+    party.next_call()
+    for _ in 0..50 { _ = party.postpone(`{"hours":1}`) }
+    expect party.expect_refused_postponement(party.base, `{"hours":1}`, 409).text_at("error")
+      == "too_many_waiting"
+    _ = party.postpone(`{"hours":1,"to":"Red"}`)
+  })
+}
+
+test "postponements that are sent at once, and sent again, each count once, whatever fails"
+    with scenarios {
+  with_server(() => {
+    party = set_out_until(20, 22)
+    senders = ["a", "b", "c"].map(key => party.base.with_header("idempotency-key", key))
+    _ = simulate(() => tasks.map_index(3, at => party.post(senders[at], "postpone", `{"hours":2}`)))
+    for sender in senders {
+      expect party.post(sender, "postpone", `{"hours":2}`).status() == 200
+    }
+
+    expect turn_around_in(party.seen_by(party.red), 0) == time_json(2, 2)
+    expect party.story(party.red).size == 3
+  })
+}
+
 test "a call ends when its time is up, and downtime costs only one call" with scenarios {
   with_server(() => {
     party = set_out(settings: `"days":3,"calls":[6,12,18],"seconds_per_call":600`)

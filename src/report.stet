@@ -182,8 +182,13 @@ fn Report.as_text(self) -> Text {
   if not @never_delivered.is_empty() { out.add("\n{undelivered_title}\n") }
   for message in @never_delivered {
     sent_at = in_words(message.sent_at)
-    kind = if message.order is none { "message" } else { "order" }
-    out.add("  {sent_at}, {kind} from {message.from} to {message.to}: {json.quote(message.text)}\n")
+    (kind, content) = if message.postpone_hours is some(hours) {
+      ("postponement", "{hours} h")
+    } else {
+      (if message.order is none { "message" } else { "order" }, json.quote(message.text))
+    }
+
+    out.add("  {sent_at}, {kind} from {message.from} to {message.to}: {content}\n")
   }
 
   out

@@ -36,7 +36,9 @@ fn lines_seen(team: Str) -> List<Text> {
 
   report = Report {
     ..bare_report,
-    never_delivered: [MessageView { from: "A", to: "B", sent_at: at, text: "", order: none }],
+    never_delivered: [
+      MessageView { from: "A", to: "B", sent_at: at, text: "", order: none, postpone_hours: none },
+    ],
     calls: [Call { at, sky: :clear, in_contact: [], players }],
   }
 

@@ -23,7 +23,14 @@ fn view_order(order: Order) -> OrderView {
   }
 }
 
-pub data MessageView { from: Text, to: Text, sent_at: Time, text: Text, order: OrderView? }
+pub data MessageView {
+  from: Text,
+  to: Text,
+  sent_at: Time,
+  text: Text,
+  order: OrderView?,
+  postpone_hours: Int?,
+}
 
 pub fn view_message(names: Names, message: Message) -> MessageView {
   MessageView {
@@ -32,6 +39,7 @@ pub fn view_message(names: Names, message: Message) -> MessageView {
     sent_at: time_of(message.sent_at),
     text: message.text,
     order: message.order.map(order => view_order(order)),
+    postpone_hours: message.postpone_hours,
   }
 }
 
