@@ -7,6 +7,7 @@ import server/scenarios { Reply, TestClient, anonymous, as_user, day, kill, star
 import server/two_worlds
 import ./game/clock { CallHours, Schedule }
 import ./game/mountain { Place, Seed }
+import ./game/team { ExtraHours }
 import ./game/weather
 import ./observer { Page, Shown }
 
@@ -675,6 +676,7 @@ data Turn {
   drop: Few,
   is_silent: Bool,
   writes: Bool,
+  postponed_by: ExtraHours? = none,
 }
 
 type Turns = List<(Turn, Turn)> where 1 <= it.size <= 6
@@ -697,6 +699,10 @@ fn Party.take_turn(self, schedule: Schedule, leader: TestClient, name: Str, turn
       .put("text", words)
       .put("turn_around", clock.time_of(evening.clamp(now.to_hour() + 1, schedule.last_call())))
     expect @post(@base, "orders", order.finish()).status() == 200
+  }
+
+  if turn.postponed_by is some(hours) {
+    _ = @postpone(json.object().put("to", name).put("hours", hours).finish())
   }
 
   plan = json.object().object("drop", json.object().put("food", turn.drop)).finish()

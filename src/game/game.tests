@@ -485,6 +485,7 @@ data Briefing {
   order: (mountain.Place, HoursAhead?, Camp)?,  // With no hours, it's due at the next call.
   ceiling: mountain.Place?,
   skips_next_call: Bool,
+  postponed_by: HoursAhead?,
 }
 
 fn Game.brief(edit self, number: TeamNumber, briefing: Briefing, edit log: Log) {
@@ -493,6 +494,10 @@ fn Game.brief(edit self, number: TeamNumber, briefing: Briefing, edit log: Log) 
     next_call = @schedule.call_after(@now) else panic("the game isn't over")
     order = Order { goal, turn_around: hours.map(it => @now + it) else next_call, return_to }
     @send_to_team(number, "", order, edit log) catch :too_many_waiting {}
+  }
+
+  if briefing.postponed_by is some(hours) {
+    _ = @postpone(number, hours, edit log) catch :too_many_waiting { false }
   }
 
   @set_plan(number, Plan { ceiling: briefing.ceiling else :summit })
@@ -646,5 +651,61 @@ test "a hazard makes no difference to the teams until one hears of it, or is cau
 
     game.advance(edit log)
     plain.advance(edit plain_log)
+  }
+}
+
+// A plain model of one team's turn-around time. Every postponement waits in it, even a useless one.
+type Instruction = until(Int) | later_by(Int)
+data Timekeeper { time: Int? = none, unheard: List<Instruction> = [], moves: List<(Int, Int)> = [] }
+
+fn Timekeeper.hear_all(edit self, now: Int, last_call: Int) {
+  for instruction in replace(edit @unheard, []) {
+    match instruction {
+      :until(time) => @time = time
+      :later_by(hours) => if @time is some(time) and time >= now and time != last_call {
+        later = min(time + hours, last_call)
+        @time = later
+        @moves.push((now, later))
+      }
+    }
+  }
+}
+
+// The hours to the turn-around of a new order, the postponements after it, and whether Red will
+// skip the next call.
+type Exchanges = [(HoursAhead?, (HoursAhead?, ExtraHours?), Bool); 14]
+
+test "a team's time, and both logbooks, follow just the orders and postponements that it has heard" (
+  seed: Seed,
+  calls: Exchanges,
+) {
+  var log = Log {}, model = Timekeeper {}
+  (schedule, last_call) = (Schedule { days: 5, calls: [6, 12, 18] }, 24 * 4 + 18)
+  var game = Game(Setup { seed, schedule }, usual_supplies(5, 2), ["Red", "Blue"], edit log)
+  game.repack(0, Stock { food: 3, fuel: 4, batteries: 10 })
+  for (ahead, (short, long), skips_next_call) in calls {
+    if game.is_over() { return }
+    if ahead is some(hours) {
+      game.order_red(:camp_1, min(game.now + hours, last_call))
+      model.unheard.push(:until(min(game.now + hours, last_call)))
+    }
+
+    postponements: List<ExtraHours?> = [short, long]
+    for postponement in postponements {
+      hours = postponement else continue
+      _ = game.postpone(0, hours, edit log)
+      model.unheard.push(:later_by(hours))
+    }
+
+    if game.ropes[0].link.is_open { model.hear_all(game.now, last_call) }
+    expect game.reds_time() == model.time
+    at_base = log.entries.filter(((owner, _)) => owner is :base).map(((_, entry)) => entry)
+    expect at_base.filter(it => it.event is :postponed(_, _))
+      == model.moves.map(((at, to)) => logbook.Entry { at, event: :postponed(:team(0), to) })
+    expect logbook_of(log, 0).filter(it => it.event is :was_postponed(_))
+      == model.moves.map(((at, to)) => logbook.Entry { at, event: :was_postponed(to) })
+
+    game.listen_at(:team(0), if skips_next_call { [] } else { schedule.calls })
+    game.advance(edit log)
   }
 }
