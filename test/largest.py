@@ -1,14 +1,14 @@
 #!/usr/bin/env python3
 """Plays the largest expedition that the limits allow against the built server: six teams, 120 calls,
 12 hazards that are warned of throughout, and 1,000 full-length messages from every player. The
-server is killed halfway through."""
+server is killed halfway through. In a second expedition, base camp spends its writings on postponing."""
 import http.client
 import json
 import os
 import subprocess
 import time
 
-DAYS, CALLS, TEAMS, WRITINGS = 30, [4, 9, 14, 19], 6, 1000
+DAYS, CALLS, TEAMS, WRITINGS, WAITING = 30, [4, 9, 14, 19], 6, 1000, 50
 LONGEST_TEXT = '"' * 500  # Each of these takes four bytes in the report.
 HAZARDS = [
     {
@@ -44,11 +44,15 @@ def call(token, method, path, body=None):
     return json.loads(fetch(token, method, path, body))
 
 
-def gather():
-    base, *leaders = [
+def sign_up():
+    return [
         call(None, "POST", "/join", {"name": f"player{n}", "password": "a long password"})["token"]
         for n in range(TEAMS + 1)
     ]
+
+
+def gather(players):
+    base, *leaders = players
     settings = {"name": "Largest", "days": DAYS, "calls": CALLS, "seed": 3, "hazards": HAZARDS}
     planned = call(base, "POST", "/expeditions", settings)
     teams = {str(n) * 40: leader for n, leader in enumerate(leaders)}
@@ -76,11 +80,41 @@ def play_calls(path, players, count):
     return situation
 
 
+def postpone_everything(players):
+    """Each request moves all six teams. The last 50 have to wait, as do 50 messages from each team."""
+    path, base, teams = gather(players)
+    call(base, "POST", f"{path}/start")
+    each_round = (WRITINGS - WAITING) // 2 - TEAMS
+    for _ in range(2):
+        for name in teams:
+            order = {"to": name, "goal": "base", "turn_around": {"day": 2, "hour": 0}, "return_to": "base"}
+            call(base, "POST", f"{path}/orders", order)
+        for _ in range(each_round):
+            call(base, "POST", f"{path}/postpone", {"hours": 1})
+
+    call(base, "PUT", f"{path}/radio", {"listen_at": CALLS[2:]})
+    play_calls(path, players, 1)
+    for _ in range(WAITING):
+        for leader in teams.values():
+            call(leader, "POST", f"{path}/messages", {"to": "Base camp", "text": LONGEST_TEXT})
+        began = time.monotonic()
+        waiting = call(base, "POST", f"{path}/postpone", {"hours": 1})["radio"]["waiting"]
+    print(f"the last postponement in {time.monotonic() - began:.3f} s")
+    assert len(waiting) == WAITING * TEAMS
+
+    days, hour = divmod(each_round + WAITING, 24)
+    for team in play_calls(path, players, 118)["teams"]:
+        assert team["order"]["turn_around"] == {"day": 2 + days, "hour": hour}
+    for form in ["report", "report.txt"]:
+        content = fetch(base, "GET", f"{path}/{form}")
+        assert content.count(b"Postponed") == content.count(b"postponed") == (WRITINGS - 2 * TEAMS) * TEAMS
+
+
 def main():
     server = start_server()
     try:
-        path, base, teams = gather()
-        players = [base, *teams.values()]
+        players = sign_up()
+        path, base, teams = gather(players)
         call(base, "POST", f"{path}/start")
         write_everything(path, base, teams)
         for name, leader in teams.items():
@@ -111,6 +145,7 @@ def main():
 
         for player in players:
             fetch(player, "DELETE", f"{path}/seat")
+        postpone_everything(players)
         server.terminate()
         assert server.wait(30) == 0
     finally:

@@ -95,6 +95,25 @@ def check_twin_teams():
             assert [team.get("order", {}).get("goal") for team in teams] == expected, to
 
 
+def check_postponing():
+    """Here a postponement is the change that upgrades the expedition. Then one tells twins apart."""
+    later = {"day": 2, "hour": 1}
+    with serving("at_turn_around.tgz", ["ann", "bob"]) as (base, red):
+        path = path_of(base, "In camp")
+        assert call(base, "POST", f"{path}/postpone", {"hours": 7})["teams"][0]["order"]["turn_around"] == later
+        for player in [base, red]:
+            call(player, "POST", f"{path}/ready", EVENING)
+        assert turn_arounds(red, path) == [EVENING, later]  # The older version had written the first.
+
+    with serving("twin_teams.tgz", ["ann"]) as (base,):
+        path = path_of(base, "Spring")
+        for to in ["Red", "Red\u200b"]:
+            call(base, "POST", f"{path}/orders", {"to": to, "goal": "camp_1", "turn_around": EVENING, "return_to": "base"})
+        teams = call(base, "POST", f"{path}/postpone", {"hours": 7, "to": "Red\u200b"})["teams"]
+        assert [team.get("order", {}).get("turn_around") for team in teams] == [EVENING, later, None]
+
+
 check_turn_arounds()
 check_finished_game()
 check_twin_teams()
+check_postponing()
