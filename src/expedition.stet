@@ -1,4 +1,6 @@
 // An expedition, and the members who play in it.
+part specs/postponing
+
 import error
 import unicode
 import server/store
@@ -389,18 +391,42 @@ fn no_such_link() -> error.Error {
   error.bad_request("A message goes between base camp and a team.", code: "no_such_link")
 }
 
-// Without `to`, it's for every team.
 fn Expedition.postpone(edit self, seat: SeatNumber, to: Text?, hours: ExtraHours, edit log: Log) {
+  claim if succeeds { @game is not none }
+
+  // It takes no step but these, so their claims cover all that it does.
+  spec expected = after_postponing(old self, old log, seat, to, hours)
+  claim expected is some(after) and match after.refusal {
+    some(refusal) => fails refusal
+    none => succeeds and identical(self, after.expedition) and log == after.log
+  }
+
+  (from, until) = @accept_postponement(seat, to)
+  for number in from..until {
+    invariant identical(
+      with_teams_postponed(Played { expedition: self, log, refusal: none }, number, until, hours),
+      expected,
+    )
+
+    @postpone_team(number, hours, edit log)
+  }
+}
+
+// Checks and counts the request as `send` does an order. Returns the range of teams that it's for.
+fn Expedition.accept_postponement(edit self, seat: SeatNumber, to: Text?) -> (Int, Int) {
+  claim if succeeds { seat == 0 and identical(self, (old self).with_writing(0)) }
+
   only_base(seat)
   listener = to.map(name => @listener_named(name))
   @count_writing(seat)
   if listener == 0 { fail no_such_link() }
-  for number in 0..@game_in_play().ropes.size {
-    if listener is none or listener == number + 1 { @postpone_team(number, hours, edit log) }
-  }
+  teams = @game_in_play().ropes.size
+  if listener is some(named) { (named - 1, named) } else { (0, teams) }
 }
 
 fn Expedition.postpone_team(edit self, number: TeamNumber, hours: ExtraHours, edit log: Log) {
+  claim if succeeds and (old self).is_settled() { has_postponed(old self, self, number, hours) }
+
   edit started = @game_in_play()
   is_sent = started.postpone(number, hours, edit log) catch why { fail why.error() }
   if is_sent and started.ropes[number].link.is_open {

@@ -3,7 +3,10 @@
 part privacy_lemmas
 
 import server/saved_state { Tx }
-import ./expedition { Expedition, Move, Player, SeatNumber, station_of }
+import ./expedition {
+  Expedition, Move, Player, SeatNumber, station_of, with_postponement_accepted, with_team_postponed,
+  with_teams_postponed,
+}
 import ./game/game { Game }
 import ./game/mountain
 import ./game/radio
@@ -15,7 +18,7 @@ import ./journal
 import ./lobby
 import ./play
 import ./report
-import ./specs/moves { after_move, outcome, situation_in, with_deadline }
+import ./specs/moves { Played, after_move, outcome, situation_in, with_deadline }
 import ./state { State }
 
 // All that the player in one seat may know of an expedition. That leaves out the seed, and for a
@@ -196,7 +199,7 @@ pub proof fn unseen_move_leaves_no_trace(
   match move {
     :plan(_) | :fallback(_) | :pack(_) => team_move_leaves_no_trace(before, mover, move, watcher)
     :send(to, text, order) => message_leaves_no_trace(before, mover, to, text, order, watcher)
-    :postpone(to, hours) => prove leaves_no_trace(before, mover, :postpone(to, hours), watcher)
+    :postpone(to, hours) => postponement_leaves_no_trace(before, mover, to, hours, watcher)
     :start | :call_off => prove leaves_no_trace(before, mover, :start, watcher)
     :ready(call) => prove leaves_no_trace(before, mover, :ready(call), watcher)
     :note(text) => prove leaves_no_trace(before, mover, :note(text), watcher)

@@ -1,6 +1,8 @@
 // The steps that the proofs in privacy.stet rest on.
 part of privacy
 
+import ./game/logbook
+import ./game/rope
 import ./situation
 
 proof fn wait_for_the_same(a: [Player], b: [Player]) {
@@ -77,7 +79,7 @@ proof fn every_move_keeps_secrets(a: Expedition, b: Expedition, seat: SeatNumber
   match move {
     :plan(_) | :fallback(_) | :pack(_) => team_move_keeps_secrets(a, b, seat, move)
     :send(to, text, order) => message_keeps_secrets(a, b, seat, to, text, order)
-    :postpone(to, hours) => prove is_kept_secret(a, b, seat, :postpone(to, hours))
+    :postpone(to, hours) => postponement_keeps_secrets(a, b, seat, to, hours)
     :start => prove is_kept_secret(a, b, seat, :start)
     :call_off => prove is_kept_secret(a, b, seat, :call_off)
     :ready(call) => prove is_kept_secret(a, b, seat, :ready(call))
@@ -184,6 +186,81 @@ proof fn stay_alike_after_message(
   }
 }
 
+proof fn postponement_keeps_secrets(
+  a: Expedition,
+  b: Expedition,
+  seat: SeatNumber,
+  to: Text?,
+  hours: team.ExtraHours,
+) {
+  require look_alike(a, b, seat), a.is_settled(), b.is_settled()
+  claim is_kept_secret(a, b, seat, :postpone(to, hours))
+
+  prove a.player_names() == b.player_names()
+
+  if with_postponement_accepted(a, logbook.Log {}, seat, to) is some((one, from, until))
+      and with_postponement_accepted(b, logbook.Log {}, seat, to) is some(other) {
+    prove identical(one.refusal, other.0.refusal)
+    prove (other.1, other.2) == (from, until)
+    if one.refusal is none { stay_alike_for_teams(one, other.0, from, until, hours) }
+  }
+}
+
+spec fn look_alike_to_base(a: Played, b: Played) -> Bool {
+  identical(a.refusal, b.refusal)
+    and look_alike(a.expedition, b.expedition, 0)
+    and a.expedition.is_settled()
+    and b.expedition.is_settled()
+}
+
+proof fn stay_alike_for_teams(a: Played, b: Played, from: Int, until: Int, hours: team.ExtraHours) {
+  require look_alike_to_base(a, b)
+  decreases until - from
+  claim if with_teams_postponed(a, from, until, hours) is some(one)
+      and with_teams_postponed(b, from, until, hours) is some(other) {
+    look_alike_to_base(one, other)
+  }
+
+  if 0 <= from < min(until, radio.max_teams)
+      and a.refusal is none
+      and with_team_postponed(a, from, hours) is some(one)
+      and with_team_postponed(b, from, hours) is some(other) {
+    stay_alike_for_team(a, b, from, hours)
+    stay_alike_for_teams(one, other, from + 1, until, hours)
+  }
+}
+
+proof fn stay_alike_for_team(
+  a: Played,
+  b: Played,
+  number: radio.TeamNumber,
+  hours: team.ExtraHours,
+) {
+  require look_alike_to_base(a, b), a.refusal is none
+  claim if with_team_postponed(a, number, hours) is some(one)
+      and with_team_postponed(b, number, hours) is some(other) {
+    look_alike_to_base(one, other)
+  }
+
+  if with_team_postponed(a, number, hours) is some(one)
+      and with_team_postponed(b, number, hours) is some(other)
+      and a.expedition.game_if_started() is some(game_a)
+      and b.expedition.game_if_started() is some(game_b) {
+    prove game_a.is_over() == game_b.is_over() and game_a.now == game_b.now
+    prove if number < game_a.ropes.size { views.links_look_alike(game_a, game_b, number, :base) }
+    is_sent = views.expects_time_to_move(game_a, number)
+    prove views.expects_time_to_move(game_b, number) == is_sent
+    prove identical(one.refusal, other.refusal)
+    if is_sent
+        and one.refusal is none
+        and one.expedition.game_if_started() is some(next_a)
+        and other.expedition.game_if_started() is some(next_b) {
+      message = radio.postponement(number, game_a.now, hours)
+      views.stay_alike_after_message(game_a, next_a, game_b, next_b, number, message)
+    }
+  }
+}
+
 proof fn deadlines_agree(a: Expedition, b: Expedition, seat: SeatNumber, now: Moment) {
   require look_alike(a, b, seat)
   claim if with_deadline(a, now) is some(one) and with_deadline(b, now) is some(other) {
@@ -257,6 +334,84 @@ proof fn message_leaves_no_trace(
 
     views.unheard_message_looks_alike(game, next, station_of(watcher), number, message)
     prove watcher != listener or not game.ropes[number].link.is_open
+    prove rope.receipts(
+      game.ropes[number].team.order,
+      [message],
+      game.now,
+      game.schedule.last_call(),
+    ) == [(message.to, logbook.Entry { at: game.now, event: :received(message) })]
+    prove every line in after.log.entries { line.0 != station_of(watcher) }
+  }
+}
+
+proof fn postponement_leaves_no_trace(
+  before: Expedition,
+  mover: SeatNumber,
+  to: Text?,
+  hours: team.ExtraHours,
+  watcher: SeatNumber,
+) {
+  require before.is_settled(), watcher < before.players.size
+  require before.game_if_started() is some(game) and is_out_of_reach(game, mover, watcher)
+  claim leaves_no_trace(before, mover, :postpone(to, hours), watcher)
+
+  if with_postponement_accepted(before, logbook.Log {}, mover, to) is some((accepted, from, until))
+      and accepted.refusal is none {
+    stays_unaware_for_teams(before, accepted, watcher, from, until, hours)
+  }
+}
+
+// The watcher has noticed nothing since `before`, and is still out of base camp's reach.
+spec fn is_unaware(before: Expedition, played: Played, watcher: SeatNumber) -> Bool {
+  played.expedition.is_settled()
+    and played.expedition.game_if_started() is some(game)
+    and is_out_of_reach(game, 0, watcher)
+    and look_alike(before, played.expedition, watcher)
+    and every line in played.log.entries { line.0 != station_of(watcher) }
+}
+
+proof fn stays_unaware_for_teams(
+  before: Expedition,
+  played: Played,
+  watcher: SeatNumber,
+  from: Int,
+  until: Int,
+  hours: team.ExtraHours,
+) {
+  require is_unaware(before, played, watcher)
+  decreases until - from
+  claim if with_teams_postponed(played, from, until, hours) is some(after) {
+    is_unaware(before, after, watcher)
+  }
+
+  if 0 <= from < min(until, radio.max_teams)
+      and played.refusal is none
+      and with_team_postponed(played, from, hours) is some(next) {
+    stays_unaware_for_team(before, played, watcher, from, hours)
+    stays_unaware_for_teams(before, next, watcher, from + 1, until, hours)
+  }
+}
+
+proof fn stays_unaware_for_team(
+  before: Expedition,
+  played: Played,
+  watcher: SeatNumber,
+  number: radio.TeamNumber,
+  hours: team.ExtraHours,
+) {
+  require is_unaware(before, played, watcher), played.refusal is none
+  claim if with_team_postponed(played, number, hours) is some(after) {
+    is_unaware(before, after, watcher)
+  }
+
+  if with_team_postponed(played, number, hours) is some(after)
+      and after.refusal is none
+      and played.expedition.game_if_started() is some(game)
+      and after.expedition.game_if_started() is some(next)
+      and views.expects_time_to_move(game, number) {
+    message = radio.postponement(number, game.now, hours)
+    views.unheard_message_looks_alike(game, next, station_of(watcher), number, message)
+    prove watcher != number + 1 or not game.ropes[number].link.is_open
     prove every line in after.log.entries { line.0 != station_of(watcher) }
   }
 }

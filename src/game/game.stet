@@ -655,6 +655,27 @@ pub fn Game.send_to_base(edit self, number: TeamNumber, text: Words, edit log: L
 // Base camp tells a team to turn around later. Returns false if that would move nothing, and then
 // sends nothing.
 pub fn Game.postpone(edit self, number: TeamNumber, hours: ExtraHours, edit log: Log) -> Bool {
+  claim if not views.expects_time_to_move(old self, number) {
+    succeeds and not result and identical(self, old self) and log == old log
+  } else if (old @ropes)[number].link.waiting_from(:base).size < max_waiting_messages {
+    sent = radio.postponement(number, @now, hours)
+    succeeds
+      and result
+      and posts(sent, (old @ropes)[number], @ropes[number], @schedule.last_call(), old log, log)
+      and (not is_settled(old self) or carries(old self, self, number, sent))
+  } else {
+    fails Refusal.too_many_waiting
+  }
+
+  // A team that's in contact is never passed over.
+  claim if is_settled(old self) and (old @ropes)[number].link.is_open {
+    held = (old @ropes)[number].team.order
+    succeeds
+      and @ropes[number].team.order
+        == (held?.postponed(hours, @now, @schedule.last_call()) else held)
+  }
+
+  prove if is_settled(self) { news.has_seen_changes(self, :base, @base_knowledge) }
   message = radio.postponement(number, @now, hours)
   if message.new_order(@expected_order(number), @now, @schedule.last_call()) is none {
     return false
@@ -666,7 +687,9 @@ pub fn Game.postpone(edit self, number: TeamNumber, hours: ExtraHours, edit log:
 
 // The order that the team would hold if it heard base camp now. This reads only what base camp
 // knows, since base camp can tell whether a postponement was sent.
-pub fn Game.expected_order(self, number: TeamNumber) -> Order? {
+fn Game.expected_order(self, number: TeamNumber) -> Order? {
+  claim result == views.expected_order(self, number)
+
   var order = @base_knowledge.teams[number].team.order
   for message in @ropes[number].link.waiting_from(:base) {
     order = message.new_order(order, @now, @schedule.last_call()) else order

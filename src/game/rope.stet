@@ -19,6 +19,15 @@ pub data Rope {
 // The last order among the messages, or else the one that was held, with each postponement that
 // came after it.
 pub spec fn order_after(held: Order?, messages: [Message], at: Hour, last_call: Hour) -> Order? {
+  // However many postponements arrive, and however late, they only make the time later.
+  claim if (every message in messages { message.order is none }) and result != held {
+    held is some(was)
+      and result is some(order)
+      and was.turn_around < order.turn_around <= last_call
+      and at <= was.turn_around
+      and (order.goal, order.return_to) == (was.goal, was.return_to)
+  }
+
   last = messages.last() else return held
   earlier = order_after(held, messages[..messages.size - 1], at, last_call)
   hours = last.postpone_hours else return last.order else earlier

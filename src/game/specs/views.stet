@@ -4,7 +4,7 @@ import ../mountain { Camp }
 import ../radio { ListenHours, Message, Station }
 import ../rope { Rope, order_after }
 import ../supplies { only_within_reach }
-import ../team { Team }
+import ../team { Order, Team }
 import ./news { is_in_view, is_settled, known_by, shows_only_changes_in_view, team_now }
 
 // The two games may differ in anything that isn't named here: where the other teams really are,
@@ -82,6 +82,19 @@ pub spec fn carries(before: Game, after: Game, number: Int, message: Message) ->
     } else {
       rope.link.waiting == was.link.waiting + [message] and rope.team == was.team
     }
+}
+
+// The team's order, going by what base camp has seen of it and has since sent it.
+pub spec fn expected_order(game: Game, number: Int) -> Order? {
+  rope = game.ropes.get(number) else return none
+  seen = game.base_knowledge.teams.get(number) else return none
+  unheard = rope.link.waiting.filter(it => it.from == :base)
+  order_after(seen.team.order, unheard, game.now, game.schedule.last_call())
+}
+
+pub spec fn expects_time_to_move(game: Game, number: Int) -> Bool {
+  expected_order(game, number) is some(order)
+    and game.now <= order.turn_around < game.schedule.last_call()
 }
 
 // Whether the player can see this team, or is base camp and in contact with it.
