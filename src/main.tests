@@ -3,7 +3,9 @@ import json
 import tasks
 import server/access_test { Customer }
 import server/request_search
-import server/scenarios { Reply, TestClient, anonymous, as_user, day, kill, start, wait }
+import server/scenarios {
+  Reply, TestClient, anonymous, as_user, day, kill, set_disk_fault, start, wait,
+}
 import server/two_worlds
 import ./game/clock { CallHours, Schedule }
 import ./game/mountain { Place, Seed }
@@ -1741,6 +1743,20 @@ test "when the time runs out just as the last player is ready, the clock moves o
     wait(each(59s, 59.9s, 60s, 61s))
     _ = simulate(only: [], () => party.ready(party.blue, first_call))
     wait(10s)
+    expect party.now() == second_call
+  })
+}
+
+test "a call doesn't run out until a whole time has passed since a move got 507" with scenarios {
+  with_server(() => {
+    party = set_out(settings: `"calls":[6,12,18],"seconds_per_call":60`)
+    wait(50s)
+    set_disk_fault(:full)
+    expect party.post(party.base, "orders", red_to_camp_1).status() == 507
+    set_disk_fault(:ok)
+    wait(59s)
+    expect party.now() == first_call
+    wait(4s)
     expect party.now() == second_call
   })
 }
