@@ -1761,6 +1761,78 @@ test "a call doesn't run out until a whole time has passed since a move got 507"
   })
 }
 
+const red_stays_home =
+  `{"to":"Red","goal":"base","turn_around":{"day":24,"hour":6},"return_to":"base"}`
+
+table AnyMove | seat: Int | method: Str | route: Str | body: Str {
+  order       | 0         | "POST"      | "orders"   | red_stays_home
+  postpone    | 0         | "POST"      | "postpone" | `{"hours":7}`
+  call_off    | 0         | "POST"      | "call-off" | ""
+  message     | 1         | "POST"      | "messages" | `{"to":"Base camp","text":"Hello"}`
+  note        | 1         | "POST"      | "notes"    | `{"text":"Hello"}`
+  radio       | 1         | "PUT"       | "radio"    | `{"listen_at":[6]}`
+  plan        | 2         | "PUT"       | "plan"     | `{"pace":"fast"}`
+  fallback    | 2         | "PUT"       | "fallback" | `{"after_missed_calls":1,"action":"carry_on"}`
+  pack        | 2         | "PUT"       | "pack"     | `{"food":1}`
+  ready       | 2         | "POST"      | "ready"    | ""
+}
+
+fn Party.attempt(self, move: AnyMove) -> Reply {
+  body = if move is :ready { @now() } else { Text(move.body) }
+  @players()[move.seat].call(move.method, "{@path}/{move.route}", body)
+}
+
+// Watches the calls of a game that gives each 20 seconds.
+data Stopwatch {
+  party: Party,
+  call: Text,
+  since: Moment,  // The call began soon after this, or one of its moves got 507 then.
+}
+
+fn Stopwatch.wait(edit self, seconds: Int) {
+  for _ in 0..seconds {
+    before = Clock.now()
+    wait(1s)
+    call = @party.now()
+    if call != @call {
+      expect Clock.now() >= @since + 20s
+      self = Stopwatch { ..self, call, since: before }
+    }
+  }
+}
+
+type Seconds = Int where 0 <= it <= 30
+type AtOnce = List<AnyMove> where 1 <= it.size <= 3
+
+// After a time with room, the disk is full for a time, at the end of which these moves are tried.
+data Shortage { after: Seconds, lasts: Seconds, moves: AtOnce }
+
+type Shortages = List<Shortage> where 1 <= it.size <= 4
+
+test "whichever moves get 507, a call runs out only after a whole time in which none did" (
+  shortages: Shortages,
+) with scenarios {
+  set_time_limit(120s)
+  with_server(() => {
+    since = Clock.now()
+    party = set_out(settings: `"seconds_per_call":20,"calls":[6,12,18]`)
+    var watch = Stopwatch { party, call: first_call, since }
+    for shortage in shortages {
+      watch.wait(shortage.after)
+      set_disk_fault(:full)
+      watch.wait(shortage.lasts)
+      expect tasks.map(shortage.moves, it => party.attempt(it)).all(it => it.status() == 507)
+      watch.since = Clock.now()
+      set_disk_fault(:ok)
+    }
+
+    // After a failure, the job that ends calls may wait a minute before it tries again.
+    held = copy watch.call
+    watch.wait(25)
+    expect scenarios.becomes_true(1m, () => party.now() != held)
+  })
+}
+
 // The next two tests find each route by themselves. If they can't make a request work, send that
 // route one here.
 fn set_up_customer(name: Str) -> Customer {
