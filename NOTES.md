@@ -30,6 +30,7 @@
 15. A warning never delays a turn-around or a fallback.
 16. Postponing never makes a turn-around earlier, or later than the last call, and changes nothing
     else in an order.
+17. A call never runs out within `seconds_per_call` of one of my moves in it getting 507.
 
 ## Other rules that a player would notice
 - The clock stops at each scheduled call. It runs on to the next when every player is ready, or when
@@ -71,6 +72,10 @@
   team is at base camp and either one has summited or all are exhausted.
 - Without `seconds_per_call`, a call waits for ever. With it, a player who hasn't answered keeps
   their settings. After the server has been down, only the overdue call is ended at once.
+- A move that gets 507 holds the timed calls of every game, so that the wait doesn't show whose it
+  was. They're timed afresh from about a second later. `call_ends_by` moves only when it's reached.
+  Planning, joining and leaving aren't moves. A move that's refused just as its call runs out holds
+  the next one.
 - No forecast covers a six-hour spell that begins after the last scheduled call, so the report has
   no belief about one. A player who lacks a forecast because they missed calls gets "no forecast".
 - The seed is shown only in the report, since it gives away the weather and the drawn hazards.

@@ -159,6 +159,8 @@ pub fn Expedition.stage(self) -> Stage {
   if started.is_over() { :over } else { :climbing }
 }
 
+pub fn Expedition.present_call(self) -> Hour? { @game?.now }
+
 fn Expedition.refuse_if_started(self) {
   if @game is not none {
     fail error.conflict("The expedition has started.", code: "started")
@@ -280,6 +282,15 @@ pub fn Expedition.advance(edit self, edit log: Log) {
 
   @game_in_play().advance(edit log)
   for edit player in @players { player.is_ready = false }
+}
+
+// Ends a call whose deadline has come, or if a move was refused within its time, moves the
+// deadline.
+pub fn Expedition.run_out(edit self, now: Moment, last_refusal: Moment, edit log: Log) {
+  seconds = @settings.seconds_per_call else panic("only a timed call runs out")
+  held_until = last_refusal + Duration.from_seconds(seconds)
+  if held_until <= now { return @advance(edit log) }
+  @deadline = Deadline { call: @started_game().now, at: held_until }
 }
 
 // A new call gets its whole time from `now`, so a server that was down doesn't rush through the

@@ -11,6 +11,7 @@ import server/http
 import server/members
 import server/saved_state
 import ./accounts
+import ./holds { Holds }
 import ./join_code
 import ./journal
 import ./lobby
@@ -30,7 +31,7 @@ fn add_routes(edit router: http.Router<Text>) {
   play.add_routes(edit router)
   journal.add_routes(edit router)
   report.add_routes(edit router)
-  router.background(() => state.run_due_work())
+  router.background(() => holds.run_due_work())
   router.health("/healthz", () => true)
 }
 
@@ -53,7 +54,9 @@ fn main() {
   // Check the settings first, since opening the data may upgrade it, and that can't be undone.
   http_config.validate(host)
   code = join_code.from_settings()
-  with settings.Given = settings.give(code), saved_state.Store = database.open() {
+  with settings.Given = settings.give(code),
+      saved_state.Store = database.open(),
+      Holds = holds.LastRefusal() {
     // Up to four cores serve requests. They share what's provided above, and each has its own
     // copy of anything that's created inside this call.
     cores.each(config.core_count(port), _ => {

@@ -1751,13 +1751,56 @@ test "a call doesn't run out until a whole time has passed since a move got 507"
   with_server(() => {
     party = set_out(settings: `"calls":[6,12,18],"seconds_per_call":60`)
     wait(50s)
-    set_disk_fault(:full)
-    expect party.post(party.base, "orders", red_to_camp_1).status() == 507
-    set_disk_fault(:ok)
+    party.refuse(:order)
     wait(59s)
     expect party.now() == first_call
     wait(4s)
     expect party.now() == second_call
+  })
+}
+
+test "a call that's held still ends when all are ready, and stays held after a restart"
+    with scenarios {
+  with_server(() => {
+    party = set_out(settings: `"calls":[6,12,18],"seconds_per_call":60`)
+    wait(50s)
+    party.refuse(:order)
+    wait(20s)
+    kill()
+    start([])
+    wait(30s)
+    expect party.now() == first_call
+    party.next_call()
+    expect party.now() == second_call
+  })
+}
+
+test "a held call doesn't show who was refused, what they tried, or even in which game"
+    with scenarios {
+  with_server(() => {
+    parties = ["ann", "bob"].map(name => set_out(name, `"seconds_per_call":60`))
+    wait(50s)
+    parties[0].refuse(each(AnyMove.all))
+    wait(20s)
+    expect parties[0].now() == first_call
+    expect parties[0].everything_shown() == parties[1].everything_shown()
+  })
+}
+
+// While others' writes keep failing, the store refuses even a change that needs no room.
+test "moves that get 507 in a crowd hold the call too" with scenarios {
+  with_server(() => {
+    party = set_out(settings: `"calls":[6,12,18],"seconds_per_call":60`)
+    wait(59s)
+    set_disk_fault(:full)
+    tasks.map_index(12, number => {
+      wait(13ms * number)
+      for _ in 0..20 { expect party.attempt(:note).status() == 507 }
+    })
+
+    set_disk_fault(:ok)
+    wait(59s)
+    expect party.now() == first_call
   })
 }
 
@@ -1780,6 +1823,13 @@ table AnyMove | seat: Int | method: Str | route: Str | body: Str {
 fn Party.attempt(self, move: AnyMove) -> Reply {
   body = if move is :ready { @now() } else { Text(move.body) }
   @players()[move.seat].call(move.method, "{@path}/{move.route}", body)
+}
+
+// The disk is full just while this move is tried.
+fn Party.refuse(self, move: AnyMove) {
+  set_disk_fault(:full)
+  expect @attempt(move).status() == 507
+  set_disk_fault(:ok)
 }
 
 // Watches the calls of a game that gives each 20 seconds.
@@ -1826,10 +1876,9 @@ test "whichever moves get 507, a call runs out only after a whole time in which 
       set_disk_fault(:ok)
     }
 
-    // After a failure, the job that ends calls may wait a minute before it tries again.
     held = copy watch.call
     watch.wait(25)
-    expect scenarios.becomes_true(1m, () => party.now() != held)
+    expect watch.call != held
   })
 }
 

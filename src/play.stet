@@ -10,6 +10,7 @@ import ./game/mountain { Camp, Place }
 import ./game/radio { ListenHours, Words }
 import ./game/supplies { Stock }
 import ./game/team { ExtraHours, Fallback, Order, Plan }
+import ./holds { hold_calls }
 import ./situation { Situation, situation_of }
 import ./specs/moves { after_move, situation_in, with_deadline }
 import ./state { State, database }
@@ -65,7 +66,10 @@ pub fn situation_after(edit state: State, tx: Tx, id: Str, move: Move) -> Situat
 fn play(caller: SignedIn<Text>, request: Request, id: Str, move: Move) -> Response {
   database.write(request, caller, (state, tx) => {
     http.json_of(200, situation_after(edit state, tx, id, move))
-  })
+  }) catch refusal {
+    if refusal.status == 507 { hold_calls() }
+    fail refusal
+  }
 }
 
 fn start(caller: SignedIn<Text>, request: Request, id: Str) -> Response {

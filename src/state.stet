@@ -30,7 +30,8 @@ ExpeditionIndexes is store.Indexes<Text, Expedition> {
 pub type State {
   expeditions: store.Table<Text, Expedition, store.InMemory, ExpeditionIndexes> = store.Table(),
   logbooks: store.Table<(Text, Int, Int), Entry> = store.Table(),  // by expedition, seat and line
-  snapshots: store.Table<(Text, Int), Snapshot> = store.Table(),   // by expedition and hour
+  snapshots: store.Table<(Text, Int), Snapshot> = store.Table(),  // by expedition and hour
+  last_refusal: Moment = Moment.epoch(),  // when a move, in any expedition, last got 507
 }
 
 pub State is store.Tables
@@ -183,8 +184,18 @@ pub fn State.leave(edit self, tx: Tx, seat: Seat) {
   @change(seat.expedition_id, tx.now, (expedition, log) => expedition.leave(seat.number, edit log))
 }
 
-pub fn run_due_work() {
-  jobs.when_due(database, state => state.expeditions.times(it => it.due), act_when_due)
+pub fn State.note_refusal(edit self, at: Moment) { @last_refusal = max(@last_refusal, at) }
+
+// `last_refusal` may be later than the one that could be saved.
+pub fn run_due_work(last_refusal: Moment) {
+  jobs.when_due(
+    database,
+    state => state.expeditions.times(it => it.due),
+    (state, tx, id) => {
+      state.note_refusal(last_refusal)
+      act_when_due(edit state, edit tx, id)
+    },
+  )
 }
 
 fn act_when_due(edit state: State, edit tx: Tx, id: Str) {
@@ -194,13 +205,15 @@ fn act_when_due(edit state: State, edit tx: Tx, id: Str) {
   if is_deserted {
     state.erase_some(id, tx.now)
   } else {
-    state.change(id, tx.now, (expedition, log) => expedition.advance(edit log))
+    (now, last_refusal) = (tx.now, state.last_refusal)
+    state.change(id, now, (expedition, log) => expedition.run_out(now, last_refusal, edit log))
   }
 }
 
 // Erasing is what frees memory when it's full, and the store then allows only small changes.
 fn State.erase_some(edit self, id: Str, now: Moment) {
-  State { expeditions: _, logbooks: _, snapshots: _ } = self  // A new table has to be listed here.
+  // A new table has to be listed here.
+  State { expeditions: _, logbooks: _, snapshots: _, last_refusal: _ } = self
   if @logbooks.count_under(id) > 0 {
     _ = @logbooks.remove_range(:under(id), limit: lines_erased_at_once)
     _ = @expeditions.update(id, expedition => expedition.pause_erasing(now))
@@ -227,7 +240,7 @@ pub State is saved_state.Stored {
 
   fn rules(before: State, after: State, edit tx: Tx) {
     // A new table won't compile until it's listed here. Give it a rule, or write `name: _`.
-    State { expeditions, logbooks, snapshots } = after
+    State { expeditions, logbooks, snapshots, last_refusal } = after
 
     by_a_player = expeditions.all_changes(before.expeditions, (_, was, now) => {
       was?.seat_of(tx.user_id) is not none
@@ -238,6 +251,19 @@ pub State is saved_state.Stored {
     kept_to_players =
       tx.keeps_rule("only its players, or its time running out, change an expedition", by_a_player)
     proved require kept_to_players
+
+    waits_for_moves = last_refusal >= before.last_refusal
+      and expeditions.all_changes(before.expeditions, (_, was, now) => {
+        (from, to) = (was else return true, now else return true)
+        from.present_call() == to.present_call()
+          or from.seat_of(tx.user_id) is not none
+          or (from.settings.seconds_per_call is some(seconds)
+            and last_refusal + Duration.from_seconds(seconds) <= tx.now)
+      })
+
+    kept_waiting =
+      tx.keeps_rule("a call runs out only when it has had its time since a 507", waits_for_moves)
+    proved require kept_waiting
 
     outlasts_players = expeditions.all_changes(before.expeditions, (id, _, now) => {
       now is not none or before.is_deserted(id)

@@ -18,14 +18,19 @@ fn is_allowed(member: Str, make_edit: fn(edit State)) -> Bool {
   tx.broken_rule is none
 }
 
-fn plan(edit state: State, member: Str, number: Int) {
+fn plan(
+  edit state: State,
+  member: Str,
+  number: Int,
+  seconds_per_call: expedition.CallSeconds? = none,
+) {
   setup = game.Setup { seed: 1, schedule: clock.Schedule { days: 2, calls: [6] } }
   state.expeditions.put(
     "{number}",
     Expedition("Spring", member, "invitation {number}", expedition.Settings {
       setup,
       supplies: none,
-      seconds_per_call: none,
+      seconds_per_call,
     }),
   )
 }
@@ -52,6 +57,22 @@ test "a stranger can take a seat only before the start" {
   plan(edit after, "bo", 0)
   saved_state.run_rules(before, after, edit tx)
   expect (tx.broken_rule is none) == not has_started
+}
+
+test "only its players end a call that hasn't had its whole time since a 507" {
+  (member, second) = (each("", "cy"), each(109, 110))
+  var before = State {}, log = Log {}, tx = saved_state.fake_tx(member, Moment.from_seconds(second))
+  plan(edit before, "ann", 0, seconds_per_call: 60)
+  before.change("0", Moment.epoch(), (it, lines) => {
+    it.join("cy", "Red")
+    it.make(0, :start, edit lines)
+  })
+
+  before.note_refusal(Moment.from_seconds(50))
+  var after = copy before
+  _ = after.expeditions.update("0", it => it.advance(edit log))
+  saved_state.run_rules(before, after, edit tx)
+  expect (tx.broken_rule is none) == (member == "cy" or second == 110)
 }
 
 test "nobody erases an expedition that still has a player" {
