@@ -31,6 +31,7 @@
 16. Postponing never makes a turn-around earlier, or later than the last call, and changes nothing
     else in an order.
 17. A call never runs out within `seconds_per_call` of one of my moves in it getting 507.
+18. My team sees every camp that it goes through.
 
 ## Other rules that a player would notice
 - The clock stops at each scheduled call. It runs on to the next when every player is ready, or when
@@ -67,6 +68,8 @@
 - A team that's already between camps goes on in the dark, and a team goes down at any hour.
 - Teams at the same spot see each other, and base camp sees the teams that are there. That shows a
   team's order, plan and fallback too, even if nobody is listening to the radio.
+- What's seen in passing at a call's hour is as it was before that call. It counts as older than
+  what someone saw by being there during the call, though both have the same `as_of`.
 - A team climbs to the summit only once. It treats another order to go there as already carried out.
 - The game ends at its last call, when base camp calls it off or leaves, or at a call when every
   team is at base camp and either one has summited or all are exhausted.

@@ -753,7 +753,8 @@ fn expect_a_true_report(
   for at, everyone in shown {
     now = everyone[0].now.hours()
     later_sky = weather.generate(seed).at(now + 6).name
-    expected = observer.expected_call(everyone, logbooks, previous_call, later_sky, last_call)
+    expected =
+      observer.expected_call(shown[..at + 1], logbooks, previous_call, later_sky, last_call)
     expect report.calls[at] == expected
     report.expect_warnings_shown(everyone)
     lines.append(expected.text_lines())

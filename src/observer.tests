@@ -94,12 +94,30 @@ fn belief(about: Str, believed: Str, as_of: When?, actual: Str) -> Belief {
   Belief { about, believed, as_of, actual, was_right: believed == actual }
 }
 
-// A leader knows the truth about their own team. A camp changes only while someone is there to see,
-// so the truth about it is the newest that anyone has seen.
-fn beliefs_of(player: Shown, everyone: [Shown], later_sky: Str, last_call: When) -> List<Belief> {
+// A camp changes only while someone is there to see, so the truth about it is the newest that
+// anyone has seen. If that was at a call, a team that spent the call there saw it after any that
+// passed.
+fn true_stock(calls: [List<Shown>], camp: Int) -> Load {
+  sightings = calls[calls.size - 1].map(it => it.camps[camp])
+  newest = sightings.max_by(it => it.as_of.hours()) else panic("there are players")
+  everyone = calls.first_where(it => it[0].now == newest.as_of) else return newest.stock
+  for number, leader in everyone[1..] {
+    if leader.teams[number].position == title(newest.camp) { return leader.camps[camp].stock }
+  }
+
+  newest.stock
+}
+
+// A leader knows the truth about their own team.
+fn beliefs_of(
+  player: Shown,
+  calls: [List<Shown>],
+  later_sky: Str,
+  last_call: When,
+) -> List<Belief> {
   var beliefs = List<Belief>()
   for number, seen in player.teams {
-    real = everyone[number + 1].teams[number]
+    real = calls[calls.size - 1][number + 1].teams[number]
     for at, (topic, believed) in seen.facts() {
       if topic == "summit" and not real.has_summited { continue }
       beliefs.push(belief("{seen.name}'s {topic}", believed, seen.as_of, real.facts()[at].1))
@@ -107,10 +125,8 @@ fn beliefs_of(player: Shown, everyone: [Shown], later_sky: Str, last_call: When)
   }
 
   for number, seen in player.camps {
-    sightings = everyone.map(it => it.camps[number])
-    real = sightings.max_by(it => it.as_of.hours()) else panic("there are players")
     about = "stock at {title(seen.camp)}"
-    beliefs.push(belief(about, seen.stock.words(), seen.as_of, real.stock.words()))
+    beliefs.push(belief(about, seen.stock.words(), seen.as_of, true_stock(calls, number).words()))
   }
 
   spell = (player.now.hours() + 6) / 6
@@ -130,20 +146,22 @@ fn beliefs_about_warnings(player: Shown, base: Shown) -> List<Belief> {
   })
 }
 
-// `everyone` begins with base camp. `logbooks` are the whole game's, in the same order.
+// `calls` ends with this one, and each begins with base camp. `logbooks` are the whole game's, in
+// the same order.
 pub fn expected_call(
-  everyone: [Shown],
+  calls: [List<Shown>],
   logbooks: [Page],
   previous_call: Int,
   later_sky: Str,
   last_call: When,
 ) -> Call {
+  everyone = calls[calls.size - 1]
   base = everyone[0]
   players = List.filled_by(everyone.size, seat => Player {
     name: everyone[seat].you,
     logbook: logbooks[seat].lines.filter(it => previous_call < it.at.hours() <= base.now.hours()),
     unheard_messages: waiting(everyone).count(it => it.to == everyone[seat].you),
-    beliefs: beliefs_of(everyone[seat], everyone, later_sky, last_call)
+    beliefs: beliefs_of(everyone[seat], calls, later_sky, last_call)
       + beliefs_about_warnings(everyone[seat], base),
   })
 

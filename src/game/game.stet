@@ -134,12 +134,12 @@ pub type Game {
         and @ropes[number].team.missed_calls == (old @ropes)[number].team.missed_calls
     }
   }
-  // Players learn only what they see or are told.
-  claim every method except [advance] {
+  // Players learn only what they see or are told. An hour claims for itself what they see in it.
+  claim every method except [advance, pass_hour, look_around] {
     has_no_news(old self, self) or spreads_news(old self, self)
   }
   // During a call, a player learns of a change just if it's in view.
-  claim every method except [advance, pass_hour, open_call, call_team, share_news] {
+  claim every method except [advance, pass_hour, open_call, call_team, look_around, share_news] {
     if is_settled(old self) {
       is_settled(self) and news.shows_only_changes_in_view(old self, self)
     }
@@ -375,7 +375,8 @@ fn Game.close_call(self, edit log: Log) {
 }
 
 fn Game.pass_hour(edit self, edit log: Log) {
-  claim spreads_news(old self, self) and adds_only_own_news(self, @now, old log, log)
+  claim news.sees_all_on_the_way(old self, (old @ropes).map(rope => rope.team), self)
+  claim adds_only_own_news(self, @now, old log, log)
   claim notes_new_catches(old self, self, old log, log)
   claim @now == old @now + 1 and caches_change_only_by_hand(old @supplies, self)
   claim every number in 0..@ropes.size {
@@ -475,7 +476,7 @@ fn Game.pass_hour(edit self, edit log: Log) {
   }
 
   @now += 1
-  @share_news()
+  @look_around(hour_ago)
   prove altitudes == @ropes.map(rope => Int(rope.team.altitude))
 }
 
@@ -803,6 +804,58 @@ pub fn Game.knowledge_of(self, station: Station) -> read Knowledge {
     :base => @base_knowledge
     :team(number) => @ropes[number].knowledge
   }
+}
+
+// As an hour ends, the players take in what they've passed in it, and what's around them.
+fn Game.look_around(edit self, hour_ago: [Team]) {
+  proved require hour_ago.size == @ropes.size, every rope in @ropes { not rope.link.is_open }
+  claim identical(self, Game { ..old self, base_knowledge: @base_knowledge, ropes: @ropes })
+  claim every number in 0..@ropes.size {
+    @ropes[number] == Rope { ..(old @ropes)[number], knowledge: @ropes[number].knowledge }
+  }
+
+  claim news.sees_all_on_the_way(old self, hour_ago, self)
+
+  for number in 0..@ropes.size {
+    invariant every next in number..@ropes.size { @ropes[next] == (old @ropes)[next] }
+    invariant every done in 0..number {
+      (before, known) = ((old @ropes)[done], @ropes[done].knowledge)
+      @ropes[done] == Rope { ..before, knowledge: known }
+        and is_sound(known, @ropes.size, @now)
+        and news.sees_in_passing(old self, hour_ago, done, before.knowledge, known)
+    }
+
+    @ropes[number].knowledge = @seen_in_passing(number, hour_ago)
+  }
+
+  @share_news()
+}
+
+// Returns a team's knowledge, brought up to date about any camp that it has just passed, the teams
+// that are there, and any team that has just passed its own camp.
+fn Game.seen_in_passing(self, own: TeamNumber, hour_ago: [Team]) -> Knowledge {
+  proved require own < @ropes.size, hour_ago.size == @ropes.size
+  claim is_sound(result, @ropes.size, @now)
+  claim news.sees_in_passing(self, hour_ago, own, @ropes[own].knowledge, result)
+
+  var known = copy @ropes[own].knowledge
+  (start, here) = (hour_ago[own].altitude, @ropes[own].team.altitude)
+  for number, rope in @ropes {
+    there = rope.team.altitude
+    if @peak.is_camp_between(there, start, here)
+        or @peak.is_camp_between(here, hour_ago[number].altitude, there) {
+      known.teams[number] = TeamSighting { ..@sighting_of(number), in_passing: true }
+    }
+  }
+
+  for camp in mountain.camps {
+    if @peak.is_camp_between(@peak.altitude(camp), start, here) {
+      stock = @supplies.cache(camp)
+      known.caches[Int(camp)] = CacheSighting { at: @now, stock, in_passing: true }
+    }
+  }
+
+  known
 }
 
 // Every player looks around them. Then each team whose link is open tells base camp all that it

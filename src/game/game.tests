@@ -461,17 +461,22 @@ test "each message has arrived once, at a call, or is still waiting" (
   })
 }
 
+// What was seen in passing is left out, since that was just before the call.
 test "what a player knows of a call was true at that call" (seed: Seed, moves: List<Move>) {
   play_out(seed, moves, (game, log) => {
     for snapshot in log.snapshots + [game.snapshot()] {
       for mind in snapshot.minds {
         for number, sighting in mind.knowledge.teams {
           expect sighting.at <= snapshot.at
-          if sighting.at == snapshot.at { expect sighting == snapshot.teams[number] }
+          if sighting.at == snapshot.at and not sighting.in_passing {
+            expect sighting == snapshot.teams[number]
+          }
         }
 
         for number, sighting in mind.knowledge.caches {
-          if sighting.at == snapshot.at { expect sighting.stock == snapshot.caches[number] }
+          if sighting.at == snapshot.at and not sighting.in_passing {
+            expect sighting.stock == snapshot.caches[number]
+          }
         }
       }
     }
@@ -816,4 +821,16 @@ test "players know just the latest that they've seen, in camp or on their way, o
   hours: [[Errand; 3]; 4],
 ) {
   expect_true_memories(seed, steps_up, hours)
+}
+
+test "what a team saw in passing doesn't hide what was done in that camp during the call" {
+  (stays, leaves) = (
+    Errand { goes_down: false, listens: false, keeps_food: 0 },
+    Errand { goes_down: true, listens: false, keeps_food: 0 },
+  )
+
+  // Red reports an empty camp at 07:00, as Blue unloads there. Blue then leaves, and calls later.
+  calls = Errand { ..leaves, listens: true }
+  hours = [[calls, stays, leaves], [leaves; 3], [calls; 3], [calls; 3]]
+  expect_true_memories(7, [1, 0, 0], hours)
 }

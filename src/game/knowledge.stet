@@ -7,8 +7,17 @@ import ./supplies { Stock }
 import ./team { Team }
 import ./weather { Outlook }
 
-pub data TeamSighting { at: Hour, team: Team, pack: Stock }
-pub data CacheSighting { at: Hour, stock: Stock }
+pub data TeamSighting { at: Hour, team: Team, pack: Stock, in_passing: Bool = false }
+pub data CacheSighting { at: Hour, stock: Stock, in_passing: Bool = false }
+
+// What's seen in passing is seen just as the hour ends. If a call follows, those who are still on
+// the spot see what it changes, so their sighting of that hour is the newer.
+fn recency_of(at: Hour, in_passing: Bool) -> Int {
+  2 * at + if in_passing { 0 } else { 1 }
+}
+
+pub fn TeamSighting.recency(self) -> Int { recency_of(@at, @in_passing) }
+pub fn CacheSighting.recency(self) -> Int { recency_of(@at, @in_passing) }
 
 pub data Knowledge {
   teams: List<TeamSighting>,
@@ -32,20 +41,20 @@ pub fn Knowledge.learn_from(edit self, other: Knowledge) {
   claim @forecast == old @forecast
   claim @teams.size == other.teams.size and every number in 0..@teams.size {
     (mine, theirs) = ((old @teams)[number], other.teams[number])
-    @teams[number] == if theirs.at > mine.at { theirs } else { mine }
+    @teams[number] == if theirs.recency() > mine.recency() { theirs } else { mine }
   }
 
   claim @caches.size == other.caches.size and every number in 0..@caches.size {
     (mine, theirs) = ((old @caches)[number], other.caches[number])
-    @caches[number] == if theirs.at > mine.at { theirs } else { mine }
+    @caches[number] == if theirs.recency() > mine.recency() { theirs } else { mine }
   }
 
   for number, edit sighting in @teams {
-    if other.teams[number].at > sighting.at { sighting = other.teams[number] }
+    if other.teams[number].recency() > sighting.recency() { sighting = other.teams[number] }
   }
 
   for number, edit sighting in @caches {
-    if other.caches[number].at > sighting.at { sighting = other.caches[number] }
+    if other.caches[number].recency() > sighting.recency() { sighting = other.caches[number] }
   }
 }
 

@@ -95,6 +95,11 @@ pub fn Mountain.camp_at(self, altitude: Altitude) -> Camp? {
   if @altitude(camp) == altitude { camp } else { none }
 }
 
+// Whether there's a camp at `altitude`, and a move from `start` to `end` goes through it.
+pub fn Mountain.is_camp_between(self, altitude: Altitude, start: Altitude, end: Altitude) -> Bool {
+  min(start, end) < altitude < max(start, end) and @camp_at(altitude) is not none
+}
+
 pub table place_above(camp: Camp) -> Place {
   :base   => :camp_1
   :camp_1 => :camp_2

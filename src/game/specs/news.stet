@@ -4,6 +4,7 @@ import ../game { Game }
 import ../knowledge { CacheSighting, Knowledge, TeamSighting }
 import ../mountain { Camp }
 import ../radio { Station }
+import ../team { Team }
 
 // It has one sighting of each team and each camp, and none is from the future.
 pub spec fn is_sound(known: Knowledge, teams: Int, now: Int) -> Bool {
@@ -50,15 +51,15 @@ pub spec fn pools_news(before: Game, game: Game, teams: Int, pooled: Knowledge) 
     if is_seen_by_net(game, teams, game.ropes[number].team.altitude) {
       known == team_now(game, number)
     } else {
-      known.at >= at_base.at
+      known.recency() >= at_base.recency()
         and (every teller in 0..teams {
           not game.ropes[teller].link.is_open
-            or known.at >= before.ropes[teller].knowledge.teams[number].at
+            or known.recency() >= before.ropes[teller].knowledge.teams[number].recency()
         })
         and (known == at_base or any teller in 0..teams {
           game.ropes[teller].link.is_open
             and known == before.ropes[teller].knowledge.teams[number]
-            and known.at > at_base.at
+            and known.recency() > at_base.recency()
         })
     }
   })
@@ -67,15 +68,15 @@ pub spec fn pools_news(before: Game, game: Game, teams: Int, pooled: Knowledge) 
       if is_seen_by_net(game, teams, game.peak.altitude(camp)) {
         known == cache_now(game, camp)
       } else {
-        known.at >= at_base.at
+        known.recency() >= at_base.recency()
           and (every teller in 0..teams {
             not game.ropes[teller].link.is_open
-              or known.at >= before.ropes[teller].knowledge.cache(camp).at
+              or known.recency() >= before.ropes[teller].knowledge.cache(camp).recency()
           })
           and (known == at_base or any teller in 0..teams {
             game.ropes[teller].link.is_open
               and known == before.ropes[teller].knowledge.cache(camp)
-              and known.at > at_base.at
+              and known.recency() > at_base.recency()
           })
       }
     }
@@ -94,6 +95,64 @@ pub spec fn spreads_news(before: Game, after: Game) -> Bool {
       } else {
         looks_around(after, rope.team.altitude, before.ropes[number].knowledge, rope.knowledge)
       }
+    }
+}
+
+// Whether there's a camp at `spot`, and the team was on its other side an hour ago.
+spec fn has_passed(game: Game, hour_ago: [Team], number: Int, spot: Int) -> Bool {
+  (start, end) = (hour_ago[number].altitude, game.ropes[number].team.altitude)
+  (end < spot < start or start < spot < end) and any camp: Camp { game.peak.altitude(camp) == spot }
+}
+
+// `after` is `before`, with the present truth about each camp that the team has passed, the teams
+// in those, and the teams that have passed its own camp.
+pub spec fn sees_in_passing(
+  game: Game,
+  hour_ago: [Team],
+  own: Int,
+  before: Knowledge,
+  after: Knowledge,
+) -> Bool {
+  after.forecast == before.forecast
+    and after.warnings == before.warnings
+    and (every other in 0..game.ropes.size {
+      have_met = has_passed(game, hour_ago, own, game.ropes[other].team.altitude)
+        or has_passed(game, hour_ago, other, game.ropes[own].team.altitude)
+      seen = TeamSighting { ..team_now(game, other), in_passing: true }
+      after.teams[other] == if have_met { seen } else { before.teams[other] }
+    })
+    and every camp: Camp {
+      is_passed = has_passed(game, hour_ago, own, game.peak.altitude(camp))
+      seen = CacheSighting { ..cache_now(game, camp), in_passing: true }
+      after.cache(camp) == if is_passed { seen } else { before.cache(camp) }
+    }
+}
+
+// In an hour, each player learns just what's at the spot where they end it, and what they've passed
+// or been passed by in a camp. All of that is as the hour ends, and nobody is told anything.
+pub spec fn sees_all_on_the_way(before: Game, hour_ago: [Team], after: Game) -> Bool {
+  opaque
+  after.ropes.size == before.ropes.size
+    and hour_ago.size == after.ropes.size
+    and looks_around(after, after.peak.altitude(:base), before.base_knowledge, after.base_knowledge)
+    and every own in 0..after.ropes.size {
+      (knew, known) = (before.ropes[own].knowledge, after.ropes[own].knowledge)
+      here = after.ropes[own].team.altitude
+      (known.forecast, known.warnings) == (knew.forecast, knew.warnings)
+        and (every other in 0..after.ropes.size {
+          there = after.ropes[other].team.altitude
+          is_seen = there == here
+            or has_passed(after, hour_ago, own, there)
+            or has_passed(after, hour_ago, other, here)
+          seen = TeamSighting { ..team_now(after, other), in_passing: there != here }
+          known.teams[other] == if is_seen { seen } else { knew.teams[other] }
+        })
+        and every camp: Camp {
+          there = after.peak.altitude(camp)
+          is_seen = there == here or has_passed(after, hour_ago, own, there)
+          seen = CacheSighting { ..cache_now(after, camp), in_passing: there != here }
+          known.cache(camp) == if is_seen { seen } else { knew.cache(camp) }
+        }
     }
 }
 
