@@ -1732,6 +1732,86 @@ test "a waiting postponement outlasts a restart, and is noted at the call that b
   })
 }
 
+fn Party.red_listens_at(self, hours: [Int]) {
+  expect @put(@red, "radio", json.object().put("listen_at", hours).finish()).status() == 200
+}
+
+// Base camp's, and then Red's.
+fn Party.too_late_lines(self) -> List<Text> {
+  (@story(@base) + @story(@red)).filter(line => line.contains("Too late"))
+}
+
+test "both logbooks and both forms of the report say that a postponement came too late"
+    with scenarios {
+  with_server(() => {
+    party = set_out_among([])
+    party.order("Red", :camp_1, 2, 12)
+    _ = party.put(party.red, "fallback", `{"after_missed_calls":2,"action":"carry_on"}`)
+    party.red_listens_at([])
+    party.next_call()
+    _ = party.postpone(`{"hours":24}`)
+    party.next_call()
+    party.red_listens_at([6, 18])
+    party.next_call()
+
+    lines = party.too_late_lines()
+    expect lines == [
+      "2 18:00 Too late to postpone Red's turn-around by 24 h.",
+      "2 18:00 Too late to postpone the turn-around by 24 h.",
+    ]
+
+    expect party.story(party.red).has("2 14:00 Reached base camp.")
+    expect party.seen_by(party.base).json_at("radio.waiting") == "[]"
+    expect turn_around_in(party.seen_by(party.red), 0) == time_json(2, 12)
+    for form in [party.final_report(), party.red.get("{party.path}/report.txt")] {
+      expect lines.all(line => form.contains(line[8..])) and form.body.count("Too late") == 2
+    }
+  })
+}
+
+test "late postponements outlast a restart, and keep their place among a call's messages"
+    with scenarios {
+  with_server(() => {
+    party = set_out_among([])
+    party.order("Red", :camp_1, 3, 12)
+    party.red_listens_at([6])
+    party.next_call()
+    party.order("Red", :camp_1, 2, 4)
+    _ = (party.postpone(`{"hours":12}`), party.postpone(`{"hours":2}`))
+    kill()
+    start([])
+    for _ in 0..2 { party.next_call() }
+    expect party.story(party.red)[2..] == [
+      "2 06:00 Heard from Base camp, 12 h late: camp 1 until day 2, 04:00, then base camp",
+      "2 06:00 Too late to postpone the turn-around by 12 h.",
+      "2 06:00 Too late to postpone the turn-around by 2 h.",
+      "2 08:00 Reached base camp.",
+      "2 18:00 Heard nothing from Base camp.",
+    ]
+  })
+}
+
+test "a postponement is in time at the team's very hour, and waits even if no call comes by then"
+    with scenarios {
+  with_server(() => {
+    (party, is_in_time) = (set_out_among([]), each(true, false))
+    if is_in_time { party.order("Red", :camp_1, 2, 6) } else { party.order("Red", :camp_1, 1, 20) }
+    party.red_listens_at([6])
+    party.next_call()
+    expect party.postpone(`{"hours":7}`).int_at("radio.waiting.0.postpone_hours") == 7
+    party.next_call()
+    if is_in_time {
+      expect turn_around_in(party.seen_by(party.red), 0) == time_json(2, 13)
+      expect party.too_late_lines() == []
+    } else {
+      expect party.too_late_lines() == [
+        "2 06:00 Too late to postpone Red's turn-around by 7 h.",
+        "2 06:00 Too late to postpone the turn-around by 7 h.",
+      ]
+    }
+  })
+}
+
 test "both forms of the report list a postponement that never got through" with scenarios {
   with_server(() => {
     party = camp_with_red_silent(1)
