@@ -34,6 +34,9 @@ pub fn line_of(names: Names, entry: Entry) -> Line {
     :caught(hazard) => "Caught in an avalanche above {hazard.above.title}."
     :postponed(team, to) => "Postponed {names.of(team)}'s turn-around to {clock.describe(to)}."
     :was_postponed(to) => "Turn-around postponed to {clock.describe(to)}."
+    :postponed_too_late(team, hours) =>
+      "Too late to postpone {names.of(team)}'s turn-around by {hours} h."
+    :was_postponed_too_late(hours) => "Too late to postpone the turn-around by {hours} h."
   }
 
   message = match entry.event {

@@ -660,20 +660,42 @@ test "a hazard makes no difference to the teams until one hears of it, or is cau
 }
 
 // A plain model of one team's turn-around time. Every postponement waits in it, even a useless one.
-type Instruction = until(Int) | later_by(Int)
-data Timekeeper { time: Int? = none, unheard: List<Instruction> = [], moves: List<(Int, Int)> = [] }
+type Instruction = until(Int) | later_by(hours: ExtraHours, was_useless: Bool)
 
-fn Timekeeper.hear_all(edit self, now: Int, last_call: Int) {
+data Timekeeper {
+  time: Int? = none,
+  unheard: List<Instruction> = [],
+  lines: List<(Station, logbook.Entry)> = [],  // on what became of the postponements
+}
+
+fn Timekeeper.note(edit self, at: Hour, for_base: Event, for_team: Event) {
+  @lines.push((:base, logbook.Entry { at, event: for_base }))
+  @lines.push((:team(0), logbook.Entry { at, event: for_team }))
+}
+
+fn Timekeeper.hear_all(edit self, now: Hour, last_call: Int) {
   for instruction in replace(edit @unheard, []) {
     match instruction {
       :until(time) => @time = time
-      :later_by(hours) => if @time is some(time) and time >= now and time != last_call {
-        later = min(time + hours, last_call)
-        @time = later
-        @moves.push((now, later))
+      :later_by(hours, was_useless) => {
+        time = @time else continue
+        if time >= now and time != last_call {
+          later = min(time + hours, last_call)
+          @time = later
+          @note(now, :postponed(:team(0), later), :was_postponed(later))
+        } else if time < now and not was_useless {
+          @note(now, :postponed_too_late(:team(0), hours), :was_postponed_too_late(hours))
+        }
       }
     }
   }
+}
+
+fn Timekeeper.postpone(edit self, hours: ExtraHours, now: Hour, last_call: Int) {
+  var if_heard = copy self
+  if_heard.hear_all(now, last_call)
+  could_move = if_heard.time is some(time) and time >= now and time != last_call
+  @unheard.push(:later_by(hours, not could_move))
 }
 
 // The hours to the turn-around of a new order, the postponements after it, and whether Red will
@@ -684,7 +706,7 @@ test "a team's time, and both logbooks, follow just the orders and postponements
   seed: Seed,
   calls: Exchanges,
 ) {
-  var log = Log {}, model = Timekeeper {}
+  var log = Log {}, model = Timekeeper {}, sent = 0
   (schedule, last_call) = (Schedule { days: 5, calls: [6, 12, 18] }, 24 * 4 + 18)
   var game = Game(Setup { seed, schedule }, usual_supplies(5, 2), ["Red", "Blue"], edit log)
   game.repack(0, Stock { food: 3, fuel: 4, batteries: 10 })
@@ -698,17 +720,20 @@ test "a team's time, and both logbooks, follow just the orders and postponements
     postponements: List<ExtraHours?> = [short, long]
     for postponement in postponements {
       hours = postponement else continue
-      _ = game.postpone(0, hours, edit log)
-      model.unheard.push(:later_by(hours))
+      if game.postpone(0, hours, edit log) { sent += 1 }
+      model.postpone(hours, game.now, last_call)
     }
 
     if game.ropes[0].link.is_open { model.hear_all(game.now, last_call) }
     expect game.reds_time() == model.time
-    at_base = log.entries.filter(((owner, _)) => owner is :base).map(((_, entry)) => entry)
-    expect at_base.filter(it => it.event is :postponed(_, _))
-      == model.moves.map(((at, to)) => logbook.Entry { at, event: :postponed(:team(0), to) })
-    expect logbook_of(log, 0).filter(it => it.event is :was_postponed(_))
-      == model.moves.map(((at, to)) => logbook.Entry { at, event: :was_postponed(to) })
+    expect model.lines == log.entries.filter(((_, entry)) => {
+      entry.event is :postponed(_, _) | :was_postponed(_)
+        or entry.event is :postponed_too_late(_, _) | :was_postponed_too_late(_)
+    })
+
+    // Each one that was sent has moved the time, has come too late, or is still waiting.
+    waiting = game.ropes[0].link.waiting.count(it => it.postpone_hours is not none)
+    expect sent == model.lines.size / 2 + waiting
 
     game.listen_at(:team(0), if skips_next_call { [] } else { schedule.calls })
     game.advance(edit log)

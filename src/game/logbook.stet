@@ -4,7 +4,7 @@ import ./hazard { Hazard }
 import ./knowledge { Snapshot }
 import ./mountain { Mountain, Place }
 import ./radio { Message, Station, Words }
-import ./team { Team }
+import ./team { ExtraHours, Team }
 
 pub type Event =
   | sent(Message)
@@ -20,6 +20,8 @@ pub type Event =
   | caught(Hazard)
   | postponed(team: Station, to: Hour)
   | was_postponed(to: Hour)
+  | postponed_too_late(team: Station, hours: ExtraHours)
+  | was_postponed_too_late(hours: ExtraHours)
 
 pub data Entry { at: Hour, event: Event }
 

@@ -36,7 +36,8 @@ pub spec fn order_after(held: Order?, messages: [Message], at: Hour, last_call: 
 }
 
 // A line for each message, in the logbook of the player that it's for. A postponement instead has
-// one at each end if it moves the team's time, and otherwise none.
+// one at each end, which has the team's new time if it moved, and otherwise says that it's too
+// late.
 pub spec fn receipts(
   held: Order?,
   messages: [Message],
@@ -46,15 +47,18 @@ pub spec fn receipts(
   last = messages.last() else return []
   ahead = messages[..messages.size - 1]
   earlier = receipts(held, ahead, at, last_call)
-  if last.postpone_hours is none {
-    return earlier + [(last.to, Entry { at, event: :received(last) })]
+  hours =
+    last.postpone_hours else return earlier + [(last.to, Entry { at, event: :received(last) })]
+  if order_after(held, messages, at, last_call) is some(order)
+      and order_after(held, ahead, at, last_call) != some(order) {
+    return earlier
+      + [(Station.base, Entry { at, event: :postponed(last.to, order.turn_around) })]
+      + [(last.to, Entry { at, event: :was_postponed(order.turn_around) })]
   }
 
-  order = order_after(held, messages, at, last_call) else return earlier
-  if order_after(held, ahead, at, last_call) == some(order) { return earlier }
   earlier
-    + [(Station.base, Entry { at, event: :postponed(last.to, order.turn_around) })]
-    + [(last.to, Entry { at, event: :was_postponed(order.turn_around) })]
+    + [(Station.base, Entry { at, event: :postponed_too_late(last.to, hours) })]
+    + [(last.to, Entry { at, event: :was_postponed_too_late(hours) })]
 }
 
 // Hands over whatever is waiting, if the link is open. Orders and postponements take effect in the
