@@ -1,10 +1,7 @@
 # Notes
 
 ## Open questions about the spec
-- **What should a postponement do for a team that's out of contact?** The ticket moves every team's
-  time, but doing that at once would break rules 1 to 3. Here it waits like an order, and is applied
-  at the call that brings it. So a team whose time has passed by then stays down. The alternative is
-  for it to arrive as a whole new order, which could send a team that has come home back up.
+None.
 
 ## What must always hold
 1. My team never acts on a message that it hasn't received.
@@ -32,6 +29,8 @@
     else in an order.
 17. A call never runs out within `seconds_per_call` of one of my moves in it getting 507.
 18. My team sees every camp that it goes through.
+19. The report accounts for every postponement that waited, once: it moved the time, came too late,
+    or was never delivered.
 
 ## Other rules that a player would notice
 - The clock stops at each scheduled call. It runs on to the next when every player is ready, or when
@@ -60,9 +59,9 @@
 - An order that gets through during a call takes back its leader's "ready".
 - A postponement is a message to each team. It applies to the order that the team holds when it
   arrives, after any that were waiting ahead of it. Both logbooks' lines are dated at that call.
-- A postponement isn't sent to a team if base camp can tell that it would move nothing, even after
-  what's waiting has got through. One that has to wait gets a "Wrote to" line in base camp's logbook,
-  and no other line if it arrives too late.
+- A postponement isn't sent to a team, and gets no line, if it would move nothing were it to arrive at
+  once, after what's waiting. Otherwise it's sent, even if no call can bring it in time. One that has
+  to wait gets a "Wrote to" line in base camp's logbook.
 - A waiting postponement counts toward the 50 that may wait. If one team has no room for it, the whole
   request gets 409 `too_many_waiting`. A `to` of null means every team.
 - A team that's already between camps goes on in the dark, and a team goes down at any hour.

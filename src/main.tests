@@ -1706,6 +1706,7 @@ test "a team that misses a postponement turns around at its old time, and then s
       "1 18:00 Heard nothing from Red.",
       "1 18:00 Wrote to Red: turn around 48 h later",
       "1 18:00 Postponed Blue's turn-around to day 3, 22:00.",
+      "2 06:00 Too late to postpone Red's turn-around by 48 h.",
     ]
 
     party.next_call()
@@ -1713,6 +1714,7 @@ test "a team that misses a postponement turns around at its old time, and then s
       "1 18:00 Heard nothing from Base camp.",
       "1 20:00 Turned around at the agreed time.",
       "1 22:00 Reached base camp.",
+      "2 06:00 Too late to postpone the turn-around by 48 h.",
       "2 18:00 Heard nothing from Base camp.",
     ]
   })
