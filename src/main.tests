@@ -541,6 +541,20 @@ test "the final report sets what each player believed beside what was happening"
   })
 }
 
+test "the text report says what an undelivered order was" with scenarios {
+  with_server(() => {
+    (text, ending) = each(("", ""), ("Go on up.", `. "Go on up."`))
+    party = set_out_among([])
+    party.red_listens_at([6])
+    party.next_call()
+    _ = party.post(party.base, "orders", red_stays_up.replace("Stay up", text))
+    _ = party.post(party.base, "call-off", "")
+    line = "day 1, 18:00, order from Base camp to Red: camp 1 until day 3, 06:00, then base camp"
+    expect party.red.get("{party.path}/report.txt").body
+      .ends_with("Never delivered\n  {line}{ending}\n")
+  })
+}
+
 // Red waits for a morning when it's rested, and climbs with as much of this load as its camp has.
 fn Party.lead_red_up(self, place: Place, food: Int = 4, fuel: Int = 7) {
   loop {
