@@ -1,4 +1,7 @@
 import ./expedition { seat_named }
+import ./game/game { Names }
+import ./game/radio { Message, Words }
+import ./game/team { Order }
 
 const bare_report = Report {
   mountain: "Test Ri",
@@ -21,6 +24,19 @@ test "both forms of a report give the same outcome" {
     "failure" => "No summit, and a team was exhausted or left on the mountain."
     else => panic("there are four outcomes")
   }
+}
+
+test "whatever was written and never delivered reads as it does in its sender's logbook" (
+  text: Words,
+  ordered: (mountain.Place, Time, Camp)?,
+) {
+  order =
+    ordered.map(((goal, at, return_to)) => Order { goal, turn_around: at.to_hour(), return_to })
+  message = Message { from: :base, to: :team(0), sent_at: 6, text, order }
+  names = Names { teams: ["Red"] }
+  written = line_of(names, Entry { at: 6, event: :sent(message) }).text.trim_prefix("Wrote")
+  report = Report { ..bare_report, never_delivered: [view_message(names, message)] }
+  expect report.as_text().ends_with("from Base camp{written}\n")
 }
 
 // The lines that a reader sees from the first call on, if the only team has this name.
