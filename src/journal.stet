@@ -47,12 +47,16 @@ pub fn line_of(names: Names, entry: Entry) -> Line {
   Line { at: time_of(entry.at), text, message }
 }
 
-// A player's words are quoted, so that they can't pass for another line of the report.
-pub fn describe_message(message: Message) -> Text {
+fn describe_message(message: Message) -> Text {
   if message.postpone_hours is some(hours) { return "turn around {hours} h later" }
-  order = message.order else return json.quote(message.text)
-  if message.text.is_empty() { return describe_order(order) }
-  "{describe_order(order)}. {json.quote(message.text)}"
+  describe_contents(message.order, message.text)
+}
+
+// A player's words are quoted, so that they can't pass for another line of the report.
+pub fn describe_contents(order: Order?, text: Str) -> Text {
+  given = order else return json.quote(text)
+  if text.is_empty() { return describe_order(given) }
+  "{describe_order(given)}. {json.quote(text)}"
 }
 
 pub fn describe_order(order: Order) -> Text {

@@ -532,7 +532,8 @@ test "the final report sets what each player believed beside what was happening"
     text = party.base.get("{party.path}/report.txt").body
     expect text.lines()
       .any(line => line.contains("believed: base camp") and line.contains("actual: camp 1"))
-    expect text.contains(`day 1, 12:00, order from Base camp to Red: "Stay up"`)
+    missed = `camp 1 until day 3, 06:00, then base camp. "Stay up"`
+    expect text.contains("day 1, 12:00, order from Base camp to Red: {missed}")
     for item in ["food", "fuel", "batteries"] {
       left = List.filled_by(6, at => report.int_at("supplies.left.{at}.stock.{item}")).sum()
       expect left + report.int_at("supplies.used.{item}")

@@ -10,7 +10,7 @@ import ./game/game { Game, Outcome }
 import ./game/logbook { Entry, Event }
 import ./game/supplies { Stock }
 import ./game/weather { Sky }
-import ./journal { Line, line_of }
+import ./journal { Line, describe_contents, line_of }
 import ./situation { MessageView, view_message }
 import ./state { History, State, database }
 import ./game/mountain { Camp }
@@ -185,7 +185,8 @@ fn Report.as_text(self) -> Text {
     (kind, content) = if message.postpone_hours is some(hours) {
       ("postponement", "{hours} h")
     } else {
-      (if message.order is none { "message" } else { "order" }, json.quote(message.text))
+      order = message.order?.to_order()
+      (if order is none { "message" } else { "order" }, describe_contents(order, message.text))
     }
 
     out.add("  {sent_at}, {kind} from {message.from} to {message.to}: {content}\n")

@@ -6,14 +6,14 @@ import ./game/clock { Hour, Time, time_of }
 import ./game/game { Game, Names }
 import ./game/hazard { Hazard }
 import ./game/knowledge { Knowledge, TeamSighting }
-import ./game/mountain { Mountain, Place }
+import ./game/mountain { Camp, Mountain, Place }
 import ./game/radio { Link, ListenHours, Message, Station }
 import ./game/supplies { Stock }
 import ./game/team { Fallback, Order, Plan }
 import ./game/weather { Sky }
 import ./game/specs/views
 
-pub data OrderView { goal: Place, turn_around: Time, return_to: Place }
+pub data OrderView { goal: Place, turn_around: Time, return_to: Camp }
 
 fn view_order(order: Order) -> OrderView {
   OrderView {
@@ -21,6 +21,10 @@ fn view_order(order: Order) -> OrderView {
     turn_around: time_of(order.turn_around),
     return_to: order.return_to,
   }
+}
+
+pub fn OrderView.to_order(self) -> Order {
+  Order { goal: @goal, turn_around: @turn_around.to_hour(), return_to: @return_to }
 }
 
 pub data MessageView {
