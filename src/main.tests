@@ -684,6 +684,36 @@ test "a team's name can't put a line in another player's part of the report" wit
   })
 }
 
+test "the text report quotes each team's name in its heading, and among those in contact"
+    with scenarios {
+  with_server(() => {
+    names = each(
+      ["Red", "Supplies", "nobody"],
+      ["Red", "No summit, but everyone came home well.", "Base camp\u{2800}"],
+    )
+
+    players = ["ann", "bo", "cy", "dee"].map(name => sign_up(name))
+    planned = players[0].post("/expeditions", `{"name":"Spring","seed":7}`)
+    path = "/expeditions/{planned.text_at("id")}"
+    for number, name in names {
+      _ = join(players[number + 1], planned.text_at("invitation"), name)
+    }
+
+    _ = players[0].post("{path}/start", "")
+    for player in players { _ = player.post("{path}/notes", `{"text":"All well"}`) }
+    _ = players[0].post("{path}/call-off", "")
+
+    quoted = names.map(name => "\"{name}\"")
+    parts = ([Text("Base camp")] + quoted).map(it => "{it}\n  06:00 Noted: \"All well\"\n")
+    expect players[0].get("{path}/report.txt").body
+      .ends_with("In contact: {quoted.join(", ")}\n{parts.join("")}")
+
+    call = json.decode<observer.Report>(players[0].get("{path}/report").body).calls[0]
+    expect call.in_contact == names.map(name => Text(name))
+    expect call.players[1..].map(it => it.name) == call.in_contact
+  })
+}
+
 type Few = Int where 0 <= it <= 4
 
 // What one leader does at a call, and what base camp sends them.
