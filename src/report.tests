@@ -1,4 +1,4 @@
-import ./expedition { seat_named }
+import ./expedition { Name, seat_named }
 import ./game/game { Names }
 import ./game/radio { Message, Words }
 import ./game/team { Order }
@@ -76,6 +76,31 @@ test "no team's name passes for another line of the text report" {
   name = each("", "\u{200b}") + line.replace(" ", each(spaces)) + each("", " ", "\u{200b}")
   if seat_named(["Base camp"], name) is not none or line == "Red" { return }
   expect lines_seen(name).count(it => it == line) == honest.count(it => it == line)
+}
+
+test "any team's name is quoted in its heading, in a hazard's row and among those in contact" (
+  team: Name,
+) {
+  at = Time { day: 1, hour: 6 }
+  names: List<Text> = ["Base camp", team]
+  players = names.map(name => PlayerAtCall { name, logbook: [], unheard_messages: 1, beliefs: [] })
+  teams = [TeamAtRisk { name: team, heard: none, caught: none }]
+  report = Report {
+    ..bare_report,
+    hazards: [HazardStory { above: :base, warned: at, from: at, until: at, teams }],
+    calls: [Call { at, sky: :clear, in_contact: [team], players }],
+  }
+
+  quoted = json.quote(team)
+  expect report.as_text().lines()[8..].map(line => Text(line)) == [
+    "  {quoted}  never heard the warning  not caught",
+    "",
+    "== day 1, 06:00, clear. In contact: {quoted}",
+    "Base camp",
+    "  Didn't know of 1 message waiting.",
+    quoted,
+    "  Didn't know of 1 message waiting.",
+  ]
 }
 
 test "an ordinary name heads its part as it was typed" {
