@@ -95,8 +95,7 @@ None.
   half as much fuel again. There are three batteries for each player for every two days.
 - While a join code is set, a sign-up whose body can't be read gets 403 `bad_code` too. A member who
   types the code into a name, a message or a note has it saved and shown like any other text.
-- A member has one seat in an expedition, and can join only before the start. The text report quotes
-  a name that could pass for one of its other lines.
+- A member has one seat in an expedition, and can join only before the start.
 - A new team's name has to differ from the others, and from "Base camp", by more than case, invisible
   characters (Unicode's default-ignorable ones), white space at its ends, and the kind or length of
   a run of white space. It needs something visible, and is kept as it was typed.

@@ -1360,7 +1360,7 @@ test "a team that misses the warning and the new order is caught going down" wit
     expect not party.story(party.red).any(line => line.contains("Warned"))
     expect party.final_report().json_at("hazards.0.teams.0")
       == `{"name":"Red","caught":{"day":1,"hour":21}}`
-    expect party.red.get("{party.path}/report.txt").contains("Red   never heard the warning")
+    expect party.red.get("{party.path}/report.txt").contains(`"Red"   never heard the warning`)
   })
 }
 

@@ -229,7 +229,7 @@ pub fn Report.expect_hazards_noted(self, logbooks: [Page]) {
 
 // The lines that the text report has for this call, with single spaces between their words.
 pub fn Call.text_lines(self) -> List<Text> {
-  heard = if @in_contact.is_empty() { "nobody" } else { @in_contact.join(", ") }
+  heard = if @in_contact.is_empty() { "nobody" } else { "\"{@in_contact.join(`", "`)}\"" }
   var lines: List<Text> = ["== {@at.words()}, {@sky}. In contact: {heard}"]
   for player in @players {
     var own = player.logbook.map(line => "{line.at.hour.zero_pad(2)}:00 {line.text}")
@@ -243,7 +243,8 @@ pub fn Call.text_lines(self) -> List<Text> {
       }
     }
 
-    if not own.is_empty() { lines.append([player.name] + own) }
+    heading = if player.name == "Base camp" { player.name } else { "\"{player.name}\"" }
+    if not own.is_empty() { lines.append([heading] + own) }
   }
 
   lines

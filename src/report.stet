@@ -161,9 +161,8 @@ table verdict(outcome: Outcome) -> Str {
   :failure          => "No summit, and a team was exhausted or left on the mountain."
 }
 
-const undelivered_title = "Never delivered"
-
-// The report for a person to read, which leaves out the beliefs that were right.
+// The report for a person to read, which leaves out the beliefs that were right. A team's name is
+// quoted wherever it stands alone, so that it can't pass for the report's own words.
 fn Report.as_text(self) -> Text {
   var out = "{@mountain} (seed {@seed})\n{verdict(@outcome)}\n\nSupplies\n"
   totals = [
@@ -174,12 +173,15 @@ fn Report.as_text(self) -> Text {
   add_table(edit out, (totals + @supplies.left).map(it => [it.place, it.stock.describe()]))
   for hazard in @hazards { add_hazard(edit out, hazard) }
   for call in @calls {
-    heard = if call.in_contact.is_empty() { "nobody" } else { call.in_contact.join(", ") }
+    in_contact = call.in_contact.map(name => json.quote(name))
+    heard = if in_contact.is_empty() { "nobody" } else { in_contact.join(", ") }
     out.add("\n== {in_words(call.at)}, {call.sky.name}. In contact: {heard}\n")
-    for player in call.players { add_player(edit out, player) }
+    for seat, player in call.players {
+      add_player(edit out, if seat == 0 { player.name } else { json.quote(player.name) }, player)
+    }
   }
 
-  if not @never_delivered.is_empty() { out.add("\n{undelivered_title}\n") }
+  if not @never_delivered.is_empty() { out.add("\nNever delivered\n") }
   for message in @never_delivered {
     sent_at = in_words(message.sent_at)
     (kind, content) = if message.postpone_hours is some(hours) {
@@ -195,12 +197,11 @@ fn Report.as_text(self) -> Text {
   out
 }
 
-// The heading is longer than any team's name, so none can pass for it.
 fn add_hazard(edit out: Text, hazard: HazardStory) {
   period = "from {in_words(hazard.from)} until {in_words(hazard.until)}"
   out.add("\nAvalanches above {hazard.above.title} {period}, warned on {in_words(hazard.warned)}\n")
   add_table(edit out, hazard.teams.map(it => [
-    heading_for(it.name),
+    json.quote(it.name),
     it.heard.map(at => "heard the warning on {in_words(at)}") else "never heard the warning",
     it.caught.map(at => "caught on {in_words(at)}") else "not caught",
   ]))
@@ -208,22 +209,10 @@ fn add_hazard(edit out: Text, hazard: HazardStory) {
 
 fn in_words(time: Time) -> Text { clock.describe(time.to_hour()) }
 
-// A name is quoted if, on a line of its own, it could pass for another line of the report.
-fn heading_for(name: Str) -> Text {
-  chars = name.char_list()
-  is_plain = chars.first() is some(first)
-    and (unicode.is_letter(first) or unicode.is_digit(first))
-    and not chars.any(char => unicode.is_default_ignorable(char))
-    and name == unicode.words(name).join(" ")
-    and name != undelivered_title
-
-  if is_plain { name } else { json.quote(name) }
-}
-
-fn add_player(edit out: Text, player: PlayerAtCall) {
+fn add_player(edit out: Text, heading: Str, player: PlayerAtCall) {
   mistakes = player.beliefs.filter(belief => not belief.was_right)
   if player.logbook.is_empty() and mistakes.is_empty() and player.unheard_messages == 0 { return }
-  out.add("{heading_for(player.name)}\n")
+  out.add("{heading}\n")
   for line in player.logbook { out.add("  {line.at.hour.zero_pad(2)}:00 {line.text}\n") }
   if player.unheard_messages > 0 {
     out.add(

@@ -74,7 +74,7 @@ test "no team's name passes for another line of the text report" {
   honest = lines_seen("Red")
   line = honest[each(0..honest.size)]
   name = each("", "\u{200b}") + line.replace(" ", each(spaces)) + each("", " ", "\u{200b}")
-  if seat_named(["Base camp"], name) is not none or line == "Red" { return }
+  if seat_named(["Base camp"], name) is not none or line == `"Red"` { return }
   expect lines_seen(name).count(it => it == line) == honest.count(it => it == line)
 }
 
@@ -103,9 +103,9 @@ test "any team's name is quoted in its heading, in a hazard's row and among thos
   ]
 }
 
-test "an ordinary name heads its part as it was typed" {
+test "an ordinary name heads its part as it was typed, between quotes" {
   name = each("Red", "2nd rope", "Åsa's team (B)", "赤")
-  expect lines_seen(name).has(name)
+  expect lines_seen(name).has("\"{name}\"")
 }
 
 test "the text has each hazard between the supplies and the first call" {
@@ -125,7 +125,7 @@ test "the text has each hazard between the supplies and the first call" {
   expect report.as_text().lines()[6..] == [
     "",
     "Avalanches above camp 1 from day 2, 05:00 until day 2, 10:00, warned on day 1, 12:00",
-    `  Red           heard the warning on day 1, 18:00  not caught`,
+    `  "Red"         heard the warning on day 1, 18:00  not caught`,
     `  "Red  heard"  never heard the warning            caught on day 2, 06:00`,
     "",
     "== day 1, 18:00, clear. In contact: nobody",
