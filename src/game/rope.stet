@@ -75,7 +75,12 @@ pub fn Rope.deliver(edit self, now: Hour, last_call: Hour, edit log: Log) {
     self == old self and log == old log
   }
 
-  for message in @link.deliver() {
+  arrived = @link.deliver()
+  for done, message in arrived {
+    invariant @team.order == order_after(old @team.order, arrived[..done], now, last_call)
+    invariant log.entries
+      == (old log).entries + receipts(old @team.order, arrived[..done], now, last_call)
+
     new = message.new_order(@team.order, now, last_call)
     if new is some(order) { @team.order = order }
     match (message.postpone_hours, new) {
