@@ -7,42 +7,18 @@ to run out again once the seven have left.
 """
 import concurrent.futures
 import contextlib
-import http.client
 import json
-import os
-import subprocess
+import pathlib
+import sys
 import tempfile
-import threading
 import time
 
-TEAMS, SECONDS_PER_CALL = 6, 5
+sys.path.append(str(pathlib.Path(__file__).resolve().parent.parent / "test"))
+from harness import MAX_TEAMS, SMALL_MEMORY, Full, call, order, serving, set_out, sign_up
+
+SECONDS_PER_CALL = 5
 LONGEST_MESSAGE = {"to": "Base camp", "text": "x" * 500}
-ORDER = {"to": "Team 0", "goal": "base", "turn_around": {"day": 24, "hour": 6}, "return_to": "base"}
-
-
-class Client(threading.local):
-    def __init__(self):
-        self.connection = http.client.HTTPConnection("127.0.0.1", int(os.environ["PORT"]), timeout=60)
-
-
-client = Client()
-
-
-class Full(Exception):
-    pass
-
-
-def call(token, method, path, body=None):
-    headers = {"content-type": "application/json"}
-    if token:
-        headers["authorization"] = f"Bearer {token}"
-    client.connection.request(method, path, None if body is None else json.dumps(body).encode(), headers)
-    response = client.connection.getresponse()
-    content = response.read()
-    if response.status == 507:
-        raise Full(method, path)
-    assert response.status < 300, (method, path, response.status, content[:200])
-    return json.loads(content) if content else None
+ORDER = order("Team 0", "base", {"day": 24, "hour": 6})
 
 
 def is_accepted(token, method, path, body=None):
@@ -51,22 +27,6 @@ def is_accepted(token, method, path, body=None):
     except Full:
         return False
     return True
-
-
-def sign_up(name, count):
-    return [
-        call(None, "POST", "/join", {"name": f"{name}{n}", "password": "a long password"})["token"]
-        for n in range(count)
-    ]
-
-
-def set_out(base, *leaders, **settings):
-    planned = call(base, "POST", "/expeditions", {"name": "Spring", "seed": 7, **settings})
-    for n, leader in enumerate(leaders):
-        call(leader, "POST", "/teams", {"invitation": planned["invitation"], "name": f"Team {n}"})
-    path = f"/expeditions/{planned['id']}"
-    call(base, "POST", f"{path}/start")
-    return path
 
 
 def fill_memory(paths, leader):
@@ -84,7 +44,7 @@ def keep_sending(path, leader, until):
 
 class TimedGame:
     def __init__(self, base, leader):
-        self.base, self.path = base, set_out(base, leader, seconds_per_call=SECONDS_PER_CALL)
+        self.base, self.path = base, set_out(base, leader, seed=7, seconds_per_call=SECONDS_PER_CALL)
         self.refused_at = {}  # For each call, when an order last got 507 in it.
 
     def present_call(self):
@@ -111,8 +71,8 @@ class TimedGame:
 
 
 def play(pool):
-    others, players = sign_up("other", TEAMS + 1), sign_up("player", 2)
-    paths = [set_out(*others) for _ in range(10)]
+    others, players = sign_up("other", MAX_TEAMS + 1), sign_up("player", 2)
+    paths = [set_out(*others, seed=7) for _ in range(10)]
     game = TimedGame(*players)
     list(pool.map(lambda leader: fill_memory(paths[1:], leader), others[1:]))
 
@@ -134,15 +94,9 @@ def play(pool):
 
 
 def main():
-    with tempfile.TemporaryDirectory() as data, concurrent.futures.ThreadPoolExecutor(TEAMS) as pool:
-        settings = {**os.environ, "STET_MEMORY": "48M", "DATA": data}
-        server = subprocess.Popen([os.environ["PROGRAM"]], env=settings, stdout=subprocess.PIPE, stderr=subprocess.DEVNULL)
-        try:
-            assert server.stdout.readline(), "the server didn't start"
+    with tempfile.TemporaryDirectory() as data, concurrent.futures.ThreadPoolExecutor(MAX_TEAMS) as pool:
+        with serving(STET_MEMORY=SMALL_MEMORY, DATA=data):
             play(pool)
-        finally:
-            server.kill()
-            server.wait()
 
 
 main()

@@ -1,45 +1,24 @@
 #!/usr/bin/env python3
 """Opens data that older versions saved, and plays on from it."""
 import contextlib
-import http.client
-import json
-import os
 import pathlib
 import shutil
 import subprocess
+
+from harness import call, fetch, log_in, order, serving
 
 LINE = "Turned around at the agreed time."
 EVENING = {"day": 1, "hour": 18}
 
 
-def fetch(token, method, path, body=None):
-    connection = http.client.HTTPConnection("127.0.0.1", int(os.environ["PORT"]), timeout=60)
-    headers = {"content-type": "application/json"}
-    if token:
-        headers["authorization"] = f"Bearer {token}"
-    connection.request(method, path, None if body is None else json.dumps(body), headers)
-    response = connection.getresponse()
-    content = response.read()
-    connection.close()
-    assert response.status < 300, (method, path, response.status, content[:200])
-    return content
-
-
-def call(token, method, path, body=None):
-    return json.loads(fetch(token, method, path, body))
-
-
 @contextlib.contextmanager
-def serving(archive, names):
+def serving_saved(archive, names):
     """Runs the server on saved data, and gives the tokens of these members."""
     subprocess.run(["tar", "-xzf", pathlib.Path(__file__).parent / "saved" / archive], check=True)
-    server = subprocess.Popen([os.environ["PROGRAM"]], stdout=subprocess.PIPE, stderr=subprocess.DEVNULL)
     try:
-        assert server.stdout.readline(), "the server didn't start"
-        yield [call(None, "POST", "/login", {"name": name, "password": "a long password"})["token"] for name in names]
+        with serving():
+            yield [log_in(name) for name in names]
     finally:
-        server.kill()
-        server.wait()
         shutil.rmtree("data")
 
 
@@ -56,7 +35,7 @@ def check_turn_arounds():
     """This was saved before a rope had `is_going_down`. Both expeditions are at the call of day 1,
     18:00, which is Red's turn-around time. In "In camp", Red is at camp 1 and has the line already. In
     "Climbing", it's below its return_to, and hasn't."""
-    with serving("at_turn_around.tgz", ["ann", "bob"]) as (base, red):
+    with serving_saved("at_turn_around.tgz", ["ann", "bob"]) as (base, red):
         for name, written in [("In camp", [EVENING]), ("Climbing", [])]:
             path = path_of(base, name)
             assert turn_arounds(red, path) == written, name
@@ -68,7 +47,7 @@ def check_turn_arounds():
 
 def check_finished_game():
     """This one-day game ran to its end while a report had a weather belief at every call."""
-    with serving("finished.tgz", ["ann"]) as (base,):
+    with serving_saved("finished.tgz", ["ann"]) as (base,):
         path = path_of(base, "Spring")
         believed = [
             [it["believed"] for player in at["players"] for it in player["beliefs"] if "weather" in it["about"]]
@@ -82,7 +61,7 @@ def check_finished_game():
 def check_twin_teams():
     """This was saved at its first call, while names could differ by invisible characters alone. Its
     teams are "Red", then "Red" and U+200B, and then U+200B by itself."""
-    with serving("twin_teams.tgz", ["ann", "bob", "cat", "dan"]) as (base, *leaders):
+    with serving_saved("twin_teams.tgz", ["ann", "bob", "cat", "dan"]) as (base, *leaders):
         path = path_of(base, "Spring")
         for to, goal, expected in [
             ("Red\u200b", "camp_2", [None, "camp_2", None]),
@@ -90,7 +69,7 @@ def check_twin_teams():
             ("\u200b", "camp_3", ["camp_1", "camp_2", "camp_3"]),
             (" RED\u200b", "summit", ["camp_1", "summit", "camp_3"]),
         ]:
-            call(base, "POST", f"{path}/orders", {"to": to, "goal": goal, "turn_around": EVENING, "return_to": "base"})
+            call(base, "POST", f"{path}/orders", order(to, goal, EVENING))
             teams = [call(leader, "GET", f"{path}/situation")["teams"][n] for n, leader in enumerate(leaders)]
             assert [team.get("order", {}).get("goal") for team in teams] == expected, to
 
@@ -98,17 +77,17 @@ def check_twin_teams():
 def check_postponing():
     """Here a postponement is the change that upgrades the expedition. Then one tells twins apart."""
     later = {"day": 2, "hour": 1}
-    with serving("at_turn_around.tgz", ["ann", "bob"]) as (base, red):
+    with serving_saved("at_turn_around.tgz", ["ann", "bob"]) as (base, red):
         path = path_of(base, "In camp")
         assert call(base, "POST", f"{path}/postpone", {"hours": 7})["teams"][0]["order"]["turn_around"] == later
         for player in [base, red]:
             call(player, "POST", f"{path}/ready", EVENING)
         assert turn_arounds(red, path) == [EVENING, later]  # The older version had written the first.
 
-    with serving("twin_teams.tgz", ["ann"]) as (base,):
+    with serving_saved("twin_teams.tgz", ["ann"]) as (base,):
         path = path_of(base, "Spring")
         for to in ["Red", "Red\u200b"]:
-            call(base, "POST", f"{path}/orders", {"to": to, "goal": "camp_1", "turn_around": EVENING, "return_to": "base"})
+            call(base, "POST", f"{path}/orders", order(to, "camp_1", EVENING))
         teams = call(base, "POST", f"{path}/postpone", {"hours": 7, "to": "Red\u200b"})["teams"]
         assert [team.get("order", {}).get("turn_around") for team in teams] == [EVENING, later, None]
 
