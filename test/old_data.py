@@ -92,7 +92,42 @@ def check_postponing():
         assert [team.get("order", {}).get("turn_around") for team in teams] == [EVENING, later, None]
 
 
+def logbook_at_next_call(players, path):
+    """Ends the evening call, and returns base camp's lines."""
+    for player in players:
+        call(player, "POST", f"{path}/ready", EVENING)
+    return call(players[0], "GET", f"{path}/logbook")["lines"]
+
+
+def check_waiting_postponement():
+    """This was saved while a postponement was a message with no text. It's the evening call, which
+    Red has missed. Its time is day 2, 20:00, and a postponement of 7 hours is waiting for it."""
+    with serving_saved("postponement_waiting.tgz", ["ann", "bob", "cat"]) as players:
+        message = {"from": "Base camp", "to": "Red", "sent_at": EVENING, "text": "", "postpone_hours": 7}
+        assert logbook_at_next_call(players, path_of(players[0], "Spring"))[-2:] == [
+            {"at": EVENING, "text": "Wrote to Red: turn around 7 h later", "message": message},
+            {"at": {"day": 2, "hour": 6}, "text": "Postponed Red's turn-around to day 3, 03:00."},
+        ]
+
+
+def check_every_kind_of_message():
+    """In the same data's other expedition, an empty message, a new order and a message from Red are
+    waiting ahead of the postponement."""
+    with serving_saved("postponement_waiting.tgz", ["ann", "bob", "cat"]) as players:
+        assert [line["text"] for line in logbook_at_next_call(players, path_of(players[0], "Every kind"))] == [
+            "Wrote to Red: camp 1 until day 2, 20:00, then base camp",
+            "Heard nothing from Red.",
+            'Wrote to Red: ""',
+            'Wrote to Red: camp 2 until day 3, 06:00, then base camp. "Go on up."',
+            "Wrote to Red: turn around 7 h later",
+            'Heard from Red, 12 h late: "All well."',
+            "Postponed Red's turn-around to day 3, 13:00.",
+        ]
+
+
 check_turn_arounds()
 check_finished_game()
 check_twin_teams()
 check_postponing()
+check_waiting_postponement()
+check_every_kind_of_message()
