@@ -229,22 +229,46 @@ test "before the start, a leader may leave, and base camp's leaving cancels it a
   })
 }
 
-data Party { path: Text, base: TestClient, red: TestClient, blue: TestClient }
+// The players of an expedition that has started.
+data Party { path: Text, invitation: Text, base: TestClient, leaders: List<TestClient> }
 
-// Starts an expedition with two teams. On the usual seed's mountain, the first days are fine.
-fn set_out(name: Str = "ann", settings: Str = `"calls":[6,12,18]`, seed: Seed = 3) -> Party {
-  (base, red, blue) = (sign_up(name), sign_up("{name}2"), sign_up("{name}3"))
-  planned = base.post("/expeditions", "\{\"name\":\"{name}'s climb\",\"seed\":{seed},{settings}}")
-  _ = (
-    join(red, planned.text_at("invitation"), "Red"),
-    join(blue, planned.text_at("invitation"), "Blue"),
-  )
-  path = "/expeditions/{planned.text_at("id")}"
+const two_teams: List<Text> = ["Red", "Blue"]
+
+// Starts an expedition whose teams have empty packs. `settings` has more fields for its plan, such
+// as `"days":3`. `host` runs base camp, so a scene's second expedition needs another.
+fn start_with(settings: Str, seed: Seed, teams: [Text] = two_teams, host: Str = "ann") -> Party {
+  base = sign_up(host)
+  more = if settings.is_empty() { "" } else { ",{settings}" }
+  planned = base.post("/expeditions", "\{\"name\":\"{host}'s climb\",\"seed\":{seed}{more}}")
+  (path, invitation) = ("/expeditions/{planned.text_at("id")}", planned.text_at("invitation"))
+  leaders = List.filled_by(teams.size, number => sign_up("{host}{number + 2}"))
+  for number, name in teams {
+    expect join(leaders[number], invitation, name).status() == 201
+  }
+
   expect base.post("{path}/start", "").status() == 200
-  Party { path, base, red, blue }
+  Party { path, invitation, base, leaders }
 }
 
-fn Party.players(self) -> List<TestClient> { [@base, @red, @blue] }
+// Each team has packed, and the calls are at 06:00 and 18:00. Base camp is at 4,940 m and camp 1 at
+// 5,690 m. The first days are clear, and a team that sets out at once reaches camp 1 at 12:00.
+fn usual_start(settings: Str = "", teams: [Text] = two_teams, host: Str = "ann") -> Party {
+  party = start_with(settings, 7, teams, host)
+  for leader in party.leaders {
+    party.set(leader, "pack", `{"food":4,"fuel":5,"batteries":6}`)
+  }
+
+  party
+}
+
+const noon_call_too = `"calls":[6,12,18]`
+
+// Nobody has packed, and the first days are fine.
+fn start_with_noon_call() -> Party { start_with(noon_call_too, seed: 3) }
+
+fn Party.red(self) -> TestClient { @leaders[0] }
+fn Party.blue(self) -> TestClient { @leaders[1] }
+fn Party.players(self) -> List<TestClient> { [@base] + @leaders }
 fn Party.seen_by(self, player: TestClient) -> Reply { player.get("{@path}/situation") }
 fn Party.now(self) -> Text { @seen_by(@base).json_at("now") }
 fn Party.ready(self, player: TestClient, call: Str) -> Reply { player.post("{@path}/ready", call) }
@@ -277,18 +301,18 @@ test "base camp starts the climb once a team has joined, and then nobody else ca
 test "the clock moves when all are ready, and a repeated request doesn't move it again"
     with scenarios {
   with_server(() => {
-    party = set_out()
-    _ = (party.ready(party.red, first_call), party.ready(party.red, first_call))
+    party = start_with_noon_call()
+    _ = (party.ready(party.red(), first_call), party.ready(party.red(), first_call))
     expect party.ready(party.base, first_call).json_at("waiting_for") == `["Blue"]`
-    expect party.ready(party.blue, first_call).json_at("now") == second_call
-    expect party.ready(party.blue, first_call).text_at("error") == "wrong_call"
+    expect party.ready(party.blue(), first_call).json_at("now") == second_call
+    expect party.ready(party.blue(), first_call).text_at("error") == "wrong_call"
     expect party.seen_by(party.base).int_at("waiting_for.size") == 3
   })
 }
 
 test "players who are all ready at once move the clock one call, whatever fails" with scenarios {
   with_server(() => {
-    party = set_out()
+    party = start_with_noon_call()
     _ = simulate(() => tasks.map_index(3, at => party.ready(party.players()[at], first_call)))
     for player in party.players() { _ = party.ready(player, first_call) }
     expect party.now() == second_call
@@ -298,19 +322,24 @@ test "players who are all ready at once move the clock one call, whatever fails"
 test "nobody waits for a leader who has left, and base camp's leaving ends the game"
     with scenarios {
   with_server(() => {
-    party = set_out()
-    _ = (party.ready(party.base, first_call), party.ready(party.red, first_call))
-    expect party.blue.delete("{party.path}/seat").status() == 204
-    expect party.now() == second_call and party.seen_by(party.blue).status() == 404
-    expect party.red.post("{party.path}/call-off", "").status() == 403
+    party = start_with_noon_call()
+    _ = (party.ready(party.base, first_call), party.ready(party.red(), first_call))
+    expect party.blue().delete("{party.path}/seat").status() == 204
+    expect party.now() == second_call and party.seen_by(party.blue()).status() == 404
+    expect party.red().post("{party.path}/call-off", "").status() == 403
     expect party.base.delete("{party.path}/seat").status() == 204
-    expect party.red.get(party.path).text_at("stage") == "over"
-    expect party.ready(party.red, second_call).text_at("error") == "over"
+    expect party.red().get(party.path).text_at("stage") == "over"
+    expect party.ready(party.red(), second_call).text_at("error") == "over"
   })
 }
 
 fn Party.put(self, player: TestClient, what: Str, body: Str) -> Reply {
   player.put("{@path}/{what}", body)
+}
+
+// A PUT that has to succeed.
+fn Party.set(self, player: TestClient, what: Str, body: Str) {
+  expect @put(player, what, body).status() == 200
 }
 
 fn Party.post(self, player: TestClient, what: Str, body: Str) -> Reply {
@@ -324,17 +353,17 @@ const red_stays_up = `{"to":"Red","goal":"camp_1","turn_around":{"day":3,"hour":
 
 // Red sets off for camp 1 with a load to leave there, and won't listen again until the morning.
 fn Party.send_red_up_in_silence(self) {
-  expect @put(@red, "pack", `{"food":5,"fuel":5,"batteries":1}`).status() == 200
-  expect @put(@red, "plan", `{"drop":{"food":4,"fuel":4}}`).status() == 200
-  expect @put(@red, "fallback", `{"after_missed_calls":3,"action":"turn_back"}`).status() == 200
-  expect @put(@red, "radio", `{"listen_at":[6]}`).status() == 200
+  expect @put(@red(), "pack", `{"food":5,"fuel":5,"batteries":1}`).status() == 200
+  expect @put(@red(), "plan", `{"drop":{"food":4,"fuel":4}}`).status() == 200
+  expect @put(@red(), "fallback", `{"after_missed_calls":3,"action":"turn_back"}`).status() == 200
+  expect @put(@red(), "radio", `{"listen_at":[6]}`).status() == 200
   expect @post(@base, "orders", red_to_camp_1).status() == 200
   @next_call()
 }
 
 test "an order to stay up goes unheard, so the team turns around at its time" with scenarios {
   with_server(() => {
-    party = set_out()
+    party = start_with_noon_call()
     party.send_red_up_in_silence()
     expect party.post(party.base, "orders", red_stays_up).text_at("radio.waiting.0.text")
       == "Stay up"
@@ -342,7 +371,7 @@ test "an order to stay up goes unheard, so the team turns around at its time" wi
     kill()
     start([])
 
-    (red, base) = (party.seen_by(party.red), party.seen_by(party.base))
+    (red, base) = (party.seen_by(party.red()), party.seen_by(party.base))
     expect red.text_at("teams.0.position") == "camp 1" and red.int_at("camps.1.stock.food") == 4
     expect red.int_at("teams.0.order.turn_around.hour") == 19 and not red.contains("Stay up")
     expect base.json_at("teams.0.as_of") == first_call and base.int_at("camps.1.stock.food") == 0
@@ -357,8 +386,8 @@ test "an order to stay up goes unheard, so the team turns around at its time" wi
 
 test "a new order takes back its leader's ready" with scenarios {
   with_server(() => {
-    party = set_out()
-    _ = (party.ready(party.red, first_call), party.ready(party.blue, first_call))
+    party = start_with_noon_call()
+    _ = (party.ready(party.red(), first_call), party.ready(party.blue(), first_call))
     expect party.post(party.base, "orders", red_to_camp_1).json_at("waiting_for")
       == `["Base camp","Red"]`
   })
@@ -366,8 +395,8 @@ test "a new order takes back its leader's ready" with scenarios {
 
 test "a move that isn't the player's to make, or breaks the rules, is refused" with scenarios {
   with_server(() => {
-    party = set_out()
-    (base, red) = (party.base, party.red)
+    party = start_with_noon_call()
+    (base, red) = (party.base, party.red())
     for (reply, code) in [
       (party.post(red, "orders", red_to_camp_1), "base_only"),
       (party.put(base, "pack", `{"food":1}`), "leaders_only"),
@@ -390,7 +419,7 @@ test "a move that isn't the player's to make, or breaks the rules, is refused" w
 
 test "when two teams reach for the last of the food, only one gets it" with scenarios {
   with_server(() => {
-    party = set_out(settings: `"supplies":{"food":5}`)
+    party = start_with(`"supplies":{"food":5}`, seed: 3)
     statuses = simulate(only: [], () => {
       tasks.map_index(2, at => party.put(party.players()[at + 1], "pack", `{"food":4}`).status())
     })
@@ -407,12 +436,12 @@ fn Party.logbook(self, player: TestClient, from: Int = 0) -> List<Text> {
 
 test "a logbook has what its player did and heard, when they heard it" with scenarios {
   with_server(() => {
-    party = set_out()
+    party = start_with_noon_call()
     party.send_red_up_in_silence()
     _ = party.post(party.base, "messages", `{"to":"Red","text":"Well done"}`)
-    _ = party.post(party.red, "notes", `{"text":"Heavy loads"}`)
+    _ = party.post(party.red(), "notes", `{"text":"Heavy loads"}`)
     for _ in 0..2 { party.next_call() }
-    expect party.logbook(party.red) == [
+    expect party.logbook(party.red()) == [
       "Heard from Base camp: camp 1 until day 1, 19:00, then base camp",
       "Reached camp 1.",
       "Heard nothing from Base camp.",
@@ -423,21 +452,21 @@ test "a logbook has what its player did and heard, when they heard it" with scen
       `Heard from Base camp, 18 h late: "Well done"`,
     ]
 
-    expect party.logbook(party.red, from: 7).size == 1 and party.logbook(party.blue) == []
+    expect party.logbook(party.red(), from: 7).size == 1 and party.logbook(party.blue()) == []
   })
 }
 
 test "a player may write 1,000 times, and reads it all back 200 lines at a time" with scenarios {
   with_server(() => {
-    party = set_out()
+    party = start_with_noon_call()
     notes = List.filled_by(1_001, at => json.object().put("text", "{at}").finish())
-    expect notes[..1_000].all(note => party.post(party.red, "notes", note).status() == 200)
-    expect party.post(party.red, "notes", notes[1_000]).text_at("error") == "too_much_written"
-    expect party.post(party.blue, "notes", notes[1_000]).status() == 200
+    expect notes[..1_000].all(note => party.post(party.red(), "notes", note).status() == 200)
+    expect party.post(party.red(), "notes", notes[1_000]).text_at("error") == "too_much_written"
+    expect party.post(party.blue(), "notes", notes[1_000]).status() == 200
 
     for (from, next) in [(0, 200), (200, 400), (950, 1_000), (1_000, 1_000), (5_000, 5_000)] {
-      expect party.red.get("{party.path}/logbook?from={from}").int_at("next") == next
-      expect party.logbook(party.red, from)
+      expect party.red().get("{party.path}/logbook?from={from}").int_at("next") == next
+      expect party.logbook(party.red(), from)
         == List.filled_by(next - from, at => "Noted: \"{from + at}\"")
     }
   })
@@ -450,7 +479,7 @@ test "a stranger can't tell that an expedition was planned, or how it's going" w
 
   // Whoever has the invitation is no stranger, so the scene tries to join with a guess instead.
   two_worlds.run(except: ["POST /teams"], play: with_server, scene: worlds => {
-    (party, stranger) = (set_out(), sign_up("dee"))
+    (party, stranger) = (start_with_noon_call(), sign_up("dee"))
     _ = stranger.post("/expeditions", `{"name":"Autumn"}`)
     _ = worlds.secretly(owner: party.base, outsiders: [stranger, anonymous()], () => {
       if is_planning {
@@ -481,11 +510,11 @@ test "a stranger can't tell that an expedition was planned, or how it's going" w
 
 test "a team can't tell what base camp has written until it gets through" with scenarios {
   two_worlds.run(with_server, worlds => {
-    party = set_out()
+    party = start_with_noon_call()
     party.send_red_up_in_silence()
     _ = worlds.secretly(
       owner: party.base,
-      outsiders: [party.red, party.blue, anonymous()],
+      outsiders: [party.red(), party.blue(), anonymous()],
       () => party.post(party.base, "orders", red_stays_up),
     )
 
@@ -495,12 +524,12 @@ test "a team can't tell what base camp has written until it gets through" with s
 
 test "nobody can tell what a silent team is doing" with scenarios {
   two_worlds.run(except: ["POST /expeditions/:id/call-off"], play: with_server, scene: worlds => {
-    party = set_out()
+    party = start_with_noon_call()
     party.send_red_up_in_silence()
     _ = worlds.secretly(
-      owner: party.red,
-      outsiders: [party.base, party.blue],
-      () => party.put(party.red, "pack", `{"food":3}`),
+      owner: party.red(),
+      outsiders: [party.base, party.blue()],
+      () => party.put(party.red(), "pack", `{"food":3}`),
     )
 
     party.next_call()
@@ -509,16 +538,16 @@ test "nobody can tell what a silent team is doing" with scenarios {
 
 test "the final report sets what each player believed beside what was happening" with scenarios {
   with_server(() => {
-    party = set_out()
+    party = start_with_noon_call()
     party.send_red_up_in_silence()
     _ = party.post(party.base, "orders", red_stays_up)
     _ = party.post(party.base, "notes", `{"text":"Red must be at camp 1"}`)
     party.next_call()
-    expect party.red.get("{party.path}/report").text_at("error") == "not_over"
-    expect party.red.get("{party.path}/report.txt").status() == 409
+    expect party.red().get("{party.path}/report").text_at("error") == "not_over"
+    expect party.red().get("{party.path}/report.txt").status() == 409
     _ = party.post(party.base, "call-off", "")
 
-    report = party.blue.get("{party.path}/report")
+    report = party.blue().get("{party.path}/report")
     expect report.text_at("outcome") == "failure" and report.int_at("seed") == 3
     expect report.int_at("calls.size") == 3 and report.json_at("calls.2.in_contact") == `["Blue"]`
     expect report.text_at("never_delivered.0.text") == "Stay up"
@@ -545,13 +574,14 @@ test "the final report sets what each player believed beside what was happening"
 test "the text report says what an undelivered order was" with scenarios {
   with_server(() => {
     (text, ending) = each(("", ""), ("Go on up.", `. "Go on up."`))
-    party = set_out_among([])
+    party = usual_start()
     party.red_listens_at([6])
     party.next_call()
     _ = party.post(party.base, "orders", red_stays_up.replace("Stay up", text))
     _ = party.post(party.base, "call-off", "")
     line = "day 1, 18:00, order from Base camp to Red: camp 1 until day 3, 06:00, then base camp"
-    expect party.red.get("{party.path}/report.txt").body
+    expect party.red()
+      .get("{party.path}/report.txt").body
       .ends_with("Never delivered\n  {line}{ending}\n")
   })
 }
@@ -559,44 +589,44 @@ test "the text report says what an undelivered order was" with scenarios {
 // Red waits for a morning when it's rested, and climbs with as much of this load as its camp has.
 fn Party.lead_red_up(self, place: Place, food: Int = 4, fuel: Int = 7) {
   loop {
-    seen = @seen_by(@red)
+    seen = @seen_by(@red())
     if seen.int_at("now.hour") == 6 and seen.int_at("teams.0.fatigue_percent") < 35 { break }
     @next_call()
   }
 
-  (unpacked, stock) = (@put(@red, "pack", `{}`), "camps.{Int(place) - 1}.stock")
+  (unpacked, stock) = (@put(@red(), "pack", `{}`), "camps.{Int(place) - 1}.stock")
   load = json.object()
     .put("food", min(food, unpacked.int_at("{stock}.food")))
     .put("fuel", min(fuel, unpacked.int_at("{stock}.fuel")))
-  expect @put(@red, "pack", load.finish()).status() == 200
+  expect @put(@red(), "pack", load.finish()).status() == 200
   @lead_red_to(place)
 }
 
 // A team doesn't stay on the summit, so it's already on its way down when this returns.
 fn Party.lead_red_to(self, place: Place) {
-  expect @put(@red, "plan", json.object().put("ceiling", place.name).finish()).status() == 200
+  expect @put(@red(), "plan", json.object().put("ceiling", place.name).finish()).status() == 200
   (field, wanted) = if place is :summit {
     ("has_summited", "true")
   } else {
     ("position", "\"{place.title}\"")
   }
 
-  while @seen_by(@red).json_at("teams.0.{field}") != wanted { @next_call() }
+  while @seen_by(@red()).json_at("teams.0.{field}") != wanted { @next_call() }
 }
 
 fn Party.ferry_with_red(self, from: Place, to: Place) {
   @lead_red_up(to)
-  expect @put(@red, "pack", `{}`).status() == 200
+  expect @put(@red(), "pack", `{}`).status() == 200
   @lead_red_to(from)
 }
 
 test "both forms of the report say how a climb to the summit ended, and who made it"
     with scenarios {
   with_server(() => {
-    party = set_out(settings: `"days":24`, seed: 20)
+    party = start_with(`"days":24`, seed: 20)
     order = `{"to":"Red","goal":"summit","turn_around":{"day":23,"hour":0},"return_to":"base"}`
     _ = party.post(party.base, "orders", order)
-    _ = party.put(party.red, "fallback", `{"after_missed_calls":1,"action":"carry_on"}`)
+    _ = party.put(party.red(), "fallback", `{"after_missed_calls":1,"action":"carry_on"}`)
     for _ in 0..2 { party.ferry_with_red(:base, :camp_1) }
     party.lead_red_up(:camp_1)
     party.ferry_with_red(:camp_1, :camp_2)
@@ -615,9 +645,9 @@ test "both forms of the report say how a climb to the summit ended, and who made
       )
     }
 
-    report = party.blue.get("{party.path}/report")
+    report = party.blue().get("{party.path}/report")
     expect report.json_at("summited") == `["Red"]` and report.text_at("outcome") == outcome
-    expect party.blue.get("{party.path}/report.txt").body.lines()[1] == verdict
+    expect party.blue().get("{party.path}/report.txt").body.lines()[1] == verdict
   })
 }
 
@@ -636,21 +666,21 @@ fn Party.play_to_the_end(self) -> List<observer.Call> {
 test "the report has no belief about weather that begins after the last call" with scenarios {
   with_server(() => {
     (hours, sky) = each(("[6,18]", "snow"), ("[6,20,22]", "snow"), ("[17,19]", "cloud"))
-    party = set_out(settings: "\"days\":1,\"calls\":{hours}", seed: 11)
+    party = start_with("\"days\":1,\"calls\":{hours}", seed: 11)
     calls = party.play_to_the_end()
-    shown = party.seen_by(party.red)
+    shown = party.seen_by(party.red())
     expect shown.int_at("forecast.size") == 1 and shown.int_at("forecast.0.from.hour") == 18
 
     expect weather_beliefs(calls[0]) == List.filled(3, (Text(sky), true))
     expect calls[1..].flat_map(call => weather_beliefs(call)) == []
-    expect not party.red.get("{party.path}/report.txt").contains("no forecast")
+    expect not party.red().get("{party.path}/report.txt").contains("no forecast")
   })
 }
 
 test "a team that has missed its calls still has no forecast in the report" with scenarios {
   with_server(() => {
-    party = set_out(settings: `"days":8,"calls":[6,18]`, seed: 11)
-    expect party.put(party.red, "radio", `{"listen_at":[]}`).status() == 200
+    party = start_with(`"days":8,"calls":[6,18]`, seed: 11)
+    expect party.put(party.red(), "radio", `{"listen_at":[]}`).status() == 200
     calls = party.play_to_the_end()
     expect calls.size == 16 and weather_beliefs(calls[15]) == []
     for call in calls[..15] {
@@ -662,7 +692,7 @@ test "a team that has missed its calls still has no forecast in the report" with
 
 test "a game that's called off keeps its last call's weather belief" with scenarios {
   with_server(() => {
-    party = set_out(settings: `"days":24`, seed: 11)
+    party = start_with(`"days":24`, seed: 11)
     expect party.post(party.base, "call-off", "").status() == 200
     expect party.play_to_the_end().flat_map(call => weather_beliefs(call))
       == List.filled(3, (Text("snow"), true))
@@ -671,15 +701,12 @@ test "a game that's called off keeps its last call's weather belief" with scenar
 
 test "a team's name can't put a line in another player's part of the report" with scenarios {
   with_server(() => {
-    (ann, bo) = (sign_up("ann"), sign_up("bo"))
-    planned = ann.post("/expeditions", `{"name":"Spring"}`)
-    (path, forgery) = ("/expeditions/{planned.text_at("id")}", `  06:00 Noted: "My fault"`)
-    expect join(bo, planned.text_at("invitation"), forgery).status() == 201
-    _ = ann.post("{path}/start", "")
-    for player in [ann, bo] { _ = player.post("{path}/notes", `{"text":"All well"}`) }
-    _ = ann.post("{path}/call-off", "")
+    forgery = `  06:00 Noted: "My fault"`
+    party = usual_start(teams: [forgery])
+    for player in party.players() { _ = party.post(player, "notes", `{"text":"All well"}`) }
+    _ = party.post(party.base, "call-off", "")
 
-    lines = ann.get("{path}/report.txt").body.lines().map(line => Text(line))
+    lines = party.base.get("{party.path}/report.txt").body.lines().map(line => Text(line))
     expect lines.has(`  06:00 Noted: "All well"`) and not lines.has(forgery)
   })
 }
@@ -690,26 +717,19 @@ test "the text report quotes each team's name in its heading, and among those in
     names = each(
       ["Red", "Supplies", "nobody"],
       ["Red", "No summit, but everyone came home well.", "Base camp\u{2800}"],
-    )
+    ).map(name => Text(name))
 
-    players = ["ann", "bo", "cy", "dee"].map(name => sign_up(name))
-    planned = players[0].post("/expeditions", `{"name":"Spring","seed":7}`)
-    path = "/expeditions/{planned.text_at("id")}"
-    for number, name in names {
-      _ = join(players[number + 1], planned.text_at("invitation"), name)
-    }
-
-    _ = players[0].post("{path}/start", "")
-    for player in players { _ = player.post("{path}/notes", `{"text":"All well"}`) }
-    _ = players[0].post("{path}/call-off", "")
+    party = usual_start(teams: names)
+    for player in party.players() { _ = party.post(player, "notes", `{"text":"All well"}`) }
+    _ = party.post(party.base, "call-off", "")
 
     quoted = names.map(name => "\"{name}\"")
     parts = ([Text("Base camp")] + quoted).map(it => "{it}\n  06:00 Noted: \"All well\"\n")
-    expect players[0].get("{path}/report.txt").body
+    expect party.base.get("{party.path}/report.txt").body
       .ends_with("In contact: {quoted.join(", ")}\n{parts.join("")}")
 
-    call = json.decode<observer.Report>(players[0].get("{path}/report").body).calls[0]
-    expect call.in_contact == names.map(name => Text(name))
+    call = json.decode<observer.Report>(party.base.get("{party.path}/report").body).calls[0]
+    expect call.in_contact == names
     expect call.players[1..].map(it => it.name) == call.in_contact
   })
 }
@@ -772,15 +792,15 @@ fn expect_a_true_report(
   hazards: Str = `"hazards":[]`,
 ) -> Text {
   settings = "\"days\":{schedule.days},\"calls\":{json.encode(schedule.calls)}"
-  party = set_out(settings: "{settings},{hazards}", seed: seed)
+  party = start_with("{settings},{hazards}", seed)
   var shown = List<List<Shown>>()
   for call in 0..15 {
     if call > 0 { party.next_call() }
     is_over = party.seen_by(party.base).json_at("is_over") == "true"
     if not is_over {
       (red, blue) = turns[call % turns.size]
-      party.take_turn(schedule, party.red, "Red", red)
-      party.take_turn(schedule, party.blue, "Blue", blue)
+      party.take_turn(schedule, party.red(), "Red", red)
+      party.take_turn(schedule, party.blue(), "Blue", blue)
     }
 
     shown.push(party.players().map(player => json.decode<Shown>(party.seen_by(player).body)))
@@ -789,7 +809,7 @@ fn expect_a_true_report(
 
   _ = party.post(party.base, "call-off", "")
   logbooks = party.players().map(it => json.decode<Page>(it.get("{party.path}/logbook").body))
-  body = party.red.get("{party.path}/report").body
+  body = party.red().get("{party.path}/report").body
   report = json.decode<observer.Report>(body)
   expect report.calls.size == shown.size and report.lists_as_undelivered(shown[shown.size - 1])
 
@@ -817,12 +837,12 @@ fn expect_a_true_report(
     expect report.calls.flat_map(call => call.players[seat].logbook) == logbook.lines
   }
 
-  text = party.red.get("{party.path}/report.txt").body
+  text = party.red().get("{party.path}/report.txt").body
   expect observer.lines_about_calls(text) == lines
 
   // Everyone gets the same report, and it keeps what a player wrote after they've left.
-  expect party.red.delete("{party.path}/seat").status() == 204
-  expect [party.base, party.blue].all(player => player.get("{party.path}/report").body == body)
+  expect party.red().delete("{party.path}/seat").status() == 204
+  expect [party.base, party.blue()].all(player => player.get("{party.path}/report").body == body)
   text
 }
 
@@ -863,38 +883,16 @@ test "the report is true of a game in which much goes wrong" with scenarios {
   })
 }
 
-// An expedition whose only team is Red.
-data Solo { path: Text, base: TestClient, red: TestClient }
-
-// At the first call, Red packs and is ordered to camp 1. Left alone, it gets there at 12:00.
-fn set_out_alone(turn_around_hour: Int, return_to: Str = "base") -> Solo {
-  (base, red) = (sign_up("ann"), sign_up("bo"))
-  planned = base.post("/expeditions", `{"name":"Spring","seed":11}`)
-  _ = join(red, planned.text_at("invitation"), "Red")
-  solo = Solo { path: "/expeditions/{planned.text_at("id")}", base, red }
-  expect base.post("{solo.path}/start", "").status() == 200
-  solo.set("pack", `{"food":4,"fuel":6,"batteries":4}`)
-  solo.order_to_camp_1(1, turn_around_hour, return_to)
-  solo
+// Red is the only team. At the first call, it packs and is ordered to camp 1. Left alone, it gets
+// there at 12:00.
+fn send_red_up_alone(turn_around_hour: Int, return_to: Place = :base) -> Party {
+  party = start_with("", seed: 11, teams: ["Red"])
+  party.set(party.red(), "pack", `{"food":4,"fuel":6,"batteries":4}`)
+  party.order("Red", :camp_1, 1, turn_around_hour, return_to)
+  party
 }
 
-fn Solo.set(self, what: Str, body: Str) { expect @red.put("{@path}/{what}", body).status() == 200 }
-
-fn Solo.order_to_camp_1(self, until_day: Int, hour: Int, return_to: Str = "base") {
-  order = json.object()
-    .put("to", "Red")
-    .put("goal", "camp_1")
-    .put("return_to", return_to)
-    .object("turn_around", json.object().put("day", until_day).put("hour", hour))
-  expect @base.post("{@path}/orders", order.finish()).status() == 200
-}
-
-fn Solo.next_call(self) {
-  call = @base.get("{@path}/situation").json_at("now")
-  for player in [@base, @red] { expect player.post("{@path}/ready", call).status() == 200 }
-}
-
-fn Solo.position(self) -> Text { @red.get("{@path}/situation").text_at("teams.0.position") }
+fn Party.reds_position(self) -> Text { @seen_by(@red()).text_at("teams.0.position") }
 
 // Each is written as "1 18:00 Reached camp 1.", beginning with the day.
 fn dated_lines(reply: Reply, list: Str) -> List<Text> {
@@ -904,35 +902,32 @@ fn dated_lines(reply: Reply, list: Str) -> List<Text> {
   })
 }
 
-// Red's lines, after the one for its first order.
-fn Solo.story(self) -> List<Text> { copy dated_lines(@red.get("{@path}/logbook"), "lines")[1..] }
-
 // Calls the expedition off, and expects this story in Red's logbook and in both forms of the
 // report.
-fn Solo.expect_ending(self, story: [Text]) {
+fn Party.expect_ending(self, story: [Text]) {
   expect @base.post("{@path}/call-off", "").status() == 200
-  expect @story() == story
+  expect @story(@red()) == story
 
-  report = @red.get("{@path}/report")
+  report = @red().get("{@path}/report")
   by_call = List.filled_by(report.int_at("calls.size"), at => {
     dated_lines(report, "calls.{at}.players.1.logbook")
   })
 
   expect by_call.flat_map(lines => lines)[1..] == story
 
-  text = @red.get("{@path}/report.txt").body
+  text = @red().get("{@path}/report.txt").body
   expect story.all(line => text.contains(line[2..]))
   expect text.count("Turned around") == story.count(line => line.contains("Turned around"))
 }
 
 test "a team whose time is extended at the call hasn't turned around" with scenarios {
   with_server(() => {
-    solo = set_out_alone(18)
-    solo.next_call()
-    solo.order_to_camp_1(3, 6)
-    solo.next_call()
-    expect solo.position() == "camp 1"
-    solo.expect_ending([
+    party = send_red_up_alone(18)
+    party.next_call()
+    party.order("Red", :camp_1, 3, 6)
+    party.next_call()
+    expect party.reds_position() == "camp 1"
+    party.expect_ending([
       "1 12:00 Reached camp 1.",
       "1 18:00 Heard from Base camp: camp 1 until day 3, 06:00, then base camp",
     ])
@@ -941,11 +936,11 @@ test "a team whose time is extended at the call hasn't turned around" with scena
 
 test "a turn-around at a call's time is written once that call has ended" with scenarios {
   with_server(() => {
-    solo = set_out_alone(18)
-    solo.next_call()
-    expect solo.story() == ["1 12:00 Reached camp 1."]
-    solo.next_call()
-    solo.expect_ending([
+    party = send_red_up_alone(18)
+    party.next_call()
+    expect party.story(party.red()) == ["1 12:00 Reached camp 1."]
+    party.next_call()
+    party.expect_ending([
       "1 12:00 Reached camp 1.",
       "1 18:00 Turned around at the agreed time.",
       "1 20:00 Reached base camp.",
@@ -955,12 +950,12 @@ test "a turn-around at a call's time is written once that call has ended" with s
 
 test "a team that misses the extension turns around, after that call's other lines" with scenarios {
   with_server(() => {
-    solo = set_out_alone(18)
-    solo.set("radio", `{"listen_at":[6]}`)
-    solo.next_call()
-    solo.order_to_camp_1(3, 6)
-    solo.next_call()
-    solo.expect_ending([
+    party = send_red_up_alone(18)
+    party.set(party.red(), "radio", `{"listen_at":[6]}`)
+    party.next_call()
+    party.order("Red", :camp_1, 3, 6)
+    party.next_call()
+    party.expect_ending([
       "1 12:00 Reached camp 1.",
       "1 18:00 Heard nothing from Base camp.",
       "1 18:00 Turned around at the agreed time.",
@@ -972,38 +967,38 @@ test "a team that misses the extension turns around, after that call's other lin
 
 test "a team that's caught between camps turns around, even below its return_to" with scenarios {
   with_server(() => {
-    solo = set_out_alone(9, return_to: "camp_1")
-    solo.next_call()
-    solo.expect_ending(["1 09:00 Turned around at the agreed time.", "1 10:00 Reached base camp."])
+    party = send_red_up_alone(9, return_to: :camp_1)
+    party.next_call()
+    party.expect_ending(["1 09:00 Turned around at the agreed time.", "1 10:00 Reached base camp."])
   })
 }
 
 test "a team that's already at its return_to doesn't turn around" with scenarios {
   with_server(() => {
-    solo = set_out_alone(14, return_to: "camp_1")
-    solo.next_call()
-    expect solo.position() == "camp 1"
-    solo.expect_ending(["1 12:00 Reached camp 1."])
+    party = send_red_up_alone(14, return_to: :camp_1)
+    party.next_call()
+    expect party.reds_position() == "camp 1"
+    party.expect_ending(["1 12:00 Reached camp 1."])
   })
 }
 
 test "a team that its leader has already sent down doesn't turn around" with scenarios {
   with_server(() => {
-    solo = set_out_alone(19)
-    solo.next_call()
-    solo.set("plan", `{"ceiling":"base"}`)
-    solo.next_call()
-    solo.expect_ending(["1 12:00 Reached camp 1.", "1 20:00 Reached base camp."])
+    party = send_red_up_alone(19)
+    party.next_call()
+    party.set(party.red(), "plan", `{"ceiling":"base"}`)
+    party.next_call()
+    party.expect_ending(["1 12:00 Reached camp 1.", "1 20:00 Reached base camp."])
   })
 }
 
 test "a team that its fallback has already sent down doesn't turn around" with scenarios {
   with_server(() => {
-    solo = set_out_alone(19)
-    solo.set("radio", `{"listen_at":[6]}`)
-    solo.set("fallback", `{"after_missed_calls":1,"action":"turn_back"}`)
-    for _ in 0..2 { solo.next_call() }
-    solo.expect_ending([
+    party = send_red_up_alone(19)
+    party.set(party.red(), "radio", `{"listen_at":[6]}`)
+    party.set(party.red(), "fallback", `{"after_missed_calls":1,"action":"turn_back"}`)
+    for _ in 0..2 { party.next_call() }
+    party.expect_ending([
       "1 12:00 Reached camp 1.",
       "1 18:00 Heard nothing from Base camp.",
       "1 18:00 Switched to the fallback plan.",
@@ -1014,9 +1009,9 @@ test "a team that its fallback has already sent down doesn't turn around" with s
 
 test "an expedition that ends at the turn-around time has no turn-around" with scenarios {
   with_server(() => {
-    solo = set_out_alone(18)
-    solo.next_call()
-    solo.expect_ending(["1 12:00 Reached camp 1."])
+    party = send_red_up_alone(18)
+    party.next_call()
+    party.expect_ending(["1 12:00 Reached camp 1."])
   })
 }
 
@@ -1030,7 +1025,7 @@ fn hazard_json(above: Str, warned: (Int, Int), from: (Int, Int), until: (Int, In
   "\{\"above\":\"{above}\",{times.join(",")}}"
 }
 
-fn listing(hazards: [Text]) -> Text { "\"hazards\":[{hazards.join(",")}]" }
+fn with_hazards(hazards: [Text]) -> Text { "\"hazards\":[{hazards.join(",")}]" }
 
 fn expect_planning(refused: [Text], accepted: [Text]) {
   ann = sign_up("ann")
@@ -1050,22 +1045,22 @@ test "an expedition lists up to 12 hazards, each above a camp and with its times
     longest = hazard_json("camp_3", (1, 0), (1, 0), (24, 18))
     expect_planning(
       refused: [
-        listing([hazard_json("summit", (1, 6), (1, 12), (1, 18))]),
-        listing([hazard_json("base", (1, 13), (1, 12), (1, 18))]),
-        listing([hazard_json("base", (1, 6), (1, 12), (1, 12))]),
-        listing([longest, hazard_json("base", (1, 6), (1, 12), (24, 19))]),
-        listing([`{"above":"base"}`]),
-        listing(List.filled(13, longest)),
-        "\"days\":23,{listing([longest])}",
+        with_hazards([hazard_json("summit", (1, 6), (1, 12), (1, 18))]),
+        with_hazards([hazard_json("base", (1, 13), (1, 12), (1, 18))]),
+        with_hazards([hazard_json("base", (1, 6), (1, 12), (1, 12))]),
+        with_hazards([longest, hazard_json("base", (1, 6), (1, 12), (24, 19))]),
+        with_hazards([`{"above":"base"}`]),
+        with_hazards(List.filled(13, longest)),
+        "\"days\":23,{with_hazards([longest])}",
       ],
-      accepted: [listing([]), listing([longest]), listing(List.filled(12, longest))],
+      accepted: [with_hazards([]), with_hazards([longest]), with_hazards(List.filled(12, longest))],
     )
   })
 }
 
 fn Party.final_report(self) -> Reply {
   _ = @post(@base, "call-off", "")
-  @red.get("{@path}/report")
+  @red().get("{@path}/report")
 }
 
 test "the report lists hazards by when they begin, and then from the lowest up" with scenarios {
@@ -1076,7 +1071,7 @@ test "the report lists hazards by when they begin, and then from the lowest up" 
       hazard_json("camp_2", (1, 0), (2, 5), (7, 0)),
     ]
 
-    party = set_out(settings: listing(hazards.reversed()))
+    party = start_with(with_hazards(hazards.reversed()), seed: 3)
     report = party.final_report()
     expect report.int_at("hazards.size") == 3
     for at, listed in hazards {
@@ -1092,13 +1087,13 @@ test "drawing hazards needs four days, and they count toward the 12" with scenar
     listed = hazard_json("base", (1, 6), (1, 12), (1, 18))
     expect_planning(
       refused: [
-        "\"drawn_hazards\":8,{listing(List.filled(5, listed))}",
+        "\"drawn_hazards\":8,{with_hazards(List.filled(5, listed))}",
         `"drawn_hazards":-1`,
         `"drawn_hazards":13`,
         `"drawn_hazards":1,"days":3`,
       ],
       accepted: [
-        "\"drawn_hazards\":8,{listing(List.filled(4, listed))}",
+        "\"drawn_hazards\":8,{with_hazards(List.filled(4, listed))}",
         `"drawn_hazards":12,"days":4`,
         `"drawn_hazards":0,"days":1`,
       ],
@@ -1109,9 +1104,9 @@ test "drawing hazards needs four days, and they count toward the 12" with scenar
 test "a seed draws the same hazards each time, and nothing shows them before they're warned"
     with scenarios {
   with_server(() => {
-    plain = set_out("ann", `"drawn_hazards":0`, 7)
-    party = set_out("bob", `"drawn_hazards":8`, 7)
-    again = set_out("cat", `"drawn_hazards":8`, 7)
+    plain = start_with(`"drawn_hazards":0`, seed: 7, host: "ann")
+    party = start_with(`"drawn_hazards":8`, seed: 7, host: "bob")
+    again = start_with(`"drawn_hazards":8`, seed: 7, host: "cat")
     planned = plain.base.post("/expeditions", `{"name":"Spring","seed":7,"drawn_hazards":8}`)
     for briefing in [planned, party.base.get(party.path)] {
       expect briefing.json_at("mountain") == plain.base.get(plain.path).json_at("mountain")
@@ -1134,26 +1129,23 @@ test "a seed draws the same hazards each time, and nothing shows them before the
       expect 24 <= times[1] - times[0] <= 36 and 12 <= times[2] - times[1] <= 24
     }
 
-    expect set_out("dan", `"drawn_hazards":8`, 7).final_report().json_at("hazards")
+    expect start_with(`"drawn_hazards":8`, seed: 7, host: "dan").final_report().json_at("hazards")
       == report.json_at("hazards")
   })
 }
 
-// On this mountain, base camp is at 4,940 m and camp 1 at 5,690 m, and the first days are clear.
-fn set_out_among(hazards: [Text], name: Str = "ann") -> Party {
-  party = set_out(name, listing(hazards), 7)
-  for leader in [party.red, party.blue] {
-    expect party.put(leader, "pack", `{"food":4,"fuel":5,"batteries":6}`).status() == 200
-  }
-
-  party
-}
-
-fn Party.order(self, to: Str, goal: Place, until_day: Int = 5, hour: Int = 6) {
+fn Party.order(
+  self,
+  to: Str,
+  goal: Place,
+  until_day: Int = 5,
+  hour: Int = 6,
+  return_to: Place = :base,
+) {
   order = json.object()
     .put("to", to)
     .put("goal", goal.name)
-    .put("return_to", "base")
+    .put("return_to", return_to.name)
     .put("turn_around", clock.Time { day: until_day, hour })
   expect @post(@base, "orders", order.finish()).status() == 200
 }
@@ -1164,16 +1156,16 @@ const no_warnings: List<Text> = ["[]", "[]", "[]"]
 
 // Both teams go to camp 1, on their way to camp 2. Only Red listens to the evening call.
 fn camp_below_a_hazard() -> Party {
-  party = set_out_among([hazard_json("camp_1", (1, 12), (2, 5), (2, 10))])
-  for (name, leader) in [("Red", party.red), ("Blue", party.blue)] {
+  party = usual_start(with_hazards([hazard_json("camp_1", (1, 12), (2, 5), (2, 10))]))
+  for (name, leader) in [("Red", party.red()), ("Blue", party.blue())] {
     party.order(name, :camp_2)
     expect party.put(leader, "plan", `{"ceiling":"camp_1"}`).status() == 200
   }
 
-  expect party.put(party.blue, "radio", `{"listen_at":[6]}`).status() == 200
+  expect party.put(party.blue(), "radio", `{"listen_at":[6]}`).status() == 200
   expect party.warnings() == no_warnings
   party.next_call()
-  for number, leader in [party.red, party.blue] {
+  for number, leader in [party.red(), party.blue()] {
     expect party.put(leader, "plan", `{}`).text_at("teams.{number}.position") == "camp 1"
   }
 
@@ -1203,7 +1195,7 @@ test "a warning reaches a team at a call that gets through, and not from the tea
 test "base camp has a warning without listening, from the call at `warned` to the one before `until`"
     with scenarios {
   with_server(() => {
-    party = set_out_among([hazard_json("base", (1, 18), (2, 0), (2, 18))])
+    party = usual_start(with_hazards([hazard_json("base", (1, 18), (2, 0), (2, 18))]))
     expect party.put(party.base, "radio", `{"listen_at":[]}`).json_at("warnings") == "[]"
     for _ in 0..2 {
       party.next_call()
@@ -1219,20 +1211,20 @@ test "base camp has a warning without listening, from the call at `warned` to th
 test "a warning outlasts a restart, and a team that never listens can't tell that there was one"
     with scenarios {
   with_server(() => {
-    party = set_out_among([hazard_json("camp_3", (1, 12), (2, 0), (3, 0))])
-    plain = set_out_among([], "bob")
+    party = usual_start(with_hazards([hazard_json("camp_3", (1, 12), (2, 0), (3, 0))]))
+    plain = usual_start(host: "bob")
     for it in [party, plain] {
-      expect it.put(it.blue, "radio", `{"listen_at":[]}`).status() == 200
+      expect it.put(it.blue(), "radio", `{"listen_at":[]}`).status() == 200
     }
 
     for call in 0..6 {
-      expect party.seen_by(party.red).int_at("warnings.size") == if call is 1..=3 { 1 } else { 0 }
+      expect party.seen_by(party.red()).int_at("warnings.size") == if call is 1..=3 { 1 } else { 0 }
       for what in ["situation", "logbook"] {
-        expect party.blue.get("{party.path}/{what}").body
-          == plain.blue.get("{plain.path}/{what}").body
+        expect party.blue().get("{party.path}/{what}").body
+          == plain.blue().get("{plain.path}/{what}").body
       }
 
-      (briefing, without) = (party.blue.get(party.path), plain.blue.get(plain.path))
+      (briefing, without) = (party.blue().get(party.path), plain.blue().get(plain.path))
       expect briefing.body.replace(briefing.text_at("id"), "").replace("ann's", "bob's")
         == without.body.replace(without.text_at("id"), "")
 
@@ -1252,15 +1244,15 @@ fn Party.story(self, leader: TestClient) -> List<Text> {
 test "a warned team waits in camp until the danger has passed, and then takes up its order"
     with scenarios {
   with_server(() => {
-    party = set_out_among([hazard_json("base", (1, 6), (1, 18), (2, 8))])
+    party = usual_start(with_hazards([hazard_json("base", (1, 6), (1, 18), (2, 8))]))
     party.order("Red", :camp_1)
     for _ in 0..3 {
-      shown = party.seen_by(party.red)
+      shown = party.seen_by(party.red())
       expect shown.text_at("teams.0.position") == "base camp" and shown.int_at("warnings.size") == 1
       party.next_call()
     }
 
-    expect party.story(party.red) == [
+    expect party.story(party.red()) == [
       "1 06:00 Warned of avalanches above base camp from day 1, 18:00 until day 2, 08:00.",
       "2 14:00 Reached camp 1.",
     ]
@@ -1269,10 +1261,10 @@ test "a warned team waits in camp until the danger has passed, and then takes up
 
 test "a team sets out 13 hours ahead of the danger, and is safe in the camp above" with scenarios {
   with_server(() => {
-    party = set_out_among([hazard_json("base", (1, 6), (1, 19), (2, 8))])
+    party = usual_start(with_hazards([hazard_json("base", (1, 6), (1, 19), (2, 8))]))
     party.order("Red", :camp_1)
     for _ in 0..3 { party.next_call() }
-    expect party.story(party.red) == [
+    expect party.story(party.red()) == [
       "1 06:00 Warned of avalanches above base camp from day 1, 19:00 until day 2, 08:00.",
       "1 12:00 Reached camp 1.",
     ]
@@ -1283,16 +1275,16 @@ test "the team that missed the warning is caught, while the one beside it waits"
   with_server(() => {
     party = camp_below_a_hazard()
     party.next_call()
-    blue = party.seen_by(party.blue)
+    blue = party.seen_by(party.blue())
     expect blue.int_at("teams.1.altitude") == 5_897
       and blue.int_at("teams.1.fatigue_percent") == 100
     expect blue.json_at("teams.1.pack") == `{"food":2,"fuel":3,"batteries":5}`
 
     party.next_call()
     warned = "Warned of avalanches above camp 1 from day 2, 05:00 until day 2, 10:00."
-    expect party.story(party.red)
+    expect party.story(party.red())
       == ["1 12:00 Reached camp 1.", "1 18:00 {warned}", "2 18:00 Reached camp 2."]
-    expect party.story(party.blue) == [
+    expect party.story(party.blue()) == [
       "1 12:00 Reached camp 1.",
       "1 18:00 Heard nothing from Base camp.",
       "2 06:00 Caught in an avalanche above camp 1.",
@@ -1317,9 +1309,9 @@ test "the team that missed the warning is caught, while the one beside it waits"
 
 // It's the evening call. Red is at camp 1, and due to go down into danger at 20:00.
 fn camp_above_a_hazard(red_listens_at: Str) -> Party {
-  party = set_out_among([hazard_json("base", (1, 12), (1, 19), (2, 3))])
+  party = usual_start(with_hazards([hazard_json("base", (1, 12), (1, 19), (2, 3))]))
   party.order("Red", :camp_1, 1, 20)
-  expect party.put(party.red, "radio", "\{\"listen_at\":{red_listens_at}}").status() == 200
+  expect party.put(party.red(), "radio", "\{\"listen_at\":{red_listens_at}}").status() == 200
   party.next_call()
   party
 }
@@ -1336,7 +1328,7 @@ test "a warned team turns around into danger, unless a new order keeps it up" wi
     (party, is_extended) = (camp_above_a_hazard("[6,18]"), each(false, true))
     if is_extended { party.order("Red", :camp_1, 2, 3) }
     party.next_call()
-    story = party.story(party.red)
+    story = party.story(party.red())
     expect story[1].starts_with("1 18:00 Warned of avalanches")
     expect story[2..]
       == if is_extended {
@@ -1356,18 +1348,18 @@ test "a team that misses the warning and the new order is caught going down" wit
     party = camp_above_a_hazard("[6]")
     party.order("Red", :camp_1, 2, 3)
     party.next_call()
-    expect party.story(party.red)[2..6] == caught_going_down
-    expect not party.story(party.red).any(line => line.contains("Warned"))
+    expect party.story(party.red())[2..6] == caught_going_down
+    expect not party.story(party.red()).any(line => line.contains("Warned"))
     expect party.final_report().json_at("hazards.0.teams.0")
       == `{"name":"Red","caught":{"day":1,"hour":21}}`
-    expect party.red.get("{party.path}/report.txt").contains(`"Red"   never heard the warning`)
+    expect party.red().get("{party.path}/report.txt").contains(`"Red"   never heard the warning`)
   })
 }
 
 test "a team is caught in the hour that it reaches a camp, but not in the next" with scenarios {
   with_server(() => {
     from = each(11, 12)
-    party = set_out_among([hazard_json("base", (1, from), (1, from), (1, 14))])
+    party = usual_start(with_hazards([hazard_json("base", (1, from), (1, from), (1, 14))]))
     party.order("Red", :camp_1)
     for _ in 0..2 {
       expect party.warnings() == no_warnings
@@ -1381,18 +1373,18 @@ test "a team is caught in the hour that it reaches a camp, but not in the next" 
       "1 16:00 Reached base camp.",
     ]
 
-    expect party.story(party.red) == story[..if from == 11 { 4 } else { 1 }]
+    expect party.story(party.red()) == story[..if from == 11 { 4 } else { 1 }]
     expect party.final_report().int_at("hazards.0.from.hour") == from
   })
 }
 
 test "a team that's caught as it arrives leaves its drop, and takes the rest home" with scenarios {
   with_server(() => {
-    party = set_out_among([hazard_json("base", (1, 11), (1, 11), (1, 14))])
+    party = usual_start(with_hazards([hazard_json("base", (1, 11), (1, 11), (1, 14))]))
     party.order("Red", :camp_1)
-    expect party.put(party.red, "plan", `{"drop":{"food":3}}`).status() == 200
+    expect party.put(party.red(), "plan", `{"drop":{"food":3}}`).status() == 200
     party.next_call()
-    home = party.seen_by(party.red)
+    home = party.seen_by(party.red())
     expect home.text_at("teams.0.position") == "base camp"
     expect home.int_at("camps.1.stock.food") == 3 and home.int_at("teams.0.pack.food") == 1
   })
@@ -1400,14 +1392,14 @@ test "a team that's caught as it arrives leaves its drop, and takes the rest hom
 
 test "a team that goes down past a camp is caught on both sides of it" with scenarios {
   with_server(() => {
-    party = set_out_among([
+    party = usual_start(with_hazards([
       hazard_json("camp_1", (1, 14), (1, 14), (1, 16)),
       hazard_json("base", (1, 14), (1, 14), (1, 15)),
-    ])
+    ]))
 
     party.order("Red", :camp_2, 1, 14)
     party.next_call()
-    expect party.story(party.red) == [
+    expect party.story(party.red()) == [
       "1 12:00 Reached camp 1.",
       "1 14:00 Turned around at the agreed time.",
       "1 15:00 Caught in an avalanche above base camp.",
@@ -1426,16 +1418,16 @@ test "a team that goes down past a camp is caught on both sides of it" with scen
 
 // It's the evening call. Red is home, and came down past Blue and its load between 15:00 and 16:00.
 fn walk_past_camp_1(red_listens_at: Str) -> Party {
-  party = set_out_among([])
+  party = usual_start()
   for (leader, what, body) in [
-    (party.red, "pack", `{"food":1,"fuel":1}`),
-    (party.blue, "pack", `{"food":4,"fuel":5}`),
-    (party.blue, "plan", `{"drop":{"food":4,"fuel":5}}`),
+    (party.red(), "pack", `{"food":1,"fuel":1}`),
+    (party.blue(), "pack", `{"food":4,"fuel":5}`),
+    (party.blue(), "plan", `{"drop":{"food":4,"fuel":5}}`),
   ] {
     expect party.put(leader, what, body).status() == 200
   }
 
-  expect party.put(party.red, "radio", "\{\"listen_at\":{red_listens_at}}").status() == 200
+  expect party.put(party.red(), "radio", "\{\"listen_at\":{red_listens_at}}").status() == 200
   party.order("Red", :camp_2, 1, 15)
   party.order("Blue", :camp_1)
   party.next_call()
@@ -1451,14 +1443,14 @@ fn expect_blue_and_camp_1(situation: Reply, as_of: Int, position: Str, food: Int
 test "a team that goes down through a camp sees what's there, and is seen" with scenarios {
   with_server(() => {
     party = walk_past_camp_1("[6,18]")
-    for player in [party.red, party.base] {
+    for player in [party.red(), party.base] {
       expect_blue_and_camp_1(party.seen_by(player), 16, "camp 1", 4, 5)
     }
 
-    blue = party.seen_by(party.blue)
+    blue = party.seen_by(party.blue())
     expect blue.text_at("teams.0.position") == "5674 m, above base camp"
     expect blue.json_at("teams.0.as_of") == time_json(1, 16)
-    expect party.story(party.red).filter(it => it.contains("Reached camp 1."))
+    expect party.story(party.red()).filter(it => it.contains("Reached camp 1."))
       == ["1 11:00 Reached camp 1."]
 
     for player in json.decode<observer.Report>(party.final_report().body).calls[1].players[..2] {
@@ -1472,7 +1464,7 @@ test "a team that goes down through a camp sees what's there, and is seen" with 
 test "what a team saw on its way reaches base camp only by a call" with scenarios {
   with_server(() => {
     party = walk_past_camp_1("[6]")
-    expect_blue_and_camp_1(party.seen_by(party.red), 16, "camp 1", 4, 5)
+    expect_blue_and_camp_1(party.seen_by(party.red()), 16, "camp 1", 4, 5)
     expect_blue_and_camp_1(party.seen_by(party.base), 6, "base camp", 0, 0)
   })
 }
@@ -1496,7 +1488,7 @@ test "the report agrees with the warnings that each player was shown, and with t
   drawn: Few,
 ) with scenarios {
   set_time_limit(120s)
-  hazards = "\"drawn_hazards\":{drawn},{listing(dangers.map(it => it.as_json()))}"
+  hazards = "\"drawn_hazards\":{drawn},{with_hazards(dangers.map(it => it.as_json()))}"
   schedule = Schedule { days: 4, calls: [6, 10, 20] }
   with_server(() => _ = expect_a_true_report(seed, turns, schedule, hazards))
 }
@@ -1505,7 +1497,7 @@ test "hazards that are alike each have their own warning, and each catch a team 
     with scenarios {
   with_server(() => {
     twin = hazard_json("base", (1, 7), (1, 8), (2, 8))
-    hazards = listing([twin, hazard_json("base", (1, 8), (1, 8), (2, 8)), twin])
+    hazards = with_hazards([twin, hazard_json("base", (1, 8), (1, 8), (2, 8)), twin])
     climb = Turn { order: (:camp_1, 4), pack: (4, 4), drop: 0, is_silent: true, writes: false }
     stay = Turn { ..climb, order: none, is_silent: false }
     text = expect_a_true_report(7, [(climb, stay)], hazards: hazards)
@@ -1516,7 +1508,7 @@ test "hazards that are alike each have their own warning, and each catch a team 
 
 test "a call that has no belief about the weather still has those about warnings" with scenarios {
   with_server(() => {
-    hazards = listing([hazard_json("base", (1, 7), (1, 21), (1, 22))])
+    hazards = with_hazards([hazard_json("base", (1, 7), (1, 21), (1, 22))])
     silent = Turn { order: none, pack: none, drop: 0, is_silent: true, writes: false }
     schedule = Schedule { days: 1, calls: [6, 20, 22] }
     text = expect_a_true_report(7, [(silent, silent)], schedule, hazards)
@@ -1535,8 +1527,8 @@ fn turn_around_in(situation: Reply, number: Int) -> Text {
 }
 
 // Both teams are sent to camp 1, and are to turn around at these hours of day 1.
-fn set_out_until(red_hour: Int, blue_hour: Int, hazards: [Text] = []) -> Party {
-  party = set_out_among(hazards)
+fn send_both_up_until(red_hour: Int, blue_hour: Int, hazards: [Text] = []) -> Party {
+  party = usual_start(with_hazards(hazards))
   party.order("Red", :camp_1, 1, red_hour)
   party.order("Blue", :camp_1, 1, blue_hour)
   party
@@ -1544,7 +1536,7 @@ fn set_out_until(red_hour: Int, blue_hour: Int, hazards: [Text] = []) -> Party {
 
 test "one request postpones every team's turn-around" with scenarios {
   with_server(() => {
-    party = set_out_until(20, 22)
+    party = send_both_up_until(20, 22)
     party.next_call()
     reply = party.postpone(`{"hours":7}`)
     for number, hour in [3, 5] {
@@ -1559,8 +1551,8 @@ test "one request postpones every team's turn-around" with scenarios {
     ]
 
     for (leader, turns, is_home) in [
-      (party.red, "03:00", "05:00"),
-      (party.blue, "05:00", "07:00"),
+      (party.red(), "03:00", "05:00"),
+      (party.blue(), "05:00", "07:00"),
     ] {
       expect party.story(leader) == [
         "1 12:00 Reached camp 1.",
@@ -1571,7 +1563,7 @@ test "one request postpones every team's turn-around" with scenarios {
     }
 
     calls = json.decode<observer.Report>(party.final_report().body).calls
-    text = party.red.get("{party.path}/report.txt").body
+    text = party.red().get("{party.path}/report.txt").body
     for seat, player in party.players() {
       expect calls.flat_map(call => call.players[seat].logbook.map(it => it.text))
         == party.logbook(player)
@@ -1583,18 +1575,18 @@ test "one request postpones every team's turn-around" with scenarios {
 test "a postponement for one team takes back its leader's ready, and keeps it out of danger"
     with scenarios {
   with_server(() => {
-    party = set_out_until(20, 22, [hazard_json("base", (1, 12), (1, 19), (2, 3))])
+    party = send_both_up_until(20, 22, [hazard_json("base", (1, 12), (1, 19), (2, 3))])
     party.next_call()
-    for leader in [party.red, party.blue] { _ = party.ready(leader, party.now()) }
+    for leader in [party.red(), party.blue()] { _ = party.ready(leader, party.now()) }
     expect party.postpone(`{"hours":7,"to":"red"}`).json_at("waiting_for") == `["Base camp","Red"]`
-    for player in [party.base, party.red] { _ = party.ready(player, party.now()) }
-    expect party.story(party.red)[2..] == [
+    for player in [party.base, party.red()] { _ = party.ready(player, party.now()) }
+    expect party.story(party.red())[2..] == [
       "1 18:00 Turn-around postponed to day 2, 03:00.",
       "2 03:00 Turned around at the agreed time.",
       "2 05:00 Reached base camp.",
     ]
 
-    expect party.story(party.blue)[2..4] == [
+    expect party.story(party.blue())[2..4] == [
       "1 22:00 Turned around at the agreed time.",
       "1 23:00 Caught in an avalanche above base camp.",
     ]
@@ -1603,38 +1595,28 @@ test "a postponement for one team takes back its leader's ready, and keeps it ou
 
 test "postponements add up and outlast a restart, and a new order replaces them" with scenarios {
   with_server(() => {
-    party = set_out_among([])
+    party = usual_start()
     party.order("Red", :camp_1, 1, 20)
     _ = (party.postpone(`{"hours":3}`), party.postpone(`{"hours":4}`))
-    expect party.story(party.red) == [
+    expect party.story(party.red()) == [
       "1 06:00 Turn-around postponed to day 1, 23:00.",
       "1 06:00 Turn-around postponed to day 2, 03:00.",
     ]
 
     kill()
     start([])
-    expect turn_around_in(party.seen_by(party.red), 0) == time_json(2, 3)
+    expect turn_around_in(party.seen_by(party.red()), 0) == time_json(2, 3)
     party.next_call()
     party.order("Red", :camp_1, 1, 19)
     party.next_call()
-    expect party.story(party.red).last() == "1 21:00 Reached base camp."
+    expect party.story(party.red()).last() == "1 21:00 Reached base camp."
   })
 }
 
 test "postponing leaves a team as it is if its time has passed, or it has no order" with scenarios {
   with_server(() => {
-    (base, red, blue, green) = (sign_up("ann"), sign_up("bo"), sign_up("cy"), sign_up("dee"))
-    planned = base.post("/expeditions", `{"name":"Spring","seed":7}`)
-    for (leader, name) in [(red, "Red"), (blue, "Blue"), (green, "Green")] {
-      _ = join(leader, planned.text_at("invitation"), name)
-    }
-
-    party = Party { path: "/expeditions/{planned.text_at("id")}", base, red, blue }
-    _ = party.post(base, "start", "")
-    for leader in [red, blue, green] {
-      _ = party.put(leader, "pack", `{"food":4,"fuel":5,"batteries":6}`)
-    }
-
+    party = usual_start(teams: ["Red", "Blue", "Green"])
+    (base, red, blue, green) = (party.base, party.red(), party.blue(), party.leaders[2])
     party.order("Red", :camp_1, 1, 14)
     party.order("Blue", :camp_1, 1, 18)
     party.next_call()
@@ -1663,12 +1645,12 @@ test "postponing leaves a team as it is if its time has passed, or it has no ord
 
 test "a turn-around is postponed no further than the last call" with scenarios {
   with_server(() => {
-    party = set_out_among([])
+    party = usual_start()
     party.order("Red", :camp_1, 24, 12)
     for _ in 0..2 {
       expect turn_around_in(party.postpone(`{"hours":72}`), 0) == time_json(24, 18)
       expect party.logbook(party.base, from: 1) == ["Postponed Red's turn-around to day 24, 18:00."]
-      expect party.logbook(party.red, from: 1) == ["Turn-around postponed to day 24, 18:00."]
+      expect party.logbook(party.red(), from: 1) == ["Turn-around postponed to day 24, 18:00."]
     }
   })
 }
@@ -1688,7 +1670,7 @@ fn Party.expect_refused_postponement(self, sender: TestClient, body: Str, status
 test "a postponement is refused for bad hours, or as an order would be, and changes nothing"
     with scenarios {
   with_server(() => {
-    (party, seven) = (set_out_until(20, 22), `{"hours":7}`)
+    (party, seven) = (send_both_up_until(20, 22), `{"hours":7}`)
     for body in [`{}`, `{"hours":0}`, `{"hours":-1}`, `{"hours":73}`, `{"hours":1.5}`] {
       expect party.expect_refused_postponement(party.base, body, 400).text_at("field") == "hours"
     }
@@ -1699,7 +1681,8 @@ test "a postponement is refused for bad hours, or as an order would be, and chan
         == party.post(party.base, "orders", red_to_camp_1.replace("Red", to)).body
     }
 
-    expect party.expect_refused_postponement(party.red, seven, 403).text_at("error") == "base_only"
+    expect party.expect_refused_postponement(party.red(), seven, 403).text_at("error")
+      == "base_only"
     _ = party.expect_refused_postponement(sign_up("dee"), seven, 404)
     _ = party.post(party.base, "call-off", "")
     expect party.expect_refused_postponement(party.base, seven, 409).text_at("error") == "over"
@@ -1712,7 +1695,7 @@ test "a postponement is refused for bad hours, or as an order would be, and chan
 test "a request to postpone is one of base camp's 1,000 writings, however many teams it moves"
     with scenarios {
   with_server(() => {
-    party = set_out_until(20, 22)
+    party = send_both_up_until(20, 22)
     for _ in 0..998 {
       expect party.post(party.base, "postpone", `{"hours":72}`).status() == 200
     }
@@ -1725,10 +1708,10 @@ test "a request to postpone is one of base camp's 1,000 writings, however many t
 
 // It's the evening call, and both teams are at camp 1. Red won't listen until the morning.
 fn camp_with_red_silent(red_until_day: Int) -> Party {
-  party = set_out_among([])
+  party = usual_start()
   party.order("Red", :camp_1, red_until_day, 20)
   party.order("Blue", :camp_1, 1, 22)
-  expect party.put(party.red, "radio", `{"listen_at":[6]}`).status() == 200
+  expect party.put(party.red(), "radio", `{"listen_at":[6]}`).status() == 200
   party.next_call()
   party
 }
@@ -1737,7 +1720,7 @@ test "a team that misses a postponement turns around at its old time, and then s
     with scenarios {
   with_server(() => {
     party = camp_with_red_silent(1)
-    _ = party.ready(party.red, party.now())
+    _ = party.ready(party.red(), party.now())
     reply = party.postpone(`{"hours":48}`)
     expect turn_around_in(reply, 0) == time_json(1, 20)
     expect turn_around_in(reply, 1) == time_json(3, 22)
@@ -1745,7 +1728,7 @@ test "a team that misses a postponement turns around at its old time, and then s
     expect reply.json_at("radio.waiting")
       == `[{"from":"Base camp","to":"Red","sent_at":{"day":1,"hour":18},"text":"","postpone_hours":48}]`
 
-    for player in [party.base, party.blue] { _ = party.ready(player, party.now()) }
+    for player in [party.base, party.blue()] { _ = party.ready(player, party.now()) }
     expect party.seen_by(party.base).json_at("radio.waiting") == "[]"
     expect party.story(party.base)[2..] == [
       "1 18:00 Heard nothing from Red.",
@@ -1755,7 +1738,7 @@ test "a team that misses a postponement turns around at its old time, and then s
     ]
 
     party.next_call()
-    expect party.story(party.red)[1..] == [
+    expect party.story(party.red())[1..] == [
       "1 18:00 Heard nothing from Base camp.",
       "1 20:00 Turned around at the agreed time.",
       "1 22:00 Reached base camp.",
@@ -1775,25 +1758,25 @@ test "a waiting postponement outlasts a restart, and is noted at the call that b
     party.next_call()
     expect turn_around_in(party.seen_by(party.base), 0) == time_json(3, 3)
     expect party.story(party.base).last() == "2 06:00 Postponed Red's turn-around to day 3, 03:00."
-    expect party.story(party.red).last() == "2 06:00 Turn-around postponed to day 3, 03:00."
+    expect party.story(party.red()).last() == "2 06:00 Turn-around postponed to day 3, 03:00."
   })
 }
 
 fn Party.red_listens_at(self, hours: [Int]) {
-  expect @put(@red, "radio", json.object().put("listen_at", hours).finish()).status() == 200
+  expect @put(@red(), "radio", json.object().put("listen_at", hours).finish()).status() == 200
 }
 
 // Base camp's, and then Red's.
 fn Party.too_late_lines(self) -> List<Text> {
-  (@story(@base) + @story(@red)).filter(line => line.contains("Too late"))
+  (@story(@base) + @story(@red())).filter(line => line.contains("Too late"))
 }
 
 test "both logbooks and both forms of the report say that a postponement came too late"
     with scenarios {
   with_server(() => {
-    party = set_out_among([])
+    party = usual_start()
     party.order("Red", :camp_1, 2, 12)
-    _ = party.put(party.red, "fallback", `{"after_missed_calls":2,"action":"carry_on"}`)
+    _ = party.put(party.red(), "fallback", `{"after_missed_calls":2,"action":"carry_on"}`)
     party.red_listens_at([])
     party.next_call()
     _ = party.postpone(`{"hours":24}`)
@@ -1807,10 +1790,10 @@ test "both logbooks and both forms of the report say that a postponement came to
       "2 18:00 Too late to postpone the turn-around by 24 h.",
     ]
 
-    expect party.story(party.red).has("2 14:00 Reached base camp.")
+    expect party.story(party.red()).has("2 14:00 Reached base camp.")
     expect party.seen_by(party.base).json_at("radio.waiting") == "[]"
-    expect turn_around_in(party.seen_by(party.red), 0) == time_json(2, 12)
-    for form in [party.final_report(), party.red.get("{party.path}/report.txt")] {
+    expect turn_around_in(party.seen_by(party.red()), 0) == time_json(2, 12)
+    for form in [party.final_report(), party.red().get("{party.path}/report.txt")] {
       expect lines.all(line => form.contains(line[8..])) and form.body.count("Too late") == 2
     }
   })
@@ -1819,7 +1802,7 @@ test "both logbooks and both forms of the report say that a postponement came to
 test "late postponements outlast a restart, and keep their place among a call's messages"
     with scenarios {
   with_server(() => {
-    party = set_out_among([])
+    party = usual_start()
     party.order("Red", :camp_1, 3, 12)
     party.red_listens_at([6])
     party.next_call()
@@ -1828,7 +1811,7 @@ test "late postponements outlast a restart, and keep their place among a call's 
     kill()
     start([])
     for _ in 0..2 { party.next_call() }
-    expect party.story(party.red)[2..] == [
+    expect party.story(party.red())[2..] == [
       "2 06:00 Heard from Base camp, 12 h late: camp 1 until day 2, 04:00, then base camp",
       "2 06:00 Too late to postpone the turn-around by 12 h.",
       "2 06:00 Too late to postpone the turn-around by 2 h.",
@@ -1841,14 +1824,14 @@ test "late postponements outlast a restart, and keep their place among a call's 
 test "a postponement is in time at the team's very hour, and waits even if no call comes by then"
     with scenarios {
   with_server(() => {
-    (party, is_in_time) = (set_out_among([]), each(true, false))
+    (party, is_in_time) = (usual_start(), each(true, false))
     if is_in_time { party.order("Red", :camp_1, 2, 6) } else { party.order("Red", :camp_1, 1, 20) }
     party.red_listens_at([6])
     party.next_call()
     expect party.postpone(`{"hours":7}`).int_at("radio.waiting.0.postpone_hours") == 7
     party.next_call()
     if is_in_time {
-      expect turn_around_in(party.seen_by(party.red), 0) == time_json(2, 13)
+      expect turn_around_in(party.seen_by(party.red()), 0) == time_json(2, 13)
       expect party.too_late_lines() == []
     } else {
       expect party.too_late_lines() == [
@@ -1864,15 +1847,16 @@ test "both forms of the report list a postponement that never got through" with 
     party = camp_with_red_silent(1)
     _ = party.postpone(`{"hours":7}`)
     expect party.final_report().int_at("never_delivered.0.postpone_hours") == 7
-    expect party.red.get("{party.path}/report.txt").body
+    expect party.red()
+      .get("{party.path}/report.txt").body
       .ends_with("Never delivered\n  day 1, 18:00, postponement from Base camp to Red: 7 h\n")
   })
 }
 
 test "if a postponement has no room to wait for one team, no team gets it" with scenarios {
   with_server(() => {
-    party = set_out_until(20, 22)
-    _ = party.put(party.blue, "radio", `{"listen_at":[6]}`)
+    party = send_both_up_until(20, 22)
+    _ = party.put(party.blue(), "radio", `{"listen_at":[6]}`)
     party.next_call()
     for _ in 0..50 { _ = party.postpone(`{"hours":1}`) }
     expect party.expect_refused_postponement(party.base, `{"hours":1}`, 409).text_at("error")
@@ -1884,23 +1868,23 @@ test "if a postponement has no room to wait for one team, no team gets it" with 
 test "postponements that are sent at once, and sent again, each count once, whatever fails"
     with scenarios {
   with_server(() => {
-    party = set_out_until(20, 22)
+    party = send_both_up_until(20, 22)
     senders = ["a", "b", "c"].map(key => party.base.with_header("idempotency-key", key))
     _ = simulate(() => tasks.map_index(3, at => party.post(senders[at], "postpone", `{"hours":2}`)))
     for sender in senders {
       expect party.post(sender, "postpone", `{"hours":2}`).status() == 200
     }
 
-    expect turn_around_in(party.seen_by(party.red), 0) == time_json(2, 2)
-    expect party.story(party.red).size == 3
+    expect turn_around_in(party.seen_by(party.red()), 0) == time_json(2, 2)
+    expect party.story(party.red()).size == 3
   })
 }
 
 test "a call ends when its time is up, and downtime costs only one call" with scenarios {
   with_server(() => {
-    party = set_out(settings: `"days":3,"calls":[6,12,18],"seconds_per_call":600`)
+    party = start_with(`"days":3,"calls":[6,12,18],"seconds_per_call":600`, seed: 3)
     wait(9m)
-    _ = party.ready(party.red, first_call)
+    _ = party.ready(party.red(), first_call)
     expect party.now() == first_call
     wait(2m)
     expect party.now() == second_call
@@ -1912,17 +1896,17 @@ test "a call ends when its time is up, and downtime costs only one call" with sc
     expect party.now() == `{"day":1,"hour":18}`
 
     wait(2h)
-    expect party.red.get("{party.path}/report").int_at("calls.size") == 9
+    expect party.red().get("{party.path}/report").int_at("calls.size") == 9
   })
 }
 
 test "when the time runs out just as the last player is ready, the clock moves one call"
     with scenarios {
   with_server(() => {
-    party = set_out(settings: `"calls":[6,12,18],"seconds_per_call":60`)
-    _ = (party.ready(party.base, first_call), party.ready(party.red, first_call))
+    party = start_with(`"calls":[6,12,18],"seconds_per_call":60`, seed: 3)
+    _ = (party.ready(party.base, first_call), party.ready(party.red(), first_call))
     wait(each(59s, 59.9s, 60s, 61s))
-    _ = simulate(only: [], () => party.ready(party.blue, first_call))
+    _ = simulate(only: [], () => party.ready(party.blue(), first_call))
     wait(10s)
     expect party.now() == second_call
   })
@@ -1930,7 +1914,7 @@ test "when the time runs out just as the last player is ready, the clock moves o
 
 test "a call doesn't run out until a whole time has passed since a move got 507" with scenarios {
   with_server(() => {
-    party = set_out(settings: `"calls":[6,12,18],"seconds_per_call":60`)
+    party = start_with(`"calls":[6,12,18],"seconds_per_call":60`, seed: 3)
     wait(50s)
     party.refuse(:order)
     wait(59s)
@@ -1943,7 +1927,7 @@ test "a call doesn't run out until a whole time has passed since a move got 507"
 test "a call that's held still ends when all are ready, and stays held after a restart"
     with scenarios {
   with_server(() => {
-    party = set_out(settings: `"calls":[6,12,18],"seconds_per_call":60`)
+    party = start_with(`"calls":[6,12,18],"seconds_per_call":60`, seed: 3)
     wait(50s)
     party.refuse(:order)
     wait(20s)
@@ -1959,7 +1943,7 @@ test "a call that's held still ends when all are ready, and stays held after a r
 test "a held call doesn't show who was refused, what they tried, or even in which game"
     with scenarios {
   with_server(() => {
-    parties = ["ann", "bob"].map(name => set_out(name, `"seconds_per_call":60`))
+    parties = ["ann", "bob"].map(name => start_with(`"seconds_per_call":60`, seed: 3, host: name))
     wait(50s)
     parties[0].refuse(each(AnyMove.all))
     wait(20s)
@@ -1971,7 +1955,7 @@ test "a held call doesn't show who was refused, what they tried, or even in whic
 // While others' writes keep failing, the store refuses even a change that needs no room.
 test "moves that get 507 in a crowd hold the call too" with scenarios {
   with_server(() => {
-    party = set_out(settings: `"calls":[6,12,18],"seconds_per_call":60`)
+    party = start_with(`"calls":[6,12,18],"seconds_per_call":60`, seed: 3)
     wait(59s)
     set_disk_fault(:full)
     tasks.map_index(12, number => {
@@ -2046,7 +2030,7 @@ test "whichever moves get 507, a call runs out only after a whole time in which 
   set_time_limit(120s)
   with_server(() => {
     since = Clock.now()
-    party = set_out(settings: `"seconds_per_call":20,"calls":[6,12,18]`)
+    party = start_with(`"seconds_per_call":20,"calls":[6,12,18]`, seed: 3)
     var watch = Stopwatch { party, call: first_call, since }
     for shortage in shortages {
       watch.wait(shortage.after)
@@ -2067,7 +2051,7 @@ test "whichever moves get 507, a call runs out only after a whole time in which 
 // route one here.
 fn set_up_customer(name: Str) -> Customer {
   hazards = mountain.camps.map(camp => hazard_json(camp.name, (1, 12), (1, 19), (2, 3)))
-  party = set_out(name, "\"calls\":[6,12,18],{listing(hazards)}")
+  party = start_with("{noon_call_too},{with_hazards(hazards)}", seed: 3, host: name)
   party.send_red_up_in_silence()
   _ = party.post(party.base, "messages", json.object().put("to", "Red").put("text", name).finish())
   for camp in ["camp_1", "camp_2", "camp_3"] {
@@ -2075,10 +2059,10 @@ fn set_up_customer(name: Str) -> Customer {
   }
 
   _ = party.postpone(`{"hours":7,"to":"Red"}`)
-  _ = party.post(party.red, "notes", json.object().put("text", name).finish())
+  _ = party.post(party.red(), "notes", json.object().put("text", name).finish())
   _ = party.base.post("/expeditions", json.object().put("name", "{name}'s next climb").finish())
-  leavers = [(party.blue, party.blue.new_request("DELETE", "{party.path}/seat", ""))]
-  Customer { people: [party.base, party.red], leavers }
+  leavers = [(party.blue(), party.blue().new_request("DELETE", "{party.path}/seat", ""))]
+  Customer { people: [party.base, party.red()], leavers }
 }
 
 test "each route keeps expeditions apart" with scenarios {
