@@ -269,7 +269,7 @@ fn start_with_noon_call() -> Party { start_with(noon_call_too, seed: 3) }
 fn Party.red(self) -> TestClient { @leaders[0] }
 fn Party.blue(self) -> TestClient { @leaders[1] }
 fn Party.players(self) -> List<TestClient> { [@base] + @leaders }
-fn Party.seen_by(self, player: TestClient) -> Reply { player.get("{@path}/situation") }
+fn Party.seen_by(self, player: TestClient) -> Reply { @get(player, "situation") }
 fn Party.now(self) -> Text { @seen_by(@base).json_at("now") }
 fn Party.ready(self, player: TestClient, call: Str) -> Reply { player.post("{@path}/ready", call) }
 
@@ -342,21 +342,44 @@ fn Party.set(self, player: TestClient, what: Str, body: Str) {
   expect @put(player, what, body).status() == 200
 }
 
+fn Party.listen_at(self, player: TestClient, hours: [Int]) {
+  @set(player, "radio", json.object().put("listen_at", hours).finish())
+}
+
+fn Party.get(self, player: TestClient, what: Str) -> Reply { player.get("{@path}/{what}") }
+
+fn Party.call_off(self) { expect @post(@base, "call-off", "").status() == 200 }
+
 fn Party.post(self, player: TestClient, what: Str, body: Str) -> Reply {
   player.post("{@path}/{what}", body)
 }
 
-const red_to_camp_1 =
-  `{"to":"Red","goal":"camp_1","turn_around":{"day":1,"hour":19},"return_to":"base"}`
+// The team is to turn around at this `hour` of `until_day`.
+fn order_json(
+  to: Str,
+  goal: Place,
+  until_day: Int,
+  hour: Int,
+  return_to: Place = :base,
+  text: Str? = none,
+) -> Text {
+  order = json.object()
+    .put("to", to)
+    .put("goal", goal.name)
+    .put("turn_around", clock.Time { day: until_day, hour })
+    .put("return_to", return_to.name)
+  (if text is some(words) { order.put("text", words) } else { order }).finish()
+}
 
-const red_stays_up = `{"to":"Red","goal":"camp_1","turn_around":{"day":3,"hour":6},"return_to":"base","text":"Stay up"}`
+const red_to_camp_1 = order_json("Red", :camp_1, 1, 19)
+const red_stays_up = order_json("Red", :camp_1, 3, 6, text: "Stay up")
 
 // Red sets off for camp 1 with a load to leave there, and won't listen again until the morning.
 fn Party.send_red_up_in_silence(self) {
-  expect @put(@red(), "pack", `{"food":5,"fuel":5,"batteries":1}`).status() == 200
-  expect @put(@red(), "plan", `{"drop":{"food":4,"fuel":4}}`).status() == 200
-  expect @put(@red(), "fallback", `{"after_missed_calls":3,"action":"turn_back"}`).status() == 200
-  expect @put(@red(), "radio", `{"listen_at":[6]}`).status() == 200
+  @set(@red(), "pack", `{"food":5,"fuel":5,"batteries":1}`)
+  @set(@red(), "plan", `{"drop":{"food":4,"fuel":4}}`)
+  @set(@red(), "fallback", `{"after_missed_calls":3,"action":"turn_back"}`)
+  @listen_at(@red(), [6])
   expect @post(@base, "orders", red_to_camp_1).status() == 200
   @next_call()
 }
@@ -403,15 +426,14 @@ test "a move that isn't the player's to make, or breaks the rules, is refused" w
       (party.post(red, "messages", `{"to":"Blue","text":"Hello"}`), "no_such_link"),
       (party.put(red, "pack", `{"food":13}`), "too_heavy"),
       (party.put(red, "radio", `{"listen_at":[7]}`), "not_a_call"),
-      (party.post(base, "orders", red_to_camp_1.replace("19", "6")), "bad_turn_around"),
-      (party.post(base, "orders", red_to_camp_1.replace("base", "camp_2")), "return_above_goal"),
+      (party.post(base, "orders", order_json("Red", :camp_1, 1, 6)), "bad_turn_around"),
+      (party.post(base, "orders", order_json("Red", :camp_1, 1, 19, :camp_2)), "return_above_goal"),
     ] {
       expect reply.text_at("error") == code
     }
 
-    expect party.post(base, "orders", red_to_camp_1.replace("Red", "Green")).text_at("field")
-      == "to"
-    expect party.post(base, "orders", red_to_camp_1.replace("base", "summit")).status() == 400
+    expect party.post(base, "orders", order_json("Green", :camp_1, 1, 19)).text_at("field") == "to"
+    expect party.post(base, "orders", order_json("Red", :camp_1, 1, 19, :summit)).status() == 400
     expect party.post(red, "notes", `{"text":"\u001b[2J"}`).status() == 400
     expect party.put(red, "pack", `{"food":-1}`).status() == 400
   })
@@ -430,7 +452,7 @@ test "when two teams reach for the last of the food, only one gets it" with scen
 }
 
 fn Party.logbook(self, player: TestClient, from: Int = 0) -> List<Text> {
-  page = player.get("{@path}/logbook?from={from}")
+  page = @get(player, "logbook?from={from}")
   List.filled_by(page.int_at("lines.size"), at => page.text_at("lines.{at}.text"))
 }
 
@@ -465,7 +487,7 @@ test "a player may write 1,000 times, and reads it all back 200 lines at a time"
     expect party.post(party.blue(), "notes", notes[1_000]).status() == 200
 
     for (from, next) in [(0, 200), (200, 400), (950, 1_000), (1_000, 1_000), (5_000, 5_000)] {
-      expect party.red().get("{party.path}/logbook?from={from}").int_at("next") == next
+      expect party.get(party.red(), "logbook?from={from}").int_at("next") == next
       expect party.logbook(party.red(), from)
         == List.filled_by(next - from, at => "Noted: \"{from + at}\"")
     }
@@ -543,11 +565,11 @@ test "the final report sets what each player believed beside what was happening"
     _ = party.post(party.base, "orders", red_stays_up)
     _ = party.post(party.base, "notes", `{"text":"Red must be at camp 1"}`)
     party.next_call()
-    expect party.red().get("{party.path}/report").text_at("error") == "not_over"
-    expect party.red().get("{party.path}/report.txt").status() == 409
-    _ = party.post(party.base, "call-off", "")
+    expect party.get(party.red(), "report").text_at("error") == "not_over"
+    expect party.get(party.red(), "report.txt").status() == 409
+    party.call_off()
 
-    report = party.blue().get("{party.path}/report")
+    report = party.get(party.blue(), "report")
     expect report.text_at("outcome") == "failure" and report.int_at("seed") == 3
     expect report.int_at("calls.size") == 3 and report.json_at("calls.2.in_contact") == `["Blue"]`
     expect report.text_at("never_delivered.0.text") == "Stay up"
@@ -558,7 +580,7 @@ test "the final report sets what each player believed beside what was happening"
 
     expect report.text_at("calls.2.players.1.beliefs.0.believed") == "camp 1"
     expect report.text_at("calls.0.players.0.beliefs.0.actual") == "base camp"
-    text = party.base.get("{party.path}/report.txt").body
+    text = party.get(party.base, "report.txt").body
     expect text.lines()
       .any(line => line.contains("believed: base camp") and line.contains("actual: camp 1"))
     missed = `camp 1 until day 3, 06:00, then base camp. "Stay up"`
@@ -575,10 +597,10 @@ test "the text report says what an undelivered order was" with scenarios {
   with_server(() => {
     (text, ending) = each(("", ""), ("Go on up.", `. "Go on up."`))
     party = usual_start()
-    party.red_listens_at([6])
+    party.listen_at(party.red(), [6])
     party.next_call()
-    _ = party.post(party.base, "orders", red_stays_up.replace("Stay up", text))
-    _ = party.post(party.base, "call-off", "")
+    party.order("Red", :camp_1, 3, 6, text: text)
+    party.call_off()
     line = "day 1, 18:00, order from Base camp to Red: camp 1 until day 3, 06:00, then base camp"
     expect party.red()
       .get("{party.path}/report.txt").body
@@ -598,13 +620,13 @@ fn Party.lead_red_up(self, place: Place, food: Int = 4, fuel: Int = 7) {
   load = json.object()
     .put("food", min(food, unpacked.int_at("{stock}.food")))
     .put("fuel", min(fuel, unpacked.int_at("{stock}.fuel")))
-  expect @put(@red(), "pack", load.finish()).status() == 200
+  @set(@red(), "pack", load.finish())
   @lead_red_to(place)
 }
 
 // A team doesn't stay on the summit, so it's already on its way down when this returns.
 fn Party.lead_red_to(self, place: Place) {
-  expect @put(@red(), "plan", json.object().put("ceiling", place.name).finish()).status() == 200
+  @set(@red(), "plan", json.object().put("ceiling", place.name).finish())
   (field, wanted) = if place is :summit {
     ("has_summited", "true")
   } else {
@@ -616,7 +638,7 @@ fn Party.lead_red_to(self, place: Place) {
 
 fn Party.ferry_with_red(self, from: Place, to: Place) {
   @lead_red_up(to)
-  expect @put(@red(), "pack", `{}`).status() == 200
+  @set(@red(), "pack", `{}`)
   @lead_red_to(from)
 }
 
@@ -624,9 +646,8 @@ test "both forms of the report say how a climb to the summit ended, and who made
     with scenarios {
   with_server(() => {
     party = start_with(`"days":24`, seed: 20)
-    order = `{"to":"Red","goal":"summit","turn_around":{"day":23,"hour":0},"return_to":"base"}`
-    _ = party.post(party.base, "orders", order)
-    _ = party.put(party.red(), "fallback", `{"after_missed_calls":1,"action":"carry_on"}`)
+    party.order("Red", :summit, 23, 0)
+    party.set(party.red(), "fallback", `{"after_missed_calls":1,"action":"carry_on"}`)
     for _ in 0..2 { party.ferry_with_red(:base, :camp_1) }
     party.lead_red_up(:camp_1)
     party.ferry_with_red(:camp_1, :camp_2)
@@ -638,16 +659,16 @@ test "both forms of the report say how a climb to the summit ended, and who made
       party.lead_red_to(:base)
       ("success", "Success: the summit was reached, and everyone came home well.")
     } else {
-      expect party.post(party.base, "call-off", "").status() == 200
+      party.call_off()
       (
         "summit_at_a_cost",
         "The summit was reached, but a team was exhausted or left on the mountain.",
       )
     }
 
-    report = party.blue().get("{party.path}/report")
+    report = party.get(party.blue(), "report")
     expect report.json_at("summited") == `["Red"]` and report.text_at("outcome") == outcome
-    expect party.blue().get("{party.path}/report.txt").body.lines()[1] == verdict
+    expect party.get(party.blue(), "report.txt").body.lines()[1] == verdict
   })
 }
 
@@ -660,7 +681,7 @@ fn weather_beliefs(call: observer.Call) -> List<(Text, Bool)> {
 
 fn Party.play_to_the_end(self) -> List<observer.Call> {
   while @seen_by(@base).json_at("is_over") == "false" { @next_call() }
-  json.decode<observer.Report>(@base.get("{@path}/report").body).calls
+  json.decode<observer.Report>(@get(@base, "report").body).calls
 }
 
 test "the report has no belief about weather that begins after the last call" with scenarios {
@@ -673,14 +694,14 @@ test "the report has no belief about weather that begins after the last call" wi
 
     expect weather_beliefs(calls[0]) == List.filled(3, (Text(sky), true))
     expect calls[1..].flat_map(call => weather_beliefs(call)) == []
-    expect not party.red().get("{party.path}/report.txt").contains("no forecast")
+    expect not party.get(party.red(), "report.txt").contains("no forecast")
   })
 }
 
 test "a team that has missed its calls still has no forecast in the report" with scenarios {
   with_server(() => {
     party = start_with(`"days":8,"calls":[6,18]`, seed: 11)
-    expect party.put(party.red(), "radio", `{"listen_at":[]}`).status() == 200
+    party.listen_at(party.red(), [])
     calls = party.play_to_the_end()
     expect calls.size == 16 and weather_beliefs(calls[15]) == []
     for call in calls[..15] {
@@ -693,7 +714,7 @@ test "a team that has missed its calls still has no forecast in the report" with
 test "a game that's called off keeps its last call's weather belief" with scenarios {
   with_server(() => {
     party = start_with(`"days":24`, seed: 11)
-    expect party.post(party.base, "call-off", "").status() == 200
+    party.call_off()
     expect party.play_to_the_end().flat_map(call => weather_beliefs(call))
       == List.filled(3, (Text("snow"), true))
   })
@@ -704,9 +725,9 @@ test "a team's name can't put a line in another player's part of the report" wit
     forgery = `  06:00 Noted: "My fault"`
     party = usual_start(teams: [forgery])
     for player in party.players() { _ = party.post(player, "notes", `{"text":"All well"}`) }
-    _ = party.post(party.base, "call-off", "")
+    party.call_off()
 
-    lines = party.base.get("{party.path}/report.txt").body.lines().map(line => Text(line))
+    lines = party.get(party.base, "report.txt").body.lines().map(line => Text(line))
     expect lines.has(`  06:00 Noted: "All well"`) and not lines.has(forgery)
   })
 }
@@ -721,14 +742,14 @@ test "the text report quotes each team's name in its heading, and among those in
 
     party = usual_start(teams: names)
     for player in party.players() { _ = party.post(player, "notes", `{"text":"All well"}`) }
-    _ = party.post(party.base, "call-off", "")
+    party.call_off()
 
     quoted = names.map(name => "\"{name}\"")
     parts = ([Text("Base camp")] + quoted).map(it => "{it}\n  06:00 Noted: \"All well\"\n")
-    expect party.base.get("{party.path}/report.txt").body
+    expect party.get(party.base, "report.txt").body
       .ends_with("In contact: {quoted.join(", ")}\n{parts.join("")}")
 
-    call = json.decode<observer.Report>(party.base.get("{party.path}/report").body).calls[0]
+    call = json.decode<observer.Report>(party.get(party.base, "report").body).calls[0]
     expect call.in_contact == names
     expect call.players[1..].map(it => it.name) == call.in_contact
   })
@@ -759,13 +780,8 @@ fn Party.take_turn(self, schedule: Schedule, leader: TestClient, name: Str, turn
 
   if turn.order is some((goal, days)) {
     evening = 24 * (now.day - 1 + days) + 19
-    order = json.object()
-      .put("to", name)
-      .put("goal", goal.name)
-      .put("return_to", "base")
-      .put("text", words)
-      .put("turn_around", clock.time_of(evening.clamp(now.to_hour() + 1, schedule.last_call())))
-    expect @post(@base, "orders", order.finish()).status() == 200
+    until = clock.time_of(evening.clamp(now.to_hour() + 1, schedule.last_call()))
+    @order(name, goal, until.day, until.hour, text: words)
   }
 
   if turn.postponed_by is some(hours) {
@@ -773,9 +789,8 @@ fn Party.take_turn(self, schedule: Schedule, leader: TestClient, name: Str, turn
   }
 
   plan = json.object().object("drop", json.object().put("food", turn.drop)).finish()
-  every_call = json.object().put("listen_at", schedule.calls).finish()
-  hours = if turn.is_silent { `{"listen_at":[]}` } else { every_call }
-  expect @put(leader, "plan", plan).status() == 200 and @put(leader, "radio", hours).status() == 200
+  @set(leader, "plan", plan)
+  @listen_at(leader, if turn.is_silent { [] } else { schedule.calls })
   if turn.writes {
     message = json.object().put("to", "Base camp").put("text", words).finish()
     expect @post(leader, "messages", message).status() == 200
@@ -807,9 +822,9 @@ fn expect_a_true_report(
     if is_over { break }
   }
 
-  _ = party.post(party.base, "call-off", "")
-  logbooks = party.players().map(it => json.decode<Page>(it.get("{party.path}/logbook").body))
-  body = party.red().get("{party.path}/report").body
+  _ = party.post(party.base, "call-off", "")  // It may be over already.
+  logbooks = party.players().map(it => json.decode<Page>(party.get(it, "logbook").body))
+  body = party.get(party.red(), "report").body
   report = json.decode<observer.Report>(body)
   expect report.calls.size == shown.size and report.lists_as_undelivered(shown[shown.size - 1])
 
@@ -837,12 +852,12 @@ fn expect_a_true_report(
     expect report.calls.flat_map(call => call.players[seat].logbook) == logbook.lines
   }
 
-  text = party.red().get("{party.path}/report.txt").body
+  text = party.get(party.red(), "report.txt").body
   expect observer.lines_about_calls(text) == lines
 
   // Everyone gets the same report, and it keeps what a player wrote after they've left.
   expect party.red().delete("{party.path}/seat").status() == 204
-  expect [party.base, party.blue()].all(player => player.get("{party.path}/report").body == body)
+  expect [party.base, party.blue()].all(player => party.get(player, "report").body == body)
   text
 }
 
@@ -908,14 +923,14 @@ fn Party.expect_ending(self, story: [Text]) {
   expect @base.post("{@path}/call-off", "").status() == 200
   expect @story(@red()) == story
 
-  report = @red().get("{@path}/report")
+  report = @get(@red(), "report")
   by_call = List.filled_by(report.int_at("calls.size"), at => {
     dated_lines(report, "calls.{at}.players.1.logbook")
   })
 
   expect by_call.flat_map(lines => lines)[1..] == story
 
-  text = @red().get("{@path}/report.txt").body
+  text = @get(@red(), "report.txt").body
   expect story.all(line => text.contains(line[2..]))
   expect text.count("Turned around") == story.count(line => line.contains("Turned around"))
 }
@@ -1059,8 +1074,8 @@ test "an expedition lists up to 12 hazards, each above a camp and with its times
 }
 
 fn Party.final_report(self) -> Reply {
-  _ = @post(@base, "call-off", "")
-  @red().get("{@path}/report")
+  @call_off()
+  @get(@red(), "report")
 }
 
 test "the report lists hazards by when they begin, and then from the lowest up" with scenarios {
@@ -1134,6 +1149,7 @@ test "a seed draws the same hazards each time, and nothing shows them before the
   })
 }
 
+// An order that has to be accepted. By default, its time is later than most scenes last.
 fn Party.order(
   self,
   to: Str,
@@ -1141,13 +1157,10 @@ fn Party.order(
   until_day: Int = 5,
   hour: Int = 6,
   return_to: Place = :base,
+  text: Str? = none,
 ) {
-  order = json.object()
-    .put("to", to)
-    .put("goal", goal.name)
-    .put("return_to", return_to.name)
-    .put("turn_around", clock.Time { day: until_day, hour })
-  expect @post(@base, "orders", order.finish()).status() == 200
+  expect @post(@base, "orders", order_json(to, goal, until_day, hour, return_to, text)).status()
+    == 200
 }
 
 fn Party.warnings(self) -> List<Text> { @players().map(it => @seen_by(it).json_at("warnings")) }
@@ -1159,10 +1172,10 @@ fn camp_below_a_hazard() -> Party {
   party = usual_start(with_hazards([hazard_json("camp_1", (1, 12), (2, 5), (2, 10))]))
   for (name, leader) in [("Red", party.red()), ("Blue", party.blue())] {
     party.order(name, :camp_2)
-    expect party.put(leader, "plan", `{"ceiling":"camp_1"}`).status() == 200
+    party.set(leader, "plan", `{"ceiling":"camp_1"}`)
   }
 
-  expect party.put(party.blue(), "radio", `{"listen_at":[6]}`).status() == 200
+  party.listen_at(party.blue(), [6])
   expect party.warnings() == no_warnings
   party.next_call()
   for number, leader in [party.red(), party.blue()] {
@@ -1213,15 +1226,12 @@ test "a warning outlasts a restart, and a team that never listens can't tell tha
   with_server(() => {
     party = usual_start(with_hazards([hazard_json("camp_3", (1, 12), (2, 0), (3, 0))]))
     plain = usual_start(host: "bob")
-    for it in [party, plain] {
-      expect it.put(it.blue(), "radio", `{"listen_at":[]}`).status() == 200
-    }
+    for it in [party, plain] { it.listen_at(it.blue(), []) }
 
     for call in 0..6 {
       expect party.seen_by(party.red()).int_at("warnings.size") == if call is 1..=3 { 1 } else { 0 }
       for what in ["situation", "logbook"] {
-        expect party.blue().get("{party.path}/{what}").body
-          == plain.blue().get("{plain.path}/{what}").body
+        expect party.get(party.blue(), what).body == plain.get(plain.blue(), what).body
       }
 
       (briefing, without) = (party.blue().get(party.path), plain.blue().get(plain.path))
@@ -1237,7 +1247,7 @@ test "a warning outlasts a restart, and a team that never listens can't tell tha
 
 // A leader's lines, apart from the one for their first order.
 fn Party.story(self, leader: TestClient) -> List<Text> {
-  dated_lines(leader.get("{@path}/logbook"), "lines")
+  dated_lines(@get(leader, "logbook"), "lines")
     .filter(line => not line.starts_with("1 06:00 Heard from"))
 }
 
@@ -1308,10 +1318,10 @@ test "the team that missed the warning is caught, while the one beside it waits"
 }
 
 // It's the evening call. Red is at camp 1, and due to go down into danger at 20:00.
-fn camp_above_a_hazard(red_listens_at: Str) -> Party {
+fn camp_above_a_hazard(red_listens_at: [Int]) -> Party {
   party = usual_start(with_hazards([hazard_json("base", (1, 12), (1, 19), (2, 3))]))
   party.order("Red", :camp_1, 1, 20)
-  expect party.put(party.red(), "radio", "\{\"listen_at\":{red_listens_at}}").status() == 200
+  party.listen_at(party.red(), red_listens_at)
   party.next_call()
   party
 }
@@ -1325,7 +1335,7 @@ const caught_going_down: List<Text> = [
 
 test "a warned team turns around into danger, unless a new order keeps it up" with scenarios {
   with_server(() => {
-    (party, is_extended) = (camp_above_a_hazard("[6,18]"), each(false, true))
+    (party, is_extended) = (camp_above_a_hazard([6, 18]), each(false, true))
     if is_extended { party.order("Red", :camp_1, 2, 3) }
     party.next_call()
     story = party.story(party.red())
@@ -1345,14 +1355,14 @@ test "a warned team turns around into danger, unless a new order keeps it up" wi
 
 test "a team that misses the warning and the new order is caught going down" with scenarios {
   with_server(() => {
-    party = camp_above_a_hazard("[6]")
+    party = camp_above_a_hazard([6])
     party.order("Red", :camp_1, 2, 3)
     party.next_call()
     expect party.story(party.red())[2..6] == caught_going_down
     expect not party.story(party.red()).any(line => line.contains("Warned"))
     expect party.final_report().json_at("hazards.0.teams.0")
       == `{"name":"Red","caught":{"day":1,"hour":21}}`
-    expect party.red().get("{party.path}/report.txt").contains(`"Red"   never heard the warning`)
+    expect party.get(party.red(), "report.txt").contains(`"Red"   never heard the warning`)
   })
 }
 
@@ -1382,7 +1392,7 @@ test "a team that's caught as it arrives leaves its drop, and takes the rest hom
   with_server(() => {
     party = usual_start(with_hazards([hazard_json("base", (1, 11), (1, 11), (1, 14))]))
     party.order("Red", :camp_1)
-    expect party.put(party.red(), "plan", `{"drop":{"food":3}}`).status() == 200
+    party.set(party.red(), "plan", `{"drop":{"food":3}}`)
     party.next_call()
     home = party.seen_by(party.red())
     expect home.text_at("teams.0.position") == "base camp"
@@ -1417,17 +1427,17 @@ test "a team that goes down past a camp is caught on both sides of it" with scen
 }
 
 // It's the evening call. Red is home, and came down past Blue and its load between 15:00 and 16:00.
-fn walk_past_camp_1(red_listens_at: Str) -> Party {
+fn walk_past_camp_1(red_listens_at: [Int]) -> Party {
   party = usual_start()
   for (leader, what, body) in [
     (party.red(), "pack", `{"food":1,"fuel":1}`),
     (party.blue(), "pack", `{"food":4,"fuel":5}`),
     (party.blue(), "plan", `{"drop":{"food":4,"fuel":5}}`),
   ] {
-    expect party.put(leader, what, body).status() == 200
+    party.set(leader, what, body)
   }
 
-  expect party.put(party.red(), "radio", "\{\"listen_at\":{red_listens_at}}").status() == 200
+  party.listen_at(party.red(), red_listens_at)
   party.order("Red", :camp_2, 1, 15)
   party.order("Blue", :camp_1)
   party.next_call()
@@ -1442,7 +1452,7 @@ fn expect_blue_and_camp_1(situation: Reply, as_of: Int, position: Str, food: Int
 
 test "a team that goes down through a camp sees what's there, and is seen" with scenarios {
   with_server(() => {
-    party = walk_past_camp_1("[6,18]")
+    party = walk_past_camp_1([6, 18])
     for player in [party.red(), party.base] {
       expect_blue_and_camp_1(party.seen_by(player), 16, "camp 1", 4, 5)
     }
@@ -1463,7 +1473,7 @@ test "a team that goes down through a camp sees what's there, and is seen" with 
 
 test "what a team saw on its way reaches base camp only by a call" with scenarios {
   with_server(() => {
-    party = walk_past_camp_1("[6]")
+    party = walk_past_camp_1([6])
     expect_blue_and_camp_1(party.seen_by(party.red()), 16, "camp 1", 4, 5)
     expect_blue_and_camp_1(party.seen_by(party.base), 6, "base camp", 0, 0)
   })
@@ -1563,7 +1573,7 @@ test "one request postpones every team's turn-around" with scenarios {
     }
 
     calls = json.decode<observer.Report>(party.final_report().body).calls
-    text = party.red().get("{party.path}/report.txt").body
+    text = party.get(party.red(), "report.txt").body
     for seat, player in party.players() {
       expect calls.flat_map(call => call.players[seat].logbook.map(it => it.text))
         == party.logbook(player)
@@ -1657,7 +1667,7 @@ test "a turn-around is postponed no further than the last call" with scenarios {
 
 // Every player's situation and logbook.
 fn Party.everything_shown(self) -> List<Text> {
-  @players().map(it => @seen_by(it).body + it.get("{@path}/logbook").body)
+  @players().map(it => @seen_by(it).body + @get(it, "logbook").body)
 }
 
 fn Party.expect_refused_postponement(self, sender: TestClient, body: Str, status: Int) -> Reply {
@@ -1678,13 +1688,13 @@ test "a postponement is refused for bad hours, or as an order would be, and chan
     for to in ["Nobody", "Base camp", ""] {
       body = json.object().put("hours", 7).put("to", to).finish()
       expect party.expect_refused_postponement(party.base, body, 400).body
-        == party.post(party.base, "orders", red_to_camp_1.replace("Red", to)).body
+        == party.post(party.base, "orders", order_json(to, :camp_1, 1, 19)).body
     }
 
     expect party.expect_refused_postponement(party.red(), seven, 403).text_at("error")
       == "base_only"
     _ = party.expect_refused_postponement(sign_up("dee"), seven, 404)
-    _ = party.post(party.base, "call-off", "")
+    party.call_off()
     expect party.expect_refused_postponement(party.base, seven, 409).text_at("error") == "over"
 
     id = party.base.post("/expeditions", `{"name":"Autumn"}`).text_at("id")
@@ -1711,7 +1721,7 @@ fn camp_with_red_silent(red_until_day: Int) -> Party {
   party = usual_start()
   party.order("Red", :camp_1, red_until_day, 20)
   party.order("Blue", :camp_1, 1, 22)
-  expect party.put(party.red(), "radio", `{"listen_at":[6]}`).status() == 200
+  party.listen_at(party.red(), [6])
   party.next_call()
   party
 }
@@ -1762,10 +1772,6 @@ test "a waiting postponement outlasts a restart, and is noted at the call that b
   })
 }
 
-fn Party.red_listens_at(self, hours: [Int]) {
-  expect @put(@red(), "radio", json.object().put("listen_at", hours).finish()).status() == 200
-}
-
 // Base camp's, and then Red's.
 fn Party.too_late_lines(self) -> List<Text> {
   (@story(@base) + @story(@red())).filter(line => line.contains("Too late"))
@@ -1776,12 +1782,12 @@ test "both logbooks and both forms of the report say that a postponement came to
   with_server(() => {
     party = usual_start()
     party.order("Red", :camp_1, 2, 12)
-    _ = party.put(party.red(), "fallback", `{"after_missed_calls":2,"action":"carry_on"}`)
-    party.red_listens_at([])
+    party.set(party.red(), "fallback", `{"after_missed_calls":2,"action":"carry_on"}`)
+    party.listen_at(party.red(), [])
     party.next_call()
     _ = party.postpone(`{"hours":24}`)
     party.next_call()
-    party.red_listens_at([6, 18])
+    party.listen_at(party.red(), [6, 18])
     party.next_call()
 
     lines = party.too_late_lines()
@@ -1793,7 +1799,7 @@ test "both logbooks and both forms of the report say that a postponement came to
     expect party.story(party.red()).has("2 14:00 Reached base camp.")
     expect party.seen_by(party.base).json_at("radio.waiting") == "[]"
     expect turn_around_in(party.seen_by(party.red()), 0) == time_json(2, 12)
-    for form in [party.final_report(), party.red().get("{party.path}/report.txt")] {
+    for form in [party.final_report(), party.get(party.red(), "report.txt")] {
       expect lines.all(line => form.contains(line[8..])) and form.body.count("Too late") == 2
     }
   })
@@ -1804,7 +1810,7 @@ test "late postponements outlast a restart, and keep their place among a call's 
   with_server(() => {
     party = usual_start()
     party.order("Red", :camp_1, 3, 12)
-    party.red_listens_at([6])
+    party.listen_at(party.red(), [6])
     party.next_call()
     party.order("Red", :camp_1, 2, 4)
     _ = (party.postpone(`{"hours":12}`), party.postpone(`{"hours":2}`))
@@ -1826,7 +1832,7 @@ test "a postponement is in time at the team's very hour, and waits even if no ca
   with_server(() => {
     (party, is_in_time) = (usual_start(), each(true, false))
     if is_in_time { party.order("Red", :camp_1, 2, 6) } else { party.order("Red", :camp_1, 1, 20) }
-    party.red_listens_at([6])
+    party.listen_at(party.red(), [6])
     party.next_call()
     expect party.postpone(`{"hours":7}`).int_at("radio.waiting.0.postpone_hours") == 7
     party.next_call()
@@ -1856,7 +1862,7 @@ test "both forms of the report list a postponement that never got through" with 
 test "if a postponement has no room to wait for one team, no team gets it" with scenarios {
   with_server(() => {
     party = send_both_up_until(20, 22)
-    _ = party.put(party.blue(), "radio", `{"listen_at":[6]}`)
+    party.listen_at(party.blue(), [6])
     party.next_call()
     for _ in 0..50 { _ = party.postpone(`{"hours":1}`) }
     expect party.expect_refused_postponement(party.base, `{"hours":1}`, 409).text_at("error")
@@ -1896,7 +1902,7 @@ test "a call ends when its time is up, and downtime costs only one call" with sc
     expect party.now() == `{"day":1,"hour":18}`
 
     wait(2h)
-    expect party.red().get("{party.path}/report").int_at("calls.size") == 9
+    expect party.get(party.red(), "report").int_at("calls.size") == 9
   })
 }
 
@@ -1969,8 +1975,7 @@ test "moves that get 507 in a crowd hold the call too" with scenarios {
   })
 }
 
-const red_stays_home =
-  `{"to":"Red","goal":"base","turn_around":{"day":24,"hour":6},"return_to":"base"}`
+const red_stays_home = order_json("Red", :base, 24, 6)
 
 table AnyMove | seat: Int | method: Str | route: Str | body: Str {
   order       | 0         | "POST"      | "orders"   | red_stays_home
@@ -2054,8 +2059,8 @@ fn set_up_customer(name: Str) -> Customer {
   party = start_with("{noon_call_too},{with_hazards(hazards)}", seed: 3, host: name)
   party.send_red_up_in_silence()
   _ = party.post(party.base, "messages", json.object().put("to", "Red").put("text", name).finish())
-  for camp in ["camp_1", "camp_2", "camp_3"] {
-    _ = party.post(party.base, "orders", red_stays_up.replace("camp_1", camp).replace("base", camp))
+  for camp in mountain.camps[1..] {
+    party.order("Red", camp, 3, 6, return_to: camp, text: "Stay up")
   }
 
   _ = party.postpone(`{"hours":7,"to":"Red"}`)
