@@ -11,13 +11,15 @@ import ./game/clock { CallHours, Schedule }
 import ./game/mountain { Place, Seed }
 import ./game/team { ExtraHours }
 import ./game/weather
-import ./observer { Page, Shown }
-
-fn with_server(scenario: fn()) { scenarios.run(main, scenario) }
-
-fn sign_up(name: Str) -> TestClient {
-  as_user(name).with_login(anonymous().post("/join", "name={name}&password={name}+password", :form))
+import ./scenes/helpers/bodies {
+  first_call, hazard_json, noon_call, order_json, red_stays_up, red_to_camp_1, time_json,
+  with_hazards,
 }
+import ./scenes/helpers/observer { Page, Shown }
+import ./scenes/helpers/party {
+  Party, dated_lines, noon_call_too, start_with, start_with_noon_call, usual_start,
+}
+import ./scenes/helpers/server { join, sign_up, with_server }
 
 const desk_code = "spring-clients-2027"
 
@@ -105,8 +107,9 @@ fn Guess.as_json(self, code: Str) -> Text {
   }
 }
 
+type ClientNumber = Int where 0 <= it <= 4
 type CodeEnding = Text where not it.contains("\0")  // No environment variable has a NUL.
-type Attempts = List<(Few, Guess)> where it.size <= 8
+type Attempts = List<(ClientNumber, Guess)> where it.size <= 8
 
 test "just those who send the join code get accounts, and it's never shown, logged or saved" (
   ending: CodeEnding,
@@ -156,10 +159,6 @@ test "an expedition needs a name that can be shown" with scenarios {
       expect ann.post("/expeditions", body).status() == 400
     }
   })
-}
-
-fn join(leader: TestClient, invitation: Str, name: Str) -> Reply {
-  leader.post("/teams", json.object().put("invitation", invitation).put("name", name).finish())
 }
 
 test "leaders join by invitation, once each, under different names" with scenarios {
@@ -229,58 +228,6 @@ test "before the start, a leader may leave, and base camp's leaving cancels it a
   })
 }
 
-// The players of an expedition that has started.
-data Party { path: Text, invitation: Text, base: TestClient, leaders: List<TestClient> }
-
-const two_teams: List<Text> = ["Red", "Blue"]
-
-// Starts an expedition whose teams have empty packs. `settings` has more fields for its plan, such
-// as `"days":3`. `host` runs base camp, so a scene's second expedition needs another.
-fn start_with(settings: Str, seed: Seed, teams: [Text] = two_teams, host: Str = "ann") -> Party {
-  base = sign_up(host)
-  more = if settings.is_empty() { "" } else { ",{settings}" }
-  planned = base.post("/expeditions", "\{\"name\":\"{host}'s climb\",\"seed\":{seed}{more}}")
-  (path, invitation) = ("/expeditions/{planned.text_at("id")}", planned.text_at("invitation"))
-  leaders = List.filled_by(teams.size, number => sign_up("{host}{number + 2}"))
-  for number, name in teams {
-    expect join(leaders[number], invitation, name).status() == 201
-  }
-
-  expect base.post("{path}/start", "").status() == 200
-  Party { path, invitation, base, leaders }
-}
-
-// Each team has packed, and the calls are at 06:00 and 18:00. Base camp is at 4,940 m and camp 1 at
-// 5,690 m. The first days are clear, and a team that sets out at once reaches camp 1 at 12:00.
-fn usual_start(settings: Str = "", teams: [Text] = two_teams, host: Str = "ann") -> Party {
-  party = start_with(settings, 7, teams, host)
-  for leader in party.leaders {
-    party.set(leader, "pack", `{"food":4,"fuel":5,"batteries":6}`)
-  }
-
-  party
-}
-
-const noon_call_too = `"calls":[6,12,18]`
-
-// Nobody has packed, and the first days are fine.
-fn start_with_noon_call() -> Party { start_with(noon_call_too, seed: 3) }
-
-fn Party.red(self) -> TestClient { @leaders[0] }
-fn Party.blue(self) -> TestClient { @leaders[1] }
-fn Party.players(self) -> List<TestClient> { [@base] + @leaders }
-fn Party.seen_by(self, player: TestClient) -> Reply { @get(player, "situation") }
-fn Party.now(self) -> Text { @seen_by(@base).json_at("now") }
-fn Party.ready(self, player: TestClient, call: Str) -> Reply { player.post("{@path}/ready", call) }
-
-fn Party.next_call(self) {
-  call = @now()
-  for player in @players() { expect @ready(player, call).status() == 200 }
-}
-
-const first_call = `{"day":1,"hour":6}`
-const second_call = `{"day":1,"hour":12}`
-
 test "base camp starts the climb once a team has joined, and then nobody else can join"
     with scenarios {
   with_server(() => {
@@ -304,7 +251,7 @@ test "the clock moves when all are ready, and a repeated request doesn't move it
     party = start_with_noon_call()
     _ = (party.ready(party.red(), first_call), party.ready(party.red(), first_call))
     expect party.ready(party.base, first_call).json_at("waiting_for") == `["Blue"]`
-    expect party.ready(party.blue(), first_call).json_at("now") == second_call
+    expect party.ready(party.blue(), first_call).json_at("now") == noon_call
     expect party.ready(party.blue(), first_call).text_at("error") == "wrong_call"
     expect party.seen_by(party.base).int_at("waiting_for.size") == 3
   })
@@ -315,7 +262,7 @@ test "players who are all ready at once move the clock one call, whatever fails"
     party = start_with_noon_call()
     _ = simulate(() => tasks.map_index(3, at => party.ready(party.players()[at], first_call)))
     for player in party.players() { _ = party.ready(player, first_call) }
-    expect party.now() == second_call
+    expect party.now() == noon_call
   })
 }
 
@@ -325,63 +272,12 @@ test "nobody waits for a leader who has left, and base camp's leaving ends the g
     party = start_with_noon_call()
     _ = (party.ready(party.base, first_call), party.ready(party.red(), first_call))
     expect party.blue().delete("{party.path}/seat").status() == 204
-    expect party.now() == second_call and party.seen_by(party.blue()).status() == 404
+    expect party.now() == noon_call and party.seen_by(party.blue()).status() == 404
     expect party.red().post("{party.path}/call-off", "").status() == 403
     expect party.base.delete("{party.path}/seat").status() == 204
     expect party.red().get(party.path).text_at("stage") == "over"
-    expect party.ready(party.red(), second_call).text_at("error") == "over"
+    expect party.ready(party.red(), noon_call).text_at("error") == "over"
   })
-}
-
-fn Party.put(self, player: TestClient, what: Str, body: Str) -> Reply {
-  player.put("{@path}/{what}", body)
-}
-
-// A PUT that has to succeed.
-fn Party.set(self, player: TestClient, what: Str, body: Str) {
-  expect @put(player, what, body).status() == 200
-}
-
-fn Party.listen_at(self, player: TestClient, hours: [Int]) {
-  @set(player, "radio", json.object().put("listen_at", hours).finish())
-}
-
-fn Party.get(self, player: TestClient, what: Str) -> Reply { player.get("{@path}/{what}") }
-
-fn Party.call_off(self) { expect @post(@base, "call-off", "").status() == 200 }
-
-fn Party.post(self, player: TestClient, what: Str, body: Str) -> Reply {
-  player.post("{@path}/{what}", body)
-}
-
-// The team is to turn around at this `hour` of `until_day`.
-fn order_json(
-  to: Str,
-  goal: Place,
-  until_day: Int,
-  hour: Int,
-  return_to: Place = :base,
-  text: Str? = none,
-) -> Text {
-  order = json.object()
-    .put("to", to)
-    .put("goal", goal.name)
-    .put("turn_around", clock.Time { day: until_day, hour })
-    .put("return_to", return_to.name)
-  (if text is some(words) { order.put("text", words) } else { order }).finish()
-}
-
-const red_to_camp_1 = order_json("Red", :camp_1, 1, 19)
-const red_stays_up = order_json("Red", :camp_1, 3, 6, text: "Stay up")
-
-// Red sets off for camp 1 with a load to leave there, and won't listen again until the morning.
-fn Party.send_red_up_in_silence(self) {
-  @set(@red(), "pack", `{"food":5,"fuel":5,"batteries":1}`)
-  @set(@red(), "plan", `{"drop":{"food":4,"fuel":4}}`)
-  @set(@red(), "fallback", `{"after_missed_calls":3,"action":"turn_back"}`)
-  @listen_at(@red(), [6])
-  expect @post(@base, "orders", red_to_camp_1).status() == 200
-  @next_call()
 }
 
 test "an order to stay up goes unheard, so the team turns around at its time" with scenarios {
@@ -449,11 +345,6 @@ test "when two teams reach for the last of the food, only one gets it" with scen
     expect statuses.sorted() == [200, 409]
     expect party.seen_by(party.base).int_at("camps.0.stock.food") == 1
   })
-}
-
-fn Party.logbook(self, player: TestClient, from: Int = 0) -> List<Text> {
-  page = @get(player, "logbook?from={from}")
-  List.filled_by(page.int_at("lines.size"), at => page.text_at("lines.{at}.text"))
 }
 
 test "a logbook has what its player did and heard, when they heard it" with scenarios {
@@ -909,14 +800,6 @@ fn send_red_up_alone(turn_around_hour: Int, return_to: Place = :base) -> Party {
 
 fn Party.reds_position(self) -> Text { @seen_by(@red()).text_at("teams.0.position") }
 
-// Each is written as "1 18:00 Reached camp 1.", beginning with the day.
-fn dated_lines(reply: Reply, list: Str) -> List<Text> {
-  List.filled_by(reply.int_at("{list}.size"), at => {
-    (on_day, hour) = (reply.int_at("{list}.{at}.at.day"), reply.int_at("{list}.{at}.at.hour"))
-    "{on_day} {hour.zero_pad(2)}:00 {reply.text_at("{list}.{at}.text")}"
-  })
-}
-
 // Calls the expedition off, and expects this story in Red's logbook and in both forms of the
 // report.
 fn Party.expect_ending(self, story: [Text]) {
@@ -1030,18 +913,6 @@ test "an expedition that ends at the turn-around time has no turn-around" with s
   })
 }
 
-fn time_json(on_day: Int, hour: Int) -> Text { "\{\"day\":{on_day},\"hour\":{hour}}" }
-
-// Each time is a day and an hour.
-fn hazard_json(above: Str, warned: (Int, Int), from: (Int, Int), until: (Int, Int)) -> Text {
-  times = [("warned", warned), ("from", from), ("until", until)].map(
-    ((name, at)) => "\"{name}\":{time_json(at.0, at.1)}"
-  )
-  "\{\"above\":\"{above}\",{times.join(",")}}"
-}
-
-fn with_hazards(hazards: [Text]) -> Text { "\"hazards\":[{hazards.join(",")}]" }
-
 fn expect_planning(refused: [Text], accepted: [Text]) {
   ann = sign_up("ann")
   for settings in refused {
@@ -1071,11 +942,6 @@ test "an expedition lists up to 12 hazards, each above a camp and with its times
       accepted: [with_hazards([]), with_hazards([longest]), with_hazards(List.filled(12, longest))],
     )
   })
-}
-
-fn Party.final_report(self) -> Reply {
-  @call_off()
-  @get(@red(), "report")
 }
 
 test "the report lists hazards by when they begin, and then from the lowest up" with scenarios {
@@ -1147,20 +1013,6 @@ test "a seed draws the same hazards each time, and nothing shows them before the
     expect start_with(`"drawn_hazards":8`, seed: 7, host: "dan").final_report().json_at("hazards")
       == report.json_at("hazards")
   })
-}
-
-// An order that has to be accepted. By default, its time is later than most scenes last.
-fn Party.order(
-  self,
-  to: Str,
-  goal: Place,
-  until_day: Int = 5,
-  hour: Int = 6,
-  return_to: Place = :base,
-  text: Str? = none,
-) {
-  expect @post(@base, "orders", order_json(to, goal, until_day, hour, return_to, text)).status()
-    == 200
 }
 
 fn Party.warnings(self) -> List<Text> { @players().map(it => @seen_by(it).json_at("warnings")) }
@@ -1243,12 +1095,6 @@ test "a warning outlasts a restart, and a team that never listens can't tell tha
       start([])
     }
   })
-}
-
-// A leader's lines, apart from the one for their first order.
-fn Party.story(self, leader: TestClient) -> List<Text> {
-  dated_lines(@get(leader, "logbook"), "lines")
-    .filter(line => not line.starts_with("1 06:00 Heard from"))
 }
 
 test "a warned team waits in camp until the danger has passed, and then takes up its order"
@@ -1526,12 +1372,6 @@ test "a call that has no belief about the weather still has those about warnings
   })
 }
 
-fn Party.postpone(self, body: Str) -> Reply {
-  reply = @post(@base, "postpone", body)
-  expect reply.status() == 200 and reply.body == @seen_by(@base).body
-  reply
-}
-
 fn turn_around_in(situation: Reply, number: Int) -> Text {
   situation.json_at("teams.{number}.order.turn_around")
 }
@@ -1663,11 +1503,6 @@ test "a turn-around is postponed no further than the last call" with scenarios {
       expect party.logbook(party.red(), from: 1) == ["Turn-around postponed to day 24, 18:00."]
     }
   })
-}
-
-// Every player's situation and logbook.
-fn Party.everything_shown(self) -> List<Text> {
-  @players().map(it => @seen_by(it).body + @get(it, "logbook").body)
 }
 
 fn Party.expect_refused_postponement(self, sender: TestClient, body: Str, status: Int) -> Reply {
@@ -1893,7 +1728,7 @@ test "a call ends when its time is up, and downtime costs only one call" with sc
     _ = party.ready(party.red(), first_call)
     expect party.now() == first_call
     wait(2m)
-    expect party.now() == second_call
+    expect party.now() == noon_call
 
     kill()
     wait(5h)
@@ -1914,7 +1749,7 @@ test "when the time runs out just as the last player is ready, the clock moves o
     wait(each(59s, 59.9s, 60s, 61s))
     _ = simulate(only: [], () => party.ready(party.blue(), first_call))
     wait(10s)
-    expect party.now() == second_call
+    expect party.now() == noon_call
   })
 }
 
@@ -1926,7 +1761,7 @@ test "a call doesn't run out until a whole time has passed since a move got 507"
     wait(59s)
     expect party.now() == first_call
     wait(4s)
-    expect party.now() == second_call
+    expect party.now() == noon_call
   })
 }
 
@@ -1942,7 +1777,7 @@ test "a call that's held still ends when all are ready, and stays held after a r
     wait(30s)
     expect party.now() == first_call
     party.next_call()
-    expect party.now() == second_call
+    expect party.now() == noon_call
   })
 }
 
