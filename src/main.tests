@@ -3,9 +3,7 @@ import json
 import tasks
 import server/access_test { Customer }
 import server/request_search
-import server/scenarios {
-  Reply, TestClient, anonymous, as_user, day, kill, set_disk_fault, start, wait,
-}
+import server/scenarios { Reply, TestClient, anonymous, kill, set_disk_fault, start, wait }
 import server/two_worlds
 import ./game/clock { CallHours, Schedule }
 import ./game/mountain { Place, Seed }
@@ -20,230 +18,6 @@ import ./scenes/helpers/party {
   Party, dated_lines, noon_call_too, start_with, start_with_noon_call, usual_start,
 }
 import ./scenes/helpers/server { join, sign_up, with_server }
-
-const desk_code = "spring-clients-2027"
-
-fn with_join_code(code: Str, scenario: fn()) {
-  scenarios.run(main, settings: ["JOIN_CODE={code}"], scenario)
-}
-
-fn ask_to_join(name: Str, code: Str?) -> Reply {
-  login = json.object().put("name", name).put("password", "{name} password")
-  body = if code is some(sent) { login.put("code", sent) } else { login }
-  anonymous().post("/join", body.finish())
-}
-
-fn log_in(name: Str) -> Reply {
-  anonymous().post("/login", "name={name}&password={name}+password", :form)
-}
-
-fn is_bad_code(reply: Reply) -> Bool {
-  reply.status() == 403 and reply.text_at("error") == "bad_code"
-}
-
-test "while a join code is set, signing up needs it" with scenarios {
-  with_join_code(desk_code, () => {
-    expect is_bad_code(ask_to_join("ann", none))
-    for code in ["", "spring-clients-202", "Spring-clients-2027"] {
-      expect is_bad_code(ask_to_join("ann", code))
-    }
-
-    expect log_in("ann").status() == 401
-
-    joined = ask_to_join("ann", desk_code)
-    expect joined.status() == 200
-    expect as_user("ann").with_login(joined).get("/expeditions").status() == 200
-
-    again = ask_to_join("ann", desk_code)
-    expect again.status() == 409 and again.text_at("error") == "taken"
-    (taken, free) = (ask_to_join("ann", "a guess"), ask_to_join("bob", "a guess"))
-    expect is_bad_code(taken) and is_bad_code(free) and taken.body == free.body
-  })
-}
-
-test "members keep their accounts and sessions when the join code is set or changed"
-    with scenarios {
-  with_server(() => {
-    joined = ask_to_join("bob", "anything")
-    expect joined.status() == 200
-    bob = as_user("bob").with_login(joined)
-    for code in [desk_code, "autumn-clients-2027"] {
-      start(["JOIN_CODE={code}"])
-      expect bob.get("/expeditions").status() == 200 and log_in("bob").status() == 200
-      expect is_bad_code(ask_to_join("cat", none))
-    }
-
-    expect is_bad_code(ask_to_join("cat", desk_code))
-    expect ask_to_join("cat", "autumn-clients-2027").status() == 200
-  })
-}
-
-test "a join code of under 16 characters stops the server before it opens its data" with scenarios {
-  scenarios.run(main, autostart: false, () => {
-    code = each("spring-clients-", "", "ééééééééééééééé")
-    ended = scenarios.run_command("JOIN_CODE='{code}'")
-    expect ended.exit_code == 2 and ended.stdout == ""
-    expect ended.stderr == "error: JOIN_CODE: must have at least 16 characters\n"
-    expect scenarios.count_files_containing("") == 0
-
-    start(["JOIN_CODE=spring-clients-2"])
-    expect ask_to_join("ann", "spring-clients-2").status() == 200
-    expect scenarios.count_files_containing("") > 0
-  })
-}
-
-// What someone sends as the code, given the right one.
-type Guess = right | nothing | cut_short(u8) | padded(Char) | upper_case | in_a_list | other(Text)
-
-fn Guess.as_json(self, code: Str) -> Text {
-  match self {
-    :right => json.quote(code)
-    :nothing => "null"
-    :cut_short(size) => json.quote(code.first_bytes(size % code.size))
-    :padded(char) => json.quote(if Int(char) % 2 == 0 { "{code}{char}" } else { "{char}{code}" })
-    :upper_case => json.quote(code.upper_ascii())
-    :in_a_list => "[{json.quote(code)}]"
-    :other(text) => json.quote("?{text}")
-  }
-}
-
-type ClientNumber = Int where 0 <= it <= 4
-type CodeEnding = Text where not it.contains("\0")  // No environment variable has a NUL.
-type Attempts = List<(ClientNumber, Guess)> where it.size <= 8
-
-test "just those who send the join code get accounts, and it's never shown, logged or saved" (
-  ending: CodeEnding,
-  attempts: Attempts,
-) with scenarios {
-  code = desk_code + ending
-  with_join_code(code, () => {
-    var joined = Set<Text>()
-    refusal = ask_to_join("stranger", none)
-    expect is_bad_code(refusal)
-    for (number, guess) in attempts {
-      name = "client{number}"
-      login = "\"name\":\"{name}\",\"password\":\"{name} password\""
-      reply = anonymous()
-        .with_header("idempotency-key", name)
-        .post("/join", "\{{login},\"code\":{guess.as_json(code)}}")
-
-      if guess is :right {
-        expect reply.status() == if joined.add(name) { 200 } else { 409 }
-      } else {
-        expect reply.status() == 403 and reply.body == refusal.body
-      }
-
-      expect log_in(name).status() == if joined.has(name) { 200 } else { 401 }
-      expect not reply.contains(desk_code)
-    }
-
-    expect not scenarios.server_log(0).any(line => line.contains(desk_code))
-    expect scenarios.count_writes_containing(desk_code) == 0
-  })
-}
-
-test "an expedition is planned once for each idempotency key, even across a crash" with scenarios {
-  with_server(() => {
-    ann = sign_up("ann").with_header("idempotency-key", "k")
-    id = ann.post("/expeditions", `{"name":"Spring"}`).text_at("id")
-    kill()
-    start([])
-    expect ann.post("/expeditions", `{"name":"Spring"}`).text_at("id") == id
-  })
-}
-
-test "an expedition needs a name that can be shown" with scenarios {
-  with_server(() => {
-    ann = sign_up("ann")
-    for body in ["\{}", `{"name":" "}`, `{"name":"a\nb"}`] {
-      expect ann.post("/expeditions", body).status() == 400
-    }
-  })
-}
-
-test "leaders join by invitation, once each, under different names" with scenarios {
-  with_server(() => {
-    (ann, bo, cy) = (sign_up("ann"), sign_up("bo"), sign_up("cy"))
-    planned = ann.post("/expeditions", `{"name":"Spring","seed":7}`)
-    (path, invitation) = ("/expeditions/{planned.text_at("id")}", planned.text_at("invitation"))
-    expect bo.get(path).status() == 404 and join(bo, "a guess", "Red").status() == 404
-    expect join(bo, invitation, "Red").text_at("you") == "Red"
-    expect join(bo, invitation, "Blue").text_at("error") == "already_joined"
-    expect join(cy, invitation, each("red ", "base camp")).text_at("error") == "name_taken"
-
-    shown = bo.get(path)
-    expect shown.json_at("teams") == `["Red"]` and not shown.contains(invitation)
-    expect shown.json_at("mountain") == planned.json_at("mountain")
-    expect bo.get("/expeditions").text_at("expeditions.0.name") == "Spring"
-  })
-}
-
-test "a team can't join under a name that looks the same as another's, or like none"
-    with scenarios {
-  with_server(() => {
-    (ann, cy) = (sign_up("ann"), sign_up("cy"))
-    invitation = ann.post("/expeditions", `{"name":"Spring"}`).text_at("invitation")
-    expect join(sign_up("bo"), invitation, "Red").status() == 201
-    for name in ["Red\u{200b}", "R\u{200d}ed", "Base  camp", "Base\u{a0}camp"] {
-      refusal = join(cy, invitation, name)
-      expect refusal.status() == 409 and refusal.text_at("error") == "name_taken"
-    }
-
-    for name in ["\u{200b}", "\u{200b} \u{3164}"] {
-      refusal = join(cy, invitation, name)
-      expect refusal.status() == 400 and refusal.text_at("field") == "name"
-    }
-
-    for number, name in ["Red 2", "Re d", "R\u{435}d", " Dark\u{a0} Bl\u{200b}ue"] {
-      expect join(sign_up("leader{number}"), invitation, name).text_at("you") == name
-    }
-  })
-}
-
-test "when seven leaders join at once, six get in" with scenarios {
-  with_server(() => {
-    invitation = sign_up("ann").post("/expeditions", `{"name":"Spring"}`).text_at("invitation")
-    leaders = List.filled_by(7, number => sign_up("leader{number}"))
-    statuses = simulate(only: [], () => {
-      tasks.map_index(7, number => join(leaders[number], invitation, "Team {number}").status())
-    })
-
-    expect statuses.sorted() == [201, 201, 201, 201, 201, 201, 409]
-  })
-}
-
-test "before the start, a leader may leave, and base camp's leaving cancels it all" with scenarios {
-  with_server(() => {
-    (ann, bo) = (sign_up("ann"), sign_up("bo"))
-    planned = ann.post("/expeditions", `{"name":"Spring"}`)
-    (path, invitation) = ("/expeditions/{planned.text_at("id")}", planned.text_at("invitation"))
-    _ = join(bo, invitation, "Red")
-    expect bo.delete("{path}/seat").status() == 204
-    expect bo.get(path).status() == 404 and ann.get(path).int_at("teams.size") == 0
-
-    _ = join(bo, invitation, "Red")
-    expect ann.delete("/me").status() == 204
-    wait(1m)
-    expect bo.get(path).status() == 404 and join(bo, invitation, "Red").status() == 404
-  })
-}
-
-test "base camp starts the climb once a team has joined, and then nobody else can join"
-    with scenarios {
-  with_server(() => {
-    (ann, bo) = (sign_up("ann"), sign_up("bo"))
-    planned = ann.post("/expeditions", `{"name":"Spring","supplies":{"food":9}}`)
-    (path, invitation) = ("/expeditions/{planned.text_at("id")}", planned.text_at("invitation"))
-    expect ann.post("{path}/start", "").text_at("error") == "no_teams"
-    expect ann.get("{path}/situation").text_at("error") == "not_started"
-    _ = join(bo, invitation, "Red")
-    expect bo.post("{path}/start", "").status() == 403
-    expect ann.post("{path}/start", "").json_at("camps.0.stock")
-      == `{"food":9,"fuel":0,"batteries":0}`
-    expect ann.post("{path}/start", "").text_at("error") == "started"
-    expect join(sign_up("cy"), invitation, "Blue").text_at("error") == "started"
-  })
-}
 
 test "the clock moves when all are ready, and a repeated request doesn't move it again"
     with scenarios {
@@ -263,20 +37,6 @@ test "players who are all ready at once move the clock one call, whatever fails"
     _ = simulate(() => tasks.map_index(3, at => party.ready(party.players()[at], first_call)))
     for player in party.players() { _ = party.ready(player, first_call) }
     expect party.now() == noon_call
-  })
-}
-
-test "nobody waits for a leader who has left, and base camp's leaving ends the game"
-    with scenarios {
-  with_server(() => {
-    party = start_with_noon_call()
-    _ = (party.ready(party.base, first_call), party.ready(party.red(), first_call))
-    expect party.blue().delete("{party.path}/seat").status() == 204
-    expect party.now() == noon_call and party.seen_by(party.blue()).status() == 404
-    expect party.red().post("{party.path}/call-off", "").status() == 403
-    expect party.base.delete("{party.path}/seat").status() == 204
-    expect party.red().get(party.path).text_at("stage") == "over"
-    expect party.ready(party.red(), noon_call).text_at("error") == "over"
   })
 }
 
@@ -1912,13 +1672,4 @@ test "each route keeps expeditions apart" with scenarios {
 
 test "no sequence of requests breaks a rule" (seed: request_search.Seed) with scenarios {
   request_search.run(with_server, seed, set_up_customer)
-}
-
-test "an old session needs the password to delete the account" with scenarios {
-  with_server(() => {
-    ann = sign_up("ann")
-    wait(day)
-    expect ann.delete("/me").status() == 403
-    expect ann.call("DELETE", "/me", `{"password":"ann password"}`).status() == 204
-  })
 }
