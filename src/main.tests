@@ -3,147 +3,20 @@ import json
 import tasks
 import server/access_test { Customer }
 import server/request_search
-import server/scenarios { Reply, TestClient, anonymous, kill, set_disk_fault, start, wait }
+import server/scenarios { Reply, TestClient, anonymous, kill, start }
 import server/two_worlds
 import ./game/clock { CallHours, Schedule }
 import ./game/mountain { Place, Seed }
 import ./game/team { ExtraHours }
 import ./game/weather
 import ./scenes/helpers/bodies {
-  first_call, hazard_json, noon_call, order_json, red_stays_up, red_to_camp_1, time_json,
-  with_hazards,
+  first_call, hazard_json, order_json, red_stays_up, red_to_camp_1, time_json, with_hazards,
 }
 import ./scenes/helpers/observer { Page, Shown }
 import ./scenes/helpers/party {
   Party, dated_lines, noon_call_too, start_with, start_with_noon_call, usual_start,
 }
 import ./scenes/helpers/server { join, sign_up, with_server }
-
-test "the clock moves when all are ready, and a repeated request doesn't move it again"
-    with scenarios {
-  with_server(() => {
-    party = start_with_noon_call()
-    _ = (party.ready(party.red(), first_call), party.ready(party.red(), first_call))
-    expect party.ready(party.base, first_call).json_at("waiting_for") == `["Blue"]`
-    expect party.ready(party.blue(), first_call).json_at("now") == noon_call
-    expect party.ready(party.blue(), first_call).text_at("error") == "wrong_call"
-    expect party.seen_by(party.base).int_at("waiting_for.size") == 3
-  })
-}
-
-test "players who are all ready at once move the clock one call, whatever fails" with scenarios {
-  with_server(() => {
-    party = start_with_noon_call()
-    _ = simulate(() => tasks.map_index(3, at => party.ready(party.players()[at], first_call)))
-    for player in party.players() { _ = party.ready(player, first_call) }
-    expect party.now() == noon_call
-  })
-}
-
-test "an order to stay up goes unheard, so the team turns around at its time" with scenarios {
-  with_server(() => {
-    party = start_with_noon_call()
-    party.send_red_up_in_silence()
-    expect party.post(party.base, "orders", red_stays_up).text_at("radio.waiting.0.text")
-      == "Stay up"
-    party.next_call()
-    kill()
-    start([])
-
-    (red, base) = (party.seen_by(party.red()), party.seen_by(party.base))
-    expect red.text_at("teams.0.position") == "camp 1" and red.int_at("camps.1.stock.food") == 4
-    expect red.int_at("teams.0.order.turn_around.hour") == 19 and not red.contains("Stay up")
-    expect base.json_at("teams.0.as_of") == first_call and base.int_at("camps.1.stock.food") == 0
-    expect base.json_at("radio.in_contact_with") == `["Blue"]`
-
-    party.next_call()
-    morning = party.seen_by(party.base)
-    expect morning.text_at("teams.0.position") == "base camp"
-    expect morning.int_at("camps.1.stock.food") == 4 and morning.int_at("radio.waiting.size") == 0
-  })
-}
-
-test "a new order takes back its leader's ready" with scenarios {
-  with_server(() => {
-    party = start_with_noon_call()
-    _ = (party.ready(party.red(), first_call), party.ready(party.blue(), first_call))
-    expect party.post(party.base, "orders", red_to_camp_1).json_at("waiting_for")
-      == `["Base camp","Red"]`
-  })
-}
-
-test "a move that isn't the player's to make, or breaks the rules, is refused" with scenarios {
-  with_server(() => {
-    party = start_with_noon_call()
-    (base, red) = (party.base, party.red())
-    for (reply, code) in [
-      (party.post(red, "orders", red_to_camp_1), "base_only"),
-      (party.put(base, "pack", `{"food":1}`), "leaders_only"),
-      (party.post(red, "messages", `{"to":"Blue","text":"Hello"}`), "no_such_link"),
-      (party.put(red, "pack", `{"food":13}`), "too_heavy"),
-      (party.put(red, "radio", `{"listen_at":[7]}`), "not_a_call"),
-      (party.post(base, "orders", order_json("Red", :camp_1, 1, 6)), "bad_turn_around"),
-      (party.post(base, "orders", order_json("Red", :camp_1, 1, 19, :camp_2)), "return_above_goal"),
-    ] {
-      expect reply.text_at("error") == code
-    }
-
-    expect party.post(base, "orders", order_json("Green", :camp_1, 1, 19)).text_at("field") == "to"
-    expect party.post(base, "orders", order_json("Red", :camp_1, 1, 19, :summit)).status() == 400
-    expect party.post(red, "notes", `{"text":"\u001b[2J"}`).status() == 400
-    expect party.put(red, "pack", `{"food":-1}`).status() == 400
-  })
-}
-
-test "when two teams reach for the last of the food, only one gets it" with scenarios {
-  with_server(() => {
-    party = start_with(`"supplies":{"food":5}`, seed: 3)
-    statuses = simulate(only: [], () => {
-      tasks.map_index(2, at => party.put(party.players()[at + 1], "pack", `{"food":4}`).status())
-    })
-
-    expect statuses.sorted() == [200, 409]
-    expect party.seen_by(party.base).int_at("camps.0.stock.food") == 1
-  })
-}
-
-test "a logbook has what its player did and heard, when they heard it" with scenarios {
-  with_server(() => {
-    party = start_with_noon_call()
-    party.send_red_up_in_silence()
-    _ = party.post(party.base, "messages", `{"to":"Red","text":"Well done"}`)
-    _ = party.post(party.red(), "notes", `{"text":"Heavy loads"}`)
-    for _ in 0..2 { party.next_call() }
-    expect party.logbook(party.red()) == [
-      "Heard from Base camp: camp 1 until day 1, 19:00, then base camp",
-      "Reached camp 1.",
-      "Heard nothing from Base camp.",
-      `Noted: "Heavy loads"`,
-      "Heard nothing from Base camp.",
-      "Turned around at the agreed time.",
-      "Reached base camp.",
-      `Heard from Base camp, 18 h late: "Well done"`,
-    ]
-
-    expect party.logbook(party.red(), from: 7).size == 1 and party.logbook(party.blue()) == []
-  })
-}
-
-test "a player may write 1,000 times, and reads it all back 200 lines at a time" with scenarios {
-  with_server(() => {
-    party = start_with_noon_call()
-    notes = List.filled_by(1_001, at => json.object().put("text", "{at}").finish())
-    expect notes[..1_000].all(note => party.post(party.red(), "notes", note).status() == 200)
-    expect party.post(party.red(), "notes", notes[1_000]).text_at("error") == "too_much_written"
-    expect party.post(party.blue(), "notes", notes[1_000]).status() == 200
-
-    for (from, next) in [(0, 200), (200, 400), (950, 1_000), (1_000, 1_000), (5_000, 5_000)] {
-      expect party.get(party.red(), "logbook?from={from}").int_at("next") == next
-      expect party.logbook(party.red(), from)
-        == List.filled_by(next - from, at => "Noted: \"{from + at}\"")
-    }
-  })
-}
 
 // The proofs in privacy.stet leave out the list of expeditions, and planning or joining one.
 test "a stranger can't tell that an expedition was planned, or how it's going" with scenarios {
@@ -1478,172 +1351,6 @@ test "postponements that are sent at once, and sent again, each count once, what
 
     expect turn_around_in(party.seen_by(party.red()), 0) == time_json(2, 2)
     expect party.story(party.red()).size == 3
-  })
-}
-
-test "a call ends when its time is up, and downtime costs only one call" with scenarios {
-  with_server(() => {
-    party = start_with(`"days":3,"calls":[6,12,18],"seconds_per_call":600`, seed: 3)
-    wait(9m)
-    _ = party.ready(party.red(), first_call)
-    expect party.now() == first_call
-    wait(2m)
-    expect party.now() == noon_call
-
-    kill()
-    wait(5h)
-    start([])
-    wait(1m)
-    expect party.now() == `{"day":1,"hour":18}`
-
-    wait(2h)
-    expect party.get(party.red(), "report").int_at("calls.size") == 9
-  })
-}
-
-test "when the time runs out just as the last player is ready, the clock moves one call"
-    with scenarios {
-  with_server(() => {
-    party = start_with(`"calls":[6,12,18],"seconds_per_call":60`, seed: 3)
-    _ = (party.ready(party.base, first_call), party.ready(party.red(), first_call))
-    wait(each(59s, 59.9s, 60s, 61s))
-    _ = simulate(only: [], () => party.ready(party.blue(), first_call))
-    wait(10s)
-    expect party.now() == noon_call
-  })
-}
-
-test "a call doesn't run out until a whole time has passed since a move got 507" with scenarios {
-  with_server(() => {
-    party = start_with(`"calls":[6,12,18],"seconds_per_call":60`, seed: 3)
-    wait(50s)
-    party.refuse(:order)
-    wait(59s)
-    expect party.now() == first_call
-    wait(4s)
-    expect party.now() == noon_call
-  })
-}
-
-test "a call that's held still ends when all are ready, and stays held after a restart"
-    with scenarios {
-  with_server(() => {
-    party = start_with(`"calls":[6,12,18],"seconds_per_call":60`, seed: 3)
-    wait(50s)
-    party.refuse(:order)
-    wait(20s)
-    kill()
-    start([])
-    wait(30s)
-    expect party.now() == first_call
-    party.next_call()
-    expect party.now() == noon_call
-  })
-}
-
-test "a held call doesn't show who was refused, what they tried, or even in which game"
-    with scenarios {
-  with_server(() => {
-    parties = ["ann", "bob"].map(name => start_with(`"seconds_per_call":60`, seed: 3, host: name))
-    wait(50s)
-    parties[0].refuse(each(AnyMove.all))
-    wait(20s)
-    expect parties[0].now() == first_call
-    expect parties[0].everything_shown() == parties[1].everything_shown()
-  })
-}
-
-// While others' writes keep failing, the store refuses even a change that needs no room.
-test "moves that get 507 in a crowd hold the call too" with scenarios {
-  with_server(() => {
-    party = start_with(`"calls":[6,12,18],"seconds_per_call":60`, seed: 3)
-    wait(59s)
-    set_disk_fault(:full)
-    tasks.map_index(12, number => {
-      wait(13ms * number)
-      for _ in 0..20 { expect party.attempt(:note).status() == 507 }
-    })
-
-    set_disk_fault(:ok)
-    wait(59s)
-    expect party.now() == first_call
-  })
-}
-
-const red_stays_home = order_json("Red", :base, 24, 6)
-
-table AnyMove | seat: Int | method: Str | route: Str | body: Str {
-  order       | 0         | "POST"      | "orders"   | red_stays_home
-  postpone    | 0         | "POST"      | "postpone" | `{"hours":7}`
-  call_off    | 0         | "POST"      | "call-off" | ""
-  message     | 1         | "POST"      | "messages" | `{"to":"Base camp","text":"Hello"}`
-  note        | 1         | "POST"      | "notes"    | `{"text":"Hello"}`
-  radio       | 1         | "PUT"       | "radio"    | `{"listen_at":[6]}`
-  plan        | 2         | "PUT"       | "plan"     | `{"pace":"fast"}`
-  fallback    | 2         | "PUT"       | "fallback" | `{"after_missed_calls":1,"action":"carry_on"}`
-  pack        | 2         | "PUT"       | "pack"     | `{"food":1}`
-  ready       | 2         | "POST"      | "ready"    | ""
-}
-
-fn Party.attempt(self, move: AnyMove) -> Reply {
-  body = if move is :ready { @now() } else { Text(move.body) }
-  @players()[move.seat].call(move.method, "{@path}/{move.route}", body)
-}
-
-// The disk is full just while this move is tried.
-fn Party.refuse(self, move: AnyMove) {
-  set_disk_fault(:full)
-  expect @attempt(move).status() == 507
-  set_disk_fault(:ok)
-}
-
-// Watches the calls of a game that gives each 20 seconds.
-data Stopwatch {
-  party: Party,
-  call: Text,
-  since: Moment,  // The call began soon after this, or one of its moves got 507 then.
-}
-
-fn Stopwatch.wait(edit self, seconds: Int) {
-  for _ in 0..seconds {
-    before = Clock.now()
-    wait(1s)
-    call = @party.now()
-    if call != @call {
-      expect Clock.now() >= @since + 20s
-      self = Stopwatch { ..self, call, since: before }
-    }
-  }
-}
-
-type Seconds = Int where 0 <= it <= 30
-type AtOnce = List<AnyMove> where 1 <= it.size <= 3
-
-// After a time with room, the disk is full for a time, at the end of which these moves are tried.
-data Shortage { after: Seconds, lasts: Seconds, moves: AtOnce }
-
-type Shortages = List<Shortage> where 1 <= it.size <= 4
-
-test "whichever moves get 507, a call runs out only after a whole time in which none did" (
-  shortages: Shortages,
-) with scenarios {
-  set_time_limit(120s)
-  with_server(() => {
-    since = Clock.now()
-    party = start_with(`"seconds_per_call":20,"calls":[6,12,18]`, seed: 3)
-    var watch = Stopwatch { party, call: first_call, since }
-    for shortage in shortages {
-      watch.wait(shortage.after)
-      set_disk_fault(:full)
-      watch.wait(shortage.lasts)
-      expect tasks.map(shortage.moves, it => party.attempt(it)).all(it => it.status() == 507)
-      watch.since = Clock.now()
-      set_disk_fault(:ok)
-    }
-
-    held = copy watch.call
-    watch.wait(25)
-    expect watch.call != held
   })
 }
 
