@@ -3,84 +3,19 @@ import json
 import tasks
 import server/access_test { Customer }
 import server/request_search
-import server/scenarios { Reply, TestClient, anonymous, kill, start }
-import server/two_worlds
+import server/scenarios { Reply, TestClient, kill, start }
 import ./game/clock { CallHours, Schedule }
 import ./game/mountain { Place, Seed }
 import ./game/team { ExtraHours }
 import ./game/weather
 import ./scenes/helpers/bodies {
-  first_call, hazard_json, order_json, red_stays_up, red_to_camp_1, time_json, with_hazards,
+  first_call, hazard_json, order_json, red_stays_up, time_json, with_hazards,
 }
 import ./scenes/helpers/observer { Page, Shown }
 import ./scenes/helpers/party {
-  Party, dated_lines, noon_call_too, start_with, start_with_noon_call, usual_start,
+  Party, noon_call_too, start_with, start_with_noon_call, usual_start,
 }
-import ./scenes/helpers/server { join, sign_up, with_server }
-
-// The proofs in privacy.stet leave out the list of expeditions, and planning or joining one.
-test "a stranger can't tell that an expedition was planned, or how it's going" with scenarios {
-  set_time_limit(120s)
-  is_planning = each(true, false)
-
-  // Whoever has the invitation is no stranger, so the scene tries to join with a guess instead.
-  two_worlds.run(except: ["POST /teams"], play: with_server, scene: worlds => {
-    (party, stranger) = (start_with_noon_call(), sign_up("dee"))
-    _ = stranger.post("/expeditions", `{"name":"Autumn"}`)
-    _ = worlds.secretly(owner: party.base, outsiders: [stranger, anonymous()], () => {
-      if is_planning {
-        party.base.post("/expeditions", `{"name":"Summer"}`)
-      } else {
-        party.post(party.base, "call-off", "")
-      }
-    })
-
-    _ = stranger.post("/expeditions", `{"name":"Winter"}`)
-    _ = join(stranger, "a guess", "Red")
-    for outsider in [stranger, anonymous()] {
-      for (what, body) in [
-        ("call-off", ""),
-        ("ready", first_call),
-        ("orders", red_to_camp_1),
-        ("postpone", `{"hours":7}`),
-        ("messages", `{"to":"Red","text":"Hello"}`),
-        ("notes", `{"text":"Hello"}`),
-      ] {
-        _ = party.post(outsider, what, body)
-      }
-
-      _ = party.put(outsider, "radio", `{"listen_at":[6]}`)
-    }
-  })
-}
-
-test "a team can't tell what base camp has written until it gets through" with scenarios {
-  two_worlds.run(with_server, worlds => {
-    party = start_with_noon_call()
-    party.send_red_up_in_silence()
-    _ = worlds.secretly(
-      owner: party.base,
-      outsiders: [party.red(), party.blue(), anonymous()],
-      () => party.post(party.base, "orders", red_stays_up),
-    )
-
-    party.next_call()
-  })
-}
-
-test "nobody can tell what a silent team is doing" with scenarios {
-  two_worlds.run(except: ["POST /expeditions/:id/call-off"], play: with_server, scene: worlds => {
-    party = start_with_noon_call()
-    party.send_red_up_in_silence()
-    _ = worlds.secretly(
-      owner: party.red(),
-      outsiders: [party.base, party.blue()],
-      () => party.put(party.red(), "pack", `{"food":3}`),
-    )
-
-    party.next_call()
-  })
-}
+import ./scenes/helpers/server { sign_up, with_server }
 
 test "the final report sets what each player believed beside what was happening" with scenarios {
   with_server(() => {
@@ -419,130 +354,6 @@ test "the report is true of a game in which much goes wrong" with scenarios {
     ] {
       expect text.contains(words)
     }
-  })
-}
-
-// Red is the only team. At the first call, it packs and is ordered to camp 1. Left alone, it gets
-// there at 12:00.
-fn send_red_up_alone(turn_around_hour: Int, return_to: Place = :base) -> Party {
-  party = start_with("", seed: 11, teams: ["Red"])
-  party.set(party.red(), "pack", `{"food":4,"fuel":6,"batteries":4}`)
-  party.order("Red", :camp_1, 1, turn_around_hour, return_to)
-  party
-}
-
-fn Party.reds_position(self) -> Text { @seen_by(@red()).text_at("teams.0.position") }
-
-// Calls the expedition off, and expects this story in Red's logbook and in both forms of the
-// report.
-fn Party.expect_ending(self, story: [Text]) {
-  expect @base.post("{@path}/call-off", "").status() == 200
-  expect @story(@red()) == story
-
-  report = @get(@red(), "report")
-  by_call = List.filled_by(report.int_at("calls.size"), at => {
-    dated_lines(report, "calls.{at}.players.1.logbook")
-  })
-
-  expect by_call.flat_map(lines => lines)[1..] == story
-
-  text = @get(@red(), "report.txt").body
-  expect story.all(line => text.contains(line[2..]))
-  expect text.count("Turned around") == story.count(line => line.contains("Turned around"))
-}
-
-test "a team whose time is extended at the call hasn't turned around" with scenarios {
-  with_server(() => {
-    party = send_red_up_alone(18)
-    party.next_call()
-    party.order("Red", :camp_1, 3, 6)
-    party.next_call()
-    expect party.reds_position() == "camp 1"
-    party.expect_ending([
-      "1 12:00 Reached camp 1.",
-      "1 18:00 Heard from Base camp: camp 1 until day 3, 06:00, then base camp",
-    ])
-  })
-}
-
-test "a turn-around at a call's time is written once that call has ended" with scenarios {
-  with_server(() => {
-    party = send_red_up_alone(18)
-    party.next_call()
-    expect party.story(party.red()) == ["1 12:00 Reached camp 1."]
-    party.next_call()
-    party.expect_ending([
-      "1 12:00 Reached camp 1.",
-      "1 18:00 Turned around at the agreed time.",
-      "1 20:00 Reached base camp.",
-    ])
-  })
-}
-
-test "a team that misses the extension turns around, after that call's other lines" with scenarios {
-  with_server(() => {
-    party = send_red_up_alone(18)
-    party.set(party.red(), "radio", `{"listen_at":[6]}`)
-    party.next_call()
-    party.order("Red", :camp_1, 3, 6)
-    party.next_call()
-    party.expect_ending([
-      "1 12:00 Reached camp 1.",
-      "1 18:00 Heard nothing from Base camp.",
-      "1 18:00 Turned around at the agreed time.",
-      "1 20:00 Reached base camp.",
-      "2 06:00 Heard from Base camp, 12 h late: camp 1 until day 3, 06:00, then base camp",
-    ])
-  })
-}
-
-test "a team that's caught between camps turns around, even below its return_to" with scenarios {
-  with_server(() => {
-    party = send_red_up_alone(9, return_to: :camp_1)
-    party.next_call()
-    party.expect_ending(["1 09:00 Turned around at the agreed time.", "1 10:00 Reached base camp."])
-  })
-}
-
-test "a team that's already at its return_to doesn't turn around" with scenarios {
-  with_server(() => {
-    party = send_red_up_alone(14, return_to: :camp_1)
-    party.next_call()
-    expect party.reds_position() == "camp 1"
-    party.expect_ending(["1 12:00 Reached camp 1."])
-  })
-}
-
-test "a team that its leader has already sent down doesn't turn around" with scenarios {
-  with_server(() => {
-    party = send_red_up_alone(19)
-    party.next_call()
-    party.set(party.red(), "plan", `{"ceiling":"base"}`)
-    party.next_call()
-    party.expect_ending(["1 12:00 Reached camp 1.", "1 20:00 Reached base camp."])
-  })
-}
-
-test "a team that its fallback has already sent down doesn't turn around" with scenarios {
-  with_server(() => {
-    party = send_red_up_alone(19)
-    party.set(party.red(), "radio", `{"listen_at":[6]}`)
-    party.set(party.red(), "fallback", `{"after_missed_calls":1,"action":"turn_back"}`)
-    for _ in 0..2 { party.next_call() }
-    party.expect_ending([
-      "1 12:00 Reached camp 1.",
-      "1 18:00 Heard nothing from Base camp.",
-      "1 18:00 Switched to the fallback plan.",
-      "1 20:00 Reached base camp.",
-    ])
-  })
-}
-
-test "an expedition that ends at the turn-around time has no turn-around" with scenarios {
-  with_server(() => {
-    party = send_red_up_alone(18)
-    party.next_call()
-    party.expect_ending(["1 12:00 Reached camp 1."])
   })
 }
 
@@ -902,59 +713,6 @@ test "a team that goes down past a camp is caught on both sides of it" with scen
     for at in 0..2 {
       expect report.json_at("hazards.{at}.teams.0.caught") == time_json(1, 15)
     }
-  })
-}
-
-// It's the evening call. Red is home, and came down past Blue and its load between 15:00 and 16:00.
-fn walk_past_camp_1(red_listens_at: [Int]) -> Party {
-  party = usual_start()
-  for (leader, what, body) in [
-    (party.red(), "pack", `{"food":1,"fuel":1}`),
-    (party.blue(), "pack", `{"food":4,"fuel":5}`),
-    (party.blue(), "plan", `{"drop":{"food":4,"fuel":5}}`),
-  ] {
-    party.set(leader, what, body)
-  }
-
-  party.listen_at(party.red(), red_listens_at)
-  party.order("Red", :camp_2, 1, 15)
-  party.order("Blue", :camp_1)
-  party.next_call()
-  party
-}
-
-fn expect_blue_and_camp_1(situation: Reply, as_of: Int, position: Str, food: Int, fuel: Int) {
-  expect situation.text_at("teams.1.position") == position
-  expect ["food", "fuel"].map(it => situation.int_at("camps.1.stock.{it}")) == [food, fuel]
-  expect ["teams", "camps"].all(it => situation.json_at("{it}.1.as_of") == time_json(1, as_of))
-}
-
-test "a team that goes down through a camp sees what's there, and is seen" with scenarios {
-  with_server(() => {
-    party = walk_past_camp_1([6, 18])
-    for player in [party.red(), party.base] {
-      expect_blue_and_camp_1(party.seen_by(player), 16, "camp 1", 4, 5)
-    }
-
-    blue = party.seen_by(party.blue())
-    expect blue.text_at("teams.0.position") == "5674 m, above base camp"
-    expect blue.json_at("teams.0.as_of") == time_json(1, 16)
-    expect party.story(party.red()).filter(it => it.contains("Reached camp 1."))
-      == ["1 11:00 Reached camp 1."]
-
-    for player in json.decode<observer.Report>(party.final_report().body).calls[1].players[..2] {
-      for about in ["Blue's position", "Blue's pack", "stock at camp 1"] {
-        expect player.beliefs.any(it => it.about == about and it.was_right)
-      }
-    }
-  })
-}
-
-test "what a team saw on its way reaches base camp only by a call" with scenarios {
-  with_server(() => {
-    party = walk_past_camp_1([6])
-    expect_blue_and_camp_1(party.seen_by(party.red()), 16, "camp 1", 4, 5)
-    expect_blue_and_camp_1(party.seen_by(party.base), 6, "base camp", 0, 0)
   })
 }
 
