@@ -1,8 +1,9 @@
 // When a call ends: once all are ready, or its time is up and no 507 holds it.
+import json
 import tasks
 import server/scenarios { Reply, kill, set_disk_fault, start, wait }
-import ./helpers/bodies { first_call, noon_call, order_json }
-import ./helpers/party { Party, start_with, start_with_noon_call }
+import ./helpers/bodies { first_call, noon_call, order_json, time_json }
+import ./helpers/party { Party, start_with, start_with_noon_call, usual_start }
 import ./helpers/server { with_server }
 
 test "the clock moves when all are ready, and a repeated request doesn't move it again"
@@ -23,6 +24,42 @@ test "players who are all ready at once move the clock one call, whatever fails"
     _ = simulate(() => tasks.map_index(3, at => party.ready(party.players()[at], first_call)))
     for player in party.players() { _ = party.ready(player, first_call) }
     expect party.now() == noon_call
+  })
+}
+
+fn call_ends_by(situation: Reply) -> Moment {
+  json.decode<Moment>(situation.json_at("call_ends_by"))
+}
+
+// The call began between `since` and now.
+fn expect_a_call_of_600_seconds(situation: Reply, since: Moment) {
+  expect since + 600s <= call_ends_by(situation) <= Clock.now() + 600s
+}
+
+test "a situation says when a timed call ends and the next begins, until the game is over"
+    with scenarios {
+  with_server(() => {
+    planned_at = Clock.now()
+    party = usual_start(`"seconds_per_call":600`)
+    morning = party.seen_by(party.base)
+    expect_a_call_of_600_seconds(morning, planned_at)
+    expect morning.json_at("next_call") == time_json(1, 18)
+
+    wait(3s)
+    noted = party.post(party.base, "notes", `{"text":"Hello"}`)
+    expect ["call_ends_by", "next_call"].all(
+      field => noted.json_at(field) == morning.json_at(field)
+    )
+
+    ready_at = Clock.now()
+    party.next_call()
+    evening = party.seen_by(party.base)
+    expect_a_call_of_600_seconds(evening, ready_at)
+    expect evening.json_at("next_call") == time_json(2, 6)
+
+    party.call_off()
+    over = party.seen_by(party.base)
+    expect not ["call_ends_by", "next_call", "waiting_for"].any(field => over.contains(field))
   })
 }
 

@@ -2,7 +2,7 @@
 import tasks
 import server/scenarios { kill, start, wait }
 import ./helpers/bodies { first_call, noon_call }
-import ./helpers/party { start_with_noon_call }
+import ./helpers/party { dated_lines, start_with, start_with_noon_call, usual_start }
 import ./helpers/server { join, sign_up, with_server }
 
 test "an expedition is planned once for each idempotency key, even across a crash" with scenarios {
@@ -92,6 +92,18 @@ test "base camp starts the climb once a team has joined, and then nobody else ca
   })
 }
 
+test "unless supplies are given, they go by the number of days and teams" with scenarios {
+  with_server(() => {
+    (settings, stock) = each(
+      ("", `{"food":104,"fuel":156,"batteries":108}`),
+      (`"days":1`, `{"food":12,"fuel":18,"batteries":4}`),
+    )
+
+    party = start_with(settings, seed: 7)
+    expect party.seen_by(party.base).json_at("camps.0.stock") == stock
+  })
+}
+
 test "before the start, a leader may leave, and base camp's leaving cancels it all" with scenarios {
   with_server(() => {
     (ann, bo) = (sign_up("ann"), sign_up("bo"))
@@ -119,5 +131,23 @@ test "nobody waits for a leader who has left, and base camp's leaving ends the g
     expect party.base.delete("{party.path}/seat").status() == 204
     expect party.red().get(party.path).text_at("stage") == "over"
     expect party.ready(party.red(), noon_call).text_at("error") == "over"
+  })
+}
+
+test "a team goes on without its leader, who can't come back or read the report" with scenarios {
+  with_server(() => {
+    party = usual_start(teams: ["Red"])
+    party.order("Red", :camp_1, 1, 20)
+    expect party.red().delete("{party.path}/seat").status() == 204
+    refusal = join(party.red(), party.invitation, "Red")
+    expect refusal.status() == 409 and refusal.text_at("error") == "started"
+
+    for _ in 0..2 { expect party.ready(party.base, party.now()).status() == 200 }
+    party.call_off()
+    report = party.get(party.base, "report")
+    expect dated_lines(report, "calls.1.players.1.logbook") == ["1 12:00 Reached camp 1."]
+    expect dated_lines(report, "calls.2.players.1.logbook")
+      == ["1 20:00 Turned around at the agreed time.", "1 22:00 Reached base camp."]
+    expect party.get(party.red(), "report").status() == 404
   })
 }

@@ -1,9 +1,9 @@
-// Orders, packing and notes, and the logbook that records them.
+// Orders, plans, packing and notes, and the logbook that records them.
 import json
 import tasks
 import server/scenarios { kill, start }
 import ./helpers/bodies { first_call, order_json, red_stays_up, red_to_camp_1 }
-import ./helpers/party { start_with, start_with_noon_call }
+import ./helpers/party { start_with, start_with_noon_call, usual_start }
 import ./helpers/server { with_server }
 
 test "an order to stay up goes unheard, so the team turns around at its time" with scenarios {
@@ -35,6 +35,24 @@ test "a new order takes back its leader's ready" with scenarios {
     _ = (party.ready(party.red(), first_call), party.ready(party.blue(), first_call))
     expect party.post(party.base, "orders", red_to_camp_1).json_at("waiting_for")
       == `["Base camp","Red"]`
+  })
+}
+
+test "an order's `to` ignores case and outer spaces, but not invisible characters" with scenarios {
+  with_server(() => {
+    party = usual_start(teams: ["Red\u{200b}"])
+    refusal = party.post(party.base, "orders", red_to_camp_1)
+    expect refusal.status() == 400 and refusal.text_at("field") == "to"
+    party.order(" RED\u{200b}", :camp_1)
+  })
+}
+
+test "what a new plan leaves out goes back to its default" with scenarios {
+  with_server(() => {
+    party = usual_start()
+    party.set(party.red(), "plan", `{"ceiling":"camp_1","drop":{"food":2}}`)
+    expect party.put(party.red(), "plan", `{"pace":"fast"}`).json_at("teams.0.plan")
+      == `{"ceiling":"summit","pace":"fast","drop":{"food":0,"fuel":0,"batteries":0}}`
   })
 }
 

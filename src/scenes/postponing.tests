@@ -57,6 +57,14 @@ test "one request postpones every team's turn-around" with scenarios {
   })
 }
 
+test "a postponement whose `to` is null is for every team" with scenarios {
+  with_server(() => {
+    reply = send_both_up_until(20, 22).postpone(`{"hours":7,"to":null}`)
+    expect turn_around_in(reply, 0) == time_json(2, 3)
+    expect turn_around_in(reply, 1) == time_json(2, 5)
+  })
+}
+
 test "a postponement for one team takes back its leader's ready, and keeps it out of danger"
     with scenarios {
   with_server(() => {
@@ -239,6 +247,25 @@ test "a waiting postponement outlasts a restart, and is noted at the call that b
     expect turn_around_in(party.seen_by(party.base), 0) == time_json(3, 3)
     expect party.story(party.base).last() == "2 06:00 Postponed Red's turn-around to day 3, 03:00."
     expect party.story(party.red()).last() == "2 06:00 Turn-around postponed to day 3, 03:00."
+  })
+}
+
+test "a waiting postponement's line has its message, and the line for its arrival has none"
+    with scenarios {
+  with_server(() => {
+    party = usual_start()
+    party.order("Red", :camp_1, 2, 20)
+    party.listen_at(party.red(), [6])
+    party.next_call()
+    _ = party.postpone(`{"hours":7}`)
+    party.next_call()
+
+    page = party.get(party.base, "logbook")
+    expect page.text_at("lines.2.text") == "Wrote to Red: turn around 7 h later"
+    expect page.json_at("lines.2.message")
+      == `{"from":"Base camp","to":"Red","sent_at":{"day":1,"hour":18},"text":"","postpone_hours":7}`
+    expect page.json_at("lines.3")
+      == `{"at":{"day":2,"hour":6},"text":"Postponed Red's turn-around to day 3, 03:00."}`
   })
 }
 

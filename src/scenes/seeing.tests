@@ -3,7 +3,7 @@ import json
 import server/scenarios { Reply }
 import ./helpers/bodies { time_json }
 import ./helpers/observer
-import ./helpers/party { Party, usual_start }
+import ./helpers/party { Party, noon_call_too, usual_start }
 import ./helpers/server { with_server }
 
 // It's the evening call. Red is home, and came down past Blue and its load between 15:00 and 16:00.
@@ -56,5 +56,25 @@ test "what a team saw on its way reaches base camp only by a call" with scenario
     party = walk_past_camp_1([6])
     expect_blue_and_camp_1(party.seen_by(party.red()), 16, "camp 1", 4, 5)
     expect_blue_and_camp_1(party.seen_by(party.base), 6, "base camp", 0, 0)
+  })
+}
+
+test "teams that cross between camps don't see each other" with scenarios {
+  with_server(() => {
+    party = usual_start(noon_call_too)
+    party.order("Red", :camp_1, 1, 12)
+    party.listen_at(party.red(), [6])
+    party.next_call()
+    party.order("Blue", :camp_1)
+    party.listen_at(party.blue(), [6])
+    party.next_call()
+
+    expect party.story(party.red()).has("1 14:00 Reached base camp.")
+    expect party.story(party.blue()).has("1 18:00 Reached camp 1.")
+    for (leader, other) in [(party.red(), 1), (party.blue(), 0)] {
+      shown = party.seen_by(leader)
+      expect shown.text_at("teams.{other}.position") == "base camp"
+      expect shown.json_at("teams.{other}.as_of") == time_json(1, 6)
+    }
   })
 }
