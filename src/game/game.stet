@@ -1,6 +1,6 @@
 // A game in progress: everything that's true on the mountain. It stands still at a scheduled call
 // while the players talk and plan, and `advance` runs it on to the next.
-part specs/steps
+part messages, seeing, specs/steps
 
 import server/store
 import ./clock { Hour, Schedule }
@@ -22,8 +22,6 @@ import ./team { ExtraHours, Fallback, Order, Plan, Team }
 import ./weather { Weather }
 
 pub const base_name = "Base camp"
-
-const max_waiting_messages = 50
 
 pub data Setup { seed: Seed, schedule: Schedule, hazards: List<Hazard> = [] }
 
@@ -627,108 +625,6 @@ fn Game.can_talk(self, number: TeamNumber) -> Bool {
     and @weather.carries_signal(@now, u8(number))
 }
 
-// Base camp writes to a team, with or without a new order.
-pub fn Game.send_to_team(edit self, number: TeamNumber, text: Words, order: Order?, edit log: Log) {
-  claim if succeeds {
-    message = Message { from: :base, to: :team(number), sent_at: @now, text, order }
-    posts(message, (old @ropes)[number], @ropes[number], @schedule.last_call(), old log, log)
-      and (not is_settled(old self) or carries(old self, self, number, message))
-  }
-
-  if order is some(new) {
-    if not (@now < new.turn_around <= @schedule.last_call()) { fail Refusal.bad_turn_around }
-    if Int(new.return_to) > Int(new.goal) { fail Refusal.return_above_goal }
-  }
-
-  @send(number, Message { from: :base, to: :team(number), sent_at: @now, text, order }, edit log)
-}
-
-pub fn Game.send_to_base(edit self, number: TeamNumber, text: Words, edit log: Log) {
-  claim if succeeds {
-    message = Message { from: :team(number), to: :base, sent_at: @now, text }
-    posts(message, (old @ropes)[number], @ropes[number], @schedule.last_call(), old log, log)
-      and (not is_settled(old self) or carries(old self, self, number, message))
-  }
-
-  @send(number, Message { from: :team(number), to: :base, sent_at: @now, text }, edit log)
-}
-
-// Base camp tells a team to turn around later. Returns false if that would move nothing, and then
-// sends nothing.
-pub fn Game.postpone(edit self, number: TeamNumber, hours: ExtraHours, edit log: Log) -> Bool {
-  claim if not views.expects_time_to_move(old self, number) {
-    succeeds and not result and identical(self, old self) and log == old log
-  } else if (old @ropes)[number].link.waiting_from(:base).size < max_waiting_messages {
-    sent = radio.postponement(number, @now, hours)
-    succeeds
-      and result
-      and posts(sent, (old @ropes)[number], @ropes[number], @schedule.last_call(), old log, log)
-      and (not is_settled(old self) or carries(old self, self, number, sent))
-  } else {
-    fails Refusal.too_many_waiting
-  }
-
-  // A team that's in contact is never passed over.
-  claim if is_settled(old self) and (old @ropes)[number].link.is_open {
-    held = (old @ropes)[number].team.order
-    succeeds
-      and @ropes[number].team.order
-        == (held?.postponed(hours, @now, @schedule.last_call()) else held)
-  }
-
-  prove if is_settled(self) { news.has_seen_changes(self, :base, @base_knowledge) }
-  message = radio.postponement(number, @now, hours)
-  if message.new_order(@expected_order(number), @now, @schedule.last_call()) is none {
-    return false
-  }
-
-  @send(number, message, edit log)
-  true
-}
-
-// The order that the team would hold if it heard base camp now. This reads only what base camp
-// knows, since base camp can tell whether a postponement was sent.
-fn Game.expected_order(self, number: TeamNumber) -> Order? {
-  claim result == views.expected_order(self, number)
-
-  var order = @base_knowledge.teams[number].team.order
-  for message in @ropes[number].link.waiting_from(:base) {
-    order = message.new_order(order, @now, @schedule.last_call()) else order
-  }
-
-  order
-}
-
-fn Game.send(edit self, number: TeamNumber, message: Message, edit log: Log) {
-  proved require radio.belongs_on_link(message, number), message.sent_at == @now
-  claim if (old @ropes)[number].link.waiting_from(message.from).size < max_waiting_messages {
-    succeeds
-  } else {
-    fails Refusal.too_many_waiting
-  }
-
-  claim if succeeds and is_settled(old self) { carries(old self, self, number, message) }
-  claim if succeeds {
-    posts(message, (old @ropes)[number], @ropes[number], @schedule.last_call(), old log, log)
-  }
-
-  edit rope = @ropes[number]
-
-  // Each end has its own limit, or it would learn how many messages were waiting for it.
-  if rope.link.waiting_from(message.from).size >= max_waiting_messages {
-    fail Refusal.too_many_waiting
-  }
-
-  // A postponement that gets through at once has just the lines for its arrival.
-  if message.postpone_hours is none or not rope.link.is_open {
-    log.add(message.from, @now, :sent(message))
-  }
-
-  rope.link.post(message)
-  rope.deliver(@now, @schedule.last_call(), edit log)
-  @share_news()
-}
-
 // This takes effect at the next call.
 pub fn Game.listen_at(edit self, station: Station, hours: ListenHours) {
   claim if hours.all(hour => @schedule.calls.has(hour)) {
@@ -797,123 +693,4 @@ pub fn Game.repack(edit self, number: TeamNumber, wanted: Stock) {
   @supplies.repack(number, camp, wanted)
   @share_news()
   proof news.settles_again(old self, self)
-}
-
-pub fn Game.knowledge_of(self, station: Station) -> read Knowledge {
-  match station {
-    :base => @base_knowledge
-    :team(number) => @ropes[number].knowledge
-  }
-}
-
-// As an hour ends, the players take in what they've passed in it, and what's around them.
-fn Game.look_around(edit self, hour_ago: [Team]) {
-  proved require hour_ago.size == @ropes.size, every rope in @ropes { not rope.link.is_open }
-  claim identical(self, Game { ..old self, base_knowledge: @base_knowledge, ropes: @ropes })
-  claim every number in 0..@ropes.size {
-    @ropes[number] == Rope { ..(old @ropes)[number], knowledge: @ropes[number].knowledge }
-  }
-
-  claim news.sees_all_on_the_way(old self, hour_ago, self)
-
-  for number in 0..@ropes.size {
-    invariant every next in number..@ropes.size { @ropes[next] == (old @ropes)[next] }
-    invariant every done in 0..number {
-      (before, known) = ((old @ropes)[done], @ropes[done].knowledge)
-      @ropes[done] == Rope { ..before, knowledge: known }
-        and is_sound(known, @ropes.size, @now)
-        and news.sees_in_passing(old self, hour_ago, done, before.knowledge, known)
-    }
-
-    @ropes[number].knowledge = @seen_in_passing(number, hour_ago)
-  }
-
-  @share_news()
-}
-
-// Returns a team's knowledge, brought up to date about any camp that it has just passed, the teams
-// that are there, and any team that has just passed its own camp.
-fn Game.seen_in_passing(self, own: TeamNumber, hour_ago: [Team]) -> Knowledge {
-  proved require own < @ropes.size, hour_ago.size == @ropes.size
-  claim is_sound(result, @ropes.size, @now)
-  claim news.sees_in_passing(self, hour_ago, own, @ropes[own].knowledge, result)
-
-  var known = copy @ropes[own].knowledge
-  (start, here) = (hour_ago[own].altitude, @ropes[own].team.altitude)
-  for number, rope in @ropes {
-    there = rope.team.altitude
-    if @peak.is_camp_between(there, start, here)
-        or @peak.is_camp_between(here, hour_ago[number].altitude, there) {
-      known.teams[number] = TeamSighting { ..@sighting_of(number), in_passing: true }
-    }
-  }
-
-  for camp in mountain.camps {
-    if @peak.is_camp_between(@peak.altitude(camp), start, here) {
-      stock = @supplies.cache(camp)
-      known.caches[Int(camp)] = CacheSighting { at: @now, stock, in_passing: true }
-    }
-  }
-
-  known
-}
-
-// Every player looks around them. Then each team whose link is open tells base camp all that it
-// knows, and hears all that base camp knows.
-fn Game.share_news(edit self) {
-  claim identical(self, Game { ..old self, base_knowledge: @base_knowledge, ropes: @ropes })
-  claim every number in 0..@ropes.size {
-    @ropes[number] == Rope { ..(old @ropes)[number], knowledge: @ropes[number].knowledge }
-  }
-
-  claim spreads_news(old self, self)
-
-  var pooled = @seen_from(@peak.altitude(:base), @base_knowledge)
-  for number in 0..@ropes.size {
-    invariant is_sound(pooled, @ropes.size, @now) and pooled.forecast == @base_knowledge.forecast
-    invariant pooled.warnings == @base_knowledge.warnings
-    invariant pools_news(old self, old self, number, pooled)
-    invariant every next in number..@ropes.size { @ropes[next] == (old @ropes)[next] }
-    invariant every done in 0..number {
-      before = (old @ropes)[done]
-      @ropes[done] == Rope { ..before, knowledge: @ropes[done].knowledge }
-        and is_sound(@ropes[done].knowledge, @ropes.size, @now)
-        and looks_around(old self, before.team.altitude, before.knowledge, @ropes[done].knowledge)
-    }
-
-    altitude = @ropes[number].team.altitude
-    @ropes[number].knowledge = @seen_from(altitude, copy @ropes[number].knowledge)
-    if @ropes[number].link.is_open {
-      pooled.learn_from(@ropes[number].knowledge)
-
-      // What a team sees may have changed within the hour, and so not count as newer.
-      pooled = @seen_from(altitude, pooled)
-    }
-  }
-
-  for edit rope in @ropes {
-    if rope.link.is_open { rope.knowledge = pooled }
-  }
-
-  @base_knowledge = pooled
-}
-
-// Returns `knowledge`, brought up to date about the teams and the cache at one spot.
-fn Game.seen_from(self, altitude: Altitude, take knowledge: Knowledge) -> Knowledge {
-  proved require is_sound(knowledge, @ropes.size, @now)
-  claim is_sound(result, @ropes.size, @now) and looks_around(self, altitude, old knowledge, result)
-
-  for number, rope in @ropes {
-    if rope.team.altitude == altitude { knowledge.teams[number] = @sighting_of(number) }
-  }
-
-  if @peak.camp_at(altitude) is some(camp) {
-    knowledge.caches[Int(camp)] = CacheSighting { at: @now, stock: @supplies.cache(camp) }
-  }
-
-  knowledge
-}
-
-fn Game.sighting_of(self, number: TeamNumber) -> TeamSighting {
-  TeamSighting { at: @now, team: @ropes[number].team, pack: @supplies.packs[number] }
 }
