@@ -1,6 +1,6 @@
 // A game in progress: everything that's true on the mountain. It stands still at a scheduled call
 // while the players talk and plan, and `advance` runs it on to the next.
-part messages, seeing, specs/steps
+part calls, hours, messages, seeing, specs/steps
 
 import server/store
 import ./clock { Hour, Schedule }
@@ -358,288 +358,6 @@ pub fn Game.advance(edit self, edit log: Log) {
   spec before_call = @supplies
   @open_call(edit log)
   prove supplies.only_shrinks(before_call, @supplies)
-}
-
-fn Game.close_call(self, edit log: Log) {
-  claim log.snapshots == (old log).snapshots + [@snapshot()]
-  claim adds_only_own_news(self, @now, old log, log)
-
-  log.snapshots.push(@snapshot())
-  for number, rope in @ropes {
-    if rope.team.turns_around(@peak, @now, rope.is_going_down) {
-      log.add(:team(number), @now, :turned_around)
-    }
-  }
-}
-
-fn Game.pass_hour(edit self, edit log: Log) {
-  claim news.sees_all_on_the_way(old self, (old @ropes).map(rope => rope.team), self)
-  claim adds_only_own_news(self, @now, old log, log)
-  claim notes_new_catches(old self, self, old log, log)
-  claim @now == old @now + 1 and caches_change_only_by_hand(old @supplies, self)
-  claim every number in 0..@ropes.size {
-    (before, after) = ((old @ropes)[number], @ropes[number])
-    team.keeps_turn_around(before.team, after.team, @peak, old @now)
-      and team.climbs_only_as_ordered(before.team, after.team, @peak)
-      and team.follows_fallback(before.team, after.team, @peak)
-      and team.heads_for_its_limit(
-        before.team,
-        after.team,
-        @peak,
-        @weather.at(old @now),
-        old @now,
-        before.knowledge.warnings,
-      )
-      and team.summits_only_at_the_top(before.team, after.team, @peak)
-      and is_caught_just_in_danger(old self, before, after)
-      and not after.link.is_open
-      and after.knowledge.warnings == before.knowledge.warnings
-  }
-
-  claim shows_drops_and_meals(
-    old self,
-    @supplies,
-    @ropes.map(rope => Int(rope.team.altitude)),
-    @ropes.size,
-  )
-  claim if @now % 24 is 4 | 20 {
-    every number in 0..@ropes.size { stock.goes_short_only_when_out(self, number) }
-  }
-
-  claim stock.gains_only_where_ordered(old self, @supplies)
-
-  // Every team moves and unloads before any eats, so that a load that comes at mealtime feeds all.
-  (sky, hour_ago) = (@weather.at(@now), @ropes.map(rope => rope.team))
-  spec var altitudes: [Int] = []
-  for number, edit rope in @ropes {
-    invariant altitudes.size == number
-    invariant every done in 0..number { altitudes[done] == @ropes[done].team.altitude }
-    invariant stock.shows_drops(old self, @supplies, altitudes)
-    invariant stock.gains_only_where_ordered(old self, @supplies)
-    invariant stock.is_never_picked_up(old @supplies, @supplies)
-    invariant @supplies.used == (old @supplies).used
-    invariant every camp: Camp {
-      @supplies.cache(camp) == (old @supplies).cache(camp)
-        or any done in 0..number { @ropes[done].team.altitude == @peak.altitude(camp) }
-    }
-
-    invariant every next in number..@ropes.size {
-      @supplies.packs[next] == (old @supplies).packs[next]
-    }
-
-    rope.link.set_open(false)
-    rope.team.spend_hour(number, edit @supplies, @peak, sky, @now, rope.knowledge.warnings)
-    rope.is_going_down = rope.team.altitude < hour_ago[number].altitude
-    spec altitudes = altitudes + [rope.team.altitude]
-  }
-
-  spec moved = @ropes
-  for number, edit rope in @ropes {
-    invariant adds_only_own_news(self, @now + 1, old log, log)
-    invariant every at in (old log).entries.size..log.entries.size {
-      log.entries[at].0 is :team(done) and done < number
-    }
-
-    invariant every at, was in moved {
-      (body, caught_by) = (@ropes[at].team.body, @ropes[at].caught_by)
-      @ropes[at] == Rope { ..was, team: Team { ..was.team, body }, caught_by }
-    }
-
-    invariant every done in 0..number {
-      is_caught_just_in_danger(old self, (old @ropes)[done], @ropes[done])
-    }
-
-    invariant notes_new_catches(old self, self, old log, log)
-    invariant shows_drops_and_meals(old self, @supplies, altitudes, number)
-    invariant caches_change_only_by_hand(old @supplies, self)
-    invariant stock.gains_only_where_ordered(old self, @supplies)
-    invariant stock.is_never_picked_up(old @supplies, @supplies)
-    invariant stock.uses_only_meals(old @supplies, @supplies, number, @now, @now + 1)
-    invariant if (@now + 1) % 24 is 4 | 20 {
-      every done in 0..number { stock.goes_short_only_when_out(self, done) }
-    }
-
-    rope.team.eat_if_mealtime(number, edit @supplies, @peak, @now + 1)
-    (start, end) = (hour_ago[number].altitude, rope.team.altitude)
-    newly_caught_by = rope.suffer(@hazards.filter(it => it.catches(@peak, @now, start, end)))
-    log.add_hour(
-      :team(number),
-      @now,
-      @schedule,
-      @peak,
-      hour_ago[number],
-      rope.team,
-      newly_caught_by,
-    )
-  }
-
-  @now += 1
-  @look_around(hour_ago)
-  prove altitudes == @ropes.map(rope => Int(rope.team.altitude))
-}
-
-// What a call does to one team. It gets through only if both ends listen, and then nothing is left
-// waiting. Otherwise it counts as missed.
-spec fn takes_call(
-  before: Rope,
-  after: Rope,
-  base_radio: Radio,
-  now: Hour,
-  last_call: Hour,
-) -> Bool {
-  if after.link.is_open {
-    base_radio.hours.has(now % 24)
-      and before.radio.hours.has(now % 24)
-      and after.link.waiting.is_empty()
-      and after.team.order == order_after(before.team.order, before.link.waiting, now, last_call)
-      and after.team.missed_calls == 0
-  } else {
-    hears_nothing(before, after) and after.team.missed_calls == before.team.missed_calls + 1
-  }
-}
-
-// Each end that's listening spends a battery, whether or not it hears anything. A team at base camp
-// needs none, since it can walk over.
-fn Game.open_call(edit self, edit log: Log) {
-  require @schedule.is_call(@now)
-  claim caches_change_only_by_hand(old @supplies, self)
-  claim every number in 0..@ropes.size {
-    takes_call((old @ropes)[number], @ropes[number], @base_radio, @now, @schedule.last_call())
-      and powers_radio(old self, self, number)
-      and connects_when_it_should(self, number)
-  }
-
-  claim is_settled(self)
-  claim spreads_news(old self, self) and @base_knowledge.forecast == @weather.forecast(@now)
-  claim log.entries
-    == (old log).entries
-      + roll_call_lines(old self, @ropes.map(rope => rope.link.is_open))
-      + lines_for_warnings(
-        old self,
-        @base_knowledge.warnings,
-        @ropes.map(rope => rope.link.is_open),
-      )
-  claim net_has_due_warnings(self)
-  claim powers_base_radio(old self, self) and supplies.only_shrinks(old @supplies, @supplies)
-  claim shows_batteries_spent(old @supplies, self, @ropes.map(rope => on_air_at(rope)))
-
-  @base_radio.is_on = @base_radio.listens_at(@now)
-    and not @is_everyone_at_base()
-    and @supplies.use_from_cache(:base, :battery)
-
-  spec var on_air: [Int?] = []
-  spec var open_links: [Bool] = []
-  for number in 0..@ropes.size {
-    invariant every done in 0..number {
-      takes_call((old @ropes)[done], @ropes[done], @base_radio, @now, @schedule.last_call())
-        and powers_radio(old self, self, done)
-        and connects_when_it_should(self, done)
-        and @ropes[done].team.altitude == (old @ropes)[done].team.altitude
-    }
-
-    invariant supplies.only_shrinks(old @supplies, @supplies)
-    invariant open_links.size == number
-    invariant every done in 0..number { open_links[done] == @ropes[done].link.is_open }
-    invariant log.entries == (old log).entries + roll_call_lines(old self, open_links)
-    invariant on_air.size == number
-    invariant every done in 0..number { on_air[done] == on_air_at(@ropes[done]) }
-    invariant shows_batteries_spent(old @supplies, self, on_air)
-
-    invariant every next in number..@ropes.size { @ropes[next] == (old @ropes)[next] }
-    invariant caches_change_only_by_hand(old @supplies, self)
-
-    @call_team(number, edit log)
-    spec open_links = open_links + [@ropes[number].link.is_open]
-    spec on_air = on_air + [on_air_at(@ropes[number])]
-  }
-
-  warnings = @hazards.filter(it => it.is_announced(@now))
-  @note_warnings(warnings, edit log)
-  proof lines.same_lines_for_warnings(old self, self, warnings, open_links)
-  prove open_links == @ropes.map(rope => rope.link.is_open)
-  @base_knowledge.warnings = warnings
-  @base_knowledge.forecast = @weather.forecast(@now)
-  @share_news()
-  prove open_links == @ropes.map(rope => rope.link.is_open)
-  prove on_air == @ropes.map(rope => on_air_at(rope))
-}
-
-// Base camp and the teams that are in contact each note the warnings that are new to them.
-fn Game.note_warnings(self, warnings: [Hazard], edit log: Log) {
-  spec open_links = @ropes.map(rope => rope.link.is_open)
-  claim log.entries == (old log).entries + lines_for_warnings(self, warnings, open_links)
-
-  log.add_warnings(:base, @now, warnings, @base_knowledge.warnings)
-  for number, rope in @ropes {
-    if rope.link.is_open {
-      log.add_warnings(:team(number), @now, warnings, rope.knowledge.warnings)
-    }
-  }
-}
-
-fn Game.call_team(edit self, number: TeamNumber, edit log: Log) {
-  require @schedule.is_call(@now), number < @ropes.size
-  claim takes_call((old @ropes)[number], @ropes[number], @base_radio, @now, @schedule.last_call())
-  claim has_no_news(old self, self)
-  claim log.entries
-    == (old log).entries + call_lines(
-      (old @ropes)[number],
-      number,
-      @ropes[number].link.is_open,
-      @now,
-      @schedule.last_call(),
-    )
-  claim powers_radio(old self, self, number) and connects_when_it_should(self, number)
-  claim supplies.only_shrinks(old @supplies, @supplies)
-  claim every other in 0..@ropes.size { other == number or @ropes[other] == (old @ropes)[other] }
-  claim supplies.only_within_reach(old @supplies, @supplies, number, @camp_of(number))
-  claim if @ropes[number].radio.is_on {
-    supplies.uses_one(old @supplies, @supplies, number, @camp_of(number), :battery)
-  } else {
-    @supplies == old @supplies
-  }
-
-  @ropes[number].radio.is_on = @ropes[number].radio.listens_at(@now)
-    and not @is_at_base(number)
-    and @supplies.use_for(number, @camp_of(number), :battery)
-
-  is_open = @can_talk(number)
-  edit rope = @ropes[number]
-  rope.link.set_open(is_open)
-  if is_open {
-    rope.team.missed_calls = 0
-    rope.deliver(@now, @schedule.last_call(), edit log)
-  } else {
-    rope.miss_call(number, @now, edit log)
-    log.add(:base, @now, :heard_nothing(:team(number)))
-  }
-}
-
-fn Game.can_talk(self, number: TeamNumber) -> Bool {
-  rope = @ropes[number]
-  if not (@base_radio.listens_at(@now) and rope.radio.listens_at(@now)) { return false }
-  if @is_at_base(number) { return true }
-  @base_radio.is_on
-    and rope.radio.is_on
-    and not @peak.is_in_shadow(rope.team.altitude)
-    and @weather.carries_signal(@now, u8(number))
-}
-
-// This takes effect at the next call.
-pub fn Game.listen_at(edit self, station: Station, hours: ListenHours) {
-  claim if hours.all(hour => @schedule.calls.has(hour)) {
-    succeeds
-  } else {
-    fails Refusal.not_a_call
-  }
-
-  claim if succeeds { views.tunes_radio(old self, self, station, hours) }
-
-  if not hours.all(hour => @schedule.calls.has(hour)) { fail Refusal.not_a_call }
-  match station {
-    :base => @base_radio.hours = hours
-    :team(number) => @ropes[number].radio.hours = hours
-  }
 }
 
 pub fn Game.set_plan(edit self, number: TeamNumber, plan: Plan) {
