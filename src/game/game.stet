@@ -1,6 +1,6 @@
 // A game in progress: everything that's true on the mountain. It stands still at a scheduled call
 // while the players talk and plan, and `advance` runs it on to the next.
-part calls, hours, messages, seeing, specs/steps
+part calls, hours, messages, seeing, specs/steps, upgrades/first_game
 
 import server/store
 import ./clock { Hour, Schedule }
@@ -35,7 +35,7 @@ pub type Game {
   pub readonly base_knowledge: Knowledge,
   pub readonly ropes: List<Rope>,
   is_called_off: Bool = false,
-  pub readonly needs_upgrade: Bool = true,  // It was saved before a rope had `is_going_down`.
+  pub readonly needs_upgrade: Bool = true,  // The first version saved it.
   pub readonly hazards: List<Hazard> = [],
 }
   claim @ropes.size == @supplies.packs.size
@@ -211,33 +211,6 @@ pub fn Game.new(setup: Setup, brought: Stock, team_names: [Text], edit log: Log)
 
   game.open_call(edit log)
   game
-}
-
-// Works out `is_going_down` for a game that was saved without it, by replaying the hours since the
-// previous call, if there was one.
-pub fn Game.upgrade(edit self, previous_call: Snapshot?) {
-  @needs_upgrade = false
-  previous = previous_call else return
-  var teams = previous.teams.map(it => it.team)
-  var stores = Supplies.laid_out(previous.caches, previous.teams.map(it => it.pack))
-  for hour in previous.at..@now - 1 {
-    // In such a game, each team ate before the next had moved.
-    for number, edit it in teams {
-      it.spend_hour(number, edit stores, @peak, @weather.at(hour), hour, warnings: [])
-      it.eat_if_mealtime(number, edit stores, @peak, hour + 1)
-    }
-  }
-
-  for number, edit rope in @ropes {
-    (hour_ago, altitude) = (teams[number], rope.team.altitude)
-
-    // Such a game noted these turn-arounds before the call, and they mustn't be noted again.
-    is_noted = hour_ago.order is some(order)
-      and order.turn_around == @now
-      and altitude > @peak.altitude(order.return_to)
-
-    rope.is_going_down = altitude < hour_ago.altitude or is_noted
-  }
 }
 
 pub fn Game.camp_of(self, number: TeamNumber) -> Camp? {

@@ -1,5 +1,7 @@
 // Where every unit of food, fuel and battery is. Only this module can change a count, and it can
 // only move a unit or use it up.
+part upgrades/first_supplies
+
 import json { Json }
 import server/store
 import ./mountain { Camp }
@@ -62,19 +64,6 @@ pub fn Supplies.new(brought: Stock, teams: Size) -> Supplies {
     caches: [brought, empty, empty, empty],
     packs: List.filled(teams, empty),
   }
-}
-
-// Supplies that lie as they once did, for a replay.
-pub fn Supplies.laid_out(caches: [Stock], packs: [Stock]) -> Supplies {
-  require caches.size == 4, packs.all(pack => pack.kg() <= max_load_kg)
-
-  brought = Stock {
-    food: caches.sum(it => it.food) + packs.sum(it => it.food),
-    fuel: caches.sum(it => it.fuel) + packs.sum(it => it.fuel),
-    batteries: caches.sum(it => it.batteries) + packs.sum(it => it.batteries),
-  }
-
-  Supplies { brought, used: Stock {}, caches, packs }
 }
 
 pub fn Supplies.cache(self, camp: Camp) -> Stock { @caches[Int(camp)] }
