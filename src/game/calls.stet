@@ -33,7 +33,7 @@ fn Game.open_call(edit self, edit log: Log) {
   }
 
   claim is_settled(self)
-  claim spreads_news(old self, self) and @base_knowledge.forecast == @weather.forecast(@now)
+  claim looks_and_shares(old self, self) and @base_knowledge.forecast == @weather.forecast(@now)
   claim log.entries
     == (old log).entries
       + roll_call_lines(old self, @ropes.map(rope => rope.link.is_open))
@@ -82,7 +82,7 @@ fn Game.open_call(edit self, edit log: Log) {
   prove open_links == @ropes.map(rope => rope.link.is_open)
   @base_knowledge.warnings = warnings
   @base_knowledge.forecast = @weather.forecast(@now)
-  @share_news()
+  @look_and_share()
   prove open_links == @ropes.map(rope => rope.link.is_open)
   prove on_air == @ropes.map(rope => on_air_at(rope))
 }

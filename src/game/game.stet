@@ -14,7 +14,7 @@ import ./rope { Rope, order_after }
 import ./specs/calls { connects_when_it_should, powers_base_radio, powers_radio }
 import ./specs/dangers { is_caught_just_in_danger, net_has_due_warnings, notes_new_catches }
 import ./specs/lines { adds_only_own_news, call_lines, lines_for_warnings, posts, roll_call_lines }
-import ./specs/news { has_no_news, is_settled, is_sound, looks_around, pools_news, spreads_news }
+import ./specs/news { has_no_news, is_settled, is_sound, sees_from, pools_news, looks_and_shares }
 import ./specs/stock { on_air_at, shows_batteries_spent, shows_drops_and_meals }
 import ./specs/views { carries, touches_only }
 import ./supplies { Stock, Supplies }
@@ -133,11 +133,18 @@ pub type Game {
     }
   }
   // Players learn only what they see or are told. An hour claims for itself what they see in it.
-  claim every method except [advance, pass_hour, look_around] {
-    has_no_news(old self, self) or spreads_news(old self, self)
+  claim every method except [advance, pass_hour, see_all_on_the_way] {
+    has_no_news(old self, self) or looks_and_shares(old self, self)
   }
   // During a call, a player learns of a change just if it's in view.
-  claim every method except [advance, pass_hour, open_call, call_team, look_around, share_news] {
+  claim every method except [
+    advance,
+    pass_hour,
+    open_call,
+    call_team,
+    see_all_on_the_way,
+    look_and_share,
+  ] {
     if is_settled(old self) {
       is_settled(self) and news.shows_only_changes_in_view(old self, self)
     }
@@ -338,7 +345,7 @@ pub fn Game.set_plan(edit self, number: TeamNumber, plan: Plan) {
   claim @ropes[number].team == Team { ..(old @ropes)[number].team, plan }
 
   @ropes[number].team.plan = plan
-  @share_news()
+  @look_and_share()
   proof news.settles_again(old self, self)
 }
 
@@ -354,7 +361,7 @@ pub fn Game.set_fallback(edit self, number: TeamNumber, fallback: Fallback) {
 
   if not @ropes[number].link.is_open { fail Refusal.out_of_contact }
   @ropes[number].team.fallback = fallback
-  @share_news()
+  @look_and_share()
 }
 
 pub fn Game.repack(edit self, number: TeamNumber, wanted: Stock) {
@@ -382,6 +389,6 @@ pub fn Game.repack(edit self, number: TeamNumber, wanted: Stock) {
 
   camp = @camp_of(number) else fail Refusal.not_in_camp
   @supplies.repack(number, camp, wanted)
-  @share_news()
+  @look_and_share()
   proof news.settles_again(old self, self)
 }

@@ -103,6 +103,6 @@ fn Game.pass_hour(edit self, edit log: Log) {
   }
 
   @now += 1
-  @look_around(hour_ago)
+  @see_all_on_the_way(hour_ago)
   prove altitudes == @ropes.map(rope => Int(rope.team.altitude))
 }

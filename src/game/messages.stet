@@ -102,5 +102,5 @@ fn Game.send(edit self, number: TeamNumber, message: Message, edit log: Log) {
 
   rope.link.post(message)
   rope.deliver(@now, @schedule.last_call(), edit log)
-  @share_news()
+  @look_and_share()
 }

@@ -9,7 +9,7 @@ pub fn Game.knowledge_of(self, station: Station) -> read Knowledge {
 }
 
 // As an hour ends, the players take in what they've passed in it, and what's around them.
-fn Game.look_around(edit self, hour_ago: [Team]) {
+fn Game.see_all_on_the_way(edit self, hour_ago: [Team]) {
   proved require hour_ago.size == @ropes.size, every rope in @ropes { not rope.link.is_open }
   claim identical(self, Game { ..old self, base_knowledge: @base_knowledge, ropes: @ropes })
   claim every number in 0..@ropes.size {
@@ -30,7 +30,7 @@ fn Game.look_around(edit self, hour_ago: [Team]) {
     @ropes[number].knowledge = @seen_in_passing(number, hour_ago)
   }
 
-  @share_news()
+  @look_and_share()
 }
 
 // Returns a team's knowledge, brought up to date about any camp that it has just passed, the teams
@@ -62,13 +62,13 @@ fn Game.seen_in_passing(self, own: TeamNumber, hour_ago: [Team]) -> Knowledge {
 
 // Every player looks around them. Then each team whose link is open tells base camp all that it
 // knows, and hears all that base camp knows.
-fn Game.share_news(edit self) {
+fn Game.look_and_share(edit self) {
   claim identical(self, Game { ..old self, base_knowledge: @base_knowledge, ropes: @ropes })
   claim every number in 0..@ropes.size {
     @ropes[number] == Rope { ..(old @ropes)[number], knowledge: @ropes[number].knowledge }
   }
 
-  claim spreads_news(old self, self)
+  claim looks_and_shares(old self, self)
 
   var pooled = @seen_from(@peak.altitude(:base), @base_knowledge)
   for number in 0..@ropes.size {
@@ -80,7 +80,7 @@ fn Game.share_news(edit self) {
       before = (old @ropes)[done]
       @ropes[done] == Rope { ..before, knowledge: @ropes[done].knowledge }
         and is_sound(@ropes[done].knowledge, @ropes.size, @now)
-        and looks_around(old self, before.team.altitude, before.knowledge, @ropes[done].knowledge)
+        and sees_from(old self, before.team.altitude, before.knowledge, @ropes[done].knowledge)
     }
 
     altitude = @ropes[number].team.altitude
@@ -103,7 +103,7 @@ fn Game.share_news(edit self) {
 // Returns `knowledge`, brought up to date about the teams and the cache at one spot.
 fn Game.seen_from(self, altitude: Altitude, take knowledge: Knowledge) -> Knowledge {
   proved require is_sound(knowledge, @ropes.size, @now)
-  claim is_sound(result, @ropes.size, @now) and looks_around(self, altitude, old knowledge, result)
+  claim is_sound(result, @ropes.size, @now) and sees_from(self, altitude, old knowledge, result)
 
   for number, rope in @ropes {
     if rope.team.altitude == altitude { knowledge.teams[number] = @sighting_of(number) }

@@ -23,7 +23,7 @@ pub spec fn cache_now(game: Game, camp: Camp) -> CacheSighting {
 }
 
 // `after` has the present truth about the teams and the cache at `spot`, and is otherwise `before`.
-pub spec fn looks_around(game: Game, spot: Int, before: Knowledge, after: Knowledge) -> Bool {
+pub spec fn sees_from(game: Game, spot: Int, before: Knowledge, after: Knowledge) -> Bool {
   after.forecast == before.forecast
     and after.warnings == before.warnings
     and (every number in 0..game.ropes.size {
@@ -84,7 +84,7 @@ pub spec fn pools_news(before: Game, game: Game, teams: Int, pooled: Knowledge) 
 
 // A team on its own learns just what's at its own spot, and everyone on the net learns just what
 // they have between them.
-pub spec fn spreads_news(before: Game, after: Game) -> Bool {
+pub spec fn looks_and_shares(before: Game, after: Game) -> Bool {
   opaque
   after.ropes.size == before.ropes.size
     and pools_news(before, after, after.ropes.size, after.base_knowledge)
@@ -93,7 +93,7 @@ pub spec fn spreads_news(before: Game, after: Game) -> Bool {
       if rope.link.is_open {
         rope.knowledge == after.base_knowledge
       } else {
-        looks_around(after, rope.team.altitude, before.ropes[number].knowledge, rope.knowledge)
+        sees_from(after, rope.team.altitude, before.ropes[number].knowledge, rope.knowledge)
       }
     }
 }
@@ -134,7 +134,7 @@ pub spec fn sees_all_on_the_way(before: Game, hour_ago: [Team], after: Game) -> 
   opaque
   after.ropes.size == before.ropes.size
     and hour_ago.size == after.ropes.size
-    and looks_around(after, after.peak.altitude(:base), before.base_knowledge, after.base_knowledge)
+    and sees_from(after, after.peak.altitude(:base), before.base_knowledge, after.base_knowledge)
     and every own in 0..after.ropes.size {
       (knew, known) = (before.ropes[own].knowledge, after.ropes[own].knowledge)
       here = after.ropes[own].team.altitude
@@ -219,7 +219,7 @@ pub spec fn shows_only_changes_in_view(before: Game, after: Game) -> Bool {
 
 // With the clock and the links as they were, nothing is newer than what the net already had.
 pub proof fn settles_again(before: Game, after: Game) {
-  require spreads_news(before, after), after.now == before.now, after.peak == before.peak
+  require looks_and_shares(before, after), after.now == before.now, after.peak == before.peak
   require after.ropes.size == before.ropes.size
   require after.base_knowledge.forecast == before.base_knowledge.forecast
   require after.base_knowledge.warnings == before.base_knowledge.warnings
