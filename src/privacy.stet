@@ -18,7 +18,7 @@ import ./journal
 import ./lobby
 import ./play
 import ./report
-import ./specs/moves { Played, after_move, outcome, situation_in, with_deadline }
+import ./specs/moves { Played, after_move, answer_of, situation_in, with_deadline }
 import ./state { State }
 
 // All that the player in one seat may know of an expedition. That leaves out the seed, and for a
@@ -63,8 +63,8 @@ pub fn briefing_gives_nothing_away(a: State, b: State, member: Str, id: Str) -> 
     fails nothing {
   claim result
 
-  one = outcome(() => lobby.briefing_for(a, member, id))
-  other = outcome(() => lobby.briefing_for(b, member, id))
+  one = answer_of(() => lobby.briefing_for(a, member, id))
+  other = answer_of(() => lobby.briefing_for(b, member, id))
   proof_only(not worlds_look_alike(a, b, member, id) or identical(one, other))
 }
 
@@ -72,8 +72,8 @@ pub fn situation_gives_nothing_away(a: State, b: State, member: Str, id: Str) ->
     fails nothing {
   claim result
 
-  one = outcome(() => play.situation_for(a, member, id))
-  other = outcome(() => play.situation_for(b, member, id))
+  one = answer_of(() => play.situation_for(a, member, id))
+  other = answer_of(() => play.situation_for(b, member, id))
   proof {
     if a.place_of(member, id) is some((first, seat))
         and b.place_of(member, id) is some((second, _))
@@ -91,8 +91,8 @@ pub fn report_gives_nothing_away(a: State, b: State, member: Str, id: Str) -> Pr
     fails nothing {
   claim result
 
-  one = outcome(() => report.report_for(a, member, id))
-  other = outcome(() => report.report_for(b, member, id))
+  one = answer_of(() => report.report_for(a, member, id))
+  other = answer_of(() => report.report_for(b, member, id))
   spec is_over = a.place_of(member, id) is some((planned, _)) and planned.stage() is :over
   proof_only(is_over or not worlds_look_alike(a, b, member, id) or identical(one, other))
 }
@@ -106,8 +106,8 @@ pub fn logbook_gives_nothing_away(
 ) -> ProofOnly<Bool> fails nothing {
   claim result
 
-  one = outcome(() => journal.page_for(a, member, id, from))
-  other = outcome(() => journal.page_for(b, member, id, from))
+  one = answer_of(() => journal.page_for(a, member, id, from))
+  other = answer_of(() => journal.page_for(b, member, id, from))
   proof_only(not worlds_look_alike(a, b, member, id) or identical(one, other))
 }
 
@@ -137,10 +137,10 @@ pub fn move_gives_nothing_away(a: State, b: State, tx: Tx, id: Str, move: Move) 
   var after_a = copy a, after_b = copy b
 
   // allow(lost-edit): only the proof reads it.
-  one = outcome(() => play.situation_after(edit after_a, tx, id, move))
+  one = answer_of(() => play.situation_after(edit after_a, tx, id, move))
 
   // allow(lost-edit): only the proof reads it.
-  other = outcome(() => play.situation_after(edit after_b, tx, id, move))
+  other = answer_of(() => play.situation_after(edit after_b, tx, id, move))
   spec is_new_call = one is :replied(_)
     and other is :replied(_)
     and (call_in(after_a, id) != call_in(a, id) or call_in(after_b, id) != call_in(b, id))

@@ -5,9 +5,9 @@ import ../expedition { Expedition, Move, SeatNumber }
 import ../game/logbook { Log }
 import ../situation { Situation, situation_of }
 
-pub type Outcome<T> = replied(T) | refused(error.Error)
+pub type Answer<T> = replied(T) | refused(error.Error)
 
-pub fn outcome<T>(reply: fn() -> T fails error.Error) -> Outcome<T> {
+pub fn answer_of<T>(reply: fn() -> T fails error.Error) -> Answer<T> {
   :replied(reply() catch refusal { return :refused(refusal) })
 }
 
@@ -29,6 +29,6 @@ pub fn with_deadline(expedition: Expedition, now: Moment) -> Expedition? {
   next
 }
 
-pub fn situation_in(expedition: Expedition, seat: SeatNumber) -> Outcome<Situation>? {
-  outcome(() => situation_of(expedition, seat))
+pub fn situation_in(expedition: Expedition, seat: SeatNumber) -> Answer<Situation>? {
+  answer_of(() => situation_of(expedition, seat))
 }
