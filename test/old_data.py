@@ -32,7 +32,7 @@ def turn_arounds(leader, path):
 
 
 def check_turn_arounds():
-    """This was saved before a rope had `is_going_down`. Both expeditions are at the call of day 1,
+    """The first version saved this. Both expeditions are at the call of day 1,
     18:00, which is Red's turn-around time. In "In camp", Red is at camp 1 and has the line already. In
     "Climbing", it's below its return_to, and hasn't."""
     with serving_saved("at_turn_around.tgz", ["ann", "bob"]) as (base, red):

@@ -170,9 +170,5 @@ fn Game.close_call(self, edit log: Log) {
   claim adds_only_own_news(self, @now, old log, log)
 
   log.snapshots.push(@snapshot())
-  for number, rope in @ropes {
-    if rope.team.turns_around(@peak, @now, rope.is_going_down) {
-      log.add(:team(number), @now, :turned_around)
-    }
-  }
+  for number, rope in @ropes { rope.note_turn_around(number, @peak, @now, edit log) }
 }

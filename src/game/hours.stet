@@ -58,7 +58,9 @@ fn Game.pass_hour(edit self, edit log: Log) {
 
     rope.link.set_open(false)
     rope.team.spend_hour(number, edit @supplies, @peak, sky, @now, rope.knowledge.warnings)
-    rope.is_going_down = rope.team.altitude < hour_ago[number].altitude
+
+    // A team that's already on its way down doesn't turn around.
+    rope.skips_turn_around_line = rope.team.altitude < hour_ago[number].altitude
     spec altitudes = altitudes + [rope.team.altitude]
   }
 
@@ -91,15 +93,7 @@ fn Game.pass_hour(edit self, edit log: Log) {
     rope.team.eat_if_mealtime(number, edit @supplies, @peak, @now + 1)
     (start, end) = (hour_ago[number].altitude, rope.team.altitude)
     newly_caught_by = rope.suffer(@hazards.filter(it => it.catches(@peak, @now, start, end)))
-    log.add_hour(
-      :team(number),
-      @now,
-      @schedule,
-      @peak,
-      hour_ago[number],
-      rope.team,
-      newly_caught_by,
-    )
+    rope.note_hour(number, @now + 1, @schedule, @peak, hour_ago[number], newly_caught_by, edit log)
   }
 
   @now += 1

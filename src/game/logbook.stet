@@ -1,5 +1,5 @@
 // Each player's logbook, which has only what that player did, saw or heard.
-import ./clock { Hour, Schedule }
+import ./clock { Hour }
 import ./hazard { Hazard }
 import ./knowledge { Snapshot }
 import ./mountain { Mountain, Place }
@@ -65,42 +65,4 @@ pub spec fn has_catch_since(log: Log, from: Size, owner: Station, avalanche: Haz
   any at in from..log.entries.size {
     log.entries[at].0 == owner and log.entries[at].1.event == :caught(avalanche)
   }
-}
-
-// Records what a team's leader would note of the hour that began at `hour`.
-pub fn Log.add_hour(
-  edit self,
-  owner: Station,
-  hour: Hour,
-  schedule: Schedule,
-  peak: Mountain,
-  before: Team,
-  after: Team,
-  newly_caught_by: [Hazard],
-) {
-  claim @snapshots == old @snapshots and (old @entries).is_prefix_of(@entries)
-  claim every at in (old @entries).size..@entries.size {
-    (whose, entry) = @entries[at]
-    whose == owner and entry.at == hour + 1 and is_true_of(entry, after, newly_caught_by, peak)
-  }
-
-  claim every avalanche in newly_caught_by {
-    has_catch_since(self, (old @entries).size, owner, avalanche)
-  }
-
-  if after.altitude != before.altitude {
-    for place in Place.all {
-      if peak.altitude(place) == after.altitude { @add(owner, hour + 1, :reached(place)) }
-    }
-  }
-
-  // A call may still bring a new order, so Game.advance notes a turn-around at a call's time.
-  if not schedule.is_call(hour + 1)
-      and after.turns_around(peak, hour + 1, is_going_down: after.altitude < before.altitude) {
-    @add(owner, hour + 1, :turned_around)
-  }
-
-  if after.body.is_hungry and not before.body.is_hungry { @add(owner, hour + 1, :went_hungry) }
-  for avalanche in newly_caught_by { @add(owner, hour + 1, :caught(avalanche)) }
-  if after.body.is_spent and not before.body.is_spent { @add(owner, hour + 1, :exhausted) }
 }

@@ -1,8 +1,10 @@
 // A team together with its end of the radio. This is the only place where a team gets an order.
-import ./clock { Hour }
+import server/store
+import ./clock { Hour, Schedule }
 import ./hazard { Hazard }
 import ./knowledge { Knowledge }
-import ./logbook { Entry, Log }
+import ./logbook { Entry, Log, has_catch_since, is_true_of }
+import ./mountain { Mountain, Place }
 import ./radio { Link, Message, Radio, Station, TeamNumber }
 import ./team { Order, Team }
 
@@ -12,9 +14,11 @@ pub data Rope {
   radio: Radio,
   link: Link,
   knowledge: Knowledge,
-  is_going_down: Bool = false,  // It lost height in the last hour.
+  skips_turn_around_line: Bool = false,  // If its time is the present hour, that gets no line.
   caught_by: List<Hazard> = [],
 }
+
+pub Rope is store.Row { skips_turn_around_line as "is_going_down" }
 
 // The last order among the messages, or else the one that was held, with each postponement that
 // came after it.
@@ -125,4 +129,47 @@ pub fn Rope.suffer(edit self, hazards: [Hazard]) -> List<Hazard> {
   new = hazards.filter(it => not @caught_by.has(it))
   @caught_by.extend(new)
   new
+}
+
+// This alone decides whether a logbook says that its team turned around, in the hour that begins at
+// `now`.
+pub fn Rope.note_turn_around(self, number: TeamNumber, peak: Mountain, now: Hour, edit log: Log) {
+  if @team.has_to_turn_around(peak, now) and not @skips_turn_around_line {
+    log.add(:team(number), now, :turned_around)
+  }
+}
+
+// Records what the team's leader would note of the hour that ends at `now`.
+pub fn Rope.note_hour(
+  self,
+  number: TeamNumber,
+  now: Hour,
+  schedule: Schedule,
+  peak: Mountain,
+  hour_ago: Team,
+  newly_caught_by: [Hazard],
+  edit log: Log,
+) {
+  claim log.snapshots == (old log).snapshots and (old log).entries.is_prefix_of(log.entries)
+  claim every at in (old log).entries.size..log.entries.size {
+    (whose, entry) = log.entries[at]
+    whose == :team(number) and entry.at == now and is_true_of(entry, @team, newly_caught_by, peak)
+  }
+
+  claim every avalanche in newly_caught_by {
+    has_catch_since(log, (old log).entries.size, :team(number), avalanche)
+  }
+
+  owner = Station.team(number)
+  if @team.altitude != hour_ago.altitude {
+    for place in Place.all {
+      if peak.altitude(place) == @team.altitude { log.add(owner, now, :reached(place)) }
+    }
+  }
+
+  // A call may still bring a new order, so at a call's time this waits for `Game.close_call`.
+  if not schedule.is_call(now) { @note_turn_around(number, peak, now, edit log) }
+  if @team.body.is_hungry and not hour_ago.body.is_hungry { log.add(owner, now, :went_hungry) }
+  for avalanche in newly_caught_by { log.add(owner, now, :caught(avalanche)) }
+  if @team.body.is_spent and not hour_ago.body.is_spent { log.add(owner, now, :exhausted) }
 }

@@ -61,12 +61,11 @@ pub fn Team.has_turned_around(self, now: Hour) -> Bool {
   @order is some(order) and (now >= order.turn_around or (order.goal is :summit and @has_summited))
 }
 
-// Whether the team turns around in the hour that begins at `now`: its time comes just then, and
-// sends it down when it wasn't on its way already.
-pub fn Team.turns_around(self, peak: Mountain, now: Hour, is_going_down: Bool) -> Bool {
+// Whether the team's time comes at `now`, and finds it where it can't stay.
+pub fn Team.has_to_turn_around(self, peak: Mountain, now: Hour) -> Bool {
   order = @order else return false
   has_to_go_down = peak.camp_at(@altitude) is none or @altitude > peak.altitude(order.return_to)
-  now == order.turn_around and has_to_go_down and not is_going_down
+  now == order.turn_around and has_to_go_down
 }
 
 fn lower(a: Place, b: Place) -> Place {
@@ -262,7 +261,7 @@ pub fn Team.spend_hour(
   require number < supplies.packs.size, @altitude >= peak.altitude(:base)
   claim @altitude >= peak.altitude(:base)
   claim keeps_turn_around(old self, self, peak, now)
-  claim if (old self).turns_around(peak, now, is_going_down: false) { @altitude < old @altitude }
+  claim if (old self).has_to_turn_around(peak, now) { @altitude < old @altitude }
   claim climbs_only_as_ordered(old self, self, peak)
   claim summits_only_at_the_top(old self, self, peak)
   claim follows_fallback(old self, self, peak)

@@ -1,8 +1,8 @@
 // Upgrades a game that the first version saved. No newer game needs any of this.
 part of game
 
-// Works out `is_going_down` for a game that was saved without it, by replaying the hours since the
-// previous call, if there was one.
+// Works out each rope's `skips_turn_around_line`, by replaying the hours since the previous call,
+// if there was one.
 pub fn Game.upgrade(edit self, previous_call: Snapshot?) {
   @needs_upgrade = false
   previous = previous_call else return
@@ -24,6 +24,6 @@ pub fn Game.upgrade(edit self, previous_call: Snapshot?) {
       and order.turn_around == @now
       and altitude > @peak.altitude(order.return_to)
 
-    rope.is_going_down = altitude < hour_ago.altitude or is_noted
+    rope.skips_turn_around_line = altitude < hour_ago.altitude or is_noted
   }
 }

@@ -1,6 +1,6 @@
-// The game as it's read if it was saved before a rope had `is_going_down`.
+// The game as it's read if the first version saved it.
 fn Game.as_saved_by_old_version(self) -> Game {
-  ropes = @ropes.map(rope => Rope { ..rope, is_going_down: false })
+  ropes = @ropes.map(rope => Rope { ..rope, skips_turn_around_line: false })
   Game { ..self, ropes, needs_upgrade: true }
 }
 
@@ -22,7 +22,7 @@ test "an upgrade finds which teams were going down, unless the old version has n
       order = orders[number] else continue
       if order.turn_around == game.now
           and rope.team.altitude > game.peak.altitude(order.return_to) {
-        rope.is_going_down = true
+        rope.skips_turn_around_line = true
       }
     }
 
