@@ -284,11 +284,10 @@ pub fn Expedition.advance(edit self, edit log: Log) {
   for edit player in @players { player.is_ready = false }
 }
 
-// Ends a call whose deadline has come, or if a move was refused within its time, moves the
-// deadline.
-pub fn Expedition.run_out(edit self, now: Moment, last_refusal: Moment, edit log: Log) {
+// Ends a call whose deadline has come, or if a move got 507 within its time, moves the deadline.
+pub fn Expedition.run_out(edit self, now: Moment, last_507: Moment, edit log: Log) {
   seconds = @settings.seconds_per_call else panic("only a timed call runs out")
-  held_until = last_refusal + Duration.from_seconds(seconds)
+  held_until = last_507 + Duration.from_seconds(seconds)
   if held_until <= now { return @advance(edit log) }
   @deadline = Deadline { call: @started_game().now, at: held_until }
 }

@@ -5,17 +5,17 @@ import server/rules
 import ./state { database }
 
 // The time is kept outside the store as well, since a full disk can fail any change.
-pub type LastRefusal { at: Moment = Moment.epoch() }
+pub type Last507 { at: Moment = Moment.epoch() }
 
-pub locked port Holds = LastRefusal { note, time }
+pub locked port Holds = Last507 { note, time }
 
 const noted = tasks.Notify.new()
 
-pub fn LastRefusal.new() -> LastRefusal { LastRefusal {} }
+pub fn Last507.new() -> Last507 { Last507 {} }
 
-fn LastRefusal.time(self) -> Moment { @at }
+fn Last507.time(self) -> Moment { @at }
 
-fn LastRefusal.note(edit self, at: Moment) {
+fn Last507.note(edit self, at: Moment) {
   @at = max(@at, at)
   noted.wake_all()
 }
@@ -29,7 +29,7 @@ pub fn hold_calls() {
   // If this fails, the time is saved with the next work that falls due.
   database.change(rules.no_caller(), (saved, tx) => {
     tx.allow_when_full()
-    saved.note_refusal(at)
+    saved.note_507(at)
   }) catch _ {}
 }
 

@@ -56,7 +56,7 @@ fn main() {
   code = join_code.from_settings()
   with settings.Given = settings.give(code),
       saved_state.Store = database.open(),
-      Holds = holds.LastRefusal() {
+      Holds = holds.Last507() {
     // Up to four cores serve requests. They share what's provided above, and each has its own
     // copy of anything that's created inside this call.
     cores.each(config.core_count(port), _ => {

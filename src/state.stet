@@ -31,10 +31,10 @@ pub type State {
   expeditions: store.Table<Text, Expedition, store.InMemory, ExpeditionIndexes> = store.Table(),
   logbooks: store.Table<(Text, Int, Int), Entry> = store.Table(),  // by expedition, seat and line
   snapshots: store.Table<(Text, Int), Snapshot> = store.Table(),  // by expedition and hour
-  last_refusal: Moment = Moment.epoch(),  // when a move, in any expedition, last got 507
+  last_507: Moment = Moment.epoch(),  // when a move, in any expedition, last got 507
 }
 
-pub State is store.Tables
+pub State is store.Tables { last_507 as "last_refusal" }
 
 pub const database = saved_state.Database<State>.new()
 
@@ -184,15 +184,15 @@ pub fn State.leave(edit self, tx: Tx, seat: Seat) {
   @change(seat.expedition_id, tx.now, (expedition, log) => expedition.leave(seat.number, edit log))
 }
 
-pub fn State.note_refusal(edit self, at: Moment) { @last_refusal = max(@last_refusal, at) }
+pub fn State.note_507(edit self, at: Moment) { @last_507 = max(@last_507, at) }
 
-// `last_refusal` may be later than the one that could be saved.
-pub fn run_due_work(last_refusal: Moment) {
+// `last_507` may be later than the one that could be saved.
+pub fn run_due_work(last_507: Moment) {
   jobs.when_due(
     database,
     state => state.expeditions.times(it => it.due),
     (state, tx, id) => {
-      state.note_refusal(last_refusal)
+      state.note_507(last_507)
       act_when_due(edit state, edit tx, id)
     },
   )
@@ -205,15 +205,15 @@ fn act_when_due(edit state: State, edit tx: Tx, id: Str) {
   if is_deserted {
     state.erase_some(id, tx.now)
   } else {
-    (now, last_refusal) = (tx.now, state.last_refusal)
-    state.change(id, now, (expedition, log) => expedition.run_out(now, last_refusal, edit log))
+    (now, last_507) = (tx.now, state.last_507)
+    state.change(id, now, (expedition, log) => expedition.run_out(now, last_507, edit log))
   }
 }
 
 // Erasing is what frees memory when it's full, and the store then allows only small changes.
 fn State.erase_some(edit self, id: Str, now: Moment) {
   // A new table has to be listed here.
-  State { expeditions: _, logbooks: _, snapshots: _, last_refusal: _ } = self
+  State { expeditions: _, logbooks: _, snapshots: _, last_507: _ } = self
   if @logbooks.count_under(id) > 0 {
     _ = @logbooks.remove_range(:under(id), limit: lines_erased_at_once)
     _ = @expeditions.update(id, expedition => expedition.pause_erasing(now))
@@ -240,7 +240,7 @@ pub State is saved_state.Stored {
 
   fn rules(before: State, after: State, edit tx: Tx) {
     // A new table won't compile until it's listed here. Give it a rule, or write `name: _`.
-    State { expeditions, logbooks, snapshots, last_refusal } = after
+    State { expeditions, logbooks, snapshots, last_507 } = after
 
     by_a_player = expeditions.all_changes(before.expeditions, (_, was, now) => {
       was?.seat_of(tx.user_id) is not none
@@ -252,13 +252,13 @@ pub State is saved_state.Stored {
       tx.keeps_rule("only its players, or its time running out, change an expedition", by_a_player)
     proved require kept_to_players
 
-    waits_for_moves = last_refusal >= before.last_refusal
+    waits_for_moves = last_507 >= before.last_507
       and expeditions.all_changes(before.expeditions, (_, was, now) => {
         (from, to) = (was else return true, now else return true)
         from.present_call() == to.present_call()
           or from.seat_of(tx.user_id) is not none
           or (from.settings.seconds_per_call is some(seconds)
-            and last_refusal + Duration.from_seconds(seconds) <= tx.now)
+            and last_507 + Duration.from_seconds(seconds) <= tx.now)
       })
 
     kept_waiting =

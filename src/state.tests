@@ -68,7 +68,7 @@ test "only its players end a call that hasn't had its whole time since a 507" {
     it.make(0, :start, edit lines)
   })
 
-  before.note_refusal(Moment.from_seconds(50))
+  before.note_507(Moment.from_seconds(50))
   var after = copy before
   _ = after.expeditions.update("0", it => it.advance(edit log))
   saved_state.run_rules(before, after, edit tx)
