@@ -284,12 +284,8 @@ pub fn Expedition.advance(edit self, edit log: Log) {
   for edit player in @players { player.is_ready = false }
 }
 
-// Ends a call whose deadline has come, or if a move got 507 within its time, moves the deadline.
-pub fn Expedition.run_out(edit self, now: Moment, last_507: Moment, edit log: Log) {
-  seconds = @settings.seconds_per_call else panic("only a timed call runs out")
-  held_until = last_507 + Duration.from_seconds(seconds)
-  if held_until <= now { return @advance(edit log) }
-  @deadline = Deadline { call: @started_game().now, at: held_until }
+pub fn Expedition.extend_call(edit self, until: Moment) {
+  @deadline = Deadline { call: @started_game().now, at: until }
 }
 
 // A new call gets its whole time from `now`, so a server that was down doesn't rush through the

@@ -11,14 +11,13 @@ import server/http
 import server/members
 import server/saved_state
 import ./accounts
-import ./holds { Holds }
 import ./join_code
 import ./journal
 import ./lobby
 import ./play
 import ./privacy
 import ./report
-import ./state { database }
+import ./state { Holds, database }
 
 // Nobody signs up but by a request that has passed the check of its join code.
 claim before account.sign_up_with_rules(_, _, _, _, _) inside accounts.join {
@@ -31,7 +30,7 @@ fn add_routes(edit router: http.Router<Text>) {
   play.add_routes(edit router)
   journal.add_routes(edit router)
   report.add_routes(edit router)
-  router.background(() => holds.run_due_work())
+  router.background(() => state.run_due_work())
   router.health("/healthz", () => true)
 }
 
@@ -56,7 +55,7 @@ fn main() {
   code = join_code.from_settings()
   with settings.Given = settings.give(code),
       saved_state.Store = database.open(),
-      Holds = holds.Last507() {
+      Holds = state.Last507() {
     // Up to four cores serve requests. They share what's provided above, and each has its own
     // copy of anything that's created inside this call.
     cores.each(config.core_count(port), _ => {

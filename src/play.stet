@@ -10,10 +10,9 @@ import ./game/mountain { Camp, Place }
 import ./game/radio { ListenHours, Words }
 import ./game/supplies { Stock }
 import ./game/team { ExtraHours, Fallback, Order, Plan }
-import ./holds { hold_calls }
 import ./situation { Situation, situation_of }
 import ./specs/moves { after_move, situation_in, with_deadline }
-import ./state { State, database }
+import ./state { State, database, hold_calls }
 
 pub fn add_routes(edit router: http.Router<Text>) {
   router.read("GET /expeditions/:id/situation", show)
@@ -66,9 +65,9 @@ pub fn situation_after(edit state: State, tx: Tx, id: Str, move: Move) -> Situat
 fn play(caller: SignedIn<Text>, request: Request, id: Str, move: Move) -> Response {
   database.write(request, caller, (state, tx) => {
     http.json_of(200, situation_after(edit state, tx, id, move))
-  }) catch refusal {
-    if refusal.status == 507 { hold_calls() }
-    fail refusal
+  }) catch failure {
+    if failure.status == 507 { hold_calls() }
+    fail failure
   }
 }
 

@@ -1,4 +1,6 @@
 // The stored data, and the rules that every change to it follows.
+part holds
+
 import error
 import server/jobs
 import server/saved_state { Tx }
@@ -31,7 +33,7 @@ pub type State {
   expeditions: store.Table<Text, Expedition, store.InMemory, ExpeditionIndexes> = store.Table(),
   logbooks: store.Table<(Text, Int, Int), Entry> = store.Table(),  // by expedition, seat and line
   snapshots: store.Table<(Text, Int), Snapshot> = store.Table(),  // by expedition and hour
-  last_507: Moment = Moment.epoch(),  // when a move, in any expedition, last got 507
+  last_507: Moment = Moment.epoch(),  // when any move last got 507. See holds.stet.
 }
 
 pub State is store.Tables { last_507 as "last_refusal" }
@@ -184,30 +186,11 @@ pub fn State.leave(edit self, tx: Tx, seat: Seat) {
   @change(seat.expedition_id, tx.now, (expedition, log) => expedition.leave(seat.number, edit log))
 }
 
-pub fn State.note_507(edit self, at: Moment) { @last_507 = max(@last_507, at) }
-
-// `last_507` may be later than the one that could be saved.
-pub fn run_due_work(last_507: Moment) {
-  jobs.when_due(
-    database,
-    state => state.expeditions.times(it => it.due),
-    (state, tx, id) => {
-      state.note_507(last_507)
-      act_when_due(edit state, edit tx, id)
-    },
-  )
-}
-
 fn act_when_due(edit state: State, edit tx: Tx, id: Str) {
   (is_deserted, due) =
     state.expeditions.read(id, it => (it.is_deserted(), it.due())) else panic("a due row exists")
   if not (due is some(at) and at <= tx.now) { panic("the library calls this only when it's due") }
-  if is_deserted {
-    state.erase_some(id, tx.now)
-  } else {
-    (now, last_507) = (tx.now, state.last_507)
-    state.change(id, now, (expedition, log) => expedition.run_out(now, last_507, edit log))
-  }
+  if is_deserted { state.erase_some(id, tx.now) } else { state.end_or_hold_call(id, tx.now) }
 }
 
 // Erasing is what frees memory when it's full, and the store then allows only small changes.
