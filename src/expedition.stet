@@ -339,13 +339,7 @@ pub spec fn has_sent(
   next = after.game else return false
   number = max(seat, listener) - 1
   is_heard = order is not none and game.ropes.get(number)?.link.is_open == some(true)
-  message = Message {
-    from: station_of(seat),
-    to: station_of(listener),
-    sent_at: game.now,
-    text,
-    order,
-  }
+  message = Message(station_of(seat), station_of(listener), game.now, text, order)
 
   radio.belongs_on_link(message, number)
     and views.carries(game, next, number, message)

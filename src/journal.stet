@@ -5,7 +5,7 @@ import server/verbs { Verbs }
 import ./game/clock { Time, time_of }
 import ./game/game { Names }
 import ./game/logbook { Entry }
-import ./game/radio { Message }
+import ./game/radio { Message, MessageKind }
 import ./game/team { Order }
 import ./situation { MessageView, view_message }
 import ./state { State, database }
@@ -47,16 +47,16 @@ pub fn line_of(names: Names, entry: Entry) -> Line {
   Line { at: time_of(entry.at), text, message }
 }
 
-fn describe_message(message: Message) -> Text {
-  if message.postpone_hours is some(hours) { return "turn around {hours} h later" }
-  describe_contents(message.order, message.text)
-}
+fn describe_message(message: Message) -> Text { describe_contents(message.kind(), message.text) }
 
 // A player's words are quoted, so that they can't pass for another line of the report.
-pub fn describe_contents(order: Order?, text: Str) -> Text {
-  given = order else return json.quote(text)
-  if text.is_empty() { return describe_order(given) }
-  "{describe_order(given)}. {json.quote(text)}"
+pub fn describe_contents(kind: MessageKind, text: Str) -> Text {
+  match kind {
+    :just_words => json.quote(text)
+    :order(order) if text.is_empty() => describe_order(order)
+    :order(order) => "{describe_order(order)}. {json.quote(text)}"
+    :postponement(hours) => "turn around {hours} h later"
+  }
 }
 
 pub fn describe_order(order: Order) -> Text {

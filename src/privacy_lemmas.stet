@@ -174,13 +174,7 @@ proof fn stay_alike_after_message(
       and b.game_if_started() is some(game_b)
       and b2.game_if_started() is some(next_b) {
     prove game_a.now == game_b.now
-    message = radio.Message {
-      from: station_of(seat),
-      to: station_of(listener),
-      sent_at: game_a.now,
-      text,
-      order,
-    }
+    message = radio.Message(station_of(seat), station_of(listener), game_a.now, text, order)
 
     views.stay_alike_after_message(game_a, next_a, game_b, next_b, max(seat, listener) - 1, message)
   }
@@ -324,13 +318,7 @@ proof fn message_leaves_no_trace(
       and expedition.seat_named(before.player_names(), to) is some(listener) {
     prove expedition.has_sent(before, after.expedition, mover, listener, text, order)
     number = max(mover, listener) - 1
-    message = radio.Message {
-      from: station_of(mover),
-      to: station_of(listener),
-      sent_at: game.now,
-      text,
-      order,
-    }
+    message = radio.Message(station_of(mover), station_of(listener), game.now, text, order)
 
     views.unheard_message_looks_alike(game, next, station_of(watcher), number, message)
     prove watcher != listener or not game.ropes[number].link.is_open

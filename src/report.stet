@@ -182,18 +182,7 @@ fn Report.as_text(self) -> Text {
   }
 
   if not @never_delivered.is_empty() { out.add("\nNever delivered\n") }
-  for message in @never_delivered {
-    sent_at = in_words(message.sent_at)
-    (kind, content) = if message.postpone_hours is some(hours) {
-      ("postponement", "{hours} h")
-    } else {
-      order = message.order?.to_order()
-      (if order is none { "message" } else { "order" }, describe_contents(order, message.text))
-    }
-
-    out.add("  {sent_at}, {kind} from {message.from} to {message.to}: {content}\n")
-  }
-
+  for message in @never_delivered { add_undelivered(edit out, message) }
   out
 }
 
@@ -205,6 +194,17 @@ fn add_hazard(edit out: Text, hazard: HazardStory) {
     it.heard.map(at => "heard the warning on {in_words(at)}") else "never heard the warning",
     it.caught.map(at => "caught on {in_words(at)}") else "not caught",
   ]))
+}
+
+fn add_undelivered(edit out: Text, message: MessageView) {
+  (kind, contents) = match message.kind {
+    :just_words => ("message", describe_contents(message.kind, message.text))
+    :order(_) => ("order", describe_contents(message.kind, message.text))
+    :postponement(hours) => ("postponement", "{hours} h")
+  }
+
+  sent_at = in_words(message.sent_at)
+  out.add("  {sent_at}, {kind} from {message.from} to {message.to}: {contents}\n")
 }
 
 fn in_words(time: Time) -> Text { clock.describe(time.to_hour()) }

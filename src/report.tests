@@ -32,7 +32,7 @@ test "whatever was written and never delivered reads as it does in its sender's 
 ) {
   order =
     ordered.map(((goal, at, return_to)) => Order { goal, turn_around: at.to_hour(), return_to })
-  message = Message { from: :base, to: :team(0), sent_at: 6, text, order }
+  message = Message(from: :base, to: :team(0), sent_at: 6, text, order)
   names = Names { teams: ["Red"] }
   written = line_of(names, Entry { at: 6, event: :sent(message) }).text.trim_prefix("Wrote")
   report = Report { ..bare_report, never_delivered: [view_message(names, message)] }

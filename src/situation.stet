@@ -7,7 +7,7 @@ import ./game/game { Game, Names }
 import ./game/hazard { Hazard }
 import ./game/knowledge { Knowledge, TeamSighting }
 import ./game/mountain { Camp, Mountain, Place }
-import ./game/radio { Link, ListenHours, Message, Station }
+import ./game/radio { Link, ListenHours, Message, MessageKind, Station }
 import ./game/supplies { Stock }
 import ./game/team { Fallback, Order, Plan }
 import ./game/weather { Sky }
@@ -23,28 +23,34 @@ fn view_order(order: Order) -> OrderView {
   }
 }
 
-pub fn OrderView.to_order(self) -> Order {
-  Order { goal: @goal, turn_around: @turn_around.to_hour(), return_to: @return_to }
-}
-
 pub data MessageView {
   from: Text,
   to: Text,
   sent_at: Time,
   text: Text,
-  order: OrderView?,
-  postpone_hours: Int?,
+  order: OrderView? = none,
+  postpone_hours: Int? = none,
+  kind: MessageKind = :just_words,  // for the text report
 }
 
+pub MessageView is Json { skip kind }
+
 pub fn view_message(names: Names, message: Message) -> MessageView {
-  MessageView {
+  var view = MessageView {
     from: names.of(message.from),
     to: names.of(message.to),
     sent_at: time_of(message.sent_at),
     text: message.text,
-    order: message.order.map(order => view_order(order)),
-    postpone_hours: message.postpone_hours,
+    kind: message.kind(),
   }
+
+  match view.kind {
+    :just_words => {}
+    :order(order) => view.order = view_order(order)
+    :postponement(hours) => view.postpone_hours = hours
+  }
+
+  view
 }
 
 data TeamView {

@@ -4,7 +4,7 @@ import ./hazard { Hazard }
 import ./knowledge { Snapshot }
 import ./mountain { Mountain, Place }
 import ./radio { Message, Station, Words }
-import ./team { ExtraHours, Team }
+import ./team { ExtraHours, Order, Team }
 
 pub type Event =
   | sent(Message)
@@ -43,6 +43,28 @@ pub data Log { entries: List<(Station, Entry)> = [], snapshots: List<Snapshot> =
 
 pub fn Log.add(edit self, owner: Station, at: Hour, take event: Event) {
   @entries.push((owner, Entry { at, event }))
+}
+
+// A postponement that gets through at once has just the lines for its arrival.
+pub fn Log.add_sending(edit self, message: Message, has_to_wait: Bool) {
+  if has_to_wait or message.kind() is not :postponement(_) {
+    @add(message.from, message.sent_at, :sent(message))
+  }
+}
+
+// `new_order` is the one that the message gave its team, if any.
+pub fn Log.add_arrival(edit self, message: Message, at: Hour, new_order: Order?) {
+  match message.kind() {
+    :just_words | :order(_) => @add(message.to, at, :received(message))
+    :postponement(hours) => if new_order is some(order) {
+      @add(:base, at, :postponed(message.to, order.turn_around))
+      @add(message.to, at, :was_postponed(order.turn_around))
+    } else {
+      // None is sent unless there's a time that it could move, so that has since passed.
+      @add(:base, at, :postponed_too_late(message.to, hours))
+      @add(message.to, at, :was_postponed_too_late(hours))
+    }
+  }
 }
 
 pub spec fn warning_lines(

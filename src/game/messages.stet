@@ -6,7 +6,7 @@ const max_waiting_messages = 50
 // Base camp writes to a team, with or without a new order.
 pub fn Game.send_to_team(edit self, number: TeamNumber, text: Words, order: Order?, edit log: Log) {
   claim if succeeds {
-    message = Message { from: :base, to: :team(number), sent_at: @now, text, order }
+    message = Message(from: :base, to: :team(number), @now, text, order)
     posts(message, (old @ropes)[number], @ropes[number], @schedule.last_call(), old log, log)
       and (not is_settled(old self) or carries(old self, self, number, message))
   }
@@ -16,17 +16,17 @@ pub fn Game.send_to_team(edit self, number: TeamNumber, text: Words, order: Orde
     if Int(new.return_to) > Int(new.goal) { fail Refusal.return_above_goal }
   }
 
-  @send(number, Message { from: :base, to: :team(number), sent_at: @now, text, order }, edit log)
+  @send(number, Message(from: :base, to: :team(number), @now, text, order), edit log)
 }
 
 pub fn Game.send_to_base(edit self, number: TeamNumber, text: Words, edit log: Log) {
   claim if succeeds {
-    message = Message { from: :team(number), to: :base, sent_at: @now, text }
+    message = Message(from: :team(number), to: :base, @now, text)
     posts(message, (old @ropes)[number], @ropes[number], @schedule.last_call(), old log, log)
       and (not is_settled(old self) or carries(old self, self, number, message))
   }
 
-  @send(number, Message { from: :team(number), to: :base, sent_at: @now, text }, edit log)
+  @send(number, Message(from: :team(number), to: :base, @now, text), edit log)
 }
 
 // Base camp tells a team to turn around later. Returns false if that would move nothing, and then
@@ -95,11 +95,7 @@ fn Game.send(edit self, number: TeamNumber, message: Message, edit log: Log) {
     fail Refusal.too_many_waiting
   }
 
-  // A postponement that gets through at once has just the lines for its arrival.
-  if message.postpone_hours is none or not rope.link.is_open {
-    log.add(message.from, @now, :sent(message))
-  }
-
+  log.add_sending(message, has_to_wait: not rope.link.is_open)
   rope.link.post(message)
   rope.deliver(@now, @schedule.last_call(), edit log)
   @look_and_share()

@@ -25,23 +25,50 @@ fn is_words(text: Str) -> Bool {
   text.size <= 500 and text.char_list().all(char => char == '\n' or not char.is_unsafe_to_print())
 }
 
-pub data Message {
+// The last two fields are how a message's kind is saved. Code should ask `kind` instead.
+pub type Message {
+  pub readonly from: Station,
+  pub readonly to: Station,
+  pub readonly sent_at: Hour,
+  pub readonly text: Words,
+  pub readonly order: Order? = none,
+  pub readonly postpone_hours: ExtraHours? = none,
+}
+  claim @postpone_hours is none or (@order is none and @text.is_empty())
+
+pub Message is store.Row
+
+pub fn Message.new(
   from: Station,
   to: Station,
   sent_at: Hour,
   text: Words,
   order: Order? = none,
-  postpone_hours: ExtraHours? = none,  // A message that has this has no text or order.
+) -> Message {
+  // Other claims name a message by calling this.
+  claim result == Message { from, to, sent_at, text, order, postpone_hours: none }
+
+  Message { from, to, sent_at, text, order }
 }
 
 pub fn postponement(number: TeamNumber, sent_at: Hour, hours: ExtraHours) -> Message {
   Message { from: :base, to: :team(number), sent_at, text: "", postpone_hours: hours }
 }
 
+pub type MessageKind = just_words | order(Order) | postponement(ExtraHours)
+
+pub fn Message.kind(self) -> MessageKind {
+  if @postpone_hours is some(hours) { return :postponement(hours) }
+  if @order is some(order) { :order(order) } else { :just_words }
+}
+
 // The order that a team has once this reaches it, or none if it keeps the one that it holds.
 pub fn Message.new_order(self, held: Order?, now: Hour, last_call: Hour) -> Order? {
-  hours = @postpone_hours else return @order
-  (try held).postponed(hours, now, last_call)
+  match @kind() {
+    :just_words => none
+    :order(order) => order
+    :postponement(hours) => (try held).postponed(hours, now, last_call)
+  }
 }
 
 pub spec fn belongs_on_link(message: Message, team: Int) -> Bool {

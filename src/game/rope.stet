@@ -87,18 +87,7 @@ pub fn Rope.deliver(edit self, now: Hour, last_call: Hour, edit log: Log) {
 
     new = message.new_order(@team.order, now, last_call)
     if new is some(order) { @team.order = order }
-    match (message.postpone_hours, new) {
-      (none, _) => log.add(message.to, now, :received(message))
-      (some(_), some(order)) => {
-        log.add(:base, now, :postponed(message.to, order.turn_around))
-        log.add(message.to, now, :was_postponed(order.turn_around))
-      }
-      // None is sent unless there's a time that it could move, so that has since passed.
-      (some(hours), none) => {
-        log.add(:base, now, :postponed_too_late(message.to, hours))
-        log.add(message.to, now, :was_postponed_too_late(hours))
-      }
-    }
+    log.add_arrival(message, now, new)
   }
 }
 
