@@ -372,14 +372,17 @@ fn Expedition.send(
   match (station_of(seat), station_of(listener)) {
     (:base, :team(number)) => {
       @apply(game => game.send_to_team(number, text, order, edit log))
-
-      // A leader who has just had a new order needs the chance to pack for it.
-      if order is not none and @started_game().ropes[number].link.is_open {
-        @players[listener].is_ready = false
-      }
+      if order is not none { @take_back_ready_if_heard(number) }
     }
     (:team(number), :base) => @apply(game => game.send_to_base(number, text, edit log))
     else => fail no_such_link()
+  }
+}
+
+// A leader who has just had a new order or a new time needs the chance to pack for it.
+fn Expedition.take_back_ready_if_heard(edit self, number: TeamNumber) {
+  if @started_game().ropes[number].link.is_open {
+    @players[seat_at(:team(number))].is_ready = false
   }
 }
 
@@ -401,10 +404,10 @@ fn Expedition.postpone(edit self, seat: SeatNumber, to: Text?, hours: ExtraHours
     none => succeeds and identical(self, after.expedition) and log == after.log
   }
 
-  (from, until) = @accept_postponement(seat, to)
-  for number in from..until {
+  teams = @accept_postponement(seat, to)
+  for done, number in teams {
     invariant identical(
-      with_teams_postponed(Played { expedition: self, log, refusal: none }, number, until, hours),
+      with_teams_postponed(Played { expedition: self, log, refusal: none }, teams[done..], hours),
       expected,
     )
 
@@ -412,16 +415,17 @@ fn Expedition.postpone(edit self, seat: SeatNumber, to: Text?, hours: ExtraHours
   }
 }
 
-// Checks and counts the request as `send` does an order. Returns the range of teams that it's for.
-fn Expedition.accept_postponement(edit self, seat: SeatNumber, to: Text?) -> (Int, Int) {
+// Checks and counts the request as `send` does an order. Returns the teams that it's for.
+fn Expedition.accept_postponement(edit self, seat: SeatNumber, to: Text?) -> List<TeamNumber> {
   claim if succeeds { seat == 0 and identical(self, (old self).with_writing(0)) }
 
   only_base(seat)
   listener = to.map(name => @listener_named(name))
   @count_writing(seat)
   if listener == 0 { fail no_such_link() }
-  teams = @game_in_play().ropes.size
-  if listener is some(named) { (named - 1, named) } else { (0, teams) }
+  team_count = @game_in_play().ropes.size
+  if listener is some(named) { return [named - 1] }
+  List.filled_by(team_count, number => number)
 }
 
 fn Expedition.postpone_team(edit self, number: TeamNumber, hours: ExtraHours, edit log: Log) {
@@ -429,9 +433,7 @@ fn Expedition.postpone_team(edit self, number: TeamNumber, hours: ExtraHours, ed
 
   edit started = @game_in_play()
   is_sent = started.postpone(number, hours, edit log) catch why { fail why.error() }
-  if is_sent and started.ropes[number].link.is_open {
-    @players[seat_at(:team(number))].is_ready = false
-  }
+  if is_sent { @take_back_ready_if_heard(number) }
 }
 
 fn Expedition.write_note(edit self, seat: SeatNumber, text: Words, edit log: Log) {

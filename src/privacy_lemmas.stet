@@ -192,11 +192,11 @@ proof fn postponement_keeps_secrets(
 
   prove a.player_names() == b.player_names()
 
-  if with_postponement_accepted(a, logbook.Log {}, seat, to) is some((one, from, until))
-      and with_postponement_accepted(b, logbook.Log {}, seat, to) is some(other) {
-    prove identical(one.refusal, other.0.refusal)
-    prove (other.1, other.2) == (from, until)
-    if one.refusal is none { stay_alike_for_teams(one, other.0, from, until, hours) }
+  if with_postponement_accepted(a, logbook.Log {}, seat, to) is some((one, teams))
+      and with_postponement_accepted(b, logbook.Log {}, seat, to) is some((other, other_teams)) {
+    prove identical(one.refusal, other.refusal)
+    prove other_teams == teams
+    if one.refusal is none { stay_alike_for_teams(one, other, teams, hours) }
   }
 }
 
@@ -207,20 +207,24 @@ spec fn look_alike_to_base(a: Played, b: Played) -> Bool {
     and b.expedition.is_settled()
 }
 
-proof fn stay_alike_for_teams(a: Played, b: Played, from: Int, until: Int, hours: team.ExtraHours) {
+proof fn stay_alike_for_teams(
+  a: Played,
+  b: Played,
+  teams: [radio.TeamNumber],
+  hours: team.ExtraHours,
+) {
   require look_alike_to_base(a, b)
-  decreases until - from
-  claim if with_teams_postponed(a, from, until, hours) is some(one)
-      and with_teams_postponed(b, from, until, hours) is some(other) {
+  claim if with_teams_postponed(a, teams, hours) is some(one)
+      and with_teams_postponed(b, teams, hours) is some(other) {
     look_alike_to_base(one, other)
   }
 
-  if 0 <= from < min(until, radio.max_teams)
+  if teams.first() is some(number)
       and a.refusal is none
-      and with_team_postponed(a, from, hours) is some(one)
-      and with_team_postponed(b, from, hours) is some(other) {
-    stay_alike_for_team(a, b, from, hours)
-    stay_alike_for_teams(one, other, from + 1, until, hours)
+      and with_team_postponed(a, number, hours) is some(one)
+      and with_team_postponed(b, number, hours) is some(other) {
+    stay_alike_for_team(a, b, number, hours)
+    stay_alike_for_teams(one, other, teams[1..], hours)
   }
 }
 
@@ -343,9 +347,9 @@ proof fn postponement_leaves_no_trace(
   require before.game_if_started() is some(game) and is_out_of_reach(game, mover, watcher)
   claim leaves_no_trace(before, mover, :postpone(to, hours), watcher)
 
-  if with_postponement_accepted(before, logbook.Log {}, mover, to) is some((accepted, from, until))
+  if with_postponement_accepted(before, logbook.Log {}, mover, to) is some((accepted, teams))
       and accepted.refusal is none {
-    stays_unaware_for_teams(before, accepted, watcher, from, until, hours)
+    stays_unaware_for_teams(before, accepted, watcher, teams, hours)
   }
 }
 
@@ -362,21 +366,19 @@ proof fn stays_unaware_for_teams(
   before: Expedition,
   played: Played,
   watcher: SeatNumber,
-  from: Int,
-  until: Int,
+  teams: [radio.TeamNumber],
   hours: team.ExtraHours,
 ) {
   require is_unaware(before, played, watcher)
-  decreases until - from
-  claim if with_teams_postponed(played, from, until, hours) is some(after) {
+  claim if with_teams_postponed(played, teams, hours) is some(after) {
     is_unaware(before, after, watcher)
   }
 
-  if 0 <= from < min(until, radio.max_teams)
+  if teams.first() is some(number)
       and played.refusal is none
-      and with_team_postponed(played, from, hours) is some(next) {
-    stays_unaware_for_team(before, played, watcher, from, hours)
-    stays_unaware_for_teams(before, next, watcher, from + 1, until, hours)
+      and with_team_postponed(played, number, hours) is some(next) {
+    stays_unaware_for_team(before, played, watcher, number, hours)
+    stays_unaware_for_teams(before, next, watcher, teams[1..], hours)
   }
 }
 

@@ -30,13 +30,13 @@ pub fn with_postponement_accepted(
   log: Log,
   seat: SeatNumber,
   to: Text?,
-) -> (Played, Int, Int)? {
+) -> (Played, List<TeamNumber>)? {
   var next = copy before
-  (from, until) = next.accept_postponement(seat, to) catch refusal {
-    return (Played { expedition: before, log, refusal }, 0, 0)
+  teams = next.accept_postponement(seat, to) catch refusal {
+    return (Played { expedition: before, log, refusal }, [])
   }
 
-  (Played { expedition: next, log, refusal: none }, from, until)
+  (Played { expedition: next, log, refusal: none }, teams)
 }
 
 pub fn with_team_postponed(played: Played, number: TeamNumber, hours: ExtraHours) -> Played? {
@@ -48,19 +48,15 @@ pub fn with_team_postponed(played: Played, number: TeamNumber, hours: ExtraHours
   next
 }
 
-// Each team in `from..until` has its turn, as far as the first refusal.
+// Each of the teams has its turn, as far as the first refusal.
 pub spec fn with_teams_postponed(
   played: Played,
-  from: Int,
-  until: Int,
+  teams: [TeamNumber],
   hours: ExtraHours,
 ) -> Played? {
-  decreases until - from
-
-  if from >= until or played.refusal is not none { return played }
-  if not (0 <= from < max_teams) { return none }
-  next = with_team_postponed(played, from, hours) else return none
-  with_teams_postponed(next, from + 1, until, hours)
+  if teams.is_empty() or played.refusal is not none { return played }
+  next = with_team_postponed(played, teams[0], hours) else return none
+  with_teams_postponed(next, teams[1..], hours)
 }
 
 pub spec fn after_postponing(
@@ -70,6 +66,6 @@ pub spec fn after_postponing(
   to: Text?,
   hours: ExtraHours,
 ) -> Played? {
-  (accepted, from, until) = with_postponement_accepted(before, log, seat, to) else return none
-  with_teams_postponed(accepted, from, until, hours)
+  (accepted, teams) = with_postponement_accepted(before, log, seat, to) else return none
+  with_teams_postponed(accepted, teams, hours)
 }
