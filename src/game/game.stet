@@ -13,6 +13,7 @@ import ./refusal { Refusal }
 import ./rope { Rope, order_after }
 import ./specs/calls { connects_when_it_should, powers_base_radio, powers_radio }
 import ./specs/dangers { is_caught_just_in_danger, net_has_due_warnings, notes_new_catches }
+import ./specs/hours { have_eaten, have_moved, have_noted_the_hour, moves_by_the_rules, stay_put }
 import ./specs/lines { adds_only_own_news, call_lines, lines_for_warnings, posts, roll_call_lines }
 import ./specs/news { has_no_news, is_settled, is_sound, sees_from, pools_news, looks_and_shares }
 import ./specs/stock { on_air_at, shows_batteries_spent, shows_drops_and_meals }

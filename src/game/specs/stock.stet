@@ -11,8 +11,16 @@ spec fn dropped_by(before: Game, number: Int, altitude: Int, item: Item) -> Int 
   dropped(item, rope.team, pack, altitude, before.peak)
 }
 
+spec fn is_a_goal(game: Game, camp: Camp) -> Bool {
+  any number in 0..game.ropes.size { game.ropes[number].team.order?.goal == some(camp) }
+}
+
 // What a camp holds once the teams that end the hour at `altitudes` have left their drops.
 spec fn cache_with_drops(before: Game, altitudes: [Int], camp: Camp, item: Item) -> Int {
+  claim result <= before.supplies.cache(camp).count(item) or is_a_goal(before, camp)
+  claim result == before.supplies.cache(camp).count(item)
+    or altitudes.has(before.peak.altitude(camp))
+
   altitude = altitudes.last() else return before.supplies.cache(camp).count(item)
   number = altitudes.size - 1
   held = cache_with_drops(before, altitudes[..number], camp, item)
@@ -39,6 +47,10 @@ spec fn pack_after_drop(before: Game, number: Int, altitude: Int, item: Item) ->
 
 // What a camp holds after every drop, and then the meals of the first `fed` teams.
 spec fn cache_after_meals(before: Game, altitudes: [Int], fed: Int, camp: Camp, item: Item) -> Int {
+  claim result <= before.supplies.cache(camp).count(item) or is_a_goal(before, camp)
+  claim result == before.supplies.cache(camp).count(item)
+    or altitudes.has(before.peak.altitude(camp))
+
   if fed <= 0 or fed > altitudes.size { return cache_with_drops(before, altitudes, camp, item) }
   (altitude, held) = (altitudes[fed - 1], cache_after_meals(before, altitudes, fed - 1, camp, item))
   if altitude != before.peak.altitude(camp) { return held }
@@ -125,8 +137,7 @@ pub spec fn is_never_picked_up(before: Supplies, after: Supplies) -> Bool {
 // A camp has gained something only if a team held an order to go there.
 pub spec fn gains_only_where_ordered(before: Game, after: Supplies) -> Bool {
   every camp: Camp {
-    supplies.is_within(after.cache(camp), before.supplies.cache(camp))
-      or any number in 0..before.ropes.size { before.ropes[number].team.order?.goal == some(camp) }
+    supplies.is_within(after.cache(camp), before.supplies.cache(camp)) or is_a_goal(before, camp)
   }
 }
 
