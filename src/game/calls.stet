@@ -25,7 +25,6 @@ spec fn takes_call(
 // needs none, since it can walk over.
 fn Game.open_call(edit self, edit log: Log) {
   require @schedule.is_call(@now)
-  claim caches_change_only_by_hand(old @supplies, self)
   claim every number in 0..@ropes.size {
     takes_call((old @ropes)[number], @ropes[number], @base_radio, @now, @schedule.last_call())
       and powers_radio(old self, self, number)
@@ -43,8 +42,12 @@ fn Game.open_call(edit self, edit log: Log) {
         @ropes.map(rope => rope.link.is_open),
       )
   claim net_has_due_warnings(self)
-  claim powers_base_radio(old self, self) and supplies.only_shrinks(old @supplies, @supplies)
+  claim powers_base_radio(old self, self)
   claim shows_batteries_spent(old @supplies, self, @ropes.map(rope => on_air_at(rope)))
+
+  // That doesn't say where the food and fuel are, so these add that they stay put.
+  claim supplies.only_shrinks(old @supplies, @supplies)
+  claim caches_change_only_by_hand(old @supplies, self)
 
   @base_radio.is_on = @base_radio.listens_at(@now)
     and not @is_everyone_at_base()

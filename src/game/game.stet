@@ -1,5 +1,5 @@
 // A game in progress: everything that's true on the mountain. It stands still at a scheduled call
-// while the players talk and plan, and `advance` runs it on to the next.
+// while the players talk and plan, and `advance` runs it on to the next. The parts have its steps.
 part calls, hours, messages, seeing, specs/steps, upgrades/first_game
 
 import server/store

@@ -5,7 +5,7 @@ fn Game.pass_hour(edit self, edit log: Log) {
   claim news.sees_all_on_the_way(old self, (old @ropes).map(rope => rope.team), self)
   claim adds_only_own_news(self, @now, old log, log)
   claim notes_new_catches(old self, self, old log, log)
-  claim @now == old @now + 1 and caches_change_only_by_hand(old @supplies, self)
+  claim @now == old @now + 1
   claim every number in 0..@ropes.size {
     (before, after) = ((old @ropes)[number], @ropes[number])
     moves_by_the_rules(old self, before, after)
@@ -23,8 +23,6 @@ fn Game.pass_hour(edit self, edit log: Log) {
   claim if @now % 24 is 4 | 20 {
     every number in 0..@ropes.size { stock.goes_short_only_when_out(self, number) }
   }
-
-  claim stock.gains_only_where_ordered(old self, @supplies)
 
   // Every team moves and unloads before any eats, so that a load that comes at mealtime feeds all.
   (sky, hour_ago) = (@weather.at(@now), @ropes.map(rope => rope.team))

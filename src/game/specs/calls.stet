@@ -1,4 +1,4 @@
-// When a call gets through, as the claims in game.stet say it.
+// When a call gets through, as a Game's claims say it.
 import ../game { Game }
 
 pub spec fn is_home(game: Game, number: Int) -> Bool {

@@ -1,4 +1,4 @@
-// Who is warned of a hazard, and who is caught by one, as the claims in game.stet say it.
+// Who is warned of a hazard, and who is caught by one, as a Game's claims say it.
 import ../game { Game }
 import ../hazard { Hazard }
 import ../logbook { Log }

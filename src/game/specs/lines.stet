@@ -1,4 +1,4 @@
-// What each step of a game writes in the logbooks, as the claims in game.stet say it.
+// What each step of a game writes in the logbooks, as a Game's claims say it.
 import ../clock { Hour }
 import ../game { Game }
 import ../hazard { Hazard }

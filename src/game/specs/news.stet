@@ -1,4 +1,4 @@
-// How a player comes to know things, as the claims in game.stet say it. Base camp and the teams
+// How a player comes to know things, as a Game's claims say it. Base camp and the teams
 // whose links are open make up the net, and every other team is on its own.
 import ../game { Game }
 import ../knowledge { CacheSighting, Knowledge, TeamSighting }

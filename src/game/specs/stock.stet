@@ -1,4 +1,4 @@
-// What an hour and a call do to the supplies, as the claims in game.stet say it.
+// What an hour and a call do to the supplies, as a Game's claims say it.
 import ../game { Game }
 import ../mountain { Camp }
 import ../rope { Rope }
@@ -108,6 +108,7 @@ pub spec fn goes_short_only_when_out(game: Game, number: Int) -> Bool {
 spec fn meals_by(hour: Int) -> Int { (hour + 20) / 24 + (hour + 4) / 24 }
 
 // No more food and fuel were used than the teams eat between these hours, and nothing comes back.
+// This doesn't use `meal`, so it would catch a mistake that the exact claims share with the code.
 pub spec fn uses_only_meals(
   before: Supplies,
   after: Supplies,
@@ -121,7 +122,8 @@ pub spec fn uses_only_meals(
     and after.used.fuel - before.used.fuel <= 2 * meals
 }
 
-// No pack has gained anything, and no camp has lost more than was used up.
+// No pack has gained anything, and no camp has lost more than was used up. Each exact claim is
+// about one step, while this holds from one call to the next, whatever steps are added.
 pub spec fn is_never_picked_up(before: Supplies, after: Supplies) -> Bool {
   (every team in 0..before.packs.size {
     after.packs.get(team) is some(pack) and supplies.is_within(pack, before.packs[team])
@@ -134,7 +136,8 @@ pub spec fn is_never_picked_up(before: Supplies, after: Supplies) -> Bool {
     }
 }
 
-// A camp has gained something only if a team held an order to go there.
+// A camp has gained something only if a team held an order to go there. For one hour, this follows
+// from `shows_drops_and_meals`. `Game.advance` claims it of all the hours between two calls.
 pub spec fn gains_only_where_ordered(before: Game, after: Supplies) -> Bool {
   every camp: Camp {
     supplies.is_within(after.cache(camp), before.supplies.cache(camp)) or is_a_goal(before, camp)
@@ -147,7 +150,7 @@ pub spec fn on_air_at(rope: Rope) -> Int? {
 }
 
 // One battery has gone for each radio that's on, from the camp where it is or else from its own
-// team's pack, and nothing else has. `on_air` has each team's `on_air_at`.
+// team's pack, and nothing else was used. `on_air` has each team's `on_air_at`.
 pub spec fn shows_batteries_spent(before: Supplies, after: Game, on_air: [Int?]) -> Bool {
   (stores, by_base) = (after.supplies, if after.base_radio.is_on { 1 } else { 0 })
   stores.used.food == before.used.food
