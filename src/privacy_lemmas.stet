@@ -173,7 +173,6 @@ proof fn stay_alike_after_message(
       and a2.game_if_started() is some(next_a)
       and b.game_if_started() is some(game_b)
       and b2.game_if_started() is some(next_b) {
-    prove game_a.now == game_b.now
     message = radio.Message(station_of(seat), station_of(listener), game_a.now, text, order)
 
     views.stay_alike_after_message(game_a, next_a, game_b, next_b, max(seat, listener) - 1, message)

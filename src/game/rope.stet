@@ -81,7 +81,10 @@ pub fn Rope.deliver(edit self, now: Hour, last_call: Hour, edit log: Log) {
 
   arrived = @link.deliver()
   for done, message in arrived {
+    // The messages so far have taken effect.
     invariant @team.order == order_after(old @team.order, arrived[..done], now, last_call)
+
+    // Each has its lines.
     invariant log.entries
       == (old log).entries + receipts(old @team.order, arrived[..done], now, last_call)
 
