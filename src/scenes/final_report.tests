@@ -51,8 +51,7 @@ test "the text report says what an undelivered order was" with scenarios {
     party.order("Red", :camp_1, 3, 6, text: text)
     party.call_off()
     line = "day 1, 18:00, order from Base camp to Red: camp 1 until day 3, 06:00, then base camp"
-    expect party.red()
-      .get("{party.path}/report.txt").body
+    expect party.get(party.red(), "report.txt").body
       .ends_with("Never delivered\n  {line}{ending}\n")
   })
 }

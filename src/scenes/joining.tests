@@ -127,7 +127,7 @@ test "nobody waits for a leader who has left, and base camp's leaving ends the g
     _ = (party.ready(party.base, first_call), party.ready(party.red(), first_call))
     expect party.blue().delete("{party.path}/seat").status() == 204
     expect party.now() == noon_call and party.seen_by(party.blue()).status() == 404
-    expect party.red().post("{party.path}/call-off", "").status() == 403
+    expect party.post(party.red(), "call-off", "").status() == 403
     expect party.base.delete("{party.path}/seat").status() == 204
     expect party.red().get(party.path).text_at("stage") == "over"
     expect party.ready(party.red(), noon_call).text_at("error") == "over"

@@ -350,8 +350,7 @@ test "both forms of the report list a postponement that never got through" with 
     party = camp_with_red_silent(1)
     _ = party.postpone(`{"hours":7}`)
     expect party.final_report().int_at("never_delivered.0.postpone_hours") == 7
-    expect party.red()
-      .get("{party.path}/report.txt").body
+    expect party.get(party.red(), "report.txt").body
       .ends_with("Never delivered\n  day 1, 18:00, postponement from Base camp to Red: 7 h\n")
   })
 }

@@ -18,7 +18,7 @@ fn Party.reds_position(self) -> Text { @seen_by(@red()).text_at("teams.0.positio
 // Calls the expedition off, and expects this story in Red's logbook and in both forms of the
 // report.
 fn Party.expect_ending(self, story: [Text]) {
-  expect @base.post("{@path}/call-off", "").status() == 200
+  @call_off()
   expect @story(@red()) == story
 
   report = @get(@red(), "report")
@@ -64,7 +64,7 @@ test "a turn-around at a call's time is written once that call has ended" with s
 test "a team that misses the extension turns around, after that call's other lines" with scenarios {
   with_server(() => {
     party = send_red_up_alone(18)
-    party.set(party.red(), "radio", `{"listen_at":[6]}`)
+    party.listen_at(party.red(), [6])
     party.next_call()
     party.order("Red", :camp_1, 3, 6)
     party.next_call()
@@ -108,7 +108,7 @@ test "a team that its leader has already sent down doesn't turn around" with sce
 test "a team that its fallback has already sent down doesn't turn around" with scenarios {
   with_server(() => {
     party = send_red_up_alone(19)
-    party.set(party.red(), "radio", `{"listen_at":[6]}`)
+    party.listen_at(party.red(), [6])
     party.set(party.red(), "fallback", `{"after_missed_calls":1,"action":"turn_back"}`)
     for _ in 0..2 { party.next_call() }
     party.expect_ending([
